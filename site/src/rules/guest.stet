@@ -1,0 +1,63 @@
+// A guest, with their stay and the package that they bought.
+import json { Json }
+import ./booking { Day }
+import ./house { Treatment }
+
+pub const max_stay_days = 14
+
+pub table Package | label: Str        | usual_days: StayDays {
+  weekend         | "Weekend soak"    | 2
+  classic         | "Classic cure"    | 6
+  spine           | "Back and joints" | 7
+  grand           | "Grand cure"      | 10
+}
+
+pub Package is Json
+
+pub table bought(package: Package, treatment: Treatment) -> Int {
+  :weekend | :thermal or :herbal or :mud or :massage => 1
+  :classic | :mud or :massage                        => 3
+  :classic | :thermal                                => 2
+  :classic | :herbal or :carbonic                    => 1
+  :spine   | :weight                                 => 4
+  :spine   | :thermal or :massage                    => 3
+  :spine   | :mud                                    => 2
+  :grand   | :mud or :massage                        => 4
+  :grand   | _                                       => 2
+  _        | _                                       => 0
+}
+
+pub fn Package.size(self) -> Int { Treatment.all.sum(treatment => bought(self, treatment)) }
+
+// The kinds of treatment that a package has.
+pub fn Package.treatments(self) -> List<Treatment> {
+  Treatment.all.filter(treatment => bought(self, treatment) > 0)
+}
+
+pub type StayDays = Int where 1 <= it <= max_stay_days, "A stay is from 1 to 14 days."
+
+// Stays begin in the years 2000 to 2999, which catches a year that was only half typed.
+pub type FirstDay = Int where 10_957 <= it < 376_200
+
+pub data Stay { first_day: FirstDay, days: StayDays }
+
+pub fn Stay.last_day(self) -> Day { @first_day + @days - 1 }
+pub fn Stay.has(self, day: Day) -> Bool { @first_day <= day <= @last_day() }
+
+// The language of a guest's daily cards.
+pub table Language | label: Str {
+  en               | "English"
+  hu               | "Magyar"
+  de               | "Deutsch"
+}
+
+pub data Guest { name: Text, room: Text, package: Package, stay: Stay, language: Language = :en }
+
+pub Guest is Json
+
+expect Package.all.map(package => package.size()) == [4, 10, 12, 16]
+
+test "a stay includes its first and last days" {
+  stay = Stay { first_day: 20_000, days: 6 }
+  expect [19_999, 20_000, 20_005, 20_006].map(day => stay.has(day)) == [false, true, true, false]
+}

@@ -1,0 +1,70 @@
+// What the house promises, in the words that the claims use. None of this runs: objection.stet has
+// the code that keeps these promises, and is proved to agree with them.
+import ./booking { Booking, GuestId }
+import ./house { closing_time, cooling_minutes, is_given_at, max_hot_per_day, max_per_day }
+
+// A place is held through a treatment and its cleaning. The guest's rest plays no part.
+pub spec fn share_no_place(a: Booking, b: Booking) -> Bool {
+  a.place != b.place or a.day != b.day or a.cleaned() <= b.start or b.cleaned() <= a.start
+}
+
+// A guest is held through a treatment and its rest. The cleaning plays no part.
+pub spec fn share_no_guest(a: Booking, b: Booking) -> Bool {
+  a.guest != b.guest or a.day != b.day or a.rested() <= b.start or b.rested() <= a.start
+}
+
+pub spec fn are_days_apart(a: Booking, b: Booking) -> Bool {
+  if a.guest == b.guest and a.treatment == b.treatment {
+    a.day + a.treatment.days_apart <= b.day or b.day + b.treatment.days_apart <= a.day
+  } else {
+    true
+  }
+}
+
+pub spec fn leave_time_to_cool(a: Booking, b: Booking) -> Bool {
+  if a.guest == b.guest and a.day == b.day and a.treatment.is_hot() and b.treatment.is_hot() {
+    a.end() + cooling_minutes <= b.start or b.end() + cooling_minutes <= a.start
+  } else {
+    true
+  }
+}
+
+pub spec fn go_together(a: Booking, b: Booking) -> Bool {
+  share_no_place(a, b)
+    and share_no_guest(a, b)
+    and are_days_apart(a, b)
+    and leave_time_to_cool(a, b)
+}
+
+pub spec fn is_in_order(booking: Booking, bookings: [Booking]) -> Bool {
+  booking.treatment != :massage or any soak in bookings {
+    soak.treatment.is_soak()
+      and soak.guest == booking.guest
+      and soak.day == booking.day
+      and soak.end() <= booking.start
+  }
+}
+
+pub spec fn count_on(bookings: [Booking], guest: GuestId, day: Int) -> Int {
+  bookings.count(it => it.guest == guest and it.day == day)
+}
+
+pub spec fn hot_count_on(bookings: [Booking], guest: GuestId, day: Int) -> Int {
+  bookings.count(it => it.guest == guest and it.day == day and it.treatment.is_hot())
+}
+
+pub spec fn can_be_given(booking: Booking) -> Bool {
+  is_given_at(booking.treatment, booking.place)
+    and booking.rested() <= closing_time
+    and booking.cleaned() <= closing_time
+}
+
+// Whether the house's rules let a booking be added to the others.
+pub spec fn may_join(booking: Booking, others: [Booking]) -> Bool {
+  can_be_given(booking)
+    and is_in_order(booking, others)
+    and count_on(others, booking.guest, booking.day) < max_per_day
+    and (not booking.treatment.is_hot()
+      or hot_count_on(others, booking.guest, booking.day) < max_hot_per_day)
+    and every other in others { go_together(booking, other) }
+}

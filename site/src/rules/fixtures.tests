@@ -1,10 +1,25 @@
-// Short ways to write the bookings that the rules' tests use.
-import ./booking { Booking }
+// Short ways to write the guests and bookings that the rules' tests use.
+import ./booking { Booking, Now }
+import ./guest { Guest, Package, Stay, StayDays }
 import ./house { Place, Treatment }
+import ./spa { Spa }
 
 pub const monday = 20_878
+pub const dawn = Now { day: monday, minute: 6 * 60 }
 
 // The time is written as on a clock, so 9_30 is half past nine. The day is counted from Monday.
 pub fn at(clock: Int, treatment: Treatment, place: Place, day: Int = 0, guest: Int = 1) -> Booking {
   Booking { guest, treatment, place, day: monday + day, start: clock / 100 * 60 + clock % 100 }
+}
+
+pub fn guest_with(package: Package, days: StayDays) -> Guest {
+  Guest { name: "Anna Tóth", room: "12", package, stay: Stay { first_day: monday, days } }
+}
+
+// A spa with one guest, who arrives on Monday and has these bookings.
+pub fn spa_with(package: Package, days: StayDays, bookings: [Booking] = []) -> Spa {
+  var spa = Spa()
+  _ = spa.check_in(guest_with(package, days))
+  for booking in bookings { spa.book(booking, dawn) }
+  spa
 }

@@ -1,0 +1,51 @@
+import ./fixtures { at, dawn, monday, spa_with }
+import ./tally { Tally, package_tally, tally }
+
+const noon = Now { day: monday, minute: 12 * 60 }
+
+test "a treatment goes from unplaced to booked to used, and back" {
+  var spa =
+    spa_with(:classic, 6, [at(9_00, :mud, :heviz, day: 2), at(9_00, :herbal, :sisi, day: 1)])
+  mud = at(12_00, :mud, :heviz)
+  spa.book(mud, dawn)
+  expect tally(spa, 1, :mud) == Tally { booked: 2, unplaced: 1 }
+  spa.set_used(mud, true, noon)
+  expect package_tally(spa, 1) == Tally { used: 1, booked: 2, unplaced: 7 }
+
+  used = Booking { ..mud, is_used: true }
+  expect spa.take_back(used) fails Objection.already_used
+  spa.set_used(used, false, noon)
+  spa.take_back(mud)
+  expect package_tally(spa, 1) == Tally { booked: 2, unplaced: 8 }
+  expect spa.take_back(mud) fails Objection.gone
+}
+
+test "a booking has to be paid for, within the stay and still to come" {
+  var spa = spa_with(:weekend, 2, [at(9_00, :thermal, :sisi)])
+  expect spa.book(at(9_00, :thermal, :sisi, day: 1), dawn) fails Objection.none_left
+  expect spa.book(at(14_00, :weight, :moll), dawn) fails Objection.none_left
+  expect spa.book(at(9_00, :mud, :heviz, day: 2), dawn) fails Objection.outside_stay
+  expect spa.book(at(11_45, :mud, :heviz), noon) fails Objection.in_the_past
+  expect spa.book(at(14_00, :mud, :heviz, guest: 2), dawn) fails Objection.gone
+}
+
+test "a treatment can't be used before it starts" {
+  bath = at(12_15, :thermal, :sisi)
+  var spa = spa_with(:weekend, 2, [bath])
+  expect spa.set_used(bath, true, noon) fails Objection.not_started
+}
+
+test "a soak stays while it's the only one before a massage" {
+  bath = at(8_00, :thermal, :sisi)
+  var spa = spa_with(:classic, 6, [bath, at(11_00, :massage, :ilona)])
+  expect spa.take_back(bath) fails Objection.strands_massage
+  spa.book(at(9_00, :carbonic, :gellert), dawn)
+  spa.take_back(bath)
+}
+
+test "saved text that breaks a rule isn't read" {
+  spa = spa_with(:classic, 6, [at(8_00, :thermal, :sisi), at(11_00, :massage, :ilona)])
+  saved = json.encode(spa)
+  expect json.try_decode<Spa>(saved) == spa
+  expect json.try_decode<Spa>(saved.replace("480", each("645", "900", "481"))) is none
+}

@@ -1,0 +1,46 @@
+// Where each treatment of a package has got to.
+import ./booking { Booking, GuestId }
+import ./guest { bought }
+import ./house { Treatment }
+import ./spa { Spa }
+
+pub data Tally { used: Int = 0, booked: Int = 0, unplaced: Int = 0 }
+
+pub fn Tally.total(self) -> Int { @used + @booked + @unplaced }
+
+pub fn tally(spa: Spa, id: GuestId, treatment: Treatment) -> Tally {
+  // Booked, used and unplaced treatments add up to what was bought, and none of them is negative.
+  claim if spa.guests.get(id) is some(guest) {
+    result.used + result.booked + result.unplaced == bought(guest.package, treatment)
+  }
+
+  claim result.used >= 0 and result.booked >= 0 and result.unplaced >= 0
+  claim result.used
+    == spa.bookings.count(it => it.guest == id and it.treatment == treatment and it.is_used)
+  claim result.booked
+    == spa.bookings.count(it => it.guest == id and it.treatment == treatment and not it.is_used)
+
+  guest = spa.guests.get(id) else return Tally {}
+  placed = spa.bookings.filter(it => it.guest == id and it.treatment == treatment)
+  used = placed.count(it => it.is_used)
+  Tally {
+    used,
+    booked: placed.size - used,
+    unplaced: bought(guest.package, treatment) - placed.size,
+  }
+}
+
+pub fn package_tally(spa: Spa, id: GuestId) -> Tally {
+  claim if spa.guests.get(id) is some(guest) {
+    result.used + result.booked + result.unplaced == guest.package.size()
+  }
+
+  claim result.used >= 0 and result.booked >= 0 and result.unplaced >= 0
+
+  tallies = Treatment.all.map(treatment => tally(spa, id, treatment))
+  Tally {
+    used: tallies.sum(it => it.used),
+    booked: tallies.sum(it => it.booked),
+    unplaced: tallies.sum(it => it.unplaced),
+  }
+}

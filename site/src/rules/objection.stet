@@ -22,6 +22,8 @@ pub type Objection =
   | none_left
   | already_used
   | not_started
+  | left_outside_stay(Booking)
+  | left_unpaid(Booking)
   | gone
 
 // A reason that closes the whole day comes before one that closes only a part of it.

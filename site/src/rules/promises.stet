@@ -45,12 +45,23 @@ pub spec fn is_in_order(booking: Booking, bookings: [Booking]) -> Bool {
   }
 }
 
+pub spec fn are_in_order(bookings: [Booking]) -> Bool {
+  every booking in bookings { is_in_order(booking, bookings) }
+}
+
 pub spec fn count_on(bookings: [Booking], guest: GuestId, day: Int) -> Int {
   bookings.count(it => it.guest == guest and it.day == day)
 }
 
 pub spec fn hot_count_on(bookings: [Booking], guest: GuestId, day: Int) -> Int {
   bookings.count(it => it.guest == guest and it.day == day and it.treatment.is_hot())
+}
+
+pub spec fn are_within_daily_limits(bookings: [Booking]) -> Bool {
+  every it in bookings {
+    count_on(bookings, it.guest, it.day) <= max_per_day
+      and hot_count_on(bookings, it.guest, it.day) <= max_hot_per_day
+  }
 }
 
 pub spec fn can_be_given(booking: Booking) -> Bool {
@@ -67,4 +78,14 @@ pub spec fn may_join(booking: Booking, others: [Booking]) -> Bool {
     and (not booking.treatment.is_hot()
       or hot_count_on(others, booking.guest, booking.day) < max_hot_per_day)
     and every other in others { go_together(booking, other) }
+}
+
+pub proof fn joining_keeps_limits(booking: Booking, others: [Booking]) {
+  require are_within_daily_limits(others) and may_join(booking, others)
+  claim are_within_daily_limits(others + [booking])
+}
+
+pub proof fn leaving_keeps_limits(guest: GuestId, bookings: [Booking]) {
+  require are_within_daily_limits(bookings)
+  claim are_within_daily_limits(bookings.filter(it => it.guest != guest))
 }

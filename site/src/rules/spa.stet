@@ -4,7 +4,7 @@ import ./booking { Booking, GuestId, Now }
 import ./guest { Guest, bought }
 import ./house { Treatment, max_hot_per_day, max_per_day }
 import ./objection { Objection, house_objection, lacks_soak }
-import ./promises { can_be_given, count_on, go_together, hot_count_on, is_in_order, may_join }
+import ./promises { are_in_order, are_within_daily_limits, can_be_given, go_together, may_join }
 
 pub type Spa {
   pub readonly guests: Map<GuestId, Guest>,
@@ -16,15 +16,9 @@ pub type Spa {
     every j, b in @bookings { i == j or go_together(a, b) }
   }
   claim every booking in @bookings { can_be_given(booking) }
-  claim every booking in @bookings { is_in_order(booking, @bookings) }
-  claim every it in @bookings { count_on(@bookings, it.guest, it.day) <= max_per_day }
-  claim every it in @bookings { hot_count_on(@bookings, it.guest, it.day) <= max_hot_per_day }
-  // Each booking is for a guest who's staying on that day, and who paid for it.
-  claim every it in @bookings {
-    @guests.get(it.guest) is some(guest)
-      and guest.stay.has(it.day)
-      and count_placed(@bookings, it.guest, it.treatment) <= bought(guest.package, it.treatment)
-  }
+  claim are_in_order(@bookings)
+  claim are_within_daily_limits(@bookings)
+  claim are_paid_for(@bookings, @guests)
   claim every id, _ in @guests { id < @next_guest }
 
 pub Spa is Json
@@ -36,6 +30,15 @@ pub fn count_placed(bookings: [Booking], guest: GuestId, treatment: Treatment) -
   bookings.count(it => it.guest == guest and it.treatment == treatment)
 }
 
+// Each booking is for a guest who's staying on that day, and who bought it.
+pub spec fn are_paid_for(bookings: [Booking], guests: Map<GuestId, Guest>) -> Bool {
+  every it in bookings {
+    guests.get(it.guest) is some(guest)
+      and guest.stay.has(it.day)
+      and count_placed(bookings, it.guest, it.treatment) <= bought(guest.package, it.treatment)
+  }
+}
+
 pub fn Spa.check_in(edit self, guest: Guest) -> GuestId {
   claim not (old @guests).has(result) and @guests.get(result) == guest
   claim every id, other in old @guests { @guests.get(id) == other }
@@ -45,6 +48,48 @@ pub fn Spa.check_in(edit self, guest: Guest) -> GuestId {
   @guests[id] = guest
   @next_guest += 1
   id
+}
+
+// Whether a guest's stay and package cover all that's been placed for them.
+pub spec fn covers(guest: Guest, id: GuestId, bookings: [Booking]) -> Bool {
+  bookings.all(
+    it => it.guest != id
+      or (guest.stay.has(it.day)
+        and count_placed(bookings, id, it.treatment) <= bought(guest.package, it.treatment))
+  )
+}
+
+pub fn Spa.change_guest(edit self, id: GuestId, guest: Guest) {
+  claim succeeds == ((old @guests).has(id) and covers(guest, id, @bookings))
+  claim if fails { identical(self, old self) } else { @guests.get(id) == guest }
+  claim every other: GuestId {
+    other == id or @guests.get(other) == (old @guests).get(other)
+  }
+
+  claim @bookings == old @bookings
+
+  if not @guests.has(id) { fail Objection.gone }
+  for booking in @bookings {
+    if booking.guest != id { continue }
+    if not guest.stay.has(booking.day) { fail Objection.left_outside_stay(booking) }
+    if count_placed(@bookings, id, booking.treatment) > bought(guest.package, booking.treatment) {
+      fail Objection.left_unpaid(booking)
+    }
+  }
+
+  @guests[id] = guest
+}
+
+// Forgets a guest, and all their bookings.
+pub fn Spa.check_out(edit self, id: GuestId) {
+  claim not @guests.has(id) and @bookings == (old @bookings).filter(it => it.guest != id)
+  claim every other: GuestId {
+    other == id or @guests.get(other) == (old @guests).get(other)
+  }
+
+  proof promises.leaving_keeps_limits(id, @bookings)
+  @bookings.retain(it => it.guest != id)
+  _ = @guests.swap_remove(id)
 }
 
 // Whether every rule lets this booking be made beside the others.
@@ -63,7 +108,7 @@ pub spec fn is_allowed(
     and may_join(booking, others)
 }
 
-fn objection_to(
+pub fn objection_to(
   booking: Booking,
   others: [Booking],
   guests: Map<GuestId, Guest>,
@@ -89,21 +134,57 @@ pub fn Spa.book(edit self, booking: Booking, now: Now) {
   @bookings.push(booking)
 }
 
+// The bookings that would be left without this one.
+pub fn Spa.without(self, booking: Booking) -> List<Booking> {
+  claim if @bookings.has(booking) { is_permutation(result + [booking], @bookings) }
+  claim are_within_daily_limits(result) and are_paid_for(result, @guests)
+
+  var others = copy @bookings
+  if others.find(booking) is some(position) { _ = others.remove(position) }
+  others
+}
+
 // Returns a treatment to its package. A soak has to stay for as long as a massage depends on it.
 pub fn Spa.take_back(edit self, booking: Booking) {
-  claim if fails { identical(self, old self) }
-  claim if succeeds {
-    not booking.is_used and is_permutation(@bookings + [booking], old @bookings)
-  }
-
+  spec others = old @without(booking)
+  claim succeeds == ((old @bookings).has(booking) and not booking.is_used and are_in_order(others))
+  claim if fails { identical(self, old self) } else { @bookings == others }
   claim identical(@guests, old @guests)
 
-  position = @bookings.find(booking) else fail Objection.gone
+  if not @bookings.has(booking) { fail Objection.gone }
   if booking.is_used { fail Objection.already_used }
-  var others = copy @bookings
-  _ = others.remove(position)
-  if strands_massage(others) { fail Objection.strands_massage }
-  @bookings = others
+  left = @without(booking)
+  if strands_massage(left) { fail Objection.strands_massage }
+  @bookings = left
+}
+
+// Whether every rule lets one booking take the place of another.
+pub spec fn Spa.may_move(self, from: Booking, to: Booking, now: Now) -> Bool {
+  @bookings.has(from)
+    and not from.is_used
+    and is_allowed(to, @without(from), @guests, now)
+    and are_in_order(@without(from) + [to])
+}
+
+pub fn Spa.objection_to_move(self, from: Booking, to: Booking, now: Now) -> Objection? {
+  claim (result is none) == @may_move(from, to, now)
+
+  if not @bookings.has(from) { return :gone }
+  if from.is_used { return :already_used }
+  others = @without(from)
+  if objection_to(to, others, @guests, now) is some(objection) { return objection }
+  if strands_massage(others + [to]) { return :strands_massage }
+  none
+}
+
+pub fn Spa.move(edit self, from: Booking, to: Booking, now: Now) {
+  claim succeeds == old @may_move(from, to, now)
+  claim if fails { identical(self, old self) } else { @bookings == old @without(from) + [to] }
+  claim identical(@guests, old @guests)
+
+  if @objection_to_move(from, to, now) is some(objection) { fail objection }
+  proof promises.joining_keeps_limits(to, @without(from))
+  @bookings = @without(from) + [to]
 }
 
 fn strands_massage(bookings: [Booking]) -> Bool { bookings.any(it => lacks_soak(it, bookings)) }

@@ -1,4 +1,4 @@
-import ./fixtures { at, dawn, monday, spa_with }
+import ./fixtures { at, dawn, guest_with, monday, spa_with }
 import ./tally { Tally, package_tally, tally }
 
 const noon = Now { day: monday, minute: 12 * 60 }
@@ -48,4 +48,30 @@ test "saved text that breaks a rule isn't read" {
   saved = json.encode(spa)
   expect json.try_decode<Spa>(saved) == spa
   expect json.try_decode<Spa>(saved.replace("480", each("645", "900", "481"))) is none
+}
+
+test "a booking can move onto its own old time, but a soak can't move past its massage" {
+  (bath, massage) = (at(9_00, :thermal, :sisi), at(11_00, :massage, :ilona))
+  var spa = spa_with(:weekend, 2, [bath, massage])
+  too_late = each(at(12_00, :thermal, :sisi), at(9_00, :thermal, :sisi, day: 1))
+  expect spa.move(bath, too_late, dawn) fails Objection.strands_massage
+  spa.move(bath, at(9_15, :thermal, :sisi), dawn)
+  expect spa.bookings == [massage, at(9_15, :thermal, :sisi)]
+}
+
+test "a stay or a package can't shrink past what's booked" {
+  mud = at(9_00, :mud, :heviz, day: 3)
+  var spa = spa_with(:classic, 6, [mud, at(9_00, :mud, :heviz)])
+  expect spa.change_guest(1, guest_with(:classic, 3)) fails Objection.left_outside_stay(_)
+  expect spa.change_guest(1, guest_with(:weekend, 6)) fails Objection.left_unpaid(_)
+  spa.change_guest(1, guest_with(:spine, 4))
+  expect package_tally(spa, 1) == Tally { booked: 2, unplaced: 10 }
+}
+
+test "checking out frees a guest's slots, and nobody else's" {
+  var spa = spa_with(:classic, 6, [at(9_00, :mud, :heviz)])
+  other = at(11_00, :mud, :heviz, guest: spa.check_in(guest_with(:classic, 6)))
+  spa.book(other, dawn)
+  spa.check_out(1)
+  expect spa.bookings == [other] and spa.guests.keys() == [2]
 }

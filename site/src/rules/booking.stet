@@ -9,6 +9,8 @@ pub type GuestId = Int
 pub type Day = time.DayNumber
 pub type Start = Int where opening_time <= it < closing_time and it % slot_minutes == 0
 
+pub fn start_of_slot(index: Int) -> Start { opening_time + index * slot_minutes }
+
 // The time on the clock in reception.
 pub data Now { day: Day, minute: Int }
 

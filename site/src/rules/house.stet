@@ -4,6 +4,7 @@ import json { Json }
 pub const opening_time = 8 * 60
 pub const closing_time = 17 * 60
 pub const slot_minutes = 15
+pub const slots_per_day = (closing_time - opening_time) / slot_minutes
 
 pub const max_per_day = 3
 pub const max_hot_per_day = 2

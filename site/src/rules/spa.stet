@@ -154,7 +154,7 @@ pub fn Spa.take_back(edit self, booking: Booking) {
   if not @bookings.has(booking) { fail Objection.gone }
   if booking.is_used { fail Objection.already_used }
   left = @without(booking)
-  if strands_massage(left) { fail Objection.strands_massage }
+  if strands_massage(left, booking.guest) { fail Objection.strands_massage }
   @bookings = left
 }
 
@@ -173,7 +173,7 @@ pub fn Spa.objection_to_move(self, from: Booking, to: Booking, now: Now) -> Obje
   if from.is_used { return :already_used }
   others = @without(from)
   if objection_to(to, others, @guests, now) is some(objection) { return objection }
-  if strands_massage(others + [to]) { return :strands_massage }
+  if strands_massage(others + [to], from.guest) { return :strands_massage }
   none
 }
 
@@ -187,7 +187,9 @@ pub fn Spa.move(edit self, from: Booking, to: Booking, now: Now) {
   @bookings = @without(from) + [to]
 }
 
-fn strands_massage(bookings: [Booking]) -> Bool { bookings.any(it => lacks_soak(it, bookings)) }
+fn strands_massage(bookings: [Booking], guest: GuestId) -> Bool {
+  bookings.any(it => it.guest == guest and lacks_soak(it, bookings))
+}
 
 // Records that a treatment was given, or takes that back.
 pub fn Spa.set_used(edit self, booking: Booking, is_used: Bool, now: Now) {

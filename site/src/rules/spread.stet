@@ -1,0 +1,123 @@
+// Shares treatments out over a run of days, so that as few as possible are left over. It knows
+// nothing of times or places: it's told what each day has room for.
+import ./house { Treatment }
+
+// Some treatments that fit into a day together. The empty choice always fits.
+pub type Choice = List<Treatment>
+
+pub data Spread { days: List<Choice>, left_over: Int }
+
+// A point in the search. `barred` has what was given yesterday and now needs a day off.
+data Position { day: Int, left: List<Treatment>, barred: List<Treatment> }
+
+// The most that some days could take: in all, of each kind, and of massages with no new soak.
+data Room { total: Int, by_kind: List<Int>, lone_massages: Int }
+
+type Search {
+  choices: [List<Choice>],
+  room_from: [Room],
+  max_left_over: Int,
+  dead_ends: Set<Position> = Set(),
+}
+
+// `choices` has a list for each day. Among the best answers, this leans toward even days.
+pub fn spread(treatments: [Treatment], choices: [List<Choice>]) -> Spread {
+  room_from = measure_room(choices)
+  for left_over in 0..=treatments.size {
+    var search = Search { choices, room_from, max_left_over: left_over }
+    start = Position { day: 0, left: treatments, barred: [] }
+    if search.finish(start) is some(days) { return Spread { days, left_over } }
+  }
+
+  panic("a day had no empty choice")
+}
+
+fn Search.finish(edit self, position: Position) -> List<Choice>? {
+  if position.left.size - @room_from[position.day].most_of(position.left) > @max_left_over {
+    return none
+  }
+
+  if position.day == @choices.size { return [] }
+  if @dead_ends.has(position) { return none }
+
+  for choice in @best_first(position) {
+    if @finish(position.after(choice)) is some(later) { return [choice] + later }
+  }
+
+  @dead_ends.add(position)
+  none
+}
+
+// A fair share of what's left comes first, and then whatever needs the most days.
+fn Search.best_first(self, position: Position) -> List<Choice> {
+  share = position.left.size.ceil_div(@choices.size - position.day)
+  possible = @choices[position.day].filter(choice => choice.all(it => position.can_give(it)))
+  possible.sorted_by(
+    choice => ((choice.size - share).abs(), -choice.sum(it => position.days_needed(it)))
+  )
+}
+
+fn Position.can_give(self, treatment: Treatment) -> Bool {
+  @left.has(treatment) and not @barred.has(treatment)
+}
+
+fn Position.days_needed(self, treatment: Treatment) -> Int {
+  @left.count(it => it == treatment) * treatment.days_apart
+}
+
+fn Position.after(self, choice: Choice) -> Position {
+  Position {
+    day: @day + 1,
+    left: minus(@left, choice),
+    barred: choice.filter(it => it.days_apart > 1),
+  }
+}
+
+// A Position remembers only yesterday, so a longer gap would need a longer memory.
+claim every treatment: Treatment { 1 <= treatment.days_apart <= 2 }
+
+// Takes away one treatment for each that's given.
+pub fn minus(treatments: [Treatment], given: [Treatment]) -> List<Treatment> {
+  var left: List<Treatment> = treatments
+  for treatment in given {
+    if left.find(treatment) is some(position) { _ = left.remove(position) }
+  }
+
+  left
+}
+
+// The room that's left from each day on, and after the last.
+fn measure_room(choices: [List<Choice>]) -> List<Room> {
+  no_room = Room { total: 0, by_kind: Treatment.all.map(_ => 0), lone_massages: 0 }
+  var rooms = List.filled(choices.size + 1, no_room)
+  for day, today in reverse choices {
+    var room = rooms[day + 1]
+    room.total += today.map(choice => choice.size).max() else 0
+    if today.has([:massage]) { room.lone_massages += 1 }
+    for kind, treatment in Treatment.all {
+      if today.any(choice => choice.has(treatment)) {
+        next_chance = min(day + treatment.days_apart, choices.size)
+        room.by_kind[kind] = 1 + rooms[next_chance].by_kind[kind]
+      }
+    }
+
+    rooms[day] = room
+  }
+
+  rooms
+}
+
+// No more of these treatments than this can fit, though fewer may.
+fn Room.most_of(self, treatments: [Treatment]) -> Int {
+  var most = 0
+  for kind, treatment in Treatment.all {
+    count = min(treatments.count(it => it == treatment), @by_kind[kind])
+    most += if treatment == :massage {
+      min(count, @lone_massages + treatments.count(it => it.is_soak()))
+    } else {
+      count
+    }
+  }
+
+  min(most, @total)
+}

@@ -48,13 +48,15 @@ fn Search.finish(edit self, position: Position) -> List<Choice>? {
   none
 }
 
-// A fair share of what's left comes first, and then whatever needs the most days.
+// A fair share of what's left comes first, and then whatever needs the most days. An empty day is
+// the last resort, so that spare days stay at the end of the stay.
 fn Search.best_first(self, position: Position) -> List<Choice> {
-  share = position.left.size.ceil_div(@choices.size - position.day)
+  days_left: Int = @choices.size - position.day
   possible = @choices[position.day].filter(choice => choice.all(it => position.can_give(it)))
-  possible.sorted_by(
-    choice => ((choice.size - share).abs(), -choice.sum(it => position.days_needed(it)))
-  )
+  possible.sorted_by(choice => {
+    unevenness = (days_left * choice.size - position.left.size).abs()
+    (choice.is_empty(), unevenness, -choice.sum(it => position.days_needed(it)))
+  })
 }
 
 fn Position.can_give(self, treatment: Treatment) -> Bool {

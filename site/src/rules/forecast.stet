@@ -1,0 +1,106 @@
+// Looks ahead over a guest's stay, to see whether the rest of their package can still be placed.
+import ./booking { Booking, Day, GuestId, Now }
+import ./guest { bought }
+import ./house { Treatment, opening_time }
+import ./objection { are_too_close }
+import ./slots { Request }
+import ./spa { Spa, count_placed }
+import ./spread { Choice, minus, spread }
+import ./visit { Visit }
+
+// `days` are those of the stay that haven't passed, and `choices` is what each has room for.
+pub type Forecast {
+  guest: GuestId,
+  now: Now,
+  bookings: List<Booking>,
+  unplaced: List<Treatment> = [],
+  days: List<Day> = [],
+  choices: List<List<Choice>> = [],
+}
+
+pub fn Forecast.new(spa: Spa, guest: GuestId, now: Now) -> Forecast {
+  look_ahead(spa, guest, spa.bookings, now)
+}
+
+// A booking that's being moved counts as unplaced until it's put down.
+pub fn Forecast.during(spa: Spa, request: Request, now: Now) -> Forecast {
+  match request {
+    :place(guest, _) => Forecast(spa, guest, now)
+    :move(booking) => look_ahead(spa, booking.guest, spa.without(booking), now)
+  }
+}
+
+fn look_ahead(spa: Spa, id: GuestId, bookings: [Booking], now: Now) -> Forecast {
+  var forecast = Forecast { guest: id, now, bookings }
+  guest = spa.guests.get(id) else return forecast
+  for treatment in Treatment.all {
+    count = bought(guest.package, treatment) - count_placed(bookings, id, treatment)
+    forecast.unplaced.grow_by(count, treatment)
+  }
+
+  for day in max(guest.stay.first_day, now.day)..=guest.stay.last_day() {
+    forecast.days.push(day)
+    forecast.choices.push(forecast.visit(day).choices(forecast.unplaced))
+  }
+
+  forecast
+}
+
+fn Forecast.visit(self, day: Day, from: Int = opening_time, extra: List<Booking> = []) -> Visit {
+  earliest = if day == @now.day { max(from, @now.minute) } else { from }
+  Visit(@guest, day, earliest, @bookings + extra)
+}
+
+// How many treatments would have no place, however well the rest were arranged.
+pub fn Forecast.left_over(self) -> Int { spread(@unplaced, @choices).left_over }
+
+// The same, if each of these open slots were taken. They're all for one treatment on one day.
+pub fn Forecast.left_over_after(self, offers: [Booking]) -> List<Int> {
+  // Most of a day's slots leave it with the same choices, and so have the same answer.
+  var answers = Map<List<Choice>, Int>()
+  offers.map(offer => {
+    unplaced = minus(@unplaced, [offer.treatment])
+    that_day = @visit(offer.day, extra: [offer]).choices(unplaced)
+    if answers.get(that_day) is some(known) { return known }
+    left_over = spread(unplaced, @choices_after(offer, that_day)).left_over
+    answers[that_day] = left_over
+    left_over
+  })
+}
+
+fn Forecast.choices_after(self, offer: Booking, that_day: List<Choice>) -> List<List<Choice>> {
+  var choices = copy @choices
+  for index, day in @days {
+    if day == offer.day {
+      choices[index] = that_day
+    } else if are_too_close(offer.treatment, day, offer.day) {
+      choices[index].retain(choice => not choice.has(offer.treatment))
+    }
+  }
+
+  choices
+}
+
+// Bookings for as much of the package as fits. Each day starts as near to `from` as it can.
+fn Forecast.plan(self, from: Int) -> List<Booking> {
+  var plan = List<Booking>()
+  for index, choice in spread(@unplaced, @choices).days {
+    plan.append(@arrange_near(@days[index], choice, from))
+  }
+
+  plan
+}
+
+fn Forecast.arrange_near(self, day: Day, choice: Choice, from: Int) -> List<Booking> {
+  if @visit(day, from: from).arrange(choice) is some(bookings) { return bookings }
+  if from <= opening_time { panic("a day's choice didn't fit that day") }
+  @arrange_near(day, choice, from - 60)
+}
+
+// Books the rest of a package, and returns how many treatments that was. The search only proposes
+// them: each one goes through `Spa.book`, as it would by hand.
+pub fn plan_the_rest(edit spa: Spa, guest: GuestId, from: Int, now: Now) -> Int {
+  plan = Forecast(spa, guest, now).plan(from)
+  for booking in plan { spa.book(booking, now) }
+  plan.size
+}

@@ -1,0 +1,61 @@
+// Fits a few treatments into one guest's day, around what's booked already.
+import ./booking { Booking, Day, GuestId, start_of_slot }
+import ./house { Place, Treatment, cooling_minutes, is_given_at, max_per_day, slots_per_day }
+import ./objection { house_objection }
+import ./spread { Choice, minus }
+
+// `earliest` is the first minute at which anything may start.
+pub type Visit { guest: GuestId, day: Day, earliest: Int, bookings: List<Booking> }
+
+pub fn Visit.new(guest: GuestId, day: Day, earliest: Int, bookings: [Booking]) -> Visit {
+  // Other guests' bookings on other days can't get in the way.
+  nearby = bookings.filter(it => it.day == day or it.guest == guest)
+  Visit { guest, day, earliest, bookings: nearby }
+}
+
+// Each set of these treatments that the day still has room for.
+pub fn Visit.choices(self, treatments: [Treatment]) -> List<Choice> {
+  var sets: List<Choice> = [[]]
+  for treatment in Treatment.all {
+    if not treatments.has(treatment) { continue }
+    sets.append(sets.filter(set => set.size < max_per_day).map(set => set + [treatment]))
+  }
+
+  sets.filter(set => @arrange(set) is not none)
+}
+
+// Tries each order. Within one, the earliest start is always best, since it leaves the most time
+// for what follows.
+pub fn Visit.arrange(self, treatments: [Treatment]) -> List<Booking>? {
+  if treatments.is_empty() { return [] }
+  for treatment in treatments {
+    first = @first_opening(treatment) else continue
+    after_first = Visit { ..self, earliest: first.rested(), bookings: @bookings + [first] }
+    if after_first.arrange(minus(treatments, [treatment])) is some(later) { return [first] + later }
+  }
+
+  none
+}
+
+// Any free place will do, since a guest never waits for the cleaning after their own treatment.
+claim every first: Treatment, next: Treatment, place: Place {
+  if first != next and is_given_at(first, place) and is_given_at(next, place) {
+    first.cleaning <= first.rest
+      or (first.is_hot() and next.is_hot() and first.cleaning <= cooling_minutes)
+  }
+}
+
+fn Visit.first_opening(self, treatment: Treatment) -> Booking? {
+  places = treatment.places()
+  for index in 0..slots_per_day {
+    start = start_of_slot(index)
+    if start < @earliest { continue }
+    for place in places {
+      booking = Booking { guest: @guest, treatment, place, day: @day, start }
+      objection = house_objection(booking, @bookings) else return booking
+      if objection is :too_soon_again(_) | :day_full | :too_many_hot { return none }
+    }
+  }
+
+  none
+}

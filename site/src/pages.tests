@@ -1,0 +1,28 @@
+// What the page tests share. Their clock starts at 09:00 on Monday, March 1, 2027.
+import json
+import test_tabs { BrowserTab, css, open_blank_tab }
+import ./rules/booking { Booking }
+import ./rules/fixtures { dawn, guest_with, spa_with }
+import ./rules/guest { Guest }
+import ./rules/spa { Spa }
+
+pub fn open_spa(spa: Spa) -> BrowserTab {
+  tab = open_blank_tab()
+  tab.store(:local, "spa", json.encode(spa))
+  tab.visit("/")
+  tab
+}
+
+// Guest 1 is Anna, with a classic cure in five days. Guest 2 is Béla, with a weekend soak in two.
+pub fn open_with(bookings: [Booking]) -> BrowserTab {
+  var spa = spa_with(:classic, 5)
+  _ = spa.check_in(Guest { ..guest_with(:weekend, 2), name: "Béla Papp", room: "7", language: :hu })
+  for booking in bookings { spa.book(booking, dawn) }
+  open_spa(spa)
+}
+
+// The lines of a lane that an element is drawn between. 08:00 is line 1, and an hour is four more.
+pub fn rows(tab: BrowserTab, selector: Str) -> Text {
+  style = tab.attribute(css(selector), "style") else ""
+  style.replace("grid-row:", "").replace(";", "").trim()
+}

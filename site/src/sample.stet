@@ -1,0 +1,81 @@
+// A made-up week at the hotel, so that a first visit has something to try.
+import ./rules/booking { Booking, Now }
+import ./rules/forecast { plan_the_rest }
+import ./rules/guest { Guest, Language, Package, Stay }
+import ./rules/spa { Spa }
+
+// A guest arrives this many days from today, and likes to start at about this hour.
+table Regular | full_name: Str | room: Str | package: Package | language: Language | arrives: Int
+    | hour: Int {
+  laszlo | "László Nagy"   | "108" | :spine   | :hu | -2 | 8
+  greta  | "Greta Huber"   | "305" | :grand   | :de | -4 | 13
+  oliver | "Oliver Finch"  | "221" | :classic | :en | -3 | 14
+  ilka   | "Ilka Szabó"    | "112" | :weekend | :hu | 0  | 10
+  jurgen | "Jürgen Brandt" | "310" | :spine   | :de | -1 | 11
+  zsofia | "Zsófia Varga"  | "117" | :grand   | :hu | -3 | 9
+  maeve  | "Maeve Doyle"   | "203" | :classic | :en | -5 | 12
+  tamas  | "Tamás Kiss"    | "126" | :grand   | :hu | -1 | 15
+  helga  | "Helga Winter"  | "301" | :spine   | :de | 0  | 10
+}
+
+pub fn sample_spa(now: Now) -> Spa {
+  var spa = Spa()
+  {
+    add_half_planned_guest(edit spa, now)
+    for regular in Regular.all { add_regular(edit spa, regular, now) }
+    for booking in copy spa.bookings {
+      if booking.is_before(Now { ..now, minute: now.minute - 30 }) {
+        spa.set_used(booking, true, now)
+      }
+    }
+  } catch _ {
+    panic("the sample breaks a house rule")
+  }
+
+  stay = Stay { first_day: now.day + 1, days: 7 }
+  _ = spa.check_in(Guest {
+    name: "Péter Molnár",
+    room: "209",
+    package: :spine,
+    stay,
+    language: :hu,
+  })
+
+  spa
+}
+
+// She has two mud packs left and four days for them, so one of those days is a poor choice.
+fn add_half_planned_guest(edit spa: Spa, now: Now) {
+  (yesterday, today) = (now.day - 1, now.day)
+  stay = Stay { first_day: yesterday, days: 6 }
+  guest = spa.check_in(Guest { name: "Anna Tóth", room: "214", package: :classic, stay })
+  bookings = [
+    Booking { guest, treatment: :thermal, place: :sisi, day: yesterday, start: 14 * 60 },
+    Booking { guest, treatment: :massage, place: :bence, day: yesterday, start: 15 * 60 },
+    Booking { guest, treatment: :herbal, place: :margit, day: today, start: 8 * 60 + 30 },
+    Booking { guest, treatment: :massage, place: :ilona, day: today, start: 9 * 60 + 30 },
+    Booking { guest, treatment: :mud, place: :heviz, day: today, start: 11 * 60 + 30 },
+  ]
+
+  for booking in bookings { spa.book(booking, Now { day: yesterday, minute: 0 }) }
+}
+
+fn add_regular(edit spa: Spa, regular: Regular, now: Now) {
+  stay = Stay { first_day: now.day + regular.arrives, days: regular.package.usual_days }
+  id = spa.check_in(Guest {
+    name: regular.full_name,
+    room: regular.room,
+    package: regular.package,
+    stay,
+    language: regular.language,
+  })
+
+  _ = plan_the_rest(edit spa, id, regular.hour * 60, Now { day: stay.first_day, minute: 0 })
+}
+
+test "the sample can be made at any hour, and nothing in it is used ahead of time" {
+  now = Now { day: 20_878, minute: each(0, 9, 13, 23) * 60 }
+  spa = sample_spa(now)
+  expect spa.guests.size == 11 and spa.bookings.size == 113
+  expect spa.bookings.all(it => it.has_started(now) or not it.is_used)
+}

@@ -1,0 +1,85 @@
+// One day of the bath house: a lane for each place, with time running down the page.
+import icons { Icon }
+import ../clock
+import ../desk
+import ../rules/booking { Booking }
+import ../rules/house { Place, closing_time, opening_time, slot_minutes }
+import ../selection
+import ../words { span_text, time_text }
+import ./treatment_icon { TreatmentIcon }
+
+live bookings = desk.spa.bookings.filter(it => it.day == selection.day).sorted_by(it => it.start)
+
+// A lane is a grid with a row for each slot, and this is the line at which a time falls.
+pub fn grid_line(minute: Int) -> Int { (minute - opening_time) / slot_minutes + 1 }
+
+pub view Board() {
+  <div id="board" class="board" tabindex="-1">
+    <Hours/>
+    for place in Place.all { <PlaceLane place={place}/> }
+  </div>
+}
+
+view Hours() {
+  <div class="hours" aria-hidden="true">
+    <header></header>
+    <div class="track">
+      for minute in opening_time..closing_time by 60 {
+        <span style.grid-row="{grid_line(minute)}">{time_text(minute)}</span>
+      }
+    </div>
+  </div>
+}
+
+view PlaceLane(place: Place) {
+  <section class="lane" data-place={place.name} aria-label="{place.label}, {place.kind}">
+    <header><strong>{place.label}</strong><small>{place.kind}</small></header>
+    <div class="track">
+      <TimeGone/>
+      for booking in @bookings if booking.place == place key booking.start {
+        <Block booking={booking}/>
+        <div
+          class="cleaning"
+          style.grid-row="{grid_line(booking.end())} / {grid_line(booking.cleaned())}"
+          data-tip="Cleaning, {span_text(booking.end(), booking.cleaned())}"
+        >
+          "cleaning"
+        </div>
+      }
+    </div>
+  </section>
+}
+
+view Block(booking: Booking) {
+  guest = desk.spa.guests.get(booking.guest) else return
+
+  <div
+    class="block"
+    data-treatment={booking.treatment.name}
+    style.grid-row="{grid_line(booking.start)} / {grid_line(booking.end())}"
+  >
+    <strong>{guest.name}</strong>
+    <span>
+      <TreatmentIcon treatment={booking.treatment}/>
+      {time_text(booking.start)}
+      if booking.is_used { <Icon name={icons.check} class="tick"/> }
+    </span>
+  </div>
+}
+
+// Shades the part of the day that has passed.
+view TimeGone() {
+  if selection.day > clock.now.day { return }
+
+  minute = if selection.day < clock.now.day {
+    closing_time
+  } else {
+    min(clock.now.minute, closing_time)
+  }
+
+  if minute <= opening_time { return }
+
+  percent = 100.0 * F64(minute - opening_time) / F64(closing_time - opening_time)
+
+  <div class="time-gone" class.ticking={minute < closing_time} style.height="{percent}%"></div>
+}

@@ -46,7 +46,9 @@ claim every first: Treatment, next: Treatment, place: Place {
 }
 
 fn Visit.first_opening(self, treatment: Treatment) -> Booking? {
+  // The quietest place is tried first, so that one therapist doesn't get all the work.
   places = treatment.places()
+    .sorted_by(place => @bookings.count(it => it.day == @day and it.place == place))
   for index in 0..slots_per_day {
     start = start_of_slot(index)
     if start < @earliest { continue }

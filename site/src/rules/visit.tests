@@ -8,6 +8,11 @@ test "a soak is put before its massage, whatever order they're asked in" {
   expect visit.arrange([:massage, :mud]) is none
 }
 
+test "the therapist with less to do gets the massage" {
+  visit = Visit(1, monday, 0, [at(8_00, :thermal, :sisi), at(15_00, :massage, :ilona, guest: 2)])
+  expect visit.arrange([:massage]) == [at(8_45, :massage, :bence)]
+}
+
 // Tries every start in every place. The massage is last in a choice, so its soak is there by then.
 fn fits_somehow(treatments: [Treatment], earliest: Int, bookings: List<Booking>) -> Bool {
   treatment = treatments.first() else return true

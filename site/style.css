@@ -1,5 +1,6 @@
 @import "stet/look";
 @import "./styles/board.css";
+@import "./styles/guests.css";
 
 @palette { color: #12646b; gray: warm }
 
@@ -60,7 +61,10 @@ h1, h2, h3 { margin: 0; font-family: var(--font-heading); letter-spacing: 0 }
 .masthead h1 { display: flex; align-items: center; gap: 0.5rem; font-size: 1.4rem; color: inherit }
 .masthead h1 svg { color: var(--gold) }
 
-.workspace { display: grid; gap: 1.25rem; max-width: 110rem; margin: auto; padding: 1rem 1.25rem 2rem }
+main { max-width: 110rem; margin: auto; padding: 1rem 1.25rem 2rem }
+.workspace { display: grid; grid-template-columns: 13rem minmax(0, 1fr) 18.5rem; gap: 1rem; align-items: start }
+.workspace aside { display: grid; grid-template-columns: minmax(0, 1fr); gap: 1rem; align-items: start }
+.panel { padding: 1rem; border: 1px solid var(--line); border-radius: 0.75rem; background: var(--sheet) }
 .day { display: grid; grid-template-columns: minmax(0, 1fr); gap: 0.6rem; align-content: start }
 .day-bar { --gap: 0.25rem }
 .day-bar h2 { margin-inline: 0.25rem 0.5rem; font-size: 1.4rem }

@@ -26,3 +26,8 @@ pub fn rows(tab: BrowserTab, selector: Str) -> Text {
   style = tab.attribute(css(selector), "style") else ""
   style.replace("grid-row:", "").replace(";", "").trim()
 }
+
+// The chosen guest's treatments: used, booked, unplaced and bought.
+pub fn sum(tab: BrowserTab) -> Text { tab.texts(css(".sum b")).join(" ") }
+
+pub fn choose_guest(tab: BrowserTab, name: Str) { tab.click(css(".guest strong", text: name)) }

@@ -1,11 +1,23 @@
 // What the receptionist is looking at. None of it is saved.
 import ./clock
-import ./rules/booking { Day }
+import ./desk { Entry }
+import ./rules/booking { Day, GuestId }
 
 // Until another day is chosen, the page follows today, even past midnight.
 var chosen_day: Day? = none
+var chosen_guest: GuestId? = none
 
 pub live day = @chosen_day else clock.now.day
+
+pub live entry: Entry? =
+  desk.register.first_where(it => it.id == @chosen_guest) else desk.current.first()
+
+// Also turns to the nearest day of the guest's stay.
+pub fn show_guest(id: GuestId) {
+  guest = desk.spa.guests.get(id) else return
+  @chosen_guest = id
+  show_day(@day.clamp(guest.stay.first_day, guest.stay.last_day()))
+}
 
 pub fn show_day(day: Day) {
   @chosen_day = if day == clock.now.day { none } else { day }

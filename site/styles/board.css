@@ -33,6 +33,8 @@
 .lane { flex: 1 0 4.8rem; min-width: 0; border-left: 1px solid var(--line) }
 .lane .track { background: linear-gradient(to top, var(--line) 1px, transparent 0) 0 0 / 100% calc(4 * var(--slot)) }
 
+.guest-lane { flex: 1.2 0 5.6rem; border-right: 3px double var(--line); background: color-mix(in oklab, var(--gold) 13%, var(--sheet)) }
+
 .time-gone { position: absolute; inset: 0 0 auto; background: var(--shade) }
 .time-gone.ticking { border-bottom: 2px solid var(--gold) }
 
@@ -54,16 +56,19 @@
   font: inherit;
   text-align: start;
 }
+.block.chosen { background: var(--ink); color: var(--sheet) }
+.block.chosen .tick { background: var(--sheet); color: var(--ink) }
 .block span { display: flex; align-items: center; gap: 3px }
 .block svg { width: 0.75rem; height: 0.75rem }
 .block .tick { margin: 0 2px 0 auto; padding: 2px; border-radius: 50%; background: var(--ink); color: var(--sheet); stroke-width: 4 }
 
-.cleaning {
+.tail {
   display: grid;
   place-content: center;
   margin: 0 2px 1px 5px;
   border-radius: 0 0 5px 5px;
-  background: repeating-linear-gradient(135deg, var(--line) 0 1.5px, transparent 0 5px);
   color: var(--muted-foreground);
   font-size: 0.65rem;
 }
+.tail.cleaning { background: repeating-linear-gradient(135deg, var(--line) 0 1.5px, transparent 0 5px) }
+.tail.rest { background: color-mix(in oklab, var(--gold) 42%, var(--sheet)); color: var(--foreground); font-style: italic }

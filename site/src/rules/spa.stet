@@ -1,6 +1,6 @@
 // The guests and their bookings. Only this file can change them, so no handler can break a claim.
 import json { Json }
-import ./booking { Booking, GuestId, Now }
+import ./booking { Booking, Day, GuestId, Now }
 import ./guest { Guest, bought }
 import ./house { Treatment, max_hot_per_day, max_per_day }
 import ./objection { Objection, house_objection, lacks_soak }
@@ -37,6 +37,14 @@ pub spec fn are_paid_for(bookings: [Booking], guests: Map<GuestId, Guest>) -> Bo
       and guest.stay.has(it.day)
       and count_placed(bookings, it.guest, it.treatment) <= bought(guest.package, it.treatment)
   }
+}
+
+// One guest's bookings on a day, in order of time.
+pub fn Spa.day_of(self, guest: GuestId, day: Day) -> List<Booking> {
+  claim is_permutation(result, @bookings.filter(it => it.guest == guest and it.day == day))
+  claim every i in 1..result.size { result[i - 1].start <= result[i].start }
+
+  @bookings.filter(it => it.guest == guest and it.day == day).sorted_by(it => it.start)
 }
 
 pub fn Spa.check_in(edit self, guest: Guest) -> GuestId {

@@ -6,8 +6,6 @@ import ./spa { Spa }
 
 pub data Tally { used: Int = 0, booked: Int = 0, unplaced: Int = 0 }
 
-pub fn Tally.total(self) -> Int { @used + @booked + @unplaced }
-
 pub fn tally(spa: Spa, id: GuestId, treatment: Treatment) -> Tally {
   // Booked, used and unplaced treatments add up to what was bought, and none of them is negative.
   claim if spa.guests.get(id) is some(guest) {

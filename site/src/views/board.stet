@@ -1,7 +1,7 @@
 // One day of the bath house: a lane for each place, with time running down the page.
 import icons { Icon }
 import ../clock
-import ../desk
+import ../desk { Entry }
 import ../rules/booking { Booking }
 import ../rules/house { Place, closing_time, opening_time, slot_minutes }
 import ../selection
@@ -16,6 +16,7 @@ pub fn grid_line(minute: Int) -> Int { (minute - opening_time) / slot_minutes + 
 pub view Board() {
   <div id="board" class="board" tabindex="-1">
     <Hours/>
+    if selection.entry is some(entry) { <GuestLane entry={entry}/> }
     for place in Place.all { <PlaceLane place={place}/> }
   </div>
 }
@@ -31,34 +32,59 @@ view Hours() {
   </div>
 }
 
+// The chosen guest's own day. It has their rests, where a place's lane has its cleaning.
+view GuestLane(entry: Entry) {
+  <section class="lane guest-lane" aria-label="{entry.guest.name}'s day">
+    <header>
+      <strong>{entry.guest.name.cut(' ').0}</strong>
+      <small>
+        if entry.guest.stay.has(selection.day) { "Guest" } else { "Not staying" }
+      </small>
+    </header>
+    <div class="track">
+      <TimeGone/>
+      for booking in @bookings if booking.guest == entry.id key booking.start {
+        <Block booking={booking} title={booking.treatment.label}/>
+        <Tail kind="rest" from={booking.end()} to={booking.rested()}/>
+      }
+    </div>
+  </section>
+}
+
 view PlaceLane(place: Place) {
   <section class="lane" data-place={place.name} aria-label="{place.label}, {place.kind}">
     <header><strong>{place.label}</strong><small>{place.kind}</small></header>
     <div class="track">
       <TimeGone/>
       for booking in @bookings if booking.place == place key booking.start {
-        <Block booking={booking}/>
-        <div
-          class="cleaning"
-          style.grid-row="{grid_line(booking.end())} / {grid_line(booking.cleaned())}"
-          data-tip="Cleaning, {span_text(booking.end(), booking.cleaned())}"
-        >
-          "cleaning"
-        </div>
+        guest = desk.spa.guests.get(booking.guest) else continue
+        <Block booking={booking} title={guest.name}/>
+        <Tail kind="cleaning" from={booking.end()} to={booking.cleaned()}/>
       }
     </div>
   </section>
 }
 
-view Block(booking: Booking) {
-  guest = desk.spa.guests.get(booking.guest) else return
+// The rest or the cleaning that follows a treatment.
+view Tail(kind: Literal, from: Int, to: Int) {
+  if from == to { return }
+  <div
+    class="tail {kind}"
+    style.grid-row="{grid_line(from)} / {grid_line(to)}"
+    data-tip={span_text(from, to)}
+  >
+    {kind}
+  </div>
+}
 
+view Block(booking: Booking, title: Str) {
   <div
     class="block"
+    class.chosen={booking.guest == selection.entry?.id}
     data-treatment={booking.treatment.name}
     style.grid-row="{grid_line(booking.start)} / {grid_line(booking.end())}"
   >
-    <strong>{guest.name}</strong>
+    <strong>{title}</strong>
     <span>
       <TreatmentIcon treatment={booking.treatment}/>
       {time_text(booking.start)}

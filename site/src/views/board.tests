@@ -25,3 +25,9 @@ test "today is the receptionist's own, and moves on at midnight" {
   wait(61m)
   expect tab.is_visible("Monday, March 1, 2027")
 }
+
+test "the guest's lane has their own treatments, each followed by its rest" {
+  tab = open_with([at(10_00, :mud, :heviz), at(11_00, :mud, :heviz, guest: 2)])
+  expect tab.texts(css(".guest-lane .block strong")) == ["Mud pack"]
+  expect rows(tab, ".guest-lane .rest") == "11 / 15"
+}

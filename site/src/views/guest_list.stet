@@ -1,0 +1,59 @@
+// The guests who are here or expected, with how far each one's package has got.
+import text_search
+import ../clock
+import ../desk { Entry }
+import ../rules/forecast { Forecast }
+import ../rules/tally { Tally, package_tally }
+import ../selection
+
+pub view GuestList() {
+  var search = ""
+  live found = desk.current.filter(
+    it => text_search.contains("{it.guest.name} {it.guest.room}", @search.trim())
+  )
+
+  <section class="guest-list" aria-label="Guests">
+    <input type="search" aria-label="Find a guest" placeholder="Name or room" value={edit @search}/>
+    <ul>
+      for entry in @found { <li><GuestButton entry={entry}/></li> }
+    </ul>
+    if desk.current.is_empty() {
+      <p class="muted">"Nobody is staying."</p>
+    } else if @found.is_empty() {
+      <p class="muted">"No guest has that name or room."</p>
+    }
+  </section>
+}
+
+view GuestButton(entry: Entry) {
+  live tally = package_tally(desk.spa, entry.id)
+  live left_over = Forecast(desk.spa, entry.id, clock.now).left_over()
+
+  <button
+    class="plain guest"
+    aria-pressed={entry.id == selection.entry?.id}
+    on.click={selection.show_guest(entry.id)}
+  >
+    <strong>{entry.guest.name}</strong>
+    <small>{entry.guest.room}</small>
+    <Pips tally={@tally}/>
+    if @left_over > 0 {
+      <small class="need bad">"{@left_over} won't fit"</small>
+    } else if @tally.unplaced > 0 {
+      <small class="need">"{@tally.unplaced} to place"</small>
+    }
+  </button>
+}
+
+// A dot for each treatment that was bought.
+pub view Pips(tally: Tally) {
+  <span
+    class="pips"
+    role="img"
+    aria-label="{tally.used} used, {tally.booked} booked, {tally.unplaced} unplaced"
+  >
+    for i in 0..tally.used key i { <i class="pip used"></i> }
+    for i in 0..tally.booked key i { <i class="pip booked"></i> }
+    for i in 0..tally.unplaced key i { <i class="pip unplaced"></i> }
+  </span>
+}

@@ -1,0 +1,72 @@
+// The chosen guest's package: what's used, what's booked and what's still to be placed.
+import icons { Icon }
+import ../clock
+import ../desk { Entry }
+import ../rules/booking { GuestId }
+import ../rules/forecast { Forecast }
+import ../rules/house { Treatment }
+import ../rules/tally { Tally, package_tally, tally }
+import ../words { stay_text, treatments_text }
+import ./guest_list { Pips }
+import ./treatment_icon { TreatmentIcon }
+
+pub view PackagePanel(entry: Entry) {
+  live total = package_tally(desk.spa, entry.id)
+  live left_over = Forecast(desk.spa, entry.id, clock.now).left_over()
+
+  guest = entry.guest
+
+  <section class="panel package" aria-label="Package">
+    <header>
+      <h2>{guest.name}</h2>
+      <p class="muted">"Room {guest.room} · {guest.package.label} · {stay_text(guest.stay)}"</p>
+    </header>
+    <Sum tally={@total} bought={guest.package.size()}/>
+    <ul>
+      for treatment in guest.package.treatments() {
+        <li><Ticket guest={entry.id} treatment={treatment}/></li>
+      }
+    </ul>
+    <Outlook unplaced={@total.unplaced} left_over={@left_over}/>
+  </section>
+}
+
+view Sum(tally: Tally, bought: Int) {
+  <p class="sum">
+    <span><b>{tally.used}</b>" " <small><i class="pip used"></i>"used"</small></span>
+    " + "
+    <span><b>{tally.booked}</b>" " <small><i class="pip booked"></i>"booked"</small></span>
+    " + "
+    <span><b>{tally.unplaced}</b>" " <small><i class="pip unplaced"></i>"unplaced"</small></span>
+    " = "
+    <span><b>{bought}</b>" " <small>"bought"</small></span>
+  </p>
+}
+
+view Ticket(guest: GuestId, treatment: Treatment) {
+  live count = tally(desk.spa, guest, treatment)
+
+  <div class="ticket" data-treatment={treatment.name}>
+    <TreatmentIcon treatment={treatment}/>
+    <strong>
+      {treatment.label}
+      if treatment.is_hot() {
+        <span class="hot" data-tip="A hot treatment"><Icon name={icons.flame}/></span>
+      }
+    </strong>
+    <Pips tally={@count}/>
+  </div>
+}
+
+view Outlook(unplaced: Int, left_over: Int) {
+  <p class="outlook" class.bad={left_over > 0} role="status">
+    <Icon name={if left_over > 0 { icons.triangle_alert } else { icons.circle_check }}/>
+    if left_over > 0 {
+      "Too few days: {treatments_text(left_over)} won't fit."
+    } else if unplaced > 0 {
+      "The rest still fits in the stay."
+    } else {
+      "The whole package is placed."
+    }
+  </p>
+}

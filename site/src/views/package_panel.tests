@@ -1,0 +1,37 @@
+import test_tabs { css, wait }
+import ../pages { choose_guest, open_with, sum }
+import ../rules/fixtures { at }
+
+with test_tabs
+
+test "the package is counted for the chosen guest alone" {
+  tab = open_with([
+    at(10_00, :mud, :heviz),
+    at(9_00, :herbal, :sisi, day: 1),
+    at(13_00, :mud, :heviz, guest: 2),
+  ])
+  expect tab.is_visible("Room 12 · Classic cure · Mar 1 – Mar 5")
+  expect sum(tab) == "0 2 8 10"
+  expect tab.count(css(".ticket[data-treatment=mud] .pip.booked")) == 1
+  expect tab.count(css(".ticket[data-treatment=mud] .pip.unplaced")) == 2
+  expect tab.texts(css(".need")) == ["8 to place", "3 to place"]
+  choose_guest(tab, "Béla Papp")
+  expect sum(tab) == "0 1 3 4"
+}
+
+test "a warning comes by itself when the day's last mud slot passes" {
+  tab = open_with([])
+  wait(390m)
+  expect tab.is_visible("The rest still fits in the stay.")
+  wait(61s)
+  expect tab.is_visible("Too few days: 1 treatment won't fit.")
+  expect tab.texts(css(".need")) == ["1 won't fit", "4 to place"]
+}
+
+test "a guest is found by room, or by name without its accents" {
+  tab = open_with([])
+  tab.type("Find a guest", each("bela", "7"))
+  expect tab.texts(css(".guest strong")) == ["Béla Papp"]
+  tab.type("Find a guest", "zz")
+  expect tab.is_visible("No guest has that name or room.")
+}

@@ -1,0 +1,67 @@
+.guest-list { display: grid; grid-template-columns: minmax(0, 1fr); gap: 0.6rem }
+.guest-list ul, .package ul { display: grid; grid-template-columns: minmax(0, 1fr); gap: 0.25rem; margin: 0; padding: 0; list-style: none }
+.guest-list ul { max-height: 48rem; overflow: auto }
+.guest-list li, .package li { margin: 0 }
+
+.guest {
+  display: grid;
+  grid-template-columns: minmax(0, 1fr) auto;
+  align-items: center;
+  gap: 0 0.25rem;
+  grid-auto-rows: 1.2rem;
+  width: 100%;
+  padding: 0.45rem 0.6rem;
+  border: 1px solid transparent;
+  border-radius: 0.6rem;
+  outline-offset: -2px;
+}
+.guest strong { overflow: hidden; text-overflow: ellipsis; white-space: nowrap }
+.guest small { color: var(--muted-foreground); font-size: 0.72rem; text-align: end }
+.guest .need { color: var(--poor); font-weight: 600 }
+.guest .need.bad { color: var(--bad) }
+.guest:hover { background: var(--shade) }
+.guest[aria-pressed=true] { border-color: var(--line); background: var(--sheet); box-shadow: inset 3px 0 var(--gold) }
+.guest .pips { --pip: 6px; gap: 1px }
+
+.pips { display: flex; gap: 3px }
+.pip {
+  --color: var(--ink, var(--primary-text));
+  display: inline-block;
+  flex: none;
+  width: var(--pip, 9px);
+  height: var(--pip, 9px);
+  border: 1px solid var(--color);
+  border-radius: 50%;
+}
+.pip.used { background: var(--color) }
+.pip.booked { background: linear-gradient(to top, var(--color) 50%, transparent 0) }
+
+.package { display: grid; grid-template-columns: minmax(0, 1fr); gap: 0.7rem }
+.package h2 { font-size: 1.4rem; overflow-wrap: anywhere }
+.package p { margin: 0; font-size: 0.8rem }
+
+.sum { display: flex; justify-content: space-between; align-items: baseline; color: var(--muted-foreground) }
+.sum span { text-align: center; white-space: nowrap }
+.sum b { display: block; color: var(--foreground); font-size: 1.4rem; line-height: 1.1 }
+.sum small { font-size: 0.72rem }
+.sum .pip { --pip: 8px; margin-right: 3px }
+
+.ticket {
+  display: flex;
+  align-items: center;
+  gap: 0.4rem;
+  width: 100%;
+  min-height: 2.25rem;
+  padding: 0 0.4rem 0 0.55rem;
+  border-radius: 0.5rem;
+  background: var(--wash);
+  color: var(--ink);
+  font-size: 0.8rem;
+  user-select: none;
+}
+.ticket strong { display: flex; flex: 1; align-items: center; gap: 0.15rem; white-space: nowrap }
+.hot { display: inline-flex; color: var(--bad) }
+.hot svg { width: 0.8rem; height: 0.8rem }
+
+.outlook { display: flex; align-items: center; gap: 0.4rem; color: var(--good); font-weight: 600 }
+.outlook.bad { color: var(--bad) }

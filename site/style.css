@@ -1,6 +1,7 @@
 @import "stet/look";
 @import "./styles/board.css";
 @import "./styles/guests.css";
+@import "./styles/slots.css";
 
 @palette { color: #12646b; gray: warm }
 

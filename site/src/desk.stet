@@ -1,9 +1,13 @@
 // The spa as this browser has saved it, and every change that the receptionist can make.
 import locale
 import storage
+import widgets/toasts
 import ./clock
-import ./rules/booking { GuestId }
+import ./reasons { reason }
+import ./rules/booking { Booking, GuestId, Now }
 import ./rules/guest { Guest }
+import ./rules/objection { Objection }
+import ./rules/slots { Request }
 import ./rules/spa { Spa }
 import ./sample { sample_spa }
 
@@ -25,4 +29,24 @@ fn by_name(spa: Spa) -> List<Entry> {
 
 task welcome {
   if @store.found is none and not @store.is_unreadable { @store.set(sample_spa(clock.now)) }
+}
+
+// Every change goes through here. It's made to the newest saved spa, and one that fails is dropped.
+fn change<R: Owned>(make: pure fn(edit Spa, Now) -> R fails Objection) -> R fails Objection {
+  now = clock.read_clock()
+  @store.change(spa => make(edit spa, now))
+}
+
+// Tells the receptionist if the change is refused, and returns whether it was made.
+fn attempt(make: pure fn(edit Spa, Now) fails Objection) -> ignorable Bool {
+  change(make) catch objection {
+    toasts.show(reason(objection), kind: :error)
+    return false
+  }
+
+  true
+}
+
+pub fn take_slot(request: Request, booking: Booking) -> Bool {
+  attempt((spa, now) => slots.take_slot(edit spa, request, booking, now))
 }

@@ -4,6 +4,7 @@ import test_tabs { BrowserTab, css, open_blank_tab }
 import ./rules/booking { Booking }
 import ./rules/fixtures { dawn, guest_with, spa_with }
 import ./rules/guest { Guest }
+import ./rules/house { Treatment }
 import ./rules/spa { Spa }
 
 pub fn open_spa(spa: Spa) -> BrowserTab {
@@ -31,3 +32,16 @@ pub fn rows(tab: BrowserTab, selector: Str) -> Text {
 pub fn sum(tab: BrowserTab) -> Text { tab.texts(css(".sum b")).join(" ") }
 
 pub fn choose_guest(tab: BrowserTab, name: Str) { tab.click(css(".guest strong", text: name)) }
+
+pub fn pick(tab: BrowserTab, treatment: Treatment) {
+  tab.click(css(".ticket[data-treatment={treatment.name}]"))
+}
+
+pub fn hint(tab: BrowserTab) -> Text { tab.texts(css(".hand-bar p")).join("") }
+
+// The chosen guest's treatments on the day that's shown, such as "Mud pack 10:00".
+pub fn guest_day(tab: BrowserTab) -> List<Text> {
+  names = tab.texts(css(".guest-lane .chosen strong"))
+  times = tab.texts(css(".guest-lane .chosen span"))
+  List.filled_by(names.size, i => "{names[i]} {times[i]}")
+}

@@ -2,6 +2,7 @@
 import ./clock
 import ./desk { Entry }
 import ./rules/booking { Day, GuestId }
+import ./rules/forecast { Forecast }
 
 // Until another day is chosen, the page follows today, even past midnight.
 var chosen_day: Day? = none
@@ -11,6 +12,9 @@ pub live day = @chosen_day else clock.now.day
 
 pub live entry: Entry? =
   desk.register.first_where(it => it.id == @chosen_guest) else desk.current.first()
+
+// How many of the chosen guest's treatments no longer fit in their stay.
+pub live left_over = @entry.map(it => Forecast(desk.spa, it.id, clock.now).left_over()) else 0
 
 // Also turns to the nearest day of the guest's stay.
 pub fn show_guest(id: GuestId) {

@@ -1,8 +1,9 @@
 // How the page writes times, dates and counts.
 import locale
 import time
-import ./rules/booking { Day }
+import ./rules/booking { Booking, Day }
 import ./rules/guest { Stay }
+import ./rules/house { Treatment }
 
 pub fn time_text(minute: Int) -> Text { "{(minute / 60).zero_pad(2)}:{(minute % 60).zero_pad(2)}" }
 
@@ -20,6 +21,13 @@ pub fn stay_text(stay: Stay) -> Text {
   if stay.days == 1 { return short_day(stay.first_day) }
   "{short_day(stay.first_day)} – {short_day(stay.last_day())}"
 }
+
+pub fn slot_text(booking: Booking) -> Text {
+  "{weekday(booking.day)} {time_text(booking.start)}, {booking.place.label}"
+}
+
+// A treatment's name in the middle of a sentence.
+pub fn name_of(treatment: Treatment) -> Text { treatment.label.lower_ascii() }
 
 pub fn treatments_text(count: Int) -> Text { count.with_noun("treatment", "treatments") }
 

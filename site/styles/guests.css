@@ -60,6 +60,13 @@
   user-select: none;
 }
 .ticket strong { display: flex; flex: 1; align-items: center; gap: 0.15rem; white-space: nowrap }
+.ticket .stub { display: grid; place-items: center; align-self: stretch; width: 2.9rem; padding-left: 0.35rem; border-left: 2px dashed var(--sheet); font-weight: 700 }
+.ticket:enabled:hover { box-shadow: 0 0 0 1.5px var(--hue) }
+.ticket[aria-pressed=true] { background: var(--ink); color: var(--sheet) }
+.ticket[aria-pressed=true] .pip { --color: var(--sheet) }
+.ticket[aria-pressed=true] .hot { color: inherit }
+.ticket:disabled { background: color-mix(in oklab, var(--wash) 35%, var(--sheet)); opacity: 1; cursor: default }
+.ticket:disabled strong { font-weight: 400 }
 .hot { display: inline-flex; color: var(--bad) }
 .hot svg { width: 0.8rem; height: 0.8rem }
 

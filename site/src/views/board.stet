@@ -2,10 +2,12 @@
 import icons { Icon }
 import ../clock
 import ../desk { Entry }
+import ../hand
 import ../rules/booking { Booking }
-import ../rules/house { Place, closing_time, opening_time, slot_minutes }
+import ../rules/house { Place, closing_time, is_given_at, opening_time, slot_minutes }
 import ../selection
 import ../words { span_text, time_text }
+import ./open_slots { Closures, Offers, Preview }
 import ./treatment_icon { TreatmentIcon }
 
 live bookings = desk.spa.bookings.filter(it => it.day == selection.day).sorted_by(it => it.start)
@@ -14,7 +16,7 @@ live bookings = desk.spa.bookings.filter(it => it.day == selection.day).sorted_b
 pub fn grid_line(minute: Int) -> Int { (minute - opening_time) / slot_minutes + 1 }
 
 pub view Board() {
-  <div id="board" class="board" tabindex="-1">
+  <div id="board" class="board" class.choosing={hand.request is not none} tabindex="-1">
     <Hours/>
     if selection.entry is some(entry) { <GuestLane entry={entry}/> }
     for place in Place.all { <PlaceLane place={place}/> }
@@ -47,26 +49,41 @@ view GuestLane(entry: Entry) {
         <Block booking={booking} title={booking.treatment.label}/>
         <Tail kind="rest" from={booking.end()} to={booking.rested()}/>
       }
+      if hand.aim is some(offer) {
+        <Preview booking={offer.booking} tail="rest" until={offer.booking.rested()}/>
+      }
     </div>
   </section>
 }
 
 view PlaceLane(place: Place) {
-  <section class="lane" data-place={place.name} aria-label="{place.label}, {place.kind}">
+  is_unsuited = hand.request is some(request) and not is_given_at(request.treatment(), place)
+
+  <section
+    class="lane"
+    class.unsuited={is_unsuited}
+    data-place={place.name}
+    aria-label="{place.label}, {place.kind}"
+  >
     <header><strong>{place.label}</strong><small>{place.kind}</small></header>
     <div class="track">
       <TimeGone/>
+      <Closures place={place}/>
       for booking in @bookings if booking.place == place key booking.start {
         guest = desk.spa.guests.get(booking.guest) else continue
         <Block booking={booking} title={guest.name}/>
         <Tail kind="cleaning" from={booking.end()} to={booking.cleaned()}/>
+      }
+      <Offers place={place}/>
+      if hand.aim is some(offer) and offer.booking.place == place {
+        <Preview booking={offer.booking} tail="cleaning" until={offer.booking.cleaned()}/>
       }
     </div>
   </section>
 }
 
 // The rest or the cleaning that follows a treatment.
-view Tail(kind: Literal, from: Int, to: Int) {
+pub view Tail(kind: Literal, from: Int, to: Int) {
   if from == to { return }
   <div
     class="tail {kind}"

@@ -1,18 +1,18 @@
 // The chosen guest's package: what's used, what's booked and what's still to be placed.
 import icons { Icon }
-import ../clock
 import ../desk { Entry }
+import ../hand
 import ../rules/booking { GuestId }
-import ../rules/forecast { Forecast }
 import ../rules/house { Treatment }
+import ../rules/slots { Request }
 import ../rules/tally { Tally, package_tally, tally }
-import ../words { stay_text, treatments_text }
+import ../selection
+import ../words { name_of, stay_text, treatments_text }
 import ./guest_list { Pips }
 import ./treatment_icon { TreatmentIcon }
 
 pub view PackagePanel(entry: Entry) {
   live total = package_tally(desk.spa, entry.id)
-  live left_over = Forecast(desk.spa, entry.id, clock.now).left_over()
 
   guest = entry.guest
 
@@ -27,7 +27,7 @@ pub view PackagePanel(entry: Entry) {
         <li><Ticket guest={entry.id} treatment={treatment}/></li>
       }
     </ul>
-    <Outlook unplaced={@total.unplaced} left_over={@left_over}/>
+    <Outlook unplaced={@total.unplaced} left_over={selection.left_over}/>
   </section>
 }
 
@@ -45,8 +45,17 @@ view Sum(tally: Tally, bought: Int) {
 
 view Ticket(guest: GuestId, treatment: Treatment) {
   live count = tally(desk.spa, guest, treatment)
+  live request = Request.place(guest, treatment)
+  live is_held = hand.request == @request
 
-  <div class="ticket" data-treatment={treatment.name}>
+  <button
+    class="plain ticket"
+    data-treatment={treatment.name}
+    aria-label="Place a {name_of(treatment)}, {@count.unplaced} left"
+    aria-pressed={@is_held}
+    disabled={@count.unplaced == 0}
+    on.click={if @is_held { hand.put_down() } else { hand.pick_up(@request) }}
+  >
     <TreatmentIcon treatment={treatment}/>
     <strong>
       {treatment.label}
@@ -55,7 +64,10 @@ view Ticket(guest: GuestId, treatment: Treatment) {
       }
     </strong>
     <Pips tally={@count}/>
-  </div>
+    <span class="stub">
+      if @count.unplaced > 0 { "Place" } else { <Icon name={icons.check}/> }
+    </span>
+  </button>
 }
 
 view Outlook(unplaced: Int, left_over: Int) {

@@ -1,0 +1,64 @@
+// The treatment that the receptionist has picked up, and where it could go.
+import widgets/toasts
+import ./clock
+import ./desk
+import ./rules/booking { Booking, Day }
+import ./rules/forecast { Forecast }
+import ./rules/openings { Offer, Openings, Verdict, openings, verdict }
+import ./rules/slots { Request }
+import ./rules/tally { tally }
+import ./selection
+import ./words { slot_text, treatments_text }
+
+var picked: Request? = none
+var pointed_at: Booking? = none
+
+pub live request = if @picked is some(it) and still_stands(it) { @picked } else { none }
+
+live forecast = @request.map(it => Forecast.during(desk.spa, it, clock.now))
+pub live shown = openings_on(selection.day)
+
+// The open slot that has the pointer or the focus.
+pub live aim = @shown.offers.first_where(offer => offer.booking == @pointed_at)
+
+// Choosing another guest ends a request, and so can Undo or another tab.
+fn still_stands(request: Request) -> Bool {
+  if request.guest() != selection.entry?.id { return false }
+  match request {
+    :place(guest, treatment) => tally(desk.spa, guest, treatment).unplaced > 0
+    :move(booking) => desk.spa.bookings.has(booking)
+  }
+}
+
+task forget_ended_request {
+  run while @picked is not none and @request is none
+
+  put_down()
+}
+
+pub fn openings_on(day: Day) -> Openings {
+  (some(held), some(ahead)) = (@request, @forecast) else return Openings {}
+  openings(desk.spa, held, ahead, day, clock.now)
+}
+
+pub fn verdict_on(left_over: Int) -> Verdict { verdict(left_over, selection.left_over) }
+
+pub fn pick_up(request: Request) { (@picked, @pointed_at) = (request, none) }
+
+pub fn put_down() { (@picked, @pointed_at) = (none, none) }
+
+pub fn point_at(booking: Booking?) { @pointed_at = booking }
+
+pub fn take_offer(take offer: Offer) {
+  held = copy (@request else return)
+  is_worse = verdict_on(offer.left_over) == :worse
+  if not desk.take_slot(held, offer.booking) { return }
+  put_down()
+
+  done = "{offer.booking.treatment.label}: {slot_text(offer.booking)}."
+  if is_worse {
+    toasts.show("{done} Now {treatments_text(offer.left_over)} won't fit.", kind: :warning)
+  } else {
+    toasts.show(done, kind: :success)
+  }
+}

@@ -1,0 +1,47 @@
+// Why something can't be done, in words for the receptionist.
+import ./rules/house { closing_time, cooling_minutes, max_hot_per_day, max_per_day }
+import ./rules/objection { Objection }
+import ./words { name_of, short_day, span_text, time_text }
+
+pub fn reason(objection: Objection) -> Text {
+  match objection {
+    :wrong_place => "That treatment isn't given there."
+    :after_closing => "With its rest and cleaning, it would run past {time_text(closing_time)}."
+    :too_soon_again(other) if other.treatment.days_apart == 1 =>
+      "The guest already has a {name_of(other.treatment)} that day."
+    :too_soon_again(other) => "It needs a clear day between it and the {name_of(other.treatment)} on {short_day(other.day)}."
+    :day_full => "The guest already has {max_per_day} treatments that day."
+    :too_many_hot => "The guest already has {max_hot_per_day} hot treatments that day."
+    :guest_held(other) =>
+      "The {name_of(other.treatment)} holds the guest {span_text(other.start, other.rested())}."
+    :not_cooled(other) => "It has to be {cooling_minutes / 60} hours clear of the {name_of(other.treatment)} at {time_text(other.start)}, since both are hot."
+    :place_held(other) =>
+      "{other.place.label} is taken {span_text(other.start, other.cleaned())}, cleaning included."
+    :needs_soak => "A massage needs a soak earlier the same day."
+    :strands_massage => "That would leave a massage with no soak before it."
+    :in_the_past => "That time has passed."
+    :outside_stay => "The guest isn't staying that day."
+    :none_left => "The package has none of those left."
+    :already_used => "That treatment has been used."
+    :not_started => "That treatment hasn't started yet."
+    :left_outside_stay(other) =>
+      "The {name_of(other.treatment)} on {short_day(other.day)} would be outside the stay."
+    :left_unpaid(other) =>
+      "That package has fewer {name_of(other.treatment)}s than are already booked or used."
+    :gone => "That has been changed in another tab."
+  }
+}
+
+// A word or two, to fit in a lane.
+pub table short_reason(objection: Objection) -> Str {
+  :after_closing     => "Too late"
+  :too_soon_again(_) => "Too close to another"
+  :day_full          => "Day is full"
+  :too_many_hot      => "Enough heat"
+  :guest_held(_)     => "Guest is busy"
+  :not_cooled(_)     => "Time to cool"
+  :needs_soak        => "Soak first"
+  :strands_massage   => "Massage needs it"
+  :outside_stay      => "Not staying"
+  _                  => ""
+}

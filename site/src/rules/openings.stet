@@ -1,0 +1,52 @@
+// What the board draws while a treatment is in hand: a day's open slots, and its closed stretches.
+import ./booking { Booking, Day, Now }
+import ./forecast { Forecast }
+import ./house { Place, slot_minutes }
+import ./objection { Objection }
+import ./slots { Request, Slot, is_open, slots_at }
+import ./spa { Spa }
+
+// `left_over` is how much of the package would no longer fit in the stay after this booking.
+pub data Offer { booking: Booking, left_over: Int }
+
+// The treatment can't start here, from one time up to another, for a single reason.
+pub data Closure { place: Place, from: Int, to: Int, objection: Objection }
+
+pub data Openings { offers: List<Offer> = [], closures: List<Closure> = [] }
+
+pub fn openings(spa: Spa, request: Request, forecast: Forecast, day: Day, now: Now) -> Openings {
+  claim every offer in result.offers { is_open(spa, request, offer.booking, now) }
+
+  slots = request.treatment().places().flat_map(place => slots_at(spa, request, place, day, now))
+  open = slots.filter(slot => slot.objection is none).map(slot => slot.booking)
+  left_over = forecast.left_over_after(open)
+  Openings {
+    offers: List.filled_by(open.size, i => Offer { booking: open[i], left_over: left_over[i] }),
+    closures: closures(slots),
+  }
+}
+
+fn closures(slots: [Slot]) -> List<Closure> {
+  var found = List<Closure>()
+  for slot in slots {
+    objection = slot.objection else continue
+    (place, from) = (slot.booking.place, slot.booking.start)
+    if found.last() is some(last)
+        and last.place == place
+        and last.to == from
+        and last.objection == objection {
+      found[found.size - 1].to += slot_minutes
+    } else {
+      found.push(Closure { place, from, to: from + slot_minutes, objection })
+    }
+  }
+
+  found
+}
+
+// A package can be short of days already, and then a slot is either no worse or worse.
+pub type Verdict = fits | no_worse | worse
+
+pub fn verdict(left_over: Int, left_over_before: Int) -> Verdict {
+  if left_over == 0 { :fits } else if left_over <= left_over_before { :no_worse } else { :worse }
+}

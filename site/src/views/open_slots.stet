@@ -1,0 +1,105 @@
+// What the board gains while a treatment is in hand.
+import icons { Icon }
+import ../hand
+import ../reasons { reason, short_reason }
+import ../rules/booking { Booking }
+import ../rules/house { Place }
+import ../rules/openings { Closure, Offer }
+import ../rules/slots { Request }
+import ../words { name_of, slot_text, time_text, treatments_text }
+import ./board { Tail, grid_line }
+import ./treatment_icon { TreatmentIcon }
+
+pub view Closures(place: Place) {
+  for closure in hand.shown.closures if closure.place == place key closure.from {
+    <div
+      class="closure"
+      style.grid-row="{grid_line(closure.from)} / {grid_line(closure.to)}"
+      data-tip={reason(closure.objection)}
+    >
+      {short_reason(closure.objection)}
+    </div>
+  }
+}
+
+pub view Offers(place: Place) {
+  for offer in hand.shown.offers if offer.booking.place == place key offer.booking.start {
+    <OpenSlot offer={offer}/>
+  }
+}
+
+view OpenSlot(offer: Offer) {
+  booking = offer.booking
+  shortfall = if offer.left_over > 0 { ", {offer.left_over} won't fit" } else { "" }
+
+  <button
+    class="plain slot"
+    data-verdict={hand.verdict_on(offer.left_over).name}
+    style.grid-row="{grid_line(booking.start)}"
+    aria-label="{booking.place.label} at {time_text(booking.start)}{shortfall}"
+    on.pointerenter={hand.point_at(booking)}
+    on.pointerleave={hand.point_at(none)}
+    on.focus={hand.point_at(booking)}
+    on.click={hand.take_offer(offer)}
+  >
+    {time_text(booking.start)}
+    if offer.left_over > 0 { <b>"−{offer.left_over}"</b> }
+  </button>
+}
+
+// The booking that the slot under the pointer would make, with its rest or its cleaning.
+pub view Preview(booking: Booking, tail: Literal, until: Int) {
+  <div
+    class="block preview"
+    data-treatment={booking.treatment.name}
+    style.grid-row="{grid_line(booking.start)} / {grid_line(booking.end())}"
+  >
+    <strong>{booking.treatment.label}</strong>
+    <span>{time_text(booking.start)}</span>
+  </div>
+  <Tail kind={tail} from={booking.end()} to={until}/>
+}
+
+// This is always there, so that the board doesn't jump when something is picked up.
+pub view HandBar() {
+  <div class="hand-bar" data-treatment={hand.request.map(it => it.treatment().name)}>
+    if hand.request is some(request) {
+      <TreatmentIcon treatment={request.treatment()}/>
+      <p role="status">{advice(request)}</p>
+      <button class="small" on.click={hand.put_down()}>"Put it down"</button>
+    } else {
+      <Icon name={icons.pointer}/>
+      <p role="status">"Pick a treatment from the package to see where it can go."</p>
+    }
+  </div>
+}
+
+fn advice(request: Request) -> Text {
+  name = name_of(request.treatment())
+  if hand.aim is some(offer) {
+    return "{slot_text(offer.booking)}. {outcome(offer.left_over)}"
+  }
+
+  left_overs = hand.shown.offers.map(offer => offer.left_over)
+  fewest = left_overs.min() else return "No slot for the {name}. {main_reason(hand.shown.closures)}"
+  if fewest > 0 {
+    return "Every slot on this day leaves too few days for the rest of the package."
+  }
+
+  if left_overs.any(it => it > 0) {
+    return "Choose a slot for the {name}. Those with a minus leave too few days for the rest."
+  }
+
+  "Choose a slot for the {name}. All of them leave room for the rest."
+}
+
+fn outcome(left_over: Int) -> Text {
+  if left_over == 0 { return "The rest of the package still fits." }
+  "Leaves too few days: {treatments_text(left_over)} won't fit."
+}
+
+// The reason that closes the longest stretch, looking at the time that's still to come first.
+fn main_reason(closures: [Closure]) -> Text {
+  longest = closures.max_by(it => (it.objection != :in_the_past, it.to - it.from)) else return ""
+  reason(longest.objection)
+}

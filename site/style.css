@@ -2,6 +2,7 @@
 @import "./styles/board.css";
 @import "./styles/guests.css";
 @import "./styles/slots.css";
+@import "./styles/stay.css";
 
 @palette { color: #12646b; gray: warm }
 

@@ -9,6 +9,7 @@ import ./views/day_bar { DayBar }
 import ./views/guest_list { GuestList }
 import ./views/open_slots { HandBar }
 import ./views/package_panel { PackagePanel }
+import ./views/stay_strip { StayStrip }
 
 view Page() {
   <div class="app" on.keydown.escape={hand.put_down()}>
@@ -19,6 +20,7 @@ view Page() {
       <GuestList/>
       <section class="day" aria-label="Booking board">
         <DayBar/>
+        if selection.entry is some(entry) { <StayStrip entry={entry}/> }
         <HandBar/>
         <Board/>
       </section>

@@ -1,5 +1,6 @@
 // A booking board for the bath house of a thermal hotel.
 import icons { Icon }
+import widgets/dialog
 import widgets/toasts
 import widgets/tooltips
 import ./hand
@@ -26,6 +27,7 @@ view Page() {
       </section>
       if selection.entry is some(entry) { <aside><PackagePanel entry={entry}/></aside> }
     </main>
+    <dialog.ConfirmDialog/>
     <toasts.ToastList/>
     <tooltips.Tooltips/>
   </div>

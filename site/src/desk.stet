@@ -50,3 +50,14 @@ fn attempt(make: pure fn(edit Spa, Now) fails Objection) -> ignorable Bool {
 pub fn take_slot(request: Request, booking: Booking) -> Bool {
   attempt((spa, now) => slots.take_slot(edit spa, request, booking, now))
 }
+
+pub fn set_used(booking: Booking, is_used: Bool) {
+  attempt((spa, now) => spa.set_used(booking, is_used, now))
+}
+
+// Returns all of these to their package, or none.
+pub fn take_back(bookings: [Booking]) {
+  attempt((spa, _) => {
+    for booking in bookings { spa.take_back(booking) }
+  })
+}

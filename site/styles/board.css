@@ -25,7 +25,7 @@
 
 /* A track has a row for each quarter of an hour. */
 .track { position: relative; display: grid; grid-template: repeat(36, var(--slot)) / minmax(0, 1fr) }
-.track > * { position: relative; grid-column: 1 }
+.track > :not([popover]) { position: relative; grid-column: 1 }
 
 .hours { position: sticky; left: 0; z-index: 3; flex: 0 0 2.7rem; background: var(--sheet) }
 .hours span { padding-top: 2px; color: var(--muted-foreground); text-align: center }
@@ -58,6 +58,8 @@
 }
 .block.chosen { background: var(--ink); color: var(--sheet) }
 .block.chosen .tick { background: var(--sheet); color: var(--ink) }
+.block:hover { box-shadow: 0 0 0 1.5px var(--hue) }
+.block.moving, .block.moving + .tail { opacity: 0.4 }
 .block span { display: flex; align-items: center; gap: 3px }
 .block svg { width: 0.75rem; height: 0.75rem }
 .block .tick { margin: 0 2px 0 auto; padding: 2px; border-radius: 50%; background: var(--ink); color: var(--sheet); stroke-width: 4 }
@@ -72,3 +74,6 @@
 }
 .tail.cleaning { background: repeating-linear-gradient(135deg, var(--line) 0 1.5px, transparent 0 5px) }
 .tail.rest { background: color-mix(in oklab, var(--gold) 42%, var(--sheet)); color: var(--foreground); font-style: italic }
+
+.block-menu { font-size: 0.875rem }
+.block-menu p { max-width: 14rem; margin: 0; padding: 0.4rem 0.5rem; color: var(--muted-foreground); font-size: 0.8rem; line-height: 1.3 }

@@ -166,6 +166,12 @@ pub fn Spa.take_back(edit self, booking: Booking) {
   @bookings = left
 }
 
+// The massage that would have no soak before it, if this booking went.
+pub fn Spa.massage_needing(self, booking: Booking) -> Booking? {
+  others = @without(booking)
+  others.first_where(it => it.guest == booking.guest and lacks_soak(it, others))
+}
+
 // Whether every rule lets one booking take the place of another.
 pub spec fn Spa.may_move(self, from: Booking, to: Booking, now: Now) -> Bool {
   @bookings.has(from)

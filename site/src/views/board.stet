@@ -1,5 +1,4 @@
 // One day of the bath house: a lane for each place, with time running down the page.
-import icons { Icon }
 import ../clock
 import ../desk { Entry }
 import ../hand
@@ -7,8 +6,8 @@ import ../rules/booking { Booking }
 import ../rules/house { Place, closing_time, is_given_at, opening_time, slot_minutes }
 import ../selection
 import ../words { span_text, time_text }
+import ./block { Block }
 import ./open_slots { Closures, Offers, Preview }
-import ./treatment_icon { TreatmentIcon }
 
 live bookings = desk.spa.bookings.filter(it => it.day == selection.day).sorted_by(it => it.start)
 
@@ -45,8 +44,8 @@ view GuestLane(entry: Entry) {
     </header>
     <div class="track">
       <TimeGone/>
-      for booking in @bookings if booking.guest == entry.id key booking.start {
-        <Block booking={booking} title={booking.treatment.label}/>
+      for booking in @bookings if booking.guest == entry.id key (booking.day, booking.start) {
+        <Block booking={booking} title={booking.treatment.label} lane="guest"/>
         <Tail kind="rest" from={booking.end()} to={booking.rested()}/>
       }
       if hand.aim is some(offer) {
@@ -69,9 +68,9 @@ view PlaceLane(place: Place) {
     <div class="track">
       <TimeGone/>
       <Closures place={place}/>
-      for booking in @bookings if booking.place == place key booking.start {
+      for booking in @bookings if booking.place == place key (booking.day, booking.start) {
         guest = desk.spa.guests.get(booking.guest) else continue
-        <Block booking={booking} title={guest.name}/>
+        <Block booking={booking} title={guest.name} lane={place.name}/>
         <Tail kind="cleaning" from={booking.end()} to={booking.cleaned()}/>
       }
       <Offers place={place}/>
@@ -91,22 +90,6 @@ pub view Tail(kind: Literal, from: Int, to: Int) {
     data-tip={span_text(from, to)}
   >
     {kind}
-  </div>
-}
-
-view Block(booking: Booking, title: Str) {
-  <div
-    class="block"
-    class.chosen={booking.guest == selection.entry?.id}
-    data-treatment={booking.treatment.name}
-    style.grid-row="{grid_line(booking.start)} / {grid_line(booking.end())}"
-  >
-    <strong>{title}</strong>
-    <span>
-      <TreatmentIcon treatment={booking.treatment}/>
-      {time_text(booking.start)}
-      if booking.is_used { <Icon name={icons.check} class="tick"/> }
-    </span>
   </div>
 }
 

@@ -1,0 +1,85 @@
+// A booking on the board, and the menu that it opens.
+import icons { Icon }
+import widgets/dialog
+import widgets/menus
+import ../clock
+import ../desk
+import ../hand
+import ../rules/booking { Booking }
+import ../selection
+import ../words { name_of, span_text, time_text }
+import ./board { grid_line }
+import ./treatment_icon { TreatmentIcon }
+
+// `lane` tells apart the two blocks of a booking that's drawn in its guest's lane too.
+pub view Block(booking: Booking, title: Str, lane: Str) {
+  var is_menu_open = false
+
+  guest = desk.spa.guests.get(booking.guest) else return
+  id: HtmlName = "block-{lane}-{booking.start}"
+  summary = "{guest.name}: {name_of(booking.treatment)}, {span_text(booking.start, booking.end())}, {booking.place.label}"
+
+  <button
+    id={id}
+    class="plain block"
+    class.chosen={booking.guest == selection.entry?.id}
+    class.moving={hand.request == :move(booking)}
+    data-treatment={booking.treatment.name}
+    style.grid-row="{grid_line(booking.start)} / {grid_line(booking.end())}"
+    aria-label={if booking.is_used { "{summary}, used" } else { summary }}
+    aria-haspopup="menu"
+    on.click={
+      hand.put_down()
+      selection.show_guest(booking.guest)
+      @is_menu_open = true
+    }
+  >
+    <strong>{title}</strong>
+    <span>
+      <TreatmentIcon treatment={booking.treatment}/>
+      {time_text(booking.start)}
+      if booking.is_used { <Icon name={icons.check} class="tick"/> }
+    </span>
+  </button>
+  if @is_menu_open {
+    <menus.ContextMenu
+      anchor={:element("#{id}")}
+      popup_label={summary}
+      popup_class="block-menu"
+      on.close={@is_menu_open = false}
+    >
+      <p>{summary}</p>
+      <Choices booking={booking}/>
+    </menus.ContextMenu>
+  }
+}
+
+view Choices(booking: Booking) {
+  if booking.is_used {
+    <menus.MenuItem on.click={desk.set_used(booking, false)}>
+      <Icon name={icons.eraser}/>"Mark as not used"
+    </menus.MenuItem>
+  } else {
+    if booking.has_started(clock.now) {
+      <menus.MenuItem on.click={desk.set_used(booking, true)}>
+        <Icon name={icons.stamp}/>"Mark as used"
+      </menus.MenuItem>
+    }
+    <menus.MenuItem on.click={hand.pick_up(:move(booking))}>
+      <Icon name={icons.move}/>"Move"
+    </menus.MenuItem>
+    <menus.MenuItem on.click={take_back(booking)}>
+      <Icon name={icons.ticket}/>"Return to the package"
+    </menus.MenuItem>
+  }
+}
+
+action take_back(booking: Booking) {
+  skip if running
+
+  massage = desk.spa.massage_needing(booking) else return desk.take_back([booking])
+  detail = "The massage at {time_text(massage.start)} needs this soak before it."
+  if await dialog.confirm("Return the massage too?", detail: detail, accept: "Return both") {
+    desk.take_back([massage, booking])
+  }
+}

@@ -1,0 +1,57 @@
+import test_tabs { css }
+import ../pages { guest_day, hint, open_with, sum }
+import ../rules/fixtures { at }
+
+with test_tabs
+
+test "a treatment that has started is marked used, and then can't be moved" {
+  tab = open_with([at(9_00, :mud, :heviz, guest: 2)])
+  tab.click(css("[data-place=heviz] .block"))
+  expect tab.is_visible("Move")
+  tab.click("Mark as used")
+  expect sum(tab) == "1 0 3 4"
+  tab.click(css("[data-place=heviz] .block"))
+  expect not tab.is_visible("Move")
+  tab.click("Mark as not used")
+  expect sum(tab) == "0 1 3 4"
+}
+
+test "a booking is moved to another day" {
+  tab = open_with([at(10_00, :mud, :heviz)])
+  tab.click(css(".guest-lane .block"))
+  expect not tab.is_visible("Mark as used")
+  tab.click("Move")
+  expect tab.texts(css(".stay-day small")) == ["open", "1 won't fit", "open", "1 won't fit", "open"]
+  tab.click(css(".stay-day strong", text: "Wed 3"))
+  tab.click("Hévíz at 08:00")
+  expect guest_day(tab) == ["Mud pack 08:00"] and sum(tab) == "0 1 9 10"
+}
+
+test "a soak can't leave its massage behind" {
+  tab = open_with([at(10_00, :thermal, :sisi), at(11_00, :massage, :ilona)])
+  tab.click(css("[data-place=sisi] .block"))
+  tab.click("Move")
+  tab.click("Next day")
+  expect hint(tab)
+    == "No slot for the thermal bath. That would leave a massage with no soak before it."
+  tab.press("escape")
+  tab.click("Back to today")
+  expect guest_day(tab) == ["Thermal bath 10:00", "Massage 11:00"]
+}
+
+test "returning a soak asks about its massage" {
+  tab = open_with([at(10_00, :thermal, :sisi), at(11_00, :massage, :ilona)])
+  tab.click(css("[data-place=sisi] .block"))
+  tab.click("Return to the package")
+  expect tab.is_visible("The massage at 11:00 needs this soak before it.")
+  (answer, expected) = each(("Cancel", "0 2 8 10"), ("Return both", "0 0 10 10"))
+  tab.click(answer)
+  expect sum(tab) == expected
+}
+
+test "a treatment that was missed goes back to the package" {
+  tab = open_with([at(8_00, :mud, :heviz)])
+  tab.click(css(".guest-lane .block"))
+  tab.click("Return to the package")
+  expect sum(tab) == "0 0 10 10"
+}

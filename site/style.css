@@ -62,6 +62,9 @@ h1, h2, h3 { margin: 0; font-family: var(--font-heading); letter-spacing: 0 }
 }
 .masthead h1 { display: flex; align-items: center; gap: 0.5rem; font-size: 1.4rem; color: inherit }
 .masthead h1 svg { color: var(--gold) }
+.tools { --gap: 0.25rem; margin-inline-start: auto }
+.tools > .ghost { color: white; outline-color: var(--gold) }
+.tools > .ghost:enabled:hover, .tools > .ghost[aria-expanded=true] { background: #ffffff24 }
 
 main { max-width: 110rem; margin: auto; padding: 1rem 1.25rem 2rem }
 .workspace { display: grid; grid-template-columns: 13rem minmax(0, 1fr) 18.5rem; gap: 1rem; align-items: start }

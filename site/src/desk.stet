@@ -1,6 +1,7 @@
 // The spa as this browser has saved it, and every change that the receptionist can make.
 import locale
 import storage
+import extra/undo
 import widgets/toasts
 import ./clock
 import ./reasons { reason }
@@ -11,9 +12,14 @@ import ./rules/slots { Request }
 import ./rules/spa { Spa }
 import ./sample { sample_spa }
 
-live store = storage.slot("spa", Spa())
+var history = undo.History<Spa>.new(max_steps: 50)
+
+// Undoing past another tab's change would erase it.
+live store = storage.slot("spa", Spa(), on.outside_change: @history.clear())
 
 pub live spa = @store.value
+pub live can_undo = @history.can_undo()
+pub live can_redo = @history.can_redo()
 
 pub data Entry { key id: GuestId, guest: Guest }
 
@@ -34,7 +40,11 @@ task welcome {
 // Every change goes through here. It's made to the newest saved spa, and one that fails is dropped.
 fn change<R: Owned>(make: pure fn(edit Spa, Now) -> R fails Objection) -> R fails Objection {
   now = clock.read_clock()
-  @store.change(spa => make(edit spa, now))
+  @store.read_again()
+  before = copy @spa
+  outcome = @store.change(spa => make(edit spa, now))
+  if @spa != before { @history.record(before) }
+  outcome
 }
 
 // Tells the receptionist if the change is refused, and returns whether it was made.
@@ -60,4 +70,16 @@ pub fn take_back(bookings: [Booking]) {
   attempt((spa, _) => {
     for booking in bookings { spa.take_back(booking) }
   })
+}
+
+pub fn undo_change() {
+  @store.read_again()
+  var restored = copy @spa
+  if @history.undo(edit restored) { @store.set(restored) }
+}
+
+pub fn redo_change() {
+  @store.read_again()
+  var restored = copy @spa
+  if @history.redo(edit restored) { @store.set(restored) }
 }

@@ -49,7 +49,7 @@ pub fn put_down() { (@picked, @pointed_at) = (none, none) }
 
 pub fn point_at(booking: Booking?) { @pointed_at = booking }
 
-pub fn take_offer(take offer: Offer) {
+pub fn take_offer(offer: Offer) {
   held = copy (@request else return)
   is_worse = verdict_on(offer.left_over) == :worse
   if not desk.take_slot(held, offer.booking) { return }

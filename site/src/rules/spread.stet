@@ -25,7 +25,7 @@ pub fn spread(treatments: [Treatment], choices: [List<Choice>]) -> Spread {
   room_from = measure_room(choices)
   for left_over in 0..=treatments.size {
     var search = Search { choices, room_from, max_left_over: left_over }
-    start = Position { day: 0, left: treatments, barred: [] }
+    start = Position { day: 0, left: copy treatments, barred: [] }
     if search.finish(start) is some(days) { return Spread { days, left_over } }
   }
 
@@ -93,7 +93,7 @@ fn measure_room(choices: [List<Choice>]) -> List<Room> {
   no_room = Room { total: 0, by_kind: Treatment.all.map(_ => 0), lone_massages: 0 }
   var rooms = List.filled(choices.size + 1, no_room)
   for day, today in reverse choices {
-    var room = rooms[day + 1]
+    var room = copy rooms[day + 1]
     room.total += today.map(choice => choice.size).max() else 0
     if today.has([:massage]) { room.lone_massages += 1 }
     for kind, treatment in Treatment.all {

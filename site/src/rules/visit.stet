@@ -30,7 +30,7 @@ pub fn Visit.arrange(self, treatments: [Treatment]) -> List<Booking>? {
   if treatments.is_empty() { return [] }
   for treatment in treatments {
     first = @first_opening(treatment) else continue
-    after_first = Visit { ..self, earliest: first.rested(), bookings: @bookings + [first] }
+    after_first = Visit { ..self, earliest: first.rested(), bookings: copy @bookings + [first] }
     if after_first.arrange(minus(treatments, [treatment])) is some(later) { return [first] + later }
   }
 

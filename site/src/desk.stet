@@ -6,6 +6,7 @@ import widgets/toasts
 import ./clock
 import ./reasons { reason }
 import ./rules/booking { Booking, GuestId, Now }
+import ./rules/forecast
 import ./rules/guest { Guest }
 import ./rules/objection { Objection }
 import ./rules/slots { Request }
@@ -70,6 +71,11 @@ pub fn take_back(bookings: [Booking]) {
   attempt((spa, _) => {
     for booking in bookings { spa.take_back(booking) }
   })
+}
+
+// Returns how many treatments were booked.
+pub fn plan_the_rest(guest: GuestId, from: Int) -> Int {
+  change((spa, now) => forecast.plan_the_rest(edit spa, guest, from, now))
 }
 
 pub fn undo_change() {

@@ -45,6 +45,15 @@ pub fn verdict_on(left_over: Int) -> Verdict { verdict(left_over, selection.left
 
 pub fn pick_up(request: Request) { (@picked, @pointed_at) = (request, none) }
 
+// If the day that's shown has no slot, this turns to the first of the best days that have one.
+pub fn find_open_day() {
+  if not @shown.offers.is_empty() { return }
+  stay = (selection.entry else return).guest.stay
+  offers =
+    List.filled_by(stay.days, i => stay.first_day + i).flat_map(day => openings_on(day).offers)
+  if offers.min_by(offer => offer.left_over) is some(best) { selection.show_day(best.booking.day) }
+}
+
 pub fn put_down() { (@picked, @pointed_at) = (none, none) }
 
 pub fn point_at(booking: Booking?) { @pointed_at = booking }

@@ -1,5 +1,7 @@
 // The chosen guest's package: what's used, what's booked and what's still to be placed.
 import icons { Icon }
+import widgets/menus
+import widgets/toasts
 import ../desk { Entry }
 import ../hand
 import ../rules/booking { GuestId }
@@ -7,7 +9,7 @@ import ../rules/house { Treatment }
 import ../rules/slots { Request }
 import ../rules/tally { Tally, package_tally, tally }
 import ../selection
-import ../words { name_of, stay_text, treatments_text }
+import ../words { name_of, stay_text, time_text, treatments_text }
 import ./guest_list { Pips }
 import ./treatment_icon { TreatmentIcon }
 
@@ -28,6 +30,7 @@ pub view PackagePanel(entry: Entry) {
       }
     </ul>
     <Outlook unplaced={@total.unplaced} left_over={selection.left_over}/>
+    if @total.unplaced > selection.left_over { <PlanMenu guest={entry.id}/> }
   </section>
 }
 
@@ -48,13 +51,19 @@ view Ticket(guest: GuestId, treatment: Treatment) {
   live request = Request.place(guest, treatment)
   live is_held = hand.request == @request
 
+  fn toggle() {
+    if @is_held { return hand.put_down() }
+    hand.pick_up(@request)
+    hand.find_open_day()
+  }
+
   <button
     class="plain ticket"
     data-treatment={treatment.name}
     aria-label="Place a {name_of(treatment)}, {@count.unplaced} left"
     aria-pressed={@is_held}
     disabled={@count.unplaced == 0}
-    on.click={if @is_held { hand.put_down() } else { hand.pick_up(@request) }}
+    on.click={toggle()}
   >
     <TreatmentIcon treatment={treatment}/>
     <strong>
@@ -81,4 +90,27 @@ view Outlook(unplaced: Int, left_over: Int) {
       "The whole package is placed."
     }
   </p>
+}
+
+table Preference | label: Str     | hour: Int {
+  early          | "Early"        | 8
+  late_morning   | "Late morning" | 10
+  afternoon      | "Afternoon"    | 13
+}
+
+view PlanMenu(guest: GuestId) {
+  <menus.Menu class="primary">
+    view label() { <Icon name={icons.wand_sparkles}/>"Plan the rest" }
+    for it in Preference.all {
+      <menus.MenuItem on.click={plan(guest, it)}>
+        "{it.label}, from about {time_text(it.hour * 60)}"
+      </menus.MenuItem>
+    }
+  </menus.Menu>
+}
+
+fn plan(guest: GuestId, preference: Preference) {
+  hand.put_down()
+  count = desk.plan_the_rest(guest, preference.hour * 60)
+  toasts.show("Booked {treatments_text(count)} over the stay.", kind: :success)
 }

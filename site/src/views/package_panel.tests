@@ -1,5 +1,5 @@
 import test_tabs { css, wait }
-import ../pages { choose_guest, open_with, sum }
+import ../pages { choose_guest, guest_day, open_with, pick, sum }
 import ../rules/fixtures { at }
 
 with test_tabs
@@ -34,4 +34,30 @@ test "a guest is found by room, or by name without its accents" {
   expect tab.texts(css(".guest strong")) == ["Béla Papp"]
   tab.type("Find a guest", "zz")
   expect tab.is_visible("No guest has that name or room.")
+}
+
+test "the rest is planned around what's booked, as one step" {
+  tab = open_with([at(10_00, :mud, :heviz)])
+  tab.click("Plan the rest")
+  tab.click("Afternoon, from about 13:00")
+  expect tab.is_visible("Booked 9 treatments over the stay.") and sum(tab) == "0 10 0 10"
+  expect tab.is_visible("The whole package is placed.") and not tab.is_visible("Plan the rest")
+  expect guest_day(tab)[..2] == ["Mud pack 10:00", "Thermal bath 13:00"]
+  expect tab.is_disabled("Place a mud pack, 0 left")
+  tab.click("Undo")
+  expect sum(tab) == "0 1 9 10"
+}
+
+test "what won't fit stays unplaced" {
+  tab = open_with([at(10_00, :mud, :heviz, day: 1)])
+  tab.click("Plan the rest")
+  tab.click("Early, from about 08:00")
+  expect sum(tab) == "0 9 1 10" and tab.is_visible("Too few days: 1 treatment won't fit.")
+  expect guest_day(tab)[0] == "Thermal bath 09:00"
+}
+
+test "picking a treatment that has no slot today turns to a day that suits it" {
+  tab = open_with([at(10_00, :mud, :heviz)])
+  pick(tab, :mud)
+  expect tab.texts(css(".day-bar h2")) == ["Wednesday, March 3, 2027"]
 }

@@ -3,6 +3,7 @@
 @import "./styles/guests.css";
 @import "./styles/slots.css";
 @import "./styles/stay.css";
+@import "./styles/cards.css";
 
 @palette { color: #12646b; gray: warm }
 
@@ -62,14 +63,37 @@ h1, h2, h3 { margin: 0; font-family: var(--font-heading); letter-spacing: 0 }
 }
 .masthead h1 { display: flex; align-items: center; gap: 0.5rem; font-size: 1.4rem; color: inherit }
 .masthead h1 svg { color: var(--gold) }
+.masthead [role=tablist] { gap: 0.25rem; padding: 0; border: 0; background: none; box-shadow: none }
+.masthead [role=tab] { min-height: 2rem; margin: 0; padding: 0 0.85rem; border: 0; border-radius: 1rem; outline-offset: -2px; outline-color: var(--gold); box-shadow: none; color: white }
+.masthead [role=tab]:hover { background: #ffffff24 }
+.masthead [role=tab][aria-selected=true] { background: #f7f2e8; color: var(--tile) }
 .tools { --gap: 0.25rem; margin-inline-start: auto }
 .tools > .ghost { color: white; outline-color: var(--gold) }
 .tools > .ghost:enabled:hover, .tools > .ghost[aria-expanded=true] { background: #ffffff24 }
 
 main { max-width: 110rem; margin: auto; padding: 1rem 1.25rem 2rem }
-.workspace { display: grid; grid-template-columns: 13rem minmax(0, 1fr) 18.5rem; gap: 1rem; align-items: start }
-.workspace aside { display: grid; grid-template-columns: minmax(0, 1fr); gap: 1rem; align-items: start }
+[role=tabpanel] { padding: 0; outline: none }
+
+.workspace {
+  display: grid;
+  grid-template: "guests day package" auto "guests day card" 1fr / 13rem minmax(0, 1fr) 18.5rem;
+  gap: 1rem;
+  align-items: start;
+}
+.guest-list { grid-area: guests }
+.package { grid-area: package }
+.card-panel { grid-area: card }
 .panel { padding: 1rem; border: 1px solid var(--line); border-radius: 0.75rem; background: var(--sheet) }
-.day { display: grid; grid-template-columns: minmax(0, 1fr); gap: 0.6rem; align-content: start }
+.day { grid-area: day; display: grid; grid-template-columns: minmax(0, 1fr); gap: 0.6rem; align-content: start }
 .day-bar { --gap: 0.25rem }
 .day-bar h2 { margin-inline: 0.25rem 0.5rem; font-size: 1.4rem }
+
+/* Only the cards are printed. */
+@media print {
+  html, body { background: none }
+  main { padding: 0 }
+  .workspace { display: block }
+  .masthead, .guest-list, .package, .day, .day-bar, .card-panel > button { display: none }
+  .day-cards { display: flex; flex-wrap: wrap; gap: 5mm; margin: 0 }
+  .day-card { width: 85mm; min-height: 110mm; box-shadow: none; break-inside: avoid }
+}

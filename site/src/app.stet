@@ -2,17 +2,14 @@
 import icons { Icon }
 import widgets/dialog
 import widgets/shortcuts
+import widgets/tabs
 import widgets/toasts
 import widgets/tooltips
 import ./desk
 import ./hand
-import ./selection
-import ./views/board { Board }
-import ./views/day_bar { DayBar }
-import ./views/guest_list { GuestList }
-import ./views/open_slots { HandBar }
-import ./views/package_panel { PackagePanel }
-import ./views/stay_strip { StayStrip }
+import ./selection { Screen }
+import ./views/card { CardsScreen }
+import ./views/workspace { Workspace }
 
 type Command = undo | redo | put_down
 
@@ -39,6 +36,15 @@ view Page() {
   >
     <header class="masthead">
       <h1><Icon name={icons.waves}/>"Spa Treatment Cards"</h1>
+      <tabs.Tabs
+        id="screens"
+        aria-label="Screens"
+        items={Screen.all}
+        selected={selection.screen}
+        on.select={selection.show_screen(value)}
+      >
+        view label(screen) { {screen.label} }
+      </tabs.Tabs>
       <div class="row tools">
         <button
           class="icon ghost"
@@ -60,15 +66,13 @@ view Page() {
         </button>
       </div>
     </header>
-    <main class="workspace">
-      <GuestList/>
-      <section class="day" aria-label="Booking board">
-        <DayBar/>
-        if selection.entry is some(entry) { <StayStrip entry={entry}/> }
-        <HandBar/>
-        <Board/>
-      </section>
-      if selection.entry is some(entry) { <aside><PackagePanel entry={entry}/></aside> }
+    <main>
+      <tabs.Panel id="screens">
+        match selection.screen {
+          :board => <Workspace/>
+          :cards => <CardsScreen/>
+        }
+      </tabs.Panel>
     </main>
     <dialog.ConfirmDialog/>
     <toasts.ToastList/>

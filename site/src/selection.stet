@@ -4,6 +4,13 @@ import ./desk { Entry }
 import ./rules/booking { Day, GuestId }
 import ./rules/forecast { Forecast }
 
+pub table Screen | label: Str {
+  board          | "Board"
+  cards          | "Cards"
+}
+
+pub var screen = Screen.board
+
 // Until another day is chosen, the page follows today, even past midnight.
 var chosen_day: Day? = none
 var chosen_guest: GuestId? = none
@@ -15,6 +22,8 @@ pub live entry: Entry? =
 
 // How many of the chosen guest's treatments no longer fit in their stay.
 pub live left_over = @entry.map(it => Forecast(desk.spa, it.id, clock.now).left_over()) else 0
+
+pub fn show_screen(screen: Screen) { @screen = screen }
 
 // Also turns to the nearest day of the guest's stay.
 pub fn show_guest(id: GuestId) {

@@ -1,0 +1,25 @@
+// The main screen: the guests, the day's board, and the chosen guest's package and card.
+import ../selection
+import ./board { Board }
+import ./card { CardPanel }
+import ./day_bar { DayBar }
+import ./guest_list { GuestList }
+import ./open_slots { HandBar }
+import ./package_panel { PackagePanel }
+import ./stay_strip { StayStrip }
+
+pub view Workspace() {
+  <div class="workspace">
+    <GuestList/>
+    if selection.entry is some(entry) { <PackagePanel entry={entry}/> }
+    <section class="day" aria-label="Booking board">
+      <DayBar/>
+      if selection.entry is some(entry) {
+        <StayStrip entry={entry}/>
+        <HandBar/>
+      }
+      <Board/>
+    </section>
+    if selection.entry is some(entry) { <CardPanel entry={entry}/> }
+  </div>
+}

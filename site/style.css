@@ -4,6 +4,7 @@
 @import "./styles/slots.css";
 @import "./styles/stay.css";
 @import "./styles/cards.css";
+@import "./styles/form.css";
 
 @palette { color: #12646b; gray: warm }
 

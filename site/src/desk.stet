@@ -78,6 +78,16 @@ pub fn plan_the_rest(guest: GuestId, from: Int) -> Int {
   change((spa, now) => forecast.plan_the_rest(edit spa, guest, from, now))
 }
 
+pub fn check_in(guest: Guest) -> GuestId { change((spa, _) => spa.check_in(guest)) }
+
+pub fn change_guest(id: GuestId, guest: Guest) { change((spa, _) => spa.change_guest(id, guest)) }
+
+pub fn check_out(ids: [GuestId]) {
+  attempt((spa, _) => {
+    for id in ids { spa.check_out(id) }
+  })
+}
+
 pub fn undo_change() {
   @store.read_again()
   var restored = copy @spa

@@ -2,6 +2,8 @@
 .guest-list ul, .package ul { display: grid; grid-template-columns: minmax(0, 1fr); gap: 0.25rem; margin: 0; padding: 0; list-style: none }
 .guest-list ul { max-height: 48rem; overflow: auto }
 .guest-list li, .package li { margin: 0 }
+.new-guest { border: 1px solid var(--primary-text); background: none; color: var(--primary-text); font-weight: 600 }
+.new-guest:hover { background: var(--sheet) }
 
 .guest {
   display: grid;
@@ -15,8 +17,8 @@
   border-radius: 0.6rem;
   outline-offset: -2px;
 }
-.guest strong { overflow: hidden; text-overflow: ellipsis; white-space: nowrap }
-.guest small { color: var(--muted-foreground); font-size: 0.72rem; text-align: end }
+.guest strong, .guest small { overflow: hidden; text-overflow: ellipsis; white-space: nowrap }
+.guest small { max-width: 6rem; color: var(--muted-foreground); font-size: 0.72rem; text-align: end }
 .guest .need { color: var(--poor); font-weight: 600 }
 .guest .need.bad { color: var(--bad) }
 .guest:hover { background: var(--shade) }
@@ -37,6 +39,8 @@
 .pip.booked { background: linear-gradient(to top, var(--color) 50%, transparent 0) }
 
 .package { display: grid; grid-template-columns: minmax(0, 1fr); gap: 0.7rem }
+.package header { display: grid; grid-template-columns: minmax(0, 1fr) auto; align-items: center }
+.package header p { grid-column: 1 / -1; overflow-wrap: anywhere }
 .package h2 { font-size: 1.4rem; overflow-wrap: anywhere }
 .package p { margin: 0; font-size: 0.8rem }
 

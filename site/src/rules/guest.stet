@@ -34,9 +34,9 @@ pub fn Package.treatments(self) -> List<Treatment> {
   Treatment.all.filter(treatment => bought(self, treatment) > 0)
 }
 
-pub type StayDays = Int where 1 <= it <= max_stay_days, "A stay is from 1 to 14 days."
+pub type StayDays = Int where 1 <= it <= max_stay_days
 
-// Stays begin in the years 2000 to 2999, which catches a year that was only half typed.
+// Stays begin in the years 2000 to 2999, which catches most mistyped years.
 pub type FirstDay = Int where 10_957 <= it < 376_200
 
 pub data Stay { first_day: FirstDay, days: StayDays }

@@ -1,18 +1,24 @@
 // The guests who are here or expected, with how far each one's package has got.
+import icons { Icon }
 import text_search
 import ../clock
 import ../desk { Entry }
 import ../rules/forecast { Forecast }
 import ../rules/tally { Tally, package_tally }
 import ../selection
+import ./guest_form { GuestForm }
 
 pub view GuestList() {
   var search = ""
+  var is_checking_in = false
   live found = desk.current.filter(
     it => text_search.contains("{it.guest.name} {it.guest.room}", @search.trim())
   )
 
   <section class="guest-list" aria-label="Guests">
+    <button class="new-guest" on.click={(@is_checking_in, @search) = (true, "")}>
+      <Icon name={icons.user_plus}/>"New guest"
+    </button>
     <input type="search" aria-label="Find a guest" placeholder="Name or room" value={edit @search}/>
     <ul>
       for entry in @found { <li><GuestButton entry={entry}/></li> }
@@ -23,6 +29,9 @@ pub view GuestList() {
       <p class="muted">"No guest has that name or room."</p>
     }
   </section>
+  if @is_checking_in {
+    <GuestForm key="new" entry={none} on.close={@is_checking_in = false}/>
+  }
 }
 
 view GuestButton(entry: Entry) {

@@ -10,10 +10,12 @@ import ../rules/slots { Request }
 import ../rules/tally { Tally, package_tally, tally }
 import ../selection
 import ../words { name_of, stay_text, time_text, treatments_text }
+import ./guest_form { GuestForm }
 import ./guest_list { Pips }
 import ./treatment_icon { TreatmentIcon }
 
 pub view PackagePanel(entry: Entry) {
+  var is_editing = false
   live total = package_tally(desk.spa, entry.id)
 
   guest = entry.guest
@@ -21,6 +23,17 @@ pub view PackagePanel(entry: Entry) {
   <section class="panel package" aria-label="Package">
     <header>
       <h2>{guest.name}</h2>
+      <button
+        class="icon ghost small"
+        aria-label="Change guest"
+        data-tip="Change the stay, package or name"
+        on.click={
+          selection.show_guest(entry.id)
+          @is_editing = true
+        }
+      >
+        <Icon name={icons.pencil}/>
+      </button>
       <p class="muted">"Room {guest.room} · {guest.package.label} · {stay_text(guest.stay)}"</p>
     </header>
     <Sum tally={@total} bought={guest.package.size()}/>
@@ -32,6 +45,9 @@ pub view PackagePanel(entry: Entry) {
     <Outlook unplaced={@total.unplaced} left_over={selection.left_over}/>
     if @total.unplaced > selection.left_over { <PlanMenu guest={entry.id}/> }
   </section>
+  if @is_editing {
+    <GuestForm key={entry.id} entry={entry} on.close={@is_editing = false}/>
+  }
 }
 
 view Sum(tally: Tally, bought: Int) {

@@ -11,7 +11,7 @@ import ./stay_strip { StayStrip }
 pub view Workspace() {
   <div class="workspace">
     <GuestList/>
-    if selection.entry is some(entry) { <PackagePanel entry={entry}/> }
+    if selection.entry is some(entry) { <PackagePanel key={entry.id} entry={entry}/> }
     <section class="day" aria-label="Booking board">
       <DayBar/>
       if selection.entry is some(entry) {

@@ -1,0 +1,155 @@
+// The dialog that checks a guest in, or changes one.
+import widgets/dialog
+import widgets/toasts
+import ../clock
+import ../desk { Entry }
+import ../guest_draft { GuestDraft, Mistake, draft_of }
+import ../reasons { reason }
+import ../rules/booking { GuestId }
+import ../rules/forecast { Forecast }
+import ../rules/guest { Guest, Language, Package, Stay, bought }
+import ../rules/objection { Objection }
+import ../selection
+import ../words { date_of, name_of, stay_text, treatments_text }
+
+// `entry` is none for a new guest. A click outside does nothing, so it can't lose what was typed.
+pub view GuestForm(entry: Entry?, on.close) {
+  var draft = entry.map(it => draft_of(it.guest))
+    else GuestDraft { arrival: date_of(max(selection.day, clock.now.day)) }
+  var are_days_chosen = entry is not none
+  var problem: Text? = none
+
+  fn submit() {
+    save(entry?.id, @draft) catch failure {
+      @problem = match failure {
+        Mistake(mistake) => mistake.message
+        Objection(objection) => reason(objection)
+      }
+
+      return
+    }
+
+    on.close()
+  }
+
+  title = if entry is none { "Check a guest in" } else { "Change a guest" }
+
+  <dialog.AlertDialog class="guest-form" aria-label={title} on.close={on.close()}>
+    <form on.submit={submit()} on.input={@problem = none}>
+      <h2>{title}</h2>
+      <div class="fields">
+        <label>"Name" <input autofocus autocomplete="off" value={edit @draft.name}/></label>
+        <label>"Room" <input autocomplete="off" value={edit @draft.room}/></label>
+      </div>
+      <PackagePicker
+        chosen={@draft.package}
+        on.choose={
+          @draft.package = value
+          if not @are_days_chosen { @draft.days = value.usual_days }
+        }
+      />
+      <div class="fields">
+        <label>"First day" <input type="date" value={edit @draft.arrival}/></label>
+        <label>
+          "Days"
+          <input inputmode="numeric" value={edit @draft.days} on.input={@are_days_chosen = true}/>
+        </label>
+        <label>
+          "Card language"
+          <select value={edit @draft.language}>
+            for language in Language.all { <option value={language.name}>{language.label}</option> }
+          </select>
+        </label>
+      </div>
+      if @problem is some(message) {
+        <p class="alert danger" role="alert">{message}</p>
+      } else {
+        <FitNote id={entry?.id} draft={@draft}/>
+      }
+      <footer>
+        if entry is some(it) {
+          <button
+            type="button"
+            class="ghost danger"
+            on.click={
+              on.close()
+              remove(it)
+            }
+          >
+            "Remove guest"
+          </button>
+        }
+        <button type="button" on.click={on.close()}>"Cancel"</button>
+        <button class="primary">
+          if entry is none { "Check in" } else { "Save" }
+        </button>
+      </footer>
+    </form>
+  </dialog.AlertDialog>
+}
+
+fn save(id: GuestId?, draft: GuestDraft) {
+  if id is some(known) {
+    desk.change_guest(known, draft.finish(none))
+    selection.show_guest(known)
+  } else {
+    selection.show_guest(desk.check_in(draft.finish(clock.now.day)))
+  }
+}
+
+fn remove(entry: Entry) {
+  desk.check_out([entry.id])
+  toasts.show("Removed {entry.guest.name} and their bookings. Undo brings them back.")
+}
+
+view PackagePicker(chosen: Package, on.choose: Package) {
+  <fieldset class="packages">
+    <legend>"Package"</legend>
+    for package in Package.all {
+      <label>
+        <input
+          type="radio"
+          name="package"
+          aria-label={package.label}
+          checked={package == chosen}
+          on.change={on.choose(package)}
+        />
+        <span>
+          <strong>{package.label}</strong>
+          "{package.size()} treatments in {package.usual_days} days"
+          <small>{contents(package)}</small>
+        </span>
+      </label>
+    }
+  </fieldset>
+}
+
+fn contents(package: Package) -> Text {
+  parts =
+    package.treatments().map(it => bought(package, it).with_noun(name_of(it), "{name_of(it)}s"))
+  parts.join(", ")
+}
+
+// Says whether the package would fit before it's sold, given everyone else's bookings.
+view FitNote(id: GuestId?, draft: GuestDraft) {
+  live stay: Stay? = some(draft.stay()) catch _ { none }
+  live trial = @stay.map(it => Guest { name: "", room: "", package: draft.package, stay: it })
+  live left_over = if @trial is some(guest) { left_over_for(id, guest) } else { none }
+
+  if @stay is some(stay) and @left_over is some(count) {
+    <p class="alert fit-note" class.success={count == 0} class.warning={count > 0} role="status">
+      if count == 0 {
+        "The package fits in {stay_text(stay)}."
+      } else {
+        "Too few days: {treatments_text(count)} won't fit in {stay_text(stay)}."
+      }
+    </p>
+  }
+}
+
+fn left_over_for(id: GuestId?, guest: Guest) -> Int? {
+  var trial = copy desk.spa
+  known = id else trial.check_in(guest)
+  trial.change_guest(known, guest) catch _ { return none }
+  Forecast(trial, known, clock.now).left_over()
+}

@@ -1,0 +1,81 @@
+import test_tabs { css }
+import ../pages { open_with, sum }
+import ../rules/fixtures { at }
+
+with test_tabs
+
+test "a guest is checked in, and the board turns to their stay" {
+  tab = open_with([])
+  tab.click("New guest")
+  tab.type("Name", " Klaus Weber ")
+  tab.type("Room", "301")
+  tab.click("Back and joints")
+  tab.type("First day", "2027-03-04")
+  tab.type("Card language", "Deutsch")
+  expect tab.is_visible("The package fits in Mar 4 – Mar 10.")
+  tab.click("Check in")
+  expect tab.is_visible("Room 301 · Back and joints · Mar 4 – Mar 10") and sum(tab) == "0 0 12 12"
+  expect tab.texts(css(".day-card header > *"))
+    == ["Kurkarte", "Klaus Weber", "Donnerstag, 4. März"]
+}
+
+test "days that were typed are kept, and too few are warned of" {
+  tab = open_with([])
+  tab.click("New guest")
+  tab.type("Days", "6")
+  tab.click("Back and joints")
+  expect tab.is_visible("Too few days: 1 treatment won't fit in Mar 1 – Mar 6.")
+}
+
+test "a mistake is named, and a canceled form leaves nothing behind" {
+  tab = open_with([])
+  tab.click("New guest")
+  tab.type("Name", "Klaus")
+  tab.type("Room", "301")
+  (field, typed, message) = each(
+    ("Name", " ", "Give the guest's name."),
+    ("Room", "", "Give the guest's room."),
+    ("Days", "15", "A stay is from 1 to 14 days."),
+    ("Days", "", "A stay is from 1 to 14 days."),
+    ("First day", "", "Choose the first day."),
+    ("First day", "1927-03-01", "Check the first day's year."),
+    ("First day", "2027-02-23", "That stay is already over."),
+  )
+  tab.type(field, typed)
+  tab.click("Check in")
+  expect tab.is_visible(message)
+  tab.click("Cancel")
+  expect tab.count(css(".guest")) == 2
+  tab.click("New guest")
+  expect tab.value("Name") == ""
+}
+
+test "a stay can grow to fit the package, but can't shrink past a booking" {
+  tab = open_with([at(10_00, :mud, :heviz, day: 3)])
+  expect tab.is_visible("Too few days: 1 treatment won't fit.")
+  tab.click("Change guest")
+  tab.type("Days", "3")
+  tab.click("Save")
+  expect tab.is_visible("The mud pack on Mar 4 would be outside the stay.")
+  tab.type("Days", "6")
+  tab.click("Save")
+  expect tab.is_visible("The rest still fits in the stay.") and tab.count(css("dialog")) == 0
+}
+
+test "a removed guest's slots are freed, and Undo brings them back" {
+  tab = open_with([at(10_00, :mud, :heviz)])
+  tab.click("Change guest")
+  tab.click("Remove guest")
+  expect tab.texts(css(".guest strong")) == ["Béla Papp"]
+  expect tab.count(css(".block")) == 0 and tab.count(css("dialog")) == 0
+  tab.click("Undo")
+  expect sum(tab) == "0 1 9 10"
+}
+
+test "the date field itself stops a year that's half typed" {
+  tab = open_with([])
+  tab.click("Change guest")
+  tab.type("First day", "0027-03-01")
+  tab.click("Save")
+  expect tab.count(css("dialog input:invalid")) == 1
+}

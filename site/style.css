@@ -89,7 +89,15 @@ main { max-width: 110rem; margin: auto; padding: 1rem 1.25rem 2rem }
 .day-bar { --gap: 0.25rem }
 .day-bar h2 { margin-inline: 0.25rem 0.5rem; font-size: 1.4rem }
 
-/* Only the cards are printed. */
+.reading { max-width: 68rem; margin: 0.5rem auto }
+.reading h2 { font-size: 1.6rem }
+.house-rules { display: grid; grid-template-columns: repeat(auto-fit, minmax(min(18rem, 100%), 1fr)); gap: 1rem; margin: 0; padding: 0; list-style: none }
+.house-rules li { margin: 0 }
+.house-rules h3 { display: flex; align-items: center; gap: 0.6rem; font-size: 1.15rem }
+.house-rules h3 svg { width: 2rem; height: 2rem; padding: 0.45rem; border-radius: 50%; background: var(--tile); color: var(--gold) }
+.house-rules p { margin: 0.5rem 0 0 }
+
+/* The board is left off a printout, which is for the cards. */
 @media print {
   html, body { background: none }
   main { padding: 0 }

@@ -9,6 +9,8 @@ import ./desk
 import ./hand
 import ./selection { Screen }
 import ./views/card { CardsScreen }
+import ./views/house_rules { HouseRules }
+import ./views/ledger { Ledger }
 import ./views/workspace { Workspace }
 
 type Command = undo | redo | put_down
@@ -71,6 +73,8 @@ view Page() {
         match selection.screen {
           :board => <Workspace/>
           :cards => <CardsScreen/>
+          :guests => <Ledger/>
+          :rules => <HouseRules/>
         }
       </tabs.Panel>
     </main>

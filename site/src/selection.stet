@@ -7,6 +7,8 @@ import ./rules/forecast { Forecast }
 pub table Screen | label: Str {
   board          | "Board"
   cards          | "Cards"
+  guests         | "Guests"
+  rules          | "House rules"
 }
 
 pub var screen = Screen.board

@@ -1,0 +1,86 @@
+// The house's rules for people to read. Its figures come from the same tables as the board's.
+import fields
+import icons { Icon }
+import extra/data_table { column }
+import ../rules/house {
+  Treatment, closing_time, cooling_minutes, max_hot_per_day, max_per_day, opening_time,
+}
+import ../words { name_of, time_text }
+import ./treatment_icon { TreatmentIcon }
+
+pub view HouseRules() {
+  <div class="stack reading">
+    <h2>"The rules of the house"</h2>
+    <ul class="house-rules">
+      <Rule icon={icons.bath} title="Soak before massage">
+        "A massage comes after a soak on the same day. The soaks are {names(it => it.is_soak())}."
+      </Rule>
+      <Rule icon={icons.bed} title="Rest holds the guest">
+        "Nothing is booked for a guest who's resting. Once their room is clean, it can take someone else."
+      </Rule>
+      <Rule icon={icons.sparkles} title="Cleaning holds the room">
+        "Nobody goes in while a place is cleaned. Once its last guest has rested, they can go elsewhere."
+      </Rule>
+      <Rule icon={icons.flame} title="Go easy on the heat">
+        "At most {max_hot_per_day} hot treatments a day, with {cooling_minutes / 60} hours between them. The hot ones are {names(it => it.is_hot())}."
+      </Rule>
+      <Rule icon={icons.calendar_days} title="Spread the cure">
+        "At most {max_per_day} treatments a day, and none twice. There's a clear day between {names(it => it.days_apart > 1, last_joint: ", and between ")}."
+      </Rule>
+      <Rule icon={icons.clock} title="Keep the hours">
+        "The baths open at {time_text(opening_time)}. Treatments, rests and cleaning are all over by {time_text(closing_time)}."
+      </Rule>
+    </ul>
+    <div class="panel"><Timings/></div>
+  </div>
+}
+
+fn names(is_wanted: fn(Treatment) -> Bool, last_joint: Str = " and ") -> Text {
+  plurals = Treatment.all.filter(is_wanted).map(it => "{name_of(it)}s")
+  last = plurals.last() else return "none"
+  "{plurals[..plurals.size - 1].join(", ")}{last_joint}{last}"
+}
+
+view Rule(icon: icons.Drawing, title: Str, children: view()) {
+  <li class="panel"><h3><Icon name={icon}/>{title}</h3><p>children()</p></li>
+}
+
+data Timing { treatment: Treatment, minutes: Int, rest: Int, cleaning: Int, places: Text }
+
+pub Timing is fields.Fields
+
+view Timings() {
+  live timings = Treatment.all.map(it => Timing {
+    treatment: it,
+    minutes: it.minutes,
+    rest: it.rest,
+    cleaning: it.cleaning,
+    places: it.places().map(place => place.label).join(", "),
+  })
+
+  live columns = [
+    column("treatment", "Treatment", sortable: false),
+    column("places", "Where, or with whom", sortable: false),
+    column("minutes", "Minutes", numeric: true),
+    column("rest", "Rest", numeric: true),
+    column("cleaning", "Cleaning", numeric: true),
+  ]
+  live table = data_table.table(@timings, it => it.treatment.name, @columns)
+
+  <data_table.Table table={@table} label="Treatments">
+    view cell(timing, field) {
+      if field == "treatment" {
+        <span class="row">
+          <span class="chips">
+            <span data-treatment={timing.treatment.name}>
+              <TreatmentIcon treatment={timing.treatment}/>
+            </span>
+          </span>
+          {timing.treatment.label}
+        </span>
+      } else {
+        "{@table.cell_text(timing, field)}"
+      }
+    }
+  </data_table.Table>
+}

@@ -1,0 +1,39 @@
+import test_tabs { css }
+import ../pages { open_spa, open_with, sum }
+import ../rules/fixtures { at, guest_with, monday, spa_with }
+import ../rules/guest { Guest, Stay }
+
+with test_tabs
+
+test "the ledger has each guest's figures, and leads to their board" {
+  tab = open_with([
+    at(9_00, :mud, :heviz),
+    at(9_00, :mud, :heviz, day: 2),
+    at(9_00, :mud, :heviz, day: 4),
+  ])
+  tab.click("Stamp Anna Tóth's mud pack as used")
+  tab.click(css("[role=tab]", text: "Guests"))
+  expect tab.texts(css("tbody td, tbody th")).chunks(9).map(cells => cells.join("|")) == [
+    "Anna Tóth|12|Classic cure|Mar 1 – Mar 5|Staying|1|2|7|10",
+    "Béla Papp|7|Weekend soak|Mar 1 – Mar 2|Staying|0|0|4|4",
+  ]
+  tab.click(css("td button, th button", text: "Béla Papp"))
+  expect sum(tab) == "0 0 4 4"
+}
+
+test "only guests whose last day has passed are forgotten" {
+  var spa = spa_with(:weekend, 1)
+  _ = spa.check_in(Guest {
+    ..guest_with(:weekend, 2),
+    name: "Otto",
+    stay: Stay { first_day: monday - 2, days: 2 },
+  })
+
+  tab = open_spa(spa)
+  expect tab.texts(css(".guest strong")) == ["Anna Tóth"]
+  tab.click(css("[role=tab]", text: "Guests"))
+  expect tab.is_visible("Left")
+  tab.click("Forget those who have left")
+  tab.click("Forget")
+  expect tab.texts(css("tbody .link")) == ["Anna Tóth"]
+}

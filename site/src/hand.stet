@@ -49,8 +49,7 @@ pub fn pick_up(request: Request) { (@picked, @pointed_at) = (request, none) }
 pub fn find_open_day() {
   if not @shown.offers.is_empty() { return }
   stay = (selection.entry else return).guest.stay
-  offers =
-    List.filled_by(stay.days, i => stay.first_day + i).flat_map(day => openings_on(day).offers)
+  offers = stay.all_days().flat_map(day => openings_on(day).offers)
   if offers.min_by(offer => offer.left_over) is some(best) { selection.show_day(best.booking.day) }
 }
 

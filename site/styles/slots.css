@@ -48,3 +48,22 @@
 }
 .hand-bar[data-treatment] { position: sticky; top: 0.25rem; z-index: 4 }
 .hand-bar p { flex: 1; margin: 0; font-size: 0.85rem; line-height: 1.2 }
+
+.carried {
+  position: fixed;
+  z-index: 10;
+  display: flex;
+  align-items: center;
+  gap: 0.3rem;
+  padding: 0.3rem 0.6rem;
+  border-radius: 0.5rem;
+  background: var(--ink);
+  box-shadow: 0 6px 16px #0004;
+  color: var(--sheet);
+  font-size: 0.8rem;
+  font-weight: 600;
+  white-space: nowrap;
+  translate: -50% 0.75rem;
+  rotate: -3deg;
+  pointer-events: none;
+}

@@ -42,6 +42,7 @@ pub type FirstDay = Int where 10_957 <= it < 376_200
 pub data Stay { first_day: FirstDay, days: StayDays }
 
 pub fn Stay.last_day(self) -> Day { @first_day + @days - 1 }
+pub fn Stay.all_days(self) -> List<Day> { List.filled_by(@days, i => @first_day + i) }
 pub fn Stay.has(self, day: Day) -> Bool { @first_day <= day <= @last_day() }
 
 // The language of a guest's daily cards.

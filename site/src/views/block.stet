@@ -9,6 +9,7 @@ import ../rules/booking { Booking }
 import ../selection
 import ../words { name_of, span_text, time_text }
 import ./board { grid_line }
+import ./carry
 import ./treatment_icon { TreatmentIcon }
 
 // `lane` tells apart the two blocks of a booking that's drawn in its guest's lane too.
@@ -28,6 +29,9 @@ pub view Block(booking: Booking, title: Str, lane: Str) {
     style.grid-row="{grid_line(booking.start)} / {grid_line(booking.end())}"
     aria-label={if booking.is_used { "{summary}, used" } else { summary }}
     aria-haspopup="menu"
+    on.pointerdown={
+      if not booking.is_used { carry.grab(:move(booking), event.handle, below_top: event.y) }
+    }
     on.click={
       hand.put_down()
       selection.show_guest(booking.guest)

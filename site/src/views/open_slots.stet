@@ -69,7 +69,9 @@ pub view HandBar() {
       <button class="small" on.click={hand.put_down()}>"Put it down"</button>
     } else {
       <Icon name={icons.pointer}/>
-      <p role="status">"Pick a treatment from the package to see where it can go."</p>
+      <p role="status">
+        "Pick a treatment from the package to see where it can go. Drag a booking to move it."
+      </p>
     }
   </div>
 }

@@ -10,6 +10,7 @@ import ../rules/slots { Request }
 import ../rules/tally { Tally, package_tally, tally }
 import ../selection
 import ../words { name_of, stay_text, time_text, treatments_text }
+import ./carry
 import ./guest_form { GuestForm }
 import ./guest_list { Pips }
 import ./treatment_icon { TreatmentIcon }
@@ -79,6 +80,7 @@ view Ticket(guest: GuestId, treatment: Treatment) {
     aria-label="Place a {name_of(treatment)}, {@count.unplaced} left"
     aria-pressed={@is_held}
     disabled={@count.unplaced == 0}
+    on.pointerdown={if @count.unplaced > 0 { carry.grab(@request, event.handle) }}
     on.click={toggle()}
   >
     <TreatmentIcon treatment={treatment}/>

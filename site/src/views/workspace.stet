@@ -2,6 +2,7 @@
 import ../selection
 import ./board { Board }
 import ./card { CardPanel }
+import ./carry
 import ./day_bar { DayBar }
 import ./guest_list { GuestList }
 import ./open_slots { HandBar }
@@ -9,7 +10,7 @@ import ./package_panel { PackagePanel }
 import ./stay_strip { StayStrip }
 
 pub view Workspace() {
-  <div class="workspace">
+  <div class="workspace" on.touchmove={if carry.is_lifted { event.prevent_default() }}>
     <GuestList/>
     if selection.entry is some(entry) { <PackagePanel key={entry.id} entry={entry}/> }
     <section class="day" aria-label="Booking board">
@@ -21,5 +22,6 @@ pub view Workspace() {
       <Board/>
     </section>
     if selection.entry is some(entry) { <CardPanel entry={entry}/> }
+    <carry.Carried/>
   </div>
 }

@@ -73,6 +73,7 @@ h1, h2, h3 { margin: 0; font-family: var(--font-heading); letter-spacing: 0 }
 .tools > .ghost:enabled:hover, .tools > .ghost[aria-expanded=true] { background: #ffffff24 }
 
 main { max-width: 110rem; margin: auto; padding: 1rem 1.25rem 2rem }
+main > .alert { margin-bottom: 1rem }
 [role=tabpanel] { padding: 0; outline: none }
 
 .workspace {

@@ -8,6 +8,7 @@ import widgets/tooltips
 import ./desk
 import ./hand
 import ./selection { Screen }
+import ./views/board_menu { BoardMenu }
 import ./views/card { CardsScreen }
 import ./views/house_rules { HouseRules }
 import ./views/ledger { Ledger }
@@ -66,9 +67,15 @@ view Page() {
         >
           <Icon name={icons.redo_2}/>
         </button>
+        <BoardMenu/>
       </div>
     </header>
     <main>
+      if desk.is_unreadable {
+        <p class="alert danger" role="alert">
+          "The saved board couldn't be read. Restore a backup from the ⋯ menu, or start again."
+        </p>
+      }
       <tabs.Panel id="screens">
         match selection.screen {
           :board => <Workspace/>

@@ -19,6 +19,7 @@ var history = undo.History<Spa>.new(max_steps: 50)
 live store = storage.slot("spa", Spa(), on.outside_change: @history.clear())
 
 pub live spa = @store.value
+pub live is_unreadable = @store.is_unreadable
 pub live can_undo = @history.can_undo()
 pub live can_redo = @history.can_redo()
 
@@ -35,7 +36,9 @@ fn by_name(spa: Spa) -> List<Entry> {
 }
 
 task welcome {
-  if @store.found is none and not @store.is_unreadable { @store.set(sample_spa(clock.now)) }
+  if @store.found is not none or @store.is_unreadable { return }
+  @store.set(sample_spa(clock.now))
+  toasts.show("These guests are made up. The ⋯ menu clears the board for your own.", duration: 9s)
 }
 
 // Every change goes through here. It's made to the newest saved spa, and one that fails is dropped.
@@ -87,6 +90,8 @@ pub fn check_out(ids: [GuestId]) {
     for id in ids { spa.check_out(id) }
   })
 }
+
+pub fn replace_all(other: Spa) { attempt((spa, _) => spa = other) }
 
 pub fn undo_change() {
   @store.read_again()

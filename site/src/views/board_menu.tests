@@ -1,0 +1,43 @@
+import test_tabs { css }
+import ../pages { guest_day, open_with }
+import ../rules/fixtures { at }
+
+with test_tabs
+
+test "a cleared board stays clear, until its backup is restored" {
+  tab = open_with([at(10_00, :mud, :heviz)])
+  for target in ["More", "Download a backup", "More", "Clear the board"] { tab.click(target) }
+  expect tab.is_visible("This removes 2 guests and their bookings.")
+  tab.click("Clear")
+  backup = tab.downloads()[0]
+  tab.reload()
+  expect tab.is_visible("The baths are quiet") and backup.name == "spa-2027-03-01.json"
+
+  tab.add_file(backup.name, "application/json", backup.body)
+  for target in ["More", "Restore a backup"] { tab.click(target) }
+  tab.type("Backup file", backup.name)
+  expect guest_day(tab) == ["Mud pack 10:00"]
+}
+
+test "a backup that breaks a rule is refused, and a good one asks before it replaces the board" {
+  tab = open_with([at(10_00, :mud, :heviz)])
+  saved = tab.stored(:local, "spa") else ""
+  tab.add_file("bad.json", "application/json", saved.replace("heviz", "sisi").bytes)
+  tab.add_file("good.json", "application/json", saved.replace("600", "660").bytes)
+  for target in ["More", "Restore a backup"] { tab.click(target) }
+  tab.type("Backup file", "bad.json")
+  expect tab.is_visible("That file isn't a backup, or it breaks a house rule.")
+  tab.type("Backup file", "good.json")
+  (answer, expected) = each(("Replace", "Mud pack 11:00"), ("Cancel", "Mud pack 10:00"))
+  tab.click(answer)
+  expect guest_day(tab) == [expected]
+}
+
+test "saved text that can't be read is reported, and the sample doesn't overwrite it" {
+  tab = open_with([])
+  tab.store(:local, "spa", "garbled")
+  tab.reload()
+  expect tab.count(css("main > .alert")) == 1 and tab.stored(:local, "spa") == "garbled"
+  tab.click("Try a sample week")
+  expect tab.count(css("main > .alert")) == 0 and tab.count(css(".guest")) == 11
+}

@@ -1,8 +1,33 @@
-import test_tabs { css, open_tab }
+import test_tabs { css, open_blank_tab, open_tab }
+import ./pages { guest_day, open_with }
 
 with test_tabs
 
 test "a first visit has a sample week" {
   tab = open_tab("/")
   expect tab.texts(css("[data-place=heviz] .block strong")).has("Anna Tóth")
+}
+
+test "a treatment can be placed with the keyboard alone" {
+  tab = open_with([])
+  tab.press_in("Place a mud pack, 3 left", "enter")
+  expect tab.is_focused("Hévíz at 09:00")
+  tab.press("tab")
+  tab.press("enter")
+  expect guest_day(tab) == ["Mud pack 09:15"]
+}
+
+test "every screen fits a phone, where a tap brings the slots into view" {
+  tab = open_blank_tab()
+  tab.add_touch_screen()
+  tab.resize(390, 800)
+  tab.visit("/")
+  for screen in ["Cards", "Guests", "House rules", "Board"] {
+    tab.tap(css("[role=tab]", text: screen))
+    expect not tab.overflows_horizontally(css("html"))
+  }
+
+  tab.tap("Place a mud pack, 2 left")
+  slot = tab.bounding_box("Hévíz at 08:00")
+  expect slot.x + slot.width <= 390.0 and 0.0 < slot.y < 400.0 and slot.height >= 30.0
 }

@@ -25,7 +25,7 @@
 
 /* A track has a row for each quarter of an hour. */
 .track { position: relative; display: grid; grid-template: repeat(36, var(--slot)) / minmax(0, 1fr) }
-.track > :not([popover]) { position: relative; grid-column: 1 }
+.track > :not([popover], .time-gone) { position: relative; grid-column: 1 }
 
 .hours { position: sticky; left: 0; z-index: 3; flex: 0 0 2.7rem; background: var(--sheet) }
 .hours span { padding-top: 2px; color: var(--muted-foreground); text-align: center }
@@ -76,4 +76,5 @@
 .tail.rest { background: color-mix(in oklab, var(--gold) 42%, var(--sheet)); color: var(--foreground); font-style: italic }
 
 .block-menu { font-size: 0.875rem }
-.block-menu p { max-width: 14rem; margin: 0; padding: 0.4rem 0.5rem; color: var(--muted-foreground); font-size: 0.8rem; line-height: 1.3 }
+.block-menu strong { display: block; color: var(--foreground) }
+.block-menu p { max-width: 17rem; margin: 0; padding: 0.4rem 0.5rem; color: var(--muted-foreground); font-size: 0.8rem; line-height: 1.3 }

@@ -1,4 +1,4 @@
-.stay { display: flex; gap: 0.3rem; overflow-x: auto }
+.stay { display: flex; gap: 0.3rem; overflow-x: auto; scroll-margin-top: 3rem }
 
 .stay-day {
   display: grid;

@@ -10,6 +10,7 @@ import ../selection
 import ../words { name_of, span_text, time_text }
 import ./board { grid_line }
 import ./carry
+import ./open_slots
 import ./treatment_icon { TreatmentIcon }
 
 // `lane` tells apart the two blocks of a booking that's drawn in its guest's lane too.
@@ -52,7 +53,10 @@ pub view Block(booking: Booking, title: Str, lane: Str) {
       popup_class="block-menu"
       on.close={@is_menu_open = false}
     >
-      <p>{summary}</p>
+      <p>
+        <strong>{guest.name}</strong>
+        "{booking.treatment.label}, {span_text(booking.start, booking.end())}"
+      </p>
       <Choices booking={booking}/>
     </menus.ContextMenu>
   }
@@ -69,13 +73,18 @@ view Choices(booking: Booking) {
         <Icon name={icons.stamp}/>"Mark as used"
       </menus.MenuItem>
     }
-    <menus.MenuItem on.click={hand.pick_up(:move(booking))}>
+    <menus.MenuItem on.click={move(booking, value == :key)}>
       <Icon name={icons.move}/>"Move"
     </menus.MenuItem>
     <menus.MenuItem on.click={take_back(booking)}>
       <Icon name={icons.ticket}/>"Return to the package"
     </menus.MenuItem>
   }
+}
+
+fn move(booking: Booking, is_by_key: Bool) {
+  hand.pick_up(:move(booking))
+  open_slots.go_to_slots(is_by_key)
 }
 
 action take_back(booking: Booking) {

@@ -7,6 +7,7 @@ import ../rules/house { Place, closing_time, is_given_at, opening_time, slot_min
 import ../selection
 import ../words { span_text, time_text }
 import ./block { Block }
+import ./carry
 import ./open_slots { Closures, Offers, Preview }
 
 live bookings = desk.spa.bookings.filter(it => it.day == selection.day).sorted_by(it => it.start)
@@ -15,7 +16,10 @@ live bookings = desk.spa.bookings.filter(it => it.day == selection.day).sorted_b
 pub fn grid_line(minute: Int) -> Int { (minute - opening_time) / slot_minutes + 1 }
 
 pub view Board() {
-  <div id="board" class="board" class.choosing={hand.request is not none} tabindex="-1">
+  // A phone rearranges the board for choosing a slot, which mustn't happen under a dragging finger.
+  is_choosing = hand.request is not none and not carry.is_lifted
+
+  <div id="board" class="board" class.choosing={is_choosing} tabindex="-1">
     <Hours/>
     if selection.entry is some(entry) { <GuestLane entry={entry}/> }
     for place in Place.all { <PlaceLane place={place}/> }

@@ -31,3 +31,10 @@ test "the guest's lane has their own treatments, each followed by its rest" {
   expect tab.texts(css(".guest-lane .block strong")) == ["Mud pack"]
   expect rows(tab, ".guest-lane .rest") == "11 / 15"
 }
+
+test "the shade over time that has passed reaches the present in every lane" {
+  tab = open_with([at(8_00, :thermal, :sisi), at(9_00, :mud, :heviz, guest: 2)])
+  nine_o_clock = tab.bounding_box(css("[data-place=heviz] .block")).y
+  shades = tab.bounding_boxes(css(".time-gone"))
+  expect shades.size == 8 and shades.all(it => (it.y + it.height - nine_o_clock).abs() < 2.0)
+}

@@ -127,7 +127,9 @@ view PackagePicker(chosen: Package, on.choose: Package) {
 fn contents(package: Package) -> Text {
   parts =
     package.treatments().map(it => bought(package, it).with_noun(name_of(it), "{name_of(it)}s"))
-  parts.join(", ")
+
+  // No-break spaces keep each count with its treatment.
+  parts.map(part => part.replace(" ", "\u{a0}")).join(", ")
 }
 
 // Says whether the package would fit before it's sold, given everyone else's bookings.

@@ -16,10 +16,10 @@ pub view HouseRules() {
         "A massage comes after a soak on the same day. The soaks are {names(it => it.is_soak())}."
       </Rule>
       <Rule icon={icons.bed} title="Rest holds the guest">
-        "Nothing is booked for a guest who's resting. Once their room is clean, it can take someone else."
+        "Nothing is booked for a guest who's resting. Their room doesn't wait for them: once it's clean, it takes the next guest."
       </Rule>
       <Rule icon={icons.sparkles} title="Cleaning holds the room">
-        "Nobody goes in while a place is cleaned. Once its last guest has rested, they can go elsewhere."
+        "Nobody goes in while a place is cleaned. The guest doesn't wait for it: once they've rested, they're free."
       </Rule>
       <Rule icon={icons.flame} title="Go easy on the heat">
         "At most {max_hot_per_day} hot treatments a day, with {cooling_minutes / 60} hours between them. The hot ones are {names(it => it.is_hot())}."

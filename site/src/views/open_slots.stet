@@ -10,6 +10,18 @@ import ../words { name_of, slot_text, time_text, treatments_text }
 import ./board { Tail, grid_line }
 import ./treatment_icon { TreatmentIcon }
 
+// The slots are many presses of Tab away, and on a phone they're below the edge of the screen.
+pub action go_to_slots(is_by_key: Bool) {
+  restart if running
+
+  await next_draw()
+  if is_by_key {
+    Window.focus_match(".slot", 0)
+  } else if Window.matches_media("(max-width: 52rem)") {
+    Window.scroll_to("stay")
+  }
+}
+
 pub view Closures(place: Place) {
   for closure in hand.shown.closures if closure.place == place key closure.from {
     <div
@@ -40,6 +52,7 @@ view OpenSlot(offer: Offer) {
     on.pointerenter={hand.point_at(booking)}
     on.pointerleave={hand.point_at(none)}
     on.focus={hand.point_at(booking)}
+    on.blur={hand.point_at(none)}
     on.click={hand.take_offer(offer)}
   >
     {time_text(booking.start)}

@@ -13,6 +13,7 @@ import ../words { name_of, stay_text, time_text, treatments_text }
 import ./carry
 import ./guest_form { GuestForm }
 import ./guest_list { Pips }
+import ./open_slots
 import ./treatment_icon { TreatmentIcon }
 
 pub view PackagePanel(entry: Entry) {
@@ -68,10 +69,11 @@ view Ticket(guest: GuestId, treatment: Treatment) {
   live request = Request.place(guest, treatment)
   live is_held = hand.request == @request
 
-  fn toggle() {
+  fn toggle(is_by_key: Bool) {
     if @is_held { return hand.put_down() }
     hand.pick_up(@request)
     hand.find_open_day()
+    open_slots.go_to_slots(is_by_key)
   }
 
   <button
@@ -81,7 +83,7 @@ view Ticket(guest: GuestId, treatment: Treatment) {
     aria-pressed={@is_held}
     disabled={@count.unplaced == 0}
     on.pointerdown={if @count.unplaced > 0 { carry.grab(@request, event.handle) }}
-    on.click={toggle()}
+    on.click={toggle(event.click_count == 0)}
   >
     <TreatmentIcon treatment={treatment}/>
     <strong>

@@ -10,7 +10,7 @@ import ./treatment_icon { TreatmentIcon }
 pub view StayStrip(entry: Entry) {
   stay = entry.guest.stay
 
-  <div class="stay" role="group" aria-label="{entry.guest.name}'s stay">
+  <div id="stay" class="stay" role="group" aria-label="{entry.guest.name}'s stay">
     for day in stay.first_day..=stay.last_day() { <StayDay guest={entry.id} day={day}/> }
   </div>
 }
@@ -42,7 +42,13 @@ view StayDay(guest: GuestId, day: Day) {
       }
     </span>
     <small>
-      if hand.request is not none { {prospect(@best)} } else if day == clock.now.day { "today" }
+      if hand.request is not none {
+        {prospect(@best)}
+      } else if day == clock.now.day {
+        "today"
+      } else if @bookings.is_empty() {
+        "free"
+      }
     </small>
   </button>
 }

@@ -1,0 +1,36 @@
+/* On a tablet, the guests become a row along the top. */
+@media screen and (max-width: 78rem) {
+  .workspace { grid-template: "guests guests" auto "day package" auto "day card" 1fr / minmax(0, 1fr) 18.5rem }
+  .guest-list { grid-template-columns: auto 10rem minmax(0, 1fr); align-items: center }
+  .guest-list ul { display: flex }
+  .guest-list ul:not(:has(li)) { display: none }
+  .guest-list li { flex: 0 0 12rem; min-width: 0 }
+}
+
+/* On a phone there's one column, and choosing a slot leaves just the lanes that matter. */
+@media screen and (max-width: 52rem) {
+  main { padding-inline: 0.75rem }
+  .masthead { column-gap: 0; padding-inline: 0.75rem }
+  .masthead h1 { font-size: 1.1rem }
+  .masthead [role=tablist] { order: 1; width: 100%; justify-content: space-between }
+  .tools { --gap: 0px }
+  .workspace { grid-template: "guests" "package" "day" "card" / minmax(0, 1fr) }
+  .guest-list { grid-template-columns: auto minmax(0, 1fr) }
+  .guest-list ul, .guest-list > p { grid-column: 1 / -1 }
+  .day-bar h2 { font-size: 1.1rem }
+  .hand-bar { height: 4rem }
+  .hand-bar p { font-size: 0.8rem }
+  .board.choosing { --slot: 2rem; font-size: 0.8rem }
+  .board.choosing .lane { flex-basis: 4rem }
+  .board.choosing .unsuited { display: none }
+}
+
+/* The board is left off a printout, which is for the cards. */
+@media print {
+  html, body { background: none }
+  main { padding: 0 }
+  .workspace { display: block }
+  .masthead, .guest-list, .package, .day, .day-bar, .card-panel > button { display: none }
+  .day-cards { display: flex; flex-wrap: wrap; gap: 5mm; margin: 0 }
+  .day-card { width: 85mm; min-height: 110mm; box-shadow: none; break-inside: avoid }
+}

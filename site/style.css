@@ -39,7 +39,6 @@
   }
 }
 
-html, body { background: var(--paper) }
 h1, h2, h3 { margin: 0; font-family: var(--font-heading); letter-spacing: 0 }
 
 /* Whatever shows a treatment takes these three colors from it. */

@@ -72,7 +72,7 @@
   color: var(--muted-foreground);
   font-size: 0.65rem;
 }
-.tail.cleaning { background: repeating-linear-gradient(135deg, var(--line) 0 1.5px, transparent 0 5px) }
+.tail.cleaning { background: repeating-linear-gradient(135deg, var(--line) 0 1.5px, var(--sheet) 0 5px) }
 .tail.rest { background: color-mix(in oklab, var(--gold) 42%, var(--sheet)); color: var(--foreground); font-style: italic }
 
 .block-menu { font-size: 0.875rem }

@@ -1,3 +1,5 @@
+html, body { background: var(--paper) }
+
 /* The pattern is the fish-scale tiling of a Budapest bath. */
 .masthead {
   display: flex;
@@ -33,7 +35,6 @@ main > .alert { margin-bottom: 1rem }
 .guest-list { grid-area: guests }
 .package { grid-area: package }
 .card-panel { grid-area: card }
-.toasts { --toasts-inset: auto auto 1rem 1rem }
 .panel { --background: var(--sheet); padding: 1rem; border: 1px solid var(--line); border-radius: 0.75rem; background: var(--sheet) }
 .day { grid-area: day; display: grid; grid-template-columns: minmax(0, 1fr); gap: 0.6rem; align-content: start }
 .day-bar { --gap: 0.25rem }

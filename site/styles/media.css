@@ -1,3 +1,8 @@
+/* On a wide screen, toasts keep clear of the card. */
+@media screen and (min-width: 78.01rem) {
+  .toasts { --toasts-inset: auto auto 1rem 1rem }
+}
+
 /* On a tablet, the guests become a row along the top. */
 @media screen and (max-width: 78rem) {
   .workspace { grid-template: "guests guests" auto "day package" auto "day card" 1fr / minmax(0, 1fr) 18.5rem }
@@ -17,7 +22,7 @@
   .workspace { grid-template: "guests" "package" "day" "card" / minmax(0, 1fr) }
   .guest-list { grid-template-columns: auto minmax(0, 1fr) }
   .guest-list ul, .guest-list > p { grid-column: 1 / -1 }
-  .day-bar h2 { font-size: 1.1rem }
+  .day-bar h2 { flex: 1 1 5rem; font-size: 1rem; line-height: 1.15 }
   .hand-bar { height: 4rem }
   .hand-bar p { font-size: 0.8rem }
   .board.choosing { --slot: 2rem; font-size: 0.8rem }
@@ -32,5 +37,5 @@
   .workspace { display: block }
   .masthead, .guest-list, .package, .day, .day-bar, .card-panel > button { display: none }
   .day-cards { display: flex; flex-wrap: wrap; gap: 5mm; margin: 0 }
-  .day-card { width: 85mm; min-height: 110mm; box-shadow: none; break-inside: avoid }
+  .day-card { width: 85mm; min-height: 85mm; box-shadow: none; break-inside: avoid }
 }

@@ -34,7 +34,6 @@
 .lane.unsuited > * { opacity: 0.3 }
 
 .preview, .preview + .tail { z-index: 2; pointer-events: none; outline: 1.5px dashed var(--ink, var(--muted-foreground)); outline-offset: -1px }
-.preview + .tail.cleaning { background-color: var(--sheet) }
 
 .hand-bar {
   display: flex;

@@ -2,7 +2,7 @@
 
 .stay-day {
   display: grid;
-  flex: 1 0 4.4rem;
+  flex: 1 0 3.7rem;
   grid-template: 1.2rem 1.3rem 1rem / minmax(0, 1fr);
   place-items: center;
   gap: 0;
@@ -19,6 +19,6 @@
 .stay-day small { color: var(--tone, var(--muted-foreground)); font-size: 0.7rem }
 .stay-day[data-verdict] small { font-weight: 700 }
 
-.chips { display: flex; gap: 2px }
-.chips > span { display: grid; place-items: center; width: 1.25rem; height: 1.25rem; border-radius: 50%; background: var(--hue); color: white }
+.chips { display: flex; gap: 1px }
+.chips > span { display: grid; place-items: center; width: 1.15rem; height: 1.15rem; border-radius: 50%; background: var(--hue); color: white }
 .chips svg { width: 0.8rem; height: 0.8rem }

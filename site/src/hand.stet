@@ -4,7 +4,7 @@ import ./clock
 import ./desk
 import ./rules/booking { Booking, Day }
 import ./rules/forecast { Forecast }
-import ./rules/openings { Offer, Openings, Verdict, openings, verdict }
+import ./rules/openings { Offer, Openings, Verdict, best_on, openings, verdict }
 import ./rules/slots { Request }
 import ./rules/tally { tally }
 import ./selection
@@ -36,9 +36,14 @@ task forget_ended_request {
   put_down()
 }
 
-pub fn openings_on(day: Day) -> Openings {
+fn openings_on(day: Day) -> Openings {
   (some(held), some(ahead)) = (@request, @forecast) else return Openings {}
   openings(desk.spa, held, ahead, day, clock.now)
+}
+
+pub fn least_left_over_on(day: Day) -> Int? {
+  (some(held), some(ahead)) = (@request, @forecast) else return none
+  best_on(desk.spa, held, ahead, day, clock.now)
 }
 
 pub fn verdict_on(left_over: Int) -> Verdict { verdict(left_over, selection.left_over) }
@@ -49,8 +54,8 @@ pub fn pick_up(request: Request) { (@picked, @pointed_at) = (request, none) }
 pub fn find_open_day() {
   if not @shown.offers.is_empty() { return }
   stay = (selection.entry else return).guest.stay
-  offers = stay.all_days().flat_map(day => openings_on(day).offers)
-  if offers.min_by(offer => offer.left_over) is some(best) { selection.show_day(best.booking.day) }
+  open_days = stay.all_days().filter_map(day => some((try least_left_over_on(day), day)))
+  if open_days.min() is some((_, day)) { selection.show_day(day) }
 }
 
 pub fn put_down() { (@picked, @pointed_at) = (none, none) }

@@ -56,16 +56,33 @@ pub fn Forecast.left_over(self) -> Int { spread(@unplaced, @choices).left_over }
 
 // The same, if each of these open slots were taken. They're all for one treatment on one day.
 pub fn Forecast.left_over_after(self, offers: [Booking]) -> List<Int> {
-  // Most of a day's slots leave it with the same choices, and so have the same answer.
-  var answers = Map<List<Choice>, Int>()
-  offers.map(offer => {
-    unplaced = minus(@unplaced, [offer.treatment])
-    that_day = @visit(offer.day, extra: [offer]).choices(unplaced)
-    if answers.get(that_day) is some(known) { return known }
-    left_over = spread(unplaced, @choices_after(offer, that_day)).left_over
-    answers[that_day] = left_over
-    left_over
-  })
+  var answers = Answers()
+  offers.map(offer => @try_out(offer, edit answers))
+}
+
+// The least of those. No slot can better the stay as it is, so this stops at one that matches it.
+pub fn Forecast.least_left_over_after(self, offers: [Booking]) -> Int? {
+  if offers.is_empty() { return none }
+  floor = @left_over()
+  var answers = Answers(), least: Int = @unplaced.size
+  for offer in offers {
+    least = min(least, @try_out(offer, edit answers))
+    if least == floor { break }
+  }
+
+  least
+}
+
+// Most of a day's slots leave it with the same choices, and so have the same answer.
+type Answers = Map<List<Choice>, Int>
+
+fn Forecast.try_out(self, offer: Booking, edit answers: Answers) -> Int {
+  unplaced = minus(@unplaced, [offer.treatment])
+  that_day = @visit(offer.day, extra: [offer]).choices(unplaced)
+  if answers.get(that_day) is some(known) { return known }
+  left_over = spread(unplaced, @choices_after(offer, that_day)).left_over
+  answers[that_day] = left_over
+  left_over
 }
 
 fn Forecast.choices_after(self, offer: Booking, that_day: List<Choice>) -> List<List<Choice>> {

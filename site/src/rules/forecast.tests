@@ -67,11 +67,13 @@ test "what a slot says would be left over is what planning then leaves" (seed: u
     offers = slots.filter(slot => slot.objection is none).map(slot => slot.booking)
     if offers.is_empty() { continue }
     chosen = rng.below(offers.size)
-    promised = Forecast.during(spa, request, now).left_over_after(offers)[chosen]
+    ahead = Forecast.during(spa, request, now)
+    left_overs = ahead.left_over_after(offers)
+    expect ahead.least_left_over_after(offers) == left_overs.min()
     take_slot(edit spa, request, offers[chosen], now)
 
     var planned = copy spa
     _ = plan_the_rest(edit planned, request.guest(), 13 * 60, now)
-    expect package_tally(planned, request.guest()).unplaced == promised
+    expect package_tally(planned, request.guest()).unplaced == left_overs[chosen]
   }
 }

@@ -17,13 +17,26 @@ pub data Openings { offers: List<Offer> = [], closures: List<Closure> = [] }
 pub fn openings(spa: Spa, request: Request, forecast: Forecast, day: Day, now: Now) -> Openings {
   claim every offer in result.offers { is_open(spa, request, offer.booking, now) }
 
-  slots = request.treatment().places().flat_map(place => slots_at(spa, request, place, day, now))
-  open = slots.filter(slot => slot.objection is none).map(slot => slot.booking)
+  slots = slots_on(spa, request, day, now)
+  open = open_bookings(slots)
   left_over = forecast.left_over_after(open)
   Openings {
     offers: List.filled_by(open.size, i => Offer { booking: open[i], left_over: left_over[i] }),
     closures: closures(slots),
   }
+}
+
+// What the day's best slot would leave over, or none if it has no open slot.
+pub fn best_on(spa: Spa, request: Request, forecast: Forecast, day: Day, now: Now) -> Int? {
+  forecast.least_left_over_after(open_bookings(slots_on(spa, request, day, now)))
+}
+
+fn slots_on(spa: Spa, request: Request, day: Day, now: Now) -> List<Slot> {
+  request.treatment().places().flat_map(place => slots_at(spa, request, place, day, now))
+}
+
+fn open_bookings(slots: [Slot]) -> List<Booking> {
+  slots.filter(slot => slot.objection is none).map(slot => slot.booking)
 }
 
 fn closures(slots: [Slot]) -> List<Closure> {

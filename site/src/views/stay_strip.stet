@@ -17,7 +17,7 @@ pub view StayStrip(entry: Entry) {
 
 view StayDay(guest: GuestId, day: Day) {
   live bookings = desk.spa.day_of(guest, day)
-  live best = hand.openings_on(day).offers.map(offer => offer.left_over).min()
+  live best = hand.least_left_over_on(day)
 
   <button
     class="plain stay-day"

@@ -12,12 +12,16 @@ pub type Spa {
   next_guest: GuestId,
 }
   // No place or guest is held twice at once, and treatments are spaced as the house requires.
+  // allow(slow-guard): Only the receptionist's own board is read, and 1,000 bookings load in 0.3 s.
   claim every i, a in @bookings {
     every j, b in @bookings { i == j or go_together(a, b) }
   }
   claim every booking in @bookings { can_be_given(booking) }
+  // allow(slow-guard): As above.
   claim are_in_order(@bookings)
+  // allow(slow-guard): As above.
   claim are_within_daily_limits(@bookings)
+  // allow(slow-guard): As above.
   claim are_paid_for(@bookings, @guests)
   claim every id, _ in @guests { id < @next_guest }
 

@@ -24,9 +24,7 @@ pub fn sample_spa(now: Now) -> Spa {
     add_half_planned_guest(edit spa, now)
     for regular in Regular.all { add_regular(edit spa, regular, now) }
     for booking in copy spa.bookings {
-      if booking.is_before(Now { ..now, minute: now.minute - 30 }) {
-        spa.set_used(booking, true, now)
-      }
+      if booking.has_ended(now) { spa.set_used(booking, true, now) }
     }
   } catch _ {
     panic("the sample breaks a house rule")

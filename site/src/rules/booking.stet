@@ -41,6 +41,10 @@ pub fn Booking.has_started(self, now: Now) -> Bool {
   @day < now.day or (@day == now.day and @start <= now.minute)
 }
 
+pub fn Booking.has_ended(self, now: Now) -> Bool {
+  @day < now.day or (@day == now.day and @end() <= now.minute)
+}
+
 test "rest and cleaning both begin when the treatment ends" {
   mud = Booking { guest: 1, treatment: :mud, place: :heviz, day: 0, start: 540 }
   expect (mud.end(), mud.cleaned(), mud.rested()) == (570, 600, 630)

@@ -1,5 +1,5 @@
 // Where each treatment of a package has got to.
-import ./booking { Booking, GuestId }
+import ./booking { Booking, GuestId, Now }
 import ./guest { bought }
 import ./house { Treatment }
 import ./spa { Spa }
@@ -41,4 +41,9 @@ pub fn package_tally(spa: Spa, id: GuestId) -> Tally {
     booked: tallies.sum(it => it.booked),
     unplaced: tallies.sum(it => it.unplaced),
   }
+}
+
+// How many of a guest's bookings are over, but were neither stamped nor returned to the package.
+pub fn count_unstamped(spa: Spa, id: GuestId, now: Now) -> Int {
+  spa.bookings.count(it => it.guest == id and not it.is_used and it.has_ended(now))
 }

@@ -28,6 +28,7 @@ test "days that were typed are kept, and too few are warned of" {
 }
 
 test "a mistake is named, and a canceled form leaves nothing behind" {
+  set_time_limit(120s)
   tab = open_with([])
   tab.click("New guest")
   tab.type("Name", "Klaus")

@@ -4,7 +4,7 @@ import text_search
 import ../clock
 import ../desk { Entry }
 import ../rules/forecast { Forecast }
-import ../rules/tally { Tally, package_tally }
+import ../rules/tally { Tally, count_unstamped, package_tally }
 import ../selection
 import ./guest_form { GuestForm }
 
@@ -36,6 +36,7 @@ pub view GuestList() {
 
 view GuestButton(entry: Entry) {
   live tally = package_tally(desk.spa, entry.id)
+  live unstamped = count_unstamped(desk.spa, entry.id, clock.now)
   live left_over = Forecast(desk.spa, entry.id, clock.now).left_over()
 
   <button
@@ -48,6 +49,8 @@ view GuestButton(entry: Entry) {
     <Pips tally={@tally}/>
     if @left_over > 0 {
       <small class="need bad">"{@left_over} won't fit"</small>
+    } else if @unstamped > 0 {
+      <small class="need">"{@unstamped} unstamped"</small>
     } else if @tally.unplaced > 0 {
       <small class="need">"{@tally.unplaced} to place"</small>
     }

@@ -61,3 +61,10 @@ test "picking a treatment that has no slot today turns to a day that suits it" {
   pick(tab, :mud)
   expect tab.texts(css(".day-bar h2")) == ["Wednesday, March 3, 2027"]
 }
+
+test "a treatment that's over is pointed out until it's stamped" {
+  tab = open_with([at(8_30, :mud, :heviz), at(8_45, :thermal, :sisi, guest: 2)])
+  expect tab.texts(css(".need")) == ["1 unstamped", "3 to place"]
+  tab.click("Stamp Anna Tóth's mud pack as used")
+  expect tab.texts(css(".need")) == ["9 to place", "3 to place"]
+}

@@ -1,5 +1,8 @@
+import json
 import test_tabs { css, open_blank_tab, open_tab }
 import ./pages { guest_day, open_with }
+import ./rules/fixtures { at }
+import ./rules/spa { Spa }
 
 with test_tabs
 
@@ -30,4 +33,11 @@ test "every screen fits a phone, where a tap brings the slots into view" {
   tab.tap("Place a mud pack, 2 left")
   slot = tab.bounding_box("Hévíz at 08:00")
   expect slot.x + slot.width <= 390.0 and 0.0 < slot.y < 400.0 and slot.height >= 30.0
+}
+
+test "random use never panics, and leaves a board that can be read back" {
+  set_time_limit(120s)
+  tab = open_with([at(9_00, :thermal, :sisi), at(10_00, :massage, :ilona)])
+  tab.run_random_steps(250)
+  expect json.try_decode<Spa>(tab.stored(:local, "spa") else "") is not none
 }

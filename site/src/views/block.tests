@@ -9,7 +9,8 @@ test "a treatment that has started is marked used, and then can't be moved" {
   tab.click(css("[data-place=heviz] .block"))
   expect tab.is_visible("Move")
   tab.click("Mark as used")
-  expect sum(tab) == "1 0 3 4"
+  expect sum(tab) == "1 0 3 4" and tab.count(css("[data-place=heviz] .tick")) == 1
+  expect tab.count(css(".guest .pip.used")) == 1 and tab.count(css(".guest .pip.booked")) == 0
   tab.click(css("[data-place=heviz] .block"))
   expect not tab.is_visible("Move")
   tab.click("Mark as not used")

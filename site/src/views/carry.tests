@@ -63,3 +63,15 @@ test "resting on a day of the stay turns the board to it" {
   tab.pointer_up()
   expect tab.is_visible("Mud pack: Wed 08:00, Hévíz.") and sum(tab) == "0 1 9 10"
 }
+
+test "a finger lifts a booking by resting on it, and a touch that's canceled moves nothing" {
+  tab = open_with([at(10_00, :mud, :heviz)])
+  tab.resize(1400, 1000)
+  tab.finger_down(css("[data-place=heviz] .chosen"), 20.0, 8.0)
+  wait(1s)
+  tab.finger_move("Hévíz at 13:00", 20.0, 8.0)
+  is_canceled = each(false, true)
+  if is_canceled { tab.cancel_touch() } else { tab.finger_up() }
+  expect guest_day(tab) == [if is_canceled { "Mud pack 10:00" } else { "Mud pack 13:00" }]
+  expect tab.count(css(".slot, .carried")) == 0
+}

@@ -37,3 +37,15 @@ test "only guests whose last day has passed are forgotten" {
   tab.click("Forget")
   expect tab.texts(css("tbody .link")) == ["Anna Tóth"]
 }
+
+test "a guest who hasn't arrived is expected, and isn't among those to forget" {
+  var spa = spa_with(:weekend, 1)
+  spa.change_guest(1, Guest {
+    ..guest_with(:weekend, 2),
+    stay: Stay { first_day: monday + 1, days: 2 },
+  })
+
+  tab = open_spa(spa)
+  tab.click(css("[role=tab]", text: "Guests"))
+  expect tab.is_visible("Expected") and not tab.is_visible("Forget those who have left")
+}

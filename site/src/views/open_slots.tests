@@ -21,6 +21,7 @@ test "only lawful slots are offered, and the closed stretches say why" {
   labels = tab.texts(css(".closure")).filter(label => label != "")
   expect labels == ["Guest is busy", "Time to cool", "Too late"]
   expect tab.count(css(`[data-tip="Hévíz is taken 14:00–15:00, cleaning included."]`)) == 1
+  expect rows(tab, `[data-tip^="Hévíz is taken"]`) == "22 / 29"
   expect rows(tab, `[aria-label="Hévíz at 12:30"]`) == "19"
 }
 

@@ -1,6 +1,7 @@
 import test_tabs { css, wait }
-import ../pages { choose_guest, guest_day, open_with, pick, sum }
-import ../rules/fixtures { at }
+import ../pages { choose_guest, guest_day, open_spa, open_with, pick, sum }
+import ../rules/fixtures { at, dawn, guest_with, spa_with }
+import ../rules/guest { Guest }
 
 with test_tabs
 
@@ -67,4 +68,19 @@ test "a treatment that's over is pointed out until it's stamped" {
   expect tab.texts(css(".need")) == ["1 unstamped", "3 to place"]
   tab.click("Stamp Anna Tóth's mud pack as used")
   expect tab.texts(css(".need")) == ["9 to place", "3 to place"]
+}
+
+test "it passes over a day that's open but would cost a treatment" {
+  // Tuesday is the only day left for the mud, and has room for just one more hot treatment.
+  var spa = spa_with(:weekend, 3, [at(8_00, :thermal, :sisi, day: 1)])
+  for hour in 8..16 {
+    other = spa.check_in(Guest { ..guest_with(:weekend, 3), name: "Zoltán" })
+    spa.book(at(hour * 100, :mud, :heviz, day: 2, guest: other), dawn)
+  }
+
+  tab = open_spa(spa)
+  wait(8h)
+  pick(tab, :herbal)
+  expect tab.texts(css(".stay-day small")) == ["no slots", "1 won't fit", "open"]
+  expect tab.texts(css(".day-bar h2")) == ["Wednesday, March 3, 2027"]
 }

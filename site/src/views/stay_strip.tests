@@ -20,6 +20,8 @@ test "the strip has each day of the stay, and turns the board to it" {
 test "it says which days suit the treatment in hand" {
   tab = open_with([at(13_00, :mud, :heviz)])
   pick(tab, :mud)
+  expect tab.texts(css(".stay-day[data-verdict=fits] strong")) == ["Wed 3", "Fri 5"]
+  expect tab.texts(css(".stay-day[data-verdict=worse] strong")) == ["Thu 4"]
   expect tab.texts(css(".stay-day small"))
     == ["no slots", "no slots", "open", "1 won't fit", "open"]
 }

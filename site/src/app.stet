@@ -1,5 +1,6 @@
 // A booking board for the bath house of a thermal hotel.
 import icons { Icon }
+import site
 import widgets/dialog
 import widgets/shortcuts
 import widgets/tabs
@@ -13,6 +14,9 @@ import ./views/card { CardsScreen }
 import ./views/house_rules { HouseRules }
 import ./views/ledger { Ledger }
 import ./views/workspace { Workspace }
+
+// The released page works from any folder.
+const config = site.Config { base: "./" }
 
 type Command = undo | redo | put_down
 
@@ -37,39 +41,7 @@ view Page() {
     class="app"
     on.keydown={if @listener.press(event, commands) is some(command) { run(command) }}
   >
-    <header class="masthead">
-      <h1><Icon name={icons.waves}/>"Spa Treatment Cards"</h1>
-      <tabs.Tabs
-        id="screens"
-        aria-label="Screens"
-        items={Screen.all}
-        selected={selection.screen}
-        on.select={selection.show_screen(value)}
-      >
-        view label(screen) { {screen.label} }
-      </tabs.Tabs>
-      <div class="row tools">
-        <button
-          class="icon ghost"
-          aria-label="Undo"
-          data-tip="Undo"
-          disabled={not desk.can_undo}
-          on.click={run(:undo)}
-        >
-          <Icon name={icons.undo_2}/>
-        </button>
-        <button
-          class="icon ghost"
-          aria-label="Redo"
-          data-tip="Redo"
-          disabled={not desk.can_redo}
-          on.click={run(:redo)}
-        >
-          <Icon name={icons.redo_2}/>
-        </button>
-        <BoardMenu/>
-      </div>
-    </header>
+    <Masthead/>
     <main>
       if desk.is_unreadable {
         <p class="alert danger" role="alert">
@@ -89,4 +61,40 @@ view Page() {
     <toasts.ToastList/>
     <tooltips.Tooltips/>
   </div>
+}
+
+view Masthead() {
+  <header class="masthead">
+    <h1><Icon name={icons.waves}/>"Spa Treatment Cards"</h1>
+    <tabs.Tabs
+      id="screens"
+      aria-label="Screens"
+      items={Screen.all}
+      selected={selection.screen}
+      on.select={selection.show_screen(value)}
+    >
+      view label(screen) { {screen.label} }
+    </tabs.Tabs>
+    <div class="row tools">
+      <button
+        class="icon ghost"
+        aria-label="Undo"
+        data-tip="Undo"
+        disabled={not desk.can_undo}
+        on.click={run(:undo)}
+      >
+        <Icon name={icons.undo_2}/>
+      </button>
+      <button
+        class="icon ghost"
+        aria-label="Redo"
+        data-tip="Redo"
+        disabled={not desk.can_redo}
+        on.click={run(:redo)}
+      >
+        <Icon name={icons.redo_2}/>
+      </button>
+      <BoardMenu/>
+    </div>
+  </header>
 }

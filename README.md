@@ -62,6 +62,9 @@ The brief leaves these open, so they were decided here:
   day. Another guest's rest never closes a clean room, and cleaning never holds up a rested guest
   (`harms.stet`).
 
+The claims and the code share the house's tables, and the one-line helpers that say when a booking
+is past, when its rest and cleaning end, and which days a stay has. Those are only tested.
+
 A saved board or a backup is checked against rules 1 to 6 each time that it's read.
 
 ## What's only tested

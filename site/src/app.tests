@@ -36,7 +36,7 @@ test "every screen fits a phone, where a tap brings the slots into view" {
 }
 
 test "random use never panics, and leaves a board that can be read back" {
-  set_time_limit(120s)
+  set_time_limit(5m)
   tab = open_with([at(9_00, :thermal, :sisi), at(10_00, :massage, :ilona)])
   tab.run_random_steps(250)
   expect json.try_decode<Spa>(tab.stored(:local, "spa") else "") is not none

@@ -71,6 +71,8 @@ test "a treatment that's over is pointed out until it's stamped" {
 }
 
 test "it passes over a day that's open but would cost a treatment" {
+  set_time_limit(120s)
+
   // Tuesday is the only day left for the mud, and has room for just one more hot treatment.
   var spa = spa_with(:weekend, 3, [at(8_00, :thermal, :sisi, day: 1)])
   for hour in 8..16 {

@@ -28,6 +28,7 @@ pub fn reason(objection: Objection) -> Text {
       "The {name_of(other.treatment)} on {short_day(other.day)} would be outside the stay."
     :left_unpaid(other) =>
       "That package has fewer {name_of(other.treatment)}s than are already booked or used."
+    :not_requested => "That slot is for another guest or treatment."
     :gone => "That has been changed in another tab."
   }
 }

@@ -24,6 +24,7 @@ pub type Objection =
   | not_started
   | left_outside_stay(Booking)
   | left_unpaid(Booking)
+  | not_requested
   | gone
 
 // A reason that closes the whole day comes before one that closes only a part of it.

@@ -25,12 +25,18 @@ fn Request.at(self, place: Place, day: Day, start: Start) -> Booking {
   Booking { guest: @guest(), treatment: @treatment(), place, day, start }
 }
 
+fn Request.is_for(self, booking: Booking) -> Bool {
+  booking.guest == @guest() and booking.treatment == @treatment()
+}
+
 // A slot is open if there's no objection to the booking that it would make.
 pub data Slot { booking: Booking, objection: Objection? }
 
 pub spec fn is_open(spa: Spa, request: Request, booking: Booking, now: Now) -> Bool {
   match request {
-    :place(_, _) => is_allowed(booking, spa.bookings, spa.guests, now)
+    :place(guest, treatment) => booking.guest == guest
+      and booking.treatment == treatment
+      and is_allowed(booking, spa.bookings, spa.guests, now)
     :move(from) => spa.may_move(from, booking, now)
   }
 }
@@ -54,6 +60,7 @@ pub fn slots_at(spa: Spa, request: Request, place: Place, day: Day, now: Now) ->
 fn objection_for(spa: Spa, request: Request, booking: Booking, now: Now) -> Objection? {
   claim (result is none) == is_open(spa, request, booking, now)
 
+  if not request.is_for(booking) { return :not_requested }
   match request {
     :place(_, _) => objection_to(booking, spa.bookings, spa.guests, now)
     :move(from) => spa.objection_to_move(from, booking, now)
@@ -63,8 +70,13 @@ fn objection_for(spa: Spa, request: Request, booking: Booking, now: Now) -> Obje
 pub fn take_slot(edit spa: Spa, request: Request, booking: Booking, now: Now) {
   // A slot can be taken exactly when it would be offered.
   claim succeeds == is_open(old spa, request, booking, now)
+  claim if succeeds {
+    booking.guest == request.guest() and booking.treatment == request.treatment()
+  }
+
   claim if fails { identical(spa, old spa) } else { spa.bookings.has(booking) }
 
+  if not request.is_for(booking) { fail Objection.not_requested }
   match request {
     :place(_, _) => spa.book(booking, now)
     :move(from) => spa.move(from, booking, now)

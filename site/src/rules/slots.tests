@@ -1,4 +1,4 @@
-import ./fixtures { at, dawn, monday, spa_with }
+import ./fixtures { at, dawn, guest_with, monday, spa_with }
 
 fn open_times(spa: Spa, request: Request, place: Place, now: Now) -> List<Int> {
   open = slots_at(spa, request, place, monday, now).filter(slot => slot.objection is none)
@@ -15,4 +15,14 @@ test "a soak is offered only the moves that keep it before its massage" {
   bath = at(8_15, :thermal, :sisi)
   spa = spa_with(:classic, 6, [bath, at(9_30, :massage, :ilona)])
   expect open_times(spa, :move(bath), :sisi, dawn) == [8_00, 8_15, 8_30, 8_45]
+}
+
+test "a slot is taken only for the guest and the treatment that are in hand" {
+  mud = at(9_00, :mud, :heviz)
+  var spa = spa_with(:classic, 6, [mud])
+  _ = spa.check_in(guest_with(:classic, 6))
+  request = each(Request.place(1, :mud), Request.move(mud))
+  other = each(at(9_00, :mud, :heviz, day: 2, guest: 2), at(9_00, :thermal, :sisi, day: 2))
+  expect take_slot(edit spa, request, other, dawn) fails Objection.not_requested
+  expect take_slot(edit spa, request, at(9_00, :mud, :heviz, day: 2), dawn) succeeds
 }

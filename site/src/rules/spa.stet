@@ -176,10 +176,12 @@ pub fn Spa.massage_needing(self, booking: Booking) -> Booking? {
   others.first_where(it => it.guest == booking.guest and lacks_soak(it, others))
 }
 
-// Whether every rule lets one booking take the place of another.
+// Whether every rule lets a booking move. Only its place, day and time may change.
 pub spec fn Spa.may_move(self, from: Booking, to: Booking, now: Now) -> Bool {
   @bookings.has(from)
     and not from.is_used
+    and to.guest == from.guest
+    and to.treatment == from.treatment
     and is_allowed(to, @without(from), @guests, now)
     and are_in_order(@without(from) + [to])
 }
@@ -187,6 +189,7 @@ pub spec fn Spa.may_move(self, from: Booking, to: Booking, now: Now) -> Bool {
 pub fn Spa.objection_to_move(self, from: Booking, to: Booking, now: Now) -> Objection? {
   claim (result is none) == @may_move(from, to, now)
 
+  if to.guest != from.guest or to.treatment != from.treatment { return :not_requested }
   if not @bookings.has(from) { return :gone }
   if from.is_used { return :already_used }
   others = @without(from)
@@ -197,6 +200,10 @@ pub fn Spa.objection_to_move(self, from: Booking, to: Booking, now: Now) -> Obje
 
 pub fn Spa.move(edit self, from: Booking, to: Booking, now: Now) {
   claim succeeds == old @may_move(from, to, now)
+  claim if succeeds {
+    to == Booking { ..from, place: to.place, day: to.day, start: to.start }
+  }
+
   claim if fails { identical(self, old self) } else { @bookings == old @without(from) + [to] }
   claim identical(@guests, old @guests)
 

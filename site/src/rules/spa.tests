@@ -75,3 +75,17 @@ test "checking out frees a guest's slots, and nobody else's" {
   spa.check_out(1)
   expect spa.bookings == [other] and spa.guests.keys() == [2]
 }
+
+test "a move can't change whose treatment it is, or which" {
+  mud = at(9_00, :mud, :heviz)
+  var spa = spa_with(:classic, 6, [mud])
+  _ = spa.check_in(guest_with(:classic, 6))
+  other = each(
+    at(14_00, :thermal, :sisi, guest: 2),
+    at(14_00, :thermal, :sisi),
+    at(14_00, :mud, :heviz, guest: 2),
+  )
+  expect spa.move(mud, other, dawn) fails Objection.not_requested
+  expect spa.bookings == [mud]
+  expect spa.book(other, dawn) succeeds
+}

@@ -76,6 +76,14 @@ pub fn take_slot(edit spa: Spa, request: Request, booking: Booking, now: Now) {
 
   claim if fails { identical(spa, old spa) } else { spa.bookings.has(booking) }
 
+  // The guests and the other bookings are kept, and a booking that moves leaves its old slot.
+  claim identical(spa.guests, old spa.guests)
+  claim if succeeds and request is :place(_, _) { spa.bookings == old spa.bookings + [booking] }
+  claim if succeeds and request is :move(from) {
+    is_permutation(spa.bookings + [from], old spa.bookings + [booking])
+      and (from == booking or not spa.bookings.has(from))
+  }
+
   if not request.is_for(booking) { fail Objection.not_requested }
   match request {
     :place(_, _) => spa.book(booking, now)

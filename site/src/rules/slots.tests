@@ -26,3 +26,13 @@ test "a slot is taken only for the guest and the treatment that are in hand" {
   expect take_slot(edit spa, request, other, dawn) fails Objection.not_requested
   expect take_slot(edit spa, request, at(9_00, :mud, :heviz, day: 2), dawn) succeeds
 }
+
+test "a booking that moves frees its old slot, and the rest of the board is kept" {
+  (mud, bath) = (at(9_00, :mud, :heviz), at(9_00, :thermal, :sisi, day: 1))
+  var spa = spa_with(:classic, 6, [mud, bath])
+  next = at(9_00, :mud, :heviz, guest: spa.check_in(guest_with(:classic, 6)))
+  expect take_slot(edit spa, :place(2, :mud), next, dawn) fails Objection.place_held(_)
+  take_slot(edit spa, :move(mud), at(14_00, :mud, :heviz), dawn)
+  take_slot(edit spa, :place(2, :mud), next, dawn)
+  expect spa.bookings == [bath, at(14_00, :mud, :heviz), next] and spa.guests.keys() == [1, 2]
+}

@@ -34,6 +34,9 @@ pub fn package_tally(spa: Spa, id: GuestId) -> Tally {
   }
 
   claim result.used >= 0 and result.booked >= 0 and result.unplaced >= 0
+  claim result.used == spa.bookings.count(it => it.guest == id and it.is_used)
+  claim result.booked == spa.bookings.count(it => it.guest == id and not it.is_used)
+  claim if not spa.guests.has(id) { result == Tally {} }
 
   tallies = Treatment.all.map(treatment => tally(spa, id, treatment))
   Tally {

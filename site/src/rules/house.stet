@@ -53,7 +53,11 @@ pub table is_given_at(treatment: Treatment, place: Place) -> Bool {
   _         | _                            => false
 }
 
-pub fn Treatment.places(self) -> List<Place> { Place.all.filter(place => is_given_at(self, place)) }
+pub fn Treatment.places(self) -> List<Place> {
+  claim every place: Place { result.has(place) == is_given_at(self, place) }
+
+  Place.all.filter(place => is_given_at(self, place))
+}
 
 // Nothing is sold that has nowhere to be given.
 claim every treatment: Treatment {

@@ -15,7 +15,16 @@ pub data Closure { place: Place, from: Int, to: Int, objection: Objection }
 pub data Openings { offers: List<Offer> = [], closures: List<Closure> = [] }
 
 pub fn openings(spa: Spa, request: Request, forecast: Forecast, day: Day, now: Now) -> Openings {
-  claim every offer in result.offers { is_open(spa, request, offer.booking, now) }
+  // The offers are that day's open slots: all of them, and no others.
+  claim every offer in result.offers {
+    offer.booking.day == day and is_open(spa, request, offer.booking, now)
+  }
+
+  claim every booking: Booking {
+    if booking.day == day and is_open(spa, request, booking, now) {
+      any offer in result.offers { offer.booking == booking }
+    }
+  }
 
   slots = slots_on(spa, request, day, now)
   open = open_bookings(slots)
@@ -28,10 +37,27 @@ pub fn openings(spa: Spa, request: Request, forecast: Forecast, day: Day, now: N
 
 // What the day's best slot would leave over, or none if it has no open slot.
 pub fn best_on(spa: Spa, request: Request, forecast: Forecast, day: Day, now: Now) -> Int? {
+  claim (result is not none)
+    == any booking: Booking { booking.day == day and is_open(spa, request, booking, now) }
+
   forecast.least_left_over_after(open_bookings(slots_on(spa, request, day, now)))
 }
 
 fn slots_on(spa: Spa, request: Request, day: Day, now: Now) -> List<Slot> {
+  claim every slot in result {
+    slot.booking.day == day and (slot.objection is none) == is_open(spa, request, slot.booking, now)
+  }
+
+  claim every booking: Booking {
+    if booking.day == day and is_open(spa, request, booking, now) {
+      result.has(Slot { booking, objection: none })
+    }
+  }
+
+  prove every booking: Booking {
+    if is_open(spa, request, booking, now) { request.treatment().places().has(booking.place) }
+  }
+
   request.treatment().places().flat_map(place => slots_at(spa, request, place, day, now))
 }
 

@@ -1,6 +1,6 @@
 // The slots that the board offers for a treatment, and why it doesn't offer the others.
 import ./booking { Booking, Day, GuestId, Now, Start, start_of_slot }
-import ./house { Place, Treatment, slots_per_day }
+import ./house { Place, Treatment, opening_time, slot_minutes, slots_per_day }
 import ./objection { Objection }
 import ./spa { Spa, is_allowed, objection_to }
 
@@ -49,6 +49,12 @@ pub fn slots_at(spa: Spa, request: Request, place: Place, day: Day, now: Now) ->
   // No offered slot breaks a rule, and no slot that keeps them all is held back.
   claim every slot in result {
     (slot.objection is none) == is_open(spa, request, slot.booking, now)
+  }
+
+  claim every booking: Booking {
+    if booking.place == place and booking.day == day and is_open(spa, request, booking, now) {
+      result[(booking.start - opening_time) / slot_minutes] == Slot { booking, objection: none }
+    }
   }
 
   List.filled_by(slots_per_day, index => {

@@ -100,6 +100,8 @@ fn Forecast.choices_after(self, offer: Booking, that_day: List<Choice>) -> List<
 
 // Bookings for as much of the package as fits. Each day starts as near to `from` as it can.
 fn Forecast.plan(self, from: Int) -> List<Booking> {
+  claim every it in result { it.guest == @guest }
+
   var plan = List<Booking>()
   for index, choice in spread(@unplaced, @choices).days {
     plan.append(@arrange_near(@days[index], choice, from))
@@ -109,6 +111,8 @@ fn Forecast.plan(self, from: Int) -> List<Booking> {
 }
 
 fn Forecast.arrange_near(self, day: Day, choice: Choice, from: Int) -> List<Booking> {
+  claim every it in result { it.guest == @guest }
+
   if @visit(day, from: from).arrange(choice) is some(bookings) { return bookings }
   if from <= opening_time { panic("a day's choice didn't fit that day") }
   @arrange_near(day, choice, from - 60)
@@ -117,7 +121,28 @@ fn Forecast.arrange_near(self, day: Day, choice: Choice, from: Int) -> List<Book
 // Books the rest of a package, and returns how many treatments that was. The search only proposes
 // them: each one goes through `Spa.book`, as it would by hand.
 pub fn plan_the_rest(edit spa: Spa, guest: GuestId, from: Int, now: Now) -> Int {
+  spec kept = (old spa.bookings).size
+
+  // The guests and the earlier bookings are left alone.
+  claim identical(spa.guests, old spa.guests)
+  claim spa.bookings.size >= kept and spa.bookings[..kept] == old spa.bookings
+
+  // All that it adds is for this guest, and is still to come.
+  claim every i in kept..spa.bookings.size {
+    spa.bookings[i].guest == guest
+      and not spa.bookings[i].is_used
+      and not spa.bookings[i].is_before(now)
+  }
+
+  claim if succeeds { result == spa.bookings.size - kept }
+
   plan = Forecast(spa, guest, now).plan(from)
-  for booking in plan { spa.book(booking, now) }
+  for done, booking in plan {
+    invariant spa.bookings == old spa.bookings + plan[..done]
+    invariant every i in 0..done { not plan[i].is_used and not plan[i].is_before(now) }
+
+    spa.book(booking, now)
+  }
+
   plan.size
 }

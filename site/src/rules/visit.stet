@@ -27,6 +27,10 @@ pub fn Visit.choices(self, treatments: [Treatment]) -> List<Choice> {
 // Tries each order. Within one, the earliest start is always best, since it leaves the most time
 // for what follows.
 pub fn Visit.arrange(self, treatments: [Treatment]) -> List<Booking>? {
+  claim if result is some(found) {
+    every it in found { it.guest == @guest and it.day == @day }
+  }
+
   if treatments.is_empty() { return [] }
   for treatment in treatments {
     first = @first_opening(treatment) else continue

@@ -4,8 +4,8 @@ import ./guest { bought }
 import ./house { Treatment, opening_time }
 import ./objection { are_too_close }
 import ./slots { Request }
-import ./spa { Spa, count_placed }
-import ./spread { Choice, minus, spread }
+import ./spa { Spa, are_paid_for, count_placed }
+import ./spread { Choice, are_choices, minus, spread }
 import ./visit { Visit }
 
 // `days` are those of the stay that haven't passed, and `choices` is what each has room for.
@@ -17,6 +17,13 @@ pub type Forecast {
   days: List<Day> = [],
   choices: List<List<Choice>> = [],
 }
+  claim @choices.size == @days.size
+  claim every today in @choices { are_choices(today) }
+  claim every index, day in @days {
+    every choice in @choices[index] {
+      visit_on(day, @guest, @bookings, @now).arrange(choice) is not none
+    }
+  }
 
 pub fn Forecast.new(spa: Spa, guest: GuestId, now: Now) -> Forecast {
   look_ahead(spa, guest, spa.bookings, now)
@@ -24,6 +31,8 @@ pub fn Forecast.new(spa: Spa, guest: GuestId, now: Now) -> Forecast {
 
 // A booking that's being moved counts as unplaced until it's put down.
 pub fn Forecast.during(spa: Spa, request: Request, now: Now) -> Forecast {
+  claim never panics except ["deep recursion"]
+
   match request {
     :place(guest, _) => Forecast(spa, guest, now)
     :move(booking) => look_ahead(spa, booking.guest, spa.without(booking), now)
@@ -31,24 +40,30 @@ pub fn Forecast.during(spa: Spa, request: Request, now: Now) -> Forecast {
 }
 
 fn look_ahead(spa: Spa, id: GuestId, bookings: [Booking], now: Now) -> Forecast {
-  var forecast = Forecast { guest: id, now, bookings }
-  guest = spa.guests.get(id) else return forecast
+  proved require are_paid_for(bookings, spa.guests)
+  claim never panics except ["deep recursion"]
+
+  guest = spa.guests.get(id) else return Forecast { guest: id, now, bookings }
+  var unplaced = List<Treatment>()
   for treatment in Treatment.all {
     count = bought(guest.package, treatment) - count_placed(bookings, id, treatment)
-    forecast.unplaced.grow_by(count, treatment)
+    unplaced.grow_by(count, treatment)
   }
 
-  for day in max(guest.stay.first_day, now.day)..=guest.stay.last_day() {
-    forecast.days.push(day)
-    forecast.choices.push(forecast.visit(day).choices(forecast.unplaced))
-  }
-
-  forecast
+  days = guest.stay.all_days().filter(day => day >= now.day)
+  choices = days.map(day => visit_on(day, id, bookings, now).choices(unplaced))
+  Forecast { guest: id, now, bookings, unplaced, days, choices }
 }
 
-fn Forecast.visit(self, day: Day, from: Int = opening_time, extra: List<Booking> = []) -> Visit {
-  earliest = if day == @now.day { max(from, @now.minute) } else { from }
-  Visit(@guest, day, earliest, @bookings + extra)
+fn visit_on(
+  day: Day,
+  guest: GuestId,
+  bookings: [Booking],
+  now: Now,
+  from: Int = opening_time,
+) -> Visit {
+  first_minute = if day == now.day { max(opening_time, now.minute) } else { opening_time }
+  Visit(guest, day, max(from, first_minute), bookings)
 }
 
 // How many treatments would have no place, however well the rest were arranged.
@@ -78,7 +93,7 @@ type Answers = Map<List<Choice>, Int>
 
 fn Forecast.try_out(self, offer: Booking, edit answers: Answers) -> Int {
   unplaced = minus(@unplaced, [offer.treatment])
-  that_day = @visit(offer.day, extra: [offer]).choices(unplaced)
+  that_day = visit_on(offer.day, @guest, @bookings + [offer], @now).choices(unplaced)
   if answers.get(that_day) is some(known) { return known }
   left_over = spread(unplaced, @choices_after(offer, that_day)).left_over
   answers[that_day] = left_over
@@ -86,6 +101,9 @@ fn Forecast.try_out(self, offer: Booking, edit answers: Answers) -> Int {
 }
 
 fn Forecast.choices_after(self, offer: Booking, that_day: List<Choice>) -> List<List<Choice>> {
+  proved require are_choices(that_day)
+  claim every today in result { are_choices(today) }
+
   var choices = copy @choices
   for index, day in @days {
     if day == offer.day {
@@ -111,9 +129,14 @@ fn Forecast.plan(self, from: Int) -> List<Booking> {
 }
 
 fn Forecast.arrange_near(self, day: Day, choice: Choice, from: Int) -> List<Booking> {
+  proved require visit_on(day, @guest, @bookings, @now).arrange(choice) is not none
+  claim never panics except ["deep recursion"]
   claim every it in result { it.guest == @guest }
 
-  if @visit(day, from: from).arrange(choice) is some(bookings) { return bookings }
+  if visit_on(day, @guest, @bookings, @now, from: from).arrange(choice) is some(bookings) {
+    return bookings
+  }
+
   if from <= opening_time { panic("a day's choice didn't fit that day") }
   @arrange_near(day, choice, from - 60)
 }
@@ -135,6 +158,9 @@ pub fn plan_the_rest(edit spa: Spa, guest: GuestId, from: Int, now: Now) -> Int 
   }
 
   claim if succeeds { result == spa.bookings.size - kept }
+
+  // Its searches go one call deeper for each day of the stay, treatment of a day or hour of `from`.
+  claim never panics except ["deep recursion"]
 
   plan = Forecast(spa, guest, now).plan(from)
   for done, booking in plan {

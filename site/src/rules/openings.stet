@@ -26,6 +26,8 @@ pub fn openings(spa: Spa, request: Request, forecast: Forecast, day: Day, now: N
     }
   }
 
+  claim never panics except ["deep recursion"]
+
   slots = slots_on(spa, request, day, now)
   open = open_bookings(slots)
   left_over = forecast.left_over_after(open)
@@ -39,6 +41,7 @@ pub fn openings(spa: Spa, request: Request, forecast: Forecast, day: Day, now: N
 pub fn best_on(spa: Spa, request: Request, forecast: Forecast, day: Day, now: Now) -> Int? {
   claim (result is not none)
     == any booking: Booking { booking.day == day and is_open(spa, request, booking, now) }
+  claim never panics except ["deep recursion"]
 
   forecast.least_left_over_after(open_bookings(slots_on(spa, request, day, now)))
 }

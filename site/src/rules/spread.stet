@@ -5,13 +5,26 @@ import ./house { Treatment }
 // Some treatments that fit into a day together. The empty choice always fits.
 pub type Choice = List<Treatment>
 
+// What the search takes for granted about a day's choices.
+pub spec fn are_choices(choices: [Choice]) -> Bool {
+  choices.any(choice => choice.is_empty())
+    and choices.all(choice => choice.size <= Treatment.all.size)
+}
+
 pub data Spread { days: List<Choice>, left_over: Int }
 
 // A point in the search. `barred` has what was given yesterday and now needs a day off.
-data Position { day: Int, left: List<Treatment>, barred: List<Treatment> }
+data Position { day: Size, left: List<Treatment>, barred: List<Treatment> }
 
 // The most that some days could take: in all, of each kind, and of massages with no new soak.
-data Room { total: Int, by_kind: List<Int>, lone_massages: Int }
+data Room { total: Int, by_kind: List<Int>, lone_massages: Size }
+
+spec fn Room.is_within(self, days: Int) -> Bool {
+  0 <= @total <= days * Treatment.all.size
+    and 0 <= @lone_massages <= days
+    and @by_kind.size == Treatment.all.size
+    and every most in @by_kind { 0 <= most <= days }
+}
 
 type Search {
   choices: [List<Choice>],
@@ -19,9 +32,17 @@ type Search {
   max_left_over: Int,
   dead_ends: Set<Position> = Set(),
 }
+  claim every today in @choices { are_choices(today) }
+  claim @room_from.size == @choices.size + 1
+  claim every room in @room_from { room.is_within(@choices.size) }
 
 // `choices` has a list for each day. Among the best answers, this leans toward even days.
 pub fn spread(treatments: [Treatment], choices: [List<Choice>]) -> Spread {
+  proved require every today in choices { are_choices(today) }
+  claim never panics except ["deep recursion"]
+  claim result.days.size == choices.size
+  claim every day, choice in result.days { choices[day].has(choice) }
+
   room_from = measure_room(choices)
   for left_over in 0..=treatments.size {
     var search = Search { choices, room_from, max_left_over: left_over }
@@ -33,6 +54,19 @@ pub fn spread(treatments: [Treatment], choices: [List<Choice>]) -> Spread {
 }
 
 fn Search.finish(edit self, position: Position) -> List<Choice>? {
+  proved require 0 <= position.day <= @choices.size
+  claim never panics except ["deep recursion"]
+  claim @choices == old @choices and @max_left_over == old @max_left_over
+  claim if result is some(days) {
+    days.size == @choices.size - position.day
+      and every i, choice in days { @choices[position.day + i].has(choice) }
+  }
+
+  // A search that may leave everything over meets no dead end.
+  claim if position.left.size <= @max_left_over and (old @dead_ends).is_empty() {
+    result is not none
+  }
+
   if position.left.size - @room_from[position.day].most_of(position.left) > @max_left_over {
     return none
   }
@@ -40,7 +74,12 @@ fn Search.finish(edit self, position: Position) -> List<Choice>? {
   if position.day == @choices.size { return [] }
   if @dead_ends.has(position) { return none }
 
-  for choice in @best_first(position) {
+  for tried, choice in @best_first(position) {
+    invariant @choices == old @choices and @max_left_over == old @max_left_over
+    invariant if position.left.size <= @max_left_over and (old @dead_ends).is_empty() {
+      tried == 0 and @dead_ends.is_empty()
+    }
+
     if @finish(position.after(choice)) is some(later) { return [choice] + later }
   }
 
@@ -51,6 +90,11 @@ fn Search.finish(edit self, position: Position) -> List<Choice>? {
 // A fair share of what's left comes first, and then whatever needs the most days. An empty day is
 // the last resort, so that spare days stay at the end of the stay.
 fn Search.best_first(self, position: Position) -> List<Choice> {
+  proved require 0 <= position.day < @choices.size
+  claim never panics
+  claim not result.is_empty()
+  claim every choice in result { @choices[position.day].has(choice) }
+
   days_left: Int = @choices.size - position.day
   possible = @choices[position.day].filter(choice => choice.all(it => position.can_give(it)))
   possible.sorted_by(choice => {
@@ -64,6 +108,8 @@ fn Position.can_give(self, treatment: Treatment) -> Bool {
 }
 
 fn Position.days_needed(self, treatment: Treatment) -> Int {
+  claim 0 <= result <= 2 * @left.size
+
   @left.count(it => it == treatment) * treatment.days_apart
 }
 
@@ -80,6 +126,8 @@ claim every treatment: Treatment { 1 <= treatment.days_apart <= 2 }
 
 // Takes away one treatment for each that's given.
 pub fn minus(treatments: [Treatment], given: [Treatment]) -> List<Treatment> {
+  claim result.size <= treatments.size
+
   var left: List<Treatment> = treatments
   for treatment in given {
     if left.find(treatment) is some(position) { _ = left.remove(position) }
@@ -90,13 +138,22 @@ pub fn minus(treatments: [Treatment], given: [Treatment]) -> List<Treatment> {
 
 // The room that's left from each day on, and after the last.
 fn measure_room(choices: [List<Choice>]) -> List<Room> {
+  proved require every today in choices { are_choices(today) }
+  claim never panics
+  claim result.size == choices.size + 1 and every room in result { room.is_within(choices.size) }
+
   no_room = Room { total: 0, by_kind: Treatment.all.map(_ => 0), lone_massages: 0 }
   var rooms = List.filled(choices.size + 1, no_room)
   for day, today in reverse choices {
+    invariant rooms.size == choices.size + 1
+    invariant every from, it in rooms { it.is_within(choices.size - from) }
+
     var room = copy rooms[day + 1]
     room.total += today.map(choice => choice.size).max() else 0
     if today.has([:massage]) { room.lone_massages += 1 }
     for kind, treatment in Treatment.all {
+      invariant room.is_within(choices.size - day)
+
       if today.any(choice => choice.has(treatment)) {
         next_chance = min(day + treatment.days_apart, choices.size)
         room.by_kind[kind] = 1 + rooms[next_chance].by_kind[kind]
@@ -111,6 +168,11 @@ fn measure_room(choices: [List<Choice>]) -> List<Room> {
 
 // No more of these treatments than this can fit, though fewer may.
 fn Room.most_of(self, treatments: [Treatment]) -> Int {
+  proved require @total >= 0 and @by_kind.all(it => it >= 0)
+  proved require @by_kind.size == Treatment.all.size
+  claim never panics
+  claim result >= 0
+
   var most = 0
   for kind, treatment in Treatment.all {
     count = min(treatments.count(it => it == treatment), @by_kind[kind])

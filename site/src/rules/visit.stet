@@ -2,7 +2,7 @@
 import ./booking { Booking, Day, GuestId, start_of_slot }
 import ./house { Place, Treatment, cooling_minutes, is_given_at, max_per_day, slots_per_day }
 import ./objection { house_objection }
-import ./spread { Choice, minus }
+import ./spread { Choice, are_choices, minus }
 
 // `earliest` is the first minute at which anything may start.
 pub type Visit { guest: GuestId, day: Day, earliest: Int, bookings: List<Booking> }
@@ -15,8 +15,15 @@ pub fn Visit.new(guest: GuestId, day: Day, earliest: Int, bookings: [Booking]) -
 
 // Each set of these treatments that the day still has room for.
 pub fn Visit.choices(self, treatments: [Treatment]) -> List<Choice> {
+  claim never panics except ["deep recursion"]
+  claim are_choices(result)
+  claim every choice in result { @arrange(choice) is not none }
+
   var sets: List<Choice> = [[]]
   for treatment in Treatment.all {
+    invariant sets.size > 0 and sets[0].is_empty()
+    invariant every set in sets { set.size <= max_per_day }
+
     if not treatments.has(treatment) { continue }
     sets.append(sets.filter(set => set.size < max_per_day).map(set => set + [treatment]))
   }
@@ -27,6 +34,10 @@ pub fn Visit.choices(self, treatments: [Treatment]) -> List<Choice> {
 // Tries each order. Within one, the earliest start is always best, since it leaves the most time
 // for what follows.
 pub fn Visit.arrange(self, treatments: [Treatment]) -> List<Booking>? {
+  claim never panics except ["deep recursion"]
+  claim terminates
+  decreases treatments.size
+  claim if treatments.is_empty() { result is not none }
   claim if result is some(found) {
     every it in found { it.guest == @guest and it.day == @day }
   }

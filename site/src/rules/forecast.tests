@@ -1,6 +1,9 @@
 import random
 import ./fixtures { at, dawn, guest_with, monday, spa_with }
-import ./guest { Package }
+import ./booking { start_of_slot }
+import ./guest { Guest, Package, Stay }
+import ./openings { best_on, openings }
+import ./plain_forecast { fewest_left_over }
 import ./slots { slots_at, take_slot }
 import ./tally { package_tally }
 
@@ -75,5 +78,89 @@ test "what a slot says would be left over is what planning then leaves" (seed: u
     var planned = copy spa
     _ = plan_the_rest(edit planned, request.guest(), 13 * 60, now)
     expect package_tally(planned, request.guest()).unplaced == left_overs[chosen]
+  }
+}
+
+// Over a fortnight it's the days that run short. In a last rush, single slots decide what fits.
+table Scene | arrival_days: Int | longest_stay: Int | first_slot: Int {
+  fortnight | 3                 | 14                | 0
+  last_rush | 1                 | 2                 | 22
+}
+
+fn random_start(scene: Scene, edit rng: random.Rng) -> Int {
+  start_of_slot(scene.first_slot + rng.below(36 - scene.first_slot))
+}
+
+// Up to 40 guests, with any package.
+fn random_hotel(scene: Scene, now: Now, edit rng: random.Rng) -> Spa {
+  var spa = Spa()
+  for _ in 0..1 + rng.below(40) {
+    stay = Stay {
+      first_day: monday + rng.below(scene.arrival_days),
+      days: 1 + rng.below(scene.longest_stay),
+    }
+
+    package = Package.all[rng.below(Package.all.size)]
+    guest = spa.check_in(Guest { ..guest_with(package, 1), stay })
+
+    // Guest 1 has plenty left to place, and the others crowd the rooms.
+    for _ in 0..rng.below(if guest == 1 { 12 } else { 60 }) {
+      treatment = package.treatments()[rng.below(package.treatments().size)]
+      place = treatment.places()[rng.below(treatment.places().size)]
+      (day, start) = (stay.first_day + rng.below(stay.days), random_start(scene, edit rng))
+      booking = Booking { guest, treatment, place, day, start }
+      spa.book(booking, dawn) catch _ { continue }
+      if booking.has_started(now) and rng.below(2) == 0 { spa.set_used(booking, true, now) }
+    }
+  }
+
+  spa
+}
+
+// The minute in which a slot starts, or the next one, when it has just passed.
+fn random_now(scene: Scene, edit rng: random.Rng) -> Now {
+  Now {
+    day: monday + rng.below(scene.arrival_days + 1),
+    minute: random_start(scene, edit rng) + rng.below(2),
+  }
+}
+
+test "in a busy hotel, the forecast and the plan leave what trying everything does" (seed: u32) {
+  set_time_limit(120s)
+
+  var rng = random.new(seed)
+  scene = each(Scene.fortnight, Scene.last_rush)
+  now = random_now(scene, edit rng)
+  var spa = random_hotel(scene, now, edit rng)
+  for guest in [1, 1 + rng.below(spa.guests.size)] {
+    fewest = fewest_left_over(spa, guest, now)
+    expect Forecast(spa, guest, now).left_over() == fewest
+    _ = plan_the_rest(edit spa, guest, rng.below(18) * 60, now)
+    expect package_tally(spa, guest).unplaced == fewest
+  }
+}
+
+test "in a busy hotel, a slot is marked with what trying everything would then leave" (seed: u32) {
+  set_time_limit(120s)
+
+  var rng = random.new(seed)
+  scene = each(Scene.fortnight, Scene.last_rush)
+  now = random_now(scene, edit rng)
+  spa = random_hotel(scene, now, edit rng)
+  stay = (spa.guests.get(1) else panic("the hotel is empty")).stay
+  requests = Treatment.all.map(it => Request.place(1, it))
+    + spa.bookings.filter(it => it.guest == 1).map(it => Request.move(it))
+  for _ in 0..6 {
+    (request, day) = (requests[rng.below(requests.size)], stay.first_day + rng.below(stay.days))
+    ahead = Forecast.during(spa, request, now)
+    offers = openings(spa, request, ahead, day, now).offers
+    expect best_on(spa, request, ahead, day, now) == offers.map(it => it.left_over).min()
+
+    worst = offers.max_by(it => it.left_over) else continue
+    for offer in [worst, offers[rng.below(offers.size)]] {
+      var after = copy spa
+      take_slot(edit after, request, offer.booking, now)
+      expect offer.left_over == fewest_left_over(after, 1, now)
+    }
   }
 }

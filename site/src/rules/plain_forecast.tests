@@ -1,0 +1,98 @@
+// A slow forecast that tries every time and place on every day. It's written from README.md's rules,
+// and shares only the house's tables with the real one. Keep it that way.
+import ./booking { Booking, Now }
+import ./guest { bought }
+import ./house { Place, Treatment, is_given_at }
+import ./spa { Spa }
+
+// How many of a guest's treatments have no place, however the rest are arranged.
+pub fn fewest_left_over(spa: Spa, id: Int, now: Now) -> Int {
+  guest = spa.guests.get(id) else return 0
+  left = Treatment.all.flat_map(treatment => {
+    placed = spa.bookings.count(it => it.guest == id and it.treatment == treatment)
+    List.filled(bought(guest.package, treatment) - placed, treatment)
+  })
+
+  days = List.filled_by(guest.stay.days, i => {
+    sets_that_fit(spa, id, left, guest.stay.first_day + i, now)
+  })
+
+  var known = Known()
+  fewest_left(days, left, [], edit known)
+}
+
+type Known = Map<(Int, List<Treatment>, List<Treatment>), Int>
+
+fn fewest_left(
+  days: [List<List<Treatment>>],
+  left: List<Treatment>,
+  resting_from: List<Treatment>,
+  edit known: Known,
+) -> Int {
+  today = days.first() else return left.size
+  question = (Int(days.size), left, resting_from)
+  if known.get(question) is some(answer) { return answer }
+
+  var fewest: Int = left.size
+  for set in reverse today {
+    if fewest == 0 { break }
+    if set.any(it => resting_from.has(it) or not left.has(it)) { continue }
+    var rest = copy left
+    for treatment in set { _ = rest.remove(rest.find(treatment) else panic("it isn't left")) }
+    fewest = min(fewest, fewest_left(days[1..], rest, set.filter(it => it is :mud | :weight), edit known))
+  }
+
+  known[question] = fewest
+  fewest
+}
+
+fn sets_that_fit(spa: Spa, guest: Int, left: [Treatment], day: Int, now: Now) -> List<List<Treatment>> {
+  near = spa.bookings.filter(it => it.day == day or it.guest == guest)
+  var free = List<Booking>(), sets: List<List<Treatment>> = [[]]
+  for treatment in Treatment.all.filter(it => left.has(it)) {
+    sets.append(sets.map(set => set + [treatment]))
+    for place in Place.all.filter(it => is_given_at(treatment, it)) {
+      for start in 8 * 60..17 * 60 by 15 {
+        booking = Booking { guest, treatment, place, day, start }
+        if (day, start) >= (now.day, now.minute)
+            and finish(booking) + max(treatment.rest, treatment.cleaning) <= 17 * 60
+            and not near.any(it => clash(it, booking)) {
+          free.push(booking)
+        }
+      }
+    }
+  }
+
+  own = near.filter(it => it.day == day and it.guest == guest)
+  sets.filter(set => {
+    all = own.map(it => it.treatment) + set
+    all.size <= 3 and all.count(is_hot) <= 2 and fits(set, free, own)
+  })
+}
+
+// A massage is last in its set, so its soak has been chosen by then.
+fn fits(set: [Treatment], free: [Booking], own: List<Booking>) -> Bool {
+  treatment = set.first() else return true
+  free.any(booking => {
+    booking.treatment == treatment
+      and (treatment != :massage or own.any(it => is_soak(it.treatment) and it.start < booking.start))
+      and not own.any(it => clash(it, booking))
+      and fits(set[1..], free, own + [booking])
+  })
+}
+
+fn clash(a: Booking, b: Booking) -> Bool {
+  if (a.day, a.start) > (b.day, b.start) { return clash(b, a) }
+  is_repeat = a.guest == b.guest and a.treatment == b.treatment
+  if a.day != b.day { return is_repeat and a.treatment is :mud | :weight and b.day == a.day + 1 }
+
+  gap = b.start - finish(a)
+  is_repeat
+    or (a.place == b.place and gap < a.treatment.cleaning)
+    or (a.guest == b.guest and gap < a.treatment.rest)
+    or (a.guest == b.guest and is_hot(a.treatment) and is_hot(b.treatment) and gap < 120)
+}
+
+fn finish(booking: Booking) -> Int { booking.start + booking.treatment.minutes }
+fn is_hot(treatment: Treatment) -> Bool { treatment is :thermal | :herbal | :mud }
+fn is_soak(treatment: Treatment) -> Bool { treatment is :thermal | :herbal | :carbonic }

@@ -48,6 +48,11 @@ view Page() {
           "The saved board couldn't be read. Restore a backup from the ⋯ menu, or start again."
         </p>
       }
+      if desk.is_unsaved {
+        <p class="alert danger unsaved" role="alert">
+          "Your changes couldn't be saved on this device. Download a backup from the ⋯ menu before you close or reload the page."
+        </p>
+      }
       <tabs.Panel id="screens">
         match selection.screen {
           :board => <Workspace/>

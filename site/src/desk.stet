@@ -15,11 +15,13 @@ import ./sample { sample_spa }
 
 var history = undo.History<Spa>.new(max_steps: 50)
 
-// Undoing past another tab's change would erase it.
-live store = storage.slot("spa", Spa(), on.outside_change: @history.clear())
+// Undoing past another tab's change would erase it. The slot's own notice of a failed save stays
+// away once it's dismissed, so the page draws `is_unsaved` in its place.
+live store = storage.slot("spa", Spa(), shows_notice: false, on.outside_change: @history.clear())
 
 pub live spa = @store.value
 pub live is_unreadable = @store.is_unreadable
+pub live is_unsaved = @store.has_failed
 pub live can_undo = @history.can_undo()
 pub live can_redo = @history.can_redo()
 

@@ -1,5 +1,5 @@
 import json
-import test_tabs { open_tab }
+import test_tabs { BrowserTab, css, open_tab, wait }
 import ./pages { choose_guest, guest_day, open_spa, open_with, pick, sum }
 import ./rules/fixtures { at, dawn, guest_with, spa_with }
 
@@ -51,4 +51,50 @@ test "Undo doesn't erase a change that this tab hasn't heard of" {
   tab.store(:local, "spa", json.encode(newer), is_heard: false)
   tab.click("Undo")
   expect sum(tab) == "0 2 8 10"
+}
+
+const not_saved = "Your changes couldn't be saved on this device."
+
+// Anna's bath is saved, and then her mud pack can't be.
+fn book_with_storage_full() -> BrowserTab {
+  tab = open_with([at(9_00, :thermal, :sisi)])
+  tab.set_storage_full(true)
+  pick(tab, :mud)
+  expect not tab.screen().contains(not_saved)
+  tab.click("Hévíz at 12:00")
+  expect guest_day(tab) == ["Thermal bath 09:00", "Mud pack 12:00"]
+  expect tab.screen().contains(not_saved)
+  tab
+}
+
+test "with the storage full, the warning stays, and a reload loses only what wasn't saved" {
+  tab = book_with_storage_full()
+  wait(5m)
+  expect tab.screen().contains(not_saved)
+  tab.reload()
+  expect guest_day(tab) == ["Thermal bath 09:00"] and sum(tab) == "0 1 9 10"
+  expect not tab.screen().contains(not_saved)
+}
+
+test "with the storage full, the warning can't be dismissed, and covers later changes" {
+  tab = book_with_storage_full()
+  expect tab.count(css("[role=alert] button")) == 0
+  tab.click("Stamp Anna Tóth's thermal bath as used")
+  expect sum(tab) == "1 1 8 10" and tab.screen().contains(not_saved)
+}
+
+test "with the storage full, a backup has the booking that wasn't saved" {
+  tab = book_with_storage_full()
+  for target in ["More", "Download a backup"] { tab.click(target) }
+  expect json.decode<Spa>(tab.downloads()[0].body).bookings
+    == [at(9_00, :thermal, :sisi), at(12_00, :mud, :heviz)]
+}
+
+test "once the storage has room again, the next change saves the earlier one too" {
+  tab = book_with_storage_full()
+  tab.set_storage_full(false)
+  tab.click("Stamp Anna Tóth's thermal bath as used")
+  expect not tab.screen().contains(not_saved)
+  tab.reload()
+  expect guest_day(tab) == ["Thermal bath 09:00", "Mud pack 12:00"] and sum(tab) == "1 1 8 10"
 }

@@ -24,6 +24,7 @@ html, body { background: var(--paper) }
 
 main { max-width: 110rem; margin: auto; padding: 1rem 1.25rem 2rem }
 main > .alert { margin-bottom: 1rem }
+.unsaved { position: sticky; top: 0.25rem; z-index: 5 }
 [role=tabpanel] { padding: 0; outline: none }
 
 .workspace {

@@ -35,7 +35,7 @@
   html, body { background: none }
   main { padding: 0 }
   .workspace { display: block }
-  .masthead, .guest-list, .package, .day, .day-bar, .card-panel > button { display: none }
+  .masthead, .unsaved, .guest-list, .package, .day, .day-bar, .card-panel > button { display: none }
   .day-cards { display: flex; flex-wrap: wrap; gap: 5mm; margin: 0 }
   .day-card { width: 85mm; min-height: 85mm; box-shadow: none; break-inside: avoid }
 }

@@ -1,5 +1,5 @@
-// A slow forecast that tries every time and place on every day. It's written from README.md's rules,
-// and shares only the house's tables with the real one. Keep it that way.
+// A slow forecast that tries every time and place on every day. It's written from README.md's
+// rules, and shares only the house's tables with the real one. Keep it that way.
 import ./booking { Booking, Now }
 import ./guest { bought }
 import ./house { Place, Treatment, is_given_at }
@@ -38,15 +38,25 @@ fn fewest_left(
     if fewest == 0 { break }
     if set.any(it => resting_from.has(it) or not left.has(it)) { continue }
     var rest = copy left
-    for treatment in set { _ = rest.remove(rest.find(treatment) else panic("it isn't left")) }
-    fewest = min(fewest, fewest_left(days[1..], rest, set.filter(it => it is :mud | :weight), edit known))
+    for treatment in set {
+      _ = rest.remove(rest.find(treatment) else panic("it isn't left"))
+    }
+
+    fewest =
+      min(fewest, fewest_left(days[1..], rest, set.filter(it => it is :mud | :weight), edit known))
   }
 
   known[question] = fewest
   fewest
 }
 
-fn sets_that_fit(spa: Spa, guest: Int, left: [Treatment], day: Int, now: Now) -> List<List<Treatment>> {
+fn sets_that_fit(
+  spa: Spa,
+  guest: Int,
+  left: [Treatment],
+  day: Int,
+  now: Now,
+) -> List<List<Treatment>> {
   near = spa.bookings.filter(it => it.day == day or it.guest == guest)
   var free = List<Booking>(), sets: List<List<Treatment>> = [[]]
   for treatment in Treatment.all.filter(it => left.has(it)) {
@@ -75,7 +85,8 @@ fn fits(set: [Treatment], free: [Booking], own: List<Booking>) -> Bool {
   treatment = set.first() else return true
   free.any(booking => {
     booking.treatment == treatment
-      and (treatment != :massage or own.any(it => is_soak(it.treatment) and it.start < booking.start))
+      and (treatment != :massage
+        or own.any(it => is_soak(it.treatment) and it.start < booking.start))
       and not own.any(it => clash(it, booking))
       and fits(set[1..], free, own + [booking])
   })
@@ -84,7 +95,9 @@ fn fits(set: [Treatment], free: [Booking], own: List<Booking>) -> Bool {
 fn clash(a: Booking, b: Booking) -> Bool {
   if (a.day, a.start) > (b.day, b.start) { return clash(b, a) }
   is_repeat = a.guest == b.guest and a.treatment == b.treatment
-  if a.day != b.day { return is_repeat and a.treatment is :mud | :weight and b.day == a.day + 1 }
+  if a.day != b.day {
+    return is_repeat and a.treatment is :mud | :weight and b.day == a.day + 1
+  }
 
   gap = b.start - finish(a)
   is_repeat

@@ -80,6 +80,10 @@ pub spec fn may_join(booking: Booking, others: [Booking]) -> Bool {
     and every other in others { go_together(booking, other) }
 }
 
+pub spec fn may_join_in_turn(bookings: [Booking], others: [Booking]) -> Bool {
+  every i, booking in bookings { may_join(booking, others + bookings[..i]) }
+}
+
 pub proof fn joining_keeps_limits(booking: Booking, others: [Booking]) {
   require are_within_daily_limits(others) and may_join(booking, others)
   claim are_within_daily_limits(others + [booking])

@@ -8,7 +8,21 @@ pub type Choice = List<Treatment>
 // What the search takes for granted about a day's choices.
 pub spec fn are_choices(choices: [Choice]) -> Bool {
   choices.any(choice => choice.is_empty())
-    and choices.all(choice => choice.size <= Treatment.all.size)
+    and choices.all(choice => choice.size <= Treatment.all.size and has_no_repeat(choice))
+}
+
+pub spec fn has_no_repeat(choice: [Treatment]) -> Bool {
+  every treatment: Treatment { choice.count_of(treatment) <= 1 }
+}
+
+// These days give only what's among the treatments, and leave a day off where one is needed.
+pub spec fn share_out(days: [Choice], treatments: [Treatment]) -> Bool {
+  (every it: Treatment {
+    days.sum(choice => choice.count_of(it)) <= treatments.count_of(it)
+  })
+    and every day in 1..days.size {
+      every it in days[day] { it.days_apart == 1 or not days[day - 1].has(it) }
+    }
 }
 
 pub data Spread { days: List<Choice>, left_over: Int }
@@ -34,7 +48,7 @@ type Search {
 }
   claim every today in @choices { are_choices(today) }
   claim @room_from.size == @choices.size + 1
-  claim every room in @room_from { room.is_within(@choices.size) }
+  claim every day, room in @room_from { room.is_within(@choices.size - day) }
 
 // `choices` has a list for each day. Among the best answers, this leans toward even days.
 pub fn spread(treatments: [Treatment], choices: [List<Choice>]) -> Spread {
@@ -42,6 +56,8 @@ pub fn spread(treatments: [Treatment], choices: [List<Choice>]) -> Spread {
   claim never panics except ["deep recursion"]
   claim result.days.size == choices.size
   claim every day, choice in result.days { choices[day].has(choice) }
+  claim share_out(result.days, treatments)
+  claim treatments.size - result.days.sum(choice => choice.size) <= result.left_over
 
   room_from = measure_room(choices)
   for left_over in 0..=treatments.size {
@@ -60,6 +76,12 @@ fn Search.finish(edit self, position: Position) -> List<Choice>? {
   claim if result is some(days) {
     days.size == @choices.size - position.day
       and every i, choice in days { @choices[position.day + i].has(choice) }
+  }
+
+  claim if result is some(days) {
+    share_out(days, position.left)
+      and (days.is_empty() or every it in days[0] { not position.barred.has(it) })
+      and position.left.size - days.sum(choice => choice.size) <= @max_left_over
   }
 
   // A search that may leave everything over meets no dead end.
@@ -94,6 +116,9 @@ fn Search.best_first(self, position: Position) -> List<Choice> {
   claim never panics
   claim not result.is_empty()
   claim every choice in result { @choices[position.day].has(choice) }
+  claim every choice in result {
+    has_no_repeat(choice) and every it in choice { position.can_give(it) }
+  }
 
   days_left: Int = @choices.size - position.day
   possible = @choices[position.day].filter(choice => choice.all(it => position.can_give(it)))
@@ -114,6 +139,13 @@ fn Position.days_needed(self, treatment: Treatment) -> Int {
 }
 
 fn Position.after(self, choice: Choice) -> Position {
+  proved require has_no_repeat(choice) and every it in choice { @left.has(it) }
+  claim every it: Treatment {
+    result.left.count_of(it) + choice.count_of(it) == @left.count_of(it)
+  }
+
+  claim every it in choice { it.days_apart == 1 or result.barred.has(it) }
+
   Position {
     day: @day + 1,
     left: minus(@left, choice),
@@ -126,7 +158,10 @@ claim every treatment: Treatment { 1 <= treatment.days_apart <= 2 }
 
 // Takes away one treatment for each that's given.
 pub fn minus(treatments: [Treatment], given: [Treatment]) -> List<Treatment> {
-  claim result.size <= treatments.size
+  claim treatments.size - given.size <= result.size <= treatments.size
+  claim every it: Treatment {
+    result.count_of(it) == max(0, treatments.count_of(it) - given.count_of(it))
+  }
 
   var left: List<Treatment> = treatments
   for treatment in given {
@@ -140,7 +175,8 @@ pub fn minus(treatments: [Treatment], given: [Treatment]) -> List<Treatment> {
 fn measure_room(choices: [List<Choice>]) -> List<Room> {
   proved require every today in choices { are_choices(today) }
   claim never panics
-  claim result.size == choices.size + 1 and every room in result { room.is_within(choices.size) }
+  claim result.size == choices.size + 1
+  claim every day, room in result { room.is_within(choices.size - day) }
 
   no_room = Room { total: 0, by_kind: Treatment.all.map(_ => 0), lone_massages: 0 }
   var rooms = List.filled(choices.size + 1, no_room)
@@ -171,7 +207,7 @@ fn Room.most_of(self, treatments: [Treatment]) -> Int {
   proved require @total >= 0 and @by_kind.all(it => it >= 0)
   proved require @by_kind.size == Treatment.all.size
   claim never panics
-  claim result >= 0
+  claim 0 <= result <= @total
 
   var most = 0
   for kind, treatment in Treatment.all {

@@ -2,7 +2,8 @@
 import ./booking { Booking, Day, GuestId, start_of_slot }
 import ./house { Place, Treatment, cooling_minutes, is_given_at, max_per_day, slots_per_day }
 import ./objection { house_objection }
-import ./spread { Choice, are_choices, minus }
+import ./promises { may_join, may_join_in_turn }
+import ./spread { Choice, are_choices, has_no_repeat, minus }
 
 // `earliest` is the first minute at which anything may start.
 pub type Visit { guest: GuestId, day: Day, earliest: Int, bookings: List<Booking> }
@@ -13,6 +14,20 @@ pub fn Visit.new(guest: GuestId, day: Day, earliest: Int, bookings: [Booking]) -
   Visit { guest, day, earliest, bookings: nearby }
 }
 
+pub spec fn Visit.includes(self, booking: Booking) -> Bool {
+  booking.guest == @guest
+    and booking.day == @day
+    and booking.start >= @earliest
+    and not booking.is_used
+}
+
+// There's one booking for each of the treatments.
+pub spec fn are_for(bookings: [Booking], treatments: [Treatment]) -> Bool {
+  bookings.size == treatments.size and every treatment: Treatment {
+    bookings.count(it => it.treatment == treatment) == treatments.count_of(treatment)
+  }
+}
+
 // Each set of these treatments that the day still has room for.
 pub fn Visit.choices(self, treatments: [Treatment]) -> List<Choice> {
   claim never panics except ["deep recursion"]
@@ -20,7 +35,11 @@ pub fn Visit.choices(self, treatments: [Treatment]) -> List<Choice> {
   claim every choice in result { @arrange(choice) is not none }
 
   var sets: List<Choice> = [[]]
-  for treatment in Treatment.all {
+  for kind, treatment in Treatment.all {
+    invariant every set in sets {
+      has_no_repeat(set) and every it in set { Int(it) < kind }
+    }
+
     invariant sets.size > 0 and sets[0].is_empty()
     invariant every set in sets { set.size <= max_per_day }
 
@@ -35,11 +54,11 @@ pub fn Visit.choices(self, treatments: [Treatment]) -> List<Choice> {
 // for what follows.
 pub fn Visit.arrange(self, treatments: [Treatment]) -> List<Booking>? {
   claim never panics except ["deep recursion"]
-  claim terminates
-  decreases treatments.size
   claim if treatments.is_empty() { result is not none }
   claim if result is some(found) {
-    every it in found { it.guest == @guest and it.day == @day }
+    are_for(found, treatments)
+      and may_join_in_turn(found, @bookings)
+      and every it in found { @includes(it) }
   }
 
   if treatments.is_empty() { return [] }
@@ -61,6 +80,10 @@ claim every first: Treatment, next: Treatment, place: Place {
 }
 
 fn Visit.first_opening(self, treatment: Treatment) -> Booking? {
+  claim if result is some(it) {
+    it.treatment == treatment and @includes(it) and may_join(it, @bookings)
+  }
+
   // The quietest place is tried first, so that one therapist doesn't get all the work.
   places = treatment.places()
     .sorted_by(place => @bookings.count(it => it.day == @day and it.place == place))

@@ -3,10 +3,13 @@ import ./booking { Booking, Day, GuestId, Now }
 import ./guest { bought }
 import ./house { Treatment, opening_time }
 import ./objection { are_too_close }
+import ./plan_lemmas { a_later_day_may_follow, far_bookings_are_no_obstacle, is_well_before }
+import ./promises { may_join_in_turn }
 import ./slots { Request }
 import ./spa { Spa, are_paid_for, count_placed }
 import ./spread { Choice, are_choices, minus, spread }
-import ./visit { Visit }
+import ./tally { package_tally }
+import ./visit { Visit, are_for }
 
 // `days` are those of the stay that haven't passed, and `choices` is what each has room for.
 pub type Forecast {
@@ -18,6 +21,9 @@ pub type Forecast {
   choices: List<List<Choice>> = [],
 }
   claim @choices.size == @days.size
+  claim every later, day in @days {
+    day >= @now.day and every earlier in 0..later { @days[earlier] < day }
+  }
   claim every today in @choices { are_choices(today) }
   claim every index, day in @days {
     every choice in @choices[index] {
@@ -42,14 +48,37 @@ pub fn Forecast.during(spa: Spa, request: Request, now: Now) -> Forecast {
 fn look_ahead(spa: Spa, id: GuestId, bookings: [Booking], now: Now) -> Forecast {
   proved require are_paid_for(bookings, spa.guests)
   claim never panics except ["deep recursion"]
+  claim result.guest == id and result.now == now and result.bookings == bookings
+  claim if spa.guests.get(id) is some(guest) {
+    result.days.all(day => guest.stay.has(day)) and every kind: Treatment {
+      result.unplaced.count_of(kind) + count_placed(bookings, id, kind)
+        == bought(guest.package, kind)
+    }
+  } else {
+    result.days.is_empty()
+  }
+
+  claim if spa.guests.get(id) is some(guest) {
+    result.unplaced.size + bookings.count(it => it.guest == id) == guest.package.size()
+  }
 
   guest = spa.guests.get(id) else return Forecast { guest: id, now, bookings }
   var unplaced = List<Treatment>()
-  for treatment in Treatment.all {
+  for done, treatment in Treatment.all {
+    invariant every kind: Treatment {
+      unplaced.count_of(kind)
+        == if Int(kind) < done {
+          bought(guest.package, kind) - count_placed(bookings, id, kind)
+        } else {
+          0
+        }
+    }
+
     count = bought(guest.package, treatment) - count_placed(bookings, id, treatment)
     unplaced.grow_by(count, treatment)
   }
 
+  proof plan_lemmas.kinds_add_up(unplaced, bookings, id)
   days = guest.stay.all_days().filter(day => day >= now.day)
   choices = days.map(day => visit_on(day, id, bookings, now).choices(unplaced))
   Forecast { guest: id, now, bookings, unplaced, days, choices }
@@ -116,24 +145,59 @@ fn Forecast.choices_after(self, offer: Booking, that_day: List<Choice>) -> List<
   choices
 }
 
+spec fn Forecast.is_to_come(self, booking: Booking) -> Bool {
+  booking.guest == @guest and not booking.is_used and not booking.is_before(@now)
+}
+
 // Bookings for as much of the package as fits. Each day starts as near to `from` as it can.
 fn Forecast.plan(self, from: Int) -> List<Booking> {
-  claim every it in result { it.guest == @guest }
+  claim may_join_in_turn(result, @bookings)
+  claim every it in result { @days.has(it.day) and @is_to_come(it) }
+  claim every kind: Treatment {
+    result.count(it => it.treatment == kind) <= @unplaced.count_of(kind)
+  }
 
+  claim @unplaced.size - result.size <= @left_over()
+  claim never panics except ["deep recursion"]
+
+  chosen = spread(@unplaced, @choices).days
   var plan = List<Booking>()
-  for index, choice in spread(@unplaced, @choices).days {
-    plan.append(@arrange_near(@days[index], choice, from))
+  for index, choice in chosen {
+    invariant may_join_in_turn(plan, @bookings)
+    invariant plan.size == chosen[..index].sum(it => it.size)
+    invariant every kind: Treatment {
+      plan.count(it => it.treatment == kind) == chosen[..index].sum(it => it.count_of(kind))
+    }
+
+    invariant every it in plan { @days.has(it.day) and @is_to_come(it) }
+    invariant every it in plan {
+      index > 0
+        and (it.day < @days[index - 1]
+          or (it.day == @days[index - 1] and chosen[index - 1].has(it.treatment)))
+    }
+
+    visit = @arrange_near(@days[index], choice, from)
+    prove every it in visit { choice.has(it.treatment) }
+    prove every first in plan {
+      every next in visit { is_well_before(first, next) }
+    }
+
+    proof a_later_day_may_follow(plan, visit, @bookings)
+    plan.append(visit)
   }
 
   plan
 }
 
 fn Forecast.arrange_near(self, day: Day, choice: Choice, from: Int) -> List<Booking> {
+  proved require day >= @now.day
   proved require visit_on(day, @guest, @bookings, @now).arrange(choice) is not none
   claim never panics except ["deep recursion"]
-  claim every it in result { it.guest == @guest }
+  claim are_for(result, choice) and may_join_in_turn(result, @bookings)
+  claim every it in result { it.day == day and @is_to_come(it) }
 
   if visit_on(day, @guest, @bookings, @now, from: from).arrange(choice) is some(bookings) {
+    proof far_bookings_are_no_obstacle(bookings, @guest, day, @bookings)
     return bookings
   }
 
@@ -157,7 +221,9 @@ pub fn plan_the_rest(edit spa: Spa, guest: GuestId, from: Int, now: Now) -> Int 
       and not spa.bookings[i].is_before(now)
   }
 
-  claim if succeeds { result == spa.bookings.size - kept }
+  // No part of a plan is ever refused, and it leaves no more over than the forecast said.
+  claim succeeds and result == spa.bookings.size - kept
+  claim package_tally(spa, guest).unplaced <= Forecast(old spa, guest, now).left_over()
 
   // Its searches go one call deeper for each day of the stay, treatment of a day or hour of `from`.
   claim never panics except ["deep recursion"]
@@ -167,8 +233,20 @@ pub fn plan_the_rest(edit spa: Spa, guest: GuestId, from: Int, now: Now) -> Int 
     invariant spa.bookings == old spa.bookings + plan[..done]
     invariant every i in 0..done { not plan[i].is_used and not plan[i].is_before(now) }
 
+    prove plan[..done].count(it => it.treatment == booking.treatment)
+      < plan.count(it => it.treatment == booking.treatment)
+    prove count_placed(plan[..done], guest, booking.treatment)
+      <= plan[..done].count(it => it.treatment == booking.treatment)
+    prove promises.may_join(booking, spa.bookings)
+    prove spa.guests.get(guest) is some(it) and it.stay.has(booking.day)
     spa.book(booking, now)
   }
 
+  prove plan.count(it => it.guest == guest) == plan.size
+  prove spa.bookings.count(it => it.guest == guest)
+    == (old spa.bookings).count(it => it.guest == guest) + plan.size
+  prove spa.bookings.count(it => it.guest == guest)
+    == spa.bookings.count(it => it.guest == guest and it.is_used)
+      + spa.bookings.count(it => it.guest == guest and not it.is_used)
   plan.size
 }

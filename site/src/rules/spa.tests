@@ -89,3 +89,38 @@ test "a move can't change whose treatment it is, or which" {
   expect spa.bookings == [mud]
   expect spa.book(other, dawn) succeeds
 }
+
+// What a hand-edited backup might hold. Guests 1 and 2 each have a classic cure in six days.
+fn saved_with(bookings: List<Booking>) -> Text {
+  var spa = spa_with(:classic, 6)
+  _ = spa.check_in(guest_with(:classic, 6))
+  json.encode(spa).replace(`"bookings":[]`, `"bookings":` + json.encode(bookings))
+}
+
+test "saved text is refused for any one rule that it breaks" {
+  (bath, mud) = (at(8_00, :herbal, :sisi), at(11_00, :mud, :heviz))
+  lawful: List<Booking> = [bath, mud]
+  unlawful: List<List<Booking>> = [
+    [at(8_00, :herbal, :sisi, day: 1)],  // Only one was bought.
+    [at(12_15, :carbonic, :gellert)],  // She's still resting.
+    [at(8_45, :thermal, :sisi, guest: 2)],  // The tub isn't clean yet.
+    [at(9_00, :massage, :ilona, day: 1)],  // There's no soak.
+    [at(9_00, :massage, :ilona), at(14_00, :carbonic, :gellert)],  // That makes four in a day.
+    [at(15_00, :thermal, :sisi)],  // That makes three hot ones.
+    [at(8_00, :thermal, :sisi, day: 2), at(10_15, :mud, :heviz, day: 2)],  // She hasn't cooled.
+    [at(11_00, :mud, :heviz, day: 1)],  // There's no clear day.
+    [at(9_00, :thermal, :moll, day: 1)],  // It isn't given there.
+    [at(16_30, :thermal, :sisi, day: 1)],  // Its rest runs past closing.
+    [at(9_00, :thermal, :sisi, day: 6)],  // She has left.
+    [at(9_00, :thermal, :sisi, day: 1, guest: 3)],  // There's no such guest.
+    [mud],  // It's there twice.
+  ]
+  expect json.try_decode<Spa>(saved_with(lawful))?.bookings == lawful
+  for more in unlawful {
+    expect json.try_decode<Spa>(saved_with(lawful + more)) is none
+  }
+}
+
+test "saved text that would give a new guest someone else's number isn't read" {
+  expect json.try_decode<Spa>(saved_with([]).replace(`"next_guest":3`, `"next_guest":2`)) is none
+}

@@ -98,3 +98,13 @@ test "once the storage has room again, the next change saves the earlier one too
   tab.reload()
   expect guest_day(tab) == ["Thermal bath 09:00", "Mud pack 12:00"] and sum(tab) == "1 1 8 10"
 }
+
+test "if a soak can't be returned after all, its massage isn't either" {
+  (bath, massage) = (at(9_00, :thermal, :sisi), at(11_00, :massage, :ilona))
+  tab = open_with([bath, massage])
+  tab.click(css("[data-place=sisi] .block"))
+  tab.click("Return to the package")
+  open_tab("/").click("Stamp Anna Tóth's thermal bath as used")
+  tab.click("Return both")
+  expect tab.is_visible("That has been changed in another tab.") and sum(tab) == "1 1 8 10"
+}

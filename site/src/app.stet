@@ -6,8 +6,10 @@ import widgets/shortcuts
 import widgets/tabs
 import widgets/toasts
 import widgets/tooltips
+import ./clock
 import ./desk
 import ./hand
+import ./rules/slots
 import ./selection { Screen }
 import ./views/board_menu { BoardMenu }
 import ./views/card { CardsScreen }
@@ -18,13 +20,18 @@ import ./views/workspace { Workspace }
 // The released page works from any folder.
 const config = site.Config { base: "./" }
 
+// A slot is judged by the time now, and not by the last tick of a tab that may have slept.
+claim before slots.take_slot(_, _, _, now) { clock.read_clock() returned now }
+
 type Command = undo | redo | put_down
 
-const commands = [
-  shortcuts.Command { id: Command.undo, label: "Undo", keys: "mod+z" },
-  shortcuts.Command { id: Command.redo, label: "Redo", keys: "mod+shift+z" },
-  shortcuts.Command { id: Command.put_down, label: "Put the treatment down", keys: "escape" },
-]
+fn commands() -> List<shortcuts.Command<Command>> {
+  [
+    shortcuts.Command { id: Command.undo, label: "Undo", keys: "mod+z" },
+    shortcuts.Command { id: Command.redo, label: "Redo", keys: "mod+shift+z" },
+    shortcuts.Command { id: Command.put_down, label: "Put the treatment down", keys: "escape" },
+  ]
+}
 
 fn run(command: Command) {
   match command {
@@ -39,7 +46,7 @@ view Page() {
 
   <div
     class="app"
-    on.keydown={if @listener.press(event, commands) is some(command) { run(command) }}
+    on.keydown={if @listener.press(event, commands()) is some(command) { run(command) }}
   >
     <Masthead/>
     <main>

@@ -24,6 +24,7 @@ pub type Forecast {
   claim every later, day in @days {
     day >= @now.day and every earlier in 0..later { @days[earlier] < day }
   }
+  // Each day may be left empty, and each choice fits its day. That's why planning can't panic.
   claim every today in @choices { are_choices(today) }
   claim every index, day in @days {
     every choice in @choices[index] {
@@ -163,13 +164,11 @@ fn Forecast.plan(self, from: Int) -> List<Booking> {
   chosen = spread(@unplaced, @choices).days
   var plan = List<Booking>()
   for index, choice in chosen {
-    invariant may_join_in_turn(plan, @bookings)
     invariant plan.size == chosen[..index].sum(it => it.size)
     invariant every kind: Treatment {
       plan.count(it => it.treatment == kind) == chosen[..index].sum(it => it.count_of(kind))
     }
 
-    invariant every it in plan { @days.has(it.day) and @is_to_come(it) }
     invariant every it in plan {
       index > 0
         and (it.day < @days[index - 1]
@@ -178,6 +177,8 @@ fn Forecast.plan(self, from: Int) -> List<Booking> {
 
     visit = @arrange_near(@days[index], choice, from)
     prove every it in visit { choice.has(it.treatment) }
+
+    // The days go up, and `spread` never gives a treatment on its day off.
     prove every first in plan {
       every next in visit { is_well_before(first, next) }
     }
@@ -233,6 +234,7 @@ pub fn plan_the_rest(edit spa: Spa, guest: GuestId, from: Int, now: Now) -> Int 
     invariant spa.bookings == old spa.bookings + plan[..done]
     invariant every i in 0..done { not plan[i].is_used and not plan[i].is_before(now) }
 
+    // The package still has one of these, the house allows it, and the guest is staying.
     prove plan[..done].count(it => it.treatment == booking.treatment)
       < plan.count(it => it.treatment == booking.treatment)
     prove count_placed(plan[..done], guest, booking.treatment)
@@ -242,6 +244,7 @@ pub fn plan_the_rest(edit spa: Spa, guest: GuestId, from: Int, now: Now) -> Int 
     spa.book(booking, now)
   }
 
+  // Each new booking comes off this guest's unplaced treatments.
   prove plan.count(it => it.guest == guest) == plan.size
   prove spa.bookings.count(it => it.guest == guest)
     == (old spa.bookings).count(it => it.guest == guest) + plan.size

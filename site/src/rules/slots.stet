@@ -51,6 +51,7 @@ pub fn slots_at(spa: Spa, request: Request, place: Place, day: Day, now: Now) ->
     (slot.objection is none) == is_open(spa, request, slot.booking, now)
   }
 
+  // Every booking that's open there has its slot.
   claim every booking: Booking {
     if booking.place == place and booking.day == day and is_open(spa, request, booking, now) {
       result[(booking.start - opening_time) / slot_minutes] == Slot { booking, objection: none }

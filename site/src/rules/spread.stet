@@ -97,7 +97,6 @@ fn Search.finish(edit self, position: Position) -> List<Choice>? {
   if @dead_ends.has(position) { return none }
 
   for tried, choice in @best_first(position) {
-    invariant @choices == old @choices and @max_left_over == old @max_left_over
     invariant if position.left.size <= @max_left_over and (old @dead_ends).is_empty() {
       tried == 0 and @dead_ends.is_empty()
     }
@@ -181,7 +180,6 @@ fn measure_room(choices: [List<Choice>]) -> List<Room> {
   no_room = Room { total: 0, by_kind: Treatment.all.map(_ => 0), lone_massages: 0 }
   var rooms = List.filled(choices.size + 1, no_room)
   for day, today in reverse choices {
-    invariant rooms.size == choices.size + 1
     invariant every from, it in rooms { it.is_within(choices.size - from) }
 
     var room = copy rooms[day + 1]

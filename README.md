@@ -38,11 +38,15 @@ A first visit has a made-up week. The ⋯ menu clears it, and makes or restores 
    hour from 08:00, and its rest and cleaning are over by 17:00.
 7. Nothing is booked in the past or marked used before it starts, and a used treatment can't be
    moved or returned. Undo does bring back an earlier board as it was, whatever the time is now.
+8. A move changes only a booking's place, day and time, and frees its old slot. Placing, moving and
+   planning leave the guests and every other booking as they were.
 
 The brief leaves these open, so they were decided here:
 
 - The figures, places and four packages are made up, and are tables in `rules/house.stet` and
   `rules/guest.stet`. If you make one stricter, a saved board that breaks it will no longer load.
+  `rules/harms.stet` and `rules/plain_forecast.tests` repeat the rules' figures on purpose, so change
+  those too.
 - A slot that leaves too few days is marked, but can still be taken.
 - A stay is 1 to 14 whole days. It can't shrink past a booking, and nor can a package.
 - A missed treatment stays booked, and shows as "unstamped", until it's moved or returned.
@@ -50,30 +54,50 @@ The brief leaves these open, so they were decided here:
 
 ## What's proved
 
-- Every board keeps rules 2 to 6, through any booking, move, stamp, return or change of guests. A
-  refused change leaves the board as it was (`rules/spa.stet`, in the words of `promises.stet`).
-- Each change keeps rule 7, for the time that it's given. Reading the clock is only tested.
-- The counts keep rule 1, for each treatment and for the package, and none is negative
+- Every board keeps rules 2 to 6, through any booking, move, stamp, return or change of guests. If
+  one of those is refused, the board stays as it was (`rules/spa.stet`, in the words of
+  `promises.stet`).
+- Each booking, move, stamp and return keeps rule 7, for the time that it's given. When a slot is
+  taken, that time has just been read from the clock (`app.stet`).
+- The counts keep rule 1, for each treatment and for the package. Used is the guest's stamped
+  bookings, booked is their other ones, and unplaced is the remainder, which is never negative
   (`tally.stet`).
-- A slot is open exactly when the rules allow it, and exactly then can it be taken (`slots.stet`).
-  Every slot that the board is given to offer is open (`openings.stet`). That it gets all of the
-  open ones is only tested.
-- Nobody is double-booked, called away within an hour of mud, or given three hot treatments in a
-  day. Another guest's rest never closes a clean room, and cleaning never holds up a rested guest
-  (`harms.stet`).
+- A slot is open exactly when the rules allow it for the guest and treatment in hand, and exactly
+  then can it be taken. Taking it keeps rule 8 (`slots.stet`).
+- The board is given all of a day's open slots to offer, and no others. A day of the stay is
+  reported to have no slots only if that's so (`openings.stet`).
+- Plan the rest keeps rule 8 and books only for its guest. No part of a plan is refused, and it
+  leaves no more unplaced than that guest's forecast said. So if the forecast is that the rest
+  still fits, it does (`forecast.stet`).
+- Planning, forecasting and listing a day's slots never panic, given enough stack and memory. That
+  the searches end is only tested.
+- `harms.stet` states rules 2 to 6 again from the guest's side, with their figures written out and
+  without the code's helpers: nobody is double-booked, hurried, overheated, massaged without a soak,
+  or booked outside the hours or their stay. It also shows that no open slot is in the past, that
+  another guest's rest doesn't close a clean room, that cleaning doesn't hold up a rested guest, and
+  that an empty house turns nobody away.
 
-The claims and the code share the house's tables, and the one-line helpers that say when a booking
-is past, when its rest and cleaning end, and which days a stay has. Those are only tested.
+The claims take the house's tables on trust: each treatment's length, rest, cleaning and places, and
+what each package has. A wrong figure there would change a rule and its claim together.
+
+## What's checked as it runs
 
 A saved board or a backup is checked against rules 1 to 6 each time that it's read.
 
 ## What's only tested
 
-- **The forecast** of what a slot would leave over, and that Plan the rest books as much as can
-  fit. Its two searches are compared with trying everything, on generated cases. Whatever it plans
-  goes through the proved booking, so it can't break a rule.
-- **All that the page draws and does:** the board, cards, forms, dragging, undo and saving. Two
-  tabs share a board, though if both save within a few milliseconds one change can be lost.
+- **That a forecast is never too gloomy,** so that what "won't fit" really can't, and Plan the rest
+  books as much as can be booked.
+- **The figure on each open slot and each day,** of what taking it would leave over. This and the
+  last are compared with `rules/plain_forecast.tests`, which tries every time and place and shares
+  only the house's tables. The generated boards have up to 40 guests, every package, and stays of up
+  to 14 days.
+- **The reason that's given** for a closed slot or a refusal.
+- **All that the page draws and does:** the board, cards, forms, dragging, undo, saving, telling the
+  local time, and returning a soak with its massage as one step. Two tabs share a board, though if
+  both save within a few milliseconds one change can be lost.
+- **A full storage.** A change still shows on the board, under a warning that stays until a later
+  change is saved. A backup has that change, but a reload loses it.
 
 No native speaker has read the Hungarian or the German. With 100 guests on the board, loading it or
 picking a treatment took under half a second. It slows as they pile up, so the Guests screen can

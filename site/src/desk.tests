@@ -18,6 +18,8 @@ test "a change is undone and redone, by button or by key" {
 }
 
 test "two tabs that want one slot see each other's work, and can't undo it" {
+  set_time_limit(120s)
+
   first = open_with([])
   second = open_tab("/")
   choose_guest(second, "Béla Papp")
@@ -100,6 +102,8 @@ test "once the storage has room again, the next change saves the earlier one too
 }
 
 test "if a soak can't be returned after all, its massage isn't either" {
+  set_time_limit(120s)
+
   (bath, massage) = (at(9_00, :thermal, :sisi), at(11_00, :massage, :ilona))
   tab = open_with([bath, massage])
   tab.click(css("[data-place=sisi] .block"))

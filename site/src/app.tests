@@ -1,6 +1,6 @@
 import json
 import test_tabs { css, open_blank_tab, open_tab }
-import ./pages { guest_day, open_with }
+import ./pages { guest_day, open_with, saved_text }
 import ./rules/fixtures { at }
 import ./rules/spa { Spa }
 
@@ -39,5 +39,5 @@ test "random use never panics, and leaves a board that can be read back" {
   set_time_limit(5m)
   tab = open_with([at(9_00, :thermal, :sisi), at(10_00, :massage, :ilona)])
   tab.run_random_steps(250)
-  expect json.try_decode<Spa>(tab.stored(:local, "spa") else "") is not none
+  expect json.try_decode<Spa>(saved_text(tab)) is not none
 }

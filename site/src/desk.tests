@@ -1,6 +1,6 @@
 import json
 import test_tabs { BrowserTab, css, open_tab, wait }
-import ./pages { choose_guest, guest_day, open_spa, open_with, pick, sum }
+import ./pages { choose_guest, guest_day, open_spa, open_with, pick, save_text, sum }
 import ./rules/fixtures { at, dawn, guest_with, spa_with }
 
 with test_tabs
@@ -39,7 +39,7 @@ test "a slot that another tab has just taken is refused, even before this one he
   pick(tab, :mud)
   other = newer.check_in(Guest { ..guest_with(:weekend, 2), name: "Béla Papp" })
   newer.book(at(10_00, :mud, :heviz, guest: other), dawn)
-  tab.store(:local, "spa", json.encode(newer), is_heard: false)
+  save_text(tab, json.encode(newer), is_heard: false)
   tab.click("Hévíz at 10:00")
   expect tab.is_visible("Hévíz is taken 10:00–11:00, cleaning included.")
     and sum(tab) == "0 0 10 10"
@@ -50,7 +50,7 @@ test "Undo doesn't erase a change that this tab hasn't heard of" {
   pick(tab, :mud)
   tab.click("Hévíz at 10:00")
   newer = spa_with(:classic, 5, [at(10_00, :mud, :heviz), at(14_00, :herbal, :sisi)])
-  tab.store(:local, "spa", json.encode(newer), is_heard: false)
+  save_text(tab, json.encode(newer), is_heard: false)
   tab.click("Undo")
   expect sum(tab) == "0 2 8 10"
 }

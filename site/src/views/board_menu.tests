@@ -1,5 +1,5 @@
 import test_tabs { css }
-import ../pages { guest_day, open_with }
+import ../pages { guest_day, open_with, save_text, saved_text }
 import ../rules/fixtures { at }
 
 with test_tabs
@@ -21,7 +21,7 @@ test "a cleared board stays clear, until its backup is restored" {
 
 test "a backup that breaks a rule is refused, and a good one asks before it replaces the board" {
   tab = open_with([at(10_00, :mud, :heviz)])
-  saved = tab.stored(:local, "spa") else ""
+  saved = saved_text(tab)
   tab.add_file("bad.json", "application/json", saved.replace("heviz", "sisi").bytes)
   tab.add_file("good.json", "application/json", saved.replace("600", "660").bytes)
   for target in ["More", "Restore a backup"] { tab.click(target) }
@@ -35,9 +35,9 @@ test "a backup that breaks a rule is refused, and a good one asks before it repl
 
 test "saved text that can't be read is reported, and the sample doesn't overwrite it" {
   tab = open_with([])
-  tab.store(:local, "spa", "garbled")
+  save_text(tab, "garbled")
   tab.reload()
-  expect tab.count(css("main > .alert")) == 1 and tab.stored(:local, "spa") == "garbled"
+  expect tab.count(css("main > .alert")) == 1 and saved_text(tab) == "garbled"
   tab.click("Try a sample week")
   expect tab.count(css("main > .alert")) == 0 and tab.count(css(".guest")) == 11
 }

@@ -1,6 +1,6 @@
 import json
 import test_tabs { BrowserTab, css, open_tab, wait }
-import ./pages { choose_guest, guest_day, open_spa, open_with, pick, save_text, sum }
+import ./pages { choose_guest, guest_day, open_spa, open_with, pick, save_text, saved_text, sum }
 import ./rules/fixtures { at, dawn, guest_with, spa_with }
 
 with test_tabs
@@ -99,6 +99,17 @@ test "once the storage has room again, the next change saves the earlier one too
   expect not tab.screen().contains(not_saved)
   tab.reload()
   expect guest_day(tab) == ["Thermal bath 09:00", "Mud pack 12:00"] and sum(tab) == "1 1 8 10"
+}
+
+test "after a failed save, Undo and Redo don't erase what another tab has saved" {
+  tab = book_with_storage_full()
+  tab.set_storage_full(false)
+  newer = json.encode(spa_with(:classic, 5, [at(14_00, :herbal, :sisi)]))
+  save_text(tab, newer)
+  for button in ["Undo", "Redo"] {
+    tab.click(button)
+    expect saved_text(tab) == newer and tab.screen().contains(not_saved)
+  }
 }
 
 test "if a soak can't be returned after all, its massage isn't either" {

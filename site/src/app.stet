@@ -24,7 +24,7 @@ const config = site.Config { base: "./" }
 claim before slots.take_slot(_, _, _, now) { clock.read_clock() returned now }
 
 // There's one way to save, which never writes over work of another tab's that this one hasn't seen.
-claim never uses Storage.set except [desk.change]
+claim never uses Storage.set except [desk.save]
 
 type Command = undo | redo | put_down
 

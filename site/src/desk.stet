@@ -39,16 +39,20 @@ fn by_name(spa: Spa) -> List<Entry> {
 
 task welcome {
   if @store.found is not none or @store.is_unreadable { return }
-  @store.set(sample_spa(clock.now))
+  sample = sample_spa(clock.now)
+  save(spa => spa = sample)
   toasts.show("These guests are made up. The ⋯ menu clears the board for your own.", duration: 9s)
 }
 
-// Every change goes through here. It's made to the newest saved spa, and one that fails is dropped.
+// The slot's `set` would erase what another tab has saved since a save of this one's failed.
+fn save<R: Owned, E>(make: pure fn(edit Spa) -> R fails E) -> R fails E { @store.change(make) }
+
+// A step that Undo can take back. It's made to the newest saved spa, and one that fails is dropped.
 fn change<R: Owned>(make: pure fn(edit Spa, Now) -> R fails Objection) -> R fails Objection {
   now = clock.read_clock()
   @store.read_again()
   before = copy @spa
-  outcome = @store.change(spa => make(edit spa, now))
+  outcome = save(spa => make(edit spa, now))
   if @spa != before { @history.record(before) }
   outcome
 }
@@ -98,11 +102,11 @@ pub fn replace_all(other: Spa) { attempt((spa, _) => spa = other) }
 pub fn undo_change() {
   @store.read_again()
   var restored = copy @spa
-  if @history.undo(edit restored) { @store.set(restored) }
+  if @history.undo(edit restored) { save(spa => spa = copy restored) }
 }
 
 pub fn redo_change() {
   @store.read_again()
   var restored = copy @spa
-  if @history.redo(edit restored) { @store.set(restored) }
+  if @history.redo(edit restored) { save(spa => spa = copy restored) }
 }

@@ -103,6 +103,7 @@ test "once the storage has room again, the next change saves the earlier one too
 
 test "after a failed save, Undo and Redo don't erase what another tab has saved" {
   tab = book_with_storage_full()
+  tab.click("Stamp Anna Tóth's thermal bath as used")
   tab.set_storage_full(false)
   newer = json.encode(spa_with(:classic, 5, [at(14_00, :herbal, :sisi)]))
   save_text(tab, newer)
@@ -110,6 +111,11 @@ test "after a failed save, Undo and Redo don't erase what another tab has saved"
     tab.click(button)
     expect saved_text(tab) == newer and tab.screen().contains(not_saved)
   }
+
+  // With nothing of its own left to save, this tab catches up.
+  for _ in 0..2 { tab.click("Undo") }
+  expect saved_text(tab) == newer and guest_day(tab) == ["Herbal bath 14:00"]
+  expect not tab.screen().contains(not_saved)
 }
 
 test "if a soak can't be returned after all, its massage isn't either" {

@@ -1,6 +1,7 @@
+import json
 import test_tabs { css }
-import ../pages { open_with, sum }
-import ../rules/fixtures { at }
+import ../pages { open_spa, open_with, save_text, sum }
+import ../rules/fixtures { at, spa_with }
 
 with test_tabs
 
@@ -79,4 +80,14 @@ test "the date field itself stops a year that's half typed" {
   tab.type("First day", "0027-03-01")
   tab.click("Save")
   expect tab.count(css("dialog input:invalid")) == 1
+}
+
+test "a form that was left open doesn't take back a package that another tab has sold" {
+  tab = open_spa(spa_with(:classic, 5))
+  tab.click("Change guest")
+  tab.type("Room", "99")
+  save_text(tab, json.encode(spa_with(:grand, 10)))
+  tab.click("Save")
+  expect sum(tab) == "0 0 16 16"
+  expect tab.is_visible("That has been changed in another tab.") and tab.value("Room") == "99"
 }

@@ -1,7 +1,9 @@
+import json
 import test_tabs { css }
-import ../pages { open_spa, open_with, sum }
+import ../pages { open_spa, open_with, save_text, sum }
 import ../rules/fixtures { at, guest_with, monday, spa_with }
 import ../rules/guest { Guest, Stay }
+import ../rules/spa { Spa }
 
 with test_tabs
 
@@ -48,4 +50,23 @@ test "a guest who hasn't arrived is expected, and isn't among those to forget" {
   tab = open_spa(spa)
   tab.click(css("[role=tab]", text: "Guests"))
   expect tab.is_visible("Expected") and not tab.is_visible("Forget those who have left")
+}
+
+test "a guest whose stay another tab has just extended isn't forgotten" {
+  otto = Guest {
+    ..guest_with(:weekend, 2),
+    name: "Otto",
+    stay: Stay { first_day: monday - 2, days: 2 },
+  }
+
+  var before = Spa(), after = Spa()
+  _ = before.check_in(otto)
+  _ = after.check_in(Guest { ..otto, stay: Stay { ..otto.stay, days: 6 } })
+
+  tab = open_spa(before)
+  tab.click(css("[role=tab]", text: "Guests"))
+  tab.click("Forget those who have left")
+  save_text(tab, json.encode(after))
+  tab.click("Forget")
+  expect tab.texts(css("tbody .link")) == ["Otto"]
 }

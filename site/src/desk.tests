@@ -1,7 +1,8 @@
 import json
 import test_tabs { BrowserTab, css, open_tab, wait }
 import ./pages { choose_guest, guest_day, open_spa, open_with, pick, save_text, saved_text, sum }
-import ./rules/fixtures { at, dawn, guest_with, spa_with }
+import ./rules/fixtures { at, dawn, guest_with, monday, spa_with }
+import ./rules/guest { Stay }
 
 with test_tabs
 
@@ -53,6 +54,34 @@ test "Undo doesn't erase a change that this tab hasn't heard of" {
   save_text(tab, json.encode(newer), is_heard: false)
   tab.click("Undo")
   expect sum(tab) == "0 2 8 10"
+}
+
+// Every dialog that ends by replacing or removing guests: the presses that open it, and the last.
+const dialogs: List<(List<Text>, Text)> = [
+  (["Anna Tóth", "Change guest"], "Save"),
+  (["Anna Tóth", "Change guest"], "Remove guest"),
+  (["Forget those who have left"], "Forget"),
+  (["More", "Clear the board"], "Clear"),
+  (["More", "Load the sample week"], "Replace"),
+]
+
+test "no dialog acts on a guest whom another tab has changed since it opened" {
+  set_time_limit(120s)
+
+  anna = Guest { ..guest_with(:weekend, 2), stay: Stay { first_day: monday - 2, days: 2 } }
+  var before = Spa(), after = Spa()
+  _ = before.check_in(anna)
+  _ = after.check_in(each(Guest { ..anna, package: :grand }, Guest { ..anna, name: "Otto" }))
+
+  tab = open_spa(before)
+  tab.click(css("[role=tab]", text: "Guests"))
+  (opening, last) = dialogs[each(0..dialogs.size)]
+  for target in opening { tab.click(target) }
+  save_text(tab, json.encode(after), is_heard: each(true, false))
+  tab.click(last)
+  expect saved_text(tab) == json.encode(after)
+  expect tab.is_visible("That has been changed in another tab.")
+  expect not tab.screen().contains("Removed")
 }
 
 const not_saved = "Your changes couldn't be saved on this device."

@@ -89,15 +89,23 @@ pub fn plan_the_rest(guest: GuestId, from: Int) -> Int {
 
 pub fn check_in(guest: Guest) -> GuestId { change((spa, _) => spa.check_in(guest)) }
 
-pub fn change_guest(id: GuestId, guest: Guest) { change((spa, _) => spa.change_guest(id, guest)) }
+pub fn change_guest(seen: Entry, guest: Guest) {
+  change((spa, _) => spa.change_guest(seen.id, seen.guest, guest))
+}
 
-pub fn check_out(ids: [GuestId]) {
+pub fn check_out(seen: [Entry]) -> ignorable Bool {
   attempt((spa, _) => {
-    for id in ids { spa.check_out(id) }
+    for entry in seen { spa.check_out(entry.id, entry.guest) }
   })
 }
 
-pub fn replace_all(other: Spa) { attempt((spa, _) => spa = other) }
+// `seen` is the board that the receptionist agreed to give up.
+pub fn replace_all(seen: Spa, other: Spa) {
+  attempt((spa, _) => {
+    if spa != seen { fail Objection.gone }
+    spa = other
+  })
+}
 
 pub fn undo_change() {
   @store.read_again()

@@ -71,8 +71,10 @@ pub spec fn covers(guest: Guest, id: GuestId, bookings: [Booking]) -> Bool {
   )
 }
 
-pub fn Spa.change_guest(edit self, id: GuestId, guest: Guest) {
-  claim succeeds == ((old @guests).has(id) and covers(guest, id, @bookings))
+// `seen` is the guest as they were when the change was begun, since another tab may have changed
+// them, or restored a board on which their number is someone else's.
+pub fn Spa.change_guest(edit self, id: GuestId, seen: Guest, guest: Guest) {
+  claim succeeds == ((old @guests).get(id) == seen and covers(guest, id, @bookings))
   claim if fails { identical(self, old self) } else { @guests.get(id) == guest }
   claim every other: GuestId {
     other == id or @guests.get(other) == (old @guests).get(other)
@@ -80,7 +82,7 @@ pub fn Spa.change_guest(edit self, id: GuestId, guest: Guest) {
 
   claim @bookings == old @bookings
 
-  if not @guests.has(id) { fail Objection.gone }
+  if @guests.get(id) != seen { fail Objection.gone }
   for booking in @bookings {
     if booking.guest != id { continue }
     if not guest.stay.has(booking.day) { fail Objection.left_outside_stay(booking) }
@@ -92,13 +94,19 @@ pub fn Spa.change_guest(edit self, id: GuestId, guest: Guest) {
   @guests[id] = guest
 }
 
-// Forgets a guest, and all their bookings.
-pub fn Spa.check_out(edit self, id: GuestId) {
-  claim not @guests.has(id) and @bookings == (old @bookings).filter(it => it.guest != id)
+// Forgets a guest, and all their bookings, if they're still as they were seen.
+pub fn Spa.check_out(edit self, id: GuestId, seen: Guest) {
+  claim succeeds == ((old @guests).get(id) == seen)
+  claim if fails { identical(self, old self) }
+  claim if succeeds {
+    not @guests.has(id) and @bookings == (old @bookings).filter(it => it.guest != id)
+  }
+
   claim every other: GuestId {
     other == id or @guests.get(other) == (old @guests).get(other)
   }
 
+  if @guests.get(id) != seen { fail Objection.gone }
   proof promises.leaving_keeps_limits(id, @bookings)
   @bookings.retain(it => it.guest != id)
   _ = @guests.swap_remove(id)

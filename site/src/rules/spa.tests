@@ -62,9 +62,10 @@ test "a booking can move onto its own old time, but a soak can't move past its m
 test "a stay or a package can't shrink past what's booked" {
   mud = at(9_00, :mud, :heviz, day: 3)
   var spa = spa_with(:classic, 6, [mud, at(9_00, :mud, :heviz)])
-  expect spa.change_guest(1, guest_with(:classic, 3)) fails Objection.left_outside_stay(_)
-  expect spa.change_guest(1, guest_with(:weekend, 6)) fails Objection.left_unpaid(_)
-  spa.change_guest(1, guest_with(:spine, 4))
+  anna = guest_with(:classic, 6)
+  expect spa.change_guest(1, anna, guest_with(:classic, 3)) fails Objection.left_outside_stay(_)
+  expect spa.change_guest(1, anna, guest_with(:weekend, 6)) fails Objection.left_unpaid(_)
+  spa.change_guest(1, anna, guest_with(:spine, 4))
   expect package_tally(spa, 1) == Tally { booked: 2, unplaced: 10 }
 }
 
@@ -72,7 +73,7 @@ test "checking out frees a guest's slots, and nobody else's" {
   var spa = spa_with(:classic, 6, [at(9_00, :mud, :heviz)])
   other = at(11_00, :mud, :heviz, guest: spa.check_in(guest_with(:classic, 6)))
   spa.book(other, dawn)
-  spa.check_out(1)
+  spa.check_out(1, guest_with(:classic, 6))
   expect spa.bookings == [other] and spa.guests.keys() == [2]
 }
 

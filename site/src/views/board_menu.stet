@@ -37,7 +37,8 @@ pub fn load_sample() { replace_board(sample_spa(clock.now), "Replace") }
 action replace_board(spa: Spa, verb: Text) {
   skip if running
 
-  count = desk.register.size
+  seen = copy desk.spa
+  count = seen.guests.size
   detail = "This removes {count.with_noun("guest", "guests")} and their bookings."
   if count == 0
       or await dialog.confirm(
@@ -46,7 +47,7 @@ action replace_board(spa: Spa, verb: Text) {
         accept: verb,
         is_destructive: true,
       ) {
-    desk.replace_all(spa)
+    desk.replace_all(seen, spa)
     selection.show_day(clock.now.day)
   }
 }

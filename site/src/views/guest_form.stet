@@ -5,7 +5,6 @@ import ../clock
 import ../desk { Entry }
 import ../guest_draft { GuestDraft, Mistake, draft_of }
 import ../reasons { reason }
-import ../rules/booking { GuestId }
 import ../rules/forecast { Forecast }
 import ../rules/guest { Guest, Language, Package, Stay, bought }
 import ../rules/objection { Objection }
@@ -14,13 +13,15 @@ import ../words { date_of, name_of, stay_text, treatments_text }
 
 // `entry` is none for a new guest. A click outside does nothing, so it can't lose what was typed.
 pub view GuestForm(entry: Entry?, on.close) {
+  // `entry` follows another tab's changes, and this stays as it was when the draft was made.
+  var seen = entry
   var draft = entry.map(it => draft_of(it.guest))
     else GuestDraft { arrival: date_of(max(selection.day, clock.now.day)) }
   var are_days_chosen = entry is not none
   var problem: Text? = none
 
   fn submit() {
-    save(entry?.id, @draft) catch failure {
+    save(@seen, @draft) catch failure {
       @problem = match failure {
         Mistake(mistake) => mistake.message
         Objection(objection) => reason(objection)
@@ -64,10 +65,10 @@ pub view GuestForm(entry: Entry?, on.close) {
       if @problem is some(message) {
         <p class="alert danger" role="alert">{message}</p>
       } else {
-        <FitNote id={entry?.id} draft={@draft}/>
+        <FitNote seen={@seen} draft={@draft}/>
       }
       <footer>
-        if entry is some(it) {
+        if @seen is some(it) {
           <button
             type="button"
             class="ghost danger"
@@ -88,17 +89,17 @@ pub view GuestForm(entry: Entry?, on.close) {
   </dialog.AlertDialog>
 }
 
-fn save(id: GuestId?, draft: GuestDraft) {
-  if id is some(known) {
+fn save(seen: Entry?, draft: GuestDraft) {
+  if seen is some(known) {
     desk.change_guest(known, draft.finish(none))
-    selection.show_guest(known)
+    selection.show_guest(known.id)
   } else {
     selection.show_guest(desk.check_in(draft.finish(clock.now.day)))
   }
 }
 
 fn remove(entry: Entry) {
-  desk.check_out([entry.id])
+  if not desk.check_out([entry]) { return }
   toasts.show("Removed {entry.guest.name} and their bookings. Undo brings them back.")
 }
 
@@ -133,10 +134,10 @@ fn contents(package: Package) -> Text {
 }
 
 // Says whether the package would fit before it's sold, given everyone else's bookings.
-view FitNote(id: GuestId?, draft: GuestDraft) {
+view FitNote(seen: Entry?, draft: GuestDraft) {
   live stay: Stay? = some(draft.stay()) catch _ { none }
   live trial = @stay.map(it => Guest { name: "", room: "", package: draft.package, stay: it })
-  live left_over = if @trial is some(guest) { left_over_for(id, guest) } else { none }
+  live left_over = if @trial is some(guest) { left_over_for(seen, guest) } else { none }
 
   if @stay is some(stay) and @left_over is some(count) {
     <p class="alert fit-note" class.success={count == 0} class.warning={count > 0} role="status">
@@ -149,9 +150,9 @@ view FitNote(id: GuestId?, draft: GuestDraft) {
   }
 }
 
-fn left_over_for(id: GuestId?, guest: Guest) -> Int? {
+fn left_over_for(seen: Entry?, guest: Guest) -> Int? {
   var trial = copy desk.spa
-  known = id else trial.check_in(guest)
-  trial.change_guest(known, guest) catch _ { return none }
-  Forecast(trial, known, clock.now).left_over()
+  known = seen else Entry { id: trial.check_in(guest), guest }
+  trial.change_guest(known.id, known.guest, guest) catch _ { return none }
+  Forecast(trial, known.id, clock.now).left_over()
 }

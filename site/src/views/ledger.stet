@@ -52,8 +52,7 @@ fn line_for(entry: Entry) -> Line {
 
 pub view Ledger() {
   live lines = desk.register.map(entry => line_for(entry))
-  live departed =
-    desk.register.filter(it => it.guest.stay.last_day() < clock.now.day).map(it => it.id)
+  live departed = desk.register.filter(it => it.guest.stay.last_day() < clock.now.day)
   live columns = [
     column("name", "Guest"),
     column("room", "Room"),
@@ -95,16 +94,16 @@ fn show_on_board(id: GuestId) {
   selection.show_screen(:board)
 }
 
-action forget(ids: List<GuestId>) {
+action forget(entries: List<Entry>) {
   skip if running
 
-  question = "Forget {ids.size.with_noun("guest", "guests")}?"
+  question = "Forget {entries.size.with_noun("guest", "guests")}?"
   if await dialog.confirm(
     question,
     detail: "Their past bookings go too.",
     accept: "Forget",
     is_destructive: true,
   ) {
-    desk.check_out(ids)
+    desk.check_out(entries)
   }
 }

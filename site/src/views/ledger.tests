@@ -42,7 +42,7 @@ test "only guests whose last day has passed are forgotten" {
 
 test "a guest who hasn't arrived is expected, and isn't among those to forget" {
   var spa = spa_with(:weekend, 1)
-  spa.change_guest(1, Guest {
+  spa.change_guest(1, guest_with(:weekend, 1), Guest {
     ..guest_with(:weekend, 2),
     stay: Stay { first_day: monday + 1, days: 2 },
   })

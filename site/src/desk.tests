@@ -114,6 +114,15 @@ test "with the storage full, the warning can't be dismissed, and covers later ch
   expect sum(tab) == "1 1 8 10" and tab.screen().contains(not_saved)
 }
 
+test "the browser asks before unsaved changes are left, and not once they're saved" {
+  tab = book_with_storage_full()
+  is_still_full = each(true, false)
+  tab.set_storage_full(is_still_full)
+  tab.click("Stamp Anna Tóth's thermal bath as used")
+  tab.reload()
+  expect tab.browser_messages().has("Leave site?") == is_still_full
+}
+
 test "with the storage full, a backup has the booking that wasn't saved" {
   tab = book_with_storage_full()
   for target in ["More", "Download a backup"] { tab.click(target) }

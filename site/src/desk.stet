@@ -1,5 +1,6 @@
 // The spa as this browser has saved it, and every change that the receptionist can make.
 import locale
+import router
 import storage
 import extra/undo
 import widgets/toasts
@@ -42,6 +43,12 @@ task welcome {
   sample = sample_spa(clock.now)
   save(spa => spa = sample)
   toasts.show("These guests are made up. The ⋯ menu clears the board for your own.", duration: 9s)
+}
+
+task guard_unsaved {
+  run while @is_unsaved
+
+  await router.ask_before_leaving("Leave, and lose the changes that couldn't be saved?")
 }
 
 // The slot's `set` would erase what another tab has saved since a save of this one's failed.

@@ -41,3 +41,15 @@ test "saved text that can't be read is reported, and the sample doesn't overwrit
   tab.click("Try a sample week")
   expect tab.count(css("main > .alert")) == 0 and tab.count(css(".guest")) == 11
 }
+
+test "a backup of a board that can't be read has its saved text, until a new board is begun" {
+  tab = open_with([at(10_00, :mud, :heviz)])
+  unreadable = saved_text(tab).replace("heviz", "sisi")
+  save_text(tab, unreadable)
+  tab.reload()
+  for target in ["More", "Download a backup"] { tab.click(target) }
+  expect tab.downloads()[0].text() == unreadable
+
+  for target in ["Try a sample week", "More", "Download a backup"] { tab.click(target) }
+  expect json.decode<Spa>(tab.downloads()[1].body).guests.size == 11
+}

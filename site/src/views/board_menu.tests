@@ -43,10 +43,18 @@ test "saved text that can't be read is reported, and the sample doesn't overwrit
 }
 
 test "a backup of a board that can't be read has its saved text, until a new board is begun" {
+  set_time_limit(120s)
+
   tab = open_with([at(10_00, :mud, :heviz)])
-  unreadable = saved_text(tab).replace("heviz", "sisi")
+  saved = saved_text(tab)
+  unreadable = each(
+    saved.replace("heviz", "sisi"),   // It breaks a rule.
+    saved.replace("heviz", "sauna"),  // It's from another version of the house.
+    saved.replace("\}]", ""),         // It's damaged.
+  )
   save_text(tab, unreadable)
-  tab.reload()
+  if each(true, false) { tab.reload() }
+  tab.set_storage_full(each(false, true))
   for target in ["More", "Download a backup"] { tab.click(target) }
   expect tab.downloads()[0].text() == unreadable
 

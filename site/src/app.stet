@@ -55,7 +55,7 @@ view Page() {
     <main>
       if desk.is_unreadable {
         <p class="alert danger" role="alert">
-          "The saved board couldn't be read. Restore a backup from the ⋯ menu, or start again."
+          "The saved board couldn't be read. Download a backup from the ⋯ menu to keep it, and then restore an earlier one or start again."
         </p>
       }
       if desk.is_unsaved {

@@ -1,4 +1,5 @@
 // The spa as this browser has saved it, and every change that the receptionist can make.
+import json
 import locale
 import router
 import storage
@@ -14,11 +15,14 @@ import ./rules/slots { Request }
 import ./rules/spa { Spa }
 import ./sample { sample_spa }
 
+const saved_key = "spa"
+
 var history = undo.History<Spa>.new(max_steps: 50)
 
 // Undoing past another tab's change would erase it. The slot's own notice of a failed save stays
 // away once it's dismissed, so the page draws `is_unsaved` in its place.
-live store = storage.slot("spa", Spa(), shows_notice: false, on.outside_change: @history.clear())
+live store =
+  storage.slot(saved_key, Spa(), shows_notice: false, on.outside_change: @history.clear())
 
 pub live spa = @store.value
 pub live is_unreadable = @store.is_unreadable
@@ -43,6 +47,12 @@ task welcome {
   sample = sample_spa(clock.now)
   save(spa => spa = sample)
   toasts.show("These guests are made up. The ⋯ menu clears the board for your own.", duration: 9s)
+}
+
+// Text that can't be read goes out as it is, so that someone can mend it and restore it.
+pub fn backup_text() -> Text {
+  if @store.found is none and Storage.get(:local, saved_key) is some(text) { return text }
+  json.encode(@spa)
 }
 
 task guard_unsaved {

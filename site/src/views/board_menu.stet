@@ -53,7 +53,7 @@ action replace_board(spa: Spa, verb: Text) {
 }
 
 fn download_backup() {
-  Files.download(File([json.encode(desk.spa)], "spa-{date_of(clock.now.day)}.json"))
+  Files.download(File([desk.backup_text()], "spa-{date_of(clock.now.day)}.json"))
 }
 
 view RestoreDialog(on.close) {

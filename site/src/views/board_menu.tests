@@ -53,11 +53,16 @@ test "a backup of a board that can't be read has its saved text, until a new boa
     saved.replace("\}]", ""),         // It's damaged.
   )
   save_text(tab, unreadable)
-  if each(true, false) { tab.reload() }
+
+  // A page that was open already still has the last board that it could read.
+  is_reopened = each(true, false)
+  if is_reopened { tab.reload() }
   tab.set_storage_full(each(false, true))
   for target in ["More", "Download a backup"] { tab.click(target) }
-  expect tab.downloads()[0].text() == unreadable
+  expect tab.downloads()[0].text() == if is_reopened { unreadable } else { saved }
 
-  for target in ["Try a sample week", "More", "Download a backup"] { tab.click(target) }
+  for target in ["More", "Load the sample week"] { tab.click(target) }
+  if not is_reopened { tab.click("Replace") }
+  for target in ["More", "Download a backup"] { tab.click(target) }
   expect json.decode<Spa>(tab.downloads()[1].body).guests.size == 11
 }

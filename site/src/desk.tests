@@ -84,6 +84,14 @@ test "no dialog acts on a guest whom another tab has changed since it opened" {
   expect not tab.screen().contains("Removed")
 }
 
+// A test can't kill the browser. Of the storage areas, only `:unsent` is written to disk at once.
+test "a booking is saved where a crash of the browser won't lose it" {
+  tab = open_with([])
+  pick(tab, :mud)
+  tab.click("Hévíz at 10:00")
+  expect (tab.stored(:unsent, "spa") else "").contains(json.encode(at(10_00, :mud, :heviz)))
+}
+
 const not_saved = "Your changes couldn't be saved on this device."
 
 // Anna's bath is saved, and then her mud pack can't be.

@@ -23,8 +23,8 @@ const config = site.Config { base: "./" }
 // A slot is judged by the time now, and not by the last tick of a tab that may have slept.
 claim before slots.take_slot(_, _, _, now) { clock.read_clock() returned now }
 
-// There's one way to save, which never writes over work of another tab's that this one hasn't seen.
-claim never uses Storage.set except [desk.save]
+// Only these save, and neither writes over work of another tab's that this one hasn't seen.
+claim never uses Storage.set except [desk.save, desk.move_earlier_board]
 
 type Command = undo | redo | put_down
 

@@ -20,9 +20,15 @@ const saved_key = "spa"
 var history = undo.History<Spa>.new(max_steps: 50)
 
 // Undoing past another tab's change would erase it. The slot's own notice of a failed save stays
-// away once it's dismissed, so the page draws `is_unsaved` in its place.
-live store =
-  storage.slot(saved_key, Spa(), shows_notice: false, on.outside_change: @history.clear())
+// away once it's dismissed, so the page draws `is_unsaved` in its place. `:unsent` is the area
+// that outlasts a crash of the browser.
+live store = storage.slot(
+  saved_key,
+  Spa(),
+  area: :unsent,
+  shows_notice: false,
+  on.outside_change: @history.clear(),
+)
 
 pub live spa = @store.value
 pub live is_unreadable = @store.is_unreadable
@@ -44,14 +50,26 @@ fn by_name(spa: Spa) -> List<Entry> {
 
 task welcome {
   if @store.found is not none or @store.is_unreadable { return }
+  if Storage.get(:local, saved_key) is some(text) { return move_earlier_board(text) }
   sample = sample_spa(clock.now)
   save(spa => spa = sample)
   toasts.show("These guests are made up. The ⋯ menu clears the board for your own.", duration: 9s)
 }
 
+// Earlier versions saved in `:local`. That copy goes only once the new one has been made.
+fn move_earlier_board(text: Str) {
+  if Storage.set_if_unchanged(:unsent, saved_key, none, text) {
+    _ = Storage.set(:local, saved_key, none)
+  } else if Storage.get(:unsent, saved_key) is none
+      and json.try_decode<Spa>(text) is some(earlier) {
+    // There's no room, so it shows as an unsaved change.
+    save(spa => spa = earlier)
+  }
+}
+
 // Text that can't be read goes out as it is, so that someone can mend it and restore it.
 pub fn backup_text() -> Text {
-  if @store.found is none and Storage.get(:local, saved_key) is some(text) { return text }
+  if @store.found is none and Storage.get(:unsent, saved_key) is some(text) { return text }
   json.encode(@spa)
 }
 

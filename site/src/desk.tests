@@ -1,5 +1,5 @@
 import json
-import test_tabs { BrowserTab, css, open_tab, wait }
+import test_tabs { BrowserTab, css, open_blank_tab, open_tab, wait }
 import ./pages { choose_guest, guest_day, open_spa, open_with, pick, save_text, saved_text, sum }
 import ./rules/fixtures { at, dawn, guest_with, monday, spa_with }
 import ./rules/guest { Stay }
@@ -90,6 +90,32 @@ test "a booking is saved where a crash of the browser won't lose it" {
   pick(tab, :mud)
   tab.click("Hévíz at 10:00")
   expect (tab.stored(:unsent, "spa") else "").contains(json.encode(at(10_00, :mud, :heviz)))
+}
+
+fn open_earlier_board(text: Str, is_full: Bool = false) -> BrowserTab {
+  tab = open_blank_tab()
+  tab.store(:local, "spa", text)
+  tab.set_storage_full(is_full)
+  tab.visit("/")
+  tab
+}
+
+test "an earlier version's board is moved, and stays where it was if there's no room" {
+  earlier = json.encode(spa_with(:classic, 5, [at(9_00, :mud, :heviz)]))
+  is_full = each(false, true)
+  tab = open_earlier_board(earlier, is_full: is_full)
+  expect sum(tab) == "0 1 9 10" and tab.screen().contains(not_saved) == is_full
+  expect tab.stored(:local, "spa") == if is_full { some(earlier) } else { none }
+
+  tab.set_storage_full(false)
+  tab.click("Stamp Anna Tóth's mud pack as used")
+  tab.reload()
+  expect sum(tab) == "1 0 9 10"
+}
+
+test "an earlier version's board is kept and reported if it can't be read" {
+  tab = open_earlier_board("garbled")
+  expect tab.screen().contains("The saved board couldn't be read.") and saved_text(tab) == "garbled"
 }
 
 const not_saved = "Your changes couldn't be saved on this device."

@@ -7,16 +7,17 @@ import ./rules/guest { Guest }
 import ./rules/house { Treatment }
 import ./rules/spa { Spa }
 
-pub fn saved_text(tab: BrowserTab) -> Text { tab.stored(:local, "spa") else "" }
+pub fn saved_text(tab: BrowserTab) -> Text { tab.stored(:unsent, "spa") else "" }
 
 // The page takes this for another tab's save. One that's frozen doesn't hear of it.
 pub fn save_text(tab: BrowserTab, text: Str, is_heard: Bool = true) {
-  tab.store(:local, "spa", text, is_heard: is_heard)
+  tab.store(:unsent, "spa", text, is_heard: is_heard)
 }
 
+// A test can't reach `:unsent` before the page is open, so the page moves the board there.
 pub fn open_spa(spa: Spa) -> BrowserTab {
   tab = open_blank_tab()
-  save_text(tab, json.encode(spa))
+  tab.store(:local, "spa", json.encode(spa))
   tab.visit("/")
   tab
 }

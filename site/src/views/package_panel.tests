@@ -70,6 +70,11 @@ test "a treatment that's over is pointed out until it's stamped" {
   expect tab.texts(css(".need")) == ["9 to place", "3 to place"]
 }
 
+test "a missed treatment is pointed out even when the stay is short of days" {
+  tab = open_with([at(8_00, :thermal, :sisi), at(10_00, :mud, :heviz, day: 1)])
+  expect tab.texts(css(".guest[aria-pressed=true] .need")) == ["1 won't fit", "1 unstamped"]
+}
+
 test "it passes over a day that's open but would cost a treatment" {
   set_time_limit(120s)
 

@@ -2,6 +2,7 @@ import test_tabs { css, wait }
 import ../pages { choose_guest, guest_day, open_spa, open_with, pick, sum }
 import ../rules/fixtures { at, dawn, guest_with, spa_with }
 import ../rules/guest { Guest }
+import ../rules/spa { Spa }
 
 with test_tabs
 
@@ -70,9 +71,17 @@ test "a treatment that's over is pointed out until it's stamped" {
   expect tab.texts(css(".need")) == ["9 to place", "3 to place"]
 }
 
-test "a missed treatment is pointed out even when the stay is short of days" {
-  tab = open_with([at(8_00, :thermal, :sisi), at(10_00, :mud, :heviz, day: 1)])
-  expect tab.texts(css(".guest[aria-pressed=true] .need")) == ["1 won't fit", "1 unstamped"]
+test "a missed treatment is pointed out whatever else its guest needs" {
+  missed = at(8_00, :thermal, :sisi)
+  rest = [at(11_00, :massage, :ilona), at(13_00, :mud, :heviz), at(9_00, :herbal, :sisi, day: 1)]
+  cases: List<(Spa, List<Text>)> = [
+    (spa_with(:weekend, 2, [missed] + rest), ["1 unstamped"]),
+    (spa_with(:weekend, 2, [missed]), ["1 unstamped"]),
+    (spa_with(:weekend, 1, [missed]), ["1 won't fit", "1 unstamped"]),
+    (spa_with(:weekend, 1), ["1 won't fit"]),
+  ]
+  (spa, notes) = cases[each(0..cases.size)]
+  expect open_spa(spa).texts(css(".need")) == notes
 }
 
 test "it passes over a day that's open but would cost a treatment" {

@@ -19,7 +19,7 @@
 }
 .guest strong, .guest small { overflow: hidden; text-overflow: ellipsis; white-space: nowrap }
 .guest small { max-width: 6rem; color: var(--muted-foreground); font-size: 0.72rem; text-align: end }
-.guest .need { color: var(--poor); font-weight: 600 }
+.guest .need { grid-column: 2; color: var(--poor); font-weight: 600 }
 .guest .need.bad { color: var(--bad) }
 .guest:hover { background: var(--shade) }
 .guest[aria-pressed=true] { border-color: var(--line); background: var(--sheet); box-shadow: inset 3px 0 var(--gold) }

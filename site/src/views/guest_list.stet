@@ -49,9 +49,10 @@ view GuestButton(entry: Entry) {
     <Pips tally={@tally}/>
     if @left_over > 0 {
       <small class="need bad">"{@left_over} won't fit"</small>
-    } else if @unstamped > 0 {
+    }
+    if @unstamped > 0 {
       <small class="need">"{@unstamped} unstamped"</small>
-    } else if @tally.unplaced > 0 {
+    } else if @left_over == 0 and @tally.unplaced > 0 {
       <small class="need">"{@tally.unplaced} to place"</small>
     }
   </button>

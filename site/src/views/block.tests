@@ -50,6 +50,16 @@ test "returning a soak asks about its massage" {
   expect sum(tab) == expected
 }
 
+test "a soak whose massage has been used says why it stays, and doesn't offer to return both" {
+  tab = open_with([at(8_00, :thermal, :sisi), at(9_00, :massage, :ilona)])
+  tab.click("Stamp Anna Tóth's massage as used")
+  tab.click(css("[data-place=sisi] .block"))
+  tab.click("Return to the package")
+  expect not tab.is_visible("Return both")
+  expect tab.is_visible("That would leave a massage with no soak before it.")
+    and sum(tab) == "1 1 8 10"
+}
+
 test "a treatment that was missed goes back to the package" {
   tab = open_with([at(8_00, :mud, :heviz)])
   tab.click(css(".guest-lane .block"))

@@ -180,6 +180,14 @@ pub fn Spa.take_back(edit self, booking: Booking) {
 
 // The massage that would have no soak before it, if this booking went.
 pub fn Spa.massage_needing(self, booking: Booking) -> Booking? {
+  // It's the same guest's, and `take_back` would accept it.
+  claim if result is some(massage) {
+    massage.guest == booking.guest
+      and @bookings.has(massage)
+      and not massage.is_used
+      and are_in_order(@without(massage))
+  }
+
   others = @without(booking)
   others.first_where(it => it.guest == booking.guest and lacks_soak(it, others))
 }

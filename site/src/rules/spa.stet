@@ -178,7 +178,7 @@ pub fn Spa.take_back(edit self, booking: Booking) {
   @bookings = left
 }
 
-// The massage that would have no soak before it, if this booking went.
+// The massage to return along with this booking, since it would have no soak before it.
 pub fn Spa.massage_needing(self, booking: Booking) -> Booking? {
   // It's the same guest's, and `take_back` would accept it.
   claim if result is some(massage) {
@@ -189,7 +189,7 @@ pub fn Spa.massage_needing(self, booking: Booking) -> Booking? {
   }
 
   others = @without(booking)
-  others.first_where(it => it.guest == booking.guest and lacks_soak(it, others))
+  others.first_where(it => it.guest == booking.guest and not it.is_used and lacks_soak(it, others))
 }
 
 // Whether every rule lets a booking move. Only its place, day and time may change.

@@ -1,6 +1,8 @@
+import json
 import test_tabs { css, wait }
-import ../pages { choose_guest, guest_day, hint, open_with, pick, rows, sum }
-import ../rules/fixtures { at }
+import ../pages { choose_guest, guest_day, hint, open_spa, open_with, pick, rows, save_text, sum }
+import ../rules/fixtures { at, guest_with, spa_with }
+import ../rules/guest { Guest }
 
 with test_tabs
 
@@ -81,4 +83,15 @@ test "a treatment can be put down unplaced" {
   }
 
   expect tab.count(css(".slot")) == 0 and sum(tab) == "0 0 10 10"
+}
+
+test "a treatment stays in hand when another tab checks in a guest who's first by name" {
+  var spa = spa_with(:classic, 5)
+  tab = open_spa(spa)
+  pick(tab, :mud)
+  _ = spa.check_in(Guest { ..guest_with(:classic, 5), name: "Aaron Bell" })
+  save_text(tab, json.encode(spa))
+  expect tab.texts(css(".package h2")) == ["Anna Tóth"]
+  tab.click("Hévíz at 10:00")
+  expect tab.texts(css("[data-place=heviz] .chosen strong")) == ["Anna Tóth"]
 }

@@ -73,6 +73,7 @@ view Ticket(guest: GuestId, treatment: Treatment) {
     if @is_held { return hand.put_down() }
     hand.pick_up(@request)
     hand.find_open_day()
+    selection.show_guest(guest)
     open_slots.go_to_slots(is_by_key)
   }
 

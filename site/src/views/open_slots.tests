@@ -1,5 +1,5 @@
 import json
-import test_tabs { css, wait }
+import test_tabs { css, role, wait }
 import ../pages { choose_guest, guest_day, hint, open_spa, open_with, pick, rows, save_text, sum }
 import ../rules/fixtures { at, guest_with, spa_with }
 import ../rules/guest { Guest }
@@ -25,6 +25,14 @@ test "only lawful slots are offered, and the closed stretches say why" {
   expect tab.count(css(`[data-tip="Hévíz is taken 14:00–15:00, cleaning included."]`)) == 1
   expect rows(tab, `[data-tip^="Hévíz is taken"]`) == "22 / 29"
   expect rows(tab, `[aria-label="Hévíz at 12:30"]`) == "19"
+}
+
+test "the keyboard can find out why a slot is closed" {
+  tab = open_with([at(10_00, :thermal, :sisi)])
+  tab.press_in("Place a mud pack, 3 left", "enter")
+  tab.press("shift+tab")
+  wait(1s)
+  expect tab.texts(role(:tooltip)) == ["With its rest and cleaning, it would run past 17:00."]
 }
 
 test "pointing at a slot shows the rest in the guest's lane and the cleaning in the room's" {

@@ -27,12 +27,23 @@ test "only lawful slots are offered, and the closed stretches say why" {
   expect rows(tab, `[aria-label="Hévíz at 12:30"]`) == "19"
 }
 
-test "the keyboard can find out why a slot is closed" {
-  tab = open_with([at(10_00, :thermal, :sisi)])
+test "the keyboard can find out why each stretch is closed" {
+  tab = open_with([at(10_00, :thermal, :sisi), at(14_00, :mud, :heviz, guest: 2)])
   tab.press_in("Place a mud pack, 3 left", "enter")
-  tab.press("shift+tab")
-  wait(1s)
-  expect tab.texts(role(:tooltip)) == ["With its rest and cleaning, it would run past 17:00."]
+  var tips = List<Text>()
+  for _ in 0..tab.count(css("[data-place=heviz] button.block, .closure")) {
+    tab.press("shift+tab")
+    wait(1s)
+    tips.append(tab.texts(role(:tooltip)))
+  }
+
+  expect tips.reversed() == [
+    "That time has passed.",
+    "The thermal bath holds the guest 10:00–10:45.",
+    "It has to be 2 hours clear of the thermal bath at 10:00, since both are hot.",
+    "Hévíz is taken 14:00–15:00, cleaning included.",
+    "With its rest and cleaning, it would run past 17:00.",
+  ]
 }
 
 test "pointing at a slot shows the rest in the guest's lane and the cleaning in the room's" {

@@ -4,7 +4,7 @@ import ./clock
 import ./desk
 import ./rules/booking { Booking, Day }
 import ./rules/forecast { Forecast }
-import ./rules/openings { Offer, Openings, Verdict, best_on, openings, verdict }
+import ./rules/openings { Closure, Offer, Openings, Verdict, best_on, openings, verdict }
 import ./rules/slots { Request }
 import ./rules/tally { tally }
 import ./selection
@@ -12,6 +12,7 @@ import ./words { slot_text, treatments_text }
 
 var picked: Request? = none
 var pointed_at: Booking? = none
+var asked_about: Closure? = none
 
 pub live request = if @picked is some(it) and still_stands(it) { @picked } else { none }
 
@@ -20,6 +21,9 @@ pub live shown = openings_on(selection.day)
 
 // The open slot that has the pointer or the focus.
 pub live aim = @shown.offers.first_where(offer => offer.booking == @pointed_at)
+
+// The closed stretch that has the focus.
+pub live obstacle = @shown.closures.first_where(closure => closure == @asked_about)
 
 // Choosing another guest ends a request, and so can Undo or another tab.
 fn still_stands(request: Request) -> Bool {
@@ -48,7 +52,7 @@ pub fn least_left_over_on(day: Day) -> Int? {
 
 pub fn verdict_on(left_over: Int) -> Verdict { verdict(left_over, selection.left_over) }
 
-pub fn pick_up(request: Request) { (@picked, @pointed_at) = (request, none) }
+pub fn pick_up(request: Request) { (@picked, @pointed_at, @asked_about) = (request, none, none) }
 
 // If the day that's shown has no slot, this turns to the first of the best days that have one.
 pub fn find_open_day() {
@@ -58,9 +62,11 @@ pub fn find_open_day() {
   if open_days.min() is some((_, day)) { selection.show_day(day) }
 }
 
-pub fn put_down() { (@picked, @pointed_at) = (none, none) }
+pub fn put_down() { (@picked, @pointed_at, @asked_about) = (none, none, none) }
 
 pub fn point_at(booking: Booking?) { @pointed_at = booking }
+
+pub fn ask_about(closure: Closure?) { @asked_about = closure }
 
 pub fn take_offer(offer: Offer) {
   held = copy (@request else return)

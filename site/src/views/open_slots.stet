@@ -6,7 +6,7 @@ import ../rules/booking { Booking }
 import ../rules/house { Place }
 import ../rules/openings { Closure, Offer }
 import ../rules/slots { Request }
-import ../words { name_of, slot_text, time_text, treatments_text }
+import ../words { name_of, slot_text, span_text, time_text, treatments_text }
 import ./board { Tail, grid_line }
 import ./treatment_icon { TreatmentIcon }
 
@@ -26,8 +26,13 @@ pub view Closures(place: Place) {
   for closure in hand.shown.closures if closure.place == place key closure.from {
     <div
       class="closure"
+      role="note"
+      tabindex="0"
+      aria-label="{place.label}, no slots {span_text(closure.from, closure.to)}"
       style.grid-row="{grid_line(closure.from)} / {grid_line(closure.to)}"
       data-tip={reason(closure.objection)}
+      on.focus={hand.ask_about(closure)}
+      on.blur={hand.ask_about(none)}
     >
       {short_reason(closure.objection)}
     </div>
@@ -94,6 +99,8 @@ fn advice(request: Request) -> Text {
   if hand.aim is some(offer) {
     return "{slot_text(offer.booking)}. {outcome(offer.left_over)}"
   }
+
+  if hand.obstacle is some(closure) { return reason(closure.objection) }
 
   left_overs = hand.shown.offers.map(offer => offer.left_over)
   fewest = left_overs.min() else return "No slot for the {name}. {main_reason(hand.shown.closures)}"

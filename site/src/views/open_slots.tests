@@ -1,5 +1,5 @@
 import json
-import test_tabs { css, role, wait }
+import test_tabs { css, wait }
 import ../pages { choose_guest, guest_day, hint, open_spa, open_with, pick, rows, save_text, sum }
 import ../rules/fixtures { at, guest_with, spa_with }
 import ../rules/guest { Guest }
@@ -30,14 +30,13 @@ test "only lawful slots are offered, and the closed stretches say why" {
 test "the keyboard can find out why each stretch is closed" {
   tab = open_with([at(10_00, :thermal, :sisi), at(14_00, :mud, :heviz, guest: 2)])
   tab.press_in("Place a mud pack, 3 left", "enter")
-  var tips = List<Text>()
+  var reasons = List<Text>()
   for _ in 0..tab.count(css("[data-place=heviz] button.block, .closure")) {
     tab.press("shift+tab")
-    wait(1s)
-    tips.append(tab.texts(role(:tooltip)))
+    if tab.count(css(".closure:focus")) == 1 { reasons.push(hint(tab)) }
   }
 
-  expect tips.reversed() == [
+  expect reasons.reversed() == [
     "That time has passed.",
     "The thermal bath holds the guest 10:00–10:45.",
     "It has to be 2 hours clear of the thermal bath at 10:00, since both are hot.",

@@ -1,6 +1,6 @@
 import json
 import test_tabs { css }
-import ../pages { open_spa, open_with, save_text, sum }
+import ../pages { open_spa, open_with, save_text, saved_text, sum }
 import ../rules/fixtures { at, spa_with }
 
 with test_tabs
@@ -90,4 +90,14 @@ test "a form that was left open doesn't take back a package that another tab has
   tab.click("Save")
   expect sum(tab) == "0 0 16 16"
   expect tab.is_visible("That has been changed in another tab.") and tab.value("Room") == "99"
+}
+
+test "a board that has run out of guest numbers refuses a check-in" {
+  tab = open_with([])
+  save_text(tab, saved_text(tab).replace(`"next_guest":3`, `"next_guest":9223372036854775807`))
+  tab.click("New guest")
+  tab.type("Name", "Klaus")
+  tab.type("Room", "301")
+  tab.click("Check in")
+  expect tab.is_visible("This board has no guest numbers left.") and tab.count(css(".guest")) == 2
 }

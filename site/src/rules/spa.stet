@@ -55,6 +55,7 @@ pub fn Spa.check_in(edit self, guest: Guest) -> GuestId {
   claim not (old @guests).has(result) and @guests.get(result) == guest
   claim every id, other in old @guests { @guests.get(id) == other }
   claim @bookings == old @bookings
+  claim never panics
 
   id = @next_guest
   @guests[id] = guest

@@ -29,6 +29,7 @@ pub fn reason(objection: Objection) -> Text {
     :left_unpaid(other) =>
       "That package has fewer {name_of(other.treatment)}s than are already booked or used."
     :not_requested => "That slot is for another guest or treatment."
+    :out_of_numbers => "This board has no guest numbers left."
     :gone => "That has been changed in another tab."
   }
 }

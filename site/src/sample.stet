@@ -23,6 +23,7 @@ pub fn sample_spa(now: Now) -> Spa {
   {
     add_half_planned_guest(edit spa, now)
     for regular in Regular.all { add_regular(edit spa, regular, now) }
+    add_expected_guest(edit spa, now)
     for booking in copy spa.bookings {
       if booking.has_ended(now) { spa.set_used(booking, true, now) }
     }
@@ -30,6 +31,10 @@ pub fn sample_spa(now: Now) -> Spa {
     panic("the sample breaks a house rule")
   }
 
+  spa
+}
+
+fn add_expected_guest(edit spa: Spa, now: Now) {
   stay = Stay { first_day: now.day + 1, days: 7 }
   _ = spa.check_in(Guest {
     name: "Péter Molnár",
@@ -38,8 +43,6 @@ pub fn sample_spa(now: Now) -> Spa {
     stay,
     language: :hu,
   })
-
-  spa
 }
 
 // She has two mud packs left and four days for them, so one of those days is a poor choice.

@@ -25,6 +25,7 @@ pub type Objection =
   | left_outside_stay(Booking)
   | left_unpaid(Booking)
   | not_requested
+  | out_of_numbers
   | gone
 
 // A reason that closes the whole day comes before one that closes only a part of it.

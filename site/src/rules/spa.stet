@@ -52,11 +52,19 @@ pub fn Spa.day_of(self, guest: GuestId, day: Day) -> List<Booking> {
 }
 
 pub fn Spa.check_in(edit self, guest: Guest) -> GuestId {
-  claim not (old @guests).has(result) and @guests.get(result) == guest
+  claim succeeds == (old @next_guest < Int.max_value())
+  claim if fails { identical(self, old self) }
+  claim if succeeds {
+    not (old @guests).has(result)
+      and @guests.get(result) == guest
+      and @guests.size == (old @guests).size + 1
+  }
+
   claim every id, other in old @guests { @guests.get(id) == other }
   claim @bookings == old @bookings
   claim never panics
 
+  if @next_guest == Int.max_value() { fail Objection.out_of_numbers }
   id = @next_guest
   @guests[id] = guest
   @next_guest += 1

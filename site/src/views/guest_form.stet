@@ -152,7 +152,7 @@ view FitNote(seen: Entry?, draft: GuestDraft) {
 
 fn left_over_for(seen: Entry?, guest: Guest) -> Int? {
   var trial = copy desk.spa
-  known = seen else Entry { id: trial.check_in(guest), guest }
+  known = seen else Entry { id: trial.check_in(guest) catch _ { return none }, guest }
   trial.change_guest(known.id, known.guest, guest) catch _ { return none }
   Forecast(trial, known.id, clock.now).left_over()
 }

@@ -3,7 +3,7 @@
 import ./booking { Booking, GuestId, Now }
 import ./guest { Guest, bought }
 import ./house { is_given_at }
-import ./objection { house_objection }
+import ./promises { may_join }
 import ./slots { Request, is_open }
 import ./spa { Spa }
 
@@ -106,18 +106,28 @@ pub proof fn an_empty_house_turns_nobody_away(spa: Spa, guest: Guest, booking: B
   claim is_open(spa, :place(booking.guest, booking.treatment), booking, now)
 }
 
-// A clean room is never refused because its last guest is still resting.
-pub proof fn rest_frees_the_room(first: Booking, next: Booking) {
-  require next.guest != first.guest and house_objection(next, []) is none
+// On any board, a clean room is never refused because its last guest is still resting.
+pub proof fn rest_frees_the_room(first: Booking, next: Booking, others: [Booking]) {
+  require next.guest != first.guest and may_join(next, others)
   require next.start >= first.start + first.treatment.minutes + first.treatment.cleaning
-  claim house_objection(next, [first]) is none
+  claim may_join(next, others + [first])
 }
 
-// A rested guest is never kept waiting because their last room is still being cleaned.
-pub proof fn cleaning_frees_the_guest(first: Booking, next: Booking) {
-  require next.place != first.place and house_objection(next, []) is none
-  require next.treatment != first.treatment
-    and not (first.treatment.is_hot() and next.treatment.is_hot())
+// A rested guest is never kept waiting because their last room is still being cleaned. Only a
+// repeat, the heat or a full day can stop them.
+pub proof fn cleaning_frees_the_guest(first: Booking, next: Booking, others: [Booking]) {
+  require next.place != first.place and may_join(next, others)
+  require next.treatment != first.treatment and not (heats(first) and heats(next))
+  require others.count(it => it.guest == next.guest and it.day == next.day) <= 1
   require next.start >= first.start + first.treatment.minutes + first.treatment.rest
-  claim house_objection(next, [first]) is none
+  claim may_join(next, others + [first])
+}
+
+// That leaves out a massage and its only soak, after which it needn't wait for the tub either.
+pub proof fn a_rested_bather_may_be_massaged(bath: Booking, massage: Booking) {
+  require bath.treatment is :thermal | :herbal | :carbonic and massage.treatment == :massage
+  require is_given_at(bath.treatment, bath.place) and is_given_at(:massage, massage.place)
+  require (massage.guest, massage.day) == (bath.guest, bath.day) and is_over_by_five(massage)
+  require massage.start >= bath.start + bath.treatment.minutes + bath.treatment.rest
+  claim may_join(massage, [bath])
 }

@@ -9,7 +9,10 @@ import widgets/tooltips
 import ./clock
 import ./desk
 import ./hand
+import ./rules/forecast
 import ./rules/slots
+import ./rules/spa
+import ./sample
 import ./selection { Screen }
 import ./views/board_menu { BoardMenu }
 import ./views/card { CardsScreen }
@@ -22,6 +25,20 @@ const config = site.Config { base: "./" }
 
 // A slot is judged by the time now, and not by the last tick of a tab that may have slept.
 claim before slots.take_slot(_, _, _, now) { clock.read_clock() returned now }
+
+// So are a plan and a stamp, except in the sample week, which begins with that guest and has a
+// past.
+claim before forecast.plan_the_rest(_, _, _, now) {
+  clock.read_clock() returned now or sample.add_half_planned_guest called
+}
+
+claim before spa.Spa.set_used(_, _, _, now) {
+  clock.read_clock() returned now or sample.add_half_planned_guest called
+}
+
+// Nothing is booked or moved in any other way.
+claim never uses spa.Spa.book except [slots.take_slot, forecast.plan_the_rest, sample.sample_spa]
+claim never uses spa.Spa.move except [slots.take_slot]
 
 // Only these save, and neither writes over work of another tab's that this one hasn't seen.
 claim never uses Storage.set except [desk.save, desk.move_earlier_board]

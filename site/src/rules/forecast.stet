@@ -39,6 +39,7 @@ pub fn Forecast.new(spa: Spa, guest: GuestId, now: Now) -> Forecast {
 // A booking that's being moved counts as unplaced until it's put down.
 pub fn Forecast.during(spa: Spa, request: Request, now: Now) -> Forecast {
   claim never panics except ["deep recursion"]
+  claim terminates
 
   match request {
     :place(guest, _) => Forecast(spa, guest, now)
@@ -97,7 +98,12 @@ fn visit_on(
 }
 
 // How many treatments would have no place, however well the rest were arranged.
-pub fn Forecast.left_over(self) -> Int { spread(@unplaced, @choices).left_over }
+pub fn Forecast.left_over(self) -> Int {
+  claim never panics except ["deep recursion"]
+  claim terminates
+
+  spread(@unplaced, @choices).left_over
+}
 
 // The same, if each of these open slots were taken. They're all for one treatment on one day.
 pub fn Forecast.left_over_after(self, offers: [Booking]) -> List<Int> {
@@ -228,6 +234,7 @@ pub fn plan_the_rest(edit spa: Spa, guest: GuestId, from: Int, now: Now) -> Int 
 
   // Its searches go one call deeper for each day of the stay, treatment of a day or hour of `from`.
   claim never panics except ["deep recursion"]
+  claim terminates
 
   plan = Forecast(spa, guest, now).plan(from)
   for done, booking in plan {

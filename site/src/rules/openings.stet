@@ -27,6 +27,7 @@ pub fn openings(spa: Spa, request: Request, forecast: Forecast, day: Day, now: N
   }
 
   claim never panics except ["deep recursion"]
+  claim terminates
 
   slots = slots_on(spa, request, day, now)
   open = open_bookings(slots)
@@ -42,6 +43,7 @@ pub fn best_on(spa: Spa, request: Request, forecast: Forecast, day: Day, now: No
   claim (result is not none)
     == any booking: Booking { booking.day == day and is_open(spa, request, booking, now) }
   claim never panics except ["deep recursion"]
+  claim terminates
 
   forecast.least_left_over_after(open_bookings(slots_on(spa, request, day, now)))
 }

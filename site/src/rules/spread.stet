@@ -71,6 +71,7 @@ pub fn spread(treatments: [Treatment], choices: [List<Choice>]) -> Spread {
 
 fn Search.finish(edit self, position: Position) -> List<Choice>? {
   proved require 0 <= position.day <= @choices.size
+  decreases @choices.size - position.day
   claim never panics except ["deep recursion"]
   claim @choices == old @choices and @max_left_over == old @max_left_over
   claim if result is some(days) {

@@ -10,20 +10,42 @@ only been tried in Chromium.
     stet test           # runs the tests, some of which need Chromium
     stet release        # writes the site to site/dist
 
+## Questions for the owner
+
+The brief doesn't settle these. The first three can harm a guest while every claim holds, so answer
+them before a release.
+
+1. **Should a missed soak still count for a massage?** It does: a massage needs its soak to be
+   booked, and the two are stamped in either order. Once the massage is stamped, that soak can't be
+   returned. The alternative is to stamp the soak first.
+2. **Should "fits" count what other guests have yet to place?** It counts only their bookings. So
+   twelve guests with a classic cure in the same five days are each told that it fits, though the
+   mud room has time for eight. The alternative is to plan a package as it's sold.
+3. **Should it ask before a treatment that has started is moved or returned?** Unless it's stamped,
+   it's taken as missed, which frees its rest and cleaning and lets the guest have it again.
+4. **Should Remove guest ask first?** It relies on Undo, which a reload or a change in another tab
+   empties.
+5. **Should a change be refused if it can't be saved?** It's made and confirmed, under a warning.
+   Until it's saved or undone, that tab and the others don't see each other's new bookings.
+
 ## Using it
 
 A first visit has a made-up week. The ⋯ menu clears it, and makes or restores a backup.
 
 - **Choose a guest, and press a treatment in their package,** or drag it to the board. A green slot
   leaves room for the rest of the package. A red one says how many treatments would no longer fit,
-  and an amber one means that the stay was that short already. Point at a closed slot to see why
-  it's closed.
+  and an amber one means that the stay was that short already. Point at a closed slot, or tab to
+  it, to see why it's closed.
 - **Plan the rest** books all that still fits, spread over the days that are left.
 - **Press a booking** to move it, mark it used or return it to the package. You can also drag it,
   and rest on a day of the stay to turn the board there.
 - **Cards** has everyone's card for the day, with rests, to stamp or print. Each is in its guest's
   language: English, Hungarian or German.
 - Ctrl+Z undoes a change, and Escape puts a treatment down.
+
+The board is saved in Stet's `:unsent` area, which outlasts a crash of the browser. One that an
+earlier version saved in `:local` is moved there, so download a backup before going back to such a
+version, and restore it afterward. If the saved board can't be read, a backup has its text as it is.
 
 ## The rules
 
@@ -49,8 +71,10 @@ The brief leaves these open, so they were decided here:
   those too.
 - A slot that leaves too few days is marked, but can still be taken.
 - A stay is 1 to 14 whole days. It can't shrink past a booking, and nor can a package.
-- A missed treatment stays booked, and shows as "unstamped", until it's moved or returned.
-- A massage needs its soak to be booked. The two can be stamped in either order.
+- A missed treatment stays booked, and shows as "unstamped", until it's moved or returned. Once its
+  guest has left, the Guests screen just counts it as booked.
+- A dialog won't change or remove a guest, or replace a board, that another tab has changed since it
+  opened. Close it and begin again.
 
 ## What's proved
 
@@ -58,7 +82,10 @@ The brief leaves these open, so they were decided here:
   one of those is refused, the board stays as it was (`rules/spa.stet`, in the words of
   `promises.stet`).
 - Each booking, move, stamp and return keeps rule 7, for the time that it's given. When a slot is
-  taken, that time has just been read from the clock (`app.stet`).
+  taken, the rest is planned or a card is stamped, that time has just been read from the clock. Only
+  the sample week is made at other times (`app.stet`).
+- A guest is changed or removed only if they're still as the caller saw them (`rules/spa.stet`).
+  That each dialog passes on what it showed is only tested.
 - The counts keep rule 1, for each treatment and for the package. Used is the guest's stamped
   bookings, booked is their other ones, and unplaced is the remainder, which is never negative
   (`tally.stet`).
@@ -69,13 +96,13 @@ The brief leaves these open, so they were decided here:
 - Plan the rest keeps rule 8 and books only for its guest. No part of a plan is refused, and it
   leaves no more unplaced than that guest's forecast said. So if the forecast is that the rest
   still fits, it does (`forecast.stet`).
-- Planning, forecasting and listing a day's slots never panic, given enough stack and memory. That
-  the searches end is only tested.
+- Planning, forecasting and listing a day's slots always end, and never panic, given enough stack
+  and memory.
 - `harms.stet` states rules 2 to 6 again from the guest's side, with their figures written out and
-  without the code's helpers: nobody is double-booked, hurried, overheated, massaged without a soak,
-  or booked outside the hours or their stay. It also shows that no open slot is in the past, that
-  another guest's rest doesn't close a clean room, that cleaning doesn't hold up a rested guest, and
-  that an empty house turns nobody away.
+  without the code's helpers: nobody is double-booked, hurried, overheated, booked for a massage
+  with no soak booked before it, or booked outside the hours or their stay. It also shows that no
+  open slot is in the past, that another guest's rest doesn't close a clean room, that cleaning
+  doesn't hold up a rested guest, and that an empty house turns nobody away.
 
 The claims take the house's tables on trust: each treatment's length, rest, cleaning and places, and
 what each package has. A wrong figure there would change a rule and its claim together.
@@ -97,11 +124,12 @@ A saved board or a backup is checked against rules 1 to 6 each time that it's re
   local time, and returning a soak with its massage as one step. Two tabs share a board, though if
   both save within a few milliseconds one change can be lost.
 - **A full storage.** A change still shows on the board, under a warning that stays until a later
-  change is saved. A backup has that change, but a reload loses it.
+  change is saved. A backup has that change. A reload loses it, so the browser asks first.
 
-No native speaker has read the Hungarian or the German. With 100 guests on the board, loading it or
-picking a treatment took under half a second. It slows as they pile up, so the Guests screen can
-forget those who have left.
+No native speaker has read the Hungarian or the German. That a booking outlasts a killed browser was
+tried by hand. With 1,000 guests and 9,000 bookings, the board loaded in under a second, and picking
+a treatment took 0.15 s. It slows as they pile up, so the Guests screen can forget those who have
+left. On a device whose clock is set before 2000, making the sample week panics.
 
 ## The code
 

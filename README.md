@@ -10,24 +10,6 @@ only been tried in Chromium.
     stet test           # runs the tests, some of which need Chromium
     stet release        # writes the site to site/dist
 
-## Questions for the owner
-
-The brief doesn't settle these. The first three can harm a guest while every claim holds, so answer
-them before a release.
-
-1. **Should a missed soak still count for a massage?** It does: a massage needs its soak to be
-   booked, and the two are stamped in either order. Once the massage is stamped, that soak can't be
-   returned. The alternative is to stamp the soak first.
-2. **Should "fits" count what other guests have yet to place?** It counts only their bookings. So
-   twelve guests with a classic cure in the same five days are each told that it fits, though the
-   mud room has time for eight. The alternative is to plan a package as it's sold.
-3. **Should it ask before a treatment that has started is moved or returned?** Unless it's stamped,
-   it's taken as missed, which frees its rest and cleaning and lets the guest have it again.
-4. **Should Remove guest ask first?** It relies on Undo, which a reload or a change in another tab
-   empties.
-5. **Should a change be refused if it can't be saved?** It's made and confirmed, under a warning.
-   Until it's saved or undone, that tab and the others don't see each other's new bookings.
-
 ## Using it
 
 A first visit has a made-up week. The ⋯ menu clears it, and makes or restores a backup.
@@ -52,7 +34,8 @@ version, and restore it afterward. If the saved board can't be read, a backup ha
 1. Used, booked and unplaced treatments add up to the package that was bought.
 2. Rest holds the guest and not the room. Cleaning holds the room and not the guest. Both start
    when the treatment ends, and mud is followed by an hour's rest.
-3. A massage follows a soak (a thermal, herbal or carbonic bath) on the same day.
+3. A massage follows a soak (a thermal, herbal or carbonic bath) on the same day. To place or plan
+   it, the soak need only be booked, since cards are often stamped late.
 4. A guest has at most three treatments a day, and none twice. At most two are hot (thermal, herbal
    or mud), with two hours between them.
 5. There's a clear day between mud packs, and between weight baths.
@@ -62,6 +45,36 @@ version, and restore it afterward. If the saved board can't be read, a backup ha
    moved or returned. Undo does bring back an earlier board as it was, whatever the time is now.
 8. A move changes only a booking's place, day and time, and frees its old slot. Placing, moving and
    planning leave the guests and every other booking as they were.
+9. A massage is stamped only once a soak before it is, and the only stamped soak before a stamped
+   massage can't be unstamped. So no stamp, unstamp, move or return leaves a stamped massage without
+   a stamped soak, unless it was so already: older boards and backups open with their stamps as they
+   were.
+10. "Check in and plan" checks a guest in and books what Plan the rest would, as one change and one
+    step of Undo. If the package fits, all of it is booked, and nobody else's booking changes.
+11. Apart from Undo and Redo, a treatment that has started is never moved or returned without a yes
+    to whether the guest missed it. That includes one that starts while it's in hand, or while
+    another question is open.
+
+What the desk is told:
+
+- The board marks an unstamped massage "Soak not stamped" once all the soaks before it have ended
+  and none is stamped.
+- "Fits" counts only bookings. So where the guest form or the package panel says that treatments
+  fit, it also counts the other guests who have an unplaced treatment and share a day with that
+  stay, from today on.
+- Where they say that treatments won't fit, the cause is "Too few free slots" if more would fit
+  without the other guests' bookings, and otherwise "Too few days".
+- Remove guest asks first, with the name and how many used and booked treatments will go. Undo
+  brings them back.
+- A change that can't be saved is still made. Any message that confirms it says that it isn't saved,
+  and a standing warning says to work in this tab alone until it is.
+
+The limits:
+
+- Two tabs share a board, but if both save within a few milliseconds, one change can be lost.
+- Stays begin in the years 2000 to 2999, so the sample week needs a date from January 6, 2000 to
+  December 30, 2999. On any other, the page says to check the device's date and leaves the board as
+  it was, which is empty on a first visit.
 
 The brief leaves these open, so they were decided here:
 
@@ -121,8 +134,7 @@ A saved board or a backup is checked against rules 1 to 6 each time that it's re
   to 14 days.
 - **The reason that's given** for a closed slot or a refusal.
 - **All that the page draws and does:** the board, cards, forms, dragging, undo, saving, telling the
-  local time, and returning a soak with its massage as one step. Two tabs share a board, though if
-  both save within a few milliseconds one change can be lost.
+  local time, sharing a board between tabs, and returning a soak with its massage as one step.
 - **A full storage.** A change still shows on the board, under a warning that stays until a later
   change is saved. A backup has that change. A reload loses it, so the browser asks first.
 

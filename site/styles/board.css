@@ -63,6 +63,8 @@
 .block span { display: flex; align-items: center; gap: 3px }
 .block svg { width: 0.75rem; height: 0.75rem }
 .block .tick { margin: 0 2px 0 auto; padding: 2px; border-radius: 50%; background: var(--ink); color: var(--sheet); stroke-width: 4 }
+.block:has(.no-soak) { gap: 0; padding-top: 1px }
+.block .no-soak { padding: 1px 3px; border-radius: 3px; background: var(--gold); color: #2b1d00; font-size: 0.65rem; font-weight: 700; line-height: 1; white-space: normal }
 
 .tail {
   display: grid;

@@ -1,4 +1,5 @@
 // Short ways to write the guests and bookings that the rules' tests use.
+import json
 import ./booking { Booking, Now }
 import ./guest { Guest, Package, Stay, StayDays }
 import ./house { Place, Treatment }
@@ -22,4 +23,11 @@ pub fn spa_with(package: Package, days: StayDays, bookings: [Booking] = []) -> S
   _ = spa.check_in(guest_with(package, days))
   for booking in bookings { spa.book(booking, dawn) }
   spa
+}
+
+pub fn stamped(booking: Booking) -> Booking { Booking { ..booking, is_used: true } }
+
+// What an earlier version saved for a classic cure. It let bookings be stamped in any order.
+pub fn earlier_backup(bookings: List<Booking>) -> Text {
+  json.encode(spa_with(:classic, 5)).replace(`"bookings":[]`, `"bookings":` + json.encode(bookings))
 }

@@ -110,7 +110,9 @@ fn random_hotel(scene: Scene, now: Now, edit rng: random.Rng) -> Spa {
       (day, start) = (stay.first_day + rng.below(stay.days), random_start(scene, edit rng))
       booking = Booking { guest, treatment, place, day, start }
       spa.book(booking, dawn) catch _ { continue }
-      if booking.has_started(now) and rng.below(2) == 0 { spa.set_used(booking, true, now) }
+      if booking.has_started(now) and rng.below(2) == 0 {
+        spa.set_used(booking, true, now) catch :needs_stamped_soak { continue }
+      }
     }
   }
 

@@ -22,6 +22,8 @@ pub type Objection =
   | none_left
   | already_used
   | not_started
+  | needs_stamped_soak
+  | strands_stamped_massage
   | left_outside_stay(Booking)
   | left_unpaid(Booking)
   | not_requested
@@ -67,9 +69,16 @@ fn objection_to_time(booking: Booking, others: [Booking]) -> Objection? {
 pub fn lacks_soak(booking: Booking, others: [Booking]) -> Bool {
   claim result == not is_in_order(booking, others)
 
-  booking.treatment == :massage and not others.any(it => {
-    is_same_visit(it, booking) and it.treatment.is_soak() and it.end() <= booking.start
-  })
+  booking.treatment == :massage and not others.any(it => is_soak_before(it, booking))
+}
+
+// The same, counting only the soaks that are stamped.
+pub fn lacks_stamped_soak(booking: Booking, others: [Booking]) -> Bool {
+  booking.treatment == :massage and not others.any(it => it.is_used and is_soak_before(it, booking))
+}
+
+pub fn is_soak_before(soak: Booking, later: Booking) -> Bool {
+  is_same_visit(soak, later) and soak.treatment.is_soak() and soak.end() <= later.start
 }
 
 pub fn are_too_close(treatment: Treatment, one_day: Int, other_day: Int) -> Bool {

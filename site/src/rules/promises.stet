@@ -49,6 +49,44 @@ pub spec fn are_in_order(bookings: [Booking]) -> Bool {
   every booking in bookings { is_in_order(booking, bookings) }
 }
 
+// Whether the first is a stamped soak that the second, a massage, can rely on.
+pub spec fn warms_for(soak: Booking, massage: Booking) -> Bool {
+  soak.is_used
+    and soak.treatment.is_soak()
+    and massage.treatment == :massage
+    and soak.guest == massage.guest
+    and soak.day == massage.day
+    and soak.end() <= massage.start
+}
+
+pub spec fn may_stamp(booking: Booking, bookings: [Booking]) -> Bool {
+  booking.treatment != :massage or any soak in bookings { warms_for(soak, booking) }
+}
+
+pub spec fn may_unstamp(booking: Booking, bookings: [Booking]) -> Bool {
+  every massage in bookings {
+    if massage.is_used and warms_for(booking, massage) {
+      any other in bookings { other != booking and warms_for(other, massage) }
+    }
+  }
+}
+
+// A massage that's stamped, though its guest has no stamp for a bath earlier that day.
+spec fn was_given_cold(massage: Booking, bookings: [Booking]) -> Bool {
+  massage.treatment == :massage and massage.is_used and not any bath in bookings {
+    bath.is_used
+      and bath.treatment is :thermal | :herbal | :carbonic
+      and (bath.guest, bath.day) == (massage.guest, massage.day)
+      and bath.start + bath.treatment.minutes <= massage.start
+  }
+}
+
+pub spec fn adds_no_cold_massage(before: [Booking], after: [Booking]) -> Bool {
+  every it in after {
+    if was_given_cold(it, after) { before.has(it) and was_given_cold(it, before) }
+  }
+}
+
 pub spec fn count_on(bookings: [Booking], guest: GuestId, day: Int) -> Int {
   bookings.count(it => it.guest == guest and it.day == day)
 }

@@ -3,8 +3,11 @@ import json { Json }
 import ./booking { Booking, Day, GuestId, Now }
 import ./guest { Guest, bought }
 import ./house { Treatment, max_hot_per_day, max_per_day }
-import ./objection { Objection, house_objection, lacks_soak }
-import ./promises { are_in_order, are_within_daily_limits, can_be_given, go_together, may_join }
+import ./objection { Objection, house_objection, is_soak_before, lacks_soak, lacks_stamped_soak }
+import ./promises {
+  adds_no_cold_massage, are_in_order, are_within_daily_limits, can_be_given, go_together, may_join,
+  may_stamp, may_unstamp,
+}
 
 pub type Spa {
   pub readonly guests: Map<GuestId, Guest>,
@@ -24,6 +27,8 @@ pub type Spa {
   // allow(slow-guard): As above.
   claim are_paid_for(@bookings, @guests)
   claim every id, _ in @guests { id < @next_guest }
+  // This is about changes, since an older board may have a stamped massage with no stamped soak.
+  claim every method { adds_no_cold_massage(old @bookings, @bookings) }
 
 pub Spa is Json
 
@@ -243,7 +248,13 @@ fn strands_massage(bookings: [Booking], guest: GuestId) -> Bool {
 
 // Records that a treatment was given, or takes that back.
 pub fn Spa.set_used(edit self, booking: Booking, is_used: Bool, now: Now) {
-  claim succeeds == ((old @bookings).has(booking) and (booking.has_started(now) or not is_used))
+  spec is_in_turn = if is_used {
+    booking.has_started(now) and may_stamp(booking, old @bookings)
+  } else {
+    may_unstamp(booking, old @bookings)
+  }
+
+  claim succeeds == ((old @bookings).has(booking) and is_in_turn)
   claim if fails { identical(self, old self) }
   claim if succeeds {
     is_permutation(@bookings + [booking], old @bookings + [Booking { ..booking, is_used }])
@@ -253,5 +264,26 @@ pub fn Spa.set_used(edit self, booking: Booking, is_used: Bool, now: Now) {
 
   position = @bookings.find(booking) else fail Objection.gone
   if is_used and not booking.has_started(now) { fail Objection.not_started }
+  if is_used and lacks_stamped_soak(booking, @bookings) { fail Objection.needs_stamped_soak }
+  if not is_used and @is_stamp_needed(booking) { fail Objection.strands_stamped_massage }
   @bookings[position].is_used = is_used
+}
+
+// Whether this is the only stamped soak before a stamped massage.
+fn Spa.is_stamp_needed(self, soak: Booking) -> Bool {
+  others = @bookings.filter(it => it != soak)
+  soak.is_used
+    and others.any(it => it.is_used and is_soak_before(soak, it) and lacks_stamped_soak(it, others))
+}
+
+// Whether this is an unstamped massage whose soaks have all ended, with none of them stamped.
+pub fn Spa.is_soak_overdue(self, booking: Booking, now: Now) -> Bool {
+  // A massage that's marked for this would have its stamp refused.
+  claim if result { not may_stamp(booking, @bookings) }
+
+  booking.treatment == :massage
+    and not booking.is_used
+    and @bookings
+      .filter(it => is_soak_before(it, booking))
+      .all(it => it.has_ended(now) and not it.is_used)
 }

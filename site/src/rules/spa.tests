@@ -1,4 +1,4 @@
-import ./fixtures { at, dawn, guest_with, monday, spa_with }
+import ./fixtures { at, dawn, earlier_backup, guest_with, monday, spa_with, stamped }
 import ./tally { Tally, package_tally, tally }
 
 const noon = Now { day: monday, minute: 12 * 60 }
@@ -33,6 +33,44 @@ test "a treatment can't be used before it starts" {
   bath = at(12_15, :thermal, :sisi)
   var spa = spa_with(:weekend, 2, [bath])
   expect spa.set_used(bath, true, noon) fails Objection.not_started
+}
+
+test "a massage's stamp needs the same guest's stamped soak, earlier on the same day" {
+  (bath, massage) = (at(10_00, :carbonic, :gellert, day: 1), at(11_00, :massage, :ilona, day: 1))
+  no_help = each(
+    at(12_00, :thermal, :sisi, day: 1),
+    at(8_00, :thermal, :sisi),
+    at(8_00, :thermal, :sisi, day: 1, guest: 2),
+    at(8_00, :weight, :moll, day: 1),
+    at(8_00, :mud, :heviz, day: 1),
+  )
+  now = Now { ..noon, day: monday + 1 }
+  var spa = spa_with(:grand, 6, [bath, massage])
+  _ = spa.check_in(guest_with(:grand, 6))
+  spa.book(no_help, dawn)
+  spa.set_used(no_help, true, now)
+  expect spa.is_soak_overdue(massage, now)
+  expect spa.set_used(massage, true, now) fails Objection.needs_stamped_soak
+
+  for it in [bath, massage] { spa.set_used(it, true, now) }
+  expect spa.set_used(stamped(bath), false, now) fails Objection.strands_stamped_massage
+  expect spa.set_used(stamped(no_help), false, now) succeeds
+}
+
+test "a soak that's still to come after a massage doesn't put off its mark" {
+  massage = at(11_00, :massage, :ilona)
+  spa = spa_with(:classic, 6, [at(8_00, :thermal, :sisi), massage, at(15_00, :herbal, :sisi)])
+  expect spa.bookings.filter(it => spa.is_soak_overdue(it, noon)) == [massage]
+}
+
+test "a massage that an earlier version stamped without its soak holds up no other stamp" {
+  (bath, massage) = (at(8_00, :thermal, :sisi), at(9_00, :massage, :ilona))
+  later = at(11_00, :herbal, :sisi)
+  var spa = json.decode<Spa>(earlier_backup([bath, stamped(massage), later]))
+  spa.set_used(later, true, noon)
+  spa.set_used(stamped(later), false, noon)
+  spa.set_used(stamped(massage), false, noon)
+  expect spa.set_used(massage, true, noon) fails Objection.needs_stamped_soak
 }
 
 test "a soak stays while it's the only one before a massage" {

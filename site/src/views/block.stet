@@ -16,10 +16,18 @@ import ./treatment_icon { TreatmentIcon }
 // `lane` tells apart the two blocks of a booking that's drawn in its guest's lane too.
 pub view Block(booking: Booking, title: Str, lane: Str) {
   var is_menu_open = false
+  live is_soak_overdue = desk.spa.is_soak_overdue(booking, clock.now)
 
   guest = desk.spa.guests.get(booking.guest) else return
   id: HtmlName = "block-{lane}-{booking.start}"
   summary = "{guest.name}: {name_of(booking.treatment)}, {span_text(booking.start, booking.end())}, {booking.place.label}"
+  status = if booking.is_used {
+    ", used"
+  } else if @is_soak_overdue {
+    ", soak not stamped"
+  } else {
+    ""
+  }
 
   <button
     id={id}
@@ -28,7 +36,7 @@ pub view Block(booking: Booking, title: Str, lane: Str) {
     class.moving={hand.request == :move(booking)}
     data-treatment={booking.treatment.name}
     style.grid-row="{grid_line(booking.start)} / {grid_line(booking.end())}"
-    aria-label={if booking.is_used { "{summary}, used" } else { summary }}
+    aria-label="{summary}{status}"
     aria-haspopup="menu"
     on.pointerdown={
       if not booking.is_used { carry.grab(:move(booking), event.handle, below_top: event.y) }
@@ -45,6 +53,7 @@ pub view Block(booking: Booking, title: Str, lane: Str) {
       {time_text(booking.start)}
       if booking.is_used { <Icon name={icons.check} class="tick"/> }
     </span>
+    if @is_soak_overdue { <small class="no-soak">"Soak not stamped"</small> }
   </button>
   if @is_menu_open {
     <menus.ContextMenu

@@ -1,6 +1,8 @@
-import test_tabs { css }
-import ../pages { guest_day, hint, open_with, sum }
-import ../rules/fixtures { at }
+import json
+import test_tabs { css, wait }
+import ../pages { guest_day, hint, open_spa, open_with, stamp, sum }
+import ../rules/fixtures { at, earlier_backup, stamped }
+import ../rules/spa { Spa }
 
 with test_tabs
 
@@ -51,8 +53,8 @@ test "returning a soak asks about its massage" {
 }
 
 test "a soak whose massage has been used says why it stays, and doesn't offer to return both" {
-  tab = open_with([at(8_00, :thermal, :sisi), at(9_00, :massage, :ilona)])
-  tab.click("Stamp Anna Tóth's massage as used")
+  saved = earlier_backup([at(8_00, :thermal, :sisi), stamped(at(9_00, :massage, :ilona))])
+  tab = open_spa(json.decode<Spa>(saved))
   tab.click(css("[data-place=sisi] .block"))
   tab.click("Return to the package")
   expect not tab.is_visible("Return both")
@@ -65,4 +67,55 @@ test "a treatment that was missed goes back to the package" {
   tab.click(css(".guest-lane .block"))
   tab.click("Return to the package")
   expect sum(tab) == "0 0 10 10"
+}
+
+test "a massage is marked, and its stamp refused, until its soak is stamped" {
+  set_time_limit(120s)
+
+  tab = open_with([at(8_00, :thermal, :sisi), at(9_00, :massage, :ilona)])
+  block = css("[data-place=ilona] .block")
+  expect tab.texts(css("[data-place=ilona] .no-soak")) == ["Soak not stamped"]
+  expect tab.name_of(block) == "Anna Tóth: massage, 09:00–09:45, Ilona, soak not stamped"
+  is_on_card = each(true, false)
+  if is_on_card {
+    stamp(tab, "massage")
+  } else {
+    for it in [block, "Mark as used"] { tab.click(it) }
+  }
+
+  expect tab.is_visible("Stamp the soak first. A massage needs a stamped soak earlier that day.")
+  expect sum(tab) == "0 2 8 10"
+
+  stamp(tab, "thermal bath")
+  expect tab.count(css(".no-soak")) == 0
+  stamp(tab, "massage")
+  expect sum(tab) == "2 0 8 10"
+}
+
+test "a soak's stamp stays until its massage is unstamped" {
+  tab = open_with([at(8_00, :thermal, :sisi), at(9_00, :massage, :ilona)])
+  for it in ["thermal bath", "massage", "thermal bath"] { stamp(tab, it) }
+  expect tab.is_visible("Unstamp the massage first. This is the only stamped soak before it.")
+  expect sum(tab) == "2 0 8 10"
+  for it in ["massage", "thermal bath"] { stamp(tab, it) }
+  expect sum(tab) == "0 2 8 10"
+}
+
+test "with two soaks, the mark waits for the second, and either stamp is enough" {
+  tab = open_with([
+    at(8_00, :thermal, :sisi),
+    at(9_00, :carbonic, :gellert),
+    at(10_00, :massage, :ilona),
+  ])
+  wait(29m)
+  expect not tab.is_visible("Soak not stamped")
+  wait(1m)
+  expect tab.is_visible("Soak not stamped")
+  wait(30m)
+  for it in ["thermal bath", "carbonic bath", "massage"] { stamp(tab, it) }
+  expect sum(tab) == "3 0 7 10"
+  for bath in each(["thermal bath", "carbonic bath"], ["carbonic bath", "thermal bath"]) {
+    stamp(tab, bath)
+    expect sum(tab) == "2 1 7 10"
+  }
 }

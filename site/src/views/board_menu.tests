@@ -1,6 +1,6 @@
 import test_tabs { css }
-import ../pages { guest_day, open_with, save_text, saved_text }
-import ../rules/fixtures { at }
+import ../pages { guest_day, open_with, save_text, saved_text, sum }
+import ../rules/fixtures { at, earlier_backup, stamped }
 
 with test_tabs
 
@@ -31,6 +31,21 @@ test "a backup that breaks a rule is refused, and a good one asks before it repl
   (answer, expected) = each(("Replace", "Mud pack 11:00"), ("Cancel", "Mud pack 10:00"))
   tab.click(answer)
   expect guest_day(tab) == [expected]
+}
+
+test "an earlier backup with only its massage stamped is restored as it was" {
+  tab = open_with([])
+  backup = earlier_backup([
+    at(8_00, :thermal, :sisi),
+    at(9_00, :carbonic, :gellert),
+    stamped(at(10_00, :massage, :ilona)),
+  ])
+  tab.add_file("earlier.json", "application/json", backup.bytes)
+  for target in ["More", "Restore a backup"] { tab.click(target) }
+  tab.type("Backup file", "earlier.json")
+  tab.click("Replace")
+  tab.reload()
+  expect sum(tab) == "1 2 7 10" and saved_text(tab) == backup
 }
 
 test "saved text that can't be read is reported, and the sample doesn't overwrite it" {

@@ -16,6 +16,7 @@ import ./sample
 import ./selection { Screen }
 import ./views/board_menu { BoardMenu }
 import ./views/card { CardsScreen }
+import ./views/carry
 import ./views/house_rules { HouseRules }
 import ./views/ledger { Ledger }
 import ./views/workspace { Workspace }
@@ -42,6 +43,9 @@ claim never uses spa.Spa.move except [slots.take_slot]
 
 // Only these save, and neither writes over work of another tab's that this one hasn't seen.
 claim never uses Storage.set except [desk.save, desk.move_earlier_board]
+
+// A change is confirmed only by `announce`, which says if it isn't saved. The others give refusals.
+claim never uses toasts.show except [desk.announce, desk.attempt, carry.release]
 
 type Command = undo | redo | put_down
 
@@ -77,7 +81,7 @@ view Page() {
       }
       if desk.is_unsaved {
         <p class="alert danger unsaved" role="alert">
-          "Your changes couldn't be saved on this device. Download a backup from the ⋯ menu before you close or reload the page."
+          "Your changes couldn't be saved on this device. Work in this tab alone until they're saved. Download a backup from the ⋯ menu before you close or reload the page."
         </p>
       }
       <tabs.Panel id="screens">

@@ -53,7 +53,7 @@ task welcome {
   if Storage.get(:local, saved_key) is some(text) { return move_earlier_board(text) }
   sample = sample_spa(clock.now)
   save(spa => spa = sample)
-  toasts.show("These guests are made up. The ⋯ menu clears the board for your own.", duration: 9s)
+  announce("These guests are made up. The ⋯ menu clears the board for your own.", duration: 9s)
 }
 
 // Earlier versions saved in `:local`. That copy goes only once the new one has been made.
@@ -100,6 +100,15 @@ fn attempt(make: pure fn(edit Spa, Now) fails Objection) -> ignorable Bool {
   }
 
   true
+}
+
+// Confirms the change that has just been made, which stands even if it couldn't be saved.
+pub fn announce(message: Str, kind: toasts.Kind = :info, duration: Duration = 5s) {
+  if @is_unsaved {
+    toasts.show("{message} This change isn't saved.", kind: :warning, duration: duration)
+  } else {
+    toasts.show(message, kind: kind, duration: duration)
+  }
 }
 
 pub fn take_slot(request: Request, booking: Booking) -> Bool {

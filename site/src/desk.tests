@@ -132,6 +132,53 @@ fn book_with_storage_full() -> BrowserTab {
   tab
 }
 
+test "a change that isn't saved says so, and the next that is gets the usual message" {
+  tab = open_with([])
+  tab.set_storage_full(true)
+  pick(tab, :mud)
+  tab.click("Hévíz at 12:00")
+  expect guest_day(tab) == ["Mud pack 12:00"]
+  expect tab.is_visible("Mud pack: Mon 12:00, Hévíz. This change isn't saved.")
+  expect tab.has_text(css(".unsaved"), "Work in this tab alone until they're saved.")
+
+  tab.set_storage_full(false)
+  pick(tab, :thermal)
+  tab.click("Sisi at 09:00")
+  expect tab.is_visible("Thermal bath: Mon 09:00, Sisi.") and tab.count(css(".unsaved")) == 0
+  tab.reload()
+  expect guest_day(tab) == ["Thermal bath 09:00", "Mud pack 12:00"]
+}
+
+// The other changes that are confirmed: the presses that make each, and its message.
+const confirmed: List<(List<Text>, Text)> = [
+  (
+    ["Place a mud pack, 3 left", "Next day", "Hévíz at 08:00, 1 won't fit"],
+    "Mud pack: Tue 08:00, Hévíz. Now 1 treatment won't fit.",
+  ),
+  (["Plan the rest", "Early, from about 08:00"], "Booked 10 treatments over the stay."),
+  (
+    ["Change guest", "Remove guest"],
+    "Removed Anna Tóth and their bookings. Undo brings them back.",
+  ),
+]
+
+test "with the storage full, every message that confirms a change says that it isn't saved" {
+  set_time_limit(120s)
+
+  tab = open_with([])
+  tab.set_storage_full(true)
+  (presses, message) = confirmed[each(0..confirmed.size)]
+  for target in presses { tab.click(target) }
+  expect tab.is_visible("{message} This change isn't saved.")
+}
+
+test "a first visit says so if its sample week isn't saved" {
+  tab = open_blank_tab()
+  tab.set_storage_full(true)
+  tab.visit("/")
+  expect tab.screen().contains("clears the board for your own. This change isn't saved.")
+}
+
 test "with the storage full, the warning stays, and a reload loses only what wasn't saved" {
   tab = book_with_storage_full()
   wait(5m)

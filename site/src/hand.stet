@@ -1,5 +1,4 @@
 // The treatment that the receptionist has picked up, and where it could go.
-import widgets/toasts
 import ./clock
 import ./desk
 import ./rules/booking { Booking, Day }
@@ -76,8 +75,8 @@ pub fn take_offer(offer: Offer) {
 
   done = "{offer.booking.treatment.label}: {slot_text(offer.booking)}."
   if is_worse {
-    toasts.show("{done} Now {treatments_text(offer.left_over)} won't fit.", kind: :warning)
+    desk.announce("{done} Now {treatments_text(offer.left_over)} won't fit.", kind: :warning)
   } else {
-    toasts.show(done, kind: :success)
+    desk.announce(done, kind: :success)
   }
 }

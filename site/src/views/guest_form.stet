@@ -1,6 +1,5 @@
 // The dialog that checks a guest in, or changes one.
 import widgets/dialog
-import widgets/toasts
 import ../clock
 import ../desk { Entry }
 import ../guest_draft { GuestDraft, Mistake, draft_of }
@@ -100,7 +99,7 @@ fn save(seen: Entry?, draft: GuestDraft) {
 
 fn remove(entry: Entry) {
   if not desk.check_out([entry]) { return }
-  toasts.show("Removed {entry.guest.name} and their bookings. Undo brings them back.")
+  desk.announce("Removed {entry.guest.name} and their bookings. Undo brings them back.")
 }
 
 view PackagePicker(chosen: Package, on.choose: Package) {

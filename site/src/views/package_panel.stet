@@ -1,7 +1,6 @@
 // The chosen guest's package: what's used, what's booked and what's still to be placed.
 import icons { Icon }
 import widgets/menus
-import widgets/toasts
 import ../desk { Entry }
 import ../hand
 import ../rules/booking { GuestId }
@@ -133,5 +132,5 @@ view PlanMenu(guest: GuestId) {
 fn plan(guest: GuestId, preference: Preference) {
   hand.put_down()
   count = desk.plan_the_rest(guest, preference.hour * 60)
-  toasts.show("Booked {treatments_text(count)} over the stay.", kind: :success)
+  desk.announce("Booked {treatments_text(count)} over the stay.", kind: :success)
 }

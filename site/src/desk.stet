@@ -133,6 +133,10 @@ pub fn plan_the_rest(guest: GuestId, from: Int) -> Int {
 
 pub fn check_in(guest: Guest) -> GuestId { change((spa, _) => spa.check_in(guest)) }
 
+pub fn check_in_and_plan(guest: Guest, from: Int) -> GuestId {
+  change((spa, now) => forecast.check_in_and_plan(edit spa, guest, from, now))
+}
+
 pub fn change_guest(seen: Entry, guest: Guest) {
   change((spa, _) => spa.change_guest(seen.id, seen.guest, guest))
 }

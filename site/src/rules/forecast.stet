@@ -1,6 +1,6 @@
 // Looks ahead over a guest's stay, to see whether the rest of their package can still be placed.
 import ./booking { Booking, Day, GuestId, Now }
-import ./guest { bought }
+import ./guest { Guest, bought }
 import ./house { Treatment, opening_time }
 import ./objection { are_too_close }
 import ./plan_lemmas { a_later_day_may_follow, far_bookings_are_no_obstacle, is_well_before }
@@ -259,4 +259,28 @@ pub fn plan_the_rest(edit spa: Spa, guest: GuestId, from: Int, now: Now) -> Int 
     == spa.bookings.count(it => it.guest == guest and it.is_used)
       + spa.bookings.count(it => it.guest == guest and not it.is_used)
   plan.size
+}
+
+// Sells a package and books it in one go, so that nobody can take its slots in between.
+pub fn check_in_and_plan(edit spa: Spa, guest: Guest, from: Int, now: Now) -> GuestId {
+  spec kept = (old spa.bookings).size
+
+  // It's refused only if the check-in is.
+  claim succeeds == Spa.check_in returned _
+  claim if fails { identical(spa, old spa) }
+  claim if succeeds { not (old spa.guests).has(result) and spa.guests.get(result) == guest }
+
+  // It leaves no more over than the forecast for the new guest, so a package that fits is booked.
+  claim every Spa.check_in(checked_in, _) returned id {
+    package_tally(spa, id).unplaced <= Forecast(checked_in, id, now).left_over()
+  }
+
+  // Nobody else is changed, and nor are their bookings.
+  claim every id, other in old spa.guests { spa.guests.get(id) == other }
+  claim spa.bookings.size >= kept and spa.bookings[..kept] == old spa.bookings
+  claim if succeeds { every i in kept..spa.bookings.size { spa.bookings[i].guest == result } }
+
+  id = spa.check_in(guest)
+  _ = plan_the_rest(edit spa, id, from, now)
+  id
 }

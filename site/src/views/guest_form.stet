@@ -1,12 +1,15 @@
 // The dialog that checks a guest in, or changes one.
+import browser
 import widgets/dialog
 import ../clock
 import ../desk { Entry }
 import ../guest_draft { GuestDraft, Mistake, draft_of }
+import ../preference { Preference }
 import ../reasons { reason }
 import ../rules/forecast { Forecast }
 import ../rules/guest { Guest, Language, Package, Stay, bought }
 import ../rules/objection { Objection }
+import ../rules/tally { package_tally }
 import ../selection
 import ../words { date_of, name_of, stay_text, treatments_text }
 
@@ -17,10 +20,16 @@ pub view GuestForm(entry: Entry?, on.close) {
   var draft = entry.map(it => draft_of(it.guest))
     else GuestDraft { arrival: date_of(max(selection.day, clock.now.day)) }
   var are_days_chosen = entry is not none
+  var preference = Preference.late_morning
   var problem: Text? = none
 
-  fn submit() {
-    save(@seen, @draft) catch failure {
+  fn submit(handle: EventHandle) {
+    pressed = browser.event_of(handle)?.as<SubmitEvent>()?.submitter
+    save(
+      @seen,
+      @draft,
+      if pressed?.id == "plain-check-in" { none } else { @preference },
+    ) catch failure {
       @problem = match failure {
         Mistake(mistake) => mistake.message
         Objection(objection) => reason(objection)
@@ -35,7 +44,7 @@ pub view GuestForm(entry: Entry?, on.close) {
   title = if entry is none { "Check a guest in" } else { "Change a guest" }
 
   <dialog.AlertDialog class="guest-form" aria-label={title} on.close={on.close()}>
-    <form on.submit={submit()} on.input={@problem = none}>
+    <form on.submit={submit(event.handle)} on.input={@problem = none}>
       <h2>{title}</h2>
       <div class="fields">
         <label>"Name" <input autofocus autocomplete="off" value={edit @draft.name}/></label>
@@ -61,6 +70,14 @@ pub view GuestForm(entry: Entry?, on.close) {
           </select>
         </label>
       </div>
+      if entry is none {
+        <label>
+          "Time of day to plan for"
+          <select value={edit @preference}>
+            for it in Preference.all { <option value={it.name}>{it.caption()}</option> }
+          </select>
+        </label>
+      }
       if @problem is some(message) {
         <p class="alert danger" role="alert">{message}</p>
       } else {
@@ -80,20 +97,40 @@ pub view GuestForm(entry: Entry?, on.close) {
           </button>
         }
         <button type="button" on.click={on.close()}>"Cancel"</button>
+        if entry is none {
+          // Enter presses a form's first button, so this one stands in for the main one.
+          <button hidden>"Check in and plan"</button>
+          <button id="plain-check-in">"Check in"</button>
+        }
         <button class="primary">
-          if entry is none { "Check in" } else { "Save" }
+          if entry is none { "Check in and plan" } else { "Save" }
         </button>
       </footer>
     </form>
   </dialog.AlertDialog>
 }
 
-fn save(seen: Entry?, draft: GuestDraft) {
+fn save(seen: Entry?, draft: GuestDraft, plan_for: Preference?) {
   if seen is some(known) {
     desk.change_guest(known, draft.finish(none))
     selection.show_guest(known.id)
+  } else if plan_for is some(preference) {
+    check_in_and_plan(draft.finish(clock.now.day), preference)
   } else {
     selection.show_guest(desk.check_in(draft.finish(clock.now.day)))
+  }
+}
+
+fn check_in_and_plan(guest: Guest, preference: Preference) {
+  id = desk.check_in_and_plan(guest, preference.minute())
+  selection.show_guest(id)
+
+  tally = package_tally(desk.spa, id)
+  done = "Checked in {guest.name} and booked {treatments_text(tally.booked)}."
+  if tally.unplaced > 0 {
+    desk.announce("{done} {tally.unplaced} didn't fit.", kind: :warning)
+  } else {
+    desk.announce(done, kind: :success)
   }
 }
 

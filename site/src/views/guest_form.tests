@@ -1,6 +1,6 @@
 import json
-import test_tabs { css }
-import ../pages { open_spa, open_with, save_text, saved_text, sum }
+import test_tabs { BrowserTab, css }
+import ../pages { guest_day, open_spa, open_with, save_text, saved_text, sum }
 import ../rules/fixtures { at, spa_with }
 
 with test_tabs
@@ -18,6 +18,72 @@ test "a guest is checked in, and the board turns to their stay" {
   expect tab.is_visible("Room 301 · Back and joints · Mar 4 – Mar 10") and sum(tab) == "0 0 12 12"
   expect tab.texts(css(".day-card header > *"))
     == ["Kurkarte", "Klaus Weber", "Donnerstag, 4. März"]
+}
+
+// Fills in the form for Klaus, who wants a classic cure from Monday.
+fn begin_check_in(tab: BrowserTab, days: Int = 6) {
+  tab.click("New guest")
+  tab.type("Name", "Klaus")
+  tab.type("Room", "301")
+  tab.type("Days", "{days}")
+}
+
+test "a package is booked as it's sold, from late morning, and one Undo takes it all away" {
+  tab = open_with([])
+  before = saved_text(tab)
+  begin_check_in(tab)
+  expect tab.texts(css("dialog .primary")) == ["Check in and plan"]
+  if each(true, false) { tab.click("Check in and plan") } else { tab.press_in("Room", "enter") }
+  expect tab.is_visible("Checked in Klaus and booked 10 treatments.") and sum(tab) == "0 10 0 10"
+  expect guest_day(tab)[0].ends_with("10:00") and tab.count(css("dialog")) == 0
+  tab.click("Undo")
+  expect saved_text(tab) == before and tab.is_disabled("Undo")
+}
+
+test "a plain check-in books nothing, and Plan the rest then gives the same board" {
+  set_time_limit(120s)
+
+  time = Preference.all[each(0..3)].caption()
+  tab = open_with([at(10_00, :mud, :heviz), at(13_00, :thermal, :sisi, guest: 2)])
+  begin_check_in(tab)
+  tab.click("Check in")
+  expect sum(tab) == "0 0 10 10"
+  for target in ["Plan the rest", time] { tab.click(target) }
+  in_two_steps = saved_text(tab)
+
+  for _ in 0..2 { tab.click("Undo") }
+  begin_check_in(tab)
+  tab.type("Time of day to plan for", time)
+  tab.click("Check in and plan")
+  expect saved_text(tab) == in_two_steps
+}
+
+test "a check-in says how many didn't fit, and if it isn't saved" {
+  tab = open_with([])
+  (is_full, ending) = each((false, ""), (true, " This change isn't saved."))
+  tab.set_storage_full(is_full)
+  begin_check_in(tab, days: 4)
+  expect tab.is_visible("Too few days: 1 treatment won't fit in Mar 1 – Mar 4.")
+  tab.click("Check in and plan")
+  expect tab.is_visible("Checked in Klaus and booked 9 treatments. 1 didn't fit.{ending}")
+  expect sum(tab) == "0 9 1 10"
+}
+
+test "a check-in is planned around a booking that this tab hasn't heard of" {
+  tab = open_spa(spa_with(:classic, 5))
+  begin_check_in(tab)
+  mud = at(10_00, :mud, :heviz, day: 2)
+  save_text(tab, json.encode(spa_with(:classic, 5, [mud])), is_heard: false)
+  tab.click("Check in and plan")
+  expect sum(tab) == "0 10 0 10" and saved_text(tab).contains(json.encode(mud))
+}
+
+test "neither button checks in a guest whose year is half typed" {
+  tab = open_with([])
+  begin_check_in(tab)
+  tab.type("First day", "0027-03-01")
+  tab.click(each("Check in", "Check in and plan"))
+  expect tab.count(css("dialog input:invalid")) == 1 and tab.count(css(".guest")) == 2
 }
 
 test "days that were typed are kept, and too few are warned of" {

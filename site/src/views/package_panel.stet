@@ -3,12 +3,13 @@ import icons { Icon }
 import widgets/menus
 import ../desk { Entry }
 import ../hand
+import ../preference { Preference }
 import ../rules/booking { GuestId }
 import ../rules/house { Treatment }
 import ../rules/slots { Request }
 import ../rules/tally { Tally, package_tally, tally }
 import ../selection
-import ../words { name_of, stay_text, time_text, treatments_text }
+import ../words { name_of, stay_text, treatments_text }
 import ./carry
 import ./guest_form { GuestForm }
 import ./guest_list { Pips }
@@ -112,25 +113,17 @@ view Outlook(unplaced: Int, left_over: Int) {
   </p>
 }
 
-table Preference | label: Str     | hour: Int {
-  early          | "Early"        | 8
-  late_morning   | "Late morning" | 10
-  afternoon      | "Afternoon"    | 13
-}
-
 view PlanMenu(guest: GuestId) {
   <menus.Menu class="primary">
     view label() { <Icon name={icons.wand_sparkles}/>"Plan the rest" }
     for it in Preference.all {
-      <menus.MenuItem on.click={plan(guest, it)}>
-        "{it.label}, from about {time_text(it.hour * 60)}"
-      </menus.MenuItem>
+      <menus.MenuItem on.click={plan(guest, it)}>{it.caption()}</menus.MenuItem>
     }
   </menus.Menu>
 }
 
 fn plan(guest: GuestId, preference: Preference) {
   hand.put_down()
-  count = desk.plan_the_rest(guest, preference.hour * 60)
+  count = desk.plan_the_rest(guest, preference.minute())
   desk.announce("Booked {treatments_text(count)} over the stay.", kind: :success)
 }

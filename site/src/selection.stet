@@ -2,7 +2,7 @@
 import ./clock
 import ./desk { Entry }
 import ./rules/booking { Day, GuestId }
-import ./rules/forecast { Forecast }
+import ./rules/fit { Fit, fit_for }
 
 pub table Screen | label: Str {
   board          | "Board"
@@ -22,8 +22,10 @@ pub live day = @chosen_day else clock.now.day
 pub live entry: Entry? =
   desk.register.first_where(it => it.id == @chosen_guest) else desk.current.first()
 
+pub live outlook = @entry.map(it => fit_for(desk.spa, it.id, clock.now)) else Fit {}
+
 // How many of the chosen guest's treatments no longer fit in their stay.
-pub live left_over = @entry.map(it => Forecast(desk.spa, it.id, clock.now).left_over()) else 0
+pub live left_over = @outlook.left_over
 
 pub fn show_screen(screen: Screen) { @screen = screen }
 

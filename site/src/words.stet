@@ -2,6 +2,7 @@
 import locale
 import time
 import ./rules/booking { Booking, Day }
+import ./rules/fit { Fit }
 import ./rules/guest { Stay }
 import ./rules/house { Treatment }
 
@@ -30,5 +31,17 @@ pub fn slot_text(booking: Booking) -> Text {
 pub fn name_of(treatment: Treatment) -> Text { treatment.label.lower_ascii() }
 
 pub fn treatments_text(count: Int) -> Text { count.with_noun("treatment", "treatments") }
+
+pub fn shortfall_text(fit: Fit) -> Text {
+  cause = if fit.is_crowded_out { "Too few free slots" } else { "Too few days" }
+  "{cause}: {treatments_text(fit.left_over)} won't fit"
+}
+
+// "Fits" counts only bookings, so a sentence that says so is followed by who else is waiting.
+pub fn with_rivals(sentence: Str, fit: Fit) -> Text {
+  if fit.rivals == 0 { return sentence }
+  others = fit.rivals.with_noun("other guest has", "other guests have")
+  "{sentence} {others} treatments still to place in these days."
+}
 
 expect span_text(485, 1020) == "08:05–17:00"

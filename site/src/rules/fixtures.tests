@@ -31,3 +31,11 @@ pub fn stamped(booking: Booking) -> Booking { Booking { ..booking, is_used: true
 pub fn earlier_backup(bookings: List<Booking>) -> Text {
   json.encode(spa_with(:classic, 5)).replace(`"bookings":[]`, `"bookings":` + json.encode(bookings))
 }
+
+// Eight more guests take that day's mud packs, on each hour from 08:00 to 15:00.
+pub fn fill_mud_room(edit spa: Spa, day: Int) {
+  for hour in 8..16 {
+    other = spa.check_in(Guest { ..guest_with(:weekend, day + 1), name: "Zoltán" })
+    spa.book(at(hour * 100, :mud, :heviz, day: day, guest: other), dawn)
+  }
+}

@@ -36,6 +36,14 @@ pub fn Forecast.new(spa: Spa, guest: GuestId, now: Now) -> Forecast {
   look_ahead(spa, guest, spa.bookings, now)
 }
 
+// As if no other guest had any bookings.
+pub fn Forecast.alone(spa: Spa, guest: GuestId, now: Now) -> Forecast {
+  claim never panics except ["deep recursion"]
+  claim terminates
+
+  look_ahead(spa, guest, spa.bookings.filter(it => it.guest == guest), now)
+}
+
 // A booking that's being moved counts as unplaced until it's put down.
 pub fn Forecast.during(spa: Spa, request: Request, now: Now) -> Forecast {
   claim never panics except ["deep recursion"]
@@ -268,7 +276,9 @@ pub fn check_in_and_plan(edit spa: Spa, guest: Guest, from: Int, now: Now) -> Gu
   // It's refused only if the check-in is.
   claim succeeds == Spa.check_in returned _
   claim if fails { identical(spa, old spa) }
-  claim if succeeds { not (old spa.guests).has(result) and spa.guests.get(result) == guest }
+  claim if succeeds {
+    not (old spa.guests).has(result) and spa.guests.get(result) == guest
+  }
 
   // It leaves no more over than the forecast for the new guest, so a package that fits is booked.
   claim every Spa.check_in(checked_in, _) returned id {
@@ -278,7 +288,9 @@ pub fn check_in_and_plan(edit spa: Spa, guest: Guest, from: Int, now: Now) -> Gu
   // Nobody else is changed, and nor are their bookings.
   claim every id, other in old spa.guests { spa.guests.get(id) == other }
   claim spa.bookings.size >= kept and spa.bookings[..kept] == old spa.bookings
-  claim if succeeds { every i in kept..spa.bookings.size { spa.bookings[i].guest == result } }
+  claim if succeeds {
+    every i in kept..spa.bookings.size { spa.bookings[i].guest == result }
+  }
 
   id = spa.check_in(guest)
   _ = plan_the_rest(edit spa, id, from, now)

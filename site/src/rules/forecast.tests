@@ -1,6 +1,7 @@
 import random
 import ./fixtures { at, dawn, guest_with, monday, spa_with }
 import ./booking { start_of_slot }
+import ./fit { fit_for }
 import ./guest { Guest, Package, Stay }
 import ./openings { best_on, openings }
 import ./plain_forecast { fewest_left_over }
@@ -140,6 +141,28 @@ test "in a busy hotel, the forecast and the plan leave what trying everything do
     _ = plan_the_rest(edit spa, guest, rng.below(18) * 60, now)
     expect package_tally(spa, guest).unplaced == fewest
   }
+}
+
+test "in a busy hotel, a sale books all that fits, and gives the true cause of the rest" (
+  seed: u32,
+) {
+  set_time_limit(120s)
+
+  var rng = random.new(seed)
+  scene = each(Scene.fortnight, Scene.last_rush)
+  now = random_now(scene, edit rng)
+  var spa = random_hotel(scene, now, edit rng)
+  guest = guest_with(Package.all[rng.below(Package.all.size)], 1 + rng.below(scene.longest_stay))
+
+  var trial = copy spa
+  id = trial.check_in(guest)
+  fewest = fewest_left_over(trial, id, now)
+  fewest_alone = fewest_left_over(spa_with(guest.package, guest.stay.days), 1, now)
+  told = fit_for(trial, id, now)
+  expect (told.left_over, told.is_crowded_out) == (fewest, fewest_alone < fewest)
+
+  expect check_in_and_plan(edit spa, guest, rng.below(18) * 60, now) == id
+  expect package_tally(spa, id).unplaced == fewest
 }
 
 test "in a busy hotel, a slot is marked with what trying everything would then leave" (seed: u32) {

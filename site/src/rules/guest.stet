@@ -45,6 +45,13 @@ pub fn Stay.last_day(self) -> Day { @first_day + @days - 1 }
 pub fn Stay.all_days(self) -> List<Day> { List.filled_by(@days, i => @first_day + i) }
 pub fn Stay.has(self, day: Day) -> Bool { @first_day <= day <= @last_day() }
 
+pub fn Stay.shares_a_day(self, other: Stay, from: Day) -> Bool {
+  claim result == any day: Day { day >= from and @has(day) and other.has(day) }
+
+  first: Day = max(from, max(@first_day, other.first_day))
+  @has(first) and other.has(first)
+}
+
 // The language of a guest's daily cards.
 pub table Language | label: Str {
   en               | "English"

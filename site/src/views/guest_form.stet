@@ -6,12 +6,12 @@ import ../desk { Entry }
 import ../guest_draft { GuestDraft, Mistake, draft_of }
 import ../preference { Preference }
 import ../reasons { reason }
-import ../rules/forecast { Forecast }
+import ../rules/fit { Fit, fit_for }
 import ../rules/guest { Guest, Language, Package, Stay, bought }
 import ../rules/objection { Objection }
 import ../rules/tally { package_tally }
 import ../selection
-import ../words { date_of, name_of, stay_text, treatments_text }
+import ../words { date_of, name_of, shortfall_text, stay_text, treatments_text, with_rivals }
 
 // `entry` is none for a new guest. A click outside does nothing, so it can't lose what was typed.
 pub view GuestForm(entry: Entry?, on.close) {
@@ -173,22 +173,23 @@ fn contents(package: Package) -> Text {
 view FitNote(seen: Entry?, draft: GuestDraft) {
   live stay: Stay? = some(draft.stay()) catch _ { none }
   live trial = @stay.map(it => Guest { name: "", room: "", package: draft.package, stay: it })
-  live left_over = if @trial is some(guest) { left_over_for(seen, guest) } else { none }
+  live outlook = if @trial is some(guest) { trial_fit(seen, guest) } else { none }
 
-  if @stay is some(stay) and @left_over is some(count) {
-    <p class="alert fit-note" class.success={count == 0} class.warning={count > 0} role="status">
-      if count == 0 {
-        "The package fits in {stay_text(stay)}."
+  if @stay is some(stay) and @outlook is some(fit) {
+    fits = fit.left_over == 0
+    <p class="alert fit-note" class.success={fits} class.warning={not fits} role="status">
+      if fits {
+        {with_rivals("The package fits in {stay_text(stay)}.", fit)}
       } else {
-        "Too few days: {treatments_text(count)} won't fit in {stay_text(stay)}."
+        "{shortfall_text(fit)} in {stay_text(stay)}."
       }
     </p>
   }
 }
 
-fn left_over_for(seen: Entry?, guest: Guest) -> Int? {
+fn trial_fit(seen: Entry?, guest: Guest) -> Fit? {
   var trial = copy desk.spa
   known = seen else Entry { id: trial.check_in(guest) catch _ { return none }, guest }
   trial.change_guest(known.id, known.guest, guest) catch _ { return none }
-  Forecast(trial, known.id, clock.now).left_over()
+  fit_for(trial, known.id, clock.now)
 }

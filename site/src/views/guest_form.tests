@@ -1,9 +1,11 @@
 import json
 import test_tabs { BrowserTab, css }
 import ../pages { guest_day, open_spa, open_with, save_text, saved_text, sum }
-import ../rules/fixtures { at, spa_with }
+import ../rules/fixtures { at, fill_mud_room, spa_with }
 
 with test_tabs
+
+const still_to_place = "treatments still to place in these days."
 
 test "a guest is checked in, and the board turns to their stay" {
   tab = open_with([])
@@ -13,7 +15,7 @@ test "a guest is checked in, and the board turns to their stay" {
   tab.click("Back and joints")
   tab.type("First day", "2027-03-04")
   tab.type("Card language", "Deutsch")
-  expect tab.is_visible("The package fits in Mar 4 – Mar 10.")
+  expect tab.is_visible("The package fits in Mar 4 – Mar 10. 1 other guest has {still_to_place}")
   tab.click("Check in")
   expect tab.is_visible("Room 301 · Back and joints · Mar 4 – Mar 10") and sum(tab) == "0 0 12 12"
   expect tab.texts(css(".day-card header > *"))
@@ -86,6 +88,31 @@ test "neither button checks in a guest whose year is half typed" {
   expect tab.count(css("dialog input:invalid")) == 1 and tab.count(css(".guest")) == 2
 }
 
+test "a package that fits is told how many other guests are waiting for those days" {
+  tab = open_with([])
+  tab.click("New guest")
+  expect tab.is_visible("The package fits in Mar 1 – Mar 6. 2 other guests have {still_to_place}")
+  tab.type("First day", "2027-03-03")
+  expect tab.is_visible("The package fits in Mar 3 – Mar 8. 1 other guest has {still_to_place}")
+  tab.type("First day", "2027-03-06")
+  expect tab.texts(css(".fit-note")) == ["The package fits in Mar 6 – Mar 11."]
+
+  // A guest who's being changed isn't one of the others.
+  for target in ["Cancel", "Change guest"] { tab.click(target) }
+  expect tab.is_visible("The package fits in Mar 1 – Mar 5. 1 other guest has {still_to_place}")
+}
+
+test "the form and the panel say when it's a full room that's in the way" {
+  var spa = spa_with(:classic, 5)
+  fill_mud_room(edit spa, 2)
+  tab = open_spa(spa)
+  expect tab.texts(css(".outlook")) == ["Too few free slots: 1 treatment won't fit."]
+  begin_check_in(tab, days: 5)
+  expect tab.is_visible("Too few free slots: 1 treatment won't fit in Mar 1 – Mar 5.")
+  tab.type("Days", "4")
+  expect tab.is_visible("Too few days: 1 treatment won't fit in Mar 1 – Mar 4.")
+}
+
 test "days that were typed are kept, and too few are warned of" {
   tab = open_with([])
   tab.click("New guest")
@@ -127,7 +154,8 @@ test "a stay can grow to fit the package, but can't shrink past a booking" {
   expect tab.is_visible("The mud pack on Mar 4 would be outside the stay.")
   tab.type("Days", "6")
   tab.click("Save")
-  expect tab.is_visible("The rest still fits in the stay.") and tab.count(css("dialog")) == 0
+  expect tab.is_visible("The rest still fits in the stay. 1 other guest has {still_to_place}")
+  expect tab.count(css("dialog")) == 0
 }
 
 test "a removed guest's slots are freed, and Undo brings them back" {

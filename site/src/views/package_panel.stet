@@ -5,11 +5,12 @@ import ../desk { Entry }
 import ../hand
 import ../preference { Preference }
 import ../rules/booking { GuestId }
+import ../rules/fit { Fit }
 import ../rules/house { Treatment }
 import ../rules/slots { Request }
 import ../rules/tally { Tally, package_tally, tally }
 import ../selection
-import ../words { name_of, stay_text, treatments_text }
+import ../words { name_of, shortfall_text, stay_text, treatments_text, with_rivals }
 import ./carry
 import ./guest_form { GuestForm }
 import ./guest_list { Pips }
@@ -44,7 +45,7 @@ pub view PackagePanel(entry: Entry) {
         <li><Ticket guest={entry.id} treatment={treatment}/></li>
       }
     </ul>
-    <Outlook unplaced={@total.unplaced} left_over={selection.left_over}/>
+    <Outlook unplaced={@total.unplaced} fit={selection.outlook}/>
     if @total.unplaced > selection.left_over { <PlanMenu guest={entry.id}/> }
   </section>
   if @is_editing {
@@ -100,13 +101,13 @@ view Ticket(guest: GuestId, treatment: Treatment) {
   </button>
 }
 
-view Outlook(unplaced: Int, left_over: Int) {
-  <p class="outlook" class.bad={left_over > 0} role="status">
-    <Icon name={if left_over > 0 { icons.triangle_alert } else { icons.circle_check }}/>
-    if left_over > 0 {
-      "Too few days: {treatments_text(left_over)} won't fit."
+view Outlook(unplaced: Int, fit: Fit) {
+  <p class="outlook" class.bad={fit.left_over > 0} role="status">
+    <Icon name={if fit.left_over > 0 { icons.triangle_alert } else { icons.circle_check }}/>
+    if fit.left_over > 0 {
+      "{shortfall_text(fit)}."
     } else if unplaced > 0 {
-      "The rest still fits in the stay."
+      {with_rivals("The rest still fits in the stay.", fit)}
     } else {
       "The whole package is placed."
     }

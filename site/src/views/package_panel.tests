@@ -1,7 +1,6 @@
 import test_tabs { css, wait }
 import ../pages { choose_guest, guest_day, open_spa, open_with, pick, sum }
-import ../rules/fixtures { at, dawn, guest_with, spa_with }
-import ../rules/guest { Guest }
+import ../rules/fixtures { at, fill_mud_room, spa_with }
 import ../rules/spa { Spa }
 
 with test_tabs
@@ -24,10 +23,20 @@ test "the package is counted for the chosen guest alone" {
 test "a warning comes by itself when the day's last mud slot passes" {
   tab = open_with([])
   wait(390m)
-  expect tab.is_visible("The rest still fits in the stay.")
+  expect tab.is_visible(
+    "The rest still fits in the stay. 1 other guest has treatments still to place in these days."
+  )
   wait(61s)
   expect tab.is_visible("Too few days: 1 treatment won't fit.")
   expect tab.texts(css(".need")) == ["1 won't fit", "4 to place"]
+}
+
+test "other guests are mentioned only while both they and this one have treatments to place" {
+  tab = open_with([])
+  for target in ["Plan the rest", "Early, from about 08:00"] { tab.click(target) }
+  expect tab.texts(css(".outlook")) == ["The whole package is placed."]
+  choose_guest(tab, "Béla Papp")
+  expect tab.texts(css(".outlook")) == ["The rest still fits in the stay."]
 }
 
 test "a guest is found by room, or by name without its accents" {
@@ -89,10 +98,7 @@ test "it passes over a day that's open but would cost a treatment" {
 
   // Tuesday is the only day left for the mud, and has room for just one more hot treatment.
   var spa = spa_with(:weekend, 3, [at(8_00, :thermal, :sisi, day: 1)])
-  for hour in 8..16 {
-    other = spa.check_in(Guest { ..guest_with(:weekend, 3), name: "Zoltán" })
-    spa.book(at(hour * 100, :mud, :heviz, day: 2, guest: other), dawn)
-  }
+  fill_mud_room(edit spa, 2)
 
   tab = open_spa(spa)
   wait(8h)

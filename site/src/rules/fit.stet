@@ -1,0 +1,27 @@
+// How the rest of a guest's package fits their stay, and what the other guests have to do with it.
+import ./booking { Day, GuestId, Now }
+import ./forecast { Forecast }
+import ./spa { Spa }
+import ./tally { package_tally }
+
+// A guest is crowded out if more would fit without the other guests' bookings. Their rivals are the
+// other guests who may yet take the slots that the forecast counted on.
+pub data Fit { left_over: Int = 0, is_crowded_out: Bool = false, rivals: Int = 0 }
+
+pub fn fit_for(spa: Spa, id: GuestId, now: Now) -> Fit {
+  left_over = Forecast(spa, id, now).left_over()
+  Fit {
+    left_over,
+    is_crowded_out: left_over > 0 and Forecast.alone(spa, id, now).left_over() < left_over,
+    rivals: count_rivals(spa, id, now.day),
+  }
+}
+
+fn count_rivals(spa: Spa, id: GuestId, today: Day) -> Int {
+  guest = spa.guests.get(id) else return 0
+  spa.guests.count((other_id, other) => {
+    other_id != id
+      and other.stay.shares_a_day(guest.stay, today)
+      and package_tally(spa, other_id).unplaced > 0
+  })
+}

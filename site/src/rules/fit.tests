@@ -1,0 +1,54 @@
+import ./booking { Booking }
+import ./fixtures { at, dawn, fill_mud_room, guest_with, monday, spa_with }
+import ./forecast { check_in_and_plan, plan_the_rest }
+import ./guest { Guest, Stay }
+
+test "a rival shares a day of the stay, from today on" {
+  var spa = spa_with(:classic, 5)
+  for arrives in [-2, -1, 1, 4, 5] {
+    stay = Stay { first_day: monday + arrives, days: 2 }
+    _ = spa.check_in(Guest { ..guest_with(:weekend, 2), stay })
+  }
+
+  rivals = [-1, 0, 1, 2, 3, 4, 5].map(day => count_rivals(spa, 1, monday + day))
+  expect rivals == [3, 3, 2, 2, 1, 1, 0]
+}
+
+test "a guest is a rival only while they have an unplaced treatment" {
+  var spa = spa_with(:classic, 5)
+  _ = check_in_and_plan(edit spa, guest_with(:weekend, 2), 8 * 60, dawn)
+  expect fit_for(spa, 1, dawn) == Fit {}
+  spa.take_back(spa.bookings.filter(it => it.treatment == :mud)[0])
+  expect fit_for(spa, 1, dawn) == Fit { rivals: 1 }
+}
+
+test "a guest is crowded out only if more would fit without the others' bookings" {
+  // The days of the stay, her own bookings, the days on which the mud room is full, and the answer.
+  cases: List<(Int, List<Booking>, List<Int>, (Int, Bool))> = [
+    (5, [], [1], (0, false)),
+    (5, [], [2], (1, true)),
+    (4, [], [2], (1, false)),
+    (4, [], [2, 3], (2, true)),
+    (5, [at(9_00, :mud, :heviz, day: 1)], [2], (1, false)),
+  ]
+  for (days, own, full_days, expected) in cases {
+    var spa = spa_with(:classic, days, own)
+    for day in full_days { fill_mud_room(edit spa, day) }
+    fit = fit_for(spa, 1, dawn)
+    expect (fit.left_over, fit.is_crowded_out) == expected
+  }
+}
+
+test "of twelve classic cures that are planned as they're sold, eight fit in five days" {
+  var spa = Spa()
+  for sold in 0..12 {
+    id = spa.check_in(guest_with(:classic, 5))
+    told = fit_for(spa, id, dawn)
+    expect (told.left_over, told.is_crowded_out) == if sold < 8 { (0, false) } else { (1, true) }
+    _ = plan_the_rest(edit spa, id, 8 * 60, dawn)
+  }
+
+  // The last one's own mud packs now rule out a third, whoever else has booked.
+  mud_days = spa.bookings.filter(it => it.guest == 12 and it.treatment == :mud).map(it => it.day)
+  expect mud_days == [monday + 1, monday + 3] and not fit_for(spa, 12, dawn).is_crowded_out
+}

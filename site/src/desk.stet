@@ -13,6 +13,7 @@ import ./rules/guest { Guest }
 import ./rules/objection { Objection }
 import ./rules/slots { Request }
 import ./rules/spa { Spa }
+import ./rules/tally { Tally, package_tally }
 import ./sample { sample_spa }
 
 const saved_key = "spa"
@@ -141,7 +142,15 @@ pub fn change_guest(seen: Entry, guest: Guest) {
   change((spa, _) => spa.change_guest(seen.id, seen.guest, guest))
 }
 
-pub fn check_out(seen: [Entry]) -> ignorable Bool {
+// `counted` is how many of the guest's treatments the receptionist agreed to give up.
+pub fn remove_guest(seen: Entry, counted: Tally) -> Bool {
+  attempt((spa, _) => {
+    if package_tally(spa, seen.id) != counted { fail Objection.gone }
+    spa.check_out(seen.id, seen.guest)
+  })
+}
+
+pub fn check_out(seen: [Entry]) {
   attempt((spa, _) => {
     for entry in seen { spa.check_out(entry.id, entry.guest) }
   })

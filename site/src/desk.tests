@@ -56,13 +56,14 @@ test "Undo doesn't erase a change that this tab hasn't heard of" {
   expect sum(tab) == "0 2 8 10"
 }
 
-// Every dialog that ends by replacing or removing guests: the presses that open it, and the last.
-const dialogs: List<(List<Text>, Text)> = [
-  (["Anna Tóth", "Change guest"], "Save"),
-  (["Anna Tóth", "Change guest"], "Remove guest"),
-  (["Forget those who have left"], "Forget"),
-  (["More", "Clear the board"], "Clear"),
-  (["More", "Load the sample week"], "Replace"),
+// Every dialog that ends by replacing or removing guests: the presses that open it, and the rest.
+const dialogs: List<(List<Text>, List<Text>)> = [
+  (["Anna Tóth", "Change guest"], ["Save"]),
+  (["Anna Tóth", "Change guest"], ["Remove guest", "Remove"]),
+  (["Anna Tóth", "Change guest", "Remove guest"], ["Remove"]),
+  (["Forget those who have left"], ["Forget"]),
+  (["More", "Clear the board"], ["Clear"]),
+  (["More", "Load the sample week"], ["Replace"]),
 ]
 
 test "no dialog acts on a guest whom another tab has changed since it opened" {
@@ -75,10 +76,10 @@ test "no dialog acts on a guest whom another tab has changed since it opened" {
 
   tab = open_spa(before)
   tab.click(css("[role=tab]", text: "Guests"))
-  (opening, last) = dialogs[each(0..dialogs.size)]
+  (opening, rest) = dialogs[each(0..dialogs.size)]
   for target in opening { tab.click(target) }
   save_text(tab, json.encode(after), is_heard: each(true, false))
-  tab.click(last)
+  for target in rest { tab.click(target) }
   expect saved_text(tab) == json.encode(after)
   expect tab.is_visible("That has been changed in another tab.")
   expect not tab.screen().contains("Removed")
@@ -157,7 +158,7 @@ const confirmed: List<(List<Text>, Text)> = [
   ),
   (["Plan the rest", "Early, from about 08:00"], "Booked 10 treatments over the stay."),
   (
-    ["Change guest", "Remove guest"],
+    ["Change guest", "Remove guest", "Remove"],
     "Removed Anna Tóth and their bookings. Undo brings them back.",
   ),
 ]

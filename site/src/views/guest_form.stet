@@ -41,6 +41,25 @@ pub view GuestForm(entry: Entry?, on.close) {
     on.close()
   }
 
+  action remove(known: Entry) {
+    skip if running
+
+    tally = package_tally(desk.spa, known.id)
+    booked = tally.booked.with_noun("booked treatment", "booked treatments")
+    if await dialog.confirm(
+      "Remove {known.guest.name}?",
+      detail: "Their {tally.used} used and {booked} will go too.",
+      accept: "Remove",
+      is_destructive: true,
+    ) {
+      if desk.remove_guest(known, tally) {
+        desk.announce("Removed {known.guest.name} and their bookings. Undo brings them back.")
+      }
+
+      await on.close()
+    }
+  }
+
   title = if entry is none { "Check a guest in" } else { "Change a guest" }
 
   <dialog.AlertDialog class="guest-form" aria-label={title} on.close={on.close()}>
@@ -85,16 +104,7 @@ pub view GuestForm(entry: Entry?, on.close) {
       }
       <footer>
         if @seen is some(it) {
-          <button
-            type="button"
-            class="ghost danger"
-            on.click={
-              on.close()
-              remove(it)
-            }
-          >
-            "Remove guest"
-          </button>
+          <button type="button" class="ghost danger" on.click={remove(it)}>"Remove guest"</button>
         }
         <button type="button" on.click={on.close()}>"Cancel"</button>
         if entry is none {
@@ -132,11 +142,6 @@ fn check_in_and_plan(guest: Guest, preference: Preference) {
   } else {
     desk.announce(done, kind: :success)
   }
-}
-
-fn remove(entry: Entry) {
-  if not desk.check_out([entry]) { return }
-  desk.announce("Removed {entry.guest.name} and their bookings. Undo brings them back.")
 }
 
 view PackagePicker(chosen: Package, on.choose: Package) {

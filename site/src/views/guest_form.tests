@@ -1,6 +1,6 @@
 import json
 import test_tabs { BrowserTab, css }
-import ../pages { guest_day, open_spa, open_with, save_text, saved_text, sum }
+import ../pages { guest_day, open_spa, open_with, save_text, saved_text, stamp, sum }
 import ../rules/fixtures { at, fill_mud_room, spa_with }
 
 with test_tabs
@@ -162,10 +162,36 @@ test "a removed guest's slots are freed, and Undo brings them back" {
   tab = open_with([at(10_00, :mud, :heviz)])
   tab.click("Change guest")
   tab.click("Remove guest")
+  expect tab.is_visible("Their 0 used and 1 booked treatment will go too.")
+  tab.click("Remove")
   expect tab.texts(css(".guest strong")) == ["Béla Papp"]
   expect tab.count(css(".block")) == 0 and tab.count(css("dialog")) == 0
   tab.click("Undo")
   expect sum(tab) == "0 1 9 10"
+}
+
+test "Remove guest asks first, and a no goes back to the form" {
+  tab = open_with([at(8_00, :thermal, :sisi), at(11_00, :mud, :heviz)])
+  stamp(tab, "thermal bath")
+  for target in ["Change guest", "Remove guest"] { tab.click(target) }
+  expect tab.is_visible("Remove Anna Tóth?")
+  expect tab.is_visible("Their 1 used and 1 booked treatment will go too.")
+  if each(true, false) { tab.click("Cancel") } else { tab.press("escape") }
+  expect sum(tab) == "1 1 8 10"
+
+  for target in ["Remove guest", "Remove"] { tab.click(target) }
+  expect tab.texts(css(".guest strong")) == ["Béla Papp"] and tab.count(css(".block")) == 0
+  tab.click("Undo")
+  expect sum(tab) == "1 1 8 10" and guest_day(tab) == ["Thermal bath 08:00", "Mud pack 11:00"]
+}
+
+test "a yes doesn't remove a treatment that another tab has booked since the question" {
+  tab = open_spa(spa_with(:classic, 5))
+  for target in ["Change guest", "Remove guest"] { tab.click(target) }
+  newer = json.encode(spa_with(:classic, 5, [at(10_00, :mud, :heviz)]))
+  save_text(tab, newer, is_heard: each(true, false))
+  tab.click("Remove")
+  expect tab.is_visible("That has been changed in another tab.") and saved_text(tab) == newer
 }
 
 test "the date field itself stops a year that's half typed" {

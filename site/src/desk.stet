@@ -4,6 +4,7 @@ import locale
 import router
 import storage
 import extra/undo
+import widgets/dialog
 import widgets/toasts
 import ./clock
 import ./reasons { reason }
@@ -15,6 +16,7 @@ import ./rules/slots { Request }
 import ./rules/spa { Spa }
 import ./rules/tally { Tally, package_tally }
 import ./sample { sample_spa }
+import ./words { name_of, short_day, time_text }
 
 const saved_key = "spa"
 
@@ -96,11 +98,47 @@ fn change<R: Owned>(make: pure fn(edit Spa, Now) -> R fails Objection) -> R fail
 // Tells the receptionist if the change is refused, and returns whether it was made.
 fn attempt(make: pure fn(edit Spa, Now) fails Objection) -> ignorable Bool {
   change(make) catch objection {
-    toasts.show(reason(objection), kind: :error)
+    refuse(objection)
     return false
   }
 
   true
+}
+
+fn refuse(objection: Objection) { toasts.show(reason(objection), kind: :error) }
+
+pub type Outcome = made | refused | declined
+
+// `attempt`, for a change that moves or returns treatments. It's tried afresh after each yes, since
+// the board may change, or another of its treatments start, while a question is open.
+fn attempt_asking(make: pure fn(edit Spa, Now, [Booking]) fails Objection) -> Outcome {
+  var missed = List<Booking>()
+  loop {
+    change((spa, now) => make(edit spa, now, missed)) catch objection {
+      :already_started(booking) = objection else {
+        refuse(objection)
+        return :refused
+      }
+
+      if not await ask_if_missed(booking) { return :declined }
+      missed.push(booking)
+      continue
+    }
+
+    return :made
+  }
+}
+
+fn ask_if_missed(booking: Booking) -> Bool {
+  name = copy (@spa.guests.get(booking.guest) else panic("a booking has no guest")).name
+  when = "{time_text(booking.start)} on {short_day(booking.day)}"
+  await dialog.confirm(
+    "Did {name} miss the {name_of(booking.treatment)} at {when}?",
+    detail: "Its time has come, so it can only be moved or returned if it was missed.",
+    accept: "Yes",
+    decline: "No",
+    is_destructive: true,
+  )
 }
 
 // Confirms the change that has just been made, which stands even if it couldn't be saved.
@@ -112,8 +150,10 @@ pub fn announce(message: Str, kind: toasts.Kind = :info, duration: Duration = 5s
   }
 }
 
-pub fn take_slot(request: Request, booking: Booking) -> Bool {
-  attempt((spa, now) => slots.take_slot(edit spa, request, booking, now))
+pub fn take_slot(request: Request, booking: Booking) -> Outcome {
+  await attempt_asking(
+    (spa, now, missed) => slots.take_slot(edit spa, request, booking, now, missed: missed)
+  )
 }
 
 pub fn set_used(booking: Booking, is_used: Bool) {
@@ -122,8 +162,8 @@ pub fn set_used(booking: Booking, is_used: Bool) {
 
 // Returns all of these to their package, or none.
 pub fn take_back(bookings: [Booking]) {
-  attempt((spa, _) => {
-    for booking in bookings { spa.take_back(booking) }
+  _ = await attempt_asking((spa, now, missed) => {
+    for booking in bookings { spa.take_back(booking, now, missed: missed) }
   })
 }
 

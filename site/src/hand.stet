@@ -67,15 +67,19 @@ pub fn point_at(booking: Booking?) { @pointed_at = booking }
 
 pub fn ask_about(closure: Closure?) { @asked_about = closure }
 
-pub fn take_offer(offer: Offer) {
-  held = copy (@request else return)
-  is_worse = verdict_on(offer.left_over) == :worse
-  if not desk.take_slot(held, offer.booking) { return }
-  put_down()
+pub action take_offer(offer: Offer) {
+  skip if running
 
+  held = copy (@request else return)
+  left_over_before = selection.left_over
+  outcome = await desk.take_slot(held, offer.booking)
+  if outcome != :refused { put_down() }
+  if outcome != :made { return }
+
+  // After a question, the offer's own figure may be out of date.
   done = "{offer.booking.treatment.label}: {slot_text(offer.booking)}."
-  if is_worse {
-    desk.announce("{done} Now {treatments_text(offer.left_over)} won't fit.", kind: :warning)
+  if verdict(selection.left_over, left_over_before) == :worse {
+    desk.announce("{done} Now {treatments_text(selection.left_over)} won't fit.", kind: :warning)
   } else {
     desk.announce(done, kind: :success)
   }

@@ -23,9 +23,11 @@ pub fn reason(objection: Objection) -> Text {
     :outside_stay => "The guest isn't staying that day."
     :none_left => "The package has none of those left."
     :already_used => "That treatment has been used."
+    :already_started(_) => "That treatment has started."
     :not_started => "That treatment hasn't started yet."
     :needs_stamped_soak => "Stamp the soak first. A massage needs a stamped soak earlier that day."
-    :strands_stamped_massage => "Unstamp the massage first. This is the only stamped soak before it."
+    :strands_stamped_massage =>
+      "Unstamp the massage first. This is the only stamped soak before it."
     :left_outside_stay(other) =>
       "The {name_of(other.treatment)} on {short_day(other.day)} would be outside the stay."
     :left_unpaid(other) =>

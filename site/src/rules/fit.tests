@@ -18,7 +18,7 @@ test "a guest is a rival only while they have an unplaced treatment" {
   var spa = spa_with(:classic, 5)
   _ = check_in_and_plan(edit spa, guest_with(:weekend, 2), 8 * 60, dawn)
   expect fit_for(spa, 1, dawn) == Fit {}
-  spa.take_back(spa.bookings.filter(it => it.treatment == :mud)[0])
+  spa.take_back(spa.bookings.filter(it => it.treatment == :mud)[0], dawn)
   expect fit_for(spa, 1, dawn) == Fit { rivals: 1 }
 }
 

@@ -21,6 +21,7 @@ pub type Objection =
   | outside_stay
   | none_left
   | already_used
+  | already_started(Booking)
   | not_started
   | needs_stamped_soak
   | strands_stamped_massage

@@ -2,7 +2,7 @@
 import ./booking { Booking, Day, GuestId, Now, Start, start_of_slot }
 import ./house { Place, Treatment, opening_time, slot_minutes, slots_per_day }
 import ./objection { Objection }
-import ./spa { Spa, is_allowed, objection_to }
+import ./spa { Spa, is_allowed, may_give_up, objection_to }
 
 // What a slot is wanted for.
 pub type Request = place(guest: GuestId, treatment: Treatment) | move(Booking)
@@ -74,9 +74,17 @@ fn objection_for(spa: Spa, request: Request, booking: Booking, now: Now) -> Obje
   }
 }
 
-pub fn take_slot(edit spa: Spa, request: Request, booking: Booking, now: Now) {
-  // A slot can be taken exactly when it would be offered.
-  claim succeeds == is_open(old spa, request, booking, now)
+pub fn take_slot(
+  edit spa: Spa,
+  request: Request,
+  booking: Booking,
+  now: Now,
+  missed: [Booking] = [],
+) {
+  spec needs_a_yes = request is :move(from) and not may_give_up(from, now, missed)
+
+  // Apart from that, a slot can be taken exactly when it would be offered.
+  claim succeeds == (is_open(old spa, request, booking, now) and not needs_a_yes)
   claim if succeeds {
     booking.guest == request.guest() and booking.treatment == request.treatment()
   }
@@ -94,6 +102,6 @@ pub fn take_slot(edit spa: Spa, request: Request, booking: Booking, now: Now) {
   if not request.is_for(booking) { fail Objection.not_requested }
   match request {
     :place(_, _) => spa.book(booking, now)
-    :move(from) => spa.move(from, booking, now)
+    :move(from) => spa.move(from, booking, now, missed: missed)
   }
 }

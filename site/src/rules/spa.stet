@@ -178,10 +178,16 @@ pub fn Spa.without(self, booking: Booking) -> List<Booking> {
   others
 }
 
+// A treatment that has started stays where it is, unless the desk says that the guest missed it.
+pub spec fn may_give_up(booking: Booking, now: Now, missed: [Booking]) -> Bool {
+  not booking.has_started(now) or missed.has(booking)
+}
+
 // Returns a treatment to its package. A soak has to stay for as long as a massage depends on it.
-pub fn Spa.take_back(edit self, booking: Booking) {
+pub fn Spa.take_back(edit self, booking: Booking, now: Now, missed: [Booking] = []) {
   spec others = old @without(booking)
-  claim succeeds == ((old @bookings).has(booking) and not booking.is_used and are_in_order(others))
+  spec is_spare = (old @bookings).has(booking) and not booking.is_used and are_in_order(others)
+  claim succeeds == (is_spare and may_give_up(booking, now, missed))
   claim if fails { identical(self, old self) } else { @bookings == others }
   claim identical(@guests, old @guests)
 
@@ -189,12 +195,20 @@ pub fn Spa.take_back(edit self, booking: Booking) {
   if booking.is_used { fail Objection.already_used }
   left = @without(booking)
   if strands_massage(left, booking.guest) { fail Objection.strands_massage }
+  refuse_if_started(booking, now, missed)
   @bookings = left
+}
+
+// This is tested last, so that the desk isn't asked about a change that would be refused anyway.
+fn refuse_if_started(booking: Booking, now: Now, missed: [Booking]) {
+  if booking.has_started(now) and not missed.has(booking) {
+    fail Objection.already_started(booking)
+  }
 }
 
 // The massage to return along with this booking, since it would have no soak before it.
 pub fn Spa.massage_needing(self, booking: Booking) -> Booking? {
-  // It's the same guest's, and `take_back` would accept it.
+  // It's the same guest's, and `take_back` would accept it, if need be as one that was missed.
   claim if result is some(massage) {
     massage.guest == booking.guest
       and @bookings.has(massage)
@@ -228,8 +242,8 @@ pub fn Spa.objection_to_move(self, from: Booking, to: Booking, now: Now) -> Obje
   none
 }
 
-pub fn Spa.move(edit self, from: Booking, to: Booking, now: Now) {
-  claim succeeds == old @may_move(from, to, now)
+pub fn Spa.move(edit self, from: Booking, to: Booking, now: Now, missed: [Booking] = []) {
+  claim succeeds == (old @may_move(from, to, now) and may_give_up(from, now, missed))
   claim if succeeds {
     to == Booking { ..from, place: to.place, day: to.day, start: to.start }
   }
@@ -238,6 +252,7 @@ pub fn Spa.move(edit self, from: Booking, to: Booking, now: Now) {
   claim identical(@guests, old @guests)
 
   if @objection_to_move(from, to, now) is some(objection) { fail objection }
+  refuse_if_started(from, now, missed)
   proof promises.joining_keeps_limits(to, @without(from))
   @bookings = @without(from) + [to]
 }

@@ -13,11 +13,12 @@ test "a treatment goes from unplaced to booked to used, and back" {
   expect package_tally(spa, 1) == Tally { used: 1, booked: 2, unplaced: 7 }
 
   used = Booking { ..mud, is_used: true }
-  expect spa.take_back(used) fails Objection.already_used
+  expect spa.take_back(used, noon) fails Objection.already_used
   spa.set_used(used, false, noon)
-  spa.take_back(mud)
+  expect spa.take_back(mud, noon) fails Objection.already_started(_)
+  spa.take_back(mud, noon, missed: [mud])
   expect package_tally(spa, 1) == Tally { booked: 2, unplaced: 8 }
-  expect spa.take_back(mud) fails Objection.gone
+  expect spa.take_back(mud, noon) fails Objection.gone
 }
 
 test "a booking has to be paid for, within the stay and still to come" {
@@ -76,9 +77,9 @@ test "a massage that an earlier version stamped without its soak holds up no oth
 test "a soak stays while it's the only one before a massage" {
   bath = at(8_00, :thermal, :sisi)
   var spa = spa_with(:classic, 6, [bath, at(11_00, :massage, :ilona)])
-  expect spa.take_back(bath) fails Objection.strands_massage
+  expect spa.take_back(bath, dawn) fails Objection.strands_massage
   spa.book(at(9_00, :carbonic, :gellert), dawn)
-  spa.take_back(bath)
+  spa.take_back(bath, dawn)
 }
 
 test "saved text that breaks a rule isn't read" {

@@ -99,9 +99,9 @@ fn move(booking: Booking, is_by_key: Bool) {
 action take_back(booking: Booking) {
   skip if running
 
-  massage = desk.spa.massage_needing(booking) else return desk.take_back([booking])
+  massage = desk.spa.massage_needing(booking) else return await desk.take_back([booking])
   detail = "The massage at {time_text(massage.start)} needs this soak before it."
   if await dialog.confirm("Return the massage too?", detail: detail, accept: "Return both") {
-    desk.take_back([massage, booking])
+    await desk.take_back([massage, booking])
   }
 }

@@ -1,5 +1,5 @@
 import json
-import test_tabs { css, wait }
+import test_tabs { BrowserTab, css, open_tab, wait }
 import ../pages { guest_day, hint, open_spa, open_with, stamp, sum }
 import ../rules/fixtures { at, earlier_backup, stamped }
 import ../rules/spa { Spa }
@@ -66,7 +66,77 @@ test "a treatment that was missed goes back to the package" {
   tab = open_with([at(8_00, :mud, :heviz)])
   tab.click(css(".guest-lane .block"))
   tab.click("Return to the package")
+  tab.click("Yes")
   expect sum(tab) == "0 0 10 10"
+}
+
+fn choose(tab: BrowserTab, place: Str, choice: Str) {
+  tab.click(css("[data-place={place}] .block"))
+  tab.click(choice)
+}
+
+test "a treatment that has started is moved or returned only if the guest missed it" {
+  set_time_limit(120s)
+
+  tab = open_with([at(9_00, :mud, :heviz)])
+  wait(35m)
+  is_move = each(true, false)
+  for answer in ["No", "Yes"] {
+    expect guest_day(tab) == ["Mud pack 09:00"] and tab.is_disabled("Undo")
+    choose(tab, "heviz", if is_move { "Move" } else { "Return to the package" })
+    if is_move { tab.click("Hévíz at 09:45") }
+    expect tab.is_visible("Did Anna Tóth miss the mud pack at 09:00 on Mar 1?")
+    expect tab.is_focused("No")
+    tab.click(answer)
+    expect tab.count(css(".slot")) == 0
+  }
+
+  expect guest_day(tab).join("") == if is_move { "Mud pack 09:45" } else { "" }
+}
+
+test "a move asks nothing before a treatment starts, but does if it starts while it's in hand" {
+  set_time_limit(120s)
+
+  tab = open_with([at(10_00, :mud, :heviz)])
+  wait(55m)
+  choose(tab, "heviz", "Move")
+  is_late = each(false, true)
+  if is_late { wait(10m) }
+  tab.click("Hévíz at 14:00")
+  expect tab.is_visible("Did Anna Tóth miss the mud pack at 10:00 on Mar 1?") == is_late
+  if is_late { tab.click("Yes") }
+  expect guest_day(tab) == ["Mud pack 14:00"] and tab.is_visible("Mud pack: Mon 14:00, Hévíz.")
+}
+
+test "Return both asks about each that has started, even while it was asking, and needs every yes" {
+  set_time_limit(120s)
+
+  tab = open_with([at(9_15, :thermal, :sisi), at(10_00, :massage, :ilona)])
+  choose(tab, "sisi", "Return to the package")
+  wait(15m)
+  tab.click("Return both")
+  expect tab.is_visible("Did Anna Tóth miss the thermal bath at 09:15 on Mar 1?")
+  wait(45m)
+  tab.click("Yes")
+  expect tab.is_visible("Did Anna Tóth miss the massage at 10:00 on Mar 1?")
+  (answer, expected) = each(("No", "0 2 8 10"), ("Yes", "0 0 10 10"))
+  tab.click(answer)
+  expect sum(tab) == expected
+  if answer == "Yes" { tab.click("Undo") }
+  expect sum(tab) == "0 2 8 10" and tab.is_disabled("Undo")
+}
+
+test "a yes moves nothing if the slot has passed, or another tab has stamped the treatment" {
+  set_time_limit(120s)
+
+  tab = open_with([at(9_00, :mud, :heviz)])
+  choose(tab, "heviz", "Move")
+  tab.click("Hévíz at 09:15")
+  is_late = each(true, false)
+  if is_late { wait(16m) } else { stamp(open_tab("/"), "mud pack") }
+  tab.click("Yes")
+  why = if is_late { "That time has passed." } else { "That has been changed in another tab." }
+  expect tab.is_visible(why) and guest_day(tab) == ["Mud pack 09:00"]
 }
 
 test "a massage is marked, and its stamp refused, until its soak is stamped" {

@@ -5,9 +5,10 @@ import ../rules/fixtures { at }
 with test_tabs
 
 // Opens a board with Anna's mud pack at 10:00, and starts to drag something.
-fn start_dragging(selector: Str) -> BrowserTab {
+fn start_dragging(selector: Str, after: Duration = 0s) -> BrowserTab {
   tab = open_with([at(10_00, :mud, :heviz)])
   tab.resize(1400, 1000)
+  wait(after)
   tab.point_at(css(selector), 20.0, 26.0)
   tab.pointer_down()
   tab.point_at(css(selector), 40.0, 26.0)
@@ -34,6 +35,19 @@ test "a booking lands where its top edge is, and its menu stays shut" {
   drag_to(tab, :heviz, hour)
   tab.pointer_up()
   expect guest_day(tab) == [expected] and tab.count(css(".block-menu, .slot")) == 0
+}
+
+test "a booking that starts during a drag lands only if the guest missed it" {
+  set_time_limit(120s)
+
+  tab = start_dragging("[data-place=heviz] .chosen", after: 3599s)
+  wait(2s)
+  drag_to(tab, :heviz, 13.25)
+  tab.pointer_up()
+  expect tab.is_visible("Did Anna Tóth miss the mud pack at 10:00 on Mar 1?")
+  (answer, expected) = each(("No", "Mud pack 10:00"), ("Yes", "Mud pack 13:00"))
+  tab.click(answer)
+  expect guest_day(tab) == [expected] and tab.count(css(".block-menu, .slot, .carried")) == 0
 }
 
 test "a drop on a closed slot says why, and changes nothing" {

@@ -1,5 +1,7 @@
+import clock as system_clock
 import json
-import test_tabs { css, open_blank_tab, open_tab }
+import test_tabs { css, open_blank_tab, open_tab, wait }
+import time
 import ./pages { guest_day, open_with, saved_text }
 import ./rules/fixtures { at }
 import ./rules/spa { Spa }
@@ -9,6 +11,27 @@ with test_tabs
 test "a first visit has a sample week" {
   tab = open_tab("/")
   expect tab.texts(css("[data-place=heviz] .block strong")).has("Anna Tóth")
+}
+
+fn clock_at(moment: Str) -> system_clock.FakeClock {
+  system_clock.FakeClock { ms: (time.parse(moment) else panic("that isn't a moment")).ms() }
+}
+
+const wrong_date = "The sample week can't be made for today. Check this device's date."
+
+test "a date that rules the sample out leaves a first visit empty, and says to check it" {
+  with Clock = clock_at("2000-01-01T09:00:00Z") {
+    tab = open_tab("/")
+    expect tab.is_visible(wrong_date) and tab.is_visible("The baths are quiet")
+    wait(1m)
+    expect not tab.is_visible(wrong_date)
+    for target in ["More", "Load the sample week"] { tab.click(target) }
+    expect tab.is_visible(wrong_date) and saved_text(tab) == "" and tab.is_disabled("Undo")
+  }
+}
+
+test "on January 6, 2000, the sample has all its guests" {
+  with Clock = clock_at("2000-01-06T09:00:00Z") { expect open_tab("/").count(css(".guest")) == 11 }
 }
 
 test "a treatment can be placed with the keyboard alone" {

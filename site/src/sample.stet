@@ -19,6 +19,9 @@ table Regular | full_name: Str | room: Str | package: Package | language: Langua
 }
 
 pub fn sample_spa(now: Now) -> Spa {
+  // No reading of the device's clock puts a stay or a booking out of range.
+  claim never panics except [breaks_a_rule, "deep recursion"]
+
   var spa = Spa()
   {
     add_half_planned_guest(edit spa, now)
@@ -28,11 +31,13 @@ pub fn sample_spa(now: Now) -> Spa {
       if booking.has_ended(now) { spa.set_used(booking, true, now) }
     }
   } catch _ {
-    panic("the sample breaks a house rule")
+    breaks_a_rule()
   }
 
   spa
 }
+
+fn breaks_a_rule() -> never { panic("the sample breaks a house rule") }
 
 fn add_expected_guest(edit spa: Spa, now: Now) {
   stay = Stay { first_day: now.day + 1, days: 7 }

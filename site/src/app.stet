@@ -58,7 +58,7 @@ spec fn each_had_a_yes(missed: [Booking]) -> Bool {
 claim never uses Storage.set except [desk.save, desk.move_earlier_board]
 
 // A change is confirmed only by `announce`, which says if it isn't saved. The others give refusals.
-claim never uses toasts.show except [desk.announce, desk.refuse, carry.release]
+claim never uses toasts.show except [desk.announce, desk.refuse, desk.sample_week, carry.release]
 
 type Command = undo | redo | put_down
 

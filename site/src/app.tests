@@ -20,13 +20,28 @@ fn clock_at(moment: Str) -> system_clock.FakeClock {
 const wrong_date = "The sample week can't be made for today. Check this device's date."
 
 test "a date that rules the sample out leaves a first visit empty, and says to check it" {
-  with Clock = clock_at("2000-01-01T09:00:00Z") {
+  date = each("1969-12-31", "1970-01-01", "2000-01-01", "2000-01-05", "2999-12-31")
+  with Clock = clock_at("{date}T09:00:00Z") {
     tab = open_tab("/")
     expect tab.is_visible(wrong_date) and tab.is_visible("The baths are quiet")
     wait(1m)
     expect not tab.is_visible(wrong_date)
     for target in ["More", "Load the sample week"] { tab.click(target) }
     expect tab.is_visible(wrong_date) and saved_text(tab) == "" and tab.is_disabled("Undo")
+  }
+}
+
+test "a wrong date leaves a board as it was, and the sample loads as soon as the date allows" {
+  with Clock = clock_at("2000-01-05T23:59:00Z") {
+    tab = open_with([at(10_00, :mud, :heviz)])
+    before = saved_text(tab)
+    for target in ["More", "Load the sample week"] { tab.click(target) }
+    expect tab.is_visible(wrong_date) and tab.count(css("dialog")) == 0
+    expect saved_text(tab) == before
+
+    wait(1m)
+    for target in ["More", "Load the sample week", "Replace"] { tab.click(target) }
+    expect tab.count(css(".guest")) == 11
   }
 }
 

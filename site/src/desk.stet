@@ -54,9 +54,17 @@ fn by_name(spa: Spa) -> List<Entry> {
 task welcome {
   if @store.found is not none or @store.is_unreadable { return }
   if Storage.get(:local, saved_key) is some(text) { return move_earlier_board(text) }
-  sample = sample_spa(clock.now)
+  sample = sample_week() else return
   save(spa => spa = sample)
   announce("These guests are made up. The ⋯ menu clears the board for your own.", duration: 9s)
+}
+
+// The clock is read afresh, so that a date that has just been corrected counts.
+pub fn sample_week() -> Spa? {
+  sample_spa(clock.read_clock()) catch _ {
+    toasts.show("The sample week can't be made for today. Check this device's date.", kind: :error, duration: 9s)
+    return none
+  }
 }
 
 // Earlier versions saved in `:local`. That copy goes only once the new one has been made.

@@ -1,7 +1,8 @@
 // A made-up week at the hotel, so that a first visit has something to try.
 import ./rules/booking { Booking, Now }
 import ./rules/forecast { plan_the_rest }
-import ./rules/guest { Guest, Language, Package, Stay }
+import ./rules/guest { FirstDay, Guest, Language, Package, Stay }
+import ./rules/objection { Objection }
 import ./rules/spa { Spa }
 
 // A guest arrives this many days from today, and likes to start at about this hour.
@@ -18,6 +19,9 @@ table Regular | full_name: Str | room: Str | package: Package | language: Langua
   helga  | "Helga Winter"  | "301" | :spine   | :de | 0  | 10
 }
 
+// One of the sample's stays would begin in a year that no stay can.
+pub data WrongDate {}
+
 pub fn sample_spa(now: Now) -> Spa {
   // No reading of the device's clock puts a stay or a booking out of range.
   claim never panics except [breaks_a_rule, "deep recursion"]
@@ -30,7 +34,7 @@ pub fn sample_spa(now: Now) -> Spa {
     for booking in copy spa.bookings {
       if booking.has_ended(now) { spa.set_used(booking, true, now) }
     }
-  } catch _ {
+  } catch Objection(_) {
     breaks_a_rule()
   }
 
@@ -39,8 +43,10 @@ pub fn sample_spa(now: Now) -> Spa {
 
 fn breaks_a_rule() -> never { panic("the sample breaks a house rule") }
 
+fn days_from(now: Now, days: Int) -> FirstDay { FirstDay.of(now.day + days) else fail WrongDate {} }
+
 fn add_expected_guest(edit spa: Spa, now: Now) {
-  stay = Stay { first_day: now.day + 1, days: 7 }
+  stay = Stay { first_day: days_from(now, 1), days: 7 }
   _ = spa.check_in(Guest {
     name: "Péter Molnár",
     room: "209",
@@ -52,7 +58,7 @@ fn add_expected_guest(edit spa: Spa, now: Now) {
 
 // She has two mud packs left and four days for them, so one of those days is a poor choice.
 fn add_half_planned_guest(edit spa: Spa, now: Now) {
-  (yesterday, today) = (now.day - 1, now.day)
+  (yesterday, today) = (days_from(now, -1), now.day)
   stay = Stay { first_day: yesterday, days: 6 }
   guest = spa.check_in(Guest { name: "Anna Tóth", room: "214", package: :classic, stay })
   bookings = [
@@ -67,7 +73,7 @@ fn add_half_planned_guest(edit spa: Spa, now: Now) {
 }
 
 fn add_regular(edit spa: Spa, regular: Regular, now: Now) {
-  stay = Stay { first_day: now.day + regular.arrives, days: regular.package.usual_days }
+  stay = Stay { first_day: days_from(now, regular.arrives), days: regular.package.usual_days }
   id = spa.check_in(Guest {
     name: regular.full_name,
     room: regular.room,
@@ -84,4 +90,11 @@ test "the sample can be made at any hour, and nothing in it is used ahead of tim
   spa = sample_spa(now)
   expect spa.guests.size == 11 and spa.bookings.size == 113
   expect spa.bookings.all(it => it.has_started(now) or not it.is_used)
+}
+
+test "the sample is made from January 6, 2000 to December 30, 2999, and refused on other dates" {
+  expect sample_spa(Now { day: each(10_962, 376_198), minute: 9 * 60 }).guests.size == 11
+  for day in [-1, 0, 10_957, 10_958, 10_961, 376_199, 376_200, 2_000_000] {
+    expect sample_spa(Now { day, minute: 9 * 60 }) fails WrongDate {}
+  }
 }

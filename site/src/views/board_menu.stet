@@ -7,7 +7,6 @@ import widgets/menus
 import ../clock
 import ../desk
 import ../rules/spa { Spa }
-import ../sample { sample_spa }
 import ../selection
 import ../words { date_of }
 
@@ -32,7 +31,9 @@ pub view BoardMenu() {
   if @is_restoring { <RestoreDialog on.close={@is_restoring = false}/> }
 }
 
-pub fn load_sample() { replace_board(sample_spa(clock.now), "Replace") }
+pub fn load_sample() {
+  if desk.sample_week() is some(sample) { replace_board(sample, "Replace") }
+}
 
 action replace_board(spa: Spa, verb: Text) {
   skip if running

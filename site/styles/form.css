@@ -1,4 +1,4 @@
-.guest-form { width: 36rem }
+.guest-form { width: 46rem }
 .guest-form h2 { font-size: 1.4rem }
 .guest-form footer { justify-content: end }
 .guest-form footer .danger { margin-inline-end: auto }
@@ -6,8 +6,9 @@
 .fields { display: flex; flex-wrap: wrap; gap: 0.75rem }
 .fields > * { flex: 1 1 7rem; min-width: 0 }
 .fields > :first-child { flex: 2 1 10rem }
+.fields > .time-of-day { flex-basis: 16rem }
 
-.packages { display: grid; grid-template-columns: repeat(auto-fit, minmax(14rem, 1fr)); gap: 0.5rem; align-items: stretch }
+.packages { display: grid; grid-template-columns: repeat(auto-fit, minmax(min(16rem, 100%), 1fr)); gap: 0.5rem; align-items: stretch }
 .packages label { align-items: start; width: auto; padding: 0.6rem 0.7rem; border: 1px solid var(--line); border-radius: 0.6rem; font-size: 0.85rem; cursor: pointer }
 .packages label:has(:checked) { border-color: var(--primary-text); box-shadow: inset 0 0 0 1px var(--primary-text) }
 .packages strong { display: block; font: 700 1.05rem var(--font-heading) }

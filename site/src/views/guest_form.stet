@@ -88,15 +88,15 @@ pub view GuestForm(entry: Entry?, on.close) {
             for language in Language.all { <option value={language.name}>{language.label}</option> }
           </select>
         </label>
+        if entry is none {
+          <label class="time-of-day">
+            "Time of day to plan for"
+            <select value={edit @preference}>
+              for it in Preference.all { <option value={it.name}>{it.caption()}</option> }
+            </select>
+          </label>
+        }
       </div>
-      if entry is none {
-        <label>
-          "Time of day to plan for"
-          <select value={edit @preference}>
-            for it in Preference.all { <option value={it.name}>{it.caption()}</option> }
-          </select>
-        </label>
-      }
       if @problem is some(message) {
         <p class="alert danger" role="alert">{message}</p>
       } else {

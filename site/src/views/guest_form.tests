@@ -113,6 +113,14 @@ test "the form and the panel say when it's a full room that's in the way" {
   expect tab.is_visible("Too few days: 1 treatment won't fit in Mar 1 – Mar 4.")
 }
 
+test "the form's buttons are in view on a laptop" {
+  tab = open_with([])
+  tab.resize(1280, 720)
+  tab.click("New guest")
+  (form, button) = (tab.bounding_box(css("dialog")), tab.bounding_box("Check in and plan"))
+  expect button.y + button.height < form.y + form.height
+}
+
 test "days that were typed are kept, and too few are warned of" {
   tab = open_with([])
   tab.click("New guest")

@@ -73,6 +73,12 @@ test "every screen fits a phone, where a tap brings the slots into view" {
   expect slot.x + slot.width <= 390.0 and 0.0 < slot.y < 400.0 and slot.height >= 30.0
 }
 
+test "a question's detail is clear of its title" {
+  tab = open_with([])
+  for target in ["More", "Clear the board"] { tab.click(target) }
+  expect not tab.bounding_box(css("dialog h2")).overlaps(tab.bounding_box(css("dialog p")))
+}
+
 test "random use never panics, and leaves a board that can be read back" {
   set_time_limit(5m)
   tab = open_with([at(9_00, :thermal, :sisi), at(10_00, :massage, :ilona)])

@@ -41,6 +41,9 @@
 
 h1, h2, h3 { margin: 0; font-family: var(--font-heading); letter-spacing: 0 }
 
+/* The look pulls a question's detail up into its title's margin, which the rule above removes. */
+dialog h2 + p { margin-top: 0.4rem }
+
 /* Whatever shows a treatment takes these three colors from it. */
 [data-treatment] {
   --wash: color-mix(in oklab, var(--hue) 24%, var(--sheet));

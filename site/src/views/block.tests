@@ -189,3 +189,16 @@ test "with two soaks, the mark waits for the second, and either stamp is enough"
     expect sum(tab) == "2 1 7 10"
   }
 }
+
+test "the question is asked of a finger and of the keyboard too" {
+  set_time_limit(120s)
+
+  tab = open_with([at(9_00, :mud, :heviz)])
+  is_by_key = each(true, false)
+  for target in [css("[data-place=heviz] .block"), "Return to the package", "Yes"] {
+    expect sum(tab) == "0 1 9 10"
+    if is_by_key { tab.press_in(target, "enter") } else { tab.tap(target) }
+  }
+
+  expect sum(tab) == "0 0 10 10"
+}

@@ -78,6 +78,18 @@ test "resting on a day of the stay turns the board to it" {
   expect tab.is_visible("Mud pack: Wed 08:00, Hévíz.") and sum(tab) == "0 1 9 10"
 }
 
+test "a missed booking is asked about when it's dragged to another day" {
+  set_time_limit(120s)
+
+  tab = start_dragging("[data-place=heviz] .chosen", after: 2h)
+  tab.point_at(css(".stay-day:nth-child(2)"), 20.0, 20.0)
+  wait(500ms)
+  drag_to(tab, :heviz, 8.25)
+  tab.pointer_up()
+  tab.click("Yes")
+  expect tab.is_visible("Mud pack: Tue 08:00, Hévíz. Now 1 treatment won't fit.")
+}
+
 test "a finger lifts a booking by resting on it, and a touch that's canceled moves nothing" {
   tab = open_with([at(10_00, :mud, :heviz)])
   tab.resize(1400, 1000)

@@ -62,7 +62,11 @@ task welcome {
 // The clock is read afresh, so that a date that has just been corrected counts.
 pub fn sample_week() -> Spa? {
   sample_spa(clock.read_clock()) catch _ {
-    toasts.show("The sample week can't be made for today. Check this device's date.", kind: :error, duration: 9s)
+    toasts.show(
+      "The sample week can't be made for today. Check this device's date.",
+      kind: :error,
+      duration: 9s,
+    )
     return none
   }
 }

@@ -76,8 +76,9 @@ pub action take_offer(offer: Offer) {
   if outcome != :refused { put_down() }
   if outcome != :made { return }
 
-  // After a question, the offer's own figure may be out of date.
   done = "{offer.booking.treatment.label}: {slot_text(offer.booking)}."
+
+  // After a question, the offer's own figure may be out of date.
   if verdict(selection.left_over, left_over_before) == :worse {
     desk.announce("{done} Now {treatments_text(selection.left_over)} won't fit.", kind: :warning)
   } else {

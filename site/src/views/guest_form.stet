@@ -25,11 +25,8 @@ pub view GuestForm(entry: Entry?, on.close) {
 
   fn submit(handle: EventHandle) {
     pressed = browser.event_of(handle)?.as<SubmitEvent>()?.submitter
-    save(
-      @seen,
-      @draft,
-      if pressed?.id == "plain-check-in" { none } else { @preference },
-    ) catch failure {
+    plan_for = if pressed?.id == "plain-check-in" { none } else { some(@preference) }
+    save(@seen, @draft, plan_for) catch failure {
       @problem = match failure {
         Mistake(mistake) => mistake.message
         Objection(objection) => reason(objection)

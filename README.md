@@ -14,6 +14,8 @@ only been tried in Chromium.
 
 A first visit has a made-up week. The ⋯ menu clears it, and makes or restores a backup.
 
+- **New guest** sells a package. "Check in and plan" books it at once, at the time of day that's
+  chosen, and plain "Check in" leaves it all to be placed.
 - **Choose a guest, and press a treatment in their package,** or drag it to the board. A green slot
   leaves room for the rest of the package. A red one says how many treatments would no longer fit,
   and an amber one means that the stay was that short already. Point at a closed slot, or tab to
@@ -63,7 +65,8 @@ What the desk is told:
   fit, it also counts the other guests who have an unplaced treatment and share a day with that
   stay, from today on.
 - Where they say that treatments won't fit, the cause is "Too few free slots" if more would fit
-  without the other guests' bookings, and otherwise "Too few days".
+  without the other guests' bookings, and otherwise "Too few days". The guest's own bookings stay put
+  in that comparison, so once they're planned around a full room, it may say "Too few days".
 - Remove guest asks first, with the name and how many used and booked treatments will go. Undo
   brings them back.
 - A change that can't be saved is still made. Any message that confirms it says that it isn't saved,
@@ -87,7 +90,10 @@ The brief leaves these open, so they were decided here:
 - A missed treatment stays booked, and shows as "unstamped", until it's moved or returned. Once its
   guest has left, the Guests screen just counts it as booked.
 - A dialog won't change or remove a guest, or replace a board, that another tab has changed since it
-  opened. Close it and begin again.
+  opened. Close it and begin again. Nor is a guest removed if the counts in that question have
+  changed.
+- "Return both" asks about each of the two that has started, and one no keeps both. After a no to a
+  move, the treatment is put down.
 
 ## What's proved
 
@@ -95,20 +101,33 @@ The brief leaves these open, so they were decided here:
   one of those is refused, the board stays as it was (`rules/spa.stet`, in the words of
   `promises.stet`).
 - Each booking, move, stamp and return keeps rule 7, for the time that it's given. When a slot is
-  taken, the rest is planned or a card is stamped, that time has just been read from the clock. Only
-  the sample week is made at other times (`app.stet`).
+  taken, a package is planned, a card is stamped or a treatment is returned, that time has just been
+  read from the clock. Only the sample week is made at other times (`app.stet`).
+- No booking, move, stamp, unstamp, return or change of guests leaves a stamped massage without a
+  stamped soak before it, unless it was so already. A booking's stamp is refused, on or off, only for
+  rule 7 or 9 (`rules/spa.stet`).
+- A treatment that has started is moved or returned only if it's given as missed (`rules/spa.stet`),
+  and the page gives it so only after `ask_if_missed` has returned true for that very booking
+  (`app.stet`). That this shows the question and passes on its answer is only tested, and so is that
+  the clock is read again after each answer.
 - A guest is changed or removed only if they're still as the caller saw them (`rules/spa.stet`).
   That each dialog passes on what it showed is only tested.
 - The counts keep rule 1, for each treatment and for the package. Used is the guest's stamped
   bookings, booked is their other ones, and unplaced is the remainder, which is never negative
   (`tally.stet`).
 - A slot is open exactly when the rules allow it for the guest and treatment in hand, and exactly
-  then can it be taken. Taking it keeps rule 8 (`slots.stet`).
+  then can it be taken, given any yes that rule 11 needs. Taking it keeps rule 8 (`slots.stet`).
 - The board is given all of a day's open slots to offer, and no others. A day of the stay is
   reported to have no slots only if that's so (`openings.stet`).
 - Plan the rest keeps rule 8 and books only for its guest. No part of a plan is refused, and it
   leaves no more unplaced than that guest's forecast said. So if the forecast is that the rest
   still fits, it does (`forecast.stet`).
+- "Check in and plan" is refused only if the check-in is, and then changes nothing. It leaves no more
+  unplaced than the new guest's forecast says, and changes no other guest or booking
+  (`forecast.stet`). That the form shows that forecast, and that it's one step of Undo, is only
+  tested.
+- No date makes the sample week panic over a day that's out of range (`sample.stet`). That it keeps
+  the house's rules, and which dates it's refused on, are only tested.
 - Planning, forecasting and listing a day's slots always end, and never panic, given enough stack
   and memory.
 - `harms.stet` states rules 2 to 6 again from the guest's side, with their figures written out and
@@ -132,16 +151,20 @@ A saved board or a backup is checked against rules 1 to 6 each time that it's re
   last are compared with `rules/plain_forecast.tests`, which tries every time and place and shares
   only the house's tables. The generated boards have up to 40 guests, every package, and stays of up
   to 14 days.
-- **The reason that's given** for a closed slot or a refusal.
+- **The reason that's given** for a closed slot or a refusal, and the choice between "Too few free
+  slots" and "Too few days", which is compared with the plain forecast too.
+- **The count of other guests** with treatments to place, and **when "Soak not stamped" shows.**
 - **All that the page draws and does:** the board, cards, forms, dragging, undo, saving, telling the
   local time, sharing a board between tabs, and returning a soak with its massage as one step.
 - **A full storage.** A change still shows on the board, under a warning that stays until a later
-  change is saved. A backup has that change. A reload loses it, so the browser asks first.
+  change is saved, and its own message says that it isn't saved. A backup has that change. A reload
+  loses it, so the browser asks first.
 
 No native speaker has read the Hungarian or the German. That a booking outlasts a killed browser was
-tried by hand. With 1,000 guests and 9,000 bookings, the board loaded in under a second, and picking
-a treatment took 0.15 s. It slows as they pile up, so the Guests screen can forget those who have
-left. On a device whose clock is set before 2000, making the sample week panics.
+tried by hand. With 1,000 guests and 9,000 bookings, the board loaded in one or two seconds, and
+picking a treatment, stamping one or checking in with a plan took under 0.2 s. With 200 more staying,
+all unplanned, each change took 1.5 s. It slows as they pile up, so the Guests screen can forget
+those who have left.
 
 ## The code
 

@@ -107,9 +107,9 @@ The brief leaves these open, so they were decided here:
   stamped soak before it, unless it was so already. A booking's stamp is refused, on or off, only for
   rule 7 or 9 (`rules/spa.stet`).
 - A treatment that has started is moved or returned only if it's given as missed (`rules/spa.stet`),
-  and the page gives it so only after `ask_if_missed` has returned true for that very booking
-  (`app.stet`). That this shows the question and passes on its answer is only tested, and so is that
-  the clock is read again after each answer.
+  and the page gives it so only after it has asked about that very booking and had a yes
+  (`app.stet`). The question's words are only tested, and so is that a second question needs its own
+  yes, and that the clock is read again after each answer.
 - A guest is changed or removed only if they're still as the caller saw them (`rules/spa.stet`).
   That each dialog passes on what it showed is only tested.
 - The counts keep rule 1, for each treatment and for the package. Used is the guest's stamped

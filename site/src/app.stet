@@ -9,8 +9,8 @@ import widgets/tooltips
 import ./clock
 import ./desk
 import ./hand
-import ./rules/booking { Booking }
 import ./rules/forecast
+import ./rules/missed
 import ./rules/slots
 import ./rules/spa
 import ./sample
@@ -42,16 +42,12 @@ claim before spa.Spa.set_used(_, _, _, now) {
 claim never uses spa.Spa.book except [slots.take_slot, forecast.plan_the_rest, sample.sample_spa]
 claim never uses spa.Spa.move except [slots.take_slot]
 
-// Whether a treatment has started is judged by the time now too, and it counts as missed only after
-// a yes to the question about that very treatment.
-claim before spa.Spa.take_back(_, _, now, missed) {
-  clock.read_clock() returned now and each_had_a_yes(missed)
-}
+// Whether a treatment has started is judged by the time now when it's returned too.
+claim before spa.Spa.take_back(_, _, now) { clock.read_clock() returned now }
 
-claim before slots.take_slot(_, _, _, _, missed) { each_had_a_yes(missed) }
-
-spec fn each_had_a_yes(missed: [Booking]) -> Bool {
-  every it in missed { desk.ask_if_missed(it) returned true }
+// It counts as missed only after a yes to the question about that very treatment.
+claim before missed.Missed.add(_, booking) {
+  desk.ask_if_missed(booking) returned true and dialog.confirm returned true
 }
 
 // Only these save, and neither writes over work of another tab's that this one hasn't seen.

@@ -11,6 +11,7 @@ import ./reasons { reason }
 import ./rules/booking { Booking, GuestId, Now }
 import ./rules/forecast
 import ./rules/guest { Guest }
+import ./rules/missed { Missed }
 import ./rules/objection { Objection }
 import ./rules/slots { Request }
 import ./rules/spa { Spa }
@@ -123,8 +124,8 @@ pub type Outcome = made | refused | declined
 
 // `attempt`, for a change that moves or returns treatments. It's tried afresh after each yes, since
 // the board may change, or another of its treatments start, while a question is open.
-fn attempt_asking(make: pure fn(edit Spa, Now, [Booking]) fails Objection) -> Outcome {
-  var missed = List<Booking>()
+fn attempt_asking(make: pure fn(edit Spa, Now, Missed) fails Objection) -> Outcome {
+  var missed = Missed()
   loop {
     change((spa, now) => make(edit spa, now, missed)) catch objection {
       :already_started(booking) = objection else {
@@ -133,7 +134,7 @@ fn attempt_asking(make: pure fn(edit Spa, Now, [Booking]) fails Objection) -> Ou
       }
 
       if not await ask_if_missed(booking) { return :declined }
-      missed.push(booking)
+      missed.add(booking)
       continue
     }
 

@@ -3,6 +3,7 @@ import json
 import ./booking { Booking, Now }
 import ./guest { Guest, Package, Stay, StayDays }
 import ./house { Place, Treatment }
+import ./missed { Missed }
 import ./spa { Spa }
 
 pub const monday = 20_878
@@ -26,6 +27,12 @@ pub fn spa_with(package: Package, days: StayDays, bookings: [Booking] = []) -> S
 }
 
 pub fn stamped(booking: Booking) -> Booking { Booking { ..booking, is_used: true } }
+
+pub fn all_missed(bookings: [Booking]) -> Missed {
+  var missed = Missed()
+  for booking in bookings { missed.add(booking) }
+  missed
+}
 
 // What an earlier version saved for a classic cure. It let bookings be stamped in any order.
 pub fn earlier_backup(bookings: List<Booking>) -> Text {

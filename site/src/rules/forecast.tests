@@ -1,5 +1,5 @@
 import random
-import ./fixtures { at, dawn, guest_with, monday, spa_with }
+import ./fixtures { all_missed, at, dawn, guest_with, monday, spa_with }
 import ./booking { start_of_slot }
 import ./fit { fit_for }
 import ./guest { Guest, Package, Stay }
@@ -74,7 +74,7 @@ test "what a slot says would be left over is what planning then leaves" (seed: u
     ahead = Forecast.during(spa, request, now)
     left_overs = ahead.left_over_after(offers)
     expect ahead.least_left_over_after(offers) == left_overs.min()
-    take_slot(edit spa, request, offers[chosen], now, missed: copy spa.bookings)
+    take_slot(edit spa, request, offers[chosen], now, missed: all_missed(spa.bookings))
 
     var planned = copy spa
     _ = plan_the_rest(edit planned, request.guest(), 13 * 60, now)
@@ -184,7 +184,7 @@ test "in a busy hotel, a slot is marked with what trying everything would then l
     worst = offers.max_by(it => it.left_over) else continue
     for offer in [worst, offers[rng.below(offers.size)]] {
       var after = copy spa
-      take_slot(edit after, request, offer.booking, now, missed: spa.bookings)
+      take_slot(edit after, request, offer.booking, now, missed: all_missed(spa.bookings))
       expect offer.left_over == fewest_left_over(after, 1, now)
     }
   }

@@ -1,6 +1,7 @@
 // The slots that the board offers for a treatment, and why it doesn't offer the others.
 import ./booking { Booking, Day, GuestId, Now, Start, start_of_slot }
 import ./house { Place, Treatment, opening_time, slot_minutes, slots_per_day }
+import ./missed { Missed }
 import ./objection { Objection }
 import ./spa { Spa, is_allowed, may_give_up, objection_to }
 
@@ -79,7 +80,7 @@ pub fn take_slot(
   request: Request,
   booking: Booking,
   now: Now,
-  missed: [Booking] = [],
+  missed: Missed = Missed(),
 ) {
   spec needs_a_yes = request is :move(from) and not may_give_up(from, now, missed)
 

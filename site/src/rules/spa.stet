@@ -3,6 +3,7 @@ import json { Json }
 import ./booking { Booking, Day, GuestId, Now }
 import ./guest { Guest, bought }
 import ./house { Treatment, max_hot_per_day, max_per_day }
+import ./missed { Missed }
 import ./objection { Objection, house_objection, is_soak_before, lacks_soak, lacks_stamped_soak }
 import ./promises {
   adds_no_cold_massage, are_in_order, are_within_daily_limits, can_be_given, go_together, may_join,
@@ -179,12 +180,12 @@ pub fn Spa.without(self, booking: Booking) -> List<Booking> {
 }
 
 // A treatment that has started stays where it is, unless the desk says that the guest missed it.
-pub spec fn may_give_up(booking: Booking, now: Now, missed: [Booking]) -> Bool {
+pub spec fn may_give_up(booking: Booking, now: Now, missed: Missed) -> Bool {
   not booking.has_started(now) or missed.has(booking)
 }
 
 // Returns a treatment to its package. A soak has to stay for as long as a massage depends on it.
-pub fn Spa.take_back(edit self, booking: Booking, now: Now, missed: [Booking] = []) {
+pub fn Spa.take_back(edit self, booking: Booking, now: Now, missed: Missed = Missed()) {
   spec others = old @without(booking)
   spec is_spare = (old @bookings).has(booking) and not booking.is_used and are_in_order(others)
   claim succeeds == (is_spare and may_give_up(booking, now, missed))
@@ -200,7 +201,7 @@ pub fn Spa.take_back(edit self, booking: Booking, now: Now, missed: [Booking] = 
 }
 
 // This is tested last, so that the desk isn't asked about a change that would be refused anyway.
-fn refuse_if_started(booking: Booking, now: Now, missed: [Booking]) {
+fn refuse_if_started(booking: Booking, now: Now, missed: Missed) {
   if booking.has_started(now) and not missed.has(booking) {
     fail Objection.already_started(booking)
   }
@@ -242,7 +243,7 @@ pub fn Spa.objection_to_move(self, from: Booking, to: Booking, now: Now) -> Obje
   none
 }
 
-pub fn Spa.move(edit self, from: Booking, to: Booking, now: Now, missed: [Booking] = []) {
+pub fn Spa.move(edit self, from: Booking, to: Booking, now: Now, missed: Missed = Missed()) {
   claim succeeds == (old @may_move(from, to, now) and may_give_up(from, now, missed))
   claim if succeeds {
     to == Booking { ..from, place: to.place, day: to.day, start: to.start }

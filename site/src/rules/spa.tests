@@ -1,4 +1,4 @@
-import ./fixtures { at, dawn, earlier_backup, guest_with, monday, spa_with, stamped }
+import ./fixtures { all_missed, at, dawn, earlier_backup, guest_with, monday, spa_with, stamped }
 import ./tally { Tally, package_tally, tally }
 
 const noon = Now { day: monday, minute: 12 * 60 }
@@ -16,7 +16,7 @@ test "a treatment goes from unplaced to booked to used, and back" {
   expect spa.take_back(used, noon) fails Objection.already_used
   spa.set_used(used, false, noon)
   expect spa.take_back(mud, noon) fails Objection.already_started(_)
-  spa.take_back(mud, noon, missed: [mud])
+  spa.take_back(mud, noon, missed: all_missed([mud]))
   expect package_tally(spa, 1) == Tally { booked: 2, unplaced: 8 }
   expect spa.take_back(mud, noon) fails Objection.gone
 }

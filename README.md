@@ -56,6 +56,23 @@ version, and restore it afterward. If the saved board can't be read, a backup ha
 11. Apart from Undo and Redo, a treatment that has started is never moved or returned without a yes
     to whether the guest missed it. That includes one that starts while it's in hand, or while
     another question is open.
+12. No treatment or its cleaning overlaps a closure of its place, and no treatment or its rest
+    overlaps an absence of its guest, on any board, including a restored one. An absence is the time
+    before a guest arrives, after they leave, or on an outing. Touching isn't overlapping.
+13. Those times are quarter hours from 08:00 to 17:00, and hours end after they start. A closure
+    covers at least one day, an outing is on a day of the stay, and a one-day guest leaves after
+    arriving. Closures and absences may overlap each other. Older boards and backups open with none.
+14. A new or changed closure or absence lifts the bookings that it overlaps, and any massage that's
+    left without a soak. In order of day, time and lane, each that can keep its day and time does.
+    Then each of the others takes its nearest open slot that starts at least 30 minutes from now, or
+    returns to its package. The nearest day comes first, then the nearest time, and the earlier wins
+    a tie. Its own place comes first, then the leftmost. Removing a closure or an absence moves
+    nothing.
+15. Rebooking keeps every house rule, and loses no treatment from a package. If it would lift one
+    that's used or has started, the whole change is refused.
+16. The bookings that would move or return are listed first. A yes changes exactly those, as they
+    were listed, in one step of Undo, and offers the cards that changed. If the list is wrong by
+    then, nothing changes, and the new list or the refusal is shown.
 
 What the desk is told:
 
@@ -65,8 +82,10 @@ What the desk is told:
   fit, it also counts the other guests who have an unplaced treatment and share a day with that
   stay, from today on.
 - Where they say that treatments won't fit, the cause is "Too few free slots" if more would fit
-  without the other guests' bookings, and otherwise "Too few days". The guest's own bookings stay put
-  in that comparison, so once they're planned around a full room, it may say "Too few days".
+  without the closures and the other guests' bookings, and otherwise "Too few days". The guest's own
+  absences and bookings stay put in that comparison, so once they're planned around a full room, it
+  may say "Too few days".
+- A slot that's barred names its closure or absence.
 - Remove guest asks first, with the name and how many used and booked treatments will go. Undo
   brings them back.
 - A change that can't be saved is still made. Any message that confirms it says that it isn't saved,
@@ -86,7 +105,8 @@ The brief leaves these open, so they were decided here:
   `rules/harms.stet` and `rules/plain_forecast.tests` repeat the rules' figures on purpose, so change
   those too.
 - A slot that leaves too few days is marked, but can still be taken.
-- A stay is 1 to 14 whole days. It can't shrink past a booking, and nor can a package.
+- A stay is 1 to 14 days. It can't shrink past a booking, and nor can a package. It drops any
+  outings that it leaves outside.
 - A missed treatment stays booked, and shows as "unstamped", until it's moved or returned. Once its
   guest has left, the Guests screen just counts it as booked.
 - A dialog won't change or remove a guest, or replace a board, that another tab has changed since it

@@ -3,7 +3,7 @@ import ./clock
 import ./desk
 import ./rules/booking { Booking, Day }
 import ./rules/forecast { Forecast }
-import ./rules/openings { Closure, Offer, Openings, Verdict, best_on, openings, verdict }
+import ./rules/openings { Stretch, Offer, Openings, Verdict, best_on, openings, verdict }
 import ./rules/slots { Request }
 import ./rules/tally { tally }
 import ./selection
@@ -11,7 +11,7 @@ import ./words { slot_text, treatments_text }
 
 var picked: Request? = none
 var pointed_at: Booking? = none
-var asked_about: Closure? = none
+var asked_about: Stretch? = none
 
 pub live request = if @picked is some(it) and still_stands(it) { @picked } else { none }
 
@@ -22,7 +22,7 @@ pub live shown = openings_on(selection.day)
 pub live aim = @shown.offers.first_where(offer => offer.booking == @pointed_at)
 
 // The closed stretch that has the focus.
-pub live obstacle = @shown.closures.first_where(closure => closure == @asked_about)
+pub live obstacle = @shown.stretches.first_where(stretch => stretch == @asked_about)
 
 // Choosing another guest ends a request, and so can Undo or another tab.
 fn still_stands(request: Request) -> Bool {
@@ -65,7 +65,7 @@ pub fn put_down() { (@picked, @pointed_at, @asked_about) = (none, none, none) }
 
 pub fn point_at(booking: Booking?) { @pointed_at = booking }
 
-pub fn ask_about(closure: Closure?) { @asked_about = closure }
+pub fn ask_about(stretch: Stretch?) { @asked_about = stretch }
 
 pub action take_offer(offer: Offer) {
   skip if running

@@ -19,7 +19,7 @@
   cursor: pointer;
 }
 
-.closure {
+.stretch {
   margin: 1px 2px;
   padding-top: 2px;
   overflow: hidden;

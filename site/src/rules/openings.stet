@@ -10,9 +10,9 @@ import ./spa { Spa }
 pub data Offer { booking: Booking, left_over: Int }
 
 // The treatment can't start here, from one time up to another, for a single reason.
-pub data Closure { place: Place, from: Int, to: Int, objection: Objection }
+pub data Stretch { place: Place, from: Int, to: Int, objection: Objection }
 
-pub data Openings { offers: List<Offer> = [], closures: List<Closure> = [] }
+pub data Openings { offers: List<Offer> = [], stretches: List<Stretch> = [] }
 
 pub fn openings(spa: Spa, request: Request, forecast: Forecast, day: Day, now: Now) -> Openings {
   // The offers are that day's open slots: all of them, and no others.
@@ -34,7 +34,7 @@ pub fn openings(spa: Spa, request: Request, forecast: Forecast, day: Day, now: N
   left_over = forecast.left_over_after(open)
   Openings {
     offers: List.filled_by(open.size, i => Offer { booking: open[i], left_over: left_over[i] }),
-    closures: closures(slots),
+    stretches: stretches(slots),
   }
 }
 
@@ -70,8 +70,8 @@ fn open_bookings(slots: [Slot]) -> List<Booking> {
   slots.filter(slot => slot.objection is none).map(slot => slot.booking)
 }
 
-fn closures(slots: [Slot]) -> List<Closure> {
-  var found = List<Closure>()
+fn stretches(slots: [Slot]) -> List<Stretch> {
+  var found = List<Stretch>()
   for slot in slots {
     objection = slot.objection else continue
     (place, from) = (slot.booking.place, slot.booking.start)
@@ -81,7 +81,7 @@ fn closures(slots: [Slot]) -> List<Closure> {
         and last.objection == objection {
       found[found.size - 1].to += slot_minutes
     } else {
-      found.push(Closure { place, from, to: from + slot_minutes, objection })
+      found.push(Stretch { place, from, to: from + slot_minutes, objection })
     }
   }
 

@@ -10,7 +10,7 @@ test "each slot is drawn once, as an offer or in a closed stretch with its own r
   for slot in slots_on(spa, request, monday, now) {
     (place, start) = (slot.booking.place, slot.booking.start)
     offers = found.offers.count(it => it.booking == slot.booking)
-    closed = found.closures.filter(it => it.place == place and it.from <= start < it.to)
+    closed = found.stretches.filter(it => it.place == place and it.from <= start < it.to)
     expect offers + closed.size == 1
     expect closed.first()?.objection == slot.objection
   }

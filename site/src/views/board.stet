@@ -8,7 +8,7 @@ import ../selection
 import ../words { span_text, time_text }
 import ./block { Block }
 import ./carry
-import ./open_slots { Closures, Offers, Preview }
+import ./open_slots { Stretches, Offers, Preview }
 
 live bookings = desk.spa.bookings.filter(it => it.day == selection.day).sorted_by(it => it.start)
 
@@ -71,7 +71,7 @@ view PlaceLane(place: Place) {
     <header><strong>{place.label}</strong><small>{place.kind}</small></header>
     <div class="track">
       <TimeGone/>
-      <Closures place={place}/>
+      <Stretches place={place}/>
       for booking in @bookings if booking.place == place key (booking.day, booking.start) {
         guest = desk.spa.guests.get(booking.guest) else continue
         <Block booking={booking} title={guest.name} lane={place.name}/>

@@ -94,8 +94,8 @@ fn find_offer() -> Offer? {
 
 fn find_objection() -> Objection? {
   (place, start) = try find_slot()
-  closure = hand.shown.closures.first_where(it => it.place == place and it.from <= start < it.to)
-  closure?.objection else Objection.wrong_place
+  stretch = hand.shown.stretches.first_where(it => it.place == place and it.from <= start < it.to)
+  stretch?.objection else Objection.wrong_place
 }
 
 // What follows the pointer, until it's over an open slot and the preview takes over.

@@ -4,7 +4,7 @@ import ../hand
 import ../reasons { reason, short_reason }
 import ../rules/booking { Booking }
 import ../rules/house { Place }
-import ../rules/openings { Closure, Offer }
+import ../rules/openings { Stretch, Offer }
 import ../rules/slots { Request }
 import ../words { name_of, slot_text, span_text, time_text, treatments_text }
 import ./board { Tail, grid_line }
@@ -22,19 +22,19 @@ pub action go_to_slots(is_by_key: Bool) {
   }
 }
 
-pub view Closures(place: Place) {
-  for closure in hand.shown.closures if closure.place == place key closure.from {
+pub view Stretches(place: Place) {
+  for stretch in hand.shown.stretches if stretch.place == place key stretch.from {
     <div
-      class="closure"
+      class="stretch"
       role="note"
       tabindex="0"
-      aria-label="{place.label}, no slots {span_text(closure.from, closure.to)}"
-      style.grid-row="{grid_line(closure.from)} / {grid_line(closure.to)}"
-      data-tip={reason(closure.objection)}
-      on.focus={hand.ask_about(closure)}
+      aria-label="{place.label}, no slots {span_text(stretch.from, stretch.to)}"
+      style.grid-row="{grid_line(stretch.from)} / {grid_line(stretch.to)}"
+      data-tip={reason(stretch.objection)}
+      on.focus={hand.ask_about(stretch)}
       on.blur={hand.ask_about(none)}
     >
-      {short_reason(closure.objection)}
+      {short_reason(stretch.objection)}
     </div>
   }
 }
@@ -100,10 +100,11 @@ fn advice(request: Request) -> Text {
     return "{slot_text(offer.booking)}. {outcome(offer.left_over)}"
   }
 
-  if hand.obstacle is some(closure) { return reason(closure.objection) }
+  if hand.obstacle is some(stretch) { return reason(stretch.objection) }
 
   left_overs = hand.shown.offers.map(offer => offer.left_over)
-  fewest = left_overs.min() else return "No slot for the {name}. {main_reason(hand.shown.closures)}"
+  fewest =
+    left_overs.min() else return "No slot for the {name}. {main_reason(hand.shown.stretches)}"
   if fewest > 0 {
     return "Every slot on this day leaves too few days for the rest of the package."
   }
@@ -121,7 +122,7 @@ fn outcome(left_over: Int) -> Text {
 }
 
 // The reason that closes the longest stretch, looking at the time that's still to come first.
-fn main_reason(closures: [Closure]) -> Text {
-  longest = closures.max_by(it => (it.objection != :in_the_past, it.to - it.from)) else return ""
+fn main_reason(stretches: [Stretch]) -> Text {
+  longest = stretches.max_by(it => (it.objection != :in_the_past, it.to - it.from)) else return ""
   reason(longest.objection)
 }

@@ -20,7 +20,7 @@ test "only lawful slots are offered, and the closed stretches say why" {
   tab = open_with([at(10_00, :thermal, :sisi), at(14_00, :mud, :heviz, guest: 2)])
   pick(tab, :mud)
   expect tab.texts(css(".slot")) == ["12:30", "12:45", "13:00", "15:00", "15:15", "15:30"]
-  labels = tab.texts(css(".closure")).filter(label => label != "")
+  labels = tab.texts(css(".stretch")).filter(label => label != "")
   expect labels == ["Guest is busy", "Time to cool", "Too late"]
   expect tab.count(css(`[data-tip="Hévíz is taken 14:00–15:00, cleaning included."]`)) == 1
   expect rows(tab, `[data-tip^="Hévíz is taken"]`) == "22 / 29"
@@ -31,9 +31,9 @@ test "the keyboard can find out why each stretch is closed" {
   tab = open_with([at(10_00, :thermal, :sisi), at(14_00, :mud, :heviz, guest: 2)])
   tab.press_in("Place a mud pack, 3 left", "enter")
   var reasons = List<Text>()
-  for _ in 0..tab.count(css("[data-place=heviz] button.block, .closure")) {
+  for _ in 0..tab.count(css("[data-place=heviz] button.block, .stretch")) {
     tab.press("shift+tab")
-    if tab.count(css(".closure:focus")) == 1 { reasons.push(hint(tab)) }
+    if tab.count(css(".stretch:focus")) == 1 { reasons.push(hint(tab)) }
   }
 
   expect reasons.reversed() == [

@@ -1,4 +1,5 @@
 // Why something can't be done, in words for the receptionist.
+import ./rules/bar { Bar }
 import ./rules/house { closing_time, cooling_minutes, max_hot_per_day, max_per_day }
 import ./rules/objection { Objection }
 import ./words { name_of, short_day, span_text, time_text }
@@ -17,6 +18,7 @@ pub fn reason(objection: Objection) -> Text {
     :not_cooled(other) => "It has to be {cooling_minutes / 60} hours clear of the {name_of(other.treatment)} at {time_text(other.start)}, since both are hot."
     :place_held(other) =>
       "{other.place.label} is taken {span_text(other.start, other.cleaned())}, cleaning included."
+    :barred(bar) => bar_text(bar)
     :needs_soak => "A massage needs a soak earlier the same day."
     :strands_massage => "That would leave a massage with no soak before it."
     :in_the_past => "That time has passed."
@@ -38,14 +40,28 @@ pub fn reason(objection: Objection) -> Text {
   }
 }
 
+pub fn bar_text(bar: Bar) -> Text {
+  match bar {
+    :closure(it) =>
+      "{it.place.label} is closed {span_text(it.hours.from, it.hours.to)}: {it.reason}."
+  }
+}
+
+pub fn bar_label(bar: Bar) -> Text {
+  match bar {
+    :closure(it) => it.reason
+  }
+}
+
 // A word or two, to fit in a lane.
-pub table short_reason(objection: Objection) -> Str {
+pub table short_reason(objection: Objection) -> Text {
   :after_closing     => "Too late"
   :too_soon_again(_) => "Too close to another"
   :day_full          => "Day is full"
   :too_many_hot      => "Enough heat"
   :guest_held(_)     => "Guest is busy"
   :not_cooled(_)     => "Time to cool"
+  :barred(bar)       => bar_label(bar)
   :needs_soak        => "Soak first"
   :strands_massage   => "Massage needs it"
   :outside_stay      => "Not staying"

@@ -11,6 +11,14 @@ pub type Start = Int where opening_time <= it < closing_time and it % slot_minut
 
 pub fn start_of_slot(index: Int) -> Start { opening_time + index * slot_minutes }
 
+// A time at which a closure or an absence can begin or end.
+pub type Quarter = Int where opening_time <= it <= closing_time and it % slot_minutes == 0
+
+pub data Span { from: Quarter, to: Quarter } where from < to
+
+// Touching isn't overlapping.
+pub fn Span.overlaps(self, from: Int, to: Int) -> Bool { from < @to and @from < to }
+
 // The time on the clock in reception.
 pub data Now { day: Day, minute: Int }
 

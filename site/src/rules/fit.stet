@@ -4,8 +4,8 @@ import ./forecast { Forecast }
 import ./spa { Spa }
 import ./tally { package_tally }
 
-// A guest is crowded out if more would fit without the other guests' bookings. Their rivals are the
-// other guests who may yet take the slots that the forecast counted on.
+// A guest is crowded out if more would fit without the closures and the other guests' bookings.
+// Their rivals are the other guests who may yet take the slots that the forecast counted on.
 pub data Fit { left_over: Int = 0, is_crowded_out: Bool = false, rivals: Int = 0 }
 
 pub fn fit_for(spa: Spa, id: GuestId, now: Now) -> Fit {

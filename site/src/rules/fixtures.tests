@@ -1,9 +1,11 @@
 // Short ways to write the guests and bookings that the rules' tests use.
 import json
-import ./booking { Booking, Now }
+import ./booking { Booking, Now, Span }
+import ./closure { Closure, every_weekday }
 import ./guest { Guest, Package, Stay, StayDays }
 import ./house { Place, Treatment }
 import ./missed { Missed }
+import ./slots { slots_at }
 import ./spa { Spa }
 
 pub const monday = 20_878
@@ -11,7 +13,49 @@ pub const dawn = Now { day: monday, minute: 6 * 60 }
 
 // The time is written as on a clock, so 9_30 is half past nine. The day is counted from Monday.
 pub fn at(clock: Int, treatment: Treatment, place: Place, day: Int = 0, guest: Int = 1) -> Booking {
-  Booking { guest, treatment, place, day: monday + day, start: clock / 100 * 60 + clock % 100 }
+  Booking { guest, treatment, place, day: monday + day, start: minute_of(clock) }
+}
+
+pub fn minute_of(clock: Int) -> Int { clock / 100 * 60 + clock % 100 }
+
+pub fn hours(from: Int, to: Int) -> Span { Span { from: minute_of(from), to: minute_of(to) } }
+
+// Every quarter hour from one time to another, with both ends.
+pub fn quarters(first: Int, last: Int) -> List<Int> {
+  List.filled_by((minute_of(last) - minute_of(first)) / 15 + 1, i => minute_of(first) + i * 15)
+}
+
+// The starts that a guest is offered in a place, on a day.
+pub fn offered(
+  spa: Spa,
+  treatment: Treatment,
+  place: Place,
+  day: Int,
+  guest: Int = 1,
+) -> List<Int> {
+  slots = slots_at(spa, :place(guest, treatment), place, monday + day, dawn)
+  slots.filter(it => it.objection is none).map(it => Int(it.booking.start))
+}
+
+pub const lunch = Closure {
+  place: :ilona,
+  reason: "Lunch",
+  first_day: monday,
+  last_day: none,
+  weekdays: [1, 2, 3, 4, 5],
+  hours: hours(12_00, 13_00),
+}
+
+// A closure for a single day.
+pub fn closed(place: Place, from: Int, to: Int, day: Int = 0) -> Closure {
+  Closure {
+    place,
+    reason: "Repairs",
+    first_day: monday + day,
+    last_day: monday + day,
+    weekdays: every_weekday,
+    hours: hours(from, to),
+  }
 }
 
 pub fn guest_with(package: Package, days: StayDays) -> Guest {

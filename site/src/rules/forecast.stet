@@ -1,10 +1,12 @@
 // Looks ahead over a guest's stay, to see whether the rest of their package can still be placed.
+import ./bar { Bar, is_barred }
 import ./booking { Booking, Day, GuestId, Now }
+import ./closure { Closure }
 import ./guest { Guest, bought }
 import ./house { Treatment, opening_time }
 import ./objection { are_too_close }
 import ./plan_lemmas { a_later_day_may_follow, far_bookings_are_no_obstacle, is_well_before }
-import ./promises { may_join_in_turn }
+import ./promises { finds_place_open, may_join_in_turn }
 import ./slots { Request }
 import ./spa { Spa, are_paid_for, count_placed }
 import ./spread { Choice, are_choices, minus, spread }
@@ -16,6 +18,7 @@ pub type Forecast {
   guest: GuestId,
   now: Now,
   bookings: List<Booking>,
+  bars: List<Bar> = [],
   unplaced: List<Treatment> = [],
   days: List<Day> = [],
   choices: List<List<Choice>> = [],
@@ -28,20 +31,20 @@ pub type Forecast {
   claim every today in @choices { are_choices(today) }
   claim every index, day in @days {
     every choice in @choices[index] {
-      visit_on(day, @guest, @bookings, @now).arrange(choice) is not none
+      visit_on(day, @guest, @bookings, @bars, @now).arrange(choice) is not none
     }
   }
 
 pub fn Forecast.new(spa: Spa, guest: GuestId, now: Now) -> Forecast {
-  look_ahead(spa, guest, spa.bookings, now)
+  look_ahead(spa, guest, spa.bookings, spa.closures, now)
 }
 
-// As if no other guest had any bookings.
+// As if no place were closed, and no other guest had any bookings.
 pub fn Forecast.alone(spa: Spa, guest: GuestId, now: Now) -> Forecast {
   claim never panics except ["deep recursion"]
   claim terminates
 
-  look_ahead(spa, guest, spa.bookings.filter(it => it.guest == guest), now)
+  look_ahead(spa, guest, spa.bookings.filter(it => it.guest == guest), [], now)
 }
 
 // A booking that's being moved counts as unplaced until it's put down.
@@ -51,11 +54,17 @@ pub fn Forecast.during(spa: Spa, request: Request, now: Now) -> Forecast {
 
   match request {
     :place(guest, _) => Forecast(spa, guest, now)
-    :move(booking) => look_ahead(spa, booking.guest, spa.without(booking), now)
+    :move(booking) => look_ahead(spa, booking.guest, spa.without(booking), spa.closures, now)
   }
 }
 
-fn look_ahead(spa: Spa, id: GuestId, bookings: [Booking], now: Now) -> Forecast {
+fn look_ahead(
+  spa: Spa,
+  id: GuestId,
+  bookings: [Booking],
+  closures: [Closure],
+  now: Now,
+) -> Forecast {
   proved require are_paid_for(bookings, spa.guests)
   claim never panics except ["deep recursion"]
   claim result.guest == id and result.now == now and result.bookings == bookings
@@ -70,6 +79,10 @@ fn look_ahead(spa: Spa, id: GuestId, bookings: [Booking], now: Now) -> Forecast 
 
   claim if spa.guests.get(id) is some(guest) {
     result.unplaced.size + bookings.count(it => it.guest == id) == guest.package.size()
+  }
+
+  claim if spa.guests.has(id) {
+    every it: Booking { is_barred(it, result.bars) or finds_place_open(it, closures) }
   }
 
   guest = spa.guests.get(id) else return Forecast { guest: id, now, bookings }
@@ -90,19 +103,21 @@ fn look_ahead(spa: Spa, id: GuestId, bookings: [Booking], now: Now) -> Forecast 
 
   proof plan_lemmas.kinds_add_up(unplaced, bookings, id)
   days = guest.stay.all_days().filter(day => day >= now.day)
-  choices = days.map(day => visit_on(day, id, bookings, now).choices(unplaced))
-  Forecast { guest: id, now, bookings, unplaced, days, choices }
+  bars = closures.map(it => Bar.closure(it))
+  choices = days.map(day => visit_on(day, id, bookings, bars, now).choices(unplaced))
+  Forecast { guest: id, now, bookings, bars, unplaced, days, choices }
 }
 
 fn visit_on(
   day: Day,
   guest: GuestId,
   bookings: [Booking],
+  bars: [Bar],
   now: Now,
   from: Int = opening_time,
 ) -> Visit {
   first_minute = if day == now.day { max(opening_time, now.minute) } else { opening_time }
-  Visit(guest, day, max(from, first_minute), bookings)
+  Visit(guest, day, max(from, first_minute), bookings, bars)
 }
 
 // How many treatments would have no place, however well the rest were arranged.
@@ -137,7 +152,7 @@ type Answers = Map<List<Choice>, Int>
 
 fn Forecast.try_out(self, offer: Booking, edit answers: Answers) -> Int {
   unplaced = minus(@unplaced, [offer.treatment])
-  that_day = visit_on(offer.day, @guest, @bookings + [offer], @now).choices(unplaced)
+  that_day = visit_on(offer.day, @guest, @bookings + [offer], @bars, @now).choices(unplaced)
   if answers.get(that_day) is some(known) { return known }
   left_over = spread(unplaced, @choices_after(offer, that_day)).left_over
   answers[that_day] = left_over
@@ -161,7 +176,10 @@ fn Forecast.choices_after(self, offer: Booking, that_day: List<Choice>) -> List<
 }
 
 spec fn Forecast.is_to_come(self, booking: Booking) -> Bool {
-  booking.guest == @guest and not booking.is_used and not booking.is_before(@now)
+  booking.guest == @guest
+    and not booking.is_used
+    and not booking.is_before(@now)
+    and not is_barred(booking, @bars)
 }
 
 // Bookings for as much of the package as fits. Each day starts as near to `from` as it can.
@@ -206,12 +224,12 @@ fn Forecast.plan(self, from: Int) -> List<Booking> {
 
 fn Forecast.arrange_near(self, day: Day, choice: Choice, from: Int) -> List<Booking> {
   proved require day >= @now.day
-  proved require visit_on(day, @guest, @bookings, @now).arrange(choice) is not none
+  proved require visit_on(day, @guest, @bookings, @bars, @now).arrange(choice) is not none
   claim never panics except ["deep recursion"]
   claim are_for(result, choice) and may_join_in_turn(result, @bookings)
   claim every it in result { it.day == day and @is_to_come(it) }
 
-  if visit_on(day, @guest, @bookings, @now, from: from).arrange(choice) is some(bookings) {
+  if visit_on(day, @guest, @bookings, @bars, @now, from: from).arrange(choice) is some(bookings) {
     proof far_bookings_are_no_obstacle(bookings, @guest, day, @bookings)
     return bookings
   }
@@ -225,8 +243,8 @@ fn Forecast.arrange_near(self, day: Day, choice: Choice, from: Int) -> List<Book
 pub fn plan_the_rest(edit spa: Spa, guest: GuestId, from: Int, now: Now) -> Int {
   spec kept = (old spa.bookings).size
 
-  // The guests and the earlier bookings are left alone.
-  claim identical(spa.guests, old spa.guests)
+  // The guests, the closures and the earlier bookings are left alone.
+  claim identical(spa.guests, old spa.guests) and identical(spa.closures, old spa.closures)
   claim spa.bookings.size >= kept and spa.bookings[..kept] == old spa.bookings
 
   // All that it adds is for this guest, and is still to come.

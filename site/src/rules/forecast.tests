@@ -1,8 +1,10 @@
 import random
 import ./fixtures { all_missed, at, dawn, guest_with, monday, spa_with }
-import ./booking { start_of_slot }
+import ./booking { Span, start_of_slot }
+import ./closure { every_weekday, weekday_of }
 import ./fit { fit_for }
 import ./guest { Guest, Package, Stay }
+import ./house { Place }
 import ./openings { best_on, openings }
 import ./plain_forecast { fewest_left_over }
 import ./slots { slots_at, take_slot }
@@ -92,9 +94,36 @@ fn random_start(scene: Scene, edit rng: random.Rng) -> Int {
   start_of_slot(scene.first_slot + rng.below(36 - scene.first_slot))
 }
 
-// Up to 40 guests, with any package.
+// Some last for the rest of the day, and the others for up to two hours.
+fn random_hours(scene: Scene, edit rng: random.Rng) -> Span {
+  from = if rng.below(5) == 0 { 8 * 60 } else { random_start(scene, edit rng) }
+  Span {
+    from,
+    to: if rng.below(3) == 0 { 17 * 60 } else { min(from + 15 + 15 * rng.below(8), 17 * 60) },
+  }
+}
+
+fn random_closure(scene: Scene, edit rng: random.Rng) -> Closure {
+  first_day = monday + rng.below(scene.arrival_days + 1)
+  var weekdays = every_weekday.filter(_ => rng.below(2) == 0)
+  weekdays.push(weekday_of(first_day))
+  Closure {
+    place: Place.all[rng.below(Place.all.size)],
+    reason: "Repairs",
+    first_day,
+    last_day: if rng.below(3) == 0 { none } else { some(first_day + rng.below(4)) },
+    weekdays,
+    hours: random_hours(scene, edit rng),
+  }
+}
+
+// Up to 40 guests, with any package. Half of the hotels have closures.
 fn random_hotel(scene: Scene, now: Now, edit rng: random.Rng) -> Spa {
   var spa = Spa()
+  for _ in 0..rng.below(2) * rng.below(12) {
+    spa.set_closure(none, random_closure(scene, edit rng))
+  }
+
   for _ in 0..1 + rng.below(40) {
     stay = Stay {
       first_day: monday + rng.below(scene.arrival_days),

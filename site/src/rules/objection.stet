@@ -1,4 +1,5 @@
 // The house's rules, as the reason why a booking can't be made.
+import ./bar { Bar }
 import ./booking { Booking }
 import ./house {
   Treatment, closing_time, cooling_minutes, is_given_at, max_hot_per_day, max_per_day,
@@ -15,6 +16,7 @@ pub type Objection =
   | guest_held(Booking)
   | not_cooled(Booking)
   | place_held(Booking)
+  | barred(Bar)
   | needs_soak
   | strands_massage
   | in_the_past

@@ -1,5 +1,6 @@
 // A slow forecast that tries every time and place on every day. It's written from README.md's
 // rules, and shares only the house's tables with the real one. Keep it that way.
+import time
 import ./booking { Booking, Now }
 import ./guest { bought }
 import ./house { Place, Treatment, is_given_at }
@@ -66,6 +67,7 @@ fn sets_that_fit(
         booking = Booking { guest, treatment, place, day, start }
         if (day, start) >= (now.day, now.minute)
             and finish(booking) + max(treatment.rest, treatment.cleaning) <= 17 * 60
+            and not is_shut_out(spa, booking)
             and not near.any(it => clash(it, booking)) {
           free.push(booking)
         }
@@ -90,6 +92,21 @@ fn fits(set: [Treatment], free: [Booking], own: List<Booking>) -> Bool {
       and not own.any(it => clash(it, booking))
       and fits(set[1..], free, own + [booking])
   })
+}
+
+// Goes through the quarter hours for which a booking needs its place.
+fn is_shut_out(spa: Spa, booking: Booking) -> Bool {
+  day = booking.day
+  for closure in spa.closures {
+    if closure.place != booking.place or day < closure.first_day { continue }
+    if closure.last_day is some(last_day) and day > last_day { continue }
+    if not closure.weekdays.has(time.Date.from_day_number(day).weekday()) { continue }
+    for minute in booking.start..finish(booking) + booking.treatment.cleaning by 15 {
+      if closure.hours.from <= minute < closure.hours.to { return true }
+    }
+  }
+
+  false
 }
 
 fn clash(a: Booking, b: Booking) -> Bool {

@@ -1,6 +1,7 @@
 // What the house promises, in the words that the claims use. None of this runs: objection.stet has
 // the code that keeps these promises, and is proved to agree with them.
 import ./booking { Booking, GuestId }
+import ./closure { Closure, weekday_of }
 import ./house { closing_time, cooling_minutes, is_given_at, max_hot_per_day, max_per_day }
 
 // A place is held through a treatment and its cleaning. The guest's rest plays no part.
@@ -11,6 +12,20 @@ pub spec fn share_no_place(a: Booking, b: Booking) -> Bool {
 // A guest is held through a treatment and its rest. The cleaning plays no part.
 pub spec fn share_no_guest(a: Booking, b: Booking) -> Bool {
   a.guest != b.guest or a.day != b.day or a.rested() <= b.start or b.rested() <= a.start
+}
+
+// A closure is clear of a treatment and its cleaning. The guest's rest plays no part.
+pub spec fn avoids_closure(booking: Booking, closure: Closure) -> Bool {
+  booking.place != closure.place
+    or booking.day < closure.first_day
+    or (closure.last_day is some(last_day) and booking.day > last_day)
+    or not closure.weekdays.has(weekday_of(booking.day))
+    or booking.cleaned() <= closure.hours.from
+    or closure.hours.to <= booking.start
+}
+
+pub spec fn finds_place_open(booking: Booking, closures: [Closure]) -> Bool {
+  every closure in closures { avoids_closure(booking, closure) }
 }
 
 pub spec fn are_days_apart(a: Booking, b: Booking) -> Bool {

@@ -37,7 +37,7 @@ pub spec fn is_open(spa: Spa, request: Request, booking: Booking, now: Now) -> B
   match request {
     :place(guest, treatment) => booking.guest == guest
       and booking.treatment == treatment
-      and is_allowed(booking, spa.bookings, spa.guests, now)
+      and is_allowed(booking, spa.bookings, spa.guests, spa.closures, now)
     :move(from) => spa.may_move(from, booking, now)
   }
 }
@@ -70,7 +70,7 @@ fn objection_for(spa: Spa, request: Request, booking: Booking, now: Now) -> Obje
 
   if not request.is_for(booking) { return :not_requested }
   match request {
-    :place(_, _) => objection_to(booking, spa.bookings, spa.guests, now)
+    :place(_, _) => objection_to(booking, spa.bookings, spa.guests, spa.closures, now)
     :move(from) => spa.objection_to_move(from, booking, now)
   }
 }

@@ -1,18 +1,21 @@
-// The guests and their bookings. Only this file can change them, so no handler can break a claim.
+// The guests, their bookings and the closures. Only this file can change them, so no handler can
+// break a claim.
 import json { Json }
 import ./booking { Booking, Day, GuestId, Now }
+import ./closure { Closure }
 import ./guest { Guest, bought }
 import ./house { Treatment, max_hot_per_day, max_per_day }
 import ./missed { Missed }
 import ./objection { Objection, house_objection, is_soak_before, lacks_soak, lacks_stamped_soak }
 import ./promises {
-  adds_no_cold_massage, are_in_order, are_within_daily_limits, can_be_given, go_together, may_join,
-  may_stamp, may_unstamp,
+  adds_no_cold_massage, are_in_order, are_within_daily_limits, can_be_given, finds_place_open,
+  go_together, may_join, may_stamp, may_unstamp,
 }
 
 pub type Spa {
   pub readonly guests: Map<GuestId, Guest>,
   pub readonly bookings: List<Booking>,
+  pub readonly closures: List<Closure> = [],
   next_guest: GuestId,
 }
   // No place or guest is held twice at once, and treatments are spaced as the house requires.
@@ -27,6 +30,8 @@ pub type Spa {
   claim are_within_daily_limits(@bookings)
   // allow(slow-guard): As above.
   claim are_paid_for(@bookings, @guests)
+  // allow(slow-guard): As above.
+  claim every booking in @bookings { finds_place_open(booking, @closures) }
   claim every id, _ in @guests { id < @next_guest }
   // This is about changes, since an older board may have a stamped massage with no stamped soak.
   claim every method { adds_no_cold_massage(old @bookings, @bookings) }
@@ -127,11 +132,40 @@ pub fn Spa.check_out(edit self, id: GuestId, seen: Guest) {
   _ = @guests.swap_remove(id)
 }
 
+// Adds a closure, or puts it in the place of the one that was `seen`.
+pub fn Spa.set_closure(edit self, seen: Closure?, closure: Closure) {
+  spec is_there = if seen is some(known) { (old @closures).has(known) } else { true }
+  claim succeeds == (is_there and not @bookings.any(it => closure.bars(it)))
+  claim if fails { identical(self, old self) }
+  claim if succeeds and seen is none { @closures == old @closures + [closure] }
+  claim if succeeds and seen is some(known) {
+    is_permutation(@closures + [known], old @closures + [closure])
+  }
+
+  claim @bookings == old @bookings and identical(@guests, old @guests)
+
+  if @bookings.any(it => closure.bars(it)) { fail Objection.barred(:closure(closure)) }
+  known = seen else return @closures.push(closure)
+  position = @closures.find(known) else fail Objection.gone
+  @closures[position] = closure
+}
+
+pub fn Spa.remove_closure(edit self, seen: Closure) {
+  claim succeeds == (old @closures).has(seen)
+  claim if fails { identical(self, old self) }
+  claim if succeeds { is_permutation(@closures + [seen], old @closures) }
+  claim @bookings == old @bookings and identical(@guests, old @guests)
+
+  position = @closures.find(seen) else fail Objection.gone
+  _ = @closures.remove(position)
+}
+
 // Whether every rule lets this booking be made beside the others.
 pub spec fn is_allowed(
   booking: Booking,
   others: [Booking],
   guests: Map<GuestId, Guest>,
+  closures: [Closure],
   now: Now,
 ) -> Bool {
   guests.get(booking.guest) is some(guest)
@@ -140,6 +174,7 @@ pub spec fn is_allowed(
       < bought(guest.package, booking.treatment)
     and not booking.is_used
     and not booking.is_before(now)
+    and finds_place_open(booking, closures)
     and may_join(booking, others)
 }
 
@@ -147,25 +182,27 @@ pub fn objection_to(
   booking: Booking,
   others: [Booking],
   guests: Map<GuestId, Guest>,
+  closures: [Closure],
   now: Now,
 ) -> Objection? {
-  claim (result is none) == is_allowed(booking, others, guests, now)
+  claim (result is none) == is_allowed(booking, others, guests, closures, now)
 
   guest = guests.get(booking.guest) else return :gone
   if booking.is_used { return :already_used }
   if not guest.stay.has(booking.day) { return :outside_stay }
   if booking.is_before(now) { return :in_the_past }
+  if closures.first_where(it => it.bars(booking)) is some(it) { return :barred(:closure(it)) }
   placed = count_placed(others, booking.guest, booking.treatment)
   if placed >= bought(guest.package, booking.treatment) { return :none_left }
   house_objection(booking, others)
 }
 
 pub fn Spa.book(edit self, booking: Booking, now: Now) {
-  claim succeeds == is_allowed(booking, old @bookings, old @guests, now)
+  claim succeeds == is_allowed(booking, old @bookings, old @guests, old @closures, now)
   claim if fails { identical(self, old self) } else { @bookings == old @bookings + [booking] }
-  claim identical(@guests, old @guests)
+  claim identical(@guests, old @guests) and identical(@closures, old @closures)
 
-  if objection_to(booking, @bookings, @guests, now) is some(objection) { fail objection }
+  if objection_to(booking, @bookings, @guests, @closures, now) is some(objection) { fail objection }
   @bookings.push(booking)
 }
 
@@ -227,7 +264,7 @@ pub spec fn Spa.may_move(self, from: Booking, to: Booking, now: Now) -> Bool {
     and not from.is_used
     and to.guest == from.guest
     and to.treatment == from.treatment
-    and is_allowed(to, @without(from), @guests, now)
+    and is_allowed(to, @without(from), @guests, @closures, now)
     and are_in_order(@without(from) + [to])
 }
 
@@ -238,7 +275,7 @@ pub fn Spa.objection_to_move(self, from: Booking, to: Booking, now: Now) -> Obje
   if not @bookings.has(from) { return :gone }
   if from.is_used { return :already_used }
   others = @without(from)
-  if objection_to(to, others, @guests, now) is some(objection) { return objection }
+  if objection_to(to, others, @guests, @closures, now) is some(objection) { return objection }
   if strands_massage(others + [to], from.guest) { return :strands_massage }
   none
 }

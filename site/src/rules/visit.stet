@@ -1,4 +1,5 @@
 // Fits a few treatments into one guest's day, around what's booked already.
+import ./bar { Bar, is_barred }
 import ./booking { Booking, Day, GuestId, start_of_slot }
 import ./house { Place, Treatment, cooling_minutes, is_given_at, max_per_day, slots_per_day }
 import ./objection { house_objection }
@@ -6,12 +7,18 @@ import ./promises { may_join, may_join_in_turn }
 import ./spread { Choice, are_choices, has_no_repeat, minus }
 
 // `earliest` is the first minute at which anything may start.
-pub type Visit { guest: GuestId, day: Day, earliest: Int, bookings: List<Booking> }
+pub type Visit { guest: GuestId, day: Day, earliest: Int, bookings: List<Booking>, bars: List<Bar> }
 
-pub fn Visit.new(guest: GuestId, day: Day, earliest: Int, bookings: [Booking]) -> Visit {
+pub fn Visit.new(
+  guest: GuestId,
+  day: Day,
+  earliest: Int,
+  bookings: [Booking],
+  bars: [Bar],
+) -> Visit {
   // Other guests' bookings on other days can't get in the way.
   nearby = bookings.filter(it => it.day == day or it.guest == guest)
-  Visit { guest, day, earliest, bookings: nearby }
+  Visit { guest, day, earliest, bookings: nearby, bars: bars.filter(it => it.is_on(day)) }
 }
 
 pub spec fn Visit.includes(self, booking: Booking) -> Bool {
@@ -19,6 +26,7 @@ pub spec fn Visit.includes(self, booking: Booking) -> Bool {
     and booking.day == @day
     and booking.start >= @earliest
     and not booking.is_used
+    and not is_barred(booking, @bars)
 }
 
 // There's one booking for each of the treatments.
@@ -64,7 +72,13 @@ pub fn Visit.arrange(self, treatments: [Treatment]) -> List<Booking>? {
   if treatments.is_empty() { return [] }
   for treatment in treatments {
     first = @first_opening(treatment) else continue
-    after_first = Visit { ..self, earliest: first.rested(), bookings: copy @bookings + [first] }
+    after_first = Visit {
+      ..self,
+      earliest: first.rested(),
+      bookings: copy @bookings + [first],
+      bars: copy @bars,
+    }
+
     if after_first.arrange(minus(treatments, [treatment])) is some(later) { return [first] + later }
   }
 
@@ -92,6 +106,7 @@ fn Visit.first_opening(self, treatment: Treatment) -> Booking? {
     if start < @earliest { continue }
     for place in places {
       booking = Booking { guest: @guest, treatment, place, day: @day, start }
+      if is_barred(booking, @bars) { continue }
       objection = house_objection(booking, @bookings) else return booking
       if objection is :too_soon_again(_) | :day_full | :too_many_hot { return none }
     }

@@ -2,14 +2,15 @@ import random
 import ./fixtures { at, monday }
 
 test "a soak is put before its massage, whatever order they're asked in" {
-  visit = Visit(1, monday, 9 * 60 + 5, [at(9_00, :thermal, :sisi, guest: 2)])
+  visit = Visit(1, monday, 9 * 60 + 5, [at(9_00, :thermal, :sisi, guest: 2)], [])
   expect visit.arrange([:massage, :herbal])
     == [at(9_15, :herbal, :margit), at(10_00, :massage, :ilona)]
   expect visit.arrange([:massage, :mud]) is none
 }
 
 test "the therapist with less to do gets the massage" {
-  visit = Visit(1, monday, 0, [at(8_00, :thermal, :sisi), at(15_00, :massage, :ilona, guest: 2)])
+  visit =
+    Visit(1, monday, 0, [at(8_00, :thermal, :sisi), at(15_00, :massage, :ilona, guest: 2)], [])
   expect visit.arrange([:massage]) == [at(8_45, :massage, :bence)]
 }
 
@@ -44,7 +45,7 @@ test "a busy afternoon has room just when trying every slot finds some" (seed: u
   }
 
   earliest = start_of_slot(16 + rng.below(12))
-  choices = Visit(1, monday, earliest, bookings).choices(Treatment.all)
+  choices = Visit(1, monday, earliest, bookings, []).choices(Treatment.all)
   for _ in 0..8 {
     wanted = Treatment.all.filter(_ => rng.below(5) < 2)
     expect choices.has(wanted) == fits_somehow(wanted, earliest, bookings)

@@ -95,7 +95,8 @@ fn find_offer() -> Offer? {
 fn find_objection() -> Objection? {
   (place, start) = try find_slot()
   stretch = hand.shown.stretches.first_where(it => it.place == place and it.from <= start < it.to)
-  stretch?.objection else Objection.wrong_place
+    else return :wrong_place
+  stretch.objection
 }
 
 // What follows the pointer, until it's over an open slot and the preview takes over.

@@ -1,8 +1,11 @@
 // A guest's details while they're being typed, and what has to be true before they're saved.
 import time
 import unicode
-import ./rules/booking { Day }
-import ./rules/guest { FirstDay, Guest, Language, Package, Stay, StayDays, max_stay_days }
+import ./rules/absence { Outing }
+import ./rules/booking { Day, Quarter }
+import ./rules/guest {
+  FirstDay, Guest, Language, Package, Stay, StayDays, leaves_after_arriving, max_stay_days,
+}
 import ./words { date_of }
 
 pub data GuestDraft {
@@ -12,16 +15,29 @@ pub data GuestDraft {
   package: Package = :classic,
   arrival: time.Date?,
   days: Int? = Package.classic.usual_days,
+  arrives: Quarter? = none,
+  leaves: Quarter? = none,
+  outings: List<Outing> = [],
 }
 
 pub data Mistake { message: Text }
 
 pub fn draft_of(guest: Guest) -> GuestDraft {
-  Guest { name, room, package, stay, language } = guest
-  GuestDraft { name, room, language, package, arrival: date_of(stay.first_day), days: stay.days }
+  Guest { name, room, package, stay, language, arrives, leaves, outings } = guest
+  GuestDraft {
+    name,
+    room,
+    language,
+    package,
+    arrival: date_of(stay.first_day),
+    days: stay.days,
+    arrives,
+    leaves,
+    outings,
+  }
 }
 
-pub fn GuestDraft.stay(self) -> Stay {
+fn GuestDraft.stay(self) -> Stay {
   arrival = @arrival else fail Mistake { message: "Choose the first day." }
   first_day = FirstDay.of(arrival.day_number())
     else fail Mistake { message: "Check the first day's year." }
@@ -30,15 +46,26 @@ pub fn GuestDraft.stay(self) -> Stay {
   Stay { first_day, days }
 }
 
+// All that a forecast goes by. Any outings that are now outside the stay are dropped.
+pub fn GuestDraft.unnamed(self) -> Guest {
+  stay = @stay()
+  if not leaves_after_arriving(stay, @arrives, @leaves) {
+    fail Mistake { message: "A guest who stays one day has to leave after they arrive." }
+  }
+
+  outings = @outings.filter(it => stay.has(it.day))
+  Guest { name: "", room: "", package: @package, stay, arrives: @arrives, leaves: @leaves, outings }
+}
+
 // A new guest's stay can't be over before `ends_from`, which is none for one who's being corrected.
 pub fn GuestDraft.finish(self, ends_from: Day?) -> Guest {
   (name, room) = (unicode.trim(@name), unicode.trim(@room))
   if name.is_empty() { fail Mistake { message: "Give the guest's name." } }
   if room.is_empty() { fail Mistake { message: "Give the guest's room." } }
-  stay = @stay()
-  if ends_from is some(today) and stay.last_day() < today {
+  guest = @unnamed()
+  if ends_from is some(today) and guest.stay.last_day() < today {
     fail Mistake { message: "That stay is already over." }
   }
 
-  Guest { name, room, package: @package, stay, language: @language }
+  Guest { ..guest, name, room, language: @language }
 }

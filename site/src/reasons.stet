@@ -44,12 +44,18 @@ pub fn bar_text(bar: Bar) -> Text {
   match bar {
     :closure(it) =>
       "{it.place.label} is closed {span_text(it.hours.from, it.hours.to)}: {it.reason}."
+    :absence(:arrival(_, at)) => "The guest arrives at {time_text(at)}."
+    :absence(:outing(it)) => "The guest is on an outing {span_text(it.hours.from, it.hours.to)}."
+    :absence(:departure(_, at)) => "The guest leaves at {time_text(at)}."
   }
 }
 
 pub fn bar_label(bar: Bar) -> Text {
   match bar {
     :closure(it) => it.reason
+    :absence(:arrival(_, at)) => "Arrives {time_text(at)}"
+    :absence(:outing(_)) => "Outing"
+    :absence(:departure(_, at)) => "Leaves {time_text(at)}"
   }
 }
 

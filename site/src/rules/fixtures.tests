@@ -1,5 +1,6 @@
 // Short ways to write the guests and bookings that the rules' tests use.
 import json
+import ./absence { Outing }
 import ./booking { Booking, Now, Span }
 import ./closure { Closure, every_weekday }
 import ./guest { Guest, Package, Stay, StayDays }
@@ -46,6 +47,10 @@ pub const lunch = Closure {
   hours: hours(12_00, 13_00),
 }
 
+pub fn outing(from: Int, to: Int, day: Int = 0) -> Outing {
+  Outing { day: monday + day, hours: hours(from, to) }
+}
+
 // A closure for a single day.
 pub fn closed(place: Place, from: Int, to: Int, day: Int = 0) -> Closure {
   Closure {
@@ -90,3 +95,6 @@ pub fn fill_mud_room(edit spa: Spa, day: Int) {
     spa.book(at(hour * 100, :mud, :heviz, day: day, guest: other), dawn)
   }
 }
+
+// A backup from before there were closures and absences, exactly as that version wrote it.
+pub const backup_without_closures = `{"guests":[[1,{"name":"Anna Tóth","room":"12","package":"classic","stay":{"first_day":20878,"days":5},"language":"en"}]],"bookings":[{"guest":1,"treatment":"mud","place":"heviz","day":20878,"start":540,"is_used":false}],"next_guest":2}`

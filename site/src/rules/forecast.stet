@@ -6,7 +6,7 @@ import ./guest { Guest, bought }
 import ./house { Treatment, opening_time }
 import ./objection { are_too_close }
 import ./plan_lemmas { a_later_day_may_follow, far_bookings_are_no_obstacle, is_well_before }
-import ./promises { finds_place_open, may_join_in_turn }
+import ./promises { finds_guest_in, finds_place_open, may_join_in_turn }
 import ./slots { Request }
 import ./spa { Spa, are_paid_for, count_placed }
 import ./spread { Choice, are_choices, minus, spread }
@@ -81,8 +81,11 @@ fn look_ahead(
     result.unplaced.size + bookings.count(it => it.guest == id) == guest.package.size()
   }
 
-  claim if spa.guests.has(id) {
-    every it: Booking { is_barred(it, result.bars) or finds_place_open(it, closures) }
+  claim if spa.guests.get(id) is some(guest) {
+    every it: Booking {
+      is_barred(it, result.bars)
+        == not (finds_place_open(it, closures) and finds_guest_in(it, guest))
+    }
   }
 
   guest = spa.guests.get(id) else return Forecast { guest: id, now, bookings }
@@ -103,7 +106,7 @@ fn look_ahead(
 
   proof plan_lemmas.kinds_add_up(unplaced, bookings, id)
   days = guest.stay.all_days().filter(day => day >= now.day)
-  bars = closures.map(it => Bar.closure(it))
+  bars = closures.map(it => Bar.closure(it)) + guest.absences().map(it => Bar.absence(it))
   choices = days.map(day => visit_on(day, id, bookings, bars, now).choices(unplaced))
   Forecast { guest: id, now, bookings, bars, unplaced, days, choices }
 }

@@ -1,5 +1,6 @@
 import random
 import ./fixtures { all_missed, at, dawn, guest_with, monday, spa_with }
+import ./absence { Outing }
 import ./booking { Span, start_of_slot }
 import ./closure { every_weekday, weekday_of }
 import ./fit { fit_for }
@@ -117,13 +118,31 @@ fn random_closure(scene: Scene, edit rng: random.Rng) -> Closure {
   }
 }
 
-// Up to 40 guests, with any package. Half of the hotels have closures.
+// Gives a guest new times to arrive, go out and leave, or none.
+fn random_absences(guest: Guest, scene: Scene, edit rng: random.Rng) -> Guest {
+  (first, last) = (random_hours(scene, edit rng), random_hours(scene, edit rng))
+  leaves = if guest.stay.days == 1 { first.to } else { last.to }
+  outings = List.filled_by(rng.below(3), _ => Outing {
+    day: guest.stay.first_day + rng.below(guest.stay.days),
+    hours: random_hours(scene, edit rng),
+  })
+
+  Guest {
+    ..guest,
+    arrives: if rng.below(2) == 0 { none } else { some(first.from) },
+    leaves: if rng.below(2) == 0 { none } else { some(leaves) },
+    outings,
+  }
+}
+
+// Up to 40 guests, with any package. Half of the hotels have closures, and half have absences.
 fn random_hotel(scene: Scene, now: Now, edit rng: random.Rng) -> Spa {
   var spa = Spa()
   for _ in 0..rng.below(2) * rng.below(12) {
     spa.set_closure(none, random_closure(scene, edit rng))
   }
 
+  has_absences = rng.below(2) == 0
   for _ in 0..1 + rng.below(40) {
     stay = Stay {
       first_day: monday + rng.below(scene.arrival_days),
@@ -131,7 +150,8 @@ fn random_hotel(scene: Scene, now: Now, edit rng: random.Rng) -> Spa {
     }
 
     package = Package.all[rng.below(Package.all.size)]
-    guest = spa.check_in(Guest { ..guest_with(package, 1), stay })
+    whole = Guest { ..guest_with(package, 1), stay }
+    guest = spa.check_in(if has_absences { random_absences(whole, scene, edit rng) } else { whole })
 
     // Guest 1 has plenty left to place, and the others crowd the rooms.
     for _ in 0..rng.below(if guest == 1 { 12 } else { 60 }) {
@@ -181,12 +201,14 @@ test "in a busy hotel, a sale books all that fits, and gives the true cause of t
   scene = each(Scene.fortnight, Scene.last_rush)
   now = random_now(scene, edit rng)
   var spa = random_hotel(scene, now, edit rng)
-  guest = guest_with(Package.all[rng.below(Package.all.size)], 1 + rng.below(scene.longest_stay))
+  whole = guest_with(Package.all[rng.below(Package.all.size)], 1 + rng.below(scene.longest_stay))
+  guest = if rng.below(2) == 0 { random_absences(whole, scene, edit rng) } else { whole }
 
-  var trial = copy spa
+  var trial = copy spa, empty = Spa()
+  id_alone = empty.check_in(guest)
   id = trial.check_in(guest)
   fewest = fewest_left_over(trial, id, now)
-  fewest_alone = fewest_left_over(spa_with(guest.package, guest.stay.days), 1, now)
+  fewest_alone = fewest_left_over(empty, id_alone, now)
   told = fit_for(trial, id, now)
   expect (told.left_over, told.is_crowded_out) == (fewest, fewest_alone < fewest)
 

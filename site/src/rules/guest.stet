@@ -1,7 +1,9 @@
 // A guest, with their stay and the package that they bought.
 import json { Json }
-import ./booking { Day }
-import ./house { Treatment }
+import ./absence { Absence, Outing }
+import ./booking { Booking, Day, Quarter }
+import ./house { Treatment, closing_time, opening_time }
+import ./promises { finds_guest_in }
 
 pub const max_stay_days = 14
 
@@ -59,9 +61,41 @@ pub table Language | label: Str {
   de               | "Deutsch"
 }
 
-pub data Guest { name: Text, room: Text, package: Package, stay: Stay, language: Language = :en }
+// `arrives` is a time on the first day, and `leaves` on the last. With none, that day is whole.
+pub data Guest {
+  name: Text,
+  room: Text,
+  package: Package,
+  stay: Stay,
+  language: Language = :en,
+  arrives: Quarter? = none,
+  leaves: Quarter? = none,
+  outings: List<Outing> = [],
+} where leaves_after_arriving(stay, arrives, leaves) and outings.all(it => stay.has(it.day))
 
 pub Guest is Json
+
+pub fn leaves_after_arriving(stay: Stay, arrives: Quarter?, leaves: Quarter?) -> Bool {
+  stay.days > 1 or (arrives else opening_time) < (leaves else closing_time)
+}
+
+pub fn Guest.absences(self) -> List<Absence> {
+  claim every booking: Booking {
+    result.any(it => it.bars(booking)) == not finds_guest_in(booking, self)
+  }
+
+  var absences = @outings.map(it => Absence.outing(it))
+  if @arrives is some(at) { absences.push(:arrival(@stay.first_day, at)) }
+  if @leaves is some(at) { absences.push(:departure(@stay.last_day(), at)) }
+  absences
+}
+
+// The absence that a booking of this guest's would run into.
+pub fn Guest.absence_during(self, booking: Booking) -> Absence? {
+  claim (result is none) == finds_guest_in(booking, self)
+
+  @absences().first_where(it => it.bars(booking))
+}
 
 expect Package.all.map(package => package.size()) == [4, 10, 12, 16]
 

@@ -68,6 +68,7 @@ fn sets_that_fit(
         if (day, start) >= (now.day, now.minute)
             and finish(booking) + max(treatment.rest, treatment.cleaning) <= 17 * 60
             and not is_shut_out(spa, booking)
+            and not is_away(spa, booking)
             and not near.any(it => clash(it, booking)) {
           free.push(booking)
         }
@@ -103,6 +104,21 @@ fn is_shut_out(spa: Spa, booking: Booking) -> Bool {
     if not closure.weekdays.has(time.Date.from_day_number(day).weekday()) { continue }
     for minute in booking.start..finish(booking) + booking.treatment.cleaning by 15 {
       if closure.hours.from <= minute < closure.hours.to { return true }
+    }
+  }
+
+  false
+}
+
+// Goes through the quarter hours for which a booking needs its guest.
+fn is_away(spa: Spa, booking: Booking) -> Bool {
+  guest = spa.guests.get(booking.guest) else panic("there's no such guest")
+  day_of_stay = booking.day - guest.stay.first_day + 1
+  for minute in booking.start..finish(booking) + booking.treatment.rest by 15 {
+    if day_of_stay == 1 and minute < (guest.arrives else 0) { return true }
+    if day_of_stay == guest.stay.days and minute >= (guest.leaves else (17 * 60)) { return true }
+    if guest.outings.any(it => it.day == booking.day and it.hours.from <= minute < it.hours.to) {
+      return true
     }
   }
 

@@ -2,6 +2,7 @@
 // the code that keeps these promises, and is proved to agree with them.
 import ./booking { Booking, GuestId }
 import ./closure { Closure, weekday_of }
+import ./guest { Guest }
 import ./house { closing_time, cooling_minutes, is_given_at, max_hot_per_day, max_per_day }
 
 // A place is held through a treatment and its cleaning. The guest's rest plays no part.
@@ -26,6 +27,19 @@ pub spec fn avoids_closure(booking: Booking, closure: Closure) -> Bool {
 
 pub spec fn finds_place_open(booking: Booking, closures: [Closure]) -> Bool {
   every closure in closures { avoids_closure(booking, closure) }
+}
+
+// A guest is there for a treatment and its rest. The cleaning plays no part.
+pub spec fn finds_guest_in(booking: Booking, guest: Guest) -> Bool {
+  (if booking.day == guest.stay.first_day and guest.arrives is some(at) { at <= booking.start })
+    and (if booking.day == guest.stay.last_day() and guest.leaves is some(at) {
+      booking.rested() <= at
+    })
+    and every outing in guest.outings {
+      outing.day != booking.day
+        or booking.rested() <= outing.hours.from
+        or outing.hours.to <= booking.start
+    }
 }
 
 pub spec fn are_days_apart(a: Booking, b: Booking) -> Bool {

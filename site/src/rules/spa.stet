@@ -8,8 +8,8 @@ import ./house { Treatment, max_hot_per_day, max_per_day }
 import ./missed { Missed }
 import ./objection { Objection, house_objection, is_soak_before, lacks_soak, lacks_stamped_soak }
 import ./promises {
-  adds_no_cold_massage, are_in_order, are_within_daily_limits, can_be_given, finds_place_open,
-  go_together, may_join, may_stamp, may_unstamp,
+  adds_no_cold_massage, are_in_order, are_within_daily_limits, can_be_given, finds_guest_in,
+  finds_place_open, go_together, may_join, may_stamp, may_unstamp,
 }
 
 pub type Spa {
@@ -32,6 +32,10 @@ pub type Spa {
   claim are_paid_for(@bookings, @guests)
   // allow(slow-guard): As above.
   claim every booking in @bookings { finds_place_open(booking, @closures) }
+  // allow(slow-guard): As above.
+  claim every booking in @bookings {
+    if @guests.get(booking.guest) is some(guest) { finds_guest_in(booking, guest) }
+  }
   claim every id, _ in @guests { id < @next_guest }
   // This is about changes, since an older board may have a stamped massage with no stamped soak.
   claim every method { adds_no_cold_massage(old @bookings, @bookings) }
@@ -94,13 +98,27 @@ pub spec fn covers(guest: Guest, id: GuestId, bookings: [Booking]) -> Bool {
 // `seen` is the guest as they were when the change was begun, since another tab may have changed
 // them, or restored a board on which their number is someone else's.
 pub fn Spa.change_guest(edit self, id: GuestId, seen: Guest, guest: Guest) {
-  claim succeeds == ((old @guests).get(id) == seen and covers(guest, id, @bookings))
+  spec is_in = every it in old @bookings { it.guest != id or finds_guest_in(it, guest) }
+  claim succeeds == ((old @guests).get(id) == seen and covers(guest, id, @bookings) and is_in)
   claim if fails { identical(self, old self) } else { @guests.get(id) == guest }
   claim every other: GuestId {
     other == id or @guests.get(other) == (old @guests).get(other)
   }
 
-  claim @bookings == old @bookings
+  claim @bookings == old @bookings and identical(@closures, old @closures)
+
+  @refuse_unless_covered(id, seen, guest)
+  for booking in @bookings {
+    if booking.guest == id and guest.absence_during(booking) is some(absence) {
+      fail Objection.barred(:absence(absence))
+    }
+  }
+
+  @guests[id] = guest
+}
+
+pub fn Spa.refuse_unless_covered(self, id: GuestId, seen: Guest, guest: Guest) {
+  claim succeeds == (@guests.get(id) == seen and covers(guest, id, @bookings))
 
   if @guests.get(id) != seen { fail Objection.gone }
   for booking in @bookings {
@@ -110,8 +128,6 @@ pub fn Spa.change_guest(edit self, id: GuestId, seen: Guest, guest: Guest) {
       fail Objection.left_unpaid(booking)
     }
   }
-
-  @guests[id] = guest
 }
 
 // Forgets a guest, and all their bookings, if they're still as they were seen.
@@ -175,6 +191,7 @@ pub spec fn is_allowed(
     and not booking.is_used
     and not booking.is_before(now)
     and finds_place_open(booking, closures)
+    and finds_guest_in(booking, guest)
     and may_join(booking, others)
 }
 
@@ -192,6 +209,7 @@ pub fn objection_to(
   if not guest.stay.has(booking.day) { return :outside_stay }
   if booking.is_before(now) { return :in_the_past }
   if closures.first_where(it => it.bars(booking)) is some(it) { return :barred(:closure(it)) }
+  if guest.absence_during(booking) is some(it) { return :barred(:absence(it)) }
   placed = count_placed(others, booking.guest, booking.treatment)
   if placed >= bought(guest.package, booking.treatment) { return :none_left }
   house_objection(booking, others)

@@ -1,4 +1,7 @@
-import ./fixtures { all_missed, at, dawn, earlier_backup, guest_with, monday, spa_with, stamped }
+import ./fixtures {
+  all_missed, at, backup_without_closures, dawn, earlier_backup, guest_with, monday, spa_with,
+  stamped,
+}
 import ./tally { Tally, package_tally, tally }
 
 const noon = Now { day: monday, minute: 12 * 60 }
@@ -163,4 +166,10 @@ test "saved text is refused for any one rule that it breaks" {
 
 test "saved text that would give a new guest someone else's number isn't read" {
   expect json.try_decode<Spa>(saved_with([]).replace(`"next_guest":3`, `"next_guest":2`)) is none
+}
+
+test "a board from before closures and absences is read with none, and with whole days" {
+  spa = json.decode<Spa>(backup_without_closures)
+  expect spa == spa_with(:classic, 5, [at(9_00, :mud, :heviz)])
+  expect spa.closures.is_empty() and spa.guests.all((_, guest) => guest.absences().is_empty())
 }

@@ -7,7 +7,7 @@ import ../guest_draft { GuestDraft, Mistake, draft_of }
 import ../preference { Preference }
 import ../reasons { reason }
 import ../rules/fit { Fit, fit_for }
-import ../rules/guest { Guest, Language, Package, Stay, bought }
+import ../rules/guest { Guest, Language, Package, bought }
 import ../rules/objection { Objection }
 import ../rules/tally { package_tally }
 import ../selection
@@ -173,11 +173,10 @@ fn contents(package: Package) -> Text {
 
 // Says whether the package would fit before it's sold, given everyone else's bookings.
 view FitNote(seen: Entry?, draft: GuestDraft) {
-  live stay: Stay? = some(draft.stay()) catch _ { none }
-  live trial = @stay.map(it => Guest { name: "", room: "", package: draft.package, stay: it })
+  live trial: Guest? = some(draft.unnamed()) catch _ { none }
   live outlook = if @trial is some(guest) { trial_fit(seen, guest) } else { none }
 
-  if @stay is some(stay) and @outlook is some(fit) {
+  if @trial?.stay is some(stay) and @outlook is some(fit) {
     fits = fit.left_over == 0
     <p class="alert fit-note" class.success={fits} class.warning={not fits} role="status">
       if fits {

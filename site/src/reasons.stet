@@ -26,6 +26,13 @@ pub fn reason(objection: Objection) -> Text {
     :none_left => "The package has none of those left."
     :already_used => "That treatment has been used."
     :already_started(_) => "That treatment has started."
+    :cannot_lift(name, booking) => {
+      when = "{time_text(booking.start)} on {short_day(booking.day)}"
+      why = if booking.is_used { "has been used" } else { "has started" }
+      "{name}'s {name_of(booking.treatment)} at {when} is in the way, and it {why}."
+    }
+    :needs_yes(_) =>
+      "The bookings that are in the way have changed, so nothing was saved. Try again."
     :not_started => "That treatment hasn't started yet."
     :needs_stamped_soak => "Stamp the soak first. A massage needs a stamped soak earlier that day."
     :strands_stamped_massage =>

@@ -75,6 +75,21 @@ pub fn spa_with(package: Package, days: StayDays, bookings: [Booking] = []) -> S
   spa
 }
 
+// Anna and Clara have classic cures from Monday to Friday, and Béla a weekend soak in two days.
+pub fn three_guests(bookings: [Booking]) -> Spa {
+  var spa = spa_with(:classic, 5)
+  _ = spa.check_in(Guest { ..guest_with(:weekend, 2), name: "Béla Papp", room: "7", language: :hu })
+  _ = spa.check_in(Guest {
+    ..guest_with(:classic, 5),
+    name: "Clara Roth",
+    room: "31",
+    language: :de,
+  })
+
+  for booking in bookings { spa.book(booking, dawn) }
+  spa
+}
+
 pub fn stamped(booking: Booking) -> Booking { Booking { ..booking, is_used: true } }
 
 pub fn all_missed(bookings: [Booking]) -> Missed {

@@ -1,4 +1,5 @@
 // The house's rules, as the reason why a booking can't be made.
+import ./amendment { Move }
 import ./bar { Bar }
 import ./booking { Booking }
 import ./house {
@@ -24,6 +25,8 @@ pub type Objection =
   | none_left
   | already_used
   | already_started(Booking)
+  | cannot_lift(name: Text, booking: Booking)
+  | needs_yes(List<Move>)
   | not_started
   | needs_stamped_soak
   | strands_stamped_massage

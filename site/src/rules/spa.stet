@@ -1,6 +1,7 @@
 // The guests, their bookings and the closures. Only this file can change them, so no handler can
 // break a claim.
 import json { Json }
+import ./amendment { Amendment }
 import ./booking { Booking, Day, GuestId, Now }
 import ./closure { Closure }
 import ./guest { Guest, bought }
@@ -117,7 +118,7 @@ pub fn Spa.change_guest(edit self, id: GuestId, seen: Guest, guest: Guest) {
   @guests[id] = guest
 }
 
-pub fn Spa.refuse_unless_covered(self, id: GuestId, seen: Guest, guest: Guest) {
+fn Spa.refuse_unless_covered(self, id: GuestId, seen: Guest, guest: Guest) {
   claim succeeds == (@guests.get(id) == seen and covers(guest, id, @bookings))
 
   if @guests.get(id) != seen { fail Objection.gone }
@@ -174,6 +175,35 @@ pub fn Spa.remove_closure(edit self, seen: Closure) {
 
   position = @closures.find(seen) else fail Objection.gone
   _ = @closures.remove(position)
+}
+
+// Makes an amendment, once the bookings that are in its way have gone back to their packages. It
+// returns those, in order of day, time and lane.
+pub fn Spa.make_way(edit self, amendment: Amendment, now: Now) -> List<Booking> {
+  // This goes by every booking, so that lifting some can't let a package shrink past them.
+  if amendment is :change_guest(id, seen, guest) { @refuse_unless_covered(id, seen, guest) }
+  lifted = @lift(amendment, now)
+  match amendment {
+    :close(seen, closure) => @set_closure(seen, closure)
+    :change_guest(id, seen, guest) => @change_guest(id, seen, guest)
+  }
+
+  lifted
+}
+
+fn Spa.lift(edit self, amendment: Amendment, now: Now) -> List<Booking> {
+  clear = @bookings.filter(it => not amendment.bars(it))
+  if clear.size == @bookings.size { return [] }
+  lifted = @bookings
+    .filter(it => amendment.bars(it) or lacks_soak(it, clear))
+    .sorted_by(it => (it.day, it.start, Int(it.place)))
+  if lifted.first_where(it => it.is_used or it.has_started(now)) is some(booking) {
+    guest = @guests.get(booking.guest) else panic("a booking has no guest")
+    fail Objection.cannot_lift(guest.name, booking)
+  }
+
+  @bookings = clear.filter(it => not lacks_soak(it, clear))
+  lifted
 }
 
 // Whether every rule lets this booking be made beside the others.

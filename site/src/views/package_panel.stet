@@ -49,7 +49,7 @@ pub view PackagePanel(entry: Entry) {
     if @total.unplaced > selection.left_over { <PlanMenu guest={entry.id}/> }
   </section>
   if @is_editing {
-    <GuestForm key={entry.id} entry={entry} on.close={@is_editing = false}/>
+    <GuestForm key={entry.id} entry={copy entry} on.close={@is_editing = false}/>
   }
 }
 

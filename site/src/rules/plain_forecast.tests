@@ -2,7 +2,8 @@
 // rules, and shares only the house's tables with the real one. Keep it that way.
 import time
 import ./booking { Booking, Now }
-import ./guest { bought }
+import ./closure { Closure }
+import ./guest { Guest, bought }
 import ./house { Place, Treatment, is_given_at }
 import ./spa { Spa }
 
@@ -58,6 +59,7 @@ fn sets_that_fit(
   day: Int,
   now: Now,
 ) -> List<List<Treatment>> {
+  staying = spa.guests.get(guest) else panic("there's no such guest")
   near = spa.bookings.filter(it => it.day == day or it.guest == guest)
   var free = List<Booking>(), sets: List<List<Treatment>> = [[]]
   for treatment in Treatment.all.filter(it => left.has(it)) {
@@ -67,8 +69,8 @@ fn sets_that_fit(
         booking = Booking { guest, treatment, place, day, start }
         if (day, start) >= (now.day, now.minute)
             and finish(booking) + max(treatment.rest, treatment.cleaning) <= 17 * 60
-            and not is_shut_out(spa, booking)
-            and not is_away(spa, booking)
+            and not is_shut_out(spa.closures, booking)
+            and not is_away(staying, booking)
             and not near.any(it => clash(it, booking)) {
           free.push(booking)
         }
@@ -96,9 +98,9 @@ fn fits(set: [Treatment], free: [Booking], own: List<Booking>) -> Bool {
 }
 
 // Goes through the quarter hours for which a booking needs its place.
-fn is_shut_out(spa: Spa, booking: Booking) -> Bool {
+pub fn is_shut_out(closures: [Closure], booking: Booking) -> Bool {
   day = booking.day
-  for closure in spa.closures {
+  for closure in closures {
     if closure.place != booking.place or day < closure.first_day { continue }
     if closure.last_day is some(last_day) and day > last_day { continue }
     if not closure.weekdays.has(time.Date.from_day_number(day).weekday()) { continue }
@@ -111,8 +113,7 @@ fn is_shut_out(spa: Spa, booking: Booking) -> Bool {
 }
 
 // Goes through the quarter hours for which a booking needs its guest.
-fn is_away(spa: Spa, booking: Booking) -> Bool {
-  guest = spa.guests.get(booking.guest) else panic("there's no such guest")
+pub fn is_away(guest: Guest, booking: Booking) -> Bool {
   day_of_stay = booking.day - guest.stay.first_day + 1
   for minute in booking.start..finish(booking) + booking.treatment.rest by 15 {
     if day_of_stay == 1 and minute < (guest.arrives else 0) { return true }
@@ -125,7 +126,7 @@ fn is_away(spa: Spa, booking: Booking) -> Bool {
   false
 }
 
-fn clash(a: Booking, b: Booking) -> Bool {
+pub fn clash(a: Booking, b: Booking) -> Bool {
   if (a.day, a.start) > (b.day, b.start) { return clash(b, a) }
   is_repeat = a.guest == b.guest and a.treatment == b.treatment
   if a.day != b.day {
@@ -139,6 +140,6 @@ fn clash(a: Booking, b: Booking) -> Bool {
     or (a.guest == b.guest and is_hot(a.treatment) and is_hot(b.treatment) and gap < 120)
 }
 
-fn finish(booking: Booking) -> Int { booking.start + booking.treatment.minutes }
-fn is_hot(treatment: Treatment) -> Bool { treatment is :thermal | :herbal | :mud }
-fn is_soak(treatment: Treatment) -> Bool { treatment is :thermal | :herbal | :carbonic }
+pub fn finish(booking: Booking) -> Int { booking.start + booking.treatment.minutes }
+pub fn is_hot(treatment: Treatment) -> Bool { treatment is :thermal | :herbal | :mud }
+pub fn is_soak(treatment: Treatment) -> Bool { treatment is :thermal | :herbal | :carbonic }

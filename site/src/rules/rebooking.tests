@@ -1,7 +1,12 @@
+import json
+import random
 import ./closure { Closure }
 import ./fit { fit_for }
 import ./fixtures { at, closed, guest_with, minute_of, monday, outing, stamped, three_guests }
+import ./guest { Stay }
+import ./hotels { Scene, random_absences, random_closure, random_hotel, random_now }
 import ./house { Place }
+import ./plain_rebooking { House, plain_rebooking }
 import ./tally { Tally, package_tally }
 
 fn monday_at(clock: Int) -> Now { Now { day: monday, minute: minute_of(clock) } }
@@ -135,4 +140,75 @@ test "a change is made only with a yes to the list as it now stands" {
 
   amend(edit spa, amendment, listed, nine)
   expect spa.bookings == [at(9_30, :mud, :heviz)] and spa.closures == [closed(:heviz, 10_30, 12_00)]
+}
+
+// A new or changed closure, or new absences for a guest whose stay may grow too.
+fn random_amendment(spa: Spa, scene: Scene, edit rng: random.Rng) -> Amendment {
+  if rng.below(2) == 0 {
+    return :close(copy spa.closures.get(rng.below(12)), random_closure(scene, edit rng))
+  }
+
+  id = 1 + rng.below(spa.guests.size)
+  seen = spa.guests.get(id) else panic("there's no such guest")
+  longer = Guest {
+    ..seen,
+    stay: Stay { ..seen.stay, days: min(seen.stay.days + rng.below(2), 14) },
+  }
+
+  :change_guest(id, seen, random_absences(longer, scene, edit rng))
+}
+
+fn amended(spa: Spa, amendment: Amendment) -> House {
+  var house = House {
+    guests: copy spa.guests,
+    closures: copy spa.closures,
+    bookings: copy spa.bookings,
+  }
+
+  match amendment {
+    :close(none, closure) => house.closures.push(closure)
+    :close(some(seen), closure) =>
+      house.closures[spa.closures.find(seen) else panic("it's gone")] = closure
+    :change_guest(id, _, guest) => house.guests[id] = guest
+  }
+
+  house
+}
+
+test "in a busy hotel, rebooking does what following its steps by hand does" (seed: u32) {
+  set_time_limit(120s)
+
+  var rng = random.new(seed)
+  scene = each(Scene.fortnight, Scene.last_rush)
+  now = Now { day: monday - rng.below(2), minute: random_now(scene, edit rng).minute }
+  var spa = random_hotel(scene, now, edit rng)
+  for _ in 0..6 {
+    amendment = random_amendment(spa, scene, edit rng)
+    var house = amended(spa, amendment)
+    match plain_rebooking(edit house, now) {
+      :refused(booking) => {
+        name = copy (spa.guests.get(booking.guest) else panic("there's no such guest")).name
+        refusal: Objection? = {
+          _ = rebook(spa, amendment, now)
+          none
+        } catch objection {
+          some(objection)
+        }
+
+        expect refusal == :cannot_lift(name, booking)
+      }
+      :listed(list) => {
+        moves = rebook(spa, amendment, now).moves
+        expect moves.map(it => (it.from, it.to)).sorted_by(it => it.1 is none) == list
+        amend(edit spa, amendment, moves, now)
+        expect House {
+          guests: copy spa.guests,
+          closures: copy spa.closures,
+          bookings: copy spa.bookings,
+        } == house
+
+        expect json.try_decode<Spa>(json.encode(spa)) == spa
+      }
+    }
+  }
 }

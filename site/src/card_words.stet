@@ -1,4 +1,5 @@
 // The words on a daily card. They follow each guest's language, and not the receptionist's.
+import ./rules/absence { Absence }
 import ./rules/booking { Day }
 import ./rules/guest { Language, Stay }
 import ./rules/house { Place, Treatment }
@@ -17,6 +18,14 @@ pub fn title(language: Language) -> Text {
 }
 
 pub fn rest(language: Language) -> Text { pick(language, "Rest", "Pihenő", "Nachruhe") }
+
+pub fn absence_name(language: Language, absence: Absence) -> Text {
+  match absence {
+    :arrival(_, _) => pick(language, "Arrival", "Érkezés", "Anreise")
+    :outing(_) => pick(language, "Outing", "Kirándulás", "Ausflug")
+    :departure(_, _) => pick(language, "Departure", "Elutazás", "Abreise")
+  }
+}
 
 pub fn free_day(language: Language) -> Text {
   pick(

@@ -77,6 +77,18 @@
 .tail.cleaning { background: repeating-linear-gradient(135deg, var(--line) 0 1.5px, var(--sheet) 0 5px) }
 .tail.rest { background: color-mix(in oklab, var(--gold) 42%, var(--sheet)); color: var(--foreground); font-style: italic }
 
+.barred {
+  display: grid;
+  place-content: safe center;
+  margin: 1px 0;
+  overflow: hidden;
+  background: repeating-linear-gradient(45deg, var(--line) 0 4px, color-mix(in oklab, var(--line) 45%, var(--sheet)) 0 8px);
+  font-weight: 600;
+  text-align: center;
+  overflow-wrap: anywhere;
+}
+.barred span { padding: 0 3px; border-radius: 3px; background: var(--sheet) }
+
 .block-menu { font-size: 0.875rem }
 .block-menu strong { display: block; color: var(--foreground) }
 .block-menu p { max-width: 17rem; margin: 0; padding: 0.4rem 0.5rem; color: var(--muted-foreground); font-size: 0.8rem; line-height: 1.3 }

@@ -20,7 +20,8 @@
 .day-card ol { flex: 1; margin: 0 0 0.6rem; padding: 0; list-style: none }
 .day-card li { display: grid; grid-template-columns: 4.6rem minmax(0, 1fr) auto; align-items: center; gap: 0.4rem; margin: 0; font-size: 0.85rem; line-height: 1.2 }
 .day-card li[data-treatment] { padding: 0.45rem 0 0.3rem }
-.day-card li + li[data-treatment] { border-top: 1px dotted var(--gold) }
+.day-card .absence-line { padding: 0.45rem 0 }
+.day-card li + li:is([data-treatment], .absence-line) { border-top: 1px dotted var(--gold) }
 .day-card li small { display: block; color: var(--muted-foreground); font-size: 0.75rem }
 .day-card .when { font-size: 0.76rem; font-variant-numeric: tabular-nums; white-space: nowrap }
 .day-card .rest-line { padding-bottom: 0.45rem; color: var(--muted-foreground); font-style: italic }

@@ -12,6 +12,14 @@ pub fn Bar.is_on(self, day: Day) -> Bool {
   }
 }
 
+// From when to when, on a day that it's on.
+pub fn Bar.minutes(self) -> (Int, Int) {
+  match self {
+    :closure(closure) => (closure.hours.from, closure.hours.to)
+    :absence(absence) => absence.minutes()
+  }
+}
+
 pub fn Bar.bars(self, booking: Booking) -> Bool {
   match self {
     :closure(closure) => closure.bars(booking)

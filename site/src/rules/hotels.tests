@@ -10,8 +10,8 @@ import ./spa { Spa }
 
 // Over a fortnight it's the days that run short. In a last rush, single slots decide what fits.
 pub table Scene | arrival_days: Int | longest_stay: Int | first_slot: Int {
-  fortnight | 3                 | 14                | 0
-  last_rush | 1                 | 2                 | 22
+  fortnight     | 3                 | 14                | 0
+  last_rush     | 1                 | 2                 | 22
 }
 
 fn random_start(scene: Scene, edit rng: random.Rng) -> Int {

@@ -34,7 +34,9 @@ pub fn plain_rebooking(edit house: House, now: Now) -> Outcome {
   :listed(list + lifted.map(it => (it, none)))
 }
 
-fn keep_time(house: House, booking: Booking, _now: Now) -> Booking? { in_some_place(house, booking) }
+fn keep_time(house: House, booking: Booking, _now: Now) -> Booking? {
+  in_some_place(house, booking)
+}
 
 // Works outward from the old day, and within each day from the old time.
 fn nearest(house: House, booking: Booking, now: Now) -> Booking? {
@@ -65,8 +67,8 @@ fn in_some_place(house: House, booking: Booking) -> Booking? {
 fn is_open(house: House, booking: Booking) -> Bool {
   treatment = booking.treatment
   if not is_given_at(treatment, booking.place) or is_barred(house, booking) { return false }
-  that_day = house.bookings.filter(it => it.guest == booking.guest and it.day == booking.day)
-    + [booking]
+  that_day =
+    house.bookings.filter(it => it.guest == booking.guest and it.day == booking.day) + [booking]
   finish(booking) + max(treatment.rest, treatment.cleaning) <= 17 * 60
     and that_day.size <= 3
     and that_day.count(it => is_hot(it.treatment)) <= 2
@@ -80,7 +82,9 @@ fn is_barred(house: House, booking: Booking) -> Bool {
 
 fn is_cold(house: House, booking: Booking) -> Bool {
   booking.treatment == :massage and not house.bookings.any(it => {
-    (it.guest, it.day) == (booking.guest, booking.day) and is_soak(it.treatment) and it.start < booking.start
+    (it.guest, it.day) == (booking.guest, booking.day)
+      and is_soak(it.treatment)
+      and it.start < booking.start
   })
 }
 

@@ -2,10 +2,12 @@
 import ../clock
 import ../desk { Entry }
 import ../hand
+import ../rules/bar { Bar }
 import ../rules/booking { Booking }
 import ../rules/house { Place, closing_time, is_given_at, opening_time, slot_minutes }
 import ../selection
 import ../words { span_text, time_text }
+import ./barred_hours { BarredHours }
 import ./block { Block }
 import ./carry
 import ./open_slots { Stretches, Offers, Preview }
@@ -48,6 +50,7 @@ view GuestLane(entry: Entry) {
     </header>
     <div class="track">
       <TimeGone/>
+      <BarredHours bars={entry.guest.absences().map(it => Bar.absence(it))}/>
       for booking in @bookings if booking.guest == entry.id key (booking.day, booking.start) {
         <Block booking={booking} title={booking.treatment.label} lane="guest"/>
         <Tail kind="rest" from={booking.end()} to={booking.rested()}/>
@@ -71,6 +74,9 @@ view PlaceLane(place: Place) {
     <header><strong>{place.label}</strong><small>{place.kind}</small></header>
     <div class="track">
       <TimeGone/>
+      <BarredHours
+        bars={desk.spa.closures.filter(it => it.place == place).map(it => Bar.closure(it))}
+      />
       <Stretches place={place}/>
       for booking in @bookings if booking.place == place key (booking.day, booking.start) {
         guest = desk.spa.guests.get(booking.guest) else continue

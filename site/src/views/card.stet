@@ -3,10 +3,12 @@ import icons { Icon }
 import ../card_words
 import ../clock
 import ../desk { Entry }
+import ../rules/absence { Absence }
+import ../rules/agenda { agenda }
 import ../rules/booking { Booking, Day }
-import ../rules/guest { Guest }
+import ../rules/guest { Guest, Language }
 import ../selection
-import ../words { name_of, span_text }
+import ../words { name_of, span_text, time_text }
 import ./day_bar { DayBar }
 import ./treatment_icon { TreatmentIcon }
 
@@ -36,7 +38,7 @@ pub view CardPanel(entry: Entry) {
 }
 
 view Card(entry: Entry, day: Day) {
-  live bookings = desk.spa.day_of(entry.id, day)
+  live items = agenda(desk.spa, entry.id, day)
 
   guest = entry.guest
   language = guest.language
@@ -48,10 +50,15 @@ view Card(entry: Entry, day: Day) {
       <p>{card_words.full_date(language, day)}</p>
     </header>
     <ol>
-      for booking in @bookings key (booking.day, booking.start) {
-        <Lines booking={booking} guest={guest}/>
+      for i, item in @items key (day, if item is :treatment(it) { it.start } else { -i }) {
+        match item {
+          :treatment(booking) => <Lines booking={booking} guest={guest}/>
+          :absence(absence) => <AbsenceLine absence={absence} language={language}/>
+        }
       }
-      if @bookings.is_empty() { <li class="free-day">{card_words.free_day(language)}</li> }
+      if @items.all(it => it is :absence(_)) {
+        <li class="free-day">{card_words.free_day(language)}</li>
+      }
     </ol>
     <footer>
       <span>{card_words.room(language, guest.room)}</span>
@@ -59,6 +66,18 @@ view Card(entry: Entry, day: Day) {
       <span>{card_words.day_of_stay(language, guest.stay, day)}</span>
     </footer>
   </article>
+}
+
+view AbsenceLine(absence: Absence, language: Language) {
+  <li class="absence-line">
+    <span class="when">
+      match absence {
+        :arrival(_, at) | :departure(_, at) => "{time_text(at)}"
+        :outing(outing) => "{span_text(outing.hours.from, outing.hours.to)}"
+      }
+    </span>
+    <span class="what">{card_words.absence_name(language, absence)}</span>
+  </li>
 }
 
 view Lines(booking: Booking, guest: Guest) {

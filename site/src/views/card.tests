@@ -1,6 +1,7 @@
 import test_tabs { css, wait }
-import ../pages { open_with, sum }
-import ../rules/fixtures { at }
+import ../pages { open_spa, open_with, sum }
+import ../rules/fixtures { at, guest_with, outing, spa_with }
+import ../rules/guest { Language }
 
 with test_tabs
 
@@ -48,4 +49,25 @@ test "a printout has the card and not the board" {
   expect tab.is_visible(css(".board"))
   tab.set_printing(true)
   expect tab.is_visible(css(".day-card")) and not tab.is_visible(css(".board"))
+}
+
+test "a card has its guest's absences among the treatments, in their language" {
+  (language, words) = each(
+    (Language.en, "Arrival, Mud pack, Rest, Outing, Carbonic bath, Rest, Departure"),
+    (Language.hu, "Érkezés, Iszappakolás, Pihenő, Kirándulás, Szénsavas fürdő, Pihenő, Elutazás"),
+    (Language.de, "Anreise, Schlammpackung, Nachruhe, Ausflug, Kohlensäurebad, Nachruhe, Abreise"),
+  )
+  var spa = spa_with(:classic, 1, [at(14_00, :carbonic, :gellert), at(10_00, :mud, :heviz)])
+  anna = guest_with(:classic, 1)
+  spa.change_guest(1, anna, Guest {
+    ..anna,
+    language,
+    arrives: 10 * 60,
+    leaves: 15 * 60,
+    outings: [outing(12_00, 13_00)],
+  })
+
+  tab = open_spa(spa)
+  expect tab.texts(css(".day-card .what")).join(", ") == words
+  expect tab.texts(css(".absence-line .when")) == ["10:00", "12:00–13:00", "15:00"]
 }

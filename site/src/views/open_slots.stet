@@ -121,8 +121,14 @@ fn outcome(left_over: Int) -> Text {
   "Leaves too few days: {treatments_text(left_over)} won't fit."
 }
 
-// The reason that closes the longest stretch, looking at the time that's still to come first.
+// The reason that closes the longest stretch, looking at the time that's still to come first. If
+// that's a closure or an absence, the reason for the rest of the day follows it.
 fn main_reason(stretches: [Stretch]) -> Text {
   longest = stretches.max_by(it => (it.objection != :in_the_past, it.to - it.from)) else return ""
+  others = stretches.filter(it => it.objection is not :barred(_) | :in_the_past)
+  if longest.objection is :barred(_) and not others.is_empty() {
+    return "{reason(longest.objection)} {main_reason(others)}"
+  }
+
   reason(longest.objection)
 }

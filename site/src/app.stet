@@ -9,8 +9,10 @@ import widgets/tooltips
 import ./clock
 import ./desk
 import ./hand
+import ./question
 import ./rules/forecast
 import ./rules/missed
+import ./rules/rebooking
 import ./rules/slots
 import ./rules/spa
 import ./sample
@@ -18,8 +20,10 @@ import ./selection { Screen }
 import ./views/board_menu { BoardMenu }
 import ./views/card { CardsScreen }
 import ./views/carry
+import ./views/closure_list { ClosureList }
 import ./views/house_rules { HouseRules }
 import ./views/ledger { Ledger }
+import ./views/rebooking_question { RebookingQuestion }
 import ./views/workspace { Workspace }
 
 // The released page works from any folder.
@@ -39,7 +43,13 @@ claim before spa.Spa.set_used(_, _, _, now) {
 }
 
 // Nothing is booked or moved in any other way.
-claim never uses spa.Spa.book except [slots.take_slot, forecast.plan_the_rest, sample.sample_spa]
+claim never uses spa.Spa.book except [
+  slots.take_slot,
+  forecast.plan_the_rest,
+  rebooking.rebook,
+  sample.sample_spa,
+]
+
 claim never uses spa.Spa.move except [slots.take_slot]
 
 // Whether a treatment has started is judged by the time now when it's returned too.
@@ -49,6 +59,13 @@ claim before spa.Spa.take_back(_, _, now) { clock.read_clock() returned now }
 claim before missed.Missed.add(_, booking) {
   desk.ask_if_missed(booking) returned true and dialog.confirm returned true
 }
+
+// A rebooking goes by the time now, and by no list but the one that has just had a yes.
+claim before rebooking.amend(_, _, agreed, now) {
+  clock.read_clock() returned now and (agreed.is_empty() or last question.ask(agreed) returned true)
+}
+
+claim never uses spa.Spa.make_way except [rebooking.amend]
 
 // Only these save, and neither writes over work of another tab's that this one hasn't seen.
 claim never uses Storage.set except [desk.save, desk.move_earlier_board]
@@ -98,10 +115,12 @@ view Page() {
           :board => <Workspace/>
           :cards => <CardsScreen/>
           :guests => <Ledger/>
+          :closures => <ClosureList/>
           :rules => <HouseRules/>
         }
       </tabs.Panel>
     </main>
+    <RebookingQuestion/>
     <dialog.ConfirmDialog/>
     <toasts.ToastList/>
     <tooltips.Tooltips/>

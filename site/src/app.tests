@@ -63,7 +63,7 @@ test "every screen fits a phone, where a tap brings the slots into view" {
   tab.add_touch_screen()
   tab.resize(390, 800)
   tab.visit("/")
-  for screen in ["Cards", "Guests", "House rules", "Board"] {
+  for screen in ["Cards", "Guests", "Closures", "House rules", "Board"] {
     tab.tap(css("[role=tab]", text: screen))
     expect not tab.overflows_horizontally(css("html"))
   }

@@ -7,12 +7,16 @@ import extra/undo
 import widgets/dialog
 import widgets/toasts
 import ./clock
+import ./question
 import ./reasons { reason }
+import ./rules/amendment { Amendment, Move }
 import ./rules/booking { Booking, GuestId, Now }
+import ./rules/closure { Closure }
 import ./rules/forecast
 import ./rules/guest { Guest }
 import ./rules/missed { Missed }
 import ./rules/objection { Objection }
+import ./rules/rebooking
 import ./rules/slots { Request }
 import ./rules/spa { Spa }
 import ./rules/tally { Tally, package_tally }
@@ -190,6 +194,30 @@ pub fn check_in(guest: Guest) -> GuestId { change((spa, _) => spa.check_in(guest
 pub fn check_in_and_plan(guest: Guest, from: Int) -> GuestId {
   change((spa, now) => forecast.check_in_and_plan(edit spa, guest, from, now))
 }
+
+// Returns false after a no. Each yes is tried on the board and the clock as they are by then.
+pub fn amend(amendment: Amendment) -> Bool {
+  var moves = try_amendment(amendment, []) else return true
+  var round = 1
+  loop {
+    if not await question.ask(moves, round) { return false }
+    moves = try_amendment(amendment, moves) else return true
+    round += 1
+  }
+}
+
+// Makes the change if `agreed` is just what it would move, and otherwise returns the list to ask
+// about. An empty one is no question, so that's left as a refusal.
+fn try_amendment(amendment: Amendment, agreed: [Move]) -> List<Move>? {
+  change((spa, now) => rebooking.amend(edit spa, amendment, agreed, now)) catch objection {
+    if objection is :needs_yes(moves) and not moves.is_empty() { return moves }
+    fail objection
+  }
+
+  none
+}
+
+pub fn remove_closure(seen: Closure) -> Bool { attempt((spa, _) => spa.remove_closure(seen)) }
 
 pub fn change_guest(seen: Entry, guest: Guest) {
   change((spa, _) => spa.change_guest(seen.id, seen.guest, guest))

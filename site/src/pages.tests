@@ -56,3 +56,26 @@ pub fn guest_day(tab: BrowserTab) -> List<Text> {
   times = tab.texts(css(".guest-lane .chosen span"))
   List.filled_by(names.size, i => "{names[i]} {times[i]}")
 }
+
+pub fn show_screen(tab: BrowserTab, name: Str) { tab.click(css("[role=tab]", text: name)) }
+
+// Fills in a closure for one day of March, and presses Save.
+pub fn close_place(tab: BrowserTab, place: Str, day: Int, from: Str = "08:00", to: Str = "17:00") {
+  show_screen(tab, "Closures")
+  tab.click("Close a place")
+  tab.type("Place", place)
+  tab.type("Reason", "Repairs")
+  for field in ["First day", "Last day, if any"] { tab.type(field, "2027-03-{day.zero_pad(2)}") }
+  tab.type("From", from)
+  tab.type("To", to)
+  tab.click("Save")
+}
+
+// The rows of the list that a rebooking asks about.
+pub fn listed(tab: BrowserTab) -> List<Text> {
+  tab.texts(css(".rebooking tbody :is(td, th)")).chunks(5).map(row => row.join(" | "))
+}
+
+pub fn saved_spa(tab: BrowserTab) -> Spa {
+  json.try_decode<Spa>(saved_text(tab)) else panic("the saved board can't be read")
+}

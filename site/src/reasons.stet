@@ -31,8 +31,7 @@ pub fn reason(objection: Objection) -> Text {
       why = if booking.is_used { "has been used" } else { "has started" }
       "{name}'s {name_of(booking.treatment)} at {when} is in the way, and it {why}."
     }
-    :needs_yes(_) =>
-      "The bookings that are in the way have changed, so nothing was saved. Try again."
+    :needs_yes(_) => "The list was out of date, so nothing has changed. Save again to go ahead."
     :not_started => "That treatment hasn't started yet."
     :needs_stamped_soak => "Stamp the soak first. A massage needs a stamped soak earlier that day."
     :strands_stamped_massage =>

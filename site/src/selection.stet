@@ -8,6 +8,7 @@ pub table Screen | label: Str {
   board          | "Board"
   cards          | "Cards"
   guests         | "Guests"
+  closures       | "Closures"
   rules          | "House rules"
 }
 

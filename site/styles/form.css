@@ -1,12 +1,18 @@
 .guest-form { width: 46rem }
-.guest-form h2 { font-size: 1.4rem }
-.guest-form footer { justify-content: end }
+.closure-form { width: 34rem }
+.rebooking { width: 56rem }
+:is(.guest-form, .closure-form, .rebooking) h2 { font-size: 1.4rem }
+:is(.guest-form, .closure-form, .rebooking) footer { justify-content: end }
 .guest-form footer .danger { margin-inline-end: auto }
 
 .fields { display: flex; flex-wrap: wrap; gap: 0.75rem }
 .fields > * { flex: 1 1 7rem; min-width: 0 }
 .fields > :first-child { flex: 2 1 10rem }
 .fields > .time-of-day { flex-basis: 16rem }
+
+.closure-form .fields > * { flex: 1 1 10rem }
+.closure-actions { display: inline-flex; gap: 0.5rem }
+.weekdays { display: flex; flex-wrap: wrap; gap: 0.25rem 1rem }
 
 .packages { display: grid; grid-template-columns: repeat(auto-fit, minmax(min(16rem, 100%), 1fr)); gap: 0.5rem; align-items: stretch }
 .packages label { align-items: start; width: auto; padding: 0.6rem 0.7rem; border: 1px solid var(--line); border-radius: 0.6rem; font-size: 0.85rem; cursor: pointer }

@@ -17,7 +17,8 @@
   main { padding-inline: 0.75rem }
   .masthead { column-gap: 0; padding-inline: 0.75rem }
   .masthead h1 { font-size: 1.1rem }
-  .masthead [role=tablist] { order: 1; width: 100%; justify-content: space-between }
+  .masthead [role=tablist] { order: 1; gap: 0; width: 100%; justify-content: space-between }
+  .masthead [role=tab] { padding-inline: 0.55rem }
   .tools { --gap: 0px }
   .workspace { grid-template: "guests" "package" "day" "card" / minmax(0, 1fr) }
   .guest-list { grid-template-columns: auto minmax(0, 1fr) }

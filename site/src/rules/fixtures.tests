@@ -90,6 +90,18 @@ pub fn three_guests(bookings: [Booking]) -> Spa {
   spa
 }
 
+// On Tuesday, Ilona has Anna at 10:00 and Béla at 11:00, and Bence has Clara at 10:00.
+pub fn two_massages_with_ilona() -> Spa {
+  three_guests([
+    at(9_15, :thermal, :sisi, day: 1),
+    at(10_00, :massage, :ilona, day: 1),
+    at(8_00, :thermal, :margit, day: 1, guest: 2),
+    at(11_00, :massage, :ilona, day: 1, guest: 2),
+    at(8_00, :thermal, :gellert, day: 1, guest: 3),
+    at(10_00, :massage, :bence, day: 1, guest: 3),
+  ])
+}
+
 pub fn stamped(booking: Booking) -> Booking { Booking { ..booking, is_used: true } }
 
 pub fn all_missed(bookings: [Booking]) -> Missed {

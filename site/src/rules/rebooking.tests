@@ -2,7 +2,9 @@ import json
 import random
 import ./closure { Closure }
 import ./fit { fit_for }
-import ./fixtures { at, closed, guest_with, minute_of, monday, outing, stamped, three_guests }
+import ./fixtures {
+  at, closed, guest_with, minute_of, monday, outing, stamped, three_guests, two_massages_with_ilona,
+}
 import ./guest { Stay }
 import ./hotels { Scene, random_absences, random_closure, random_hotel, random_now }
 import ./house { Place }
@@ -28,15 +30,7 @@ fn new_slots(spa: Spa, amendment: Amendment, now: Now = nine) -> List<Booking?> 
 test "those that can keep their time go first, and the others take the nearest that's left" {
   (annas, belas) =
     (at(10_00, :massage, :ilona, day: 1), at(11_00, :massage, :ilona, day: 1, guest: 2))
-  spa = three_guests([
-    at(9_15, :thermal, :sisi, day: 1),
-    annas,
-    at(8_00, :thermal, :margit, day: 1, guest: 2),
-    belas,
-    at(8_00, :thermal, :gellert, day: 1, guest: 3),
-    at(10_00, :massage, :bence, day: 1, guest: 3),
-  ])
-  expect rebook(spa, close(:ilona, 8_00, 17_00, day: 1), nine).moves == [
+  expect rebook(two_massages_with_ilona(), close(:ilona, 8_00, 17_00, day: 1), nine).moves == [
     Move { name: "Béla Papp", room: "7", from: belas, to: Booking { ..belas, place: :bence } },
     Move { name: "Anna Tóth", room: "12", from: annas, to: at(12_00, :massage, :bence, day: 1) },
   ]

@@ -10,6 +10,7 @@ import ./clock
 import ./desk
 import ./hand
 import ./question
+import ./rules/fit
 import ./rules/forecast
 import ./rules/missed
 import ./rules/rebooking
@@ -65,7 +66,7 @@ claim before rebooking.amend(_, _, agreed, now) {
   clock.read_clock() returned now and (agreed.is_empty() or last question.ask(agreed) returned true)
 }
 
-claim never uses spa.Spa.make_way except [rebooking.amend]
+claim never uses spa.Spa.make_way except [rebooking.amend, fit.fit_if_changed]
 
 // Only these save, and neither writes over work of another tab's that this one hasn't seen.
 claim never uses Storage.set except [desk.save, desk.move_earlier_board]

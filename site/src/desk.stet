@@ -219,8 +219,8 @@ fn try_amendment(amendment: Amendment, agreed: [Move]) -> List<Move>? {
 
 pub fn remove_closure(seen: Closure) -> Bool { attempt((spa, _) => spa.remove_closure(seen)) }
 
-pub fn change_guest(seen: Entry, guest: Guest) {
-  change((spa, _) => spa.change_guest(seen.id, seen.guest, guest))
+pub fn change_guest(seen: Entry, guest: Guest) -> Bool {
+  await amend(:change_guest(seen.id, seen.guest, guest))
 }
 
 // `counted` is how many of the guest's treatments the receptionist agreed to give up.

@@ -1,4 +1,4 @@
-.guest-form { width: 46rem }
+.guest-form { width: 50rem }
 .closure-form { width: 34rem }
 .rebooking { width: 56rem }
 :is(.guest-form, .closure-form, .rebooking) h2 { font-size: 1.4rem }
@@ -6,7 +6,7 @@
 .guest-form footer .danger { margin-inline-end: auto }
 
 .fields { display: flex; flex-wrap: wrap; gap: 0.75rem }
-.fields > * { flex: 1 1 7rem; min-width: 0 }
+.fields > * { flex: 1 1 5.5rem; min-width: 0 }
 .fields > :first-child { flex: 2 1 10rem }
 .fields > .time-of-day { flex-basis: 16rem }
 

@@ -1,6 +1,8 @@
 // How the rest of a guest's package fits their stay, and what the other guests have to do with it.
 import ./booking { Day, GuestId, Now }
 import ./forecast { Forecast }
+import ./guest { Guest }
+import ./rebooking { rebook }
 import ./spa { Spa }
 import ./tally { package_tally }
 
@@ -15,6 +17,11 @@ pub fn fit_for(spa: Spa, id: GuestId, now: Now) -> Fit {
     is_crowded_out: left_over > 0 and Forecast.alone(spa, id, now).left_over() < left_over,
     rivals: count_rivals(spa, id, now.day),
   }
+}
+
+// How it would fit after a change to the guest, and any rebooking that their absences call for.
+pub fn fit_if_changed(spa: Spa, id: GuestId, seen: Guest, guest: Guest, now: Now) -> Fit {
+  fit_for(rebook(spa, :change_guest(id, seen, guest), now).spa, id, now)
 }
 
 fn count_rivals(spa: Spa, id: GuestId, today: Day) -> Int {

@@ -6,12 +6,13 @@ import ../desk { Entry }
 import ../guest_draft { GuestDraft, Mistake, draft_of }
 import ../preference { Preference }
 import ../reasons { reason }
-import ../rules/fit { Fit, fit_for }
+import ../rules/fit { Fit, fit_for, fit_if_changed }
 import ../rules/guest { Guest, Language, Package, bought }
 import ../rules/objection { Objection }
 import ../rules/tally { package_tally }
 import ../selection
 import ../words { date_of, name_of, shortfall_text, stay_text, treatments_text, with_rivals }
+import ./quarter_options { QuarterOptions }
 
 // `entry` is none for a new guest. A click outside does nothing, so it can't lose what was typed.
 pub view GuestForm(entry: Entry?, on.close) {
@@ -23,10 +24,12 @@ pub view GuestForm(entry: Entry?, on.close) {
   var preference = Preference.late_morning
   var problem: Text? = none
 
-  fn submit(handle: EventHandle) {
+  action submit(handle: EventHandle) {
+    skip if running
+
     pressed = browser.event_of(handle)?.as<SubmitEvent>()?.submitter
     plan_for = if pressed?.id == "plain-check-in" { none } else { some(@preference) }
-    save(@seen, @draft, plan_for) catch failure {
+    is_saved = (await save(@seen, @draft, plan_for)) catch failure {
       @problem = match failure {
         Mistake(mistake) => mistake.message
         Objection(objection) => reason(objection)
@@ -35,7 +38,7 @@ pub view GuestForm(entry: Entry?, on.close) {
       return
     }
 
-    on.close()
+    if is_saved { await on.close() }
   }
 
   action remove(known: Entry) {
@@ -65,6 +68,12 @@ pub view GuestForm(entry: Entry?, on.close) {
       <div class="fields">
         <label>"Name" <input autofocus autocomplete="off" value={edit @draft.name}/></label>
         <label>"Room" <input autocomplete="off" value={edit @draft.room}/></label>
+        <label>
+          "Card language"
+          <select value={edit @draft.language}>
+            for language in Language.all { <option value={language.name}>{language.label}</option> }
+          </select>
+        </label>
       </div>
       <PackagePicker
         chosen={@draft.package}
@@ -80,10 +89,12 @@ pub view GuestForm(entry: Entry?, on.close) {
           <input inputmode="numeric" value={edit @draft.days} on.input={@are_days_chosen = true}/>
         </label>
         <label>
-          "Card language"
-          <select value={edit @draft.language}>
-            for language in Language.all { <option value={language.name}>{language.label}</option> }
-          </select>
+          "Arrives at"
+          <select value={edit @draft.arrives}><option value=""></option><QuarterOptions/></select>
+        </label>
+        <label>
+          "Leaves at"
+          <select value={edit @draft.leaves}><option value=""></option><QuarterOptions/></select>
         </label>
         if entry is none {
           <label class="time-of-day">
@@ -117,15 +128,18 @@ pub view GuestForm(entry: Entry?, on.close) {
   </dialog.AlertDialog>
 }
 
-fn save(seen: Entry?, draft: GuestDraft, plan_for: Preference?) {
+// Returns false after a no to the rebooking that it would take.
+fn save(seen: Entry?, draft: GuestDraft, plan_for: Preference?) -> Bool {
   if seen is some(known) {
-    desk.change_guest(known, draft.finish(none))
+    if not await desk.change_guest(known, draft.finish(none)) { return false }
     selection.show_guest(known.id)
   } else if plan_for is some(preference) {
     check_in_and_plan(draft.finish(clock.now.day), preference)
   } else {
     selection.show_guest(desk.check_in(draft.finish(clock.now.day)))
   }
+
+  true
 }
 
 fn check_in_and_plan(guest: Guest, preference: Preference) {
@@ -189,8 +203,11 @@ view FitNote(seen: Entry?, draft: GuestDraft) {
 }
 
 fn trial_fit(seen: Entry?, guest: Guest) -> Fit? {
+  if seen is some(known) {
+    return fit_if_changed(desk.spa, known.id, known.guest, guest, clock.now) catch _ { return none }
+  }
+
   var trial = copy desk.spa
-  known = seen else Entry { id: trial.check_in(guest) catch _ { return none }, guest }
-  trial.change_guest(known.id, known.guest, guest) catch _ { return none }
-  fit_for(trial, known.id, clock.now)
+  id = trial.check_in(guest) catch _ { return none }
+  fit_for(trial, id, clock.now)
 }

@@ -1,7 +1,9 @@
 import json
 import test_tabs { BrowserTab, css }
-import ../pages { guest_day, open_spa, open_with, save_text, saved_text, stamp, sum }
-import ../rules/fixtures { at, fill_mud_room, spa_with }
+import ../pages {
+  guest_day, listed, open_spa, open_with, save_text, saved_spa, saved_text, stamp, sum,
+}
+import ../rules/fixtures { at, fill_mud_room, spa_with, three_guests }
 
 with test_tabs
 
@@ -228,4 +230,62 @@ test "a board that has run out of guest numbers refuses a check-in" {
   tab.type("Room", "301")
   tab.click("Check in")
   expect tab.is_visible("This board has no guest numbers left.") and tab.count(css(".guest")) == 2
+}
+
+test "the forecast and the plan go by when the guest arrives and leaves" {
+  set_time_limit(120s)
+
+  tab = open_spa(three_guests([]))
+  begin_check_in(tab, days: 2)
+  tab.click("Weekend soak")
+  tab.type("Arrives at", "14:00")
+  (leaves, note, counts) = each(
+    ("11:00", "Too few days: 1 treatment won't fit in Mar 1 – Mar 2.", "0 3 1 4"),
+    ("11:15", "The package fits in Mar 1 – Mar 2.", "0 4 0 4"),
+  )
+  tab.type("Leaves at", leaves)
+  expect tab.has_text(css(".fit-note"), note)
+  tab.click("Check in and plan")
+  expect sum(tab) == counts
+  expect tab.texts(css(".day-card .when"))[..2] == ["14:00", "14:00–14:30"]
+  tab.click("Next day")
+  expect tab.texts(css(".day-card .when")).all(it => it[it.size - 5..] <= leaves)
+  expect tab.texts(css(".day-card .what")).last() == "Departure"
+}
+
+test "a one-day guest has to leave after arriving" {
+  tab = open_with([])
+  begin_check_in(tab, days: 1)
+  tab.type("Arrives at", "14:00")
+  tab.type("Leaves at", each("14:00", "11:00"))
+  tab.click("Check in")
+  expect tab.is_visible("A guest who stays one day has to leave after they arrive.")
+  tab.type("Leaves at", "14:15")
+  tab.click("Check in")
+  expect tab.count(css(".guest")) == 3
+}
+
+test "an earlier leaving time rebooks after a yes, and a blank one moves nothing" {
+  tab = open_spa(three_guests([0, 2, 4].map(day => at(10_00, :mud, :heviz, day: day))))
+  before = saved_text(tab)
+  tab.click("Change guest")
+  tab.type("Leaves at", "09:15")
+  expect tab.is_visible("Too few days: 1 treatment won't fit in Mar 1 – Mar 5.")
+  tab.type("Leaves at", "11:00")
+  expect tab.has_text(css(".fit-note"), "The package fits")
+  for target in ["Save", "No"] { tab.click(target) }
+  expect saved_text(tab) == before and tab.value("Leaves at") == "660"
+
+  tab.click("Save")
+  expect listed(tab)
+    == ["Anna Tóth | 12 | Mud pack | Fri Mar 5, 10:00, Hévíz | Fri Mar 5, 09:30, Hévíz"]
+  tab.click("Yes")
+  moved = saved_spa(tab).bookings
+  expect moved[2] == at(9_30, :mud, :heviz, day: 4)
+
+  tab.reload()
+  tab.click("Change guest")
+  tab.type("Leaves at", "")
+  tab.click("Save")
+  expect saved_spa(tab).bookings == moved and saved_spa(tab).guests == three_guests([]).guests
 }

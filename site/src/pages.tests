@@ -71,6 +71,12 @@ pub fn close_place(tab: BrowserTab, place: Str, day: Int, from: Str = "08:00", t
   tab.click("Save")
 }
 
+pub fn add_outing(tab: BrowserTab, day: Str, from: Str, to: Str) {
+  tab.click("Add an outing")
+  for (field, typed) in [("Day", day), ("From", from), ("To", to)] { tab.type(field, typed) }
+  tab.click("Save")
+}
+
 // The rows of the list that a rebooking asks about.
 pub fn listed(tab: BrowserTab) -> List<Text> {
   tab.texts(css(".rebooking tbody :is(td, th)")).chunks(5).map(row => row.join(" | "))

@@ -18,6 +18,8 @@ pub fn weekday(day: Day) -> Text { locale.date(date_of(day), :short_weekday) }
 
 pub fn short_day(day: Day) -> Text { locale.date(date_of(day), :month_and_day) }
 
+pub fn dated_weekday(day: Day) -> Text { "{weekday(day)} {short_day(day)}" }
+
 pub fn stay_text(stay: Stay) -> Text {
   if stay.days == 1 { return short_day(stay.first_day) }
   "{short_day(stay.first_day)} – {short_day(stay.last_day())}"

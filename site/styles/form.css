@@ -1,9 +1,9 @@
 .guest-form { width: 50rem }
-.closure-form { width: 34rem }
+.closure-form, .outing-form { width: 34rem }
 .rebooking { width: 56rem }
-:is(.guest-form, .closure-form, .rebooking) h2 { font-size: 1.4rem }
-:is(.guest-form, .closure-form, .rebooking) footer { justify-content: end }
-.guest-form footer .danger { margin-inline-end: auto }
+:is(.guest-form, .closure-form, .outing-form, .rebooking) h2 { font-size: 1.4rem }
+:is(.guest-form, .closure-form, .outing-form, .rebooking) footer { justify-content: end }
+:is(.guest-form, .outing-form) footer .danger { margin-inline-end: auto }
 
 .fields { display: flex; flex-wrap: wrap; gap: 0.75rem }
 .fields > * { flex: 1 1 5.5rem; min-width: 0 }

@@ -76,3 +76,6 @@
 
 .outlook { display: flex; align-items: center; gap: 0.4rem; color: var(--good); font-weight: 600 }
 .outlook.bad { color: var(--bad) }
+
+.outings { display: grid; margin: -0.25rem -0.5rem -0.5rem }
+.outings > button { justify-content: start }

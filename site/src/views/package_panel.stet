@@ -15,6 +15,7 @@ import ./carry
 import ./guest_form { GuestForm }
 import ./guest_list { Pips }
 import ./open_slots
+import ./outings { Outings }
 import ./treatment_icon { TreatmentIcon }
 
 pub view PackagePanel(entry: Entry) {
@@ -47,6 +48,7 @@ pub view PackagePanel(entry: Entry) {
     </ul>
     <Outlook unplaced={@total.unplaced} fit={selection.outlook}/>
     if @total.unplaced > selection.left_over { <PlanMenu guest={entry.id}/> }
+    <Outings entry={entry}/>
   </section>
   if @is_editing {
     <GuestForm key={entry.id} entry={copy entry} on.close={@is_editing = false}/>

@@ -5,7 +5,7 @@ import widgets/dialog
 import ../question
 import ../rules/amendment { Move }
 import ../rules/booking { Booking }
-import ../words { short_day, time_text, weekday }
+import ../words { dated_weekday, time_text }
 
 // A new list gets a new dialog, so that a double press of Yes can't accept it unread.
 pub view RebookingQuestion() {
@@ -38,7 +38,7 @@ fn line_for(position: Int, move: Move) -> Line {
 
 // A closure can reach over many weeks, so a weekday alone won't do.
 fn dated_slot(booking: Booking) -> Text {
-  "{weekday(booking.day)} {short_day(booking.day)}, {time_text(booking.start)}, {booking.place.label}"
+  "{dated_weekday(booking.day)}, {time_text(booking.start)}, {booking.place.label}"
 }
 
 view Asking(moves: List<Move>, is_again: Bool) {

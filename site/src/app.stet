@@ -21,6 +21,7 @@ import ./selection { Screen }
 import ./views/board_menu { BoardMenu }
 import ./views/card { CardsScreen }
 import ./views/carry
+import ./views/changed_cards { ChangedCards }
 import ./views/closure_list { ClosureList }
 import ./views/house_rules { HouseRules }
 import ./views/ledger { Ledger }
@@ -122,6 +123,7 @@ view Page() {
       </tabs.Panel>
     </main>
     <RebookingQuestion/>
+    <ChangedCards/>
     <dialog.ConfirmDialog/>
     <toasts.ToastList/>
     <tooltips.Tooltips/>

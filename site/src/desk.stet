@@ -9,6 +9,7 @@ import widgets/toasts
 import ./clock
 import ./question
 import ./reasons { reason }
+import ./rules/agenda { CardId }
 import ./rules/amendment { Amendment, Move }
 import ./rules/booking { Booking, GuestId, Now }
 import ./rules/closure { Closure }
@@ -195,6 +196,11 @@ pub fn check_in_and_plan(guest: Guest, from: Int) -> GuestId {
   change((spa, now) => forecast.check_in_and_plan(edit spa, guest, from, now))
 }
 
+// The cards that the last rebooking changed, for as long as they're offered for printing.
+pub var changed_cards = List<CardId>()
+
+pub fn forget_changed_cards() { @changed_cards = [] }
+
 // Returns false after a no. Each yes is tried on the board and the clock as they are by then.
 pub fn amend(amendment: Amendment) -> Bool {
   var moves = try_amendment(amendment, []) else return true
@@ -209,9 +215,18 @@ pub fn amend(amendment: Amendment) -> Bool {
 // Makes the change if `agreed` is just what it would move, and otherwise returns the list to ask
 // about. An empty one is no question, so that's left as a refusal.
 fn try_amendment(amendment: Amendment, agreed: [Move]) -> List<Move>? {
-  change((spa, now) => rebooking.amend(edit spa, amendment, agreed, now)) catch objection {
+  cards = change((spa, now) => {
+    before = copy spa
+    rebooking.amend(edit spa, amendment, agreed, now)
+    agenda.changed_cards(before, spa, agreed, now.day)
+  }) catch objection {
     if objection is :needs_yes(moves) and not moves.is_empty() { return moves }
     fail objection
+  }
+
+  @changed_cards = cards
+  if not agreed.is_empty() {
+    announce("Changed {agreed.size.with_noun("booking", "bookings")}.", kind: :success)
   }
 
   none

@@ -77,6 +77,11 @@ pub fn add_outing(tab: BrowserTab, day: Str, from: Str, to: Str) {
   tab.click("Save")
 }
 
+// Says yes to a rebooking, and prints nothing.
+pub fn accept_list(tab: BrowserTab) {
+  for target in ["Yes", "Close"] { tab.click(target) }
+}
+
 // The rows of the list that a rebooking asks about.
 pub fn listed(tab: BrowserTab) -> List<Text> {
   tab.texts(css(".rebooking tbody :is(td, th)")).chunks(5).map(row => row.join(" | "))

@@ -1,4 +1,5 @@
 .day-cards { display: grid; grid-template-columns: repeat(auto-fill, minmax(min(18rem, 100%), 1fr)); gap: 1.25rem; margin-top: 1rem }
+.changed-cards h2 { font-size: 1.4rem }
 .card-panel { display: grid; grid-template-columns: minmax(0, 1fr); gap: 0.4rem }
 
 .day-card {

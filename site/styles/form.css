@@ -1,6 +1,6 @@
 .guest-form { width: 50rem }
 .closure-form, .outing-form { width: 34rem }
-.rebooking { width: 56rem }
+.rebooking, .changed-cards { width: 56rem }
 :is(.guest-form, .closure-form, .outing-form, .rebooking) h2 { font-size: 1.4rem }
 :is(.guest-form, .closure-form, .outing-form, .rebooking) footer { justify-content: end }
 :is(.guest-form, .outing-form) footer .danger { margin-inline-end: auto }

@@ -36,7 +36,9 @@
   html, body { background: none }
   main { padding: 0 }
   .workspace { display: block }
-  .masthead, .unsaved, .guest-list, .package, .day, .day-bar, .card-panel > button { display: none }
+  .masthead, .unsaved, .guest-list, .package, .day, .day-bar, .card-panel > button, .changed-cards > header { display: none }
+  .app:has(.changed-cards) > main { display: none }
+  .changed-cards { width: auto; padding: 0 }
   .day-cards { display: flex; flex-wrap: wrap; gap: 5mm; margin: 0 }
   .day-card { width: 85mm; min-height: 85mm; box-shadow: none; break-inside: avoid }
 }

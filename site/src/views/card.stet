@@ -37,7 +37,7 @@ pub view CardPanel(entry: Entry) {
   </div>
 }
 
-view Card(entry: Entry, day: Day) {
+pub view Card(entry: Entry, day: Day) {
   live items = agenda(desk.spa, entry.id, day)
 
   guest = entry.guest

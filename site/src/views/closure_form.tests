@@ -1,6 +1,8 @@
 import json
 import test_tabs { BrowserTab, css }
-import ../pages { close_place, listed, open_spa, save_text, saved_spa, saved_text, show_screen }
+import ../pages {
+  accept_list, close_place, listed, open_spa, save_text, saved_spa, saved_text, show_screen,
+}
 import ../rules/fixtures { at, closed, lunch, three_guests }
 import ../rules/spa { Spa }
 
@@ -74,12 +76,10 @@ test "a changed closure rebooks, and removing it moves nothing back" {
   tab.click("Save")
   expect listed(tab)
     == ["Anna Tóth | 12 | Massage | Mon Mar 1, 13:00, Ilona | Mon Mar 1, 13:00, Bence"]
-  tab.click("Yes")
+  accept_list(tab)
   changed = saved_spa(tab)
   expect changed.closures.map(it => it.hours.to) == [13 * 60 + 15]
 
-  tab.reload()
-  show_screen(tab, "Closures")
   tab.click("Remove Ilona's closure for Lunch")
   expect saved_spa(tab).closures.is_empty() and saved_spa(tab).bookings == changed.bookings
   tab.click("Undo")

@@ -1,7 +1,7 @@
 import json
 import test_tabs { BrowserTab, css }
 import ../pages {
-  guest_day, listed, open_spa, open_with, save_text, saved_spa, saved_text, stamp, sum,
+  accept_list, guest_day, listed, open_spa, open_with, save_text, saved_spa, saved_text, stamp, sum,
 }
 import ../rules/fixtures { at, fill_mud_room, spa_with, three_guests }
 
@@ -279,11 +279,10 @@ test "an earlier leaving time rebooks after a yes, and a blank one moves nothing
   tab.click("Save")
   expect listed(tab)
     == ["Anna Tóth | 12 | Mud pack | Fri Mar 5, 10:00, Hévíz | Fri Mar 5, 09:30, Hévíz"]
-  tab.click("Yes")
+  accept_list(tab)
   moved = saved_spa(tab).bookings
   expect moved[2] == at(9_30, :mud, :heviz, day: 4)
 
-  tab.reload()
   tab.click("Change guest")
   tab.type("Leaves at", "")
   tab.click("Save")

@@ -1,6 +1,6 @@
 import json
 import test_tabs { BrowserTab, css, wait }
-import ../pages { add_outing, listed, open_spa, save_text, saved_spa, saved_text, sum }
+import ../pages { accept_list, add_outing, listed, open_spa, save_text, saved_spa, saved_text, sum }
 import ../rules/fixtures { at, guest_with, three_guests }
 
 with test_tabs
@@ -31,8 +31,7 @@ test "an outing for a whole day returns its mud pack, and removing it moves noth
   add_outing(tab, "Wed Mar 3", "08:00", "17:00")
   expect listed(tab)
     == ["Anna Tóth | 12 | Mud pack | Wed Mar 3, 10:00, Hévíz | Back to the package"]
-  tab.click("Yes")
-  tab.reload()
+  accept_list(tab)
   expect sum(tab) == "0 2 8 10" and tab.is_visible("Too few days: 1 treatment won't fit.")
 
   for target in ["Change the outing on Wed Mar 3, 08:00–17:00", "Remove outing"] {

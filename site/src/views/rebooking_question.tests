@@ -1,8 +1,8 @@
 import json
 import test_tabs { BrowserTab, css, open_tab, wait }
 import ../pages {
-  choose_guest, close_place, listed, open_spa, pick, save_text, saved_spa, saved_text, show_screen,
-  sum,
+  accept_list, choose_guest, close_place, listed, open_spa, pick, save_text, saved_spa, saved_text,
+  show_screen, sum,
 }
 import ../rules/fixtures { at, closed, guest_with, three_guests, two_massages_with_ilona }
 import ../rules/guest { Guest }
@@ -28,7 +28,7 @@ test "the bookings that would move are listed, a no changes nothing, and a yes i
   expect saved_text(tab) == before and tab.is_disabled("Undo")
 
   close_place(tab, "Ilona", 2)
-  tab.click("Yes")
+  accept_list(tab)
   after = saved_spa(tab)
   expect after.closures == [closed(:ilona, 8_00, 17_00, day: 1)] and after.bookings.size == 6
   expect after.bookings[4..]
@@ -42,7 +42,7 @@ test "a mud pack with no slot returns to its package, and fits again once the cl
   close_place(tab, "Hévíz", 3)
   expect listed(tab)
     == ["Anna Tóth | 12 | Mud pack | Wed Mar 3, 10:00, Hévíz | Back to the package"]
-  tab.click("Yes")
+  accept_list(tab)
   show_screen(tab, "Board")
   expect sum(tab) == "0 2 8 10" and tab.is_visible("Too few free slots: 1 treatment won't fit.")
 

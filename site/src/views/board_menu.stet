@@ -40,8 +40,10 @@ action replace_board(spa: Spa, verb: Text) {
 
   seen = copy desk.spa
   count = seen.guests.size
-  detail = "This removes {count.with_noun("guest", "guests")} and their bookings."
-  if count == 0
+  closures = seen.closures.size
+  also = if closures > 0 { ", and {closures.with_noun("closure", "closures")}" } else { "" }
+  detail = "This removes {count.with_noun("guest", "guests")} and their bookings{also}."
+  if (count == 0 and closures == 0)
       or await dialog.confirm(
         "{verb} the board?",
         detail: detail,

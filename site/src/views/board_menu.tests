@@ -1,6 +1,8 @@
 import test_tabs { css }
-import ../pages { guest_day, open_with, save_text, saved_text, sum }
-import ../rules/fixtures { at, earlier_backup, stamped }
+import ../pages { guest_day, open_spa, open_with, save_text, saved_spa, saved_text, sum }
+import ../rules/fixtures {
+  at, backup_without_closures, closed, earlier_backup, lunch, spa_with, stamped,
+}
 
 with test_tabs
 
@@ -80,4 +82,43 @@ test "a backup of a board that can't be read has its saved text, until a new boa
   if not is_reopened { tab.click("Replace") }
   for target in ["More", "Download a backup"] { tab.click(target) }
   expect json.decode<Spa>(tab.downloads()[1].body).guests.size == 11
+}
+
+test "a board that has only closures isn't cleared without a question" {
+  var spa = Spa()
+  spa.set_closure(none, lunch)
+  tab = open_spa(spa)
+  for target in ["More", "Clear the board"] { tab.click(target) }
+  expect tab.is_visible("This removes 0 guests and their bookings, and 1 closure.")
+  tab.click("Clear")
+  expect saved_spa(tab) == Spa()
+}
+
+test "a backup has the closures, and can't be restored if one overlaps a cleaning" {
+  var spa = spa_with(:classic, 5, [at(9_00, :mud, :heviz)])
+  spa.set_closure(none, closed(:heviz, 10_00, 12_00))
+  tab = open_spa(spa)
+  for target in ["More", "Download a backup", "More", "Clear the board", "Clear"] {
+    tab.click(target)
+  }
+
+  backup = tab.downloads()[0].text()
+  tab.add_file("bad.json", "application/json", backup.replace(`"from":600`, `"from":585`).bytes)
+  tab.add_file("good.json", "application/json", backup.bytes)
+  for target in ["More", "Restore a backup"] { tab.click(target) }
+  tab.type("Backup file", "bad.json")
+  expect tab.is_visible("That file isn't a backup, or it breaks a house rule.")
+  tab.type("Backup file", "good.json")
+  expect saved_spa(tab) == spa and tab.texts(css(".barred")) == ["Repairs"]
+}
+
+test "a backup from before closures and absences is restored with none" {
+  var spa = spa_with(:grand, 10)
+  spa.set_closure(none, lunch)
+  tab = open_spa(spa)
+  tab.add_file("earlier.json", "application/json", backup_without_closures.bytes)
+  for target in ["More", "Restore a backup"] { tab.click(target) }
+  tab.type("Backup file", "earlier.json")
+  tab.click("Replace")
+  expect guest_day(tab) == ["Mud pack 09:00"] and tab.count(css(".barred, .absence-line")) == 0
 }

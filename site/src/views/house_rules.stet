@@ -5,6 +5,7 @@ import extra/data_table { column }
 import ../rules/house {
   Treatment, closing_time, cooling_minutes, max_hot_per_day, max_per_day, opening_time,
 }
+import ../rules/rebooking { notice_minutes }
 import ../words { name_of, time_text }
 import ./treatment_icon { TreatmentIcon }
 
@@ -29,6 +30,15 @@ pub view HouseRules() {
       </Rule>
       <Rule icon={icons.clock} title="Keep the hours">
         "The baths open at {time_text(opening_time)}. Treatments, rests and cleaning are all over by {time_text(closing_time)}."
+      </Rule>
+      <Rule icon={icons.door_closed} title="A closure holds the room">
+        "No treatment or cleaning runs into a closure, though a guest may rest through one. Close a place under Closures, with a reason, its days and weekdays, and the hours. A booking may end just as a closure begins, or begin as it ends."
+      </Rule>
+      <Rule icon={icons.footprints} title="An absence holds the guest">
+        "No treatment or rest comes before a guest arrives, after they leave or during an outing, though the cleaning may. The guest form has the times to arrive and leave, and outings are under the guest's package."
+      </Rule>
+      <Rule icon={icons.calendar_sync} title="What's in the way is rebooked">
+        "It keeps its time if another place is free. Otherwise it takes the nearest open slot that's at least {notice_minutes} minutes off, or returns to its package, and so does a massage that loses its soak. You see the list first. If one is used or has started, the change is refused."
       </Rule>
     </ul>
     <div class="panel"><Timings/></div>

@@ -10,3 +10,11 @@ test "the rules are given with the figures that the board goes by" with test_tab
   ]
   expect tab.texts(css("tbody td, tbody th"))[20..25] == ["Mud pack", "Hévíz", "30", "60", "30"]
 }
+
+test "closures, absences and rebooking are explained" with test_tabs {
+  tab = open_with([])
+  tab.click("House rules")
+  expect tab.texts(css(".house-rules h3"))[6..]
+    == ["A closure holds the room", "An absence holds the guest", "What's in the way is rebooked"]
+  expect tab.texts(css(".house-rules p"))[8].contains("at least 30 minutes off")
+}

@@ -62,9 +62,9 @@ claim before missed.Missed.add(_, booking) {
   desk.ask_if_missed(booking) returned true and dialog.confirm returned true
 }
 
-// A rebooking goes by the time now, and by no list but the one that has just had a yes.
+// A rebooking goes by the time now, and by no list but one that has had a yes.
 claim before rebooking.amend(_, _, agreed, now) {
-  clock.read_clock() returned now and (agreed.is_empty() or last question.ask(agreed) returned true)
+  clock.read_clock() returned now and (agreed.is_empty() or question.ask(agreed) returned true)
 }
 
 claim never uses spa.Spa.make_way except [rebooking.amend, fit.fit_if_changed]

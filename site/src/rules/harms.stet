@@ -1,6 +1,8 @@
 // What must never happen to a guest, worded from their side. The figures are written out here, so
 // that a slip in the house's tables can't loosen a claim along with the rule.
+import ./amendment { Amendment }
 import ./booking { Booking, GuestId, Now }
+import ./closure { Closure }
 import ./guest { Guest, bought }
 import ./house { is_given_at }
 import ./promises { may_join }
@@ -84,6 +86,47 @@ pub proof fn nobody_finds_the_doors_shut(spa: Spa, booking: Booking) {
   claim spa.guests.get(booking.guest) is some(guest) and is_staying(guest, booking.day)
 }
 
+// Nobody is treated, and nothing is cleaned, in any minute for which the place is closed.
+pub proof fn nobody_is_sent_to_a_closed_place(
+  spa: Spa,
+  booking: Booking,
+  closure: Closure,
+  minute: Int,
+) {
+  require spa.bookings.has(booking) and spa.closures.has(closure) and closure.place == booking.place
+  require closure.first_day <= booking.day <= (closure.last_day else booking.day)
+
+  // Day 4, January 5, 1970, was a Monday.
+  require any weekday in closure.weekdays { (booking.day - 4 - (weekday - 1)) % 7 == 0 }
+  require 0 <= minute - booking.start < booking.treatment.minutes + booking.treatment.cleaning
+  claim not (closure.hours.from <= minute < closure.hours.to)
+}
+
+spec fn is_away(guest: Guest, day: Int, minute: Int) -> Bool {
+  day_of_stay = day - guest.stay.first_day + 1
+  (day_of_stay == 1 and guest.arrives is some(arrival) and minute < arrival)
+    or (day_of_stay == guest.stay.days and guest.leaves is some(departure) and minute >= departure)
+    or any it in guest.outings { it.day == day and it.hours.from <= minute < it.hours.to }
+}
+
+// Nobody is expected for a treatment, or for its rest, in any minute for which they're away.
+pub proof fn nobody_is_expected_while_away(spa: Spa, booking: Booking, guest: Guest, minute: Int) {
+  require spa.bookings.has(booking) and spa.guests.get(booking.guest) == guest
+  require 0 <= minute - booking.start < booking.treatment.minutes + booking.treatment.rest
+  claim not is_away(guest, booking.day, minute)
+}
+
+// Giving a guest some of their time back, or changing only their details, puts nothing in the way.
+pub proof fn fewer_absences_move_nothing(spa: Spa, id: GuestId, seen: Guest, guest: Guest) {
+  require spa.guests.get(id) == seen and guest.stay == seen.stay
+  require guest.arrives is none or guest.arrives == seen.arrives
+  require guest.leaves is none or guest.leaves == seen.leaves
+  require every outing in guest.outings { seen.outings.has(outing) }
+  claim every it in spa.bookings {
+    not spa.is_in_the_way(it, Amendment.change_guest(id, seen, guest))
+  }
+}
+
 pub proof fn time_runs_forward(spa: Spa, request: Request, booking: Booking, now: Now) {
   require 0 <= now.minute < 24 * 60
 
@@ -96,14 +139,35 @@ pub proof fn time_runs_forward(spa: Spa, request: Request, booking: Booking, now
 
 // A house that refused everyone would do none of the harms above. So on an empty board, what a
 // guest bought is open from this minute to the end of their stay. Only a massage waits, for its
-// soak.
+// soak. A closure is no obstacle once the cleaning is over, nor an absence once the rest is.
 pub proof fn an_empty_house_turns_nobody_away(spa: Spa, guest: Guest, booking: Booking, now: Now) {
   require spa.bookings.is_empty() and spa.guests.get(booking.guest) == guest
   require bought(guest.package, booking.treatment) > 0 and booking.treatment != :massage
   require is_given_at(booking.treatment, booking.place) and not booking.is_used
   require is_staying(guest, booking.day) and is_over_by_five(booking)
   require booking.day > now.day or (booking.day == now.day and booking.start >= now.minute)
+
+  spec end = booking.start + booking.treatment.minutes
+
+  require every it in spa.closures {
+    it.place != booking.place
+      or it.hours.to <= booking.start
+      or end + booking.treatment.cleaning <= it.hours.from
+  }
+
+  require every minute in booking.start..end + booking.treatment.rest {
+    not is_away(guest, booking.day, minute)
+  }
+
   claim is_open(spa, :place(booking.guest, booking.treatment), booking, now)
+
+  // An outing that overlapped would have the guest away at one of these two minutes.
+  prove not is_away(guest, booking.day, booking.start)
+  prove every it in guest.outings {
+    if booking.start <= it.hours.from < end + booking.treatment.rest {
+      not is_away(guest, booking.day, it.hours.from)
+    }
+  }
 }
 
 // On any board, a clean room is never refused because its last guest is still resting.

@@ -156,7 +156,32 @@ pub proof fn joining_keeps_limits(booking: Booking, others: [Booking]) {
   claim are_within_daily_limits(others + [booking])
 }
 
-pub proof fn leaving_keeps_limits(guest: GuestId, bookings: [Booking]) {
+pub proof fn leaving_keeps_limits(bookings: [Booking], is_kept: fn(Booking) -> Bool) {
   require are_within_daily_limits(bookings)
-  claim are_within_daily_limits(bookings.filter(it => it.guest != guest))
+  claim are_within_daily_limits(bookings.filter(is_kept))
+
+  spec kept = bookings.filter(is_kept)
+  prove every it in kept {
+    count_on(kept, it.guest, it.day) <= count_on(bookings, it.guest, it.day)
+      and hot_count_on(kept, it.guest, it.day) <= hot_count_on(bookings, it.guest, it.day)
+  } by {
+    leaving_lowers_counts(
+      bookings,
+      is_kept,
+      other => other.guest == it.guest and other.day == it.day,
+    )
+    leaving_lowers_counts(
+      bookings,
+      is_kept,
+      other => other.guest == it.guest and other.day == it.day and other.treatment.is_hot(),
+    )
+  }
+}
+
+pub proof fn leaving_lowers_counts(
+  bookings: [Booking],
+  is_kept: fn(Booking) -> Bool,
+  is_counted: fn(Booking) -> Bool,
+) {
+  claim bookings.filter(is_kept).count(is_counted) <= bookings.count(is_counted)
 }

@@ -10,7 +10,7 @@ import ./missed { Missed }
 import ./objection { Objection, house_objection, is_soak_before, lacks_soak, lacks_stamped_soak }
 import ./promises {
   adds_no_cold_massage, are_in_order, are_within_daily_limits, can_be_given, finds_guest_in,
-  finds_place_open, go_together, may_join, may_stamp, may_unstamp,
+  finds_place_open, go_together, is_in_order, may_join, may_stamp, may_unstamp,
 }
 
 pub type Spa {
@@ -144,7 +144,7 @@ pub fn Spa.check_out(edit self, id: GuestId, seen: Guest) {
   }
 
   if @guests.get(id) != seen { fail Objection.gone }
-  proof promises.leaving_keeps_limits(id, @bookings)
+  proof leaving_keeps_counts(self, it => it.guest != id)
   @bookings.retain(it => it.guest != id)
   _ = @guests.swap_remove(id)
 }
@@ -177,21 +177,81 @@ pub fn Spa.remove_closure(edit self, seen: Closure) {
   _ = @closures.remove(position)
 }
 
+// A booking is in the way if it's barred, or if it's a massage whose soaks all are.
+pub spec fn Spa.is_in_the_way(self, booking: Booking, amendment: Amendment) -> Bool {
+  amendment.bars(booking)
+    or not is_in_order(booking, @bookings.filter(it => not amendment.bars(it)))
+}
+
+spec fn Spa.may_lift(self, amendment: Amendment, now: Now) -> Bool {
+  every it in @bookings {
+    if @is_in_the_way(it, amendment) { not it.is_used and not it.has_started(now) }
+  }
+}
+
+pub spec fn Spa.may_amend(self, amendment: Amendment, now: Now) -> Bool {
+  @may_lift(amendment, now) and match amendment {
+    :close(seen, _) => if seen is some(known) { @closures.has(known) } else { true }
+    :change_guest(id, seen, guest) => @guests.get(id) == seen and covers(guest, id, @bookings)
+  }
+}
+
+// Whether the guests and the closures differ from the earlier ones by just this amendment.
+pub spec fn Spa.is_amended(self, earlier: Spa, amendment: Amendment) -> Bool {
+  match amendment {
+    :close(none, closure) => @guests == earlier.guests and @closures == earlier.closures + [closure]
+    :close(some(seen), closure) =>
+      @guests == earlier.guests and is_permutation(@closures + [seen], earlier.closures + [closure])
+    :change_guest(id, _, guest) => @closures == earlier.closures and every other: GuestId {
+      @guests.get(other) == if other == id { some(guest) } else { earlier.guests.get(other) }
+    }
+  }
+}
+
 // Makes an amendment, once the bookings that are in its way have gone back to their packages. It
 // returns those, in order of day, time and lane.
 pub fn Spa.make_way(edit self, amendment: Amendment, now: Now) -> List<Booking> {
+  claim succeeds == (old self).may_amend(amendment, now)
+  claim if succeeds {
+    @is_amended(old self, amendment)
+      and @bookings == (old @bookings).filter(it => not (old self).is_in_the_way(it, amendment))
+      and is_permutation(
+        result,
+        (old @bookings).filter(it => (old self).is_in_the_way(it, amendment)),
+      )
+  }
+
   // This goes by every booking, so that lifting some can't let a package shrink past them.
   if amendment is :change_guest(id, seen, guest) { @refuse_unless_covered(id, seen, guest) }
   lifted = @lift(amendment, now)
   match amendment {
     :close(seen, closure) => @set_closure(seen, closure)
-    :change_guest(id, seen, guest) => @change_guest(id, seen, guest)
+    :change_guest(id, seen, guest) => {
+      prove covers(guest, id, @bookings)
+      @change_guest(id, seen, guest)
+    }
   }
 
   lifted
 }
 
 fn Spa.lift(edit self, amendment: Amendment, now: Now) -> List<Booking> {
+  claim succeeds == (old self).may_lift(amendment, now)
+  claim if fails { identical(self, old self) }
+  claim if succeeds {
+    @bookings == (old @bookings).filter(it => not (old self).is_in_the_way(it, amendment))
+      and is_permutation(
+        result,
+        (old @bookings).filter(it => (old self).is_in_the_way(it, amendment)),
+      )
+  }
+
+  claim every id: GuestId, treatment: Treatment {
+    count_placed(@bookings, id, treatment) <= count_placed(old @bookings, id, treatment)
+  }
+
+  claim identical(@guests, old @guests) and identical(@closures, old @closures)
+
   clear = @bookings.filter(it => not amendment.bars(it))
   if clear.size == @bookings.size { return [] }
   lifted = @bookings
@@ -202,8 +262,25 @@ fn Spa.lift(edit self, amendment: Amendment, now: Now) -> List<Booking> {
     fail Objection.cannot_lift(guest.name, booking)
   }
 
-  @bookings = clear.filter(it => not lacks_soak(it, clear))
+  proof leaving_keeps_counts(self, it => not (amendment.bars(it) or lacks_soak(it, clear)))
+  @bookings = @bookings.filter(it => not (amendment.bars(it) or lacks_soak(it, clear)))
   lifted
+}
+
+proof fn leaving_keeps_counts(spa: Spa, is_kept: fn(Booking) -> Bool) {
+  spec kept = spa.bookings.filter(is_kept)
+  claim are_within_daily_limits(kept) and are_paid_for(kept, spa.guests)
+
+  promises.leaving_keeps_limits(spa.bookings, is_kept)
+  prove every it in kept {
+    count_placed(kept, it.guest, it.treatment) <= count_placed(spa.bookings, it.guest, it.treatment)
+  } by {
+    promises.leaving_lowers_counts(
+      spa.bookings,
+      is_kept,
+      other => other.guest == it.guest and other.treatment == it.treatment,
+    )
+  }
 }
 
 // Whether every rule lets this booking be made beside the others.

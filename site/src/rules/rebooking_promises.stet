@@ -48,10 +48,6 @@ pub proof fn moves_lose_nothing(before: [Booking], after: [Booking], moves: [Mov
   }
 
   prove is_permutation(after + taken, before + added)
-  prove every id: GuestId, treatment: Treatment {
-    (after + taken).count(it => it.guest == id and it.treatment == treatment)
-      == (before + added).count(it => it.guest == id and it.treatment == treatment)
-  }
 
   prove every id: GuestId, treatment: Treatment {
     taken.count(it => it.guest == id and it.treatment == treatment)

@@ -1,3 +1,8 @@
+/* A long list scrolls by itself, so that its question and the answers stay in view. */
+@media screen {
+  .rebooking .data-table { max-height: max(8rem, 100dvh - 19rem) }
+}
+
 /* On a wide screen, toasts keep clear of the card. */
 @media screen and (min-width: 78.01rem) {
   .toasts { --toasts-inset: auto auto 1rem 1rem }

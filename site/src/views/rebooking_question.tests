@@ -4,7 +4,9 @@ import ../pages {
   accept_list, choose_guest, close_place, listed, open_spa, pick, save_text, saved_spa, saved_text,
   show_screen, sum,
 }
-import ../rules/fixtures { at, closed, guest_with, three_guests, two_massages_with_ilona }
+import ../rules/fixtures {
+  at, closed, fill_mud_room, guest_with, three_guests, two_massages_with_ilona,
+}
 import ../rules/guest { Guest }
 
 with test_tabs
@@ -141,4 +143,21 @@ test "a yes keeps what another tab has booked elsewhere" {
   save_text(tab, json.encode(three_guests([at(10_30, :mud, :heviz), bath])), is_heard: false)
   tab.click("Yes")
   expect saved_spa(tab).bookings == [bath, at(9_30, :mud, :heviz)]
+}
+
+test "a long list opens at its top, with the question and its answers in view" {
+  set_time_limit(120s)
+
+  var spa = three_guests([])
+  for day in 1..=4 { fill_mud_room(edit spa, day) }
+  tab = open_spa(spa)
+  (width, height) = each((1280, 720), (390, 800))
+  tab.resize(width, height)
+  close_place(tab, "Hévíz", 1)
+  tab.click("Change Hévíz's closure for Repairs")
+  tab.type("Last day, if any", "")
+  tab.click("Save")
+  (title, yes) =
+    (tab.bounding_box(css(".rebooking h2", text: "Change 32 bookings?")), tab.bounding_box("Yes"))
+  expect title.y > 0.0 and yes.y + yes.height < F64(height)
 }

@@ -235,7 +235,11 @@ fn try_amendment(amendment: Amendment, agreed: [Move]) -> List<Move>? {
 pub fn remove_closure(seen: Closure) -> Bool { attempt((spa, _) => spa.remove_closure(seen)) }
 
 pub fn change_guest(seen: Entry, guest: Guest) -> Bool {
-  await amend(:change_guest(seen.id, seen.guest, guest))
+  (await amend(:change_guest(seen.id, seen.guest, guest))) catch objection {
+    // A guest's forms go when they do, and then can't give the refusal.
+    if not @spa.guests.has(seen.id) { refuse(objection) }
+    fail objection
+  }
 }
 
 // `counted` is how many of the guest's treatments the receptionist agreed to give up.

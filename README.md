@@ -15,7 +15,10 @@ only been tried in Chromium.
 A first visit has a made-up week. The ⋯ menu clears it, and makes or restores a backup.
 
 - **New guest** sells a package. "Check in and plan" books it at once, at the time of day that's
-  chosen, and plain "Check in" leaves it all to be placed.
+  chosen, and plain "Check in" leaves it all to be placed. The form also takes the times at which
+  the guest arrives and leaves, and **Add an outing** is under their package.
+- **Closures** closes a place for a lunch, a sick day or a repair, and lists those to change or
+  remove. Closures and absences show in their lanes, and absences on the cards too.
 - **Choose a guest, and press a treatment in their package,** or drag it to the board. A green slot
   leaves room for the rest of the package. A red one says how many treatments would no longer fit,
   and an amber one means that the stay was that short already. Point at a closed slot, or tab to
@@ -30,6 +33,8 @@ A first visit has a made-up week. The ⋯ menu clears it, and makes or restores 
 The board is saved in Stet's `:unsent` area, which outlasts a crash of the browser. One that an
 earlier version saved in `:local` is moved there, so download a backup before going back to such a
 version, and restore it afterward. If the saved board can't be read, a backup has its text as it is.
+A version from before closures and absences drops them when it saves, so reload any tab that still
+has one open.
 
 ## The rules
 
@@ -85,7 +90,8 @@ What the desk is told:
   without the closures and the other guests' bookings, and otherwise "Too few days". The guest's own
   absences and bookings stay put in that comparison, so once they're planned around a full room, it
   may say "Too few days".
-- A slot that's barred names its closure or absence.
+- A slot that's barred names its closure or absence, whatever else is against it, unless its time
+  has passed.
 - Remove guest asks first, with the name and how many used and booked treatments will go. Undo
   brings them back.
 - A change that can't be saved is still made. Any message that confirms it says that it isn't saved,
@@ -102,30 +108,48 @@ The brief leaves these open, so they were decided here:
 
 - The figures, places and four packages are made up, and are tables in `rules/house.stet` and
   `rules/guest.stet`. If you make one stricter, a saved board that breaks it will no longer load.
-  `rules/harms.stet` and `rules/plain_forecast.tests` repeat the rules' figures on purpose, so change
-  those too.
+  `rules/harms.stet` and `rules/plain_forecast.tests` repeat the rules' figures on purpose, so
+  change those too.
 - A slot that leaves too few days is marked, but can still be taken.
 - A stay is 1 to 14 days. It can't shrink past a booking, and nor can a package. It drops any
   outings that it leaves outside.
 - A missed treatment stays booked, and shows as "unstamped", until it's moved or returned. Once its
   guest has left, the Guests screen just counts it as booked.
-- A dialog won't change or remove a guest, or replace a board, that another tab has changed since it
-  opened. Close it and begin again. Nor is a guest removed if the counts in that question have
-  changed.
+- A dialog won't change or remove a guest or a closure, or replace a board, that another tab has
+  changed since it opened. Close it and begin again. Nor is a guest removed if the counts in that
+  question have changed.
+- For a one-day guest, a blank time counts as 08:00 or 17:00, so arriving at 17:00 is refused.
+- A no to a rebooking goes back to its form. A list is also out of date if a name or a room in it
+  has changed. If the new list would be empty, nothing changes, and the form says to save again.
+- The cards that are offered after a yes are those from today on that differ in any way, such as by
+  a new room or an outing. A change that moves no booking offers none.
+- When a guest is changed, the form's forecast is for the board as rebooking would leave it.
 - "Return both" asks about each of the two that has started, and one no keeps both. After a no to a
   move, the treatment is put down.
 
 ## What's proved
 
-- Every board keeps rules 2 to 6, through any booking, move, stamp, return or change of guests. If
-  one of those is refused, the board stays as it was (`rules/spa.stet`, in the words of
-  `promises.stet`).
+- Every board keeps rules 2 to 6 and 12, through any booking, move, stamp, return, rebooking or
+  change of guests or closures. If one of those is refused, the board stays as it was
+  (`rules/spa.stet`, in the words of `promises.stet`).
+- A rebooking changes exactly the bookings in the list that it's given, as they're listed, or
+  nothing. Each was overlapped, or was a massage whose soaks all were. None is used or has started.
+  Each stays the same guest's same treatment, and keeps its time, gets one at least 30 minutes off,
+  or is listed as returned. It's refused only if the list is wrong, one that it would lift is used
+  or has started, what it replaces has changed, or a stay or package would shrink past a booking
+  (`rules/rebooking.stet`). Which slot each gets, and that it's returned only if it has none, is
+  only tested.
+- The page rebooks only by a time that it has read from the clock for that change, and by a list
+  that is empty or has had a yes (`app.stet`). That the dialog draws that list, with the right names
+  and rooms, and that the clock is read again after each yes, is only tested.
+- Removing a closure changes no booking (`rules/spa.stet`), and removing an absence puts none in the
+  way (`harms.stet`).
 - Each booking, move, stamp and return keeps rule 7, for the time that it's given. When a slot is
   taken, a package is planned, a card is stamped or a treatment is returned, that time has just been
   read from the clock. Only the sample week is made at other times (`app.stet`).
 - No booking, move, stamp, unstamp, return or change of guests leaves a stamped massage without a
-  stamped soak before it, unless it was so already. A booking's stamp is refused, on or off, only for
-  rule 7 or 9 (`rules/spa.stet`).
+  stamped soak before it, unless it was so already. A booking's stamp is refused, on or off, only
+  for rule 7 or 9 (`rules/spa.stet`).
 - A treatment that has started is moved or returned only if it's given as missed (`rules/spa.stet`),
   and the page gives it so only after it has asked about that very booking and had a yes
   (`app.stet`). The question's words are only tested, and so is that a second question needs its own
@@ -142,26 +166,28 @@ The brief leaves these open, so they were decided here:
 - Plan the rest keeps rule 8 and books only for its guest. No part of a plan is refused, and it
   leaves no more unplaced than that guest's forecast said. So if the forecast is that the rest
   still fits, it does (`forecast.stet`).
-- "Check in and plan" is refused only if the check-in is, and then changes nothing. It leaves no more
-  unplaced than the new guest's forecast says, and changes no other guest or booking
+- "Check in and plan" is refused only if the check-in is, and then changes nothing. It leaves no
+  more unplaced than the new guest's forecast says, and changes no other guest or booking
   (`forecast.stet`). That the form shows that forecast, and that it's one step of Undo, is only
   tested.
 - No date makes the sample week panic over a day that's out of range (`sample.stet`). That it keeps
   the house's rules, and which dates it's refused on, are only tested.
 - Planning, forecasting and listing a day's slots always end, and never panic, given enough stack
   and memory.
-- `harms.stet` states rules 2 to 6 again from the guest's side, with their figures written out and
-  without the code's helpers: nobody is double-booked, hurried, overheated, booked for a massage
-  with no soak booked before it, or booked outside the hours or their stay. It also shows that no
-  open slot is in the past, that another guest's rest doesn't close a clean room, that cleaning
-  doesn't hold up a rested guest, and that an empty house turns nobody away.
+- `harms.stet` states rules 2 to 6 and 12 again from the guest's side, with their figures written
+  out and without the code's helpers: nobody is double-booked, hurried, overheated, booked for a
+  massage with no soak booked before it, booked outside the hours or their stay, sent to a closed
+  place or expected while they're away. It also shows that no open slot is in the past, that another
+  guest's rest doesn't close a clean room, that cleaning doesn't hold up a rested guest, and that an
+  empty house turns nobody away, even if a closure overlaps their rest or an absence their cleaning.
 
 The claims take the house's tables on trust: each treatment's length, rest, cleaning and places, and
 what each package has. A wrong figure there would change a rule and its claim together.
 
 ## What's checked as it runs
 
-A saved board or a backup is checked against rules 1 to 6 each time that it's read.
+A saved board or a backup is checked against rules 1 to 6, 12 and 13 each time that it's read. The
+forms check rule 13 too.
 
 ## What's only tested
 
@@ -170,7 +196,9 @@ A saved board or a backup is checked against rules 1 to 6 each time that it's re
 - **The figure on each open slot and each day,** of what taking it would leave over. This and the
   last are compared with `rules/plain_forecast.tests`, which tries every time and place and shares
   only the house's tables. The generated boards have up to 40 guests, every package, and stays of up
-  to 14 days.
+  to 14 days, with and without closures and absences.
+- **The slot that rebooking gives each treatment** (rule 14), which is compared on such boards with
+  `rules/plain_rebooking.tests`, and **which cards are offered** afterward.
 - **The reason that's given** for a closed slot or a refusal, and the choice between "Too few free
   slots" and "Too few days", which is compared with the plain forecast too.
 - **The count of other guests** with treatments to place, and **when "Soak not stamped" shows.**
@@ -182,9 +210,11 @@ A saved board or a backup is checked against rules 1 to 6 each time that it's re
 
 No native speaker has read the Hungarian or the German. That a booking outlasts a killed browser was
 tried by hand. With 1,000 guests and 9,000 bookings, the board loaded in one or two seconds, and
-picking a treatment, stamping one or checking in with a plan took under 0.2 s. With 200 more staying,
-all unplanned, each change took 1.5 s. It slows as they pile up, so the Guests screen can forget
-those who have left.
+picking a treatment, stamping one or checking in with a plan took under 0.2 s. With 200 more
+staying, all unplanned, each change took 1.5 s. It slows as they pile up, so the Guests screen can
+forget those who have left. On a board of that size, listing or making a rebooking of 100 treatments
+took under a second. With all its bookings still to come, closing a tub for good rebooked 2,000, and
+the list and the yes took about 10 s each.
 
 ## The code
 
@@ -195,6 +225,9 @@ It uses Stet's look, icons, data tables, dialogs, menus, tabs, toasts, tooltips,
 These parts were left:
 
 - **extra/data_table, for the board itself.** That's a timeline whose blocks span rows.
-- **extra/sortable's lists.** A drop chooses a time and not an order, so only its `dragging` is used.
+- **widgets/dialog's `confirm`, for a rebooking.** It takes only text, so that question is an
+  `AlertDialog` with a data table.
+- **extra/sortable's lists.** A drop chooses a time and not an order, so only its `dragging` is
+  used.
 - **widgets/combobox.** The guests stay in view with their progress, so a search field filters them.
 - **extra/panes.** The side columns have a natural width, and stack on a phone.

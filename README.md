@@ -24,6 +24,8 @@ A first visit has a made-up week. The ⋯ menu clears it, and makes or restores 
   and an amber one means that the stay was that short already. Point at a closed slot, or tab to
   it, to see why it's closed.
 - **Plan the rest** books all that still fits, spread over the days that are left.
+- **Exchange a treatment,** under the package, gives up an unplaced treatment for one of any other
+  kind, and says first whether the rest would fit. Each exchange is listed there, with "Take back".
 - **Press a booking** to move it, mark it used or return it to the package. You can also drag it,
   and rest on a day of the stay to turn the board there.
 - **Cards** has everyone's card for the day, with rests, to stamp or print. Each is in its guest's
@@ -33,12 +35,13 @@ A first visit has a made-up week. The ⋯ menu clears it, and makes or restores 
 The board is saved in Stet's `:unsent` area, which outlasts a crash of the browser. One that an
 earlier version saved in `:local` is moved there, so download a backup before going back to such a
 version, and restore it afterward. If the saved board can't be read, a backup has its text as it is.
-A version from before closures and absences drops them when it saves, so reload any tab that still
-has one open.
+A version from before closures and absences, or before exchanges, drops them when it saves, and
+can't read a board on which an exchange has been booked. So reload any tab that still has one open.
 
 ## The rules
 
-1. Used, booked and unplaced treatments add up to the package that was bought.
+1. Used, booked and unplaced treatments add up to the package that was bought, and for each kind,
+   to what the guest has of it after their exchanges.
 2. Rest holds the guest and not the room. Cleaning holds the room and not the guest. Both start
    when the treatment ends, and mud is followed by an hour's rest.
 3. A massage follows a soak (a thermal, herbal or carbonic bath) on the same day. To place or plan
@@ -74,10 +77,17 @@ has one open.
     a tie. Its own place comes first, then the leftmost. Removing a closure or an absence moves
     nothing.
 15. Rebooking keeps every house rule, and loses no treatment from a package. If it would lift one
-    that's used or has started, the whole change is refused.
+    that's used or has started, the whole change is refused. That includes widening a closure over a
+    past booking.
 16. The bookings that would move or return are listed first. A yes changes exactly those, as they
     were listed, in one step of Undo, and offers the cards that changed. If the list is wrong by
     then, nothing changes, and the new list or the refusal is shown.
+17. An exchange gives a guest one fewer of a kind that they have unplaced, and one more of any other,
+    whether or not the rest then fits. Taking it back does the reverse. Each is one step of Undo,
+    and changes no booking and no other guest.
+18. Slots, forecasts and plans go by the guest's treatments as exchanged. Exchanges stay with the
+    guest through any change, and the package keeps its name. Older boards and backups open with
+    none.
 
 What the desk is told:
 
@@ -86,10 +96,13 @@ What the desk is told:
 - "Fits" counts only bookings. So where the guest form or the package panel says that treatments
   fit, it also counts the other guests who have an unplaced treatment and share a day with that
   stay, from today on.
-- Where they say that treatments won't fit, the cause is "Too few free slots" if more would fit
-  without the closures and the other guests' bookings, and otherwise "Too few days". The guest's own
-  absences and bookings stay put in that comparison, so once they're planned around a full room, it
-  may say "Too few days".
+- Where they say that treatments won't fit, the cause is "Too few soaks" if the guest has more
+  massages than soaks, counting used, booked and unplaced ones. Failing that, it's "Too few free
+  slots" if more would fit without the closures and the other guests' bookings, and otherwise "Too
+  few days". The guest's own absences and bookings stay put in that comparison, so once they're
+  planned around a full room, it may say "Too few days".
+- The exchange form says what the package panel would say afterward. The line above the board says
+  "Too few soaks" too, where it would have blamed the days.
 - A slot that's barred names its closure or absence, whatever else is against it, unless its time
   has passed.
 - Remove guest asks first, with the name and how many used and booked treatments will go. Undo
@@ -126,6 +139,12 @@ The brief leaves these open, so they were decided here:
 - When a guest is changed, the form's forecast is for the board as rebooking would leave it.
 - "Return both" asks about each of the two that has started, and one no keeps both. After a no to a
   move, the treatment is put down.
+- "Take back" is refused unless the guest has an unplaced treatment of the kind that they got, since
+  rule 1 has to hold and no booking is dropped unasked. Return one to the package first, or take
+  back the later exchange that gave it up. Otherwise exchanges can be taken back in any order.
+- A change of package is refused if, with the guest's exchanges, it would leave fewer than none of a
+  kind, or fewer than are booked or used. No exchange is dropped to make it fit. Only the totals
+  count, so two exchanges that cancel out are no obstacle.
 
 ## What's proved
 

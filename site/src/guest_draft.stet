@@ -1,8 +1,10 @@
 // A guest's details while they're being typed, and what has to be true before they're saved.
 import time
 import unicode
+import ./reasons { reason }
 import ./rules/absence { Outing }
 import ./rules/booking { Day, Quarter }
+import ./rules/exchange { Exchange }
 import ./rules/guest {
   FirstDay, Guest, Language, Package, Stay, StayDays, leaves_after_arriving, max_stay_days,
 }
@@ -18,12 +20,13 @@ pub data GuestDraft {
   arrives: Quarter? = none,
   leaves: Quarter? = none,
   outings: List<Outing> = [],
+  exchanges: List<Exchange> = [],
 }
 
 pub data Mistake { message: Text }
 
 pub fn draft_of(guest: Guest) -> GuestDraft {
-  Guest { name, room, package, stay, language, arrives, leaves, outings } = guest
+  Guest { name, room, package, stay, language, arrives, leaves, outings, exchanges } = guest
   GuestDraft {
     name,
     room,
@@ -34,6 +37,7 @@ pub fn draft_of(guest: Guest) -> GuestDraft {
     arrives,
     leaves,
     outings,
+    exchanges,
   }
 }
 
@@ -53,8 +57,21 @@ pub fn GuestDraft.unnamed(self) -> Guest {
     fail Mistake { message: "A guest who stays one day has to leave after they arrive." }
   }
 
+  if @package.overdrawn_by(@exchanges) is some(treatment) {
+    fail Mistake { message: reason(:overdrawn(treatment)) }
+  }
+
   outings = @outings.filter(it => stay.has(it.day))
-  Guest { name: "", room: "", package: @package, stay, arrives: @arrives, leaves: @leaves, outings }
+  Guest {
+    name: "",
+    room: "",
+    package: @package,
+    stay,
+    arrives: @arrives,
+    leaves: @leaves,
+    outings,
+    exchanges: @exchanges,
+  }
 }
 
 // A new guest's stay can't be over before `ends_from`, which is none for one who's being corrected.

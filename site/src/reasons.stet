@@ -40,6 +40,7 @@ pub fn reason(objection: Objection) -> Text {
       "The {name_of(other.treatment)} on {short_day(other.day)} would be outside the stay."
     :left_unpaid(other) =>
       "That package has fewer {name_of(other.treatment)}s than are already booked or used."
+    :overdrawn(treatment) => "With the guest's exchanges, that package has too few {name_of(treatment)}s. Take an exchange back first."
     :not_requested => "That slot is for another guest or treatment."
     :out_of_numbers => "This board has no guest numbers left."
     :gone => "That has been changed in another tab."

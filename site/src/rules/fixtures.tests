@@ -3,6 +3,7 @@ import json
 import ./absence { Outing }
 import ./booking { Booking, Now, Span }
 import ./closure { Closure, every_weekday }
+import ./exchange { Exchange }
 import ./guest { Guest, Package, Stay, StayDays }
 import ./house { Place, Treatment }
 import ./missed { Missed }
@@ -67,12 +68,21 @@ pub fn guest_with(package: Package, days: StayDays) -> Guest {
   Guest { name: "Anna Tóth", room: "12", package, stay: Stay { first_day: monday, days } }
 }
 
-// A spa with one guest, who arrives on Monday and has these bookings.
-pub fn spa_with(package: Package, days: StayDays, bookings: [Booking] = []) -> Spa {
+// Anna, with a classic cure in five days, after she has exchanged this many mud packs.
+pub fn anna_with_mud_for(got: Treatment, count: Size) -> Guest {
+  Guest { ..guest_with(:classic, 5), exchanges: List.filled(count, Exchange { gave: :mud, got }) }
+}
+
+pub fn spa_of(guest: Guest, bookings: [Booking] = []) -> Spa {
   var spa = Spa()
-  _ = spa.check_in(guest_with(package, days))
+  _ = spa.check_in(guest)
   for booking in bookings { spa.book(booking, dawn) }
   spa
+}
+
+// A spa with one guest, who arrives on Monday and has these bookings.
+pub fn spa_with(package: Package, days: StayDays, bookings: [Booking] = []) -> Spa {
+  spa_of(guest_with(package, days), bookings)
 }
 
 // Anna and Clara have classic cures from Monday to Friday, and Béla a weekend soak in two days.
@@ -125,3 +135,6 @@ pub fn fill_mud_room(edit spa: Spa, day: Int) {
 
 // A backup from before there were closures and absences, exactly as that version wrote it.
 pub const backup_without_closures = `{"guests":[[1,{"name":"Anna Tóth","room":"12","package":"classic","stay":{"first_day":20878,"days":5},"language":"en"}]],"bookings":[{"guest":1,"treatment":"mud","place":"heviz","day":20878,"start":540,"is_used":false}],"next_guest":2}`
+
+// The same, from before there were exchanges.
+pub const backup_without_exchanges = `{"guests":[[1,{"name":"Anna Tóth","room":"12","package":"classic","stay":{"first_day":20878,"days":5},"language":"en","leaves":660,"outings":[{"day":20879,"hours":{"from":720,"to":780}}]}]],"bookings":[{"guest":1,"treatment":"mud","place":"heviz","day":20878,"start":600,"is_used":false}],"closures":[{"place":"ilona","reason":"Lunch","first_day":20878,"weekdays":[1,2,3,4,5],"hours":{"from":720,"to":780}}],"next_guest":2}`

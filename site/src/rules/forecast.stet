@@ -2,7 +2,7 @@
 import ./bar { Bar, is_barred }
 import ./booking { Booking, Day, GuestId, Now }
 import ./closure { Closure }
-import ./guest { Guest, bought }
+import ./guest { Guest }
 import ./house { Treatment, opening_time }
 import ./objection { are_too_close }
 import ./plan_lemmas { a_later_day_may_follow, far_bookings_are_no_obstacle, is_well_before }
@@ -70,8 +70,7 @@ fn look_ahead(
   claim result.guest == id and result.now == now and result.bookings == bookings
   claim if spa.guests.get(id) is some(guest) {
     result.days.all(day => guest.stay.has(day)) and every kind: Treatment {
-      result.unplaced.count_of(kind) + count_placed(bookings, id, kind)
-        == bought(guest.package, kind)
+      result.unplaced.count_of(kind) + count_placed(bookings, id, kind) == guest.allowance(kind)
     }
   } else {
     result.days.is_empty()
@@ -94,13 +93,13 @@ fn look_ahead(
     invariant every kind: Treatment {
       unplaced.count_of(kind)
         == if Int(kind) < done {
-          bought(guest.package, kind) - count_placed(bookings, id, kind)
+          guest.allowance(kind) - count_placed(bookings, id, kind)
         } else {
           0
         }
     }
 
-    count = bought(guest.package, treatment) - count_placed(bookings, id, treatment)
+    count = guest.allowance(treatment) - count_placed(bookings, id, treatment)
     unplaced.grow_by(count, treatment)
   }
 

@@ -1,7 +1,8 @@
-// A guest, with their stay and the package that they bought.
+// A guest, with their stay, the package that they bought and what they've exchanged in it.
 import json { Json }
 import ./absence { Absence, Outing }
 import ./booking { Booking, Day, Quarter }
+import ./exchange { Exchange, gained }
 import ./house { Treatment, closing_time, opening_time }
 import ./promises { finds_guest_in }
 
@@ -36,6 +37,11 @@ pub fn Package.treatments(self) -> List<Treatment> {
   Treatment.all.filter(treatment => bought(self, treatment) > 0)
 }
 
+// The first kind of which these exchanges give up more than there is.
+pub fn Package.overdrawn_by(self, exchanges: [Exchange]) -> Treatment? {
+  Treatment.all.first_where(it => bought(self, it) + gained(exchanges, it) < 0)
+}
+
 pub type StayDays = Int where 1 <= it <= max_stay_days
 
 // Stays begin in the years 2000 to 2999, which catches most mistyped years.
@@ -62,6 +68,7 @@ pub table Language | label: Str {
 }
 
 // `arrives` is a time on the first day, and `leaves` on the last. With none, that day is whole.
+// The oldest exchange is first.
 pub data Guest {
   name: Text,
   room: Text,
@@ -71,12 +78,28 @@ pub data Guest {
   arrives: Quarter? = none,
   leaves: Quarter? = none,
   outings: List<Outing> = [],
-} where leaves_after_arriving(stay, arrives, leaves) and outings.all(it => stay.has(it.day))
+  exchanges: List<Exchange> = [],
+}
+  where leaves_after_arriving(stay, arrives, leaves)
+    and outings.all(it => stay.has(it.day))
+    and package.overdrawn_by(exchanges) is none
 
 pub Guest is Json
 
 pub fn leaves_after_arriving(stay: Stay, arrives: Quarter?, leaves: Quarter?) -> Bool {
   stay.days > 1 or (arrives else opening_time) < (leaves else closing_time)
+}
+
+// How many of this kind the guest has in all, as exchanged: used, booked or unplaced.
+pub fn Guest.allowance(self, treatment: Treatment) -> Int {
+  claim result >= 0
+
+  bought(@package, treatment) + gained(@exchanges, treatment)
+}
+
+// The kinds of which the guest has any.
+pub fn Guest.treatments(self) -> List<Treatment> {
+  Treatment.all.filter(treatment => @allowance(treatment) > 0)
 }
 
 pub fn Guest.absences(self) -> List<Absence> {

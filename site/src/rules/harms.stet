@@ -3,7 +3,7 @@
 import ./amendment { Amendment }
 import ./booking { Booking, GuestId, Now }
 import ./closure { Closure }
-import ./guest { Guest, bought }
+import ./guest { Guest }
 import ./house { is_given_at }
 import ./promises { may_join }
 import ./slots { Request, is_open }
@@ -138,11 +138,11 @@ pub proof fn time_runs_forward(spa: Spa, request: Request, booking: Booking, now
 }
 
 // A house that refused everyone would do none of the harms above. So on an empty board, what a
-// guest bought is open from this minute to the end of their stay. Only a massage waits, for its
+// guest has is open from this minute to the end of their stay. Only a massage waits, for its
 // soak. A closure is no obstacle once the cleaning is over, nor an absence once the rest is.
 pub proof fn an_empty_house_turns_nobody_away(spa: Spa, guest: Guest, booking: Booking, now: Now) {
   require spa.bookings.is_empty() and spa.guests.get(booking.guest) == guest
-  require bought(guest.package, booking.treatment) > 0 and booking.treatment != :massage
+  require guest.allowance(booking.treatment) > 0 and booking.treatment != :massage
   require is_given_at(booking.treatment, booking.place) and not booking.is_used
   require is_staying(guest, booking.day) and is_over_by_five(booking)
   require booking.day > now.day or (booking.day == now.day and booking.start >= now.minute)

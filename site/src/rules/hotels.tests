@@ -3,9 +3,10 @@ import random
 import ./absence { Outing }
 import ./booking { Booking, Now, Span, start_of_slot }
 import ./closure { Closure, every_weekday, weekday_of }
+import ./exchange { Exchange }
 import ./fixtures { dawn, guest_with, monday }
 import ./guest { Guest, Package, Stay }
-import ./house { Place }
+import ./house { Place, Treatment }
 import ./spa { Spa }
 
 // Over a fortnight it's the days that run short. In a last rush, single slots decide what fits.
@@ -58,14 +59,30 @@ pub fn random_absences(guest: Guest, scene: Scene, edit rng: random.Rng) -> Gues
   }
 }
 
-// Up to 40 guests, with any package. Half of the hotels have closures, and half have absences.
+// Half of them are for one favorite kind, so that some packages end up lopsided.
+pub fn random_exchanges(guest: Guest, edit rng: random.Rng) -> Guest {
+  var changed = copy guest
+  favorite = Treatment.all[rng.below(Treatment.all.size)]
+  for _ in 0..rng.below(guest.package.size() + 1) {
+    gave = changed.treatments()[rng.below(changed.treatments().size)]
+    got = if rng.below(2) == 0 { favorite } else { Treatment.all[rng.below(Treatment.all.size)] }
+    if gave != got {
+      changed = Guest { ..changed, exchanges: changed.exchanges + [Exchange { gave, got }] }
+    }
+  }
+
+  changed
+}
+
+// Up to 40 guests, with any package. Half of the hotels have closures, half have absences, and half
+// have exchanges.
 pub fn random_hotel(scene: Scene, now: Now, edit rng: random.Rng) -> Spa {
   var spa = Spa()
   for _ in 0..rng.below(2) * rng.below(12) {
     spa.set_closure(none, random_closure(scene, edit rng))
   }
 
-  has_absences = rng.below(2) == 0
+  (has_absences, has_exchanges) = (rng.below(2) == 0, rng.below(2) == 0)
   for _ in 0..1 + rng.below(40) {
     stay = Stay {
       first_day: monday + rng.below(scene.arrival_days),
@@ -73,12 +90,13 @@ pub fn random_hotel(scene: Scene, now: Now, edit rng: random.Rng) -> Spa {
     }
 
     package = Package.all[rng.below(Package.all.size)]
-    whole = Guest { ..guest_with(package, 1), stay }
+    sold = Guest { ..guest_with(package, 1), stay }
+    whole = if has_exchanges { random_exchanges(sold, edit rng) } else { sold }
     guest = spa.check_in(if has_absences { random_absences(whole, scene, edit rng) } else { whole })
 
     // Guest 1 has plenty left to place, and the others crowd the rooms.
     for _ in 0..rng.below(if guest == 1 { 12 } else { 60 }) {
-      treatment = package.treatments()[rng.below(package.treatments().size)]
+      treatment = whole.treatments()[rng.below(whole.treatments().size)]
       place = treatment.places()[rng.below(treatment.places().size)]
       (day, start) = (stay.first_day + rng.below(stay.days), random_start(scene, edit rng))
       booking = Booking { guest, treatment, place, day, start }

@@ -32,6 +32,7 @@ pub type Objection =
   | strands_stamped_massage
   | left_outside_stay(Booking)
   | left_unpaid(Booking)
+  | overdrawn(Treatment)
   | not_requested
   | out_of_numbers
   | gone

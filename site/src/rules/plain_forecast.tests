@@ -10,17 +10,26 @@ import ./spa { Spa }
 // How many of a guest's treatments have no place, however the rest are arranged.
 pub fn fewest_left_over(spa: Spa, id: Int, now: Now) -> Int {
   guest = spa.guests.get(id) else return 0
-  left = Treatment.all.flat_map(treatment => {
-    placed = spa.bookings.count(it => it.guest == id and it.treatment == treatment)
-    List.filled(bought(guest.package, treatment) - placed, treatment)
-  })
-
+  left = unplaced(spa, id)
   days = List.filled_by(guest.stay.days, i => {
     sets_that_fit(spa, id, left, guest.stay.first_day + i, now)
   })
 
   var known = Known()
   fewest_left(days, left, [], edit known)
+}
+
+// Lays the package out, adds what was got, and takes away what was given up or placed.
+pub fn unplaced(spa: Spa, id: Int) -> List<Treatment> {
+  guest = spa.guests.get(id) else return []
+  var left = Treatment.all.flat_map(it => List.filled(bought(guest.package, it), it))
+    + guest.exchanges.map(it => it.got)
+  placed = spa.bookings.filter(it => it.guest == id).map(it => it.treatment)
+  for treatment in guest.exchanges.map(it => it.gave) + placed {
+    _ = left.remove(left.find(treatment) else panic("it isn't left"))
+  }
+
+  left.sorted_by(it => Int(it))
 }
 
 type Known = Map<(Int, List<Treatment>, List<Treatment>), Int>

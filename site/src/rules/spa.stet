@@ -50,12 +50,12 @@ pub fn count_placed(bookings: [Booking], guest: GuestId, treatment: Treatment) -
   bookings.count(it => it.guest == guest and it.treatment == treatment)
 }
 
-// Each booking is for a guest who's staying on that day, and who bought it.
+// Each booking is for a guest who's staying on that day, and who bought it or got it in exchange.
 pub spec fn are_paid_for(bookings: [Booking], guests: Map<GuestId, Guest>) -> Bool {
   every it in bookings {
     guests.get(it.guest) is some(guest)
       and guest.stay.has(it.day)
-      and count_placed(bookings, it.guest, it.treatment) <= bought(guest.package, it.treatment)
+      and count_placed(bookings, it.guest, it.treatment) <= guest.allowance(it.treatment)
   }
 }
 
@@ -87,12 +87,12 @@ pub fn Spa.check_in(edit self, guest: Guest) -> GuestId {
   id
 }
 
-// Whether a guest's stay and package cover all that's been placed for them.
+// Whether a guest's stay and package, as exchanged, cover all that's been placed for them.
 pub spec fn covers(guest: Guest, id: GuestId, bookings: [Booking]) -> Bool {
   bookings.all(
     it => it.guest != id
       or (guest.stay.has(it.day)
-        and count_placed(bookings, id, it.treatment) <= bought(guest.package, it.treatment))
+        and count_placed(bookings, id, it.treatment) <= guest.allowance(it.treatment))
   )
 }
 
@@ -125,9 +125,10 @@ fn Spa.refuse_unless_covered(self, id: GuestId, seen: Guest, guest: Guest) {
   for booking in @bookings {
     if booking.guest != id { continue }
     if not guest.stay.has(booking.day) { fail Objection.left_outside_stay(booking) }
-    if count_placed(@bookings, id, booking.treatment) > bought(guest.package, booking.treatment) {
-      fail Objection.left_unpaid(booking)
-    }
+    placed = count_placed(@bookings, id, booking.treatment)
+    if placed <= guest.allowance(booking.treatment) { continue }
+    if placed > bought(guest.package, booking.treatment) { fail Objection.left_unpaid(booking) }
+    fail Objection.overdrawn(booking.treatment)
   }
 }
 
@@ -293,8 +294,7 @@ pub spec fn is_allowed(
 ) -> Bool {
   guests.get(booking.guest) is some(guest)
     and guest.stay.has(booking.day)
-    and count_placed(others, booking.guest, booking.treatment)
-      < bought(guest.package, booking.treatment)
+    and count_placed(others, booking.guest, booking.treatment) < guest.allowance(booking.treatment)
     and not booking.is_used
     and not booking.is_before(now)
     and finds_place_open(booking, closures)
@@ -318,7 +318,7 @@ pub fn objection_to(
   if closures.first_where(it => it.bars(booking)) is some(it) { return :barred(:closure(it)) }
   if guest.absence_during(booking) is some(it) { return :barred(:absence(it)) }
   placed = count_placed(others, booking.guest, booking.treatment)
-  if placed >= bought(guest.package, booking.treatment) { return :none_left }
+  if placed >= guest.allowance(booking.treatment) { return :none_left }
   house_objection(booking, others)
 }
 

@@ -1,15 +1,14 @@
 // Where each treatment of a package has got to.
 import ./booking { Booking, GuestId, Now }
-import ./guest { bought }
 import ./house { Treatment }
 import ./spa { Spa }
 
 pub data Tally { used: Int = 0, booked: Int = 0, unplaced: Int = 0 }
 
 pub fn tally(spa: Spa, id: GuestId, treatment: Treatment) -> Tally {
-  // Booked, used and unplaced treatments add up to what was bought, and none of them is negative.
+  // Booked, used and unplaced treatments add up to what the guest has, and none is negative.
   claim if spa.guests.get(id) is some(guest) {
-    result.used + result.booked + result.unplaced == bought(guest.package, treatment)
+    result.used + result.booked + result.unplaced == guest.allowance(treatment)
   }
 
   claim result.used >= 0 and result.booked >= 0 and result.unplaced >= 0
@@ -21,11 +20,7 @@ pub fn tally(spa: Spa, id: GuestId, treatment: Treatment) -> Tally {
   guest = spa.guests.get(id) else return Tally {}
   placed = spa.bookings.filter(it => it.guest == id and it.treatment == treatment)
   used = placed.count(it => it.is_used)
-  Tally {
-    used,
-    booked: placed.size - used,
-    unplaced: bought(guest.package, treatment) - placed.size,
-  }
+  Tally { used, booked: placed.size - used, unplaced: guest.allowance(treatment) - placed.size }
 }
 
 pub fn package_tally(spa: Spa, id: GuestId) -> Tally {

@@ -3,7 +3,7 @@ import test_tabs { BrowserTab, css }
 import ../pages {
   accept_list, guest_day, listed, open_spa, open_with, save_text, saved_spa, saved_text, stamp, sum,
 }
-import ../rules/fixtures { at, fill_mud_room, spa_with, three_guests }
+import ../rules/fixtures { anna_with_mud_for, at, fill_mud_room, spa_of, spa_with, three_guests }
 
 with test_tabs
 
@@ -287,4 +287,34 @@ test "an earlier leaving time rebooks after a yes, and a blank one moves nothing
   tab.type("Leaves at", "")
   tab.click("Save")
   expect saved_spa(tab).bookings == moved and saved_spa(tab).guests == three_guests([]).guests
+}
+
+test "exchanges stay with a guest through a change of room, and of package" {
+  tab = open_spa(spa_of(anna_with_mud_for(:massage, 1)))
+  tab.click("Change guest")
+  tab.type("Room", "99")
+  tab.click("Save")
+  expect tab.is_visible("Room 99 · Classic cure · Mar 1 – Mar 5")
+  expect tab.is_visible("Place a mud pack, 2 left") and tab.is_visible("Place a massage, 4 left")
+
+  for target in ["Change guest", "Grand cure"] { tab.click(target) }
+  tab.type("Days", "10")
+  tab.click("Save")
+  expect tab.is_visible("Place a mud pack, 3 left") and tab.is_visible("Place a massage, 5 left")
+  expect sum(tab) == "0 0 16 16"
+}
+
+test "a package is refused if the guest's exchanges leave it too few of a kind" {
+  tab = open_spa(
+    each(
+      spa_of(anna_with_mud_for(:weight, 2)),
+      spa_of(anna_with_mud_for(:weight, 1), [at(10_00, :mud, :heviz)]),
+    )
+  )
+  before = saved_text(tab)
+  for target in ["Change guest", "Weekend soak", "Save"] { tab.click(target) }
+  expect tab.is_visible(
+    "With the guest's exchanges, that package has too few mud packs. Take an exchange back first."
+  )
+  expect saved_text(tab) == before
 }

@@ -42,7 +42,7 @@ pub view PackagePanel(entry: Entry) {
     </header>
     <Sum tally={@total} bought={guest.package.size()}/>
     <ul>
-      for treatment in guest.package.treatments() {
+      for treatment in guest.treatments() {
         <li><Ticket guest={entry.id} treatment={treatment}/></li>
       }
     </ul>

@@ -24,6 +24,7 @@ pub fn reason(objection: Objection) -> Text {
     :in_the_past => "That time has passed."
     :outside_stay => "The guest isn't staying that day."
     :none_left => "The package has none of those left."
+    :none_unplaced(treatment) => "The guest has no unplaced {name_of(treatment)} to give up. Any that they had are booked, used or exchanged."
     :already_used => "That treatment has been used."
     :already_started(_) => "That treatment has started."
     :cannot_lift(name, booking) => {

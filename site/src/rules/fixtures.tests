@@ -112,6 +112,29 @@ pub fn two_massages_with_ilona() -> Spa {
   ])
 }
 
+pub fn guest_in(spa: Spa, id: Int) -> Guest {
+  spa.guests.get(id) else panic("there's no such guest")
+}
+
+pub fn exchange(edit spa: Spa, gave: Treatment, got: Treatment, guest: Int = 1) {
+  spa.exchange(guest, guest_in(spa, guest), Exchange { gave, got })
+}
+
+// The three guests, with Béla arriving at 14:00 and leaving at 11:00.
+pub fn short_weekend(bookings: [Booking]) -> Spa {
+  var spa = three_guests(bookings)
+  bela = guest_in(spa, 2)
+  spa.change_guest(2, bela, Guest { ..bela, arrives: minute_of(14_00), leaves: minute_of(11_00) })
+  spa
+}
+
+// All of Béla's weekend but the herbal bath.
+pub const all_but_herbal: List<Booking> = [
+  at(14_00, :thermal, :sisi, guest: 2),
+  at(14_45, :massage, :ilona, guest: 2),
+  at(9_30, :mud, :heviz, day: 1, guest: 2),
+]
+
 pub fn stamped(booking: Booking) -> Booking { Booking { ..booking, is_used: true } }
 
 pub fn all_missed(bookings: [Booking]) -> Missed {

@@ -23,6 +23,7 @@ pub type Objection =
   | in_the_past
   | outside_stay
   | none_left
+  | none_unplaced(Treatment)
   | already_used
   | already_started(Booking)
   | cannot_lift(name: Text, booking: Booking)

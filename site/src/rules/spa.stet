@@ -4,6 +4,7 @@ import json { Json }
 import ./amendment { Amendment }
 import ./booking { Booking, Day, GuestId, Now }
 import ./closure { Closure }
+import ./exchange { Exchange }
 import ./guest { Guest, bought }
 import ./house { Treatment, max_hot_per_day, max_per_day }
 import ./missed { Missed }
@@ -129,6 +130,71 @@ fn Spa.refuse_unless_covered(self, id: GuestId, seen: Guest, guest: Guest) {
     if placed <= guest.allowance(booking.treatment) { continue }
     if placed > bought(guest.package, booking.treatment) { fail Objection.left_unpaid(booking) }
     fail Objection.overdrawn(booking.treatment)
+  }
+}
+
+// Gives up one of a guest's unplaced treatments for another, whether or not the rest then fits.
+pub fn Spa.exchange(edit self, id: GuestId, seen: Guest, exchange: Exchange) {
+  claim succeeds == (old self).has_unplaced(id, seen, exchange.gave)
+  claim if fails { identical(self, old self) }
+  claim if succeeds {
+    @guests.get(id) is some(guest)
+      and guest.exchanges == seen.exchanges + [exchange]
+      and has_swapped(seen, guest, exchange.gave, exchange.got)
+  }
+
+  claim @keeps_all_but(id, old self)
+
+  @refuse_unless_unplaced(id, seen, exchange.gave)
+  @guests[id] = Guest { ..seen, exchanges: seen.exchanges + [exchange] }
+}
+
+// What was got has to be unplaced, so that no booking is left without a treatment to pay for it.
+pub fn Spa.take_back_exchange(edit self, id: GuestId, seen: Guest, position: Size) {
+  require position < seen.exchanges.size
+
+  spec taken = seen.exchanges[position]
+  claim succeeds == (old self).has_unplaced(id, seen, taken.got)
+  claim if fails { identical(self, old self) }
+  claim if succeeds {
+    @guests.get(id) is some(guest)
+      and guest.exchanges == seen.exchanges[..position] + seen.exchanges[position + 1..]
+      and has_swapped(seen, guest, taken.got, taken.gave)
+  }
+
+  claim @keeps_all_but(id, old self)
+
+  var exchanges = copy seen.exchanges
+  @refuse_unless_unplaced(id, seen, exchanges.remove(position).got)
+  @guests[id] = Guest { ..seen, exchanges }
+}
+
+pub spec fn Spa.has_unplaced(self, id: GuestId, seen: Guest, treatment: Treatment) -> Bool {
+  @guests.get(id) == seen and count_placed(@bookings, id, treatment) < seen.allowance(treatment)
+}
+
+// The guest has one fewer of one kind and one more of another, and is otherwise as they were.
+pub spec fn has_swapped(before: Guest, after: Guest, fewer: Treatment, more: Treatment) -> Bool {
+  (after.name, after.room, after.language, after.package)
+      == (before.name, before.room, before.language, before.package)
+    and (after.stay, after.arrives, after.leaves, after.outings)
+      == (before.stay, before.arrives, before.leaves, before.outings)
+    and every kind: Treatment {
+      after.allowance(kind) == before.allowance(kind) - Int(kind == fewer) + Int(kind == more)
+    }
+}
+
+// No booking, no closure and no other guest has changed.
+pub spec fn Spa.keeps_all_but(self, id: GuestId, earlier: Spa) -> Bool {
+  @bookings == earlier.bookings and @closures == earlier.closures and every other: GuestId {
+    other == id or @guests.get(other) == earlier.guests.get(other)
+  }
+}
+
+fn Spa.refuse_unless_unplaced(self, id: GuestId, seen: Guest, treatment: Treatment) {
+  if @guests.get(id) != seen { fail Objection.gone }
+  if count_placed(@bookings, id, treatment) >= seen.allowance(treatment) {
+    fail Objection.none_unplaced(treatment)
   }
 }
 

@@ -35,7 +35,14 @@ pub fn name_of(treatment: Treatment) -> Text { treatment.label.lower_ascii() }
 pub fn treatments_text(count: Int) -> Text { count.with_noun("treatment", "treatments") }
 
 pub fn shortfall_text(fit: Fit) -> Text {
-  cause = if fit.is_crowded_out { "Too few free slots" } else { "Too few days" }
+  cause = if fit.is_short_of_soaks {
+    "Too few soaks"
+  } else if fit.is_crowded_out {
+    "Too few free slots"
+  } else {
+    "Too few days"
+  }
+
   "{cause}: {treatments_text(fit.left_over)} won't fit"
 }
 

@@ -8,12 +8,18 @@ import ./tally { package_tally }
 
 // A guest is crowded out if more would fit without the closures and the other guests' bookings.
 // Their rivals are the other guests who may yet take the slots that the forecast counted on.
-pub data Fit { left_over: Int = 0, is_crowded_out: Bool = false, rivals: Int = 0 }
+pub data Fit {
+  left_over: Int = 0,
+  is_short_of_soaks: Bool = false,
+  is_crowded_out: Bool = false,
+  rivals: Int = 0,
+}
 
 pub fn fit_for(spa: Spa, id: GuestId, now: Now) -> Fit {
   left_over = Forecast(spa, id, now).left_over()
   Fit {
     left_over,
+    is_short_of_soaks: spa.guests.get(id) is some(guest) and guest.is_short_of_soaks(),
     is_crowded_out: left_over > 0 and Forecast.alone(spa, id, now).left_over() < left_over,
     rivals: count_rivals(spa, id, now.day),
   }

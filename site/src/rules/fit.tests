@@ -1,5 +1,7 @@
 import ./booking { Booking }
-import ./fixtures { at, dawn, fill_mud_room, guest_with, monday, spa_with }
+import ./fixtures {
+  anna_with_mud_for, at, dawn, fill_mud_room, guest_with, monday, spa_of, spa_with,
+}
 import ./forecast { check_in_and_plan, plan_the_rest }
 import ./guest { Guest, Stay }
 
@@ -51,4 +53,11 @@ test "of twelve classic cures that are planned as they're sold, eight fit in fiv
   // The last one's own mud packs now rule out a third, whoever else has booked.
   mud_days = spa.bookings.filter(it => it.guest == 12 and it.treatment == :mud).map(it => it.day)
   expect mud_days == [monday + 1, monday + 3] and not fit_for(spa, 12, dawn).is_crowded_out
+}
+
+test "a guest is short of soaks with more massages than soaks in all, placed or not" {
+  baths: List<Booking> = [at(9_00, :thermal, :sisi), at(9_00, :herbal, :sisi, day: 1)]
+  placed = each([], baths, baths + [at(11_00, :massage, :ilona)])
+  fits = [1, 2].map(count => fit_for(spa_of(anna_with_mud_for(:massage, count), placed), 1, dawn))
+  expect fits == [Fit {}, Fit { left_over: 1, is_short_of_soaks: true }]
 }

@@ -2,9 +2,9 @@ import random
 import ./fixtures { all_missed, at, dawn, guest_with, monday, spa_with }
 import ./fit { fit_for }
 import ./guest { Package }
-import ./hotels { Scene, random_absences, random_hotel, random_now }
+import ./hotels { Scene, random_absences, random_exchanges, random_hotel, random_now }
 import ./openings { best_on, openings }
-import ./plain_forecast { fewest_left_over }
+import ./plain_forecast { fewest_left_over, is_soak, unplaced }
 import ./slots { slots_at, take_slot }
 import ./tally { package_tally }
 
@@ -106,7 +106,8 @@ test "in a busy hotel, a sale books all that fits, and gives the true cause of t
   scene = each(Scene.fortnight, Scene.last_rush)
   now = random_now(scene, edit rng)
   var spa = random_hotel(scene, now, edit rng)
-  whole = guest_with(Package.all[rng.below(Package.all.size)], 1 + rng.below(scene.longest_stay))
+  sold = guest_with(Package.all[rng.below(Package.all.size)], 1 + rng.below(scene.longest_stay))
+  whole = if rng.below(2) == 0 { random_exchanges(sold, edit rng) } else { sold }
   guest = if rng.below(2) == 0 { random_absences(whole, scene, edit rng) } else { whole }
 
   var trial = copy spa, empty = Spa()
@@ -116,6 +117,9 @@ test "in a busy hotel, a sale books all that fits, and gives the true cause of t
   fewest_alone = fewest_left_over(empty, id_alone, now)
   told = fit_for(trial, id, now)
   expect (told.left_over, told.is_crowded_out) == (fewest, fewest_alone < fewest)
+  all = unplaced(trial, id)
+  expect told.is_short_of_soaks == (all.count(it => it == :massage) > all.count(is_soak))
+  expect fewest > 0 or not told.is_short_of_soaks
 
   expect check_in_and_plan(edit spa, guest, rng.below(18) * 60, now) == id
   expect package_tally(spa, id).unplaced == fewest

@@ -6,6 +6,7 @@ import ../rules/booking { Booking }
 import ../rules/house { Place }
 import ../rules/openings { Stretch, Offer }
 import ../rules/slots { Request }
+import ../selection
 import ../words { name_of, slot_text, span_text, time_text, treatments_text }
 import ./board { Tail, grid_line }
 import ./treatment_icon { TreatmentIcon }
@@ -105,6 +106,10 @@ fn advice(request: Request) -> Text {
   left_overs = hand.shown.offers.map(offer => offer.left_over)
   fewest =
     left_overs.min() else return "No slot for the {name}. {main_reason(hand.shown.stretches)}"
+  if selection.outlook.is_short_of_soaks {
+    return "Too few soaks: no slot lets the whole package fit."
+  }
+
   if fewest > 0 {
     return "Every slot on this day leaves too few days for the rest of the package."
   }
@@ -118,7 +123,8 @@ fn advice(request: Request) -> Text {
 
 fn outcome(left_over: Int) -> Text {
   if left_over == 0 { return "The rest of the package still fits." }
-  "Leaves too few days: {treatments_text(left_over)} won't fit."
+  cause = if selection.outlook.is_short_of_soaks { "Too few soaks" } else { "Leaves too few days" }
+  "{cause}: {treatments_text(left_over)} won't fit."
 }
 
 // The reason that closes the longest stretch, looking at the time that's still to come first. If

@@ -1,6 +1,7 @@
 import test_tabs { css, wait }
-import ../pages { choose_guest, guest_day, open_spa, open_with, pick, sum }
-import ../rules/fixtures { at, fill_mud_room, spa_with }
+import ../pages { choose_guest, guest_day, hint, open_spa, open_with, pick, sum }
+import ../rules/fixtures { anna_with_mud_for, at, closed, fill_mud_room, spa_of, spa_with }
+import ../rules/house { Place }
 import ../rules/spa { Spa }
 
 with test_tabs
@@ -105,4 +106,22 @@ test "it passes over a day that's open but would cost a treatment" {
   pick(tab, :herbal)
   expect tab.texts(css(".stay-day small")) == ["no slots", "1 won't fit", "open"]
   expect tab.texts(css(".day-bar h2")) == ["Wednesday, March 3, 2027"]
+}
+
+test "too few soaks comes ahead of the other causes, wherever one is given" {
+  var spa = spa_of(anna_with_mud_for(:massage, 2))
+  for place in [Place.ilona, :bence] {
+    for day in 0..2 { spa.set_closure(none, closed(place, 8_00, 17_00, day: day)) }
+  }
+
+  tab = open_spa(spa)
+  expect tab.texts(css(".outlook")) == ["Too few soaks: 2 treatments won't fit."]
+  pick(tab, :mud)
+  expect hint(tab) == "Too few soaks: no slot lets the whole package fit."
+  tab.hover("Hévíz at 10:00, 2 won't fit")
+  expect hint(tab) == "Mon 10:00, Hévíz. Too few soaks: 2 treatments won't fit."
+
+  tab.click("Change guest")
+  tab.type("Days", "14")
+  expect tab.is_visible("Too few soaks: 1 treatment won't fit in Mar 1 – Mar 14.")
 }

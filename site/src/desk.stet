@@ -13,6 +13,7 @@ import ./rules/agenda { CardId }
 import ./rules/amendment { Amendment, Move }
 import ./rules/booking { Booking, GuestId, Now }
 import ./rules/closure { Closure }
+import ./rules/exchange { Exchange }
 import ./rules/forecast
 import ./rules/guest { Guest }
 import ./rules/missed { Missed }
@@ -236,10 +237,21 @@ pub fn remove_closure(seen: Closure) -> Bool { attempt((spa, _) => spa.remove_cl
 
 pub fn change_guest(seen: Entry, guest: Guest) -> Bool {
   (await amend(:change_guest(seen.id, seen.guest, guest))) catch objection {
-    // A guest's forms go when they do, and then can't give the refusal.
-    if not @spa.guests.has(seen.id) { refuse(objection) }
+    refuse_if_removed(seen, objection)
     fail objection
   }
+}
+
+pub fn exchange(seen: Entry, exchange: Exchange) {
+  change((spa, _) => spa.exchange(seen.id, seen.guest, exchange)) catch objection {
+    refuse_if_removed(seen, objection)
+    fail objection
+  }
+}
+
+// A guest's forms go when they do, and then can't give the refusal.
+fn refuse_if_removed(seen: Entry, objection: Objection) {
+  if not @spa.guests.has(seen.id) { refuse(objection) }
 }
 
 // `counted` is how many of the guest's treatments the receptionist agreed to give up.

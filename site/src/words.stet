@@ -46,6 +46,12 @@ pub fn shortfall_text(fit: Fit) -> Text {
   "{cause}: {treatments_text(fit.left_over)} won't fit"
 }
 
+// How a guest's unplaced treatments would fit, for one who has some.
+pub fn outlook_text(fit: Fit) -> Text {
+  if fit.left_over > 0 { return "{shortfall_text(fit)}." }
+  with_rivals("The rest still fits in the stay.", fit)
+}
+
 // "Fits" counts only bookings, so a sentence that says so is followed by who else is waiting.
 pub fn with_rivals(sentence: Str, fit: Fit) -> Text {
   if fit.rivals == 0 { return sentence }

@@ -1,8 +1,8 @@
 .guest-form { width: 50rem }
-.closure-form, .outing-form { width: 34rem }
+.closure-form, .outing-form, .exchange-form { width: 34rem }
 .rebooking, .changed-cards { width: 56rem }
-:is(.guest-form, .closure-form, .outing-form, .rebooking) h2 { font-size: 1.4rem }
-:is(.guest-form, .closure-form, .outing-form, .rebooking) footer { justify-content: end }
+:is(.guest-form, .closure-form, .outing-form, .exchange-form, .rebooking) h2 { font-size: 1.4rem }
+:is(.guest-form, .closure-form, .outing-form, .exchange-form, .rebooking) footer { justify-content: end }
 :is(.guest-form, .outing-form) footer .danger { margin-inline-end: auto }
 
 .fields { display: flex; flex-wrap: wrap; gap: 0.75rem }
@@ -10,7 +10,7 @@
 .fields > :first-child { flex: 2 1 10rem }
 .fields > .time-of-day { flex-basis: 16rem }
 
-.closure-form .fields > * { flex: 1 1 10rem }
+:is(.closure-form, .exchange-form) .fields > * { flex: 1 1 10rem }
 .closure-actions { display: inline-flex; gap: 0.5rem }
 .weekdays { display: flex; flex-wrap: wrap; gap: 0.25rem 1rem }
 

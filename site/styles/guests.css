@@ -77,5 +77,8 @@
 .outlook { display: flex; align-items: center; gap: 0.4rem; color: var(--good); font-weight: 600 }
 .outlook.bad { color: var(--bad) }
 
-.outings { display: grid; margin: -0.25rem -0.5rem -0.5rem }
-.outings > button { justify-content: start }
+.outings, .exchanges { display: grid; margin: -0.25rem -0.5rem -0.5rem }
+:is(.outings, .exchanges) > button { justify-content: start }
+.exchanges:not(:has(*)) { display: none }
+.exchanges ol { margin: 0; padding: 0; list-style: none }
+.exchanges li { display: flex; justify-content: space-between; align-items: center; padding-inline-start: 0.5rem; font-size: 0.8rem }

@@ -1,5 +1,6 @@
 // How the rest of a guest's package fits their stay, and what the other guests have to do with it.
 import ./booking { Day, GuestId, Now }
+import ./exchange { Exchange }
 import ./forecast { Forecast }
 import ./guest { Guest }
 import ./rebooking { rebook }
@@ -28,6 +29,12 @@ pub fn fit_for(spa: Spa, id: GuestId, now: Now) -> Fit {
 // How it would fit after a change to the guest, and any rebooking that their absences call for.
 pub fn fit_if_changed(spa: Spa, id: GuestId, seen: Guest, guest: Guest, now: Now) -> Fit {
   fit_for(rebook(spa, :change_guest(id, seen, guest), now).spa, id, now)
+}
+
+pub fn fit_if_exchanged(spa: Spa, id: GuestId, seen: Guest, exchange: Exchange, now: Now) -> Fit {
+  var trial = copy spa
+  trial.exchange(id, seen, exchange)
+  fit_for(trial, id, now)
 }
 
 fn count_rivals(spa: Spa, id: GuestId, today: Day) -> Int {

@@ -10,8 +10,9 @@ import ../rules/house { Treatment }
 import ../rules/slots { Request }
 import ../rules/tally { Tally, package_tally, tally }
 import ../selection
-import ../words { name_of, shortfall_text, stay_text, treatments_text, with_rivals }
+import ../words { name_of, outlook_text, stay_text, treatments_text }
 import ./carry
+import ./exchanges { Exchanges }
 import ./guest_form { GuestForm }
 import ./guest_list { Pips }
 import ./open_slots
@@ -48,6 +49,7 @@ pub view PackagePanel(entry: Entry) {
     </ul>
     <Outlook unplaced={@total.unplaced} fit={selection.outlook}/>
     if @total.unplaced > selection.left_over { <PlanMenu guest={entry.id}/> }
+    <Exchanges entry={entry}/>
     <Outings entry={entry}/>
   </section>
   if @is_editing {
@@ -106,13 +108,7 @@ view Ticket(guest: GuestId, treatment: Treatment) {
 view Outlook(unplaced: Int, fit: Fit) {
   <p class="outlook" class.bad={fit.left_over > 0} role="status">
     <Icon name={if fit.left_over > 0 { icons.triangle_alert } else { icons.circle_check }}/>
-    if fit.left_over > 0 {
-      "{shortfall_text(fit)}."
-    } else if unplaced > 0 {
-      {with_rivals("The rest still fits in the stay.", fit)}
-    } else {
-      "The whole package is placed."
-    }
+    if unplaced > 0 { {outlook_text(fit)} } else { "The whole package is placed." }
   </p>
 }
 

@@ -1,0 +1,163 @@
+import json
+import test_tabs { BrowserTab, css }
+import ../pages { choose_guest, open_spa, save_text, saved_spa, saved_text, sum }
+import ../rules/fixtures {
+  all_but_herbal, anna_with_mud_for, at, backup_without_exchanges, closed, guest_with,
+  short_weekend, spa_of, spa_with, three_guests,
+}
+
+with test_tabs
+
+const fits =
+  "The rest still fits in the stay. 2 other guests have treatments still to place in these days."
+
+// Fills in the form, and returns what it says.
+fn propose(tab: BrowserTab, gave: Str, got: Str) -> Text {
+  if tab.count(css("dialog")) == 0 { tab.click("Exchange a treatment") }
+  tab.type("Give up", gave)
+  tab.type("Get", got)
+  tab.texts(css(".fit-note")).join("")
+}
+
+// Returns what the form said, which the panel has to say too.
+fn make(tab: BrowserTab, gave: Str, got: Str) -> Text {
+  told = propose(tab, gave, got)
+  tab.click("Save")
+  expect tab.count(css("dialog")) == 0 and outlook(tab) == told
+  told
+}
+
+fn outlook(tab: BrowserTab) -> Text { tab.texts(css(".outlook")).join("") }
+
+fn listed(tab: BrowserTab) -> List<Text> { tab.texts(css(".exchanges li > span")) }
+
+// The chosen guest's package, such as "3 mud, 1 massage".
+fn contents(tab: BrowserTab) -> Text {
+  kinds = Treatment.all.filter(it => tab.count(css(".ticket[data-treatment={it.name}]")) > 0)
+  kinds.map(it => "{tab.count(css(".ticket[data-treatment={it.name}] .pip"))} {it.name}").join(", ")
+}
+
+fn plan(tab: BrowserTab) {
+  for target in ["Plan the rest", "Early, from about 08:00"] { tab.click(target) }
+}
+
+test "a short weekend fits with a carbonic bath in place of the herbal one" {
+  tab = open_spa(short_weekend([]))
+  choose_guest(tab, "Béla Papp")
+  expect outlook(tab) == "Too few days: 1 treatment won't fit."
+  expect propose(tab, "Massage", "Weight bath") == "Too few days: 1 treatment won't fit."
+  expect make(tab, "Herbal bath", "Carbonic bath") == fits
+  expect contents(tab) == "1 thermal, 1 carbonic, 1 mud, 1 massage"
+  expect listed(tab) == ["Herbal bath → Carbonic bath"] and sum(tab) == "0 0 4 4"
+  expect tab.is_visible("Room 7 · Weekend soak · Mar 1 – Mar 2")
+  expect tab.is_visible("Exchange a treatment")
+  plan(tab)
+  expect sum(tab) == "0 4 0 4" and not tab.is_visible("Exchange a treatment")
+}
+
+test "only what's unplaced can be given up, for any other kind" {
+  tab = open_spa(short_weekend(all_but_herbal))
+  choose_guest(tab, "Béla Papp")
+  tab.click("Exchange a treatment")
+  expect tab.texts(css("dialog label:first-child option")) == ["Herbal bath"]
+  expect tab.texts(css("dialog label:last-child option"))
+    == ["Thermal bath", "Carbonic bath", "Weight bath", "Mud pack", "Massage"]
+  expect make(tab, "Herbal bath", "Carbonic bath") == fits
+  expect saved_spa(tab).bookings == all_but_herbal
+}
+
+test "the form never has the same kind on both sides, and Cancel changes nothing" {
+  tab = open_spa(three_guests([]))
+  before = saved_text(tab)
+  _ = propose(tab, "Mud pack", "Massage")
+  tab.type("Give up", "Herbal bath")
+  expect tab.value("Get") == "massage"
+  tab.type("Give up", "Massage")
+  expect tab.value("Get") == "thermal"
+  tab.click("Cancel")
+  expect saved_text(tab) == before and tab.is_disabled("Undo")
+}
+
+test "a kind that's all given up isn't shown, and other guests keep theirs" {
+  set_time_limit(120s)
+
+  tab = open_spa(three_guests([]))
+  for _ in 0..3 { expect make(tab, "Mud pack", "Weight bath") == fits }
+  expect listed(tab) == List<Text>.filled(3, "Mud pack → Weight bath")
+  expect contents(tab) == "2 thermal, 1 herbal, 1 carbonic, 3 weight, 3 massage"
+  choose_guest(tab, "Clara Roth")
+  expect contents(tab) == "2 thermal, 1 herbal, 1 carbonic, 3 mud, 3 massage"
+  expect listed(tab).is_empty()
+}
+
+test "an exchange that leaves too few soaks can be made, and mended by another" {
+  set_time_limit(120s)
+
+  tab = open_spa(three_guests([]))
+  expect make(tab, "Mud pack", "Massage") == fits
+  expect make(tab, "Mud pack", "Massage") == "Too few soaks: 1 treatment won't fit."
+  expect make(tab, "Mud pack", "Carbonic bath") == fits
+  expect listed(tab) == ["Mud pack → Massage", "Mud pack → Massage", "Mud pack → Carbonic bath"]
+  plan(tab)
+  expect sum(tab) == "0 10 0 10"
+  expect tab.count(css(".stay-day:has([data-treatment=massage])")) == 5
+}
+
+test "a mud pack that a closure leaves no slot for is exchanged for what fits" {
+  var spa = three_guests([0, 4].map(day => at(10_00, :mud, :heviz, day: day)))
+  spa.set_closure(none, closed(:heviz, 8_00, 17_00, day: 2))
+  tab = open_spa(spa)
+  expect outlook(tab) == "Too few free slots: 1 treatment won't fit."
+  expect make(tab, "Mud pack", "Weight bath") == fits
+  expect sum(tab) == "0 2 8 10"
+}
+
+test "an exchange outlasts a change of room, a reload and a backup, and an older backup has none" {
+  set_time_limit(120s)
+
+  tab = open_spa(three_guests([]))
+  _ = make(tab, "Mud pack", "Massage")
+  tab.click("Change guest")
+  tab.type("Room", "99")
+  tab.click("Save")
+  tab.reload()
+  expect listed(tab) == ["Mud pack → Massage"]
+
+  for target in ["More", "Download a backup"] { tab.click(target) }
+  tab.add_file("newer.json", "application/json", tab.downloads()[0].body)
+  tab.add_file("older.json", "application/json", backup_without_exchanges.bytes)
+  for (file, lines) in [("older.json", ""), ("newer.json", "Mud pack → Massage")] {
+    for target in ["More", "Restore a backup"] { tab.click(target) }
+    tab.type("Backup file", file)
+    tab.click("Replace")
+    expect listed(tab).join("") == lines
+  }
+}
+
+test "an exchange is refused if another tab has booked the treatment or changed the guest" {
+  set_time_limit(120s)
+
+  tab = open_spa(spa_with(:classic, 5))
+  _ = propose(tab, "Herbal bath", "Massage")
+  (newer, message) = each(
+    (
+      spa_with(:classic, 5, [at(10_00, :herbal, :sisi)]),
+      "The guest has no unplaced herbal bath to give up. Any that they had are booked, used or exchanged.",
+    ),
+    (spa_of(anna_with_mud_for(:weight, 1)), "That has been changed in another tab."),
+  )
+  save_text(tab, json.encode(newer), is_heard: each(true, false))
+  tab.click("Save")
+  expect tab.is_visible(message) and saved_spa(tab) == newer
+}
+
+test "an exchange for a guest whom another tab has removed is refused, though their form goes" {
+  var newer = three_guests([])
+  tab = open_spa(newer)
+  _ = propose(tab, "Mud pack", "Massage")
+  newer.check_out(1, guest_with(:classic, 5))
+  save_text(tab, json.encode(newer), is_heard: false)
+  tab.click("Save")
+  expect tab.is_visible("That has been changed in another tab.")
+  expect tab.count(css("dialog")) == 0 and saved_spa(tab) == newer
+}

@@ -249,6 +249,10 @@ pub fn exchange(seen: Entry, exchange: Exchange) {
   }
 }
 
+pub fn take_back_exchange(seen: Entry, position: Size) {
+  attempt((spa, _) => spa.take_back_exchange(seen.id, seen.guest, position))
+}
+
 // A guest's forms go when they do, and then can't give the refusal.
 fn refuse_if_removed(seen: Entry, objection: Objection) {
   if not @spa.guests.has(seen.id) { refuse(objection) }

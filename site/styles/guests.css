@@ -80,5 +80,6 @@
 .outings, .exchanges { display: grid; margin: -0.25rem -0.5rem -0.5rem }
 :is(.outings, .exchanges) > button { justify-content: start }
 .exchanges:not(:has(*)) { display: none }
+.exchanges { outline: none }
 .exchanges ol { margin: 0; padding: 0; list-style: none }
 .exchanges li { display: flex; justify-content: space-between; align-items: center; padding-inline-start: 0.5rem; font-size: 0.8rem }

@@ -1,4 +1,4 @@
-// A guest's exchanges, and the dialog that makes one.
+// A guest's exchanges, each of which can be taken back, and the dialog that makes one.
 import icons { Icon }
 import widgets/dialog
 import ../clock
@@ -23,11 +23,21 @@ pub view Exchanges(entry: Entry) {
     @subject = Subject { seen: entry, unplaced: @unplaced }
   }
 
-  <div class="exchanges">
+  <div class="exchanges" tabindex="-1">
     if not entry.guest.exchanges.is_empty() {
       <ol aria-label="Exchanges">
         for position, exchange in entry.guest.exchanges key position {
-          <li><span>"{exchange.gave.label} → {exchange.got.label}"</span></li>
+          line = "{exchange.gave.label} → {exchange.got.label}"
+          <li>
+            <span>{line}</span>
+            <button
+              class="ghost small"
+              aria-label="Take back {line}"
+              on.click={desk.take_back_exchange(entry, position)}
+            >
+              "Take back"
+            </button>
+          </li>
         }
       </ol>
     }

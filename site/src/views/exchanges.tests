@@ -1,6 +1,6 @@
 import json
 import test_tabs { BrowserTab, css }
-import ../pages { choose_guest, open_spa, save_text, saved_spa, saved_text, sum }
+import ../pages { choose_guest, open_spa, pick, save_text, saved_spa, saved_text, sum }
 import ../rules/fixtures {
   all_but_herbal, anna_with_mud_for, at, backup_without_exchanges, closed, guest_with,
   short_weekend, spa_of, spa_with, three_guests,
@@ -160,4 +160,44 @@ test "an exchange for a guest whom another tab has removed is refused, though th
   tab.click("Save")
   expect tab.is_visible("That has been changed in another tab.")
   expect tab.count(css("dialog")) == 0 and saved_spa(tab) == newer
+}
+
+test "making an exchange is one step of Undo, and so is taking it back" {
+  tab = open_spa(three_guests([]))
+  _ = make(tab, "Mud pack", "Massage")
+  tab.click("Take back Mud pack → Massage")
+  expect contents(tab).ends_with("3 mud, 3 massage") and listed(tab).is_empty()
+  tab.click("Undo")
+  expect contents(tab).ends_with("2 mud, 4 massage") and listed(tab) == ["Mud pack → Massage"]
+  tab.click("Undo")
+  expect saved_spa(tab) == three_guests([]) and listed(tab).is_empty()
+}
+
+test "one exchange is taken back from among others, and puts down what it got" {
+  tab = open_spa(three_guests([]))
+  for got in ["Massage", "Weight bath", "Carbonic bath"] { _ = make(tab, "Mud pack", got) }
+  pick(tab, :weight)
+  expect tab.is_visible("Put it down")
+  tab.click("Take back Mud pack → Weight bath")
+  expect listed(tab) == ["Mud pack → Massage", "Mud pack → Carbonic bath"]
+  expect contents(tab) == "2 thermal, 1 herbal, 2 carbonic, 1 mud, 4 massage"
+  expect not tab.is_visible("Put it down")
+}
+
+test "an exchange isn't taken back while what it got is booked" {
+  spa = spa_of(anna_with_mud_for(:weight, 1), [at(10_00, :weight, :moll)])
+  tab = open_spa(spa)
+  tab.click("Take back Mud pack → Weight bath")
+  expect tab.is_visible(
+    "The guest has no unplaced weight bath to give up. Any that they had are booked, used or exchanged."
+  )
+  expect saved_spa(tab) == spa and tab.is_disabled("Undo")
+}
+
+test "an exchange that another tab has taken back isn't taken back twice" {
+  tab = open_spa(spa_of(anna_with_mud_for(:weight, 2)))
+  newer = spa_of(anna_with_mud_for(:weight, 1))
+  save_text(tab, json.encode(newer), is_heard: false)
+  tab.click(css(".exchanges li:first-child button"))
+  expect tab.is_visible("That has been changed in another tab.") and saved_spa(tab) == newer
 }

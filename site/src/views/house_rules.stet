@@ -40,6 +40,9 @@ pub view HouseRules() {
       <Rule icon={icons.calendar_sync} title="What's in the way is rebooked">
         "It keeps its time if another place is free. Otherwise it takes the nearest open slot that's at least {notice_minutes} minutes off, or returns to its package, and so does a massage that loses its soak. You see the list first. If one is used or has started, the change is refused."
       </Rule>
+      <Rule icon={icons.arrow_left_right} title="One treatment for another">
+        "Exchange a treatment, under the guest's package, gives up an unplaced one for any other kind, even if the rest then won't fit. No booking changes, and what's got keeps all these rules, so a guest needs a soak for each massage. Take back reverses an exchange, as long as the guest has an unplaced one of the kind that they got. Exchanges stay through a change of package, which is refused if it has too little for them."
+      </Rule>
     </ul>
     <div class="panel"><Timings/></div>
   </div>

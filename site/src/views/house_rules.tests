@@ -14,7 +14,14 @@ test "the rules are given with the figures that the board goes by" with test_tab
 test "closures, absences and rebooking are explained" with test_tabs {
   tab = open_with([])
   tab.click("House rules")
-  expect tab.texts(css(".house-rules h3"))[6..]
+  expect tab.texts(css(".house-rules h3"))[6..9]
     == ["A closure holds the room", "An absence holds the guest", "What's in the way is rebooked"]
   expect tab.texts(css(".house-rules p"))[8].contains("at least 30 minutes off")
+}
+
+test "exchanges are explained" with test_tabs {
+  tab = open_with([])
+  tab.click("House rules")
+  expect tab.texts(css(".house-rules h3"))[9..] == ["One treatment for another"]
+  expect tab.texts(css(".house-rules p"))[9].contains("Take back reverses an exchange")
 }

@@ -41,7 +41,13 @@ pub view HouseRules() {
         "It keeps its time if another place is free. Otherwise it takes the nearest open slot that's at least {notice_minutes} minutes off, or returns to its package, and so does a massage that loses its soak. You see the list first. If one is used or has started, the change is refused."
       </Rule>
       <Rule icon={icons.arrow_left_right} title="One treatment for another">
-        "Exchange a treatment, under the guest's package, gives up an unplaced one for any other kind, even if the rest then won't fit. No booking changes, and what's got keeps all these rules, so a guest needs a soak for each massage. Take back reverses an exchange, as long as the guest has an unplaced one of the kind that they got. Exchanges stay through a change of package, which is refused if it has too little for them."
+        "Exchange a treatment, under the guest's package, gives up an unplaced one for any other kind. No booking changes, and the package keeps its name. The form says whether the rest would fit, and you can save it either way."
+      </Rule>
+      <Rule icon={icons.list_checks} title="An exchange keeps the rules">
+        "What's got is placed, planned, rebooked and stamped like any other. So a guest with more massages than soaks has too few soaks, however long they stay. Exchanges are kept through a change of package, which is refused if it has too little for them."
+      </Rule>
+      <Rule icon={icons.undo_2} title="Taking an exchange back">
+        "Take back gives the guest the first treatment again in place of the second. They need an unplaced one of that second kind, so return a booking to the package first if they have none. A used one can't be given back."
       </Rule>
     </ul>
     <div class="panel"><Timings/></div>

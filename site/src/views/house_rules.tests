@@ -22,6 +22,7 @@ test "closures, absences and rebooking are explained" with test_tabs {
 test "exchanges are explained" with test_tabs {
   tab = open_with([])
   tab.click("House rules")
-  expect tab.texts(css(".house-rules h3"))[9..] == ["One treatment for another"]
-  expect tab.texts(css(".house-rules p"))[9].contains("Take back reverses an exchange")
+  expect tab.texts(css(".house-rules h3"))[9..]
+    == ["One treatment for another", "An exchange keeps the rules", "Taking an exchange back"]
+  expect tab.texts(css(".house-rules p"))[11].contains("They need an unplaced one")
 }

@@ -64,7 +64,8 @@
   user-select: none;
 }
 .ticket strong { display: flex; flex: 1; align-items: center; gap: 0.15rem; white-space: nowrap }
-.ticket .stub { display: grid; place-items: center; align-self: stretch; width: 2.9rem; padding-left: 0.35rem; border-left: 2px dashed var(--sheet); font-weight: 700 }
+.ticket .pips { flex-wrap: wrap; justify-content: end; padding-block: 0.3rem }
+.ticket .stub { display: grid; flex: none; place-items: center; align-self: stretch; width: 2.9rem; padding-left: 0.35rem; border-left: 2px dashed var(--sheet); font-weight: 700 }
 .ticket:enabled:hover { box-shadow: 0 0 0 1.5px var(--hue) }
 .ticket[aria-pressed=true] { background: var(--ink); color: var(--sheet) }
 .ticket[aria-pressed=true] .pip { --color: var(--sheet) }
@@ -83,3 +84,4 @@
 .exchanges { outline: none }
 .exchanges ol { margin: 0; padding: 0; list-style: none }
 .exchanges li { display: flex; justify-content: space-between; align-items: center; padding-inline-start: 0.5rem; font-size: 0.8rem }
+.exchanges li button { flex: none; color: var(--primary-text); font-weight: 600 }

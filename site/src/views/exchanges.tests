@@ -2,9 +2,10 @@ import json
 import test_tabs { BrowserTab, css }
 import ../pages { choose_guest, open_spa, pick, save_text, saved_spa, saved_text, sum }
 import ../rules/fixtures {
-  all_but_herbal, anna_with_mud_for, at, backup_without_exchanges, closed, guest_with,
+  all_but_herbal, anna_with_mud_for, at, backup_without_exchanges, closed, exchange, guest_with,
   short_weekend, spa_of, spa_with, three_guests,
 }
+import ../rules/plain_forecast { unplaced }
 
 with test_tabs
 
@@ -200,4 +201,15 @@ test "an exchange that another tab has taken back isn't taken back twice" {
   save_text(tab, json.encode(newer), is_heard: false)
   tab.click(css(".exchanges li:first-child button"))
   expect tab.is_visible("That has been changed in another tab.") and saved_spa(tab) == newer
+}
+
+test "a package that's all of one kind stays within its panel" {
+  var spa = spa_with(:grand, 10)
+  for kind in unplaced(spa, 1).filter(it => it != :thermal) { exchange(edit spa, kind, :thermal) }
+  tab = open_spa(spa)
+  expect contents(tab) == "16 thermal"
+  for width in [1440, 390] {
+    tab.resize(width, 900)
+    expect not tab.overflows_horizontally(css(".ticket"))
+  }
 }

@@ -7,3 +7,16 @@ pub data Exchange { gave: Treatment, got: Treatment } where gave != got
 pub fn gained(exchanges: [Exchange], treatment: Treatment) -> Int {
   exchanges.count(it => it.got == treatment) - exchanges.count(it => it.gave == treatment)
 }
+
+pub proof fn gains_cancel_out(exchanges: [Exchange]) {
+  claim Treatment.all.sum(kind => gained(exchanges, kind)) == 0
+
+  if not exchanges.is_empty() { gains_cancel_out(exchanges[..exchanges.size - 1]) }
+}
+
+pub proof fn one_more_swaps_one(before: [Exchange], after: [Exchange], next: Exchange) {
+  require after == before + [next]
+  claim every kind: Treatment {
+    gained(after, kind) == gained(before, kind) - Int(kind == next.gave) + Int(kind == next.got)
+  }
+}

@@ -103,7 +103,7 @@ fn look_ahead(
     unplaced.grow_by(count, treatment)
   }
 
-  proof plan_lemmas.kinds_add_up(unplaced, bookings, id)
+  proof plan_lemmas.the_package_adds_up(unplaced, bookings, id, guest)
   days = guest.stay.all_days().filter(day => day >= now.day)
   bars = closures.map(it => Bar.closure(it)) + guest.absences().map(it => Bar.absence(it))
   choices = days.map(day => visit_on(day, id, bookings, bars, now).choices(unplaced))

@@ -3,7 +3,7 @@
 import ./amendment { Amendment }
 import ./booking { Booking, GuestId, Now }
 import ./closure { Closure }
-import ./guest { Guest }
+import ./guest { Guest, bought }
 import ./house { is_given_at }
 import ./promises { may_join }
 import ./slots { Request, is_open }
@@ -125,6 +125,18 @@ pub proof fn fewer_absences_move_nothing(spa: Spa, id: GuestId, seen: Guest, gue
   claim every it in spa.bookings {
     not spa.is_in_the_way(it, Amendment.change_guest(id, seen, guest))
   }
+}
+
+// Nobody is booked for a treatment that they've given up, or offered a slot for one.
+pub proof fn nobody_gets_what_they_gave_up(spa: Spa, guest: Guest, booking: Booking, now: Now) {
+  require spa.guests.get(booking.guest) == guest
+
+  spec kind = booking.treatment
+  spec spent = spa.bookings.count(it => it.guest == booking.guest and it.treatment == kind)
+    + guest.exchanges.count(it => it.gave == kind)
+  spec received = bought(guest.package, kind) + guest.exchanges.count(it => it.got == kind)
+  claim spent <= received
+  claim if is_open(spa, :place(booking.guest, kind), booking, now) { spent < received }
 }
 
 pub proof fn time_runs_forward(spa: Spa, request: Request, booking: Booking, now: Now) {

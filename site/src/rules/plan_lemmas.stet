@@ -1,5 +1,6 @@
 // Why days that were each arranged by themselves can all be booked together.
 import ./booking { Booking, Day, GuestId }
+import ./guest { Guest, exchanges_keep_the_total }
 import ./promises { may_join, may_join_in_turn }
 import ./house { Treatment }
 import ./spa { count_placed }
@@ -43,8 +44,24 @@ proof fn earlier_days_are_no_obstacle(
   claim may_join(next, board + earlier + today)
 }
 
+pub proof fn the_package_adds_up(
+  unplaced: [Treatment],
+  bookings: [Booking],
+  id: GuestId,
+  guest: Guest,
+) {
+  require every kind: Treatment {
+    unplaced.count_of(kind) + count_placed(bookings, id, kind) == guest.allowance(kind)
+  }
+
+  claim unplaced.size + bookings.count(it => it.guest == id) == guest.package.size()
+
+  kinds_add_up(unplaced, bookings, id)
+  exchanges_keep_the_total(guest)
+}
+
 // Counting kind by kind misses nothing.
-pub proof fn kinds_add_up(treatments: [Treatment], bookings: [Booking], guest: GuestId) {
+proof fn kinds_add_up(treatments: [Treatment], bookings: [Booking], guest: GuestId) {
   claim treatments.size == Treatment.all.sum(kind => treatments.count_of(kind))
   claim bookings.count(it => it.guest == guest)
     == Treatment.all.sum(kind => count_placed(bookings, guest, kind))

@@ -4,7 +4,7 @@ import json { Json }
 import ./amendment { Amendment }
 import ./booking { Booking, Day, GuestId, Now }
 import ./closure { Closure }
-import ./exchange { Exchange }
+import ./exchange { Exchange, one_more_swaps_one }
 import ./guest { Guest, bought }
 import ./house { Treatment, max_hot_per_day, max_per_day }
 import ./missed { Missed }
@@ -146,7 +146,9 @@ pub fn Spa.exchange(edit self, id: GuestId, seen: Guest, exchange: Exchange) {
   claim @keeps_all_but(id, old self)
 
   @refuse_unless_unplaced(id, seen, exchange.gave)
-  @guests[id] = Guest { ..seen, exchanges: seen.exchanges + [exchange] }
+  exchanges = seen.exchanges + [exchange]
+  proof one_more_swaps_one(seen.exchanges, exchanges, exchange)
+  @guests[id] = Guest { ..seen, exchanges }
 }
 
 // What was got has to be unplaced, so that no booking is left without a treatment to pay for it.

@@ -1,5 +1,6 @@
 // Where each treatment of a package has got to.
 import ./booking { Booking, GuestId, Now }
+import ./guest { exchanges_keep_the_total }
 import ./house { Treatment }
 import ./spa { Spa }
 
@@ -32,6 +33,12 @@ pub fn package_tally(spa: Spa, id: GuestId) -> Tally {
   claim result.used == spa.bookings.count(it => it.guest == id and it.is_used)
   claim result.booked == spa.bookings.count(it => it.guest == id and not it.is_used)
   claim if not spa.guests.has(id) { result == Tally {} }
+
+  prove if spa.guests.get(id) is some(guest) {
+    Treatment.all.sum(kind => guest.allowance(kind)) == guest.package.size()
+  } by {
+    if spa.guests.get(id) is some(guest) { exchanges_keep_the_total(guest) }
+  }
 
   tallies = Treatment.all.map(treatment => tally(spa, id, treatment))
   Tally {

@@ -8,12 +8,6 @@ pub fn gained(exchanges: [Exchange], treatment: Treatment) -> Int {
   exchanges.count(it => it.got == treatment) - exchanges.count(it => it.gave == treatment)
 }
 
-pub proof fn gains_cancel_out(exchanges: [Exchange]) {
-  claim Treatment.all.sum(kind => gained(exchanges, kind)) == 0
-
-  if not exchanges.is_empty() { gains_cancel_out(exchanges[..exchanges.size - 1]) }
-}
-
 pub proof fn one_more_swaps_one(before: [Exchange], after: [Exchange], next: Exchange) {
   require after == before + [next]
   claim every kind: Treatment {

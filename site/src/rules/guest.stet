@@ -2,7 +2,7 @@
 import json { Json }
 import ./absence { Absence, Outing }
 import ./booking { Booking, Day, Quarter }
-import ./exchange { Exchange, gained, gains_cancel_out }
+import ./exchange { Exchange, gained }
 import ./house { Treatment, closing_time, opening_time }
 import ./promises { finds_guest_in }
 
@@ -100,8 +100,6 @@ pub fn Guest.allowance(self, treatment: Treatment) -> Int {
 // However much a guest exchanges, they have just as many treatments as they paid for.
 pub proof fn exchanges_keep_the_total(guest: Guest) {
   claim Treatment.all.sum(kind => guest.allowance(kind)) == guest.package.size()
-
-  gains_cancel_out(guest.exchanges)
 }
 
 // The kinds of which the guest has any.

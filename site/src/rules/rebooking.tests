@@ -114,6 +114,17 @@ test "a changed closure gives back its old hours" {
   expect rebook(spa, :close(afternoon, afternoon), nine) fails Objection.gone
 }
 
+test "a closure can't be widened over a past booking" {
+  var spa = three_guests([at(13_00, :mud, :heviz)])
+  morning = Closure { ..closed(:heviz, 8_00, 13_00), last_day: none }
+  spa.set_closure(none, morning)
+  all_day = Closure { ..closed(:heviz, 8_00, 17_00), last_day: none }
+  expect rebook(spa, :close(morning, all_day), Now {
+    ..nine,
+    day: monday + 2,
+  }) fails Objection.cannot_lift("Anna Tóth", _)
+}
+
 test "an absence doesn't let a stay or a package shrink past a booking" {
   spa = three_guests([0, 2, 4].map(day => at(14_00, :mud, :heviz, day: day)))
   shorter = Guest { ..guest_with(:classic, 3), leaves: 11 * 60 }

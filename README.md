@@ -178,6 +178,14 @@ The brief leaves these open, so they were decided here:
 - The counts keep rule 1, for each treatment and for the package. Used is the guest's stamped
   bookings, booked is their other ones, and unplaced is the remainder, which is never negative
   (`tally.stet`).
+- An exchange, or taking one back, leaves the guest one fewer of one kind and one more of the other,
+  and adds or removes just that line. It changes nothing else about them, and no booking, closure or
+  other guest. It's refused exactly when the guest has changed since they were seen, or has none of
+  that kind unplaced (`rules/spa.stet`). That the form and the button pass on what they showed is
+  only tested.
+- However much is exchanged, a guest has as many treatments as they bought (`guest.stet`). Nobody
+  has more of a kind booked, or is offered more, than their exchanges leave them (`harms.stet`). The
+  slots, forecasts and plans below go by those same counts.
 - A slot is open exactly when the rules allow it for the guest and treatment in hand, and exactly
   then can it be taken, given any yes that rule 11 needs. Taking it keeps rule 8 (`slots.stet`).
 - The board is given all of a day's open slots to offer, and no others. A day of the stay is
@@ -205,8 +213,9 @@ what each package has. A wrong figure there would change a rule and its claim to
 
 ## What's checked as it runs
 
-A saved board or a backup is checked against rules 1 to 6, 12 and 13 each time that it's read. The
-forms check rule 13 too.
+A saved board or a backup is checked against rules 1 to 6, 12 and 13 each time that it's read. So
+are its exchanges: each is between two different kinds, and together they leave no count below zero.
+The forms check rule 13 too, and the guest form checks those counts.
 
 ## What's only tested
 
@@ -215,11 +224,13 @@ forms check rule 13 too.
 - **The figure on each open slot and each day,** of what taking it would leave over. This and the
   last are compared with `rules/plain_forecast.tests`, which tries every time and place and shares
   only the house's tables. The generated boards have up to 40 guests, every package, and stays of up
-  to 14 days, with and without closures and absences.
+  to 14 days, with and without closures, absences and exchanges.
 - **The slot that rebooking gives each treatment** (rule 14), which is compared on such boards with
   `rules/plain_rebooking.tests`, and **which cards are offered** afterward.
-- **The reason that's given** for a closed slot or a refusal, and the choice between "Too few free
-  slots" and "Too few days", which is compared with the plain forecast too.
+- **The reason that's given** for a closed slot or a refusal, and the choice between "Too few
+  soaks", "Too few free slots" and "Too few days", which is compared with the plain forecast too.
+- **That the exchange form says what the panel then does,** and that the guest form keeps a guest's
+  exchanges.
 - **The count of other guests** with treatments to place, and **when "Soak not stamped" shows.**
 - **All that the page draws and does:** the board, cards, forms, dragging, undo, saving, telling the
   local time, sharing a board between tabs, and returning a soak with its massage as one step.
@@ -233,7 +244,8 @@ picking a treatment, stamping one or checking in with a plan took under 0.2 s. W
 staying, all unplanned, each change took 1.5 s. It slows as they pile up, so the Guests screen can
 forget those who have left. On a board of that size, listing or making a rebooking of 100 treatments
 took under a second. With all its bookings still to come, closing a tub for good rebooked 2,000, and
-the list and the yes took about 10 s each.
+the list and the yes took about 10 s each. With 1,000 guests, making an exchange or taking one back
+took under half a second.
 
 ## The code
 

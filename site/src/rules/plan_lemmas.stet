@@ -61,7 +61,7 @@ pub proof fn the_package_adds_up(
 }
 
 // Counting kind by kind misses nothing.
-proof fn kinds_add_up(treatments: [Treatment], bookings: [Booking], guest: GuestId) {
+pub proof fn kinds_add_up(treatments: [Treatment], bookings: [Booking], guest: GuestId) {
   claim treatments.size == Treatment.all.sum(kind => treatments.count_of(kind))
   claim bookings.count(it => it.guest == guest)
     == Treatment.all.sum(kind => count_placed(bookings, guest, kind))

@@ -82,9 +82,9 @@ can't read a board on which an exchange has been booked. So reload any tab that 
 16. The bookings that would move or return are listed first. A yes changes exactly those, as they
     were listed, in one step of Undo, and offers the cards that changed. If the list is wrong by
     then, nothing changes, and the new list or the refusal is shown.
-17. An exchange gives a guest one fewer of a kind that they have unplaced, and one more of any other,
-    whether or not the rest then fits. Taking it back does the reverse. Each is one step of Undo,
-    and changes no booking and no other guest.
+17. An exchange gives a guest one fewer of a kind that they have unplaced, and one more of any
+    other, whether or not the rest then fits. Taking it back does the reverse. Each is one step of
+    Undo, and changes no booking and no other guest.
 18. Slots, forecasts and plans go by the guest's treatments as exchanged. Exchanges stay with the
     guest through any change, and the package keeps its name. Older boards and backups open with
     none.

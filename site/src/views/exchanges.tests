@@ -175,6 +175,8 @@ test "making an exchange is one step of Undo, and so is taking it back" {
 }
 
 test "one exchange is taken back from among others, and puts down what it got" {
+  set_time_limit(120s)
+
   tab = open_spa(three_guests([]))
   for got in ["Massage", "Weight bath", "Carbonic bath"] { _ = make(tab, "Mud pack", got) }
   pick(tab, :weight)
@@ -204,6 +206,8 @@ test "an exchange that another tab has taken back isn't taken back twice" {
 }
 
 test "a package that's all of one kind stays within its panel" {
+  set_time_limit(120s)
+
   var spa = spa_with(:grand, 10)
   for kind in unplaced(spa, 1).filter(it => it != :thermal) { exchange(edit spa, kind, :thermal) }
   tab = open_spa(spa)

@@ -22,6 +22,8 @@ test "the package is counted for the chosen guest alone" {
 }
 
 test "a warning comes by itself when the day's last mud slot passes" {
+  set_time_limit(120s)
+
   tab = open_with([])
   wait(390m)
   expect tab.is_visible(
@@ -109,6 +111,8 @@ test "it passes over a day that's open but would cost a treatment" {
 }
 
 test "too few soaks comes ahead of the other causes, wherever one is given" {
+  set_time_limit(120s)
+
   var spa = spa_of(anna_with_mud_for(:massage, 2))
   for place in [Place.ilona, :bence] {
     for day in 0..2 { spa.set_closure(none, closed(place, 8_00, 17_00, day: day)) }

@@ -148,68 +148,81 @@ The brief leaves these open, so they were decided here:
 
 ## What's proved
 
-- Every board keeps rules 2 to 6 and 12, through any booking, move, stamp, return, rebooking or
-  change of guests or closures. If one of those is refused, the board stays as it was
-  (`rules/spa.stet`, in the words of `promises.stet`).
-- A rebooking changes exactly the bookings in the list that it's given, as they're listed, or
-  nothing. Each was overlapped, or was a massage whose soaks all were. None is used or has started.
-  Each stays the same guest's same treatment, and keeps its time, gets one at least 30 minutes off,
-  or is listed as returned. It's refused only if the list is wrong, one that it would lift is used
-  or has started, what it replaces has changed, or a stay or package would shrink past a booking
-  (`rules/rebooking.stet`). Which slot each gets, and that it's returned only if it has none, is
-  only tested.
-- The page rebooks only by a time that it has read from the clock for that change, and by a list
-  that is empty or has had a yes (`app.stet`). That the dialog draws that list, with the right names
-  and rooms, and that the clock is read again after each yes, is only tested.
-- Removing a closure changes no booking (`rules/spa.stet`), and removing an absence puts none in the
-  way (`harms.stet`).
-- Each booking, move, stamp and return keeps rule 7, for the time that it's given. When a slot is
-  taken, a package is planned, a card is stamped or a treatment is returned, that time has just been
-  read from the clock. Only the sample week is made at other times (`app.stet`).
-- No booking, move, stamp, unstamp, return or change of guests leaves a stamped massage without a
-  stamped soak before it, unless it was so already. A booking's stamp is refused, on or off, only
-  for rule 7 or 9 (`rules/spa.stet`).
-- A treatment that has started is moved or returned only if it's given as missed (`rules/spa.stet`),
-  and the page gives it so only after it has asked about that very booking and had a yes
-  (`app.stet`). The question's words are only tested, and so is that a second question needs its own
-  yes, and that the clock is read again after each answer.
-- A guest is changed or removed only if they're still as the caller saw them (`rules/spa.stet`).
-  That each dialog passes on what it showed is only tested.
-- The counts keep rule 1, for each treatment and for the package. Used is the guest's stamped
-  bookings, booked is their other ones, and unplaced is the remainder, which is never negative
-  (`tally.stet`).
-- An exchange, or taking one back, leaves the guest one fewer of one kind and one more of the other,
-  and adds or removes just that line. It changes nothing else about them, and no booking, closure or
-  other guest. It's refused exactly when the guest has changed since they were seen, or has none of
-  that kind unplaced (`rules/spa.stet`). That the form and the button pass on what they showed is
-  only tested.
-- However much is exchanged, a guest has as many treatments as they bought (`guest.stet`). Nobody
-  has more of a kind booked, or is offered more, than their exchanges leave them (`harms.stet`). The
-  slots, forecasts and plans below go by those same counts.
-- A slot is open exactly when the rules allow it for the guest and treatment in hand, and exactly
-  then can it be taken, given any yes that rule 11 needs. Taking it keeps rule 8 (`slots.stet`).
-- The board is given all of a day's open slots to offer, and no others. A day of the stay is
-  reported to have no slots only if that's so (`openings.stet`).
-- Plan the rest keeps rule 8 and books only for its guest. No part of a plan is refused, and it
-  leaves no more unplaced than that guest's forecast said. So if the forecast is that the rest
-  still fits, it does (`forecast.stet`).
-- "Check in and plan" is refused only if the check-in is, and then changes nothing. It leaves no
-  more unplaced than the new guest's forecast says, and changes no other guest or booking
-  (`forecast.stet`). That the form shows that forecast, and that it's one step of Undo, is only
-  tested.
-- No date makes the sample week panic over a day that's out of range (`sample.stet`). That it keeps
-  the house's rules, and which dates it's refused on, are only tested.
-- Planning, forecasting and listing a day's slots always end, and never panic, given enough stack
-  and memory.
-- `harms.stet` states rules 2 to 6 and 12 again from the guest's side, with their figures written
-  out and without the code's helpers: nobody is double-booked, hurried, overheated, booked for a
-  massage with no soak booked before it, booked outside the hours or their stay, sent to a closed
-  place or expected while they're away. It also shows that no open slot is in the past, that another
-  guest's rest doesn't close a clean room, that cleaning doesn't hold up a rested guest, and that an
-  empty house turns nobody away, even if a closure overlaps their rest or an absence their cleaning.
+The proofs are about the rules, and not the screen. These gaps apply to all of them:
 
-The claims take the house's tables on trust: each treatment's length, rest, cleaning and places, and
-what each package has. A wrong figure there would change a rule and its claim together.
+- That a button or a form passes on what it showed, and that the page shows and saves the answer
+  that it gets, is only tested. So is the step that hands a forecast to the panel and the forms.
+- They cover one step on one board. Undo, Redo, restoring and clearing replace the whole board, so
+  what's said below of a change doesn't apply to them, nor to two tabs that save at once.
+- They trust the house's tables: each treatment's length, rest, cleaning and places, and what each
+  package has. A wrong figure there would change a rule and its proof together.
+
+The board (`spa.stet`, `promises.stet` and `harms.stet`):
+
+- Every board keeps rules 2 to 6 and 12. Nobody is double-booked, hurried, overheated, or booked for
+  a massage with no soak booked before it. Nobody is booked outside the hours or their stay, in a
+  closed place, or while they're away. `harms.stet` proves this a second time, in its own figures.
+- Another guest's rest doesn't close a clean room, and cleaning doesn't hold up a rested guest.
+- An empty house turns nobody away, even if a closure overlaps their rest or an absence their
+  cleaning. Only a massage has to wait, for its soak.
+- A step that's refused leaves the board as it was. That "Return both" and "Forget those who have
+  left" do all of their steps or none isn't proved.
+- A guest is changed or removed only if nobody has changed their details in the meantime.
+
+Counts and exchanges (`tally.stet`, `guest.stet`, `spa.stet` and `harms.stet`):
+
+- Used, booked and unplaced treatments add up as rule 1 says. Used ones are the guest's stamped
+  bookings, booked ones are their others, and no count is negative.
+- An exchange, or taking one back, leaves the guest one fewer of one kind and one more of the other,
+  and adds or removes just that line of their list. Nothing else about them changes, and nor does
+  any booking, closure or other guest.
+- Either is refused exactly when the guest has been changed in the meantime, or has no unplaced
+  treatment of the kind that they'd give up.
+- However much is exchanged, a guest has as many treatments as they bought. No slot, plan or booking
+  gives them more of a kind than their exchanges leave them.
+
+Slots and plans (`slots.stet`, `openings.stet` and `forecast.stet`):
+
+- The slots that are offered for a day are all those that the rules allow, and no others. A day has
+  "no slots" only if that's so.
+- A slot can be taken exactly when it's open, given any yes that rule 11 needs. Taking it changes no
+  guest and no other booking, and a move frees its old slot.
+- Plan the rest books only for its guest, changes no guest or earlier booking, and is never refused.
+- If the forecast is that the rest fits, Plan the rest books it all. Otherwise it leaves no more
+  than the forecast said. That holds for the same board and minute: a forecast reserves nothing.
+  The colors and figures on the slots, and that what "won't fit" really can't, are only tested.
+- "Check in and plan" does the same for a new guest. It's refused only if the check-in is. That it's
+  one step of Undo is only tested.
+- Planning, forecasting and listing slots always finish and never crash, given enough memory. That
+  isn't proved of rebooking, which Change guest also runs for its forecast.
+
+Time and stamps (`spa.stet`, `app.stet` and `sample.stet`):
+
+- Booking, moving, stamping and returning keep rule 7.
+- A treatment that has started is moved or returned only after a yes to a question about that very
+  booking. The question's words are only tested, and so is that a second one needs its own yes.
+- Each booking, move, stamp, return, plan and rebooking goes by a time that's read from the clock
+  for it. Only the sample week is made at other times. That the clock gives the right local time,
+  and is read again after each question, is only tested.
+- No change leaves a stamped massage without a stamped soak before it, unless it was so already.
+  Stamping or unstamping a booking is refused only for rule 7 or 9.
+- No date on the device crashes the sample week with a day that's out of range. That it keeps the
+  house's rules, and which dates it's refused on, are only tested.
+
+Rebooking (`rebooking.stet`, `app.stet`, `spa.stet` and `harms.stet`):
+
+- A rebooking changes exactly the bookings in its list, as they're listed, or nothing.
+- It lifts only what the closure or absence overlaps, and a massage that would lose all its soaks.
+  It never lifts one that's used or has started.
+- Each stays the same guest's same treatment. It keeps its day and time, starts at least 30 minutes
+  from now, or is listed as returned. Which slot it gets, and that it's returned only if there's
+  none, is only tested.
+- No booking changes until the page has asked about that very list. That the dialog shows the list,
+  with the right names and rooms, and that only its Yes button counts as a yes, is only tested.
+- It's refused only if the list is out of date, it would lift one that's used or has started, the
+  guest or closure has been changed in the meantime, or a stay or package would shrink past a
+  booking.
+- Removing a closure or an absence moves no booking.
 
 ## What's checked as it runs
 

@@ -61,3 +61,59 @@ These may be deliberate, and README.md names most of them, but each could hurt.
 - The exchange form by keyboard, over midnight, with a full storage, and after another tab's change.
 - Odd names, lengths of stay and closure dates, Ctrl+Z in a dialog, a double click on the question
   about a missed treatment, and printing 48 changed cards, in dark mode too.
+
+## January 8, 2027: a second look (356c6bc)
+
+The release build was used in Chromium, with the clock at 09:00 on Monday, March 1, 2027, unless
+another time is given. This review looked where the one above didn't.
+
+### Bugs
+
+No new bug was found. The code hasn't changed, so the two above are still open.
+
+### For the owner to decide
+
+None of these breaks a written rule, but each was seen, and each could hurt.
+
+1. **Should a rebooking warn that the rest of a package will no longer fit?** A guest has a classic
+   cure from Monday to Friday, with a thermal bath on Monday and a carbonic bath on Tuesday, both at
+   10:00, and the rest fits. Close Gellért on Tuesday. The list moves the carbonic bath to Monday at
+   10:45, as rule 14 says, and neither it nor the message after Yes gives a warning. The panel then
+   says "Too few days: 1 treatment won't fit", though Wednesday, Thursday or Friday would have kept
+   it all. By hand, that Monday slot would have been marked.
+2. **Should a change in another tab end Undo without a word?** Remove a guest in one tab, and stamp
+   someone else's card in a second. The first still says "Undo brings them back", but its Undo is
+   now disabled, and Undo in the second takes back only the stamp. The guest and their bookings are
+   gone for good. "Clear the board" loses its Undo in the same way. README.md doesn't say so.
+3. **Should a plan rely on a soak that looks missed?** At 13:00, a weekend guest's 08:00 thermal
+   bath is unstamped. Plan the rest, Early, books a mud pack at 13:00 and a massage at 14:30, with
+   no soak between them. The panel says "The whole package is placed", while the board at once marks
+   that massage "Soak not stamped". Rule 3 allows it, but if the bath was missed, the card sends the
+   guest to a massage with no soak.
+4. **Should a new guest's first day follow the board when it has turned by itself?** In the sample
+   week, place Anna's thermal bath, which turns the board to Tuesday. New guest now starts on March
+   2, so a guest who's at the desk today is checked in and planned from tomorrow, unless the
+   receptionist notices the date in the form.
+5. **Should the form say when it drops an outing?** A guest who stays from Monday to Friday is out
+   all Friday. Save the stay as 4 days by mistake, and then as 5 again. The outing has gone without
+   a message, and Plan the rest books a mud pack on Friday.
+
+### Tried, with nothing else found
+
+- 114 bookings picked up to be moved, on 38 random boards with closures, absences and exchanges, at
+  random times of day. All 1,642 offered slots, and the figures on 454 of them, agreed with a
+  separate model. So did 114 closures and outings on those boards, which rebooked 154 treatments,
+  and the number of cards that each offered.
+- Dragging by mouse and by touch, to another day, with a slip of the hand and with Escape, and a
+  rebooking at a phone's size.
+- A double click on Move, on a time to plan for, on "Return both", on the first of its two questions
+  about missed treatments, and on a rebooking's Yes. None acted twice. On a card's stamp, it's two
+  presses, and changes nothing.
+- Ctrl+Z after placing, planning and returning, in the search field, and on a Hungarian keyboard.
+- A reload, a closed tab and a killed browser just after a change, a tab that was frozen or reached
+  by Back, a board saved in `:local`, a backup from before closures, and one with a byte order mark.
+- Time zones from UTC−11 to UTC+14, both days on which the clocks change, and February 29.
+- Half-typed dates, changing and removing among 60 sorted closures, searching without accents, and
+  the print layout of one card and of a day's cards.
+- 3,000 guests with 24,000 bookings, which loaded in 5 s. Moving a booking, forgetting those who had
+  left and undoing that each took about half a second at most.

@@ -1,7 +1,8 @@
 import json
-import test_tabs { BrowserTab, css }
+import test_tabs { BrowserTab, css, wait }
 import ../pages {
-  accept_list, close_place, listed, open_spa, save_text, saved_spa, saved_text, show_screen,
+  accept_list, close_place, listed, messages, open_spa, save_text, saved_spa, saved_text,
+  show_screen,
 }
 import ../rules/fixtures { at, closed, lunch, three_guests }
 import ../rules/spa { Spa }
@@ -95,4 +96,21 @@ test "a closure that another tab has changed isn't changed or removed from this 
   save_text(tab, json.encode(newer), is_heard: is_change)
   tab.click(if is_change { "Save" } else { "Remove Ilona's closure for Lunch" })
   expect tab.is_visible("That has been changed in another tab.") and saved_spa(tab) == newer
+}
+
+test "a double click on Remove leaves the next closure, and one on Undo counts twice" {
+  var spa = Spa()
+  for place in [Place.sisi, Place.heviz] {
+    spa.set_closure(none, closed(place, 8_00, 17_00, day: 1))
+  }
+
+  tab = open_closures(spa)
+  tab.double_click("Remove Sisi's closure for Repairs")
+  expect saved_spa(tab).closures == spa.closures[1..]
+  expect messages(tab) == ["Removed Sisi's closure for Repairs. Undo brings it back."]
+  wait(1s)
+  tab.click("Remove Hévíz's closure for Repairs")
+  expect saved_spa(tab).closures.is_empty()
+  tab.double_click("Undo")
+  expect saved_spa(tab) == spa
 }

@@ -187,6 +187,33 @@ test "one exchange is taken back from among others, and puts down what it got" {
   expect not tab.is_visible("Put it down")
 }
 
+fn open_exchanged(swaps: [(Treatment, Treatment)]) -> BrowserTab {
+  var spa = spa_with(:classic, 5)
+  for (gave, got) in swaps { exchange(edit spa, gave, got) }
+  open_spa(spa)
+}
+
+test "a double click on Take back leaves the next exchange" {
+  tab = open_exchanged([(:mud, :massage), (:thermal, :carbonic)])
+  tab.double_click("Take back Mud pack → Massage")
+  expect listed(tab) == ["Thermal bath → Carbonic bath"]
+}
+
+test "a double click takes back the second of three exchanges, in one step of Undo" {
+  tab = open_exchanged([(:mud, :thermal), (:thermal, :carbonic), (:mud, :massage)])
+  all = listed(tab)
+  tab.double_click("Take back Thermal bath → Carbonic bath")
+  is_undone = each(true, false)
+  if is_undone { tab.click("Undo") } else { tab.reload() }
+  expect listed(tab) == if is_undone { all } else { [all[0], all[2]] }
+}
+
+test "a double click takes back the only exchange, and opens no form" {
+  tab = open_exchanged([(:mud, :massage)])
+  tab.double_click("Take back Mud pack → Massage")
+  expect listed(tab).is_empty() and tab.count(css("dialog")) == 0
+}
+
 test "an exchange isn't taken back while what it got is booked" {
   spa = spa_of(anna_with_mud_for(:weight, 1), [at(10_00, :weight, :moll)])
   tab = open_spa(spa)

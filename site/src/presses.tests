@@ -1,0 +1,119 @@
+// What a second press does, wherever the first has left the page.
+import json
+import test_tabs { BrowserTab, css, wait }
+import ./pages { open_spa, save_text, saved_spa, saved_text, show_screen }
+import ./rules/fixtures { at, closed, dawn, exchange, guest_in, outing, spa_with }
+import ./rules/guest { Guest }
+import ./rules/house { Place }
+import ./rules/spa { Spa }
+
+with test_tabs
+
+// Each list has two rows that are alike, and the last exchange can't be taken back.
+fn board_with_rows() -> Spa {
+  var spa = spa_with(:classic, 5, [at(9_00, :thermal, :sisi), at(11_00, :massage, :ilona)])
+  anna = guest_in(spa, 1)
+  spa.change_guest(1, anna, Guest { ..anna, outings: List.filled(2, outing(15_00, 16_00)) })
+  exchange(edit spa, :mud, :massage)
+  exchange(edit spa, :mud, :massage)
+  exchange(edit spa, :herbal, :weight)
+  spa.book(at(13_00, :weight, :moll), dawn)
+  for place in [Place.sisi, Place.sisi, Place.heviz] {
+    spa.set_closure(none, closed(place, 8_00, 17_00, day: 1))
+  }
+
+  spa
+}
+
+type Input = mouse | finger
+
+// Presses whatever is at this point of the window, once or twice at once.
+fn press_at(tab: BrowserTab, point: (F64, F64), input: Input, is_double: Bool) {
+  (page, (x, y)) = (css("html"), point)
+  match input {
+    :mouse => {
+      tab.point_at(page, x, y)
+      if is_double { return tab.double_click(page) }
+      tab.pointer_down()
+      tab.pointer_up()
+    }
+    :finger => for _ in 0..if is_double { 2 } else { 1 } {
+      tab.finger_down(page, x, y)
+      tab.finger_up()
+    }
+  }
+}
+
+fn middles(tab: BrowserTab, selector: Str) -> List<(F64, F64)> {
+  tab.bounding_boxes(css(selector)).map(it => (it.x + it.width / 2.0, it.y + it.height / 2.0))
+}
+
+// These count every press. The second one puts a ticket down again, and closes a menu.
+const counts_every_press = ".stamp, .day-bar > .icon, .ticket, [aria-haspopup]:not(.block)"
+
+// A screen, the presses that set it up, and the part of the page whose buttons are tried.
+const scenes: List<(Text, List<Text>, Text)> = [
+  ("Board", [], "main"),
+  ("Board", ["Next day", "Place a mud pack, 1 left"], ":is(.day-bar, .hand-bar)"),
+  ("Board", ["Change guest", "Remove guest"], "dialog:not(.guest-form)"),
+  ("Board", ["Exchange a treatment"], "dialog"),
+  ("Board", ["More", "Clear the board"], "dialog"),
+  ("Guests", [], "tbody"),
+  ("Closures", [], "tbody"),
+]
+
+test "a double press on any other button does just what a single one does" {
+  set_time_limit(10m)
+
+  ((screen, presses, part), input) = (scenes[each(0..scenes.size)], each(Input.mouse, Input.finger))
+  tab = open_spa(board_with_rows())
+  tab.resize(1440, 1400)
+  begin(tab, screen, presses)
+  points = middles(tab, "{part} button:enabled:not({counts_every_press})")
+  expect not points.is_empty()
+  for point in points {
+    outcomes = [false, true].map(is_double => {
+      begin(tab, screen, presses)
+      press_at(tab, point, input, is_double)
+      (saved_text(tab), tab.screen())
+    })
+
+    expect outcomes[1] == outcomes[0]
+  }
+}
+
+fn begin(tab: BrowserTab, screen: Str, presses: [Text]) {
+  save_text(tab, json.encode(board_with_rows()))
+  tab.reload()
+  show_screen(tab, screen)
+  for target in presses { tab.click(target) }
+  wait(1s)
+}
+
+// The screen that has each list, and the button that removes its first row.
+const lists: List<(Text, Text)> = [
+  ("Board", ".exchanges li:first-child button"),
+  ("Closures", "tbody tr:first-child [data-tip=Remove]"),
+]
+
+fn count_rows(spa: Spa) -> Int { spa.closures.size + guest_in(spa, 1).exchanges.size }
+
+test "two presses a second apart remove two rows, by mouse, finger or key" {
+  set_time_limit(120s)
+
+  (screen, button) = lists[each(0..lists.size)]
+  input: Input? = each(some(Input.mouse), some(Input.finger), none)
+  tab = open_spa(board_with_rows())
+  show_screen(tab, screen)
+  if input is none { tab.focus(css(button)) }
+  for left in [5, 4] {
+    match input {
+      some(:mouse) => tab.click(css(button))
+      some(:finger) => tab.tap(css(button))
+      none => tab.press("enter")
+    }
+
+    expect count_rows(saved_spa(tab)) == left
+    wait(1s)
+  }
+}

@@ -88,6 +88,9 @@ can't read a board on which an exchange has been booked. So reload any tab that 
 18. Slots, forecasts and plans go by the guest's treatments as exchanged. Exchanges stay with the
     guest through any change, and the package keeps its name. Older boards and backups open with
     none.
+19. A double click or tap never acts on a second row, or on anything else that has moved under the
+    pointer. On "Take back" and a closure's Remove, it does just what a single press does. Undo,
+    Redo, stamps, turning the day and keys count every press.
 
 What the desk is told:
 
@@ -131,6 +134,8 @@ The brief leaves these open, so they were decided here:
 - A dialog won't change or remove a guest or a closure, or replace a board, that another tab has
   changed since it opened. Close it and begin again. Nor is a guest removed if the counts in that
   question have changed.
+- On "Take back" and Remove, two presses are a double one if the browser counts them so, or if the
+  page gets them within half a second.
 - For a one-day guest, a blank time counts as 08:00 or 17:00, so arriving at 17:00 is refused.
 - A no to a rebooking goes back to its form. A list is also out of date if a name or a room in it
   has changed. If the new list would be empty, nothing changes, and the form says to save again.

@@ -1,4 +1,5 @@
 // A booking board for the bath house of a thermal hotel.
+import browser
 import icons { Icon }
 import site
 import widgets/dialog
@@ -9,6 +10,7 @@ import widgets/tooltips
 import ./clock
 import ./desk
 import ./hand
+import ./presses
 import ./question
 import ./rules/fit
 import ./rules/forecast
@@ -98,6 +100,7 @@ view Page() {
 
   <div
     class="app"
+    on.mount={presses.drop_stray_presses(element)}
     on.keydown={if @listener.press(event, commands()) is some(command) { run(command) }}
   >
     <Masthead/>

@@ -27,29 +27,44 @@ fn board_with_rows() -> Spa {
 
 type Input = mouse | finger
 
+type Point = (F64, F64)
+
 // Presses whatever is at this point of the window, once or twice at once.
-fn press_at(tab: BrowserTab, point: (F64, F64), input: Input, is_double: Bool) {
-  (page, (x, y)) = (css("html"), point)
-  match input {
-    :mouse => {
-      tab.point_at(page, x, y)
-      if is_double { return tab.double_click(page) }
-      tab.pointer_down()
-      tab.pointer_up()
-    }
-    :finger => for _ in 0..if is_double { 2 } else { 1 } {
-      tab.finger_down(page, x, y)
+fn press_at(tab: BrowserTab, point: Point, input: Input, is_double: Bool) {
+  if input == :finger {
+    for _ in 0..if is_double { 2 } else { 1 } {
+      (layer, x, y) = top_layer(tab, point)
+      tab.finger_down(layer, x, y)
       tab.finger_up()
     }
+
+    return
   }
+
+  (layer, x, y) = top_layer(tab, point)
+  tab.point_at(layer, x, y)
+  if is_double { return tab.double_click(layer) }
+  tab.pointer_down()
+  tab.pointer_up()
 }
 
-fn middles(tab: BrowserTab, selector: Str) -> List<(F64, F64)> {
+// A step can't name what's behind a dialog, so the point is measured from the one that's on top.
+fn top_layer(tab: BrowserTab, point: Point) -> (Text, F64, F64) {
+  layers: List<Text> = ["dialog:not(.guest-form)", "dialog"]
+  layer = css(layers.first_where(it => tab.count(css(it)) > 0) else "html")
+  box = tab.bounding_box(layer)
+  (layer, point.0 - box.x, point.1 - box.y)
+}
+
+fn middles(tab: BrowserTab, selector: Str) -> List<Point> {
   tab.bounding_boxes(css(selector)).map(it => (it.x + it.width / 2.0, it.y + it.height / 2.0))
 }
 
 // These count every press. The second one puts a ticket down again, and closes a menu.
-const counts_every_press = ".stamp, .day-bar > .icon, .ticket, [aria-haspopup]:not(.block)"
+const counts_every_press =
+  ".stamp, .day-bar > .icon, .stay-day, .ticket, [aria-haspopup]:not(.block)"
+
+const remove_heviz = "Remove Hévíz's closure for Repairs"
 
 // A screen, the presses that set it up, and the part of the page whose buttons are tried.
 const scenes: List<(Text, List<Text>, Text)> = [
@@ -60,6 +75,7 @@ const scenes: List<(Text, List<Text>, Text)> = [
   ("Board", ["More", "Clear the board"], "dialog"),
   ("Guests", [], "tbody"),
   ("Closures", [], "tbody"),
+  ("Closures", [remove_heviz, "Undo", remove_heviz], ".toasts"),
 ]
 
 test "a double press on any other button does just what a single one does" {

@@ -108,6 +108,7 @@ view Actions(closure: Closure, on.edit) {
       class="icon ghost small"
       aria-label="Remove {name}"
       data-tip="Remove"
+      data-removes-row=""
       on.click={
         if desk.remove_closure(closure) { desk.announce("Removed {name}. Undo brings it back.") }
       }

@@ -33,6 +33,7 @@ pub view Exchanges(entry: Entry) {
             <button
               class="ghost small"
               aria-label="Take back {line}"
+              data-removes-row=""
               on.click={desk.take_back_exchange(entry, position)}
             >
               "Take back"

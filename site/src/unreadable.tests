@@ -1,8 +1,9 @@
 // What the desk can do while the saved board can't be read.
 import json
-import test_tabs { BrowserTab, css }
-import ./pages { close_place, open_spa, save_text, saved_spa, saved_text }
-import ./rules/fixtures { spa_with }
+import test_tabs { BrowserTab, css, open_blank_tab, wait }
+import ./pages { close_place, open_spa, save_text, saved_spa, saved_text, show_screen, stamp }
+import ./rules/fixtures { anna_with_mud_for, at, closed, guest_with, monday, spa_of, spa_with }
+import ./rules/guest { Guest, Stay }
 import ./rules/spa { Spa }
 
 with test_tabs
@@ -93,4 +94,139 @@ test "an empty board that can be read takes the sample week without a question" 
   tab = open_spa(Spa())
   tab.click("Try a sample week")
   expect tab.count(css("dialog")) == 0 and saved_spa(tab).guests.size == 11
+}
+
+// Anna has an exchange and three bookings, Moll has a closure, and Otto has left.
+fn board_in_use() -> Spa {
+  var spa = spa_of(anna_with_mud_for(:weight, 1), [
+    at(8_00, :thermal, :sisi), at(9_00, :carbonic, :gellert), at(13_00, :mud, :heviz),
+  ])
+  stay = Stay { first_day: monday - 2, days: 2 }
+  _ = spa.check_in(Guest { ..guest_with(:weekend, 2), name: "Otto", stay })
+  spa.set_closure(none, closed(:moll, 8_00, 9_00))
+  spa
+}
+
+// Leaves a step to undo and one to redo, which may not have been saved.
+fn open_in_use(is_unsaved: Bool) -> BrowserTab {
+  tab = open_spa(board_in_use())
+  tab.set_storage_full(is_unsaved)
+  for treatment in ["carbonic bath", "thermal bath"] { stamp(tab, treatment) }
+  tab.click("Undo")
+  tab.set_storage_full(false)
+  tab
+}
+
+// The screen of each change, the presses that lead up to it, and the one that makes it.
+fn changes() -> List<(Text, List<Text>, Text)> {
+  (bath, mud) = (css("[data-place=sisi] .block"), css("[data-place=heviz] .block"))
+  [
+    ("Board", [], "Undo"),
+    ("Board", [], "Redo"),
+    ("Board", [], "Stamp Anna Tóth's thermal bath as used"),
+    ("Board", [], "Take back Mud pack → Weight bath"),
+    ("Board", ["Place a massage, 3 left"], "Ilona at 11:00"),
+    ("Board", [mud, "Move"], "Hévíz at 14:00"),
+    ("Board", [mud], "Return to the package"),
+    ("Board", [bath, "Return to the package"], "Yes"),
+    ("Board", ["Plan the rest"], "Early, from about 08:00"),
+    ("Board", ["Exchange a treatment"], "Save"),
+    ("Board", ["Change guest", "Grand cure"], "Save"),
+    ("Board", ["Change guest", "Remove guest"], "Remove"),
+    ("Guests", ["Forget those who have left"], "Forget"),
+    ("Closures", [], "Remove Moll's closure for Repairs"),
+    ("Closures", ["Change Moll's closure for Repairs", "Sun"], "Save"),
+  ]
+}
+
+test "no change is made once the board is unreadable, however late that happens" {
+  set_time_limit(5m)
+
+  (screen, presses, last) = changes()[each(0..changes().size)]
+  (is_heard, is_unsaved) = each((true, false), (false, false), (false, true))
+  tab = open_in_use(is_unsaved)
+  show_screen(tab, screen)
+  for target in presses { tab.click(target) }
+  forms = tab.count(css("dialog form"))
+  save_text(tab, "garbled", is_heard: is_heard)
+  tab.click(last)
+  expect saved_text(tab) == "garbled" and tab.count(css("dialog form")) == forms
+  expect tab.is_visible(refusal) and tab.screen().contains(warning)
+}
+
+test "a yes to a rebooking is refused once the board is unreadable" {
+  tab = open_spa(board_in_use())
+  close_place(tab, "Hévíz", 1)
+  save_text(tab, "garbled", is_heard: each(true, false))
+  tab.click("Yes")
+  expect saved_text(tab) == "garbled"
+  expect tab.is_visible(refusal) and tab.value("Reason") == "Repairs"
+}
+
+test "a yes to the usual question isn't a yes to losing an unreadable board" {
+  set_time_limit(5m)
+
+  tab = open_in_use(each(false, true))
+  yes = each("Clear", "Replace")
+  if yes == "Clear" { begin(tab, :clear) } else { restore(tab) }
+  save_text(tab, "garbled", is_heard: each(true, false))
+  tab.double_click(yes)
+  expect saved_text(tab) == "garbled" and tab.has_text(css("dialog"), question)
+  wait(1s)
+  tab.click(yes)
+  expect saved_spa(tab) == if yes == "Clear" { Spa() } else { spa_with(:grand, 10) }
+  expect not tab.screen().contains(warning) and tab.is_disabled("Undo")
+}
+
+test "a yes to losing an unreadable board replaces no other" {
+  newer = each("garbled anew", json.encode(Spa()), json.encode(board_in_use()))
+  tab = open_garbled()
+  begin(tab, :try_sample)
+  save_text(tab, newer, is_heard: each(true, false))
+  tab.click("Replace")
+  expect saved_text(tab) == newer and tab.is_visible("That has been changed in another tab.")
+}
+
+test "a backup keeps the unreadable text, even if the page still shows an earlier board" {
+  tab = open_in_use(each(false, true))
+  save_text(tab, "garbled", is_heard: each(true, false))
+  expect backup(tab) == "garbled"
+}
+
+test "an earlier version's unreadable board is guarded even if there's no room to move it" {
+  tab = open_blank_tab()
+  tab.store(:local, "spa", "garbled")
+  tab.set_storage_full(true)
+  tab.visit("/")
+  tab.set_storage_full(false)
+  expect tab.screen().contains(warning) and backup(tab) == "garbled"
+  check_in(tab, "Check in")
+  expect tab.is_visible(refusal) and saved_text(tab) == ""
+  for target in ["Cancel", "More", "Clear the board", "Clear"] { tab.click(target) }
+  expect saved_spa(tab) == Spa() and not tab.screen().contains(warning)
+}
+
+test "after a yes that can't be saved, work goes on, and is saved once there's room" {
+  tab = open_garbled()
+  tab.set_storage_full(true)
+  replacement = each(Replacement.clear, Replacement.restore)
+  begin(tab, replacement)
+  tab.click(replacement.yes)
+  expect tab.count(css(".unsaved")) == 1 and not tab.screen().contains(warning)
+  tab.set_storage_full(false)
+  check_in(tab, "Check in")
+  expect saved_spa(tab).guests.size == replacement.guests + 1
+
+  // That yes is used up.
+  save_text(tab, "garbled")
+  check_in(tab, "Check in")
+  expect tab.is_visible(refusal) and saved_text(tab) == "garbled"
+}
+
+test "the warning goes, and changes are made again, once another tab has mended the board" {
+  tab = open_garbled()
+  save_text(tab, json.encode(spa_with(:grand, 10)))
+  expect not tab.screen().contains(warning)
+  check_in(tab, "Check in")
+  expect saved_spa(tab).guests.size == 2
 }

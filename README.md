@@ -91,6 +91,10 @@ can't read a board on which an exchange has been booked. So reload any tab that 
 19. A double click or tap never acts on a second row, or on anything else that has moved under the
     pointer. On "Take back" and a closure's Remove, it does just what a single press does. Undo,
     Redo, stamps, turning the day and keys count every press.
+20. A saved board that can't be read is never replaced without a yes to a question that says so. The
+    sample week, clearing and restoring each ask it, and a yes to their usual question doesn't count.
+    Any other change is refused, Undo and Redo included, and its form keeps what was typed. That
+    holds however late the board became unreadable.
 
 What the desk is told:
 
@@ -134,6 +138,10 @@ The brief leaves these open, so they were decided here:
 - A dialog won't change or remove a guest or a closure, or replace a board, that another tab has
   changed since it opened. Close it and begin again. Nor is a guest removed if the counts in that
   question have changed.
+- A page that was open when the saved board became unreadable still shows the last one that it read.
+  A backup has the unreadable text, so the ⋯ menu then offers "Download the board as shown" too.
+- After a yes to losing an unreadable board, there's nothing to undo. That yes is refused if the
+  saved text has changed since the question.
 - On "Take back" and Remove, two presses are a double one if the browser counts them so, or if the
   page gets them within half a second.
 - For a one-day guest, a blank time counts as 08:00 or 17:00, so arriving at 17:00 is refused.
@@ -228,6 +236,12 @@ Rebooking (`rebooking.stet`, `app.stet`, `spa.stet` and `harms.stet`):
   guest or closure has been changed in the meantime, or a stay or package would shrink past a
   booking.
 - Removing a closure or an absence moves no booking.
+
+An unreadable board (`app.stet` and `board_menu.stet`):
+
+- The page saves only once it has looked at the saved board and found nothing unreadable, or has had
+  a yes to the question about losing it. Moving an earlier version's board is left out. The look
+  itself, the question's words, and that it looks again after each question are only tested.
 
 ## What's checked as it runs
 

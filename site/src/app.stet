@@ -71,8 +71,17 @@ claim before rebooking.amend(_, _, agreed, now) {
 
 claim never uses spa.Spa.make_way except [rebooking.amend, fit.fit_if_changed]
 
-// Only these save, and neither writes over work of another tab's that this one hasn't seen.
-claim never uses Storage.set except [desk.save, desk.move_earlier_board]
+// Only these save, and none writes over work of another tab's that this one hasn't seen.
+claim never uses Storage.set except [desk.save, desk.move_earlier_board, desk.replace_unreadable]
+
+// Nothing is saved over a board that can't be read, except after a yes to the question about that.
+claim before desk.save(_) { desk.find_unreadable() returned none }
+
+claim before desk.replace_unreadable(text, _) {
+  desk.find_unreadable() returned some(text)
+    and board_menu.ask_to_lose_unreadable returned true
+    and dialog.confirm returned true
+}
 
 // A change is confirmed only by `announce`, which says if it isn't saved. The others give refusals.
 claim never uses toasts.show except [desk.announce, desk.refuse, desk.sample_week, carry.release]

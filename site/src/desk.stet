@@ -40,9 +40,16 @@ live store = storage.slot(
   on.outside_change: @history.clear(),
 )
 
+// Saved text that needs no second look until a save succeeds: it can be read, or was given up.
+var passed_text: Text? = none
+
+pub var is_unreadable = false
+live other_tabs = storage.watch(saved_key, on.outside_change: _ = find_unreadable())
+
 pub live spa = @store.value
-pub live is_unreadable = @store.is_unreadable
-pub live is_unsaved = @store.has_failed
+
+// If text that was given up is still there, what replaced it hasn't been saved.
+pub live is_unsaved = @store.has_failed or (@store.is_unreadable and not @is_unreadable)
 pub live can_undo = @history.can_undo()
 pub live can_redo = @history.can_redo()
 
@@ -59,8 +66,10 @@ fn by_name(spa: Spa) -> List<Entry> {
 }
 
 task welcome {
-  if @store.found is not none or @store.is_unreadable { return }
-  if Storage.get(:local, saved_key) is some(text) { return move_earlier_board(text) }
+  is_blank = @store.found is none and not @store.is_unreadable
+  earlier = Storage.get(:local, saved_key)
+  if is_blank and earlier is some(text) { move_earlier_board(text) }
+  if find_unreadable() is not none or not is_blank or earlier is not none { return }
   sample = sample_week() else return
   save(spa => spa = sample)
   announce("These guests are made up. The ⋯ menu clears the board for your own.", duration: 9s)
@@ -82,17 +91,32 @@ pub fn sample_week() -> Spa? {
 fn move_earlier_board(text: Str) {
   if Storage.set_if_unchanged(:unsent, saved_key, none, text) {
     _ = Storage.set(:local, saved_key, none)
-  } else if Storage.get(:unsent, saved_key) is none
+  } else if find_unreadable() is none
+      and @store.found is none
       and json.try_decode<Spa>(text) is some(earlier) {
     // There's no room, so it shows as an unsaved change.
     save(spa => spa = earlier)
   }
 }
 
-// Text that can't be read goes out as it is, so that someone can mend it and restore it.
-pub fn backup_text() -> Text {
-  if @store.found is none and Storage.get(:unsent, saved_key) is some(text) { return text }
-  json.encode(@spa)
+// Catches up with what's saved, and returns that text if it can't be read and hasn't been given up.
+pub fn find_unreadable() -> Text? {
+  @store.read_again()
+  text = Storage.get(:unsent, saved_key) else Storage.get(:local, saved_key)
+
+  // The slot stops reading after a failed save, and never sees a board that couldn't be moved.
+  is_slot_behind = @store.has_failed or @store.found is none
+  @is_unreadable = text is some(it)
+    and text != @passed_text
+    and if is_slot_behind { json.try_decode<Spa>(it) is none } else { @store.is_unreadable }
+
+  if @is_unreadable { return text }
+  @passed_text = text
+  none
+}
+
+fn refuse_if_unreadable() {
+  if find_unreadable() is not none { fail Objection.unreadable }
 }
 
 task guard_unsaved {
@@ -102,12 +126,16 @@ task guard_unsaved {
 }
 
 // The slot's `set` would erase what another tab has saved since a save of this one's failed.
-fn save<R: Owned, E>(make: pure fn(edit Spa) -> R fails E) -> R fails E { @store.change(make) }
+fn save<R: Owned, E>(make: pure fn(edit Spa) -> R fails E) -> R fails E {
+  outcome = @store.change(make)
+  if not @is_unsaved { @passed_text = none }
+  outcome
+}
 
 // A step that Undo can take back. It's made to the newest saved spa, and one that fails is dropped.
 fn change<R: Owned>(make: pure fn(edit Spa, Now) -> R fails Objection) -> R fails Objection {
   now = clock.read_clock()
-  @store.read_again()
+  refuse_if_unreadable()
   before = copy @spa
   outcome = save(spa => make(edit spa, now))
   if @spa != before { @history.record(before) }
@@ -186,9 +214,12 @@ pub fn take_back(bookings: [Booking]) {
   })
 }
 
-// Returns how many treatments were booked.
-pub fn plan_the_rest(guest: GuestId, from: Int) -> Int {
-  change((spa, now) => forecast.plan_the_rest(edit spa, guest, from, now))
+// Returns how many treatments were booked, or none after a refusal.
+pub fn plan_the_rest(guest: GuestId, from: Int) -> Int? {
+  change((spa, now) => forecast.plan_the_rest(edit spa, guest, from, now)) catch objection {
+    refuse(objection)
+    return none
+  }
 }
 
 pub fn check_in(guest: Guest) -> GuestId { change((spa, _) => spa.check_in(guest)) }
@@ -280,14 +311,27 @@ pub fn replace_all(seen: Spa, other: Spa) {
   })
 }
 
-pub fn undo_change() {
+// `seen` is the unreadable text that the receptionist agreed to give up. Undo can't bring it back,
+// so the steps start over.
+pub fn replace_unreadable(seen: Str, other: Spa) {
+  if find_unreadable() != seen { return refuse(:gone) }
+
+  // The slot writes nothing if `other` is what it shows already, as it may be for a cleared board.
+  @store.set(other)
+  is_saved = not @store.has_failed and Storage.set(:unsent, saved_key, json.encode(other))
   @store.read_again()
+  @history.clear()
+  (@is_unreadable, @passed_text) = (false, if is_saved { none } else { some(seen) })
+}
+
+pub fn undo_change() {
+  refuse_if_unreadable() catch objection { return refuse(objection) }
   var restored = copy @spa
   if @history.undo(edit restored) { save(spa => spa = copy restored) }
 }
 
 pub fn redo_change() {
-  @store.read_again()
+  refuse_if_unreadable() catch objection { return refuse(objection) }
   var restored = copy @spa
   if @history.redo(edit restored) { save(spa => spa = copy restored) }
 }

@@ -48,7 +48,9 @@ pub fn pick(tab: BrowserTab, treatment: Treatment) {
 // Presses the stamp on Anna's card, which takes it off if it's there.
 pub fn stamp(tab: BrowserTab, treatment: Str) { tab.click("Stamp Anna Tóth's {treatment} as used") }
 
-pub fn messages(tab: BrowserTab) -> List<Text> { tab.texts(css(".toast")).map(it => it.replace(" ×", "")) }
+pub fn messages(tab: BrowserTab) -> List<Text> {
+  tab.texts(css(".toast")).map(it => it.replace(" ×", ""))
+}
 
 pub fn hint(tab: BrowserTab) -> Text { tab.texts(css(".hand-bar p")).join("") }
 

@@ -45,6 +45,7 @@ pub fn reason(objection: Objection) -> Text {
     :not_requested => "That slot is for another guest or treatment."
     :out_of_numbers => "This board has no guest numbers left."
     :gone => "That has been changed in another tab."
+    :unreadable => "The saved board can't be read. Restore a backup or clear the board first."
   }
 }
 

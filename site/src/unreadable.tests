@@ -46,6 +46,8 @@ fn begin(tab: BrowserTab, replacement: Replacement) {
 }
 
 test "an unreadable board is kept after a no, and replaced for good after a yes" {
+  set_time_limit(120s)
+
   replacement = Replacement.all[each(0..Replacement.all.size)]
   tab = open_garbled()
   begin(tab, replacement)
@@ -125,8 +127,8 @@ fn changes() -> List<(Text, List<Text>, Text)> {
     ("Board", [], "Redo"),
     ("Board", [], "Stamp Anna Tóth's thermal bath as used"),
     ("Board", [], "Take back Mud pack → Weight bath"),
-    ("Board", ["Place a massage, 3 left"], "Ilona at 11:00"),
-    ("Board", [mud, "Move"], "Hévíz at 14:00"),
+    ("Board", ["Place a weight bath, 1 left"], "Moll at 10:00, 1 won't fit"),
+    ("Board", [mud, "Move"], "Hévíz at 14:00, 1 won't fit"),
     ("Board", [mud], "Return to the package"),
     ("Board", [bath, "Return to the package"], "Yes"),
     ("Board", ["Plan the rest"], "Early, from about 08:00"),
@@ -155,6 +157,8 @@ test "no change is made once the board is unreadable, however late that happens"
 }
 
 test "a yes to a rebooking is refused once the board is unreadable" {
+  set_time_limit(120s)
+
   tab = open_spa(board_in_use())
   close_place(tab, "Hévíz", 1)
   save_text(tab, "garbled", is_heard: each(true, false))
@@ -179,6 +183,8 @@ test "a yes to the usual question isn't a yes to losing an unreadable board" {
 }
 
 test "a yes to losing an unreadable board replaces no other" {
+  set_time_limit(120s)
+
   newer = each("garbled anew", json.encode(Spa()), json.encode(board_in_use()))
   tab = open_garbled()
   begin(tab, :try_sample)

@@ -37,6 +37,7 @@ pub type Objection =
   | not_requested
   | out_of_numbers
   | gone
+  | unreadable
 
 // A reason that closes the whole day comes before one that closes only a part of it.
 pub fn house_objection(booking: Booking, others: [Booking]) -> Objection? {

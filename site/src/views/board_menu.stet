@@ -18,6 +18,12 @@ pub view BoardMenu() {
     <menus.MenuItem on.click={download_backup()}>
       <Icon name={icons.download}/>"Download a backup"
     </menus.MenuItem>
+    // A page that was open already has the last board that it could read, and no other copy may.
+    if desk.is_unreadable and losses(desk.spa) is not none {
+      <menus.MenuItem on.click={download(json.encode(desk.spa))}>
+        <Icon name={icons.download}/>"Download the board as shown"
+      </menus.MenuItem>
+    }
     <menus.MenuItem on.click={@is_restoring = true}>
       <Icon name={icons.upload}/>"Restore a backup"
     </menus.MenuItem>
@@ -38,25 +44,49 @@ pub fn load_sample() {
 action replace_board(spa: Spa, verb: Text) {
   skip if running
 
+  var unreadable = desk.find_unreadable()
   seen = copy desk.spa
-  count = seen.guests.size
-  closures = seen.closures.size
-  also = if closures > 0 { ", and {closures.with_noun("closure", "closures")}" } else { "" }
-  detail = "This removes {count.with_noun("guest", "guests")} and their bookings{also}."
-  if (count == 0 and closures == 0)
-      or await dialog.confirm(
-        "{verb} the board?",
-        detail: detail,
-        accept: verb,
-        is_destructive: true,
-      ) {
-    desk.replace_all(seen, spa)
-    selection.show_day(clock.now.day)
+  if unreadable is none and losses(seen) is some(detail) {
+    if not await ask(verb, detail) { return }
+
+    // That yes doesn't cover a board that has become unreadable since the question.
+    unreadable = desk.find_unreadable()
   }
+
+  if unreadable is some(text) {
+    if not await ask_to_lose_unreadable(verb, seen) { return }
+    desk.replace_unreadable(text, spa)
+  } else {
+    desk.replace_all(seen, spa)
+  }
+
+  selection.show_day(clock.now.day)
 }
 
-fn download_backup() {
-  Files.download(File([desk.backup_text()], "spa-{date_of(clock.now.day)}.json"))
+// What would go with this board, unless it's empty.
+fn losses(spa: Spa) -> Text? {
+  (count, closures) = (spa.guests.size, spa.closures.size)
+  if count == 0 and closures == 0 { return none }
+  also = if closures > 0 { ", and {closures.with_noun("closure", "closures")}" } else { "" }
+  "This removes {count.with_noun("guest", "guests")} and their bookings{also}."
+}
+
+fn ask(verb: Str, detail: Str) -> Bool {
+  await dialog.confirm("{verb} the board?", detail: detail, accept: verb, is_destructive: true)
+}
+
+fn ask_to_lose_unreadable(verb: Str, shown: Spa) -> Bool {
+  claim if result { dialog.confirm returned true }
+
+  warning = "The saved board that can't be read will go, and Undo won't bring it back. A backup would keep it."
+  await ask(verb, if losses(shown) is some(also) { "{warning} {also}" } else { warning })
+}
+
+// Text that can't be read goes out as it is, so that someone can mend it and restore it.
+fn download_backup() { download(desk.find_unreadable() else json.encode(desk.spa)) }
+
+fn download(text: Str) {
+  Files.download(File([text], "spa-{date_of(clock.now.day)}.json"))
 }
 
 view RestoreDialog(on.close) {

@@ -55,7 +55,7 @@ test "saved text that can't be read is reported, and the sample doesn't overwrit
   save_text(tab, "garbled")
   tab.reload()
   expect tab.count(css("main > .alert")) == 1 and saved_text(tab) == "garbled"
-  tab.click("Try a sample week")
+  for target in ["Try a sample week", "Replace"] { tab.click(target) }
   expect tab.count(css("main > .alert")) == 0 and tab.count(css(".guest")) == 11
 }
 
@@ -71,17 +71,25 @@ test "a backup of a board that can't be read has its saved text, until a new boa
   )
   save_text(tab, unreadable)
 
-  // A page that was open already still has the last board that it could read.
   is_reopened = each(true, false)
   if is_reopened { tab.reload() }
   tab.set_storage_full(each(false, true))
   for target in ["More", "Download a backup"] { tab.click(target) }
-  expect tab.downloads()[0].text() == if is_reopened { unreadable } else { saved }
+  expect tab.downloads()[0].text() == unreadable
 
-  for target in ["More", "Load the sample week"] { tab.click(target) }
-  if not is_reopened { tab.click("Replace") }
-  for target in ["More", "Download a backup"] { tab.click(target) }
-  expect json.decode<Spa>(tab.downloads()[1].body).guests.size == 11
+  // A page that was open already still has the last board that it could read.
+  tab.click("More")
+  expect tab.is_visible("Download the board as shown") == not is_reopened
+  if not is_reopened {
+    for target in ["Download the board as shown", "More"] { tab.click(target) }
+    expect tab.downloads()[1].text() == saved
+  }
+
+  for target in ["Load the sample week", "Replace", "More", "Download a backup"] {
+    tab.click(target)
+  }
+
+  expect json.decode<Spa>(tab.downloads()[if is_reopened { 1 } else { 2 }].body).guests.size == 11
 }
 
 test "a board that has only closures isn't cleared without a question" {

@@ -56,7 +56,7 @@ pub view GuestForm(entry: Entry?, on.close) {
         desk.announce("Removed {known.guest.name} and their bookings. Undo brings them back.")
       }
 
-      await on.close()
+      if not desk.is_unreadable { await on.close() }
     }
   }
 

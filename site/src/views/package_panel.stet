@@ -123,6 +123,6 @@ view PlanMenu(guest: GuestId) {
 
 fn plan(guest: GuestId, preference: Preference) {
   hand.put_down()
-  count = desk.plan_the_rest(guest, preference.minute())
+  count = desk.plan_the_rest(guest, preference.minute()) else return
   desk.announce("Booked {treatments_text(count)} over the stay.", kind: :success)
 }

@@ -1,5 +1,5 @@
 import json
-import test_tabs { BrowserTab, css }
+import test_tabs { BrowserTab, css, open_tab }
 import ../pages {
   accept_list, guest_day, listed, open_spa, open_with, save_text, saved_spa, saved_text, stamp, sum,
 }
@@ -30,6 +30,27 @@ fn begin_check_in(tab: BrowserTab, days: Int = 6) {
   tab.type("Name", "Klaus")
   tab.type("Room", "301")
   tab.type("Days", "{days}")
+}
+
+test "a new guest's first day is today, though the board has turned by itself" {
+  set_time_limit(120s)
+
+  tab = open_tab("/")
+  tab.click("Place a thermal bath, 1 left")
+  tab.press("escape")
+  expect tab.is_visible("Tuesday, March 2, 2027")
+  begin_check_in(tab)
+  expect tab.value("First day") == "2027-03-01"
+  tab.click("Check in")
+  expect tab.is_visible("Room 301 · Classic cure · Mar 1 – Mar 6")
+
+  for _ in 0..2 { tab.click("Next day") }
+  expect tab.is_visible("Thursday, March 4, 2027")
+  begin_check_in(tab)
+  expect tab.value("First day") == "2027-03-01"
+  tab.type("First day", "2027-03-04")
+  tab.click("Check in")
+  expect tab.is_visible("Room 301 · Classic cure · Mar 4 – Mar 9")
 }
 
 test "a package is booked as it's sold, from late morning, and one Undo takes it all away" {

@@ -1,5 +1,5 @@
 import json
-import test_tabs { BrowserTab, css, open_tab }
+import test_tabs { BrowserTab, css, open_tab, wait }
 import ../pages {
   accept_list, guest_day, listed, open_spa, open_with, save_text, saved_spa, saved_text, stamp, sum,
 }
@@ -51,6 +51,18 @@ test "a new guest's first day is today, though the board has turned by itself" {
   tab.type("First day", "2027-03-04")
   tab.click("Check in")
   expect tab.is_visible("Room 301 · Classic cure · Mar 4 – Mar 9")
+}
+
+test "a new guest starts today, whichever day is shown and however long the page has been open" {
+  set_time_limit(120s)
+
+  tab = open_with([])
+  (button, presses) = each(("Previous day", 1), ("Next day", 0), ("Next day", 1), ("Next day", 9))
+  for _ in 0..presses { tab.click(button) }
+  (passed, today) = each((0s, "2027-03-01"), (15h, "2027-03-02"))
+  wait(passed)
+  tab.click("New guest")
+  expect tab.value("First day") == today
 }
 
 test "a package is booked as it's sold, from late morning, and one Undo takes it all away" {

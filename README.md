@@ -15,8 +15,9 @@ only been tried in Chromium.
 A first visit has a made-up week. The ⋯ menu clears it, and makes or restores a backup.
 
 - **New guest** sells a package. "Check in and plan" books it at once, at the time of day that's
-  chosen, and plain "Check in" leaves it all to be placed. The form also takes the times at which
-  the guest arrives and leaves, and **Add an outing** is under their package.
+  chosen, and plain "Check in" leaves it all to be placed. The first day starts as today,
+  whichever day the board shows. The form also takes the times at which the guest arrives and
+  leaves, and **Add an outing** is under their package.
 - **Closures** closes a place for a lunch, a sick day or a repair, and lists those to change or
   remove. Closures and absences show in their lanes, and absences on the cards too.
 - **Choose a guest, and press a treatment in their package,** or drag it to the board. A green slot

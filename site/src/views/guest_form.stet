@@ -19,7 +19,7 @@ pub view GuestForm(entry: Entry?, on.close) {
   // `entry` follows another tab's changes, and this stays as it was when the draft was made.
   var seen = entry
   var draft = entry.map(it => draft_of(it.guest))
-    else GuestDraft { arrival: date_of(max(selection.day, clock.now.day)) }
+    else GuestDraft { arrival: date_of(clock.read_clock().day) }
   var are_days_chosen = entry is not none
   var preference = Preference.late_morning
   var problem: Text? = none

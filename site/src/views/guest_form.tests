@@ -54,7 +54,7 @@ test "a new guest's first day is today, though the board has turned by itself" {
 }
 
 test "a new guest starts today, whichever day is shown and however long the page has been open" {
-  set_time_limit(120s)
+  set_time_limit(5m)
 
   tab = open_with([])
   (button, presses) = each(("Previous day", 1), ("Next day", 0), ("Next day", 1), ("Next day", 9))

@@ -1,6 +1,7 @@
-import test_tabs { css, wait }
+import test_tabs { BrowserTab, css, wait }
 import ../pages { choose_guest, guest_day, hint, open_spa, open_with, pick, sum }
-import ../rules/fixtures { anna_with_mud_for, at, closed, fill_mud_room, spa_of, spa_with }
+import ../rules/booking { Now }
+import ../rules/fixtures { anna_with_mud_for, at, closed, fill_mud_room, monday, spa_of, spa_with }
 import ../rules/house { Place }
 import ../rules/spa { Spa }
 
@@ -128,4 +129,53 @@ test "too few soaks comes ahead of the other causes, wherever one is given" {
   tab.click("Change guest")
   tab.type("Days", "14")
   expect tab.is_visible("Too few soaks: 1 treatment won't fit in Mar 1 – Mar 14.")
+}
+
+// A weekend guest who stays a fortnight, and has used both soaks by noon on Monday.
+fn after_both_soaks() -> Spa {
+  baths = [at(8_00, :thermal, :sisi), at(11_00, :herbal, :sisi)]
+  var spa = spa_with(:weekend, 14, baths)
+  for bath in baths {
+    spa.set_used(bath, true, Now { day: monday, minute: 12 * 60 })
+  }
+
+  spa
+}
+
+fn outlook(tab: BrowserTab) -> Text { tab.texts(css(".outlook")).join("") }
+
+test "soaks that can no longer have a massage are too few, until an exchange gives another" {
+  set_time_limit(120s)
+
+  tab = open_spa(after_both_soaks())
+  wait(3h)
+  expect outlook(tab) == "The rest still fits in the stay."
+  for passed in [270m, 16h] {
+    wait(passed)
+    expect outlook(tab) == "Too few soaks: 1 treatment won't fit."
+  }
+
+  tab.click("Change guest")
+  expect tab.is_visible("Too few soaks: 1 treatment won't fit in Mar 1 – Mar 14.")
+  for target in ["Cancel", "Exchange a treatment"] { tab.click(target) }
+  tab.type("Give up", "Mud pack")
+  for (got, note) in [
+    ("Weight bath", "Too few soaks: 1 treatment won't fit."),
+    ("Thermal bath", "The rest still fits in the stay."),
+  ] {
+    tab.type("Get", got)
+    expect tab.texts(css(".fit-note")) == [note]
+  }
+
+  for target in ["Save", "Plan the rest", "Early, from about 08:00"] { tab.click(target) }
+  expect sum(tab) == "2 2 0 4"
+}
+
+test "soaks aren't blamed for closed therapists, or for a short stay" {
+  var spa = after_both_soaks()
+  for place in [Place.ilona, :bence] { spa.set_closure(none, closed(place, 8_00, 17_00)) }
+  (board, cause) = each((spa, "Too few free slots"), (spa_with(:classic, 4), "Too few days"))
+  tab = open_spa(board)
+  wait(3h)
+  expect outlook(tab) == "{cause}: 1 treatment won't fit."
 }

@@ -1,9 +1,12 @@
+import random
 import ./booking { Booking }
 import ./fixtures {
   anna_with_mud_for, at, dawn, fill_mud_room, guest_with, monday, spa_of, spa_with,
 }
 import ./forecast { check_in_and_plan, plan_the_rest }
 import ./guest { Guest, Stay }
+import ./hotels { Scene, random_hotel, random_now }
+import ./plain_forecast { fewest_left_over, lacks_soaks }
 
 test "a rival shares a day of the stay, from today on" {
   var spa = spa_with(:classic, 5)
@@ -60,4 +63,30 @@ test "a guest is short of soaks with more massages than soaks in all, placed or 
   placed = each([], baths, baths + [at(11_00, :massage, :ilona)])
   fits = [1, 2].map(count => fit_for(spa_of(anna_with_mud_for(:massage, count), placed), 1, dawn))
   expect fits == [Fit {}, Fit { left_over: 1, is_short_of_soaks: true }]
+}
+
+fn alone_in(spa: Spa, id: GuestId) -> Spa {
+  var alone = copy spa
+  for other, guest in spa.guests {
+    if other != id { alone.check_out(other, guest) }
+  }
+
+  for closure in spa.closures { alone.remove_closure(closure) }
+  alone
+}
+
+test "in a busy hotel, soaks are blamed by the plain count, and never if the rest would fit" (
+  seed: u32,
+) {
+  set_time_limit(120s)
+
+  var rng = random.new(seed)
+  scene = each(Scene.fortnight, Scene.last_rush)
+  now = random_now(scene, edit rng)
+  spa = random_hotel(scene, now, edit rng)
+  for id in 1..=min(4, spa.guests.size) {
+    (told, alone) = (fit_for(spa, id, now), alone_in(spa, id))
+    expect told.is_short_of_soaks == lacks_soaks(alone, id, now)
+    expect not told.is_short_of_soaks or fewest_left_over(alone, id, now) > 0
+  }
 }

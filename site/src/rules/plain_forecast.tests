@@ -32,6 +32,18 @@ pub fn unplaced(spa: Spa, id: Int) -> List<Treatment> {
   left.sorted_by(it => Int(it))
 }
 
+// Whether a guest's unplaced massages outnumber their unplaced soaks and the days that could take a
+// massage now. `alone` has no closures and no other guest's bookings.
+pub fn lacks_soaks(alone: Spa, id: Int, now: Now) -> Bool {
+  guest = alone.guests.get(id) else return false
+  left = unplaced(alone, id)
+  days = List.filled_by(guest.stay.days, i => {
+    sets_that_fit(alone, id, [:massage], guest.stay.first_day + i, now)
+  })
+
+  left.count(it => it == :massage) > left.count(is_soak) + days.count(sets => sets.has([:massage]))
+}
+
 type Known = Map<(Int, List<Treatment>, List<Treatment>), Int>
 
 fn fewest_left(

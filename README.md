@@ -104,13 +104,16 @@ What the desk is told:
 - "Fits" counts only bookings. So where the guest form or the package panel says that treatments
   fit, it also counts the other guests who have an unplaced treatment and share a day with that
   stay, from today on.
-- Where they say that treatments won't fit, the cause is "Too few soaks" if the guest has more
-  massages than soaks, counting used, booked and unplaced ones. Failing that, it's "Too few free
-  slots" if more would fit without the closures and the other guests' bookings, and otherwise "Too
-  few days". The guest's own absences and bookings stay put in that comparison, so once they're
-  planned around a full room, it may say "Too few days".
+- Where they say that treatments won't fit, the cause is "Too few soaks" if the guest's unplaced
+  massages outnumber their unplaced soaks plus the days on which a massage could be placed now in an
+  empty house, which has no closures and no other guests' bookings. So it's never said if the rest
+  would fit there. Failing that, it's "Too few free slots" if more would fit in an empty house, and
+  otherwise "Too few days". The guest's own absences and bookings stay put in both comparisons, so
+  once they're planned around a full room, it may say "Too few days".
 - The exchange form says what the package panel would say afterward. The line above the board says
-  "Too few soaks" too, where it would have blamed the days.
+  "Too few soaks" too, where it would have blamed the days. A move can end that shortage, though. So
+  with a booking in hand, it's said of a slot only if that would leave the guest short, and of a day
+  only if all its slots would, and no other day's lets the rest fit.
 - A slot that's barred names its closure or absence, whatever else is against it, unless its time
   has passed.
 - Remove guest asks first, with the name and how many used and booked treatments will go. Undo

@@ -5,6 +5,7 @@ import ./rules/booking { Booking, Day }
 import ./rules/forecast { Forecast }
 import ./rules/openings { Stretch, Offer, Openings, Verdict, best_on, openings, verdict }
 import ./rules/slots { Request }
+import ./rules/soaks { is_short_of_soaks }
 import ./rules/tally { tally }
 import ./selection
 import ./words { slot_text, treatments_text }
@@ -50,6 +51,20 @@ pub fn least_left_over_on(day: Day) -> Int? {
 }
 
 pub fn verdict_on(left_over: Int) -> Verdict { verdict(left_over, selection.left_over) }
+
+// Moving a booking can end a shortage of soaks, as by leaving time for a massage. Placing one can't.
+pub fn stays_short_of_soaks(offer: Offer) -> Bool {
+  if not selection.outlook.is_short_of_soaks { return false }
+  some(:move(from)) = @request else return true
+  bookings = desk.spa.without(from) + [offer.booking]
+  is_short_of_soaks(from.guest, bookings, desk.spa.guests, clock.now)
+}
+
+// Whether none of this day's slots would end that shortage, and no other day's lets everything fit.
+pub live is_held_up_by_soaks = selection.outlook.is_short_of_soaks
+  and @shown.offers.all(offer => stays_short_of_soaks(offer))
+  and selection.entry is some(entry)
+  and entry.guest.stay.all_days().all(day => least_left_over_on(day) != 0)
 
 pub fn pick_up(request: Request) { (@picked, @pointed_at, @asked_about) = (request, none, none) }
 

@@ -4,6 +4,7 @@ import ./exchange { Exchange }
 import ./forecast { Forecast }
 import ./guest { Guest }
 import ./rebooking { rebook }
+import ./soaks { is_short_of_soaks }
 import ./spa { Spa }
 import ./tally { package_tally }
 
@@ -20,7 +21,7 @@ pub fn fit_for(spa: Spa, id: GuestId, now: Now) -> Fit {
   left_over = Forecast(spa, id, now).left_over()
   Fit {
     left_over,
-    is_short_of_soaks: spa.guests.get(id) is some(guest) and guest.is_short_of_soaks(),
+    is_short_of_soaks: is_short_of_soaks(id, spa.bookings, spa.guests, now),
     is_crowded_out: left_over > 0 and Forecast.alone(spa, id, now).left_over() < left_over,
     rivals: count_rivals(spa, id, now.day),
   }

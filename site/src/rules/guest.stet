@@ -107,14 +107,6 @@ pub fn Guest.treatments(self) -> List<Treatment> {
   Treatment.all.filter(treatment => @allowance(treatment) > 0)
 }
 
-// Each massage needs a soak on a day of its own, so no stay is long enough for such a guest.
-pub fn Guest.is_short_of_soaks(self) -> Bool {
-  claim result
-    == (@allowance(:massage) > @allowance(:thermal) + @allowance(:herbal) + @allowance(:carbonic))
-
-  @allowance(:massage) > Treatment.all.filter(it => it.is_soak()).sum(it => @allowance(it))
-}
-
 pub fn Guest.absences(self) -> List<Absence> {
   claim every booking: Booking {
     result.any(it => it.bars(booking)) == not finds_guest_in(booking, self)

@@ -97,18 +97,14 @@ pub view HandBar() {
 
 fn advice(request: Request) -> Text {
   name = name_of(request.treatment())
-  if hand.aim is some(offer) {
-    return "{slot_text(offer.booking)}. {outcome(offer.left_over)}"
-  }
+  if hand.aim is some(offer) { return "{slot_text(offer.booking)}. {outcome(offer)}" }
 
   if hand.obstacle is some(stretch) { return reason(stretch.objection) }
 
   left_overs = hand.shown.offers.map(offer => offer.left_over)
   fewest =
     left_overs.min() else return "No slot for the {name}. {main_reason(hand.shown.stretches)}"
-  if selection.outlook.is_short_of_soaks {
-    return "Too few soaks: no slot lets the whole package fit."
-  }
+  if hand.is_held_up_by_soaks { return "Too few soaks: no slot lets the whole package fit." }
 
   if fewest > 0 {
     return "Every slot on this day leaves too few days for the rest of the package."
@@ -121,10 +117,10 @@ fn advice(request: Request) -> Text {
   "Choose a slot for the {name}. All of them leave room for the rest."
 }
 
-fn outcome(left_over: Int) -> Text {
-  if left_over == 0 { return "The rest of the package still fits." }
-  cause = if selection.outlook.is_short_of_soaks { "Too few soaks" } else { "Leaves too few days" }
-  "{cause}: {treatments_text(left_over)} won't fit."
+fn outcome(offer: Offer) -> Text {
+  if offer.left_over == 0 { return "The rest of the package still fits." }
+  cause = if hand.stays_short_of_soaks(offer) { "Too few soaks" } else { "Leaves too few days" }
+  "{cause}: {treatments_text(offer.left_over)} won't fit."
 }
 
 // The reason that closes the longest stretch, looking at the time that's still to come first. If

@@ -1,7 +1,10 @@
 import test_tabs { BrowserTab, css, wait }
 import ../pages { choose_guest, guest_day, hint, open_spa, open_with, pick, sum }
 import ../rules/booking { Now }
-import ../rules/fixtures { anna_with_mud_for, at, closed, fill_mud_room, monday, spa_of, spa_with }
+import ../rules/fixtures {
+  anna_with_mud_for, at, closed, fill_mud_room, guest_with, monday, outing, spa_of, spa_with,
+}
+import ../rules/guest { Guest }
 import ../rules/house { Place }
 import ../rules/spa { Spa }
 
@@ -178,4 +181,52 @@ test "soaks aren't blamed for closed therapists, or for a short stay" {
   tab = open_spa(board)
   wait(3h)
   expect outlook(tab) == "{cause}: 1 treatment won't fit."
+}
+
+fn move_block(tab: BrowserTab, place: Str) {
+  for target in [css("[data-place={place}] .block"), "Move"] { tab.click(target) }
+
+  // The pointer would otherwise be left on a slot.
+  tab.hover(css("h1"))
+}
+
+test "soaks aren't blamed for a move that would let the rest fit" {
+  set_time_limit(120s)
+
+  // Both soaks are too late for a massage, and an outing rules out an earlier one on Monday.
+  anna = Guest { ..guest_with(:weekend, 3), outings: [outing(8_00, 15_30)] }
+  tab = open_spa(spa_of(anna, [at(16_00, :thermal, :sisi), at(16_00, :herbal, :margit, day: 1)]))
+  expect outlook(tab) == "Too few soaks: 1 treatment won't fit."
+  move_block(tab, "sisi")
+  expect hint(tab) == "Every slot on this day leaves too few days for the rest of the package."
+  tab.hover("Sisi at 15:30, 1 won't fit")
+  expect hint(tab) == "Mon 15:30, Sisi. Too few soaks: 1 treatment won't fit."
+  tab.click("Next day")
+  expect hint(tab).starts_with("Choose a slot for the thermal bath.")
+  tab.hover("Sisi at 10:00")
+  expect hint(tab) == "Tue 10:00, Sisi. The rest of the package still fits."
+}
+
+test "nor for one that only closures would keep from fitting" {
+  set_time_limit(120s)
+
+  var spa = spa_with(:weekend, 2, [at(16_00, :thermal, :sisi), at(16_00, :herbal, :margit, day: 1)])
+  for place in [Place.ilona, :bence] {
+    for day in 0..2 { spa.set_closure(none, closed(place, 8_00, 17_00, day: day)) }
+  }
+
+  tab = open_spa(spa)
+  move_block(tab, "sisi")
+  expect hint(tab) == "Every slot on this day leaves too few days for the rest of the package."
+  tab.hover("Sisi at 10:00, 1 won't fit")
+  expect hint(tab) == "Mon 10:00, Sisi. Leaves too few days: 1 treatment won't fit."
+}
+
+test "soaks are still blamed for a move that can't help" {
+  set_time_limit(120s)
+
+  bookings = [at(10_00, :thermal, :sisi), at(12_00, :massage, :ilona)]
+  tab = open_spa(spa_of(anna_with_mud_for(:massage, 2), bookings))
+  move_block(tab, each("sisi", "ilona"))
+  expect hint(tab) == "Too few soaks: no slot lets the whole package fit."
 }

@@ -213,6 +213,12 @@ Slots and plans (`slots.stet`, `openings.stet` and `forecast.stet`):
 - Planning, forecasting and listing slots always finish and never crash, given enough memory. That
   isn't proved of rebooking, which Change guest also runs for its forecast.
 
+Too few soaks (`soaks.stet`):
+
+- If a guest is found to be short of soaks, then however their unplaced treatments were booked from
+  now on, even in an empty house, a massage would be left over. That every guest who's short is
+  found, and that the page says "Too few soaks" only of those, is only tested.
+
 Time and stamps (`spa.stet`, `app.stet` and `sample.stet`):
 
 - Booking, moving, stamping and returning keep rule 7.
@@ -270,6 +276,9 @@ The forms check rule 13 too, and the guest form checks those counts.
 - **The count of other guests** with treatments to place, and **when "Soak not stamped" shows.**
 - **All that the page draws and does:** the board, cards, forms, dragging, undo, saving, telling the
   local time, sharing a board between tabs, and returning a soak with its massage as one step.
+- **Double presses** (rule 19). `presses.tests` compares one with a single press, by mouse and by
+  finger, on the buttons of several screens and questions. A new button that removes its row needs
+  `data-removes-row`. A double tap on a board that's slow to draw was only tried by hand.
 - **A full storage.** A change still shows on the board, under a warning that stays until a later
   change is saved, and its own message says that it isn't saved. A backup has that change. A reload
   loses it, so the browser asks first.

@@ -52,7 +52,8 @@ pub fn least_left_over_on(day: Day) -> Int? {
 
 pub fn verdict_on(left_over: Int) -> Verdict { verdict(left_over, selection.left_over) }
 
-// Moving a booking can end a shortage of soaks, as by leaving time for a massage. Placing one can't.
+// Moving a booking can end a shortage of soaks, as by leaving time for a massage. Placing one
+// can't.
 pub fn stays_short_of_soaks(offer: Offer) -> Bool {
   if not selection.outlook.is_short_of_soaks { return false }
   some(:move(from)) = @request else return true

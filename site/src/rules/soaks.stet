@@ -111,7 +111,6 @@ pub proof fn too_few_soaks_never_fit(
         was_open_already(later, own, added, it, now)
         prove is_allowed(it, own, spa.guests, [], now)
         prove guest.stay.all_days()[it.day - guest.stay.first_day] == it.day
-        prove ready.has(it.day)
       }
     }
 
@@ -149,7 +148,6 @@ proof fn was_open_already(
 
   prove later.bookings.has(massage)
   prove is_in_order(massage, own)
-  prove every it in own { go_together(massage, it) }
   prove count_on(own, massage.guest, massage.day)
     < count_on(later.bookings, massage.guest, massage.day)
   prove count_placed(own, massage.guest, :massage)
@@ -160,7 +158,6 @@ proof fn massages_have_their_own_days(later: Spa, own: [Booking], added: [Bookin
   require later.bookings == own + added and every it in added { it.guest == id }
   claim added.filter(it => it.treatment == :massage).all_distinct(it => it.day)
 
-  prove every i, a in added { later.bookings[own.size + i] == a }
   prove every i, a in added {
     every j, b in added { i == j or go_together(a, b) }
   }

@@ -64,8 +64,12 @@ pub fn stays_short_of_soaks(offer: Offer) -> Bool {
 // Whether none of this day's slots would end that shortage, and no other day's lets everything fit.
 pub live is_held_up_by_soaks = selection.outlook.is_short_of_soaks
   and @shown.offers.all(offer => stays_short_of_soaks(offer))
+  and not @fits_somewhere
+
+// No slot can better the forecast, so asking that first mostly saves a search of every day.
+live fits_somewhere = @forecast?.left_over() == 0
   and selection.entry is some(entry)
-  and entry.guest.stay.all_days().all(day => least_left_over_on(day) != 0)
+  and entry.guest.stay.all_days().any(day => least_left_over_on(day) == 0)
 
 pub fn pick_up(request: Request) { (@picked, @pointed_at, @asked_about) = (request, none, none) }
 

@@ -82,6 +82,14 @@ test "a question's detail is clear of its title" {
 test "random use never panics, and leaves a board that can be read back" {
   set_time_limit(5m)
   tab = open_with([at(9_00, :thermal, :sisi), at(10_00, :massage, :ilona)])
-  tab.run_random_steps(250)
+  for _ in 0..250 {
+    tab.run_random_steps(1)
+
+    // After a reload, Stet holds the old scroll position until a key, a press or the wheel. A
+    // person can't scroll without one, but a step does, and would be pulled back from its target.
+    tab.key_down("shift")
+    tab.key_up("shift")
+  }
+
   expect json.try_decode<Spa>(saved_text(tab)) is not none
 }

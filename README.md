@@ -123,7 +123,19 @@ What the desk is told:
 
 The limits:
 
-- Two tabs share a board, but if both save within a few milliseconds, one change can be lost.
+- A slot that would itself cause a shortage of soaks says "Leaves too few days" until it's booked.
+- Undo keeps 50 steps. Any change in another tab ends it, even while a message says that Undo brings
+  something back.
+- Two tabs share a board, but if both save at nearly the same time, one change can be lost without a
+  warning. On a small board, that means within a few milliseconds. With 1,000 guests, it happened to
+  saves 40 ms apart, and to presses 0.3 s apart. It wasn't seen with 200 guests, or with presses a
+  second apart.
+- Rebooking goes by nearness alone, and may leave the rest of a package unable to fit.
+- Plan the rest counts a soak that has ended unstamped, so it may book a massage that's at once
+  marked "Soak not stamped".
+- A used exchange can rule out a package, since it can't be taken back.
+- To change a standing closure that would reach a past booking, give it a last day and add a new
+  one.
 - Stays begin in the years 2000 to 2999, so the sample week needs a date from January 6, 2000 to
   December 30, 2999. On any other, the page says to check the device's date and leaves the board as
   it was, which is empty on a first visit.

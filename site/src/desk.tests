@@ -1,7 +1,9 @@
 import json
 import test_tabs { BrowserTab, css, open_blank_tab, open_tab, wait }
-import ./pages { choose_guest, guest_day, open_spa, open_with, pick, save_text, saved_text, sum }
-import ./rules/fixtures { at, dawn, guest_with, monday, spa_with }
+import ./pages {
+  choose_guest, guest_day, open_spa, open_with, pick, save_text, saved_spa, saved_text, stamp, sum,
+}
+import ./rules/fixtures { at, dawn, guest_with, lunch, monday, spa_with }
 import ./rules/guest { Stay }
 
 with test_tabs
@@ -248,4 +250,24 @@ test "if a soak can't be returned after all, its massage isn't either" {
   open_tab("/").click("Stamp Anna Tóth's thermal bath as used")
   tab.click("Return both")
   expect tab.is_visible("That has been changed in another tab.") and sum(tab) == "1 1 8 10"
+}
+
+test "stamping, moving, returning, removing a guest and checking one in leave a closure alone" {
+  set_time_limit(120s)
+
+  var board = spa_with(:classic, 5, [at(8_00, :thermal, :sisi), at(13_00, :mud, :heviz)])
+  board.set_closure(none, lunch)
+  tab = open_spa(board)
+  stamp(tab, "thermal bath")
+  mud = css("[data-place=heviz] .block")
+  for target in [mud, "Move", "Hévíz at 14:00"] { tab.click(target) }
+  expect guest_day(tab) == ["Thermal bath 08:00", "Mud pack 14:00"]
+  for target in [mud, "Return to the package"] { tab.click(target) }
+  expect sum(tab) == "1 0 9 10"
+  for target in ["Change guest", "Remove guest", "Remove", "New guest"] { tab.click(target) }
+  tab.type("Name", "Klaus")
+  tab.type("Room", "301")
+  tab.click("Check in")
+  tab.reload()
+  expect tab.texts(css(".guest strong")) == ["Klaus"] and saved_spa(tab).closures == [lunch]
 }

@@ -1,7 +1,9 @@
 // What the desk can do while the saved board can't be read.
 import json
 import test_tabs { BrowserTab, css, open_blank_tab, wait }
-import ./pages { close_place, open_spa, save_text, saved_spa, saved_text, show_screen, stamp }
+import ./pages {
+  add_outing, close_place, open_spa, save_text, saved_spa, saved_text, show_screen, stamp,
+}
 import ./rules/fixtures { anna_with_mud_for, at, closed, guest_with, monday, spa_of, spa_with }
 import ./rules/guest { Guest, Stay }
 import ./rules/spa { Spa }
@@ -235,4 +237,16 @@ test "the warning goes, and changes are made again, once another tab has mended 
   expect not tab.screen().contains(warning)
   check_in(tab, "Check in")
   expect saved_spa(tab).guests.size == 2
+}
+
+test "an outing's form names a mistake, and then the unreadable board, and keeps its hours" {
+  tab = open_spa(spa_with(:classic, 5))
+  add_outing(tab, "Mon Mar 1", "12:00", "11:00")
+  expect tab.texts(css("dialog .alert")) == ["The hours have to end after they start."]
+  tab.type("To", "14:00")
+  expect tab.count(css("dialog .alert")) == 0
+  save_text(tab, "garbled", is_heard: each(true, false))
+  tab.click("Save")
+  expect tab.texts(css("dialog .alert")) == [refusal] and saved_text(tab) == "garbled"
+  expect (tab.value("From"), tab.value("To")) == ("{12 * 60}", "{14 * 60}")
 }

@@ -46,6 +46,7 @@ test "a slot that another tab has just taken is refused, even before this one he
   tab.click("Hévíz at 10:00")
   expect tab.is_visible("Hévíz is taken 10:00–11:00, cleaning included.")
     and sum(tab) == "0 0 10 10"
+  expect tab.is_visible("Put it down")
 }
 
 test "Undo doesn't erase a change that this tab hasn't heard of" {

@@ -128,6 +128,7 @@ fn changes() -> List<(Text, List<Text>, Text)> {
     ("Board", [], "Undo"),
     ("Board", [], "Redo"),
     ("Board", [], "Stamp Anna Tóth's thermal bath as used"),
+    ("Board", [bath], "Mark as used"),
     ("Board", [], "Take back Mud pack → Weight bath"),
     ("Board", ["Place a weight bath, 1 left"], "Moll at 10:00, 1 won't fit"),
     ("Board", [mud, "Move"], "Hévíz at 14:00, 1 won't fit"),
@@ -156,6 +157,7 @@ test "no change is made once the board is unreadable, however late that happens"
   tab.click(last)
   expect saved_text(tab) == "garbled" and tab.count(css("dialog form")) == forms
   expect tab.is_visible(refusal) and tab.screen().contains(warning)
+  expect tab.count(css(".unsaved")) == Int(is_unsaved)
 }
 
 test "a yes to a rebooking is refused once the board is unreadable" {
@@ -229,6 +231,19 @@ test "after a yes that can't be saved, work goes on, and is saved once there's r
   save_text(tab, "garbled")
   check_in(tab, "Check in")
   expect tab.is_visible(refusal) and saved_text(tab) == "garbled"
+}
+
+test "a yes that can't be saved covers that text alone, for as long as nothing readable follows" {
+  tab = open_garbled()
+  tab.set_storage_full(true)
+  for target in ["More", "Clear the board", "Clear"] { tab.click(target) }
+  tab.set_storage_full(false)
+  for (text, is_warned) in [
+    ("garbled anew", true), ("garbled", false), (json.encode(Spa()), false), ("garbled", true),
+  ] {
+    save_text(tab, text)
+    expect tab.screen().contains(warning) == is_warned
+  }
 }
 
 test "the warning goes, and changes are made again, once another tab has mended the board" {

@@ -235,6 +235,7 @@ test "a yes doesn't remove a treatment that another tab has booked since the que
   save_text(tab, newer, is_heard: each(true, false))
   tab.click("Remove")
   expect tab.is_visible("That has been changed in another tab.") and saved_text(tab) == newer
+  expect tab.count(css("dialog")) == 0
 }
 
 test "the date field itself stops a year that's half typed" {

@@ -10,6 +10,7 @@ import widgets/tooltips
 import ./clock
 import ./desk
 import ./hand
+import ./history
 import ./presses
 import ./question
 import ./rules/fit
@@ -20,6 +21,7 @@ import ./rules/slots
 import ./rules/spa
 import ./sample
 import ./selection { Screen }
+import ./store
 import ./views/board_menu { BoardMenu }
 import ./views/card { CardsScreen }
 import ./views/carry
@@ -72,13 +74,13 @@ claim before rebooking.amend(_, _, agreed, now) {
 claim never uses spa.Spa.make_way except [rebooking.amend, fit.fit_if_changed]
 
 // Only these save, and none writes over work of another tab's that this one hasn't seen.
-claim never uses Storage.set except [desk.save, desk.move_earlier_board, desk.replace_unreadable]
+claim never uses Storage.set except [store.save, store.move_earlier_board, store.replace_unreadable]
 
 // Nothing is saved over a board that can't be read, except after a yes to the question about that.
-claim before desk.save(_) { desk.find_unreadable() returned none }
+claim before store.save(_) { store.find_unreadable() returned none }
 
-claim before desk.replace_unreadable(text, _) {
-  desk.find_unreadable() returned some(text)
+claim before store.replace_unreadable(text, _) {
+  store.find_unreadable() returned some(text)
     and board_menu.ask_to_lose_unreadable returned true
     and dialog.confirm returned true
 }
@@ -98,8 +100,8 @@ fn commands() -> List<shortcuts.Command<Command>> {
 
 fn run(command: Command) {
   match command {
-    :undo => desk.undo_change()
-    :redo => desk.redo_change()
+    :undo => desk.retrace(:undo)
+    :redo => desk.retrace(:redo)
     :put_down => hand.put_down()
   }
 }
@@ -114,12 +116,12 @@ view Page() {
   >
     <Masthead/>
     <main>
-      if desk.is_unreadable {
+      if store.status is :unreadable(_) {
         <p class="alert danger" role="alert">
           "The saved board couldn't be read. Download a backup from the ⋯ menu to keep it, and then restore an earlier one or start again."
         </p>
       }
-      if desk.is_unsaved {
+      if store.status.has_unsaved_changes() {
         <p class="alert danger unsaved" role="alert">
           "Your changes couldn't be saved on this device. Work in this tab alone until they're saved. Download a backup from the ⋯ menu before you close or reload the page."
         </p>
@@ -159,7 +161,7 @@ view Masthead() {
         class="icon ghost"
         aria-label="Undo"
         data-tip="Undo"
-        disabled={not desk.can_undo}
+        disabled={not history.can_undo}
         on.click={run(:undo)}
       >
         <Icon name={icons.undo_2}/>
@@ -168,7 +170,7 @@ view Masthead() {
         class="icon ghost"
         aria-label="Redo"
         data-tip="Redo"
-        disabled={not desk.can_redo}
+        disabled={not history.can_redo}
         on.click={run(:redo)}
       >
         <Icon name={icons.redo_2}/>

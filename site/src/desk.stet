@@ -1,12 +1,9 @@
-// The spa as this browser has saved it, and every change that the receptionist can make.
-import json
+// The guests at the desk, and every change that the receptionist can make.
 import locale
-import router
-import storage
-import extra/undo
 import widgets/dialog
 import widgets/toasts
 import ./clock
+import ./history
 import ./question
 import ./reasons { reason }
 import ./rules/agenda { CardId }
@@ -23,40 +20,13 @@ import ./rules/slots { Request }
 import ./rules/spa { Spa }
 import ./rules/tally { Tally, package_tally }
 import ./sample { sample_spa }
+import ./store
 import ./words { name_of, short_day, time_text }
-
-const saved_key = "spa"
-
-var history = undo.History<Spa>.new(max_steps: 50)
-
-// Undoing past another tab's change would erase it. The slot's own notice of a failed save stays
-// away once it's dismissed, so the page draws `is_unsaved` in its place. `:unsent` is the area
-// that outlasts a crash of the browser.
-live store = storage.slot(
-  saved_key,
-  Spa(),
-  area: :unsent,
-  shows_notice: false,
-  on.outside_change: @history.clear(),
-)
-
-// Saved text that needs no second look until a save succeeds: it can be read, or was given up.
-var passed_text: Text? = none
-
-pub var is_unreadable = false
-live other_tabs = storage.watch(saved_key, on.outside_change: _ = find_unreadable())
-
-pub live spa = @store.value
-
-// If text that was given up is still there, what replaced it hasn't been saved.
-pub live is_unsaved = @store.has_failed or (@store.is_unreadable and not @is_unreadable)
-pub live can_undo = @history.can_undo()
-pub live can_redo = @history.can_redo()
 
 pub data Entry { key id: GuestId, guest: Guest }
 
 // All the guests in order of name, and then just those who haven't left.
-pub live register = by_name(@spa)
+pub live register = by_name(store.spa)
 pub live current = @register.filter(entry => entry.guest.stay.last_day() >= clock.now.day)
 
 fn by_name(spa: Spa) -> List<Entry> {
@@ -66,12 +36,9 @@ fn by_name(spa: Spa) -> List<Entry> {
 }
 
 task welcome {
-  is_blank = @store.found is none and not @store.is_unreadable
-  earlier = Storage.get(:local, saved_key)
-  if is_blank and earlier is some(text) { move_earlier_board(text) }
-  if find_unreadable() is not none or not is_blank or earlier is not none { return }
+  if not store.open() { return }
   sample = sample_week() else return
-  save(spa => spa = sample)
+  store.save(spa => spa = sample)
   announce("These guests are made up. The ⋯ menu clears the board for your own.", duration: 9s)
 }
 
@@ -87,58 +54,13 @@ pub fn sample_week() -> Spa? {
   }
 }
 
-// Earlier versions saved in `:local`. That copy goes only once the new one has been made.
-fn move_earlier_board(text: Str) {
-  if Storage.set_if_unchanged(:unsent, saved_key, none, text) {
-    _ = Storage.set(:local, saved_key, none)
-  } else if find_unreadable() is none
-      and @store.found is none
-      and json.try_decode<Spa>(text) is some(earlier) {
-    // There's no room, so it shows as an unsaved change.
-    save(spa => spa = earlier)
-  }
-}
-
-// Catches up with what's saved, and returns that text if it can't be read and hasn't been given up.
-pub fn find_unreadable() -> Text? {
-  @store.read_again()
-  text = Storage.get(:unsent, saved_key) else Storage.get(:local, saved_key)
-
-  // The slot stops reading after a failed save, and never sees a board that couldn't be moved.
-  is_slot_behind = @store.has_failed or @store.found is none
-  @is_unreadable = text is some(it)
-    and text != @passed_text
-    and if is_slot_behind { json.try_decode<Spa>(it) is none } else { @store.is_unreadable }
-
-  if @is_unreadable { return text }
-  @passed_text = text
-  none
-}
-
-fn refuse_if_unreadable() {
-  if find_unreadable() is not none { fail Objection.unreadable }
-}
-
-task guard_unsaved {
-  run while @is_unsaved
-
-  await router.ask_before_leaving("Leave, and lose the changes that couldn't be saved?")
-}
-
-// The slot's `set` would erase what another tab has saved since a save of this one's failed.
-fn save<R: Owned, E>(make: pure fn(edit Spa) -> R fails E) -> R fails E {
-  outcome = @store.change(make)
-  if not @is_unsaved { @passed_text = none }
-  outcome
-}
-
 // A step that Undo can take back. It's made to the newest saved spa, and one that fails is dropped.
 fn change<R: Owned>(make: pure fn(edit Spa, Now) -> R fails Objection) -> R fails Objection {
   now = clock.read_clock()
-  refuse_if_unreadable()
-  before = copy @spa
-  outcome = save(spa => make(edit spa, now))
-  if @spa != before { @history.record(before) }
+  store.refuse_if_unreadable()
+  before = copy store.spa
+  outcome = store.save(spa => make(edit spa, now))
+  if store.spa != before { history.record(before) }
   outcome
 }
 
@@ -177,7 +99,7 @@ fn attempt_asking(make: pure fn(edit Spa, Now, Missed) fails Objection) -> Outco
 }
 
 fn ask_if_missed(booking: Booking) -> Bool {
-  name = copy (@spa.guests.get(booking.guest) else panic("a booking has no guest")).name
+  name = copy (store.spa.guests.get(booking.guest) else panic("a booking has no guest")).name
   when = "{time_text(booking.start)} on {short_day(booking.day)}"
   await dialog.confirm(
     "Did {name} miss the {name_of(booking.treatment)} at {when}?",
@@ -190,7 +112,7 @@ fn ask_if_missed(booking: Booking) -> Bool {
 
 // Confirms the change that has just been made, which stands even if it couldn't be saved.
 pub fn announce(message: Str, kind: toasts.Kind = :info, duration: Duration = 5s) {
-  if @is_unsaved {
+  if store.status.has_unsaved_changes() {
     toasts.show("{message} This change isn't saved.", kind: :warning, duration: duration)
   } else {
     toasts.show(message, kind: kind, duration: duration)
@@ -286,7 +208,7 @@ pub fn take_back_exchange(seen: Entry, position: Size) {
 
 // A guest's forms go when they do, and then can't give the refusal.
 fn refuse_if_removed(seen: Entry, objection: Objection) {
-  if not @spa.guests.has(seen.id) { refuse(objection) }
+  if not store.spa.guests.has(seen.id) { refuse(objection) }
 }
 
 // `counted` is how many of the guest's treatments the receptionist agreed to give up.
@@ -311,27 +233,12 @@ pub fn replace_all(seen: Spa, other: Spa) {
   })
 }
 
-// `seen` is the unreadable text that the receptionist agreed to give up. Undo can't bring it back,
-// so the steps start over.
 pub fn replace_unreadable(seen: Str, other: Spa) {
-  if find_unreadable() != seen { return refuse(:gone) }
-
-  // The slot writes nothing if `other` is what it shows already, as it may be for a cleared board.
-  @store.set(other)
-  is_saved = not @store.has_failed and Storage.set(:unsent, saved_key, json.encode(other))
-  @store.read_again()
-  @history.clear()
-  (@is_unreadable, @passed_text) = (false, if is_saved { none } else { some(seen) })
+  store.replace_unreadable(seen, other) catch objection { refuse(objection) }
 }
 
-pub fn undo_change() {
-  refuse_if_unreadable() catch objection { return refuse(objection) }
-  var restored = copy @spa
-  if @history.undo(edit restored) { save(spa => spa = copy restored) }
-}
-
-pub fn redo_change() {
-  refuse_if_unreadable() catch objection { return refuse(objection) }
-  var restored = copy @spa
-  if @history.redo(edit restored) { save(spa => spa = copy restored) }
+pub fn retrace(direction: history.Direction) {
+  store.refuse_if_unreadable() catch objection { return refuse(objection) }
+  var restored = copy store.spa
+  if history.step(direction, edit restored) { store.save(spa => spa = copy restored) }
 }

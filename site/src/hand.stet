@@ -8,6 +8,7 @@ import ./rules/slots { Request }
 import ./rules/soaks { is_short_of_soaks }
 import ./rules/tally { tally }
 import ./selection
+import ./store
 import ./words { slot_text, treatments_text }
 
 var picked: Request? = none
@@ -16,7 +17,7 @@ var asked_about: Stretch? = none
 
 pub live request = if @picked is some(it) and still_stands(it) { @picked } else { none }
 
-live forecast = @request.map(it => Forecast.during(desk.spa, it, clock.now))
+live forecast = @request.map(it => Forecast.during(store.spa, it, clock.now))
 pub live shown = openings_on(selection.day)
 
 // The open slot that has the pointer or the focus.
@@ -29,8 +30,8 @@ pub live obstacle = @shown.stretches.first_where(stretch => stretch == @asked_ab
 fn still_stands(request: Request) -> Bool {
   if request.guest() != selection.entry?.id { return false }
   match request {
-    :place(guest, treatment) => tally(desk.spa, guest, treatment).unplaced > 0
-    :move(booking) => desk.spa.bookings.has(booking)
+    :place(guest, treatment) => tally(store.spa, guest, treatment).unplaced > 0
+    :move(booking) => store.spa.bookings.has(booking)
   }
 }
 
@@ -42,12 +43,12 @@ task forget_ended_request {
 
 fn openings_on(day: Day) -> Openings {
   (some(held), some(ahead)) = (@request, @forecast) else return Openings {}
-  openings(desk.spa, held, ahead, day, clock.now)
+  openings(store.spa, held, ahead, day, clock.now)
 }
 
 pub fn least_left_over_on(day: Day) -> Int? {
   (some(held), some(ahead)) = (@request, @forecast) else return none
-  best_on(desk.spa, held, ahead, day, clock.now)
+  best_on(store.spa, held, ahead, day, clock.now)
 }
 
 pub fn verdict_on(left_over: Int) -> Verdict { verdict(left_over, selection.left_over) }
@@ -57,8 +58,8 @@ pub fn verdict_on(left_over: Int) -> Verdict { verdict(left_over, selection.left
 pub fn stays_short_of_soaks(offer: Offer) -> Bool {
   if not selection.outlook.is_short_of_soaks { return false }
   some(:move(from)) = @request else return true
-  bookings = desk.spa.without(from) + [offer.booking]
-  is_short_of_soaks(from.guest, bookings, desk.spa.guests, clock.now)
+  bookings = store.spa.without(from) + [offer.booking]
+  is_short_of_soaks(from.guest, bookings, store.spa.guests, clock.now)
 }
 
 // Whether none of this day's slots would end that shortage, and no other day's lets everything fit.

@@ -3,6 +3,7 @@ import ./clock
 import ./desk { Entry }
 import ./rules/booking { Day, GuestId }
 import ./rules/fit { Fit, fit_for }
+import ./store
 
 pub table Screen | label: Str {
   board          | "Board"
@@ -23,7 +24,7 @@ pub live day = @chosen_day else clock.now.day
 pub live entry: Entry? =
   desk.register.first_where(it => it.id == @chosen_guest) else desk.current.first()
 
-pub live outlook = @entry.map(it => fit_for(desk.spa, it.id, clock.now)) else Fit {}
+pub live outlook = @entry.map(it => fit_for(store.spa, it.id, clock.now)) else Fit {}
 
 // How many of the chosen guest's treatments no longer fit in their stay.
 pub live left_over = @outlook.left_over
@@ -32,7 +33,7 @@ pub fn show_screen(screen: Screen) { @screen = screen }
 
 // Also turns to the nearest day of the guest's stay.
 pub fn show_guest(id: GuestId) {
-  guest = desk.spa.guests.get(id) else return
+  guest = store.spa.guests.get(id) else return
   @chosen_guest = id
   show_day(@day.clamp(guest.stay.first_day, guest.stay.last_day()))
 }

@@ -7,6 +7,7 @@ import ../desk
 import ../hand
 import ../rules/booking { Booking }
 import ../selection
+import ../store
 import ../words { name_of, span_text, time_text }
 import ./board { grid_line }
 import ./carry
@@ -16,9 +17,9 @@ import ./treatment_icon { TreatmentIcon }
 // `lane` tells apart the two blocks of a booking that's drawn in its guest's lane too.
 pub view Block(booking: Booking, title: Str, lane: Str) {
   var is_menu_open = false
-  live is_soak_overdue = desk.spa.is_soak_overdue(booking, clock.now)
+  live is_soak_overdue = store.spa.is_soak_overdue(booking, clock.now)
 
-  guest = desk.spa.guests.get(booking.guest) else return
+  guest = store.spa.guests.get(booking.guest) else return
   id: HtmlName = "block-{lane}-{booking.start}"
   summary = "{guest.name}: {name_of(booking.treatment)}, {span_text(booking.start, booking.end())}, {booking.place.label}"
   status = if booking.is_used {
@@ -99,7 +100,7 @@ fn move(booking: Booking, is_by_key: Bool) {
 action take_back(booking: Booking) {
   skip if running
 
-  massage = desk.spa.massage_needing(booking) else return await desk.take_back([booking])
+  massage = store.spa.massage_needing(booking) else return await desk.take_back([booking])
   detail = "The massage at {time_text(massage.start)} needs this soak before it."
   if await dialog.confirm("Return the massage too?", detail: detail, accept: "Return both") {
     await desk.take_back([massage, booking])

@@ -6,13 +6,14 @@ import ../rules/bar { Bar }
 import ../rules/booking { Booking }
 import ../rules/house { Place, closing_time, is_given_at, opening_time, slot_minutes }
 import ../selection
+import ../store
 import ../words { span_text, time_text }
 import ./barred_hours { BarredHours }
 import ./block { Block }
 import ./carry
 import ./open_slots { Stretches, Offers, Preview }
 
-live bookings = desk.spa.bookings.filter(it => it.day == selection.day).sorted_by(it => it.start)
+live bookings = store.spa.bookings.filter(it => it.day == selection.day).sorted_by(it => it.start)
 
 // A lane is a grid with a row for each slot, and this is the line at which a time falls.
 pub fn grid_line(minute: Int) -> Int { (minute - opening_time) / slot_minutes + 1 }
@@ -75,11 +76,11 @@ view PlaceLane(place: Place) {
     <div class="track">
       <TimeGone/>
       <BarredHours
-        bars={desk.spa.closures.filter(it => it.place == place).map(it => Bar.closure(it))}
+        bars={store.spa.closures.filter(it => it.place == place).map(it => Bar.closure(it))}
       />
       <Stretches place={place}/>
       for booking in @bookings if booking.place == place key (booking.day, booking.start) {
-        guest = desk.spa.guests.get(booking.guest) else continue
+        guest = store.spa.guests.get(booking.guest) else continue
         <Block booking={booking} title={guest.name} lane={place.name}/>
         <Tail kind="cleaning" from={booking.end()} to={booking.cleaned()}/>
       }

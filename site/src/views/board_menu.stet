@@ -8,6 +8,7 @@ import ../clock
 import ../desk
 import ../rules/spa { Spa }
 import ../selection
+import ../store
 import ../words { date_of }
 
 pub view BoardMenu() {
@@ -19,8 +20,8 @@ pub view BoardMenu() {
       <Icon name={icons.download}/>"Download a backup"
     </menus.MenuItem>
     // A page that was open already has the last board that it could read, and no other copy may.
-    if desk.is_unreadable and losses(desk.spa) is not none {
-      <menus.MenuItem on.click={download(json.encode(desk.spa))}>
+    if store.status is :unreadable(_) and losses(store.spa) is not none {
+      <menus.MenuItem on.click={download(json.encode(store.spa))}>
         <Icon name={icons.download}/>"Download the board as shown"
       </menus.MenuItem>
     }
@@ -44,13 +45,13 @@ pub fn load_sample() {
 action replace_board(spa: Spa, verb: Text) {
   skip if running
 
-  var unreadable = desk.find_unreadable()
-  seen = copy desk.spa
+  var unreadable = store.find_unreadable()
+  seen = copy store.spa
   if unreadable is none and losses(seen) is some(detail) {
     if not await ask(verb, detail) { return }
 
     // That yes doesn't cover a board that has become unreadable since the question.
-    unreadable = desk.find_unreadable()
+    unreadable = store.find_unreadable()
   }
 
   if unreadable is some(text) {
@@ -83,7 +84,9 @@ fn ask_to_lose_unreadable(verb: Str, shown: Spa) -> Bool {
 }
 
 // Text that can't be read goes out as it is, so that someone can mend it and restore it.
-fn download_backup() { download(desk.find_unreadable() else json.encode(desk.spa)) }
+fn download_backup() {
+  download(store.find_unreadable() else json.encode(store.spa))
+}
 
 fn download(text: Str) {
   Files.download(File([text], "spa-{date_of(clock.now.day)}.json"))

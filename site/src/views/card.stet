@@ -8,6 +8,7 @@ import ../rules/agenda { agenda }
 import ../rules/booking { Booking, Day }
 import ../rules/guest { Guest, Language }
 import ../selection
+import ../store
 import ../words { name_of, span_text, time_text }
 import ./day_bar { DayBar }
 import ./treatment_icon { TreatmentIcon }
@@ -38,7 +39,7 @@ pub view CardPanel(entry: Entry) {
 }
 
 pub view Card(entry: Entry, day: Day) {
-  live items = agenda(desk.spa, entry.id, day)
+  live items = agenda(store.spa, entry.id, day)
 
   guest = entry.guest
   language = guest.language

@@ -6,6 +6,7 @@ import time
 import extra/data_table { column }
 import ../desk
 import ../rules/closure { Closure, every_weekday }
+import ../store
 import ../words { date_of, span_text }
 import ./closure_form { ClosureForm }
 
@@ -49,7 +50,7 @@ fn days_text(closure: Closure) -> Text {
 pub view ClosureList() {
   var is_adding = false
   var changing: Closure? = none
-  live closures = desk.spa.closures
+  live closures = store.spa.closures
   live lines = List.filled_by(@closures.size, i => line_for(i, @closures[i]))
   live columns = [
     column("place", "Place"),

@@ -9,6 +9,7 @@ import ../rules/fit { Fit, fit_if_exchanged }
 import ../rules/house { Treatment }
 import ../rules/tally { tally }
 import ../selection
+import ../store
 import ../words { outlook_text }
 
 // The guest as they were when the form was opened, and the kinds that they then had unplaced.
@@ -16,7 +17,7 @@ data Subject { seen: Entry, unplaced: List<Treatment> }
 
 pub view Exchanges(entry: Entry) {
   var subject: Subject? = none
-  live unplaced = Treatment.all.filter(it => tally(desk.spa, entry.id, it).unplaced > 0)
+  live unplaced = Treatment.all.filter(it => tally(store.spa, entry.id, it).unplaced > 0)
 
   fn open() {
     selection.show_guest(entry.id)
@@ -64,7 +65,7 @@ view ExchangeForm(seen: Entry, unplaced: [Treatment], on.close) {
 
   // There's none once another tab has ruled the exchange out, and Save then says why.
   live outlook: Fit? = some(
-    fit_if_exchanged(desk.spa, seen.id, seen.guest, @exchange, clock.now)
+    fit_if_exchanged(store.spa, seen.id, seen.guest, @exchange, clock.now)
   ) catch _ {
     none
   }

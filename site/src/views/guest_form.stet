@@ -11,6 +11,7 @@ import ../rules/guest { Guest, Language, Package, bought }
 import ../rules/objection { Objection }
 import ../rules/tally { package_tally }
 import ../selection
+import ../store
 import ../words { date_of, name_of, shortfall_text, stay_text, treatments_text, with_rivals }
 import ./quarter_options { QuarterOptions }
 
@@ -44,7 +45,7 @@ pub view GuestForm(entry: Entry?, on.close) {
   action remove(known: Entry) {
     skip if running
 
-    tally = package_tally(desk.spa, known.id)
+    tally = package_tally(store.spa, known.id)
     booked = tally.booked.with_noun("booked treatment", "booked treatments")
     if await dialog.confirm(
       "Remove {known.guest.name}?",
@@ -56,7 +57,7 @@ pub view GuestForm(entry: Entry?, on.close) {
         desk.announce("Removed {known.guest.name} and their bookings. Undo brings them back.")
       }
 
-      if not desk.is_unreadable { await on.close() }
+      if store.status is not :unreadable(_) { await on.close() }
     }
   }
 
@@ -146,7 +147,7 @@ fn check_in_and_plan(guest: Guest, preference: Preference) {
   id = desk.check_in_and_plan(guest, preference.minute())
   selection.show_guest(id)
 
-  tally = package_tally(desk.spa, id)
+  tally = package_tally(store.spa, id)
   done = "Checked in {guest.name} and booked {treatments_text(tally.booked)}."
   if tally.unplaced > 0 {
     desk.announce("{done} {tally.unplaced} didn't fit.", kind: :warning)
@@ -204,10 +205,12 @@ view FitNote(seen: Entry?, draft: GuestDraft) {
 
 fn trial_fit(seen: Entry?, guest: Guest) -> Fit? {
   if seen is some(known) {
-    return fit_if_changed(desk.spa, known.id, known.guest, guest, clock.now) catch _ { return none }
+    return fit_if_changed(store.spa, known.id, known.guest, guest, clock.now) catch _ {
+      return none
+    }
   }
 
-  var trial = copy desk.spa
+  var trial = copy store.spa
   id = trial.check_in(guest) catch _ { return none }
   fit_for(trial, id, clock.now)
 }

@@ -6,6 +6,7 @@ import ../desk { Entry }
 import ../rules/forecast { Forecast }
 import ../rules/tally { Tally, count_unstamped, package_tally }
 import ../selection
+import ../store
 import ./guest_form { GuestForm }
 
 pub view GuestList() {
@@ -35,9 +36,9 @@ pub view GuestList() {
 }
 
 view GuestButton(entry: Entry) {
-  live tally = package_tally(desk.spa, entry.id)
-  live unstamped = count_unstamped(desk.spa, entry.id, clock.now)
-  live left_over = Forecast(desk.spa, entry.id, clock.now).left_over()
+  live tally = package_tally(store.spa, entry.id)
+  live unstamped = count_unstamped(store.spa, entry.id, clock.now)
+  live left_over = Forecast(store.spa, entry.id, clock.now).left_over()
 
   <button
     class="plain guest"

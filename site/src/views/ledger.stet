@@ -8,6 +8,7 @@ import ../desk { Entry }
 import ../rules/booking { GuestId }
 import ../rules/tally { package_tally }
 import ../selection
+import ../store
 import ../words { date_of, stay_text }
 
 data Line {
@@ -27,7 +28,7 @@ data Line {
 pub Line is fields.Fields
 
 fn line_for(entry: Entry) -> Line {
-  (guest, tally) = (entry.guest, package_tally(desk.spa, entry.id))
+  (guest, tally) = (entry.guest, package_tally(store.spa, entry.id))
   today = clock.now.day
   Line {
     id: entry.id,

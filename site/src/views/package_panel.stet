@@ -10,6 +10,7 @@ import ../rules/house { Treatment }
 import ../rules/slots { Request }
 import ../rules/tally { Tally, package_tally, tally }
 import ../selection
+import ../store
 import ../words { name_of, outlook_text, stay_text, treatments_text }
 import ./carry
 import ./exchanges { Exchanges }
@@ -21,7 +22,7 @@ import ./treatment_icon { TreatmentIcon }
 
 pub view PackagePanel(entry: Entry) {
   var is_editing = false
-  live total = package_tally(desk.spa, entry.id)
+  live total = package_tally(store.spa, entry.id)
 
   guest = entry.guest
 
@@ -70,7 +71,7 @@ view Sum(tally: Tally, bought: Int) {
 }
 
 view Ticket(guest: GuestId, treatment: Treatment) {
-  live count = tally(desk.spa, guest, treatment)
+  live count = tally(store.spa, guest, treatment)
   live request = Request.place(guest, treatment)
   live is_held = hand.request == @request
 

@@ -4,6 +4,7 @@ import ../desk { Entry }
 import ../hand
 import ../rules/booking { Day, GuestId }
 import ../selection
+import ../store
 import ../words { date_of, time_text, weekday }
 import ./treatment_icon { TreatmentIcon }
 
@@ -16,7 +17,7 @@ pub view StayStrip(entry: Entry) {
 }
 
 view StayDay(guest: GuestId, day: Day) {
-  live bookings = desk.spa.day_of(guest, day)
+  live bookings = store.spa.day_of(guest, day)
   live best = hand.least_left_over_on(day)
 
   <button

@@ -11,6 +11,7 @@ import ./clock
 import ./desk
 import ./hand
 import ./history
+import ./messages
 import ./presses
 import ./question
 import ./rules/fit
@@ -31,6 +32,7 @@ import ./views/house_rules { HouseRules }
 import ./views/ledger { Ledger }
 import ./views/rebooking_question { RebookingQuestion }
 import ./views/workspace { Workspace }
+import ./welcome
 
 // The released page works from any folder.
 const config = site.Config { base: "./" }
@@ -63,12 +65,13 @@ claim before spa.Spa.take_back(_, _, now) { clock.read_clock() returned now }
 
 // It counts as missed only after a yes to the question about that very treatment.
 claim before missed.Missed.add(_, booking) {
-  desk.ask_if_missed(booking) returned true and dialog.confirm returned true
+  question.ask_if_missed(booking) returned true and dialog.confirm returned true
 }
 
 // A rebooking goes by the time now, and by no list but one that has had a yes.
 claim before rebooking.amend(_, _, agreed, now) {
-  clock.read_clock() returned now and (agreed.is_empty() or question.ask(agreed) returned true)
+  clock.read_clock() returned now
+    and (agreed.is_empty() or question.ask_to_rebook(agreed) returned true)
 }
 
 claim never uses spa.Spa.make_way except [rebooking.amend, fit.fit_if_changed]
@@ -86,7 +89,12 @@ claim before store.replace_unreadable(text, _) {
 }
 
 // A change is confirmed only by `announce`, which says if it isn't saved. The others give refusals.
-claim never uses toasts.show except [desk.announce, desk.refuse, desk.sample_week, carry.release]
+claim never uses toasts.show except [
+  messages.announce,
+  messages.refuse,
+  welcome.sample_week,
+  carry.release,
+]
 
 type Command = undo | redo | put_down
 

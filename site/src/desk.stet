@@ -1,12 +1,11 @@
 // The guests at the desk, and every change that the receptionist can make.
 import locale
-import widgets/dialog
-import widgets/toasts
 import ./clock
 import ./history
+import ./messages
 import ./question
-import ./reasons { reason }
-import ./rules/agenda { CardId }
+import ./reprints
+import ./rules/agenda
 import ./rules/amendment { Amendment, Move }
 import ./rules/booking { Booking, GuestId, Now }
 import ./rules/closure { Closure }
@@ -19,9 +18,7 @@ import ./rules/rebooking
 import ./rules/slots { Request }
 import ./rules/spa { Spa }
 import ./rules/tally { Tally, package_tally }
-import ./sample { sample_spa }
 import ./store
-import ./words { name_of, short_day, time_text }
 
 pub data Entry { key id: GuestId, guest: Guest }
 
@@ -33,25 +30,6 @@ fn by_name(spa: Spa) -> List<Entry> {
   var entries = spa.guests.map((id, guest) => Entry { id, guest })
   locale.sort_by(edit entries, entry => entry.guest.name)
   entries
-}
-
-task welcome {
-  if not store.open() { return }
-  sample = sample_week() else return
-  store.save(spa => spa = sample)
-  announce("These guests are made up. The ⋯ menu clears the board for your own.", duration: 9s)
-}
-
-// The clock is read afresh, so that a date that has just been corrected counts.
-pub fn sample_week() -> Spa? {
-  sample_spa(clock.read_clock()) catch _ {
-    toasts.show(
-      "The sample week can't be made for today. Check this device's date.",
-      kind: :error,
-      duration: 9s,
-    )
-    return none
-  }
 }
 
 // A step that Undo can take back. It's made to the newest saved spa, and one that fails is dropped.
@@ -67,14 +45,12 @@ fn change<R: Owned>(make: pure fn(edit Spa, Now) -> R fails Objection) -> R fail
 // Tells the receptionist if the change is refused, and returns whether it was made.
 fn attempt(make: pure fn(edit Spa, Now) fails Objection) -> ignorable Bool {
   change(make) catch objection {
-    refuse(objection)
+    messages.refuse(objection)
     return false
   }
 
   true
 }
-
-fn refuse(objection: Objection) { toasts.show(reason(objection), kind: :error) }
 
 pub type Outcome = made | refused | declined
 
@@ -85,37 +61,16 @@ fn attempt_asking(make: pure fn(edit Spa, Now, Missed) fails Objection) -> Outco
   loop {
     change((spa, now) => make(edit spa, now, missed)) catch objection {
       :already_started(booking) = objection else {
-        refuse(objection)
+        messages.refuse(objection)
         return :refused
       }
 
-      if not await ask_if_missed(booking) { return :declined }
+      if not await question.ask_if_missed(booking) { return :declined }
       missed.add(booking)
       continue
     }
 
     return :made
-  }
-}
-
-fn ask_if_missed(booking: Booking) -> Bool {
-  name = copy (store.spa.guests.get(booking.guest) else panic("a booking has no guest")).name
-  when = "{time_text(booking.start)} on {short_day(booking.day)}"
-  await dialog.confirm(
-    "Did {name} miss the {name_of(booking.treatment)} at {when}?",
-    detail: "Its time has come, so it can only be moved or returned if it was missed.",
-    accept: "Yes",
-    decline: "No",
-    is_destructive: true,
-  )
-}
-
-// Confirms the change that has just been made, which stands even if it couldn't be saved.
-pub fn announce(message: Str, kind: toasts.Kind = :info, duration: Duration = 5s) {
-  if store.status.has_unsaved_changes() {
-    toasts.show("{message} This change isn't saved.", kind: :warning, duration: duration)
-  } else {
-    toasts.show(message, kind: kind, duration: duration)
   }
 }
 
@@ -139,7 +94,7 @@ pub fn take_back(bookings: [Booking]) {
 // Returns how many treatments were booked, or none after a refusal.
 pub fn plan_the_rest(guest: GuestId, from: Int) -> Int? {
   change((spa, now) => forecast.plan_the_rest(edit spa, guest, from, now)) catch objection {
-    refuse(objection)
+    messages.refuse(objection)
     return none
   }
 }
@@ -150,17 +105,12 @@ pub fn check_in_and_plan(guest: Guest, from: Int) -> GuestId {
   change((spa, now) => forecast.check_in_and_plan(edit spa, guest, from, now))
 }
 
-// The cards that the last rebooking changed, for as long as they're offered for printing.
-pub var changed_cards = List<CardId>()
-
-pub fn forget_changed_cards() { @changed_cards = [] }
-
 // Returns false after a no. Each yes is tried on the board and the clock as they are by then.
 pub fn amend(amendment: Amendment) -> Bool {
   var moves = try_amendment(amendment, []) else return true
   var round = 1
   loop {
-    if not await question.ask(moves, round) { return false }
+    if not await question.ask_to_rebook(moves, round) { return false }
     moves = try_amendment(amendment, moves) else return true
     round += 1
   }
@@ -178,9 +128,9 @@ fn try_amendment(amendment: Amendment, agreed: [Move]) -> List<Move>? {
     fail objection
   }
 
-  @changed_cards = cards
+  reprints.offer(cards)
   if not agreed.is_empty() {
-    announce("Changed {agreed.size.with_noun("booking", "bookings")}.", kind: :success)
+    messages.announce("Changed {agreed.size.with_noun("booking", "bookings")}.", kind: :success)
   }
 
   none
@@ -208,7 +158,7 @@ pub fn take_back_exchange(seen: Entry, position: Size) {
 
 // A guest's forms go when they do, and then can't give the refusal.
 fn refuse_if_removed(seen: Entry, objection: Objection) {
-  if not store.spa.guests.has(seen.id) { refuse(objection) }
+  if not store.spa.guests.has(seen.id) { messages.refuse(objection) }
 }
 
 // `counted` is how many of the guest's treatments the receptionist agreed to give up.
@@ -234,11 +184,11 @@ pub fn replace_all(seen: Spa, other: Spa) {
 }
 
 pub fn replace_unreadable(seen: Str, other: Spa) {
-  store.replace_unreadable(seen, other) catch objection { refuse(objection) }
+  store.replace_unreadable(seen, other) catch objection { messages.refuse(objection) }
 }
 
 pub fn retrace(direction: history.Direction) {
-  store.refuse_if_unreadable() catch objection { return refuse(objection) }
+  store.refuse_if_unreadable() catch objection { return messages.refuse(objection) }
   var restored = copy store.spa
   if history.step(direction, edit restored) { store.save(spa => spa = copy restored) }
 }

@@ -1,6 +1,7 @@
 // The treatment that the receptionist has picked up, and where it could go.
 import ./clock
 import ./desk
+import ./messages
 import ./rules/booking { Booking, Day }
 import ./rules/forecast { Forecast }
 import ./rules/openings { Stretch, Offer, Openings, Verdict, best_on, openings, verdict }
@@ -101,8 +102,11 @@ pub action take_offer(offer: Offer) {
 
   // After a question, the offer's own figure may be out of date.
   if verdict(selection.left_over, left_over_before) == :worse {
-    desk.announce("{done} Now {treatments_text(selection.left_over)} won't fit.", kind: :warning)
+    messages.announce(
+      "{done} Now {treatments_text(selection.left_over)} won't fit.",
+      kind: :warning,
+    )
   } else {
-    desk.announce(done, kind: :success)
+    messages.announce(done, kind: :success)
   }
 }

@@ -9,6 +9,7 @@ import ../desk
 import ../rules/spa { Spa }
 import ../selection
 import ../store
+import ../welcome
 import ../words { date_of }
 
 pub view BoardMenu() {
@@ -39,7 +40,7 @@ pub view BoardMenu() {
 }
 
 pub fn load_sample() {
-  if desk.sample_week() is some(sample) { replace_board(sample, "Replace") }
+  if welcome.sample_week() is some(sample) { replace_board(sample, "Replace") }
 }
 
 action replace_board(spa: Spa, verb: Text) {

@@ -5,6 +5,7 @@ import locale
 import time
 import extra/data_table { column }
 import ../desk
+import ../messages
 import ../rules/closure { Closure, every_weekday }
 import ../store
 import ../words { date_of, span_text }
@@ -111,7 +112,9 @@ view Actions(closure: Closure, on.edit) {
       data-tip="Remove"
       data-removes-row=""
       on.click={
-        if desk.remove_closure(closure) { desk.announce("Removed {name}. Undo brings it back.") }
+        if desk.remove_closure(closure) {
+          messages.announce("Removed {name}. Undo brings it back.")
+        }
       }
     >
       <Icon name={icons.trash_2}/>

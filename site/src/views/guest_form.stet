@@ -4,6 +4,7 @@ import widgets/dialog
 import ../clock
 import ../desk { Entry }
 import ../guest_draft { GuestDraft, Mistake, draft_of }
+import ../messages
 import ../preference { Preference }
 import ../reasons { reason }
 import ../rules/fit { Fit, fit_for, fit_if_changed }
@@ -54,7 +55,7 @@ pub view GuestForm(entry: Entry?, on.close) {
       is_destructive: true,
     ) {
       if desk.remove_guest(known, tally) {
-        desk.announce("Removed {known.guest.name} and their bookings. Undo brings them back.")
+        messages.announce("Removed {known.guest.name} and their bookings. Undo brings them back.")
       }
 
       if store.status is not :unreadable(_) { await on.close() }
@@ -150,9 +151,9 @@ fn check_in_and_plan(guest: Guest, preference: Preference) {
   tally = package_tally(store.spa, id)
   done = "Checked in {guest.name} and booked {treatments_text(tally.booked)}."
   if tally.unplaced > 0 {
-    desk.announce("{done} {tally.unplaced} didn't fit.", kind: :warning)
+    messages.announce("{done} {tally.unplaced} didn't fit.", kind: :warning)
   } else {
-    desk.announce(done, kind: :success)
+    messages.announce(done, kind: :success)
   }
 }
 

@@ -3,6 +3,7 @@ import icons { Icon }
 import widgets/menus
 import ../desk { Entry }
 import ../hand
+import ../messages
 import ../preference { Preference }
 import ../rules/booking { GuestId }
 import ../rules/fit { Fit }
@@ -125,5 +126,5 @@ view PlanMenu(guest: GuestId) {
 fn plan(guest: GuestId, preference: Preference) {
   hand.put_down()
   count = desk.plan_the_rest(guest, preference.minute()) else return
-  desk.announce("Booked {treatments_text(count)} over the stay.", kind: :success)
+  messages.announce("Booked {treatments_text(count)} over the stay.", kind: :success)
 }

@@ -108,10 +108,14 @@ fn commands() -> List<shortcuts.Command<Command>> {
 
 fn run(command: Command) {
   match command {
-    :undo => desk.retrace(:undo)
-    :redo => desk.retrace(:redo)
+    :undo => retrace(:undo)
+    :redo => retrace(:redo)
     :put_down => hand.put_down()
   }
+}
+
+fn retrace(direction: history.Direction) {
+  desk.retrace(direction) catch objection { messages.refuse(objection) }
 }
 
 view Page() {

@@ -1,4 +1,6 @@
-// The guests at the desk, and every change that the receptionist can make.
+// The guests at the desk, and every change that the receptionist can make. A change that's refused
+// fails with an Objection, for its caller to show. One that may ask a question returns false after
+// a no.
 import locale
 import ./clock
 import ./history
@@ -42,61 +44,42 @@ fn change<R: Owned>(make: pure fn(edit Spa, Now) -> R fails Objection) -> R fail
   outcome
 }
 
-// Tells the receptionist if the change is refused, and returns whether it was made.
-fn attempt(make: pure fn(edit Spa, Now) fails Objection) -> ignorable Bool {
-  change(make) catch objection {
-    messages.refuse(objection)
-    return false
-  }
-
-  true
-}
-
-pub type Outcome = made | refused | declined
-
-// `attempt`, for a change that moves or returns treatments. It's tried afresh after each yes, since
-// the board may change, or another of its treatments start, while a question is open.
-fn attempt_asking(make: pure fn(edit Spa, Now, Missed) fails Objection) -> Outcome {
+// `change`, for one that moves or returns treatments. It's tried afresh after each yes, since the
+// board may change, or another of its treatments start, while a question is open.
+fn change_asking(make: pure fn(edit Spa, Now, Missed) fails Objection) -> Bool {
   var missed = Missed()
   loop {
     change((spa, now) => make(edit spa, now, missed)) catch objection {
-      :already_started(booking) = objection else {
-        messages.refuse(objection)
-        return :refused
-      }
-
-      if not await question.ask_if_missed(booking) { return :declined }
+      :already_started(booking) = objection else fail objection
+      if not await question.ask_if_missed(booking) { return false }
       missed.add(booking)
       continue
     }
 
-    return :made
+    return true
   }
 }
 
-pub fn take_slot(request: Request, booking: Booking) -> Outcome {
-  await attempt_asking(
+pub fn take_slot(request: Request, booking: Booking) -> Bool {
+  await change_asking(
     (spa, now, missed) => slots.take_slot(edit spa, request, booking, now, missed: missed)
   )
 }
 
 pub fn set_used(booking: Booking, is_used: Bool) {
-  attempt((spa, now) => spa.set_used(booking, is_used, now))
+  change((spa, now) => spa.set_used(booking, is_used, now))
 }
 
 // Returns all of these to their package, or none.
-pub fn take_back(bookings: [Booking]) {
-  _ = await attempt_asking((spa, now, missed) => {
+pub fn take_back(bookings: [Booking]) -> Bool {
+  await change_asking((spa, now, missed) => {
     for booking in bookings { spa.take_back(booking, now, missed: missed) }
   })
 }
 
-// Returns how many treatments were booked, or none after a refusal.
-pub fn plan_the_rest(guest: GuestId, from: Int) -> Int? {
-  change((spa, now) => forecast.plan_the_rest(edit spa, guest, from, now)) catch objection {
-    messages.refuse(objection)
-    return none
-  }
+// Returns how many treatments were booked.
+pub fn plan_the_rest(guest: GuestId, from: Int) -> Int {
+  change((spa, now) => forecast.plan_the_rest(edit spa, guest, from, now))
 }
 
 pub fn check_in(guest: Guest) -> GuestId { change((spa, _) => spa.check_in(guest)) }
@@ -105,7 +88,7 @@ pub fn check_in_and_plan(guest: Guest, from: Int) -> GuestId {
   change((spa, now) => forecast.check_in_and_plan(edit spa, guest, from, now))
 }
 
-// Returns false after a no. Each yes is tried on the board and the clock as they are by then.
+// Each yes is tried on the board and the clock as they are by then.
 pub fn amend(amendment: Amendment) -> Bool {
   var moves = try_amendment(amendment, []) else return true
   var round = 1
@@ -136,59 +119,56 @@ fn try_amendment(amendment: Amendment, agreed: [Move]) -> List<Move>? {
   none
 }
 
-pub fn remove_closure(seen: Closure) -> Bool { attempt((spa, _) => spa.remove_closure(seen)) }
+pub fn remove_closure(seen: Closure) { change((spa, _) => spa.remove_closure(seen)) }
 
 pub fn change_guest(seen: Entry, guest: Guest) -> Bool {
   (await amend(:change_guest(seen.id, seen.guest, guest))) catch objection {
-    refuse_if_removed(seen, objection)
+    tell_if_removed(seen, objection)
     fail objection
   }
 }
 
 pub fn exchange(seen: Entry, exchange: Exchange) {
   change((spa, _) => spa.exchange(seen.id, seen.guest, exchange)) catch objection {
-    refuse_if_removed(seen, objection)
+    tell_if_removed(seen, objection)
     fail objection
   }
 }
 
 pub fn take_back_exchange(seen: Entry, position: Size) {
-  attempt((spa, _) => spa.take_back_exchange(seen.id, seen.guest, position))
+  change((spa, _) => spa.take_back_exchange(seen.id, seen.guest, position))
 }
 
-// A guest's forms go when they do, and then can't give the refusal.
-fn refuse_if_removed(seen: Entry, objection: Objection) {
+// A guest's forms go when they do, and then can't show the refusal.
+fn tell_if_removed(seen: Entry, objection: Objection) {
   if not store.spa.guests.has(seen.id) { messages.refuse(objection) }
 }
 
 // `counted` is how many of the guest's treatments the receptionist agreed to give up.
-pub fn remove_guest(seen: Entry, counted: Tally) -> Bool {
-  attempt((spa, _) => {
+pub fn remove_guest(seen: Entry, counted: Tally) {
+  change((spa, _) => {
     if package_tally(spa, seen.id) != counted { fail Objection.gone }
     spa.check_out(seen.id, seen.guest)
   })
 }
 
 pub fn check_out(seen: [Entry]) {
-  attempt((spa, _) => {
+  change((spa, _) => {
     for entry in seen { spa.check_out(entry.id, entry.guest) }
   })
 }
 
 // `seen` is the board that the receptionist agreed to give up.
 pub fn replace_all(seen: Spa, other: Spa) {
-  attempt((spa, _) => {
+  change((spa, _) => {
     if spa != seen { fail Objection.gone }
     spa = other
   })
 }
 
-pub fn replace_unreadable(seen: Str, other: Spa) {
-  store.replace_unreadable(seen, other) catch objection { messages.refuse(objection) }
-}
-
+// Takes one step of Undo or Redo.
 pub fn retrace(direction: history.Direction) {
-  store.refuse_if_unreadable() catch objection { return messages.refuse(objection) }
+  store.refuse_if_unreadable()
   var restored = copy store.spa
   if history.step(direction, edit restored) { store.save(spa => spa = copy restored) }
 }

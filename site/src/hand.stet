@@ -94,9 +94,12 @@ pub action take_offer(offer: Offer) {
 
   held = copy (@request else return)
   left_over_before = selection.left_over
-  outcome = await desk.take_slot(held, offer.booking)
-  if outcome != :refused { put_down() }
-  if outcome != :made { return }
+  is_taken = (await desk.take_slot(held, offer.booking)) catch objection {
+    return messages.refuse(objection)
+  }
+
+  put_down()
+  if not is_taken { return }
 
   done = "{offer.booking.treatment.label}: {slot_text(offer.booking)}."
 

@@ -5,6 +5,7 @@ import widgets/menus
 import ../clock
 import ../desk
 import ../hand
+import ../messages
 import ../rules/booking { Booking }
 import ../selection
 import ../store
@@ -74,12 +75,12 @@ pub view Block(booking: Booking, title: Str, lane: Str) {
 
 view Choices(booking: Booking) {
   if booking.is_used {
-    <menus.MenuItem on.click={desk.set_used(booking, false)}>
+    <menus.MenuItem on.click={set_used(booking, false)}>
       <Icon name={icons.eraser}/>"Mark as not used"
     </menus.MenuItem>
   } else {
     if booking.has_started(clock.now) {
-      <menus.MenuItem on.click={desk.set_used(booking, true)}>
+      <menus.MenuItem on.click={set_used(booking, true)}>
         <Icon name={icons.stamp}/>"Mark as used"
       </menus.MenuItem>
     }
@@ -92,6 +93,10 @@ view Choices(booking: Booking) {
   }
 }
 
+fn set_used(booking: Booking, is_used: Bool) {
+  desk.set_used(booking, is_used) catch objection { messages.refuse(objection) }
+}
+
 fn move(booking: Booking, is_by_key: Bool) {
   hand.pick_up(:move(booking))
   open_slots.go_to_slots(is_by_key)
@@ -100,9 +105,13 @@ fn move(booking: Booking, is_by_key: Bool) {
 action take_back(booking: Booking) {
   skip if running
 
-  massage = store.spa.massage_needing(booking) else return await desk.take_back([booking])
-  detail = "The massage at {time_text(massage.start)} needs this soak before it."
-  if await dialog.confirm("Return the massage too?", detail: detail, accept: "Return both") {
-    await desk.take_back([massage, booking])
+  var bookings: List<Booking> = [booking]
+  if store.spa.massage_needing(booking) is some(massage) {
+    detail = "The massage at {time_text(massage.start)} needs this soak before it."
+    is_yes = await dialog.confirm("Return the massage too?", detail: detail, accept: "Return both")
+    if not is_yes { return }
+    bookings = [massage, booking]
   }
+
+  _ = (await desk.take_back(bookings)) catch objection { messages.refuse(objection) }
 }

@@ -6,6 +6,7 @@ import widgets/dialog
 import widgets/menus
 import ../clock
 import ../desk
+import ../messages
 import ../rules/spa { Spa }
 import ../selection
 import ../store
@@ -57,9 +58,9 @@ action replace_board(spa: Spa, verb: Text) {
 
   if unreadable is some(text) {
     if not await ask_to_lose_unreadable(verb, seen) { return }
-    desk.replace_unreadable(text, spa)
+    store.replace_unreadable(text, spa) catch objection { messages.refuse(objection) }
   } else {
-    desk.replace_all(seen, spa)
+    desk.replace_all(seen, spa) catch objection { messages.refuse(objection) }
   }
 
   selection.show_day(clock.now.day)

@@ -3,6 +3,7 @@ import icons { Icon }
 import ../card_words
 import ../clock
 import ../desk { Entry }
+import ../messages
 import ../rules/absence { Absence }
 import ../rules/agenda { agenda }
 import ../rules/booking { Booking, Day }
@@ -95,7 +96,7 @@ view Lines(booking: Booking, guest: Guest) {
       data-tip={if booking.is_used { "Used" } else { "Stamp it as used, once it has started" }}
       aria-pressed={booking.is_used}
       disabled={not booking.is_used and not booking.has_started(clock.now)}
-      on.click={desk.set_used(booking, not booking.is_used)}
+      on.click={stamp(booking)}
     >
       <TreatmentIcon treatment={booking.treatment}/>
     </button>
@@ -106,4 +107,9 @@ view Lines(booking: Booking, guest: Guest) {
       <span class="what">{card_words.rest(guest.language)}</span>
     </li>
   }
+}
+
+// A second press takes the stamp off again.
+fn stamp(booking: Booking) {
+  desk.set_used(booking, not booking.is_used) catch objection { messages.refuse(objection) }
 }

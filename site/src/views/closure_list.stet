@@ -111,13 +111,14 @@ view Actions(closure: Closure, on.edit) {
       aria-label="Remove {name}"
       data-tip="Remove"
       data-removes-row=""
-      on.click={
-        if desk.remove_closure(closure) {
-          messages.announce("Removed {name}. Undo brings it back.")
-        }
-      }
+      on.click={remove(closure, name)}
     >
       <Icon name={icons.trash_2}/>
     </button>
   </span>
+}
+
+fn remove(closure: Closure, name: Str) {
+  desk.remove_closure(closure) catch objection { return messages.refuse(objection) }
+  messages.announce("Removed {name}. Undo brings it back.")
 }

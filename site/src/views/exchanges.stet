@@ -3,6 +3,7 @@ import icons { Icon }
 import widgets/dialog
 import ../clock
 import ../desk { Entry }
+import ../messages
 import ../reasons { reason }
 import ../rules/exchange { Exchange }
 import ../rules/fit { Fit, fit_if_exchanged }
@@ -35,7 +36,7 @@ pub view Exchanges(entry: Entry) {
               class="ghost small"
               aria-label="Take back {line}"
               data-removes-row=""
-              on.click={desk.take_back_exchange(entry, position)}
+              on.click={take_back(entry, position)}
             >
               "Take back"
             </button>
@@ -57,6 +58,10 @@ pub view Exchanges(entry: Entry) {
       on.close={@subject = none}
     />
   }
+}
+
+fn take_back(seen: Entry, position: Size) {
+  desk.take_back_exchange(seen, position) catch objection { messages.refuse(objection) }
 }
 
 view ExchangeForm(seen: Entry, unplaced: [Treatment], on.close) {

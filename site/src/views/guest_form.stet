@@ -48,18 +48,24 @@ pub view GuestForm(entry: Entry?, on.close) {
 
     tally = package_tally(store.spa, known.id)
     booked = tally.booked.with_noun("booked treatment", "booked treatments")
-    if await dialog.confirm(
+    is_yes = await dialog.confirm(
       "Remove {known.guest.name}?",
       detail: "Their {tally.used} used and {booked} will go too.",
       accept: "Remove",
       is_destructive: true,
-    ) {
-      if desk.remove_guest(known, tally) {
-        messages.announce("Removed {known.guest.name} and their bookings. Undo brings them back.")
-      }
+    )
+    if not is_yes { return }
 
-      if store.status is not :unreadable(_) { await on.close() }
+    desk.remove_guest(known, tally) catch objection {
+      messages.refuse(objection)
+
+      // Any other refusal means that the form is out of date.
+      if objection != :unreadable { await on.close() }
+      return
     }
+
+    messages.announce("Removed {known.guest.name} and their bookings. Undo brings them back.")
+    await on.close()
   }
 
   title = if entry is none { "Check a guest in" } else { "Change a guest" }

@@ -5,6 +5,7 @@ import extra/data_table { column }
 import widgets/dialog
 import ../clock
 import ../desk { Entry }
+import ../messages
 import ../rules/booking { GuestId }
 import ../rules/tally { package_tally }
 import ../selection
@@ -105,6 +106,6 @@ action forget(entries: List<Entry>) {
     accept: "Forget",
     is_destructive: true,
   ) {
-    desk.check_out(entries)
+    desk.check_out(entries) catch objection { messages.refuse(objection) }
   }
 }

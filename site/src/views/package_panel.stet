@@ -125,6 +125,9 @@ view PlanMenu(guest: GuestId) {
 
 fn plan(guest: GuestId, preference: Preference) {
   hand.put_down()
-  count = desk.plan_the_rest(guest, preference.minute()) else return
+  count = desk.plan_the_rest(guest, preference.minute()) catch objection {
+    return messages.refuse(objection)
+  }
+
   messages.announce("Booked {treatments_text(count)} over the stay.", kind: :success)
 }

@@ -5,8 +5,8 @@ import ./messages
 import ./rules/booking { Booking, Day }
 import ./rules/forecast { Forecast }
 import ./rules/openings { Stretch, Offer, Openings, Verdict, best_on, openings, verdict }
+import ./rules/shortfall { Prospect, Shortfall, fits_somewhere, prospect_of, shortfall_after }
 import ./rules/slots { Request }
-import ./rules/soaks { is_short_of_soaks }
 import ./rules/tally { tally }
 import ./selection
 import ./store
@@ -54,24 +54,21 @@ pub fn least_left_over_on(day: Day) -> Int? {
 
 pub fn verdict_on(left_over: Int) -> Verdict { verdict(left_over, selection.left_over) }
 
-// Moving a booking can end a shortage of soaks, as by leaving time for a massage. Placing one
-// can't.
-pub fn stays_short_of_soaks(offer: Offer) -> Bool {
-  if not selection.outlook.is_short_of_soaks { return false }
-  some(:move(from)) = @request else return true
-  bookings = store.spa.without(from) + [offer.booking]
-  is_short_of_soaks(from.guest, bookings, store.spa.guests, clock.now)
+pub fn shortfall_if_taken(held: Request, offer: Offer) -> Shortfall? {
+  shortfall_after(store.spa, held, offer, selection.outlook.shortfall, clock.now)
 }
 
-// Whether none of this day's slots would end that shortage, and no other day's lets everything fit.
-pub live is_held_up_by_soaks = selection.outlook.is_short_of_soaks
-  and @shown.offers.all(offer => stays_short_of_soaks(offer))
-  and not @fits_somewhere
+// How the slots of the day that's shown would leave the package.
+pub live prospect = if @request is some(held) { prospect_for(held) } else { none }
 
-// No slot can better the forecast, so asking that first mostly saves a search of every day.
-live fits_somewhere = @forecast?.left_over() == 0
-  and selection.entry is some(entry)
-  and entry.guest.stay.all_days().any(day => least_left_over_on(day) == 0)
+fn prospect_for(held: Request) -> Prospect? {
+  before = selection.outlook.shortfall
+  prospect_of(store.spa, held, @shown.offers, before, clock.now, () => @fits_on_some_day)
+}
+
+// It's a live value so that turning the day doesn't search again.
+live fits_on_some_day = (@request, @forecast) is (some(held), some(ahead))
+  and fits_somewhere(store.spa, held, ahead, clock.now)
 
 pub fn pick_up(request: Request) { (@picked, @pointed_at, @asked_about) = (request, none, none) }
 

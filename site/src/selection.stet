@@ -27,7 +27,7 @@ pub live entry: Entry? =
 pub live outlook = @entry.map(it => fit_for(store.spa, it.id, clock.now)) else Fit {}
 
 // How many of the chosen guest's treatments no longer fit in their stay.
-pub live left_over = @outlook.left_over
+pub live left_over = @outlook.left_over()
 
 pub fn show_screen(screen: Screen) { @screen = screen }
 

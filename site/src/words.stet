@@ -2,7 +2,6 @@
 import locale
 import time
 import ./rules/booking { Booking, Day }
-import ./rules/fit { Fit }
 import ./rules/guest { Stay }
 import ./rules/house { Treatment }
 
@@ -33,30 +32,5 @@ pub fn slot_text(booking: Booking) -> Text {
 pub fn name_of(treatment: Treatment) -> Text { treatment.label.lower_ascii() }
 
 pub fn treatments_text(count: Int) -> Text { count.with_noun("treatment", "treatments") }
-
-pub fn shortfall_text(fit: Fit) -> Text {
-  cause = if fit.is_short_of_soaks {
-    "Too few soaks"
-  } else if fit.is_crowded_out {
-    "Too few free slots"
-  } else {
-    "Too few days"
-  }
-
-  "{cause}: {treatments_text(fit.left_over)} won't fit"
-}
-
-// How a guest's unplaced treatments would fit, for one who has some.
-pub fn outlook_text(fit: Fit) -> Text {
-  if fit.left_over > 0 { return "{shortfall_text(fit)}." }
-  with_rivals("The rest still fits in the stay.", fit)
-}
-
-// "Fits" counts only bookings, so a sentence that says so is followed by who else is waiting.
-pub fn with_rivals(sentence: Str, fit: Fit) -> Text {
-  if fit.rivals == 0 { return sentence }
-  others = fit.rivals.with_noun("other guest has", "other guests have")
-  "{sentence} {others} treatments still to place in these days."
-}
 
 expect span_text(485, 1020) == "08:05–17:00"

@@ -1,6 +1,6 @@
 import json
 import ./fit { Fit, fit_for }
-import ./fixtures { at, dawn, guest_with, minute_of, monday, offered, outing, quarters }
+import ./fixtures { at, dawn, guest_with, minute_of, monday, offered, outing, quarters, too_few }
 import ./forecast { check_in_and_plan }
 import ./guest { Guest }
 import ./objection { Objection }
@@ -29,7 +29,8 @@ test "a weekend soak from 14:00 fits if its guest leaves at 11:15, and not at 11
   guest = Guest { ..guest_with(:weekend, 2), arrives: 14 * 60, leaves: minute_of(leaves) }
   var spa = Spa(), trial = Spa()
   id = trial.check_in(guest)
-  expect fit_for(trial, id, dawn) == Fit { left_over }
+  expect fit_for(trial, id, dawn)
+    == Fit { shortfall: if left_over > 0 { too_few(:days, left_over) } else { none } }
 
   _ = check_in_and_plan(edit spa, guest, each(8, 10, 13) * 60, dawn)
   expect spa.bookings.size == 4 - left_over

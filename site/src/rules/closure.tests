@@ -1,7 +1,7 @@
 import json
 import time
 import ./fit { Fit, fit_for }
-import ./fixtures { at, closed, dawn, lunch, monday, offered, quarters, spa_with }
+import ./fixtures { at, closed, dawn, lunch, monday, offered, quarters, spa_with, too_few }
 import ./forecast { plan_the_rest }
 import ./objection { Objection }
 import ./spa { Spa }
@@ -51,7 +51,7 @@ test "a plan goes around a closure, and one that leaves no room is the cause" {
   expect spa.bookings.has(at(15_30, :mud, :heviz, day: 2))
 
   shut.set_closure(none, closed(:heviz, 16_15, 17_00, day: 2))
-  expect fit_for(shut, 1, dawn) == Fit { left_over: 1, is_crowded_out: true }
+  expect fit_for(shut, 1, dawn) == Fit { shortfall: too_few(:free_slots, 1) }
 }
 
 test "a closure is changed or removed only if it's still there" {

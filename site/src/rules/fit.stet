@@ -1,30 +1,19 @@
 // How the rest of a guest's package fits their stay, and what the other guests have to do with it.
 import ./booking { Day, GuestId, Now }
 import ./exchange { Exchange }
-import ./forecast { Forecast }
 import ./guest { Guest }
 import ./rebooking { rebook }
-import ./soaks { is_short_of_soaks }
+import ./shortfall { Shortfall, shortfall_for }
 import ./spa { Spa }
 import ./tally { package_tally }
 
-// A guest is crowded out if more would fit without the closures and the other guests' bookings.
-// Their rivals are the other guests who may yet take the slots that the forecast counted on.
-pub data Fit {
-  left_over: Int = 0,
-  is_short_of_soaks: Bool = false,
-  is_crowded_out: Bool = false,
-  rivals: Int = 0,
-}
+// A guest's rivals are the other guests who may yet take the slots that the forecast counted on.
+pub data Fit { shortfall: Shortfall? = none, rivals: Int = 0 }
+
+pub fn Fit.left_over(self) -> Int { @shortfall?.left_over else 0 }
 
 pub fn fit_for(spa: Spa, id: GuestId, now: Now) -> Fit {
-  left_over = Forecast(spa, id, now).left_over()
-  Fit {
-    left_over,
-    is_short_of_soaks: is_short_of_soaks(id, spa.bookings, spa.guests, now),
-    is_crowded_out: left_over > 0 and Forecast.alone(spa, id, now).left_over() < left_over,
-    rivals: count_rivals(spa, id, now.day),
-  }
+  Fit { shortfall: shortfall_for(spa, id, now), rivals: count_rivals(spa, id, now.day) }
 }
 
 // How it would fit after a change to the guest, and any rebooking that their absences call for.

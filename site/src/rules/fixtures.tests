@@ -7,6 +7,7 @@ import ./exchange { Exchange }
 import ./guest { Guest, Package, Stay, StayDays }
 import ./house { Place, Treatment }
 import ./missed { Missed }
+import ./shortfall { Cause, Shortfall }
 import ./slots { slots_at }
 import ./spa { Spa }
 
@@ -134,6 +135,8 @@ pub const all_but_herbal: List<Booking> = [
   at(14_45, :massage, :ilona, guest: 2),
   at(9_30, :mud, :heviz, day: 1, guest: 2),
 ]
+
+pub fn too_few(cause: Cause, left_over: Int) -> Shortfall? { Shortfall { cause, left_over } }
 
 pub fn stamped(booking: Booking) -> Booking { Booking { ..booking, is_used: true } }
 

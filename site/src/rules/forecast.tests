@@ -1,5 +1,5 @@
 import random
-import ./fixtures { all_missed, at, dawn, guest_with, monday, spa_with }
+import ./fixtures { all_missed, at, dawn, guest_with, monday, spa_with, too_few }
 import ./fit { fit_for }
 import ./guest { Package }
 import ./hotels { Scene, random_absences, random_exchanges, random_hotel, random_now }
@@ -115,11 +115,17 @@ test "in a busy hotel, a sale books all that fits, and gives the true cause of t
   id = trial.check_in(guest)
   fewest = fewest_left_over(trial, id, now)
   fewest_alone = fewest_left_over(empty, id_alone, now)
-  told = fit_for(trial, id, now)
-  expect (told.left_over, told.is_crowded_out) == (fewest, fewest_alone < fewest)
   all = unplaced(trial, id)
-  expect told.is_short_of_soaks == (all.count(it => it == :massage) > all.count(is_soak))
-  expect fewest > 0 or not told.is_short_of_soaks
+  expected = if all.count(it => it == :massage) > all.count(is_soak) {
+    too_few(:soaks, fewest)
+  } else if fewest > 0 {
+    too_few(if fewest_alone < fewest { :free_slots } else { :days }, fewest)
+  } else {
+    none
+  }
+
+  expect fit_for(trial, id, now).shortfall == expected
+  expect Forecast.alone(trial, id, now).left_over() == fewest_alone
 
   expect check_in_and_plan(edit spa, guest, rng.below(18) * 60, now) == id
   expect package_tally(spa, id).unplaced == fewest

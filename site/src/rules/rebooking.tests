@@ -3,7 +3,8 @@ import random
 import ./closure { Closure }
 import ./fit { fit_for }
 import ./fixtures {
-  at, closed, guest_with, minute_of, monday, outing, stamped, three_guests, two_massages_with_ilona,
+  at, closed, guest_with, minute_of, monday, outing, stamped, three_guests, too_few,
+  two_massages_with_ilona,
 }
 import ./guest { Stay }
 import ./hotels { Scene, random_absences, random_closure, random_hotel, random_now }
@@ -70,15 +71,14 @@ test "the earlier time wins a tie, and a booking's own place comes before the le
 
 test "a mud pack with no other day returns to its package" {
   spa = three_guests([0, 2, 4].map(day => at(10_00, :mud, :heviz, day: day)))
-  (amendment, is_crowded_out) = each(
-    (close(:heviz, 8_00, 17_00, day: 2), true),
-    (change_anna(Guest { ..anna, outings: [outing(8_00, 17_00, day: 2)] }), false),
+  (amendment, shortfall) = each(
+    (close(:heviz, 8_00, 17_00, day: 2), too_few(:free_slots, 1)),
+    (change_anna(Guest { ..anna, outings: [outing(8_00, 17_00, day: 2)] }), too_few(:days, 1)),
   )
   after = rebook(spa, amendment, nine).spa
-  fit = fit_for(after, 1, nine)
   expect new_slots(spa, amendment) == [none]
   expect package_tally(after, 1) == Tally { booked: 2, unplaced: 8 }
-  expect (fit.left_over, fit.is_crowded_out) == (1, is_crowded_out)
+  expect fit_for(after, 1, nine).shortfall == shortfall
   expect new_slots(spa, change_anna(Guest { ..anna, leaves: 11 * 60 }))
     == [at(9_30, :mud, :heviz, day: 4)]
 }

@@ -3,6 +3,7 @@ import icons { Icon }
 import widgets/dialog
 import ../clock
 import ../desk { Entry }
+import ../fit_words { outlook_text }
 import ../messages
 import ../reasons { reason }
 import ../rules/exchange { Exchange }
@@ -11,7 +12,6 @@ import ../rules/house { Treatment }
 import ../rules/tally { tally }
 import ../selection
 import ../store
-import ../words { outlook_text }
 
 // The guest as they were when the form was opened, and the kinds that they then had unplaced.
 data Subject { seen: Entry, unplaced: List<Treatment> }
@@ -108,7 +108,7 @@ view ExchangeForm(seen: Entry, unplaced: [Treatment], on.close) {
       if @problem is some(message) {
         <p class="alert danger" role="alert">{message}</p>
       } else if @outlook is some(fit) {
-        fits = fit.left_over == 0
+        fits = fit.shortfall is none
         <p class="alert fit-note" class.success={fits} class.warning={not fits} role="status">
           {outlook_text(fit)}
         </p>

@@ -3,6 +3,7 @@ import browser
 import widgets/dialog
 import ../clock
 import ../desk { Entry }
+import ../fit_words { package_text }
 import ../guest_draft { GuestDraft, Mistake, draft_of }
 import ../messages
 import ../preference { Preference }
@@ -13,7 +14,7 @@ import ../rules/objection { Objection }
 import ../rules/tally { package_tally }
 import ../selection
 import ../store
-import ../words { date_of, name_of, shortfall_text, stay_text, treatments_text, with_rivals }
+import ../words { date_of, name_of, treatments_text }
 import ./quarter_options { QuarterOptions }
 
 // `entry` is none for a new guest. A click outside does nothing, so it can't lose what was typed.
@@ -199,13 +200,9 @@ view FitNote(seen: Entry?, draft: GuestDraft) {
   live outlook = if @trial is some(guest) { trial_fit(seen, guest) } else { none }
 
   if @trial?.stay is some(stay) and @outlook is some(fit) {
-    fits = fit.left_over == 0
+    fits = fit.shortfall is none
     <p class="alert fit-note" class.success={fits} class.warning={not fits} role="status">
-      if fits {
-        {with_rivals("The package fits in {stay_text(stay)}.", fit)}
-      } else {
-        "{shortfall_text(fit)} in {stay_text(stay)}."
-      }
+      {package_text(fit, stay)}
     </p>
   }
 }

@@ -1,5 +1,6 @@
 // What the board gains while a treatment is in hand.
 import icons { Icon }
+import ../fit_words { offer_text, prospect_text }
 import ../hand
 import ../reasons { reason, short_reason }
 import ../rules/booking { Booking }
@@ -7,7 +8,7 @@ import ../rules/house { Place }
 import ../rules/openings { Stretch, Offer }
 import ../rules/slots { Request }
 import ../selection
-import ../words { name_of, slot_text, span_text, time_text, treatments_text }
+import ../words { name_of, slot_text, span_text, time_text }
 import ./board { Tail, grid_line }
 import ./treatment_icon { TreatmentIcon }
 
@@ -96,31 +97,13 @@ pub view HandBar() {
 }
 
 fn advice(request: Request) -> Text {
-  name = name_of(request.treatment())
-  if hand.aim is some(offer) { return "{slot_text(offer.booking)}. {outcome(offer)}" }
+  if hand.aim is some(offer) {
+    return "{slot_text(offer.booking)}. {offer_text(hand.shortfall_if_taken(request, offer))}"
+  }
 
   if hand.obstacle is some(stretch) { return reason(stretch.objection) }
-
-  left_overs = hand.shown.offers.map(offer => offer.left_over)
-  fewest =
-    left_overs.min() else return "No slot for the {name}. {main_reason(hand.shown.stretches)}"
-  if hand.is_held_up_by_soaks { return "Too few soaks: no slot lets the whole package fit." }
-
-  if fewest > 0 {
-    return "Every slot on this day leaves too few days for the rest of the package."
-  }
-
-  if left_overs.any(it => it > 0) {
-    return "Choose a slot for the {name}. Those with a minus leave too few days for the rest."
-  }
-
-  "Choose a slot for the {name}. All of them leave room for the rest."
-}
-
-fn outcome(offer: Offer) -> Text {
-  if offer.left_over == 0 { return "The rest of the package still fits." }
-  cause = if hand.stays_short_of_soaks(offer) { "Too few soaks" } else { "Leaves too few days" }
-  "{cause}: {treatments_text(offer.left_over)} won't fit."
+  if hand.prospect is some(prospect) { return prospect_text(prospect, request.treatment()) }
+  "No slot for the {name_of(request.treatment())}. {main_reason(hand.shown.stretches)}"
 }
 
 // The reason that closes the longest stretch, looking at the time that's still to come first. If

@@ -2,6 +2,7 @@
 import icons { Icon }
 import widgets/menus
 import ../desk { Entry }
+import ../fit_words { outlook_text }
 import ../hand
 import ../messages
 import ../preference { Preference }
@@ -12,7 +13,7 @@ import ../rules/slots { Request }
 import ../rules/tally { Tally, package_tally, tally }
 import ../selection
 import ../store
-import ../words { name_of, outlook_text, stay_text, treatments_text }
+import ../words { name_of, stay_text, treatments_text }
 import ./carry
 import ./exchanges { Exchanges }
 import ./guest_form { GuestForm }
@@ -108,8 +109,8 @@ view Ticket(guest: GuestId, treatment: Treatment) {
 }
 
 view Outlook(unplaced: Int, fit: Fit) {
-  <p class="outlook" class.bad={fit.left_over > 0} role="status">
-    <Icon name={if fit.left_over > 0 { icons.triangle_alert } else { icons.circle_check }}/>
+  <p class="outlook" class.bad={fit.left_over() > 0} role="status">
+    <Icon name={if fit.left_over() > 0 { icons.triangle_alert } else { icons.circle_check }}/>
     if unplaced > 0 { {outlook_text(fit)} } else { "The whole package is placed." }
   </p>
 }

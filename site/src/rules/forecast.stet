@@ -246,7 +246,7 @@ pub fn plan_the_rest(edit spa: Spa, guest: GuestId, from: Int, now: Now) -> Int 
   spec kept = (old spa.bookings).size
 
   // The guests, the closures and the earlier bookings are left alone.
-  claim identical(spa.guests, old spa.guests) and identical(spa.closures, old spa.closures)
+  claim spa.keeps_all_but([:bookings], old spa)
   claim spa.bookings.size >= kept and spa.bookings[..kept] == old spa.bookings
 
   // All that it adds is for this guest, and is still to come.
@@ -305,8 +305,8 @@ pub fn check_in_and_plan(edit spa: Spa, guest: Guest, from: Int, now: Now) -> Gu
     package_tally(spa, id).unplaced <= Forecast(checked_in, id, now).left_over()
   }
 
-  // Nobody else is changed, and nor are their bookings.
-  claim every id, other in old spa.guests { spa.guests.get(id) == other }
+  // No other guest or closure is changed, and nor is an earlier booking.
+  claim if succeeds { spa.keeps_all_but([:guest(result), :bookings], old spa) }
   claim spa.bookings.size >= kept and spa.bookings[..kept] == old spa.bookings
   claim if succeeds {
     every i in kept..spa.bookings.size { spa.bookings[i].guest == result }

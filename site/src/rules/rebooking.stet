@@ -93,7 +93,7 @@ pub fn rebook(before: Spa, amendment: Amendment, now: Now) -> Rebooking {
 fn settle(edit spa: Spa, edit moves: List<Move>, from: Booking, to: Booking?, now: Now) {
   proved require if to is some(it) { is_allowed(it, spa.bookings, spa.guests, spa.closures, now) }
   claim succeeds
-  claim identical(spa.guests, old spa.guests) and identical(spa.closures, old spa.closures)
+  claim spa.keeps_all_but([:bookings], old spa)
   claim every it: Booking {
     count_undone(it, spa.bookings, moves)
       == count_undone(it, old spa.bookings, old moves) + Int(it == from)

@@ -91,9 +91,9 @@ pub fn take_slot(
   }
 
   claim if fails { identical(spa, old spa) } else { spa.bookings.has(booking) }
+  claim spa.keeps_all_but([:bookings], old spa)
 
-  // The guests and the other bookings are kept, and a booking that moves leaves its old slot.
-  claim identical(spa.guests, old spa.guests)
+  // The other bookings are kept, and one that moves leaves its old slot.
   claim if succeeds and request is :place(_, _) { spa.bookings == old spa.bookings + [booking] }
   claim if succeeds and request is :move(from) {
     is_permutation(spa.bookings + [from], old spa.bookings + [booking])

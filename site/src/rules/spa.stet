@@ -46,6 +46,23 @@ pub Spa is Json
 
 pub fn Spa.new() -> Spa { Spa { guests: Map(), bookings: [], next_guest: 1 } }
 
+// What a change may touch. `:guest` is one guest's details, without their bookings.
+pub type Part = guest(GuestId) | bookings | closures
+
+// Of the guests, the bookings and the closures, only these parts may differ from the earlier ones.
+// Each change says so in this way, and its other claims say what becomes of those parts.
+pub spec fn Spa.keeps_all_but(self, parts: [Part], earlier: Spa) -> Bool {
+  (parts.has(:bookings) or identical(@bookings, earlier.bookings))
+    and (parts.has(:closures) or identical(@closures, earlier.closures))
+    and if parts.any(it => it is :guest(_)) {
+      every id: GuestId {
+        parts.has(:guest(id)) or @guests.get(id) == earlier.guests.get(id)
+      }
+    } else {
+      identical(@guests, earlier.guests)
+    }
+}
+
 // How many of a guest's treatments of this kind are booked or used.
 pub fn count_placed(bookings: [Booking], guest: GuestId, treatment: Treatment) -> Int {
   bookings.count(it => it.guest == guest and it.treatment == treatment)
@@ -77,8 +94,7 @@ pub fn Spa.check_in(edit self, guest: Guest) -> GuestId {
       and @guests.size == (old @guests).size + 1
   }
 
-  claim every id, other in old @guests { @guests.get(id) == other }
-  claim @bookings == old @bookings
+  claim if succeeds { @keeps_all_but([:guest(result)], old self) }
   claim never panics
 
   if @next_guest == Int.max_value() { fail Objection.out_of_numbers }
@@ -103,11 +119,7 @@ pub fn Spa.change_guest(edit self, id: GuestId, seen: Guest, guest: Guest) {
   spec is_in = every it in old @bookings { it.guest != id or finds_guest_in(it, guest) }
   claim succeeds == ((old @guests).get(id) == seen and covers(guest, id, @bookings) and is_in)
   claim if fails { identical(self, old self) } else { @guests.get(id) == guest }
-  claim every other: GuestId {
-    other == id or @guests.get(other) == (old @guests).get(other)
-  }
-
-  claim @bookings == old @bookings and identical(@closures, old @closures)
+  claim @keeps_all_but([:guest(id)], old self)
 
   @refuse_unless_covered(id, seen, guest)
   for booking in @bookings {
@@ -143,7 +155,7 @@ pub fn Spa.exchange(edit self, id: GuestId, seen: Guest, exchange: Exchange) {
       and has_swapped(seen, guest, exchange.gave, exchange.got)
   }
 
-  claim @keeps_all_but(id, old self)
+  claim @keeps_all_but([:guest(id)], old self)
 
   @refuse_unless_unplaced(id, seen, exchange.gave)
   exchanges = seen.exchanges + [exchange]
@@ -164,7 +176,7 @@ pub fn Spa.take_back_exchange(edit self, id: GuestId, seen: Guest, position: Siz
       and has_swapped(seen, guest, taken.got, taken.gave)
   }
 
-  claim @keeps_all_but(id, old self)
+  claim @keeps_all_but([:guest(id)], old self)
 
   var exchanges = copy seen.exchanges
   @refuse_unless_unplaced(id, seen, exchanges.remove(position).got)
@@ -186,13 +198,6 @@ pub spec fn has_swapped(before: Guest, after: Guest, fewer: Treatment, more: Tre
     }
 }
 
-// No booking, no closure and no other guest has changed.
-pub spec fn Spa.keeps_all_but(self, id: GuestId, earlier: Spa) -> Bool {
-  @bookings == earlier.bookings and @closures == earlier.closures and every other: GuestId {
-    other == id or @guests.get(other) == earlier.guests.get(other)
-  }
-}
-
 fn Spa.refuse_unless_unplaced(self, id: GuestId, seen: Guest, treatment: Treatment) {
   if @guests.get(id) != seen { fail Objection.gone }
   if count_placed(@bookings, id, treatment) >= seen.allowance(treatment) {
@@ -208,9 +213,7 @@ pub fn Spa.check_out(edit self, id: GuestId, seen: Guest) {
     not @guests.has(id) and @bookings == (old @bookings).filter(it => it.guest != id)
   }
 
-  claim every other: GuestId {
-    other == id or @guests.get(other) == (old @guests).get(other)
-  }
+  claim @keeps_all_but([:guest(id), :bookings], old self)
 
   if @guests.get(id) != seen { fail Objection.gone }
   proof leaving_keeps_counts(self, it => it.guest != id)
@@ -228,7 +231,7 @@ pub fn Spa.set_closure(edit self, seen: Closure?, closure: Closure) {
     is_permutation(@closures + [known], old @closures + [closure])
   }
 
-  claim @bookings == old @bookings and identical(@guests, old @guests)
+  claim @keeps_all_but([:closures], old self)
 
   if @bookings.any(it => closure.bars(it)) { fail Objection.barred(:closure(closure)) }
   known = seen else return @closures.push(closure)
@@ -240,7 +243,7 @@ pub fn Spa.remove_closure(edit self, seen: Closure) {
   claim succeeds == (old @closures).has(seen)
   claim if fails { identical(self, old self) }
   claim if succeeds { is_permutation(@closures + [seen], old @closures) }
-  claim @bookings == old @bookings and identical(@guests, old @guests)
+  claim @keeps_all_but([:closures], old self)
 
   position = @closures.find(seen) else fail Objection.gone
   _ = @closures.remove(position)
@@ -268,12 +271,12 @@ pub spec fn Spa.may_amend(self, amendment: Amendment, now: Now) -> Bool {
 // Whether the guests and the closures differ from the earlier ones by just this amendment.
 pub spec fn Spa.is_amended(self, earlier: Spa, amendment: Amendment) -> Bool {
   match amendment {
-    :close(none, closure) => @guests == earlier.guests and @closures == earlier.closures + [closure]
-    :close(some(seen), closure) =>
-      @guests == earlier.guests and is_permutation(@closures + [seen], earlier.closures + [closure])
-    :change_guest(id, _, guest) => @closures == earlier.closures and every other: GuestId {
-      @guests.get(other) == if other == id { some(guest) } else { earlier.guests.get(other) }
+    :close(seen, closure) => @keeps_all_but([:closures, :bookings], earlier) and match seen {
+      none => @closures == earlier.closures + [closure]
+      some(known) => is_permutation(@closures + [known], earlier.closures + [closure])
     }
+    :change_guest(id, _, guest) =>
+      @keeps_all_but([:guest(id), :bookings], earlier) and @guests.get(id) == guest
   }
 }
 
@@ -319,7 +322,7 @@ fn Spa.lift(edit self, amendment: Amendment, now: Now) -> List<Booking> {
     count_placed(@bookings, id, treatment) <= count_placed(old @bookings, id, treatment)
   }
 
-  claim identical(@guests, old @guests) and identical(@closures, old @closures)
+  claim @keeps_all_but([:bookings], old self)
 
   clear = @bookings.filter(it => not amendment.bars(it))
   if clear.size == @bookings.size { return [] }
@@ -393,7 +396,7 @@ pub fn objection_to(
 pub fn Spa.book(edit self, booking: Booking, now: Now) {
   claim succeeds == is_allowed(booking, old @bookings, old @guests, old @closures, now)
   claim if fails { identical(self, old self) } else { @bookings == old @bookings + [booking] }
-  claim identical(@guests, old @guests) and identical(@closures, old @closures)
+  claim @keeps_all_but([:bookings], old self)
 
   if objection_to(booking, @bookings, @guests, @closures, now) is some(objection) { fail objection }
   @bookings.push(booking)
@@ -420,7 +423,7 @@ pub fn Spa.take_back(edit self, booking: Booking, now: Now, missed: Missed = Mis
   spec is_spare = (old @bookings).has(booking) and not booking.is_used and are_in_order(others)
   claim succeeds == (is_spare and may_give_up(booking, now, missed))
   claim if fails { identical(self, old self) } else { @bookings == others }
-  claim identical(@guests, old @guests)
+  claim @keeps_all_but([:bookings], old self)
 
   if not @bookings.has(booking) { fail Objection.gone }
   if booking.is_used { fail Objection.already_used }
@@ -480,7 +483,7 @@ pub fn Spa.move(edit self, from: Booking, to: Booking, now: Now, missed: Missed 
   }
 
   claim if fails { identical(self, old self) } else { @bookings == old @without(from) + [to] }
-  claim identical(@guests, old @guests)
+  claim @keeps_all_but([:bookings], old self)
 
   if @objection_to_move(from, to, now) is some(objection) { fail objection }
   refuse_if_started(from, now, missed)
@@ -506,7 +509,7 @@ pub fn Spa.set_used(edit self, booking: Booking, is_used: Bool, now: Now) {
     is_permutation(@bookings + [booking], old @bookings + [Booking { ..booking, is_used }])
   }
 
-  claim identical(@guests, old @guests)
+  claim @keeps_all_but([:bookings], old self)
 
   position = @bookings.find(booking) else fail Objection.gone
   if is_used and not booking.has_started(now) { fail Objection.not_started }

@@ -1,8 +1,8 @@
 // A closure while it's being typed, and what has to be true before it's saved.
 import time
 import unicode
-import ./guest_draft { Mistake }
-import ./rules/booking { Quarter, Span }
+import ./mistake { Mistake, hours_of }
+import ./rules/booking { Quarter }
 import ./rules/closure { Closure, Weekday, covers_a_day, every_weekday }
 import ./rules/house { Place, closing_time, opening_time }
 import ./words { date_of }
@@ -51,12 +51,4 @@ pub fn ClosureDraft.finish(self) -> Closure {
     weekdays: @weekdays,
     hours: hours_of(@from, @to),
   }
-}
-
-pub fn hours_of(from: Quarter, to: Quarter) -> Span {
-  if to <= from {
-    fail Mistake { message: "The hours have to end after they start." }
-  }
-
-  Span { from, to }
 }

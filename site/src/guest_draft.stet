@@ -1,6 +1,7 @@
 // A guest's details while they're being typed, and what has to be true before they're saved.
 import time
 import unicode
+import ./mistake { Mistake }
 import ./reasons { reason }
 import ./rules/absence { Outing }
 import ./rules/booking { Day, Quarter }
@@ -22,8 +23,6 @@ pub data GuestDraft {
   outings: List<Outing> = [],
   exchanges: List<Exchange> = [],
 }
-
-pub data Mistake { message: Text }
 
 pub fn draft_of(guest: Guest) -> GuestDraft {
   Guest { name, room, package, stay, language, arrives, leaves, outings, exchanges } = guest

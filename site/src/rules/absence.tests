@@ -1,5 +1,5 @@
 import json
-import ./fit { Fit, fit_for }
+import ./fit { Fit, fit_if_checked_in }
 import ./fixtures { at, dawn, guest_with, minute_of, monday, offered, outing, quarters, too_few }
 import ./forecast { check_in_and_plan }
 import ./guest { Guest }
@@ -27,9 +27,8 @@ test "an arrival bars only the first day, and a departure only the last" {
 test "a weekend soak from 14:00 fits if its guest leaves at 11:15, and not at 11:00" {
   (leaves, left_over) = each((11_00, 1), (11_15, 0))
   guest = Guest { ..guest_with(:weekend, 2), arrives: 14 * 60, leaves: minute_of(leaves) }
-  var spa = Spa(), trial = Spa()
-  id = trial.check_in(guest)
-  expect fit_for(trial, id, dawn)
+  var spa = Spa()
+  expect fit_if_checked_in(spa, guest, dawn)
     == Fit { shortfall: if left_over > 0 { too_few(:days, left_over) } else { none } }
 
   _ = check_in_and_plan(edit spa, guest, each(8, 10, 13) * 60, dawn)

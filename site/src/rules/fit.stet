@@ -16,6 +16,12 @@ pub fn fit_for(spa: Spa, id: GuestId, now: Now) -> Fit {
   Fit { shortfall: shortfall_for(spa, id, now), rivals: count_rivals(spa, id, now.day) }
 }
 
+pub fn fit_if_checked_in(spa: Spa, guest: Guest, now: Now) -> Fit {
+  var trial = copy spa
+  id = trial.check_in(guest)
+  fit_for(trial, id, now)
+}
+
 // How it would fit after a change to the guest, and any rebooking that their absences call for.
 pub fn fit_if_changed(spa: Spa, id: GuestId, seen: Guest, guest: Guest, now: Now) -> Fit {
   fit_for(rebook(spa, :change_guest(id, seen, guest), now).spa, id, now)

@@ -4,40 +4,30 @@ import widgets/dialog
 import ../clock
 import ../closure_draft { ClosureDraft, draft_of }
 import ../desk
-import ../guest_draft { Mistake }
-import ../reasons { reason }
 import ../rules/closure { Closure, every_weekday }
 import ../rules/house { Place }
-import ../rules/objection { Objection }
 import ../selection
 import ../words { date_of }
+import ./forms { form_saver }
 import ./quarter_options { QuarterOptions }
 
 // `seen` is none for a new closure.
 pub view ClosureForm(seen: Closure?, on.close) {
   var draft = seen.map(it => draft_of(it))
     else ClosureDraft { first_day: date_of(max(selection.day, clock.now.day)) }
-  var problem: Text? = none
+  live saver = form_saver()
 
   action submit() {
     skip if running
 
-    is_made = (await desk.amend(:close(copy seen, @draft.finish()))) catch failure {
-      @problem = match failure {
-        Mistake(mistake) => mistake.message
-        Objection(objection) => reason(objection)
-      }
-
-      return
-    }
-
+    is_made = await @saver.attempt(() => await desk.amend(:close(copy seen, @draft.finish())))
     if is_made { await on.close() }
   }
 
   title = if seen is none { "Close a place" } else { "Change a closure" }
 
   <dialog.AlertDialog class="closure-form" aria-label={title} on.close={on.close()}>
-    <form on.submit={submit()} on.input={@problem = none}>
+    <form on.submit={submit()} on.input={@saver.forget_problem()}>
       <h2>{title}</h2>
       <div class="fields">
         <label>
@@ -69,7 +59,7 @@ pub view ClosureForm(seen: Closure?, on.close) {
         <label>"From" <select value={edit @draft.from}><QuarterOptions/></select></label>
         <label>"To" <select value={edit @draft.to}><QuarterOptions/></select></label>
       </div>
-      if @problem is some(message) { <p class="alert danger" role="alert">{message}</p> }
+      if @saver.problem is some(message) { <p class="alert danger" role="alert">{message}</p> }
       <footer>
         <button type="button" on.click={on.close()}>"Cancel"</button>
         <button class="primary">"Save"</button>

@@ -12,6 +12,7 @@ import ../rules/house { Treatment }
 import ../rules/tally { tally }
 import ../selection
 import ../store
+import ./forms { FitNote }
 
 // The guest as they were when the form was opened, and the kinds that they then had unplaced.
 data Subject { seen: Entry, unplaced: List<Treatment> }
@@ -108,10 +109,7 @@ view ExchangeForm(seen: Entry, unplaced: [Treatment], on.close) {
       if @problem is some(message) {
         <p class="alert danger" role="alert">{message}</p>
       } else if @outlook is some(fit) {
-        fits = fit.shortfall is none
-        <p class="alert fit-note" class.success={fits} class.warning={not fits} role="status">
-          {outlook_text(fit)}
-        </p>
+        <FitNote fit={fit} text={outlook_text(fit)}/>
       }
       <footer>
         <button type="button" on.click={on.close()}>"Cancel"</button>

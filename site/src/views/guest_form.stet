@@ -4,17 +4,16 @@ import widgets/dialog
 import ../clock
 import ../desk { Entry }
 import ../fit_words { package_text }
-import ../guest_draft { GuestDraft, Mistake, draft_of }
+import ../guest_draft { GuestDraft, draft_of }
 import ../messages
 import ../preference { Preference }
-import ../reasons { reason }
-import ../rules/fit { Fit, fit_for, fit_if_changed }
+import ../rules/fit { Fit, fit_if_changed, fit_if_checked_in }
 import ../rules/guest { Guest, Language, Package, bought }
-import ../rules/objection { Objection }
 import ../rules/tally { package_tally }
 import ../selection
 import ../store
 import ../words { date_of, name_of, treatments_text }
+import ./forms { FitNote, form_saver }
 import ./quarter_options { QuarterOptions }
 
 // `entry` is none for a new guest. A click outside does nothing, so it can't lose what was typed.
@@ -25,22 +24,14 @@ pub view GuestForm(entry: Entry?, on.close) {
     else GuestDraft { arrival: date_of(clock.read_clock().day) }
   var are_days_chosen = entry is not none
   var preference = Preference.late_morning
-  var problem: Text? = none
+  live saver = form_saver()
 
   action submit(handle: EventHandle) {
     skip if running
 
     pressed = browser.event_of(handle)?.as<SubmitEvent>()?.submitter
     plan_for = if pressed?.id == "plain-check-in" { none } else { some(@preference) }
-    is_saved = (await save(@seen, @draft, plan_for)) catch failure {
-      @problem = match failure {
-        Mistake(mistake) => mistake.message
-        Objection(objection) => reason(objection)
-      }
-
-      return
-    }
-
+    is_saved = await @saver.attempt(() => await save(@seen, @draft, plan_for))
     if is_saved { await on.close() }
   }
 
@@ -72,7 +63,7 @@ pub view GuestForm(entry: Entry?, on.close) {
   title = if entry is none { "Check a guest in" } else { "Change a guest" }
 
   <dialog.AlertDialog class="guest-form" aria-label={title} on.close={on.close()}>
-    <form on.submit={submit(event.handle)} on.input={@problem = none}>
+    <form on.submit={submit(event.handle)} on.input={@saver.forget_problem()}>
       <h2>{title}</h2>
       <div class="fields">
         <label>"Name" <input autofocus autocomplete="off" value={edit @draft.name}/></label>
@@ -114,10 +105,10 @@ pub view GuestForm(entry: Entry?, on.close) {
           </label>
         }
       </div>
-      if @problem is some(message) {
+      if @saver.problem is some(message) {
         <p class="alert danger" role="alert">{message}</p>
       } else {
-        <FitNote seen={@seen} draft={@draft}/>
+        <DraftFit seen={@seen} draft={@draft}/>
       }
       <footer>
         if @seen is some(it) {
@@ -195,26 +186,16 @@ fn contents(package: Package) -> Text {
 }
 
 // Says whether the package would fit before it's sold, given everyone else's bookings.
-view FitNote(seen: Entry?, draft: GuestDraft) {
+view DraftFit(seen: Entry?, draft: GuestDraft) {
   live trial: Guest? = some(draft.unnamed()) catch _ { none }
-  live outlook = if @trial is some(guest) { trial_fit(seen, guest) } else { none }
+  live outlook: Fit? = @trial.map(guest => match seen {
+    some(known) => fit_if_changed(store.spa, known.id, known.guest, guest, clock.now)
+    none => fit_if_checked_in(store.spa, guest, clock.now)
+  }) catch _ {
+    none
+  }
 
   if @trial?.stay is some(stay) and @outlook is some(fit) {
-    fits = fit.shortfall is none
-    <p class="alert fit-note" class.success={fits} class.warning={not fits} role="status">
-      {package_text(fit, stay)}
-    </p>
+    <FitNote fit={fit} text={package_text(fit, stay)}/>
   }
-}
-
-fn trial_fit(seen: Entry?, guest: Guest) -> Fit? {
-  if seen is some(known) {
-    return fit_if_changed(store.spa, known.id, known.guest, guest, clock.now) catch _ {
-      return none
-    }
-  }
-
-  var trial = copy store.spa
-  id = trial.check_in(guest) catch _ { return none }
-  fit_for(trial, id, clock.now)
 }

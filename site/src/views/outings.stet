@@ -1,17 +1,15 @@
 // A guest's outings, and the dialog that adds, changes or removes one.
 import icons { Icon }
 import widgets/dialog
-import ../closure_draft { hours_of }
 import ../desk { Entry }
-import ../guest_draft { Mistake }
-import ../reasons { reason }
+import ../mistake { hours_of }
 import ../rules/absence { Outing }
 import ../rules/booking { Day, Quarter }
 import ../rules/guest { Guest }
 import ../rules/house { closing_time, opening_time }
-import ../rules/objection { Objection }
 import ../selection
 import ../words { dated_weekday, span_text }
+import ./forms { form_saver }
 import ./quarter_options { QuarterOptions }
 
 // The guest as they were when the form was opened, and which of their outings it's about, if any.
@@ -51,12 +49,12 @@ view OutingForm(seen: Entry, position: Size?, on.close) {
     @known?.day else selection.day.clamp(seen.guest.stay.first_day, seen.guest.stay.last_day())
   var from: Quarter = @known?.hours.from else opening_time
   var to: Quarter = @known?.hours.to else closing_time
-  var problem: Text? = none
+  live saver = form_saver()
 
   action save(is_removal: Bool) {
     skip if running
 
-    is_made = {
+    is_made = await @saver.attempt(() => {
       outing = if is_removal {
         none
       } else {
@@ -64,14 +62,7 @@ view OutingForm(seen: Entry, position: Size?, on.close) {
       }
 
       await desk.change_guest(seen, with_outing(seen.guest, position, outing))
-    } catch failure {
-      @problem = match failure {
-        Mistake(mistake) => mistake.message
-        Objection(objection) => reason(objection)
-      }
-
-      return
-    }
+    })
 
     if is_made { await on.close() }
   }
@@ -79,7 +70,7 @@ view OutingForm(seen: Entry, position: Size?, on.close) {
   title = if position is none { "Add an outing" } else { "Change an outing" }
 
   <dialog.AlertDialog class="outing-form" aria-label={title} on.close={on.close()}>
-    <form on.submit={save(false)} on.input={@problem = none}>
+    <form on.submit={save(false)} on.input={@saver.forget_problem()}>
       <h2>"{title} for {seen.guest.name}"</h2>
       <div class="fields">
         <label>
@@ -93,7 +84,7 @@ view OutingForm(seen: Entry, position: Size?, on.close) {
         <label>"From" <select value={edit @from}><QuarterOptions/></select></label>
         <label>"To" <select value={edit @to}><QuarterOptions/></select></label>
       </div>
-      if @problem is some(message) { <p class="alert danger" role="alert">{message}</p> }
+      if @saver.problem is some(message) { <p class="alert danger" role="alert">{message}</p> }
       <footer>
         if position is not none {
           <button type="button" class="ghost danger" on.click={save(true)}>"Remove outing"</button>

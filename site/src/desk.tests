@@ -1,7 +1,8 @@
 import json
 import test_tabs { BrowserTab, css, open_blank_tab, open_tab, wait }
 import ./pages {
-  choose_guest, guest_day, open_spa, open_with, pick, save_text, saved_spa, saved_text, stamp, sum,
+  back_up, check_in_klaus, choose_guest, guest_day, open_earlier_board, open_spa, open_with, pick,
+  save_text, saved_spa, saved_text, stamp, sum,
 }
 import ./rules/fixtures { at, dawn, guest_with, lunch, monday, spa_with }
 import ./rules/guest { Stay }
@@ -94,14 +95,6 @@ test "a booking is saved where a crash of the browser won't lose it" {
   pick(tab, :mud)
   tab.click("Hévíz at 10:00")
   expect (tab.stored(:unsent, "spa") else "").contains(json.encode(at(10_00, :mud, :heviz)))
-}
-
-fn open_earlier_board(text: Str, is_full: Bool = false) -> BrowserTab {
-  tab = open_blank_tab()
-  tab.store(:local, "spa", text)
-  tab.set_storage_full(is_full)
-  tab.visit("/")
-  tab
 }
 
 test "an earlier version's board is moved, and stays where it was if there's no room" {
@@ -210,8 +203,7 @@ test "the browser asks before unsaved changes are left, and not once they're sav
 
 test "with the storage full, a backup has the booking that wasn't saved" {
   tab = book_with_storage_full()
-  for target in ["More", "Download a backup"] { tab.click(target) }
-  expect json.decode<Spa>(tab.downloads()[0].body).bookings
+  expect json.decode<Spa>(back_up(tab)).bookings
     == [at(9_00, :thermal, :sisi), at(12_00, :mud, :heviz)]
 }
 
@@ -265,10 +257,8 @@ test "stamping, moving, returning, removing a guest and checking one in leave a 
   expect guest_day(tab) == ["Thermal bath 08:00", "Mud pack 14:00"]
   for target in [mud, "Return to the package"] { tab.click(target) }
   expect sum(tab) == "1 0 9 10"
-  for target in ["Change guest", "Remove guest", "Remove", "New guest"] { tab.click(target) }
-  tab.type("Name", "Klaus")
-  tab.type("Room", "301")
-  tab.click("Check in")
+  for target in ["Change guest", "Remove guest", "Remove"] { tab.click(target) }
+  check_in_klaus(tab)
   tab.reload()
   expect tab.texts(css(".guest strong")) == ["Klaus"] and saved_spa(tab).closures == [lunch]
 }

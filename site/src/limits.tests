@@ -1,8 +1,8 @@
 // The limits that README.md gives, each as the receptionist would meet it.
 import test_tabs { css, wait }
 import ./pages {
-  accept_list, close_place, guest_day, hint, listed, open_spa, pick, saved_spa, saved_text,
-  show_screen, stamp, sum,
+  accept_list, close_place, guest_day, hint, listed_moves, open_spa, outlook, pick, saved_spa,
+  saved_text, show_screen, stamp, sum,
 }
 import ./rules/closure { Closure }
 import ./rules/fixtures { at, dawn, exchange, hours, lunch, monday, spa_with }
@@ -11,25 +11,25 @@ with test_tabs
 
 test "a slot that would itself cause a shortage of soaks blames the days until it's booked" {
   tab = open_spa(spa_with(:weekend, 3, [at(16_00, :thermal, :sisi)]))
-  expect tab.texts(css(".outlook")) == ["The rest still fits in the stay."]
+  expect outlook(tab) == "The rest still fits in the stay."
   tab.click("Next day")
   pick(tab, :herbal)
   tab.hover("Sisi at 16:00, 1 won't fit")
   expect hint(tab) == "Tue 16:00, Sisi. Leaves too few days: 1 treatment won't fit."
   tab.click("Sisi at 16:00, 1 won't fit")
-  expect tab.texts(css(".outlook")) == ["Too few soaks: 1 treatment won't fit."]
+  expect outlook(tab) == "Too few soaks: 1 treatment won't fit."
 }
 
 test "rebooking takes the nearest slot, even if the rest of the package then won't fit" {
   baths = [at(10_00, :thermal, :sisi), at(10_00, :carbonic, :gellert, day: 1)]
   tab = open_spa(spa_with(:classic, 5, baths))
-  expect tab.texts(css(".outlook")) == ["The rest still fits in the stay."]
+  expect outlook(tab) == "The rest still fits in the stay."
   close_place(tab, "Gellért", 2)
-  expect listed(tab)
+  expect listed_moves(tab)
     == ["Anna Tóth | 12 | Carbonic bath | Tue Mar 2, 10:00, Gellért | Mon Mar 1, 10:45, Gellért"]
   accept_list(tab)
   show_screen(tab, "Board")
-  expect tab.texts(css(".outlook")) == ["Too few days: 1 treatment won't fit."]
+  expect outlook(tab) == "Too few days: 1 treatment won't fit."
 }
 
 test "Plan the rest counts a soak that has ended unstamped" {
@@ -39,7 +39,7 @@ test "Plan the rest counts a soak that has ended unstamped" {
   wait(4h)
   for target in ["Plan the rest", "Early, from about 08:00"] { tab.click(target) }
   expect guest_day(tab) == ["Thermal bath 08:00", "Mud pack 13:00", "Massage 14:30"]
-  expect tab.texts(css(".outlook")) == ["The whole package is placed."]
+  expect outlook(tab) == "The whole package is placed."
   expect tab.texts(css(".guest-lane [data-treatment=massage] .no-soak")) == ["Soak not stamped"]
   tab.click("Next day")
   expect guest_day(tab) == ["Herbal bath 08:00"]

@@ -2,8 +2,7 @@
 import json
 import test_tabs { BrowserTab, css, open_blank_tab }
 import ./rules/booking { Booking }
-import ./rules/fixtures { dawn, guest_with, spa_with }
-import ./rules/guest { Guest }
+import ./rules/fixtures { two_guests }
 import ./rules/house { Treatment }
 import ./rules/spa { Spa }
 
@@ -14,21 +13,20 @@ pub fn save_text(tab: BrowserTab, text: Str, is_heard: Bool = true) {
   tab.store(:unsent, "spa", text, is_heard: is_heard)
 }
 
-// A test can't reach `:unsent` before the page is open, so the page moves the board there.
-pub fn open_spa(spa: Spa) -> BrowserTab {
+// Opens the page on text that's in `:local`, where earlier versions saved.
+pub fn open_earlier_board(text: Str, is_full: Bool = false) -> BrowserTab {
   tab = open_blank_tab()
-  tab.store(:local, "spa", json.encode(spa))
+  tab.store(:local, "spa", text)
+  tab.set_storage_full(is_full)
   tab.visit("/")
   tab
 }
 
-// Guest 1 is Anna, with a classic cure in five days. Guest 2 is Béla, with a weekend soak in two.
-pub fn open_with(bookings: [Booking]) -> BrowserTab {
-  var spa = spa_with(:classic, 5)
-  _ = spa.check_in(Guest { ..guest_with(:weekend, 2), name: "Béla Papp", room: "7", language: :hu })
-  for booking in bookings { spa.book(booking, dawn) }
-  open_spa(spa)
-}
+// A test can't reach `:unsent` before the page is open, so the page moves the board there.
+pub fn open_spa(spa: Spa) -> BrowserTab { open_earlier_board(json.encode(spa)) }
+
+// Anna and Béla, with these bookings.
+pub fn open_with(bookings: [Booking]) -> BrowserTab { open_spa(two_guests(bookings)) }
 
 // The lines of a lane that an element is drawn between. 08:00 is line 1, and an hour is four more.
 pub fn rows(tab: BrowserTab, selector: Str) -> Text {
@@ -52,6 +50,9 @@ pub fn messages(tab: BrowserTab) -> List<Text> {
   tab.texts(css(".toast")).map(it => it.replace(" ×", ""))
 }
 
+// What the package panel says about the rest of the package.
+pub fn outlook(tab: BrowserTab) -> Text { tab.texts(css(".outlook")).join("") }
+
 pub fn hint(tab: BrowserTab) -> Text { tab.texts(css(".hand-bar p")).join("") }
 
 // The chosen guest's treatments on the day that's shown, such as "Mud pack 10:00".
@@ -62,6 +63,35 @@ pub fn guest_day(tab: BrowserTab) -> List<Text> {
 }
 
 pub fn show_screen(tab: BrowserTab, name: Str) { tab.click(css("[role=tab]", text: name)) }
+
+// Fills in the form for Klaus, who wants a classic cure from today.
+pub fn begin_check_in(tab: BrowserTab, days: Int = 6) {
+  tab.click("New guest")
+  tab.type("Name", "Klaus")
+  tab.type("Room", "301")
+  tab.type("Days", "{days}")
+}
+
+pub fn check_in_klaus(tab: BrowserTab, button: Str = "Check in") {
+  begin_check_in(tab)
+  tab.click(button)
+}
+
+pub fn back_up(tab: BrowserTab) -> Text {
+  for target in ["More", "Download a backup"] { tab.click(target) }
+  (tab.downloads().last() else panic("nothing was downloaded")).text()
+}
+
+pub fn restore(tab: BrowserTab, backup: Str) {
+  for target in ["More", "Restore a backup"] { tab.click(target) }
+  choose_backup(tab, backup)
+}
+
+// Gives the open dialog a file that has this text.
+pub fn choose_backup(tab: BrowserTab, backup: Str) {
+  tab.add_file("backup.json", "application/json", backup.bytes)
+  tab.type("Backup file", "backup.json")
+}
 
 // Fills in a closure for one day of March, and presses Save.
 pub fn close_place(tab: BrowserTab, place: Str, day: Int, from: Str = "08:00", to: Str = "17:00") {
@@ -87,7 +117,7 @@ pub fn accept_list(tab: BrowserTab) {
 }
 
 // The rows of the list that a rebooking asks about.
-pub fn listed(tab: BrowserTab) -> List<Text> {
+pub fn listed_moves(tab: BrowserTab) -> List<Text> {
   tab.texts(css(".rebooking tbody :is(td, th)")).chunks(5).map(row => row.join(" | "))
 }
 

@@ -84,12 +84,12 @@ test "a double press on any other button does just what a single one does" {
   ((screen, presses, part), input) = (scenes[each(0..scenes.size)], each(Input.mouse, Input.finger))
   tab = open_spa(board_with_rows())
   tab.resize(1440, 1400)
-  begin(tab, screen, presses)
+  set_scene(tab, screen, presses)
   points = middles(tab, "{part} button:enabled:not({counts_every_press})")
   expect not points.is_empty()
   for point in points {
     outcomes = [false, true].map(is_double => {
-      begin(tab, screen, presses)
+      set_scene(tab, screen, presses)
       press_at(tab, point, input, is_double)
       (saved_text(tab), tab.screen())
     })
@@ -98,7 +98,7 @@ test "a double press on any other button does just what a single one does" {
   }
 }
 
-fn begin(tab: BrowserTab, screen: Str, presses: [Text]) {
+fn set_scene(tab: BrowserTab, screen: Str, presses: [Text]) {
   save_text(tab, json.encode(board_with_rows()))
   tab.reload()
   show_screen(tab, screen)

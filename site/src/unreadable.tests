@@ -1,8 +1,9 @@
 // What the desk can do while the saved board can't be read.
 import json
-import test_tabs { BrowserTab, css, open_blank_tab, wait }
+import test_tabs { BrowserTab, css, wait }
 import ./pages {
-  add_outing, close_place, open_spa, save_text, saved_spa, saved_text, show_screen, stamp,
+  add_outing, back_up, check_in_klaus, close_place, open_earlier_board, open_spa, restore,
+  save_text, saved_spa, saved_text, show_screen, stamp,
 }
 import ./rules/fixtures { anna_with_mud_for, at, closed, guest_with, monday, spa_of, spa_with }
 import ./rules/guest { Guest, Stay }
@@ -21,17 +22,6 @@ fn open_garbled() -> BrowserTab {
   tab
 }
 
-fn backup(tab: BrowserTab) -> Text {
-  for target in ["More", "Download a backup"] { tab.click(target) }
-  (tab.downloads().last() else panic("nothing was downloaded")).text()
-}
-
-fn restore(tab: BrowserTab) {
-  tab.add_file("good.json", "application/json", json.encode(spa_with(:grand, 10)).bytes)
-  for target in ["More", "Restore a backup"] { tab.click(target) }
-  tab.type("Backup file", "good.json")
-}
-
 // Each way to replace the board: its question's yes, and how many guests it leaves.
 table Replacement | yes: Str  | guests: Int {
   try_sample      | "Replace" | 11
@@ -39,11 +29,11 @@ table Replacement | yes: Str  | guests: Int {
   restore         | "Replace" | 1
 }
 
-fn begin(tab: BrowserTab, replacement: Replacement) {
+fn begin_replacing(tab: BrowserTab, replacement: Replacement) {
   match replacement {
     :try_sample => tab.click("Try a sample week")
     :clear => for target in ["More", "Clear the board"] { tab.click(target) }
-    :restore => restore(tab)
+    :restore => restore(tab, json.encode(spa_with(:grand, 10)))
   }
 }
 
@@ -52,37 +42,30 @@ test "an unreadable board is kept after a no, and replaced for good after a yes"
 
   replacement = Replacement.all[each(0..Replacement.all.size)]
   tab = open_garbled()
-  begin(tab, replacement)
+  begin_replacing(tab, replacement)
   expect tab.is_visible(question)
   tab.click("Cancel")
   for _ in 0..2 {
-    expect tab.screen().contains(warning) and backup(tab) == "garbled"
+    expect tab.screen().contains(warning) and back_up(tab) == "garbled"
     tab.reload()
   }
 
-  begin(tab, replacement)
+  begin_replacing(tab, replacement)
   tab.click(replacement.yes)
   expect not tab.screen().contains(warning) and tab.is_disabled("Undo")
-  expect saved_spa(tab).guests.size == replacement.guests and backup(tab) == saved_text(tab)
-}
-
-fn check_in(tab: BrowserTab, button: Str) {
-  tab.click("New guest")
-  tab.type("Name", "Klaus")
-  tab.type("Room", "301")
-  tab.click(button)
+  expect saved_spa(tab).guests.size == replacement.guests and back_up(tab) == saved_text(tab)
 }
 
 test "a check-in is refused until an unreadable board is cleared" {
   button = each("Check in", "Check in and plan")
   tab = open_garbled()
-  check_in(tab, button)
+  check_in_klaus(tab, button: button)
   expect tab.is_visible(refusal) and tab.value("Name") == "Klaus"
   tab.click("Cancel")
-  expect backup(tab) == "garbled"
+  expect back_up(tab) == "garbled"
 
   for target in ["More", "Clear the board", "Clear"] { tab.click(target) }
-  check_in(tab, button)
+  check_in_klaus(tab, button: button)
   expect saved_spa(tab).guests.size == 1
 }
 
@@ -91,7 +74,7 @@ test "a closure is refused while the board is unreadable" {
   close_place(tab, "Sisi", 2)
   expect tab.is_visible(refusal) and tab.value("Reason") == "Repairs"
   tab.click("Cancel")
-  expect backup(tab) == "garbled"
+  expect back_up(tab) == "garbled"
 }
 
 test "an empty board that can be read takes the sample week without a question" {
@@ -176,7 +159,7 @@ test "a yes to the usual question isn't a yes to losing an unreadable board" {
 
   tab = open_in_use(each(false, true))
   yes = each("Clear", "Replace")
-  if yes == "Clear" { begin(tab, :clear) } else { restore(tab) }
+  begin_replacing(tab, if yes == "Clear" { :clear } else { :restore })
   save_text(tab, "garbled", is_heard: each(true, false))
   tab.double_click(yes)
   expect saved_text(tab) == "garbled" and tab.has_text(css("dialog"), question)
@@ -191,7 +174,7 @@ test "a yes to losing an unreadable board replaces no other" {
 
   newer = each("garbled anew", json.encode(Spa()), json.encode(board_in_use()))
   tab = open_garbled()
-  begin(tab, :try_sample)
+  begin_replacing(tab, :try_sample)
   save_text(tab, newer, is_heard: each(true, false))
   tab.click("Replace")
   expect saved_text(tab) == newer and tab.is_visible("That has been changed in another tab.")
@@ -200,17 +183,14 @@ test "a yes to losing an unreadable board replaces no other" {
 test "a backup keeps the unreadable text, even if the page still shows an earlier board" {
   tab = open_in_use(each(false, true))
   save_text(tab, "garbled", is_heard: each(true, false))
-  expect backup(tab) == "garbled"
+  expect back_up(tab) == "garbled"
 }
 
 test "an earlier version's unreadable board is guarded even if there's no room to move it" {
-  tab = open_blank_tab()
-  tab.store(:local, "spa", "garbled")
-  tab.set_storage_full(true)
-  tab.visit("/")
+  tab = open_earlier_board("garbled", is_full: true)
   tab.set_storage_full(false)
-  expect tab.screen().contains(warning) and backup(tab) == "garbled"
-  check_in(tab, "Check in")
+  expect tab.screen().contains(warning) and back_up(tab) == "garbled"
+  check_in_klaus(tab)
   expect tab.is_visible(refusal) and saved_text(tab) == ""
   for target in ["Cancel", "More", "Clear the board", "Clear"] { tab.click(target) }
   expect saved_spa(tab) == Spa() and not tab.screen().contains(warning)
@@ -220,16 +200,16 @@ test "after a yes that can't be saved, work goes on, and is saved once there's r
   tab = open_garbled()
   tab.set_storage_full(true)
   replacement = each(Replacement.clear, Replacement.restore)
-  begin(tab, replacement)
+  begin_replacing(tab, replacement)
   tab.click(replacement.yes)
   expect tab.count(css(".unsaved")) == 1 and not tab.screen().contains(warning)
   tab.set_storage_full(false)
-  check_in(tab, "Check in")
+  check_in_klaus(tab)
   expect saved_spa(tab).guests.size == replacement.guests + 1
 
   // That yes is used up.
   save_text(tab, "garbled")
-  check_in(tab, "Check in")
+  check_in_klaus(tab)
   expect tab.is_visible(refusal) and saved_text(tab) == "garbled"
 }
 
@@ -250,7 +230,7 @@ test "the warning goes, and changes are made again, once another tab has mended 
   tab = open_garbled()
   save_text(tab, json.encode(spa_with(:grand, 10)))
   expect not tab.screen().contains(warning)
-  check_in(tab, "Check in")
+  check_in_klaus(tab)
   expect saved_spa(tab).guests.size == 2
 }
 

@@ -86,10 +86,17 @@ pub fn spa_with(package: Package, days: StayDays, bookings: [Booking] = []) -> S
   spa_of(guest_with(package, days), bookings)
 }
 
-// Anna and Clara have classic cures from Monday to Friday, and Béla a weekend soak in two days.
-pub fn three_guests(bookings: [Booking]) -> Spa {
+// Guest 1 is Anna, with a classic cure in five days. Guest 2 is Béla, with a weekend soak in two.
+pub fn two_guests(bookings: [Booking]) -> Spa {
   var spa = spa_with(:classic, 5)
   _ = spa.check_in(Guest { ..guest_with(:weekend, 2), name: "Béla Papp", room: "7", language: :hu })
+  for booking in bookings { spa.book(booking, dawn) }
+  spa
+}
+
+// Those two, and Clara, whose package and stay are like Anna's.
+pub fn three_guests(bookings: [Booking]) -> Spa {
+  var spa = two_guests([])
   _ = spa.check_in(Guest {
     ..guest_with(:classic, 5),
     name: "Clara Roth",

@@ -1,7 +1,7 @@
 import json
 import test_tabs { BrowserTab, css, wait }
 import ../pages {
-  accept_list, close_place, listed, messages, open_spa, save_text, saved_spa, saved_text,
+  accept_list, close_place, listed_moves, messages, open_spa, save_text, saved_spa, saved_text,
   show_screen,
 }
 import ../rules/fixtures { at, closed, lunch, three_guests }
@@ -75,7 +75,7 @@ test "a changed closure rebooks, and removing it moves nothing back" {
   tab.click("Change Ilona's closure for Lunch")
   tab.type("To", "13:15")
   tab.click("Save")
-  expect listed(tab)
+  expect listed_moves(tab)
     == ["Anna Tóth | 12 | Massage | Mon Mar 1, 13:00, Ilona | Mon Mar 1, 13:00, Bence"]
   accept_list(tab)
   changed = saved_spa(tab)

@@ -1,6 +1,8 @@
 import json
 import test_tabs { BrowserTab, css }
-import ../pages { choose_guest, open_spa, pick, save_text, saved_spa, saved_text, sum }
+import ../pages {
+  back_up, choose_guest, open_spa, outlook, pick, restore, save_text, saved_spa, saved_text, sum,
+}
 import ../rules/fixtures {
   all_but_herbal, anna_with_mud_for, at, backup_without_exchanges, closed, exchange, guest_with,
   short_weekend, spa_of, spa_with, three_guests,
@@ -28,9 +30,7 @@ fn make(tab: BrowserTab, gave: Str, got: Str) -> Text {
   told
 }
 
-fn outlook(tab: BrowserTab) -> Text { tab.texts(css(".outlook")).join("") }
-
-fn listed(tab: BrowserTab) -> List<Text> { tab.texts(css(".exchanges li > span")) }
+fn listed_exchanges(tab: BrowserTab) -> List<Text> { tab.texts(css(".exchanges li > span")) }
 
 // The chosen guest's package, such as "3 mud, 1 massage".
 fn contents(tab: BrowserTab) -> Text {
@@ -49,7 +49,7 @@ test "a short weekend fits with a carbonic bath in place of the herbal one" {
   expect propose(tab, "Massage", "Weight bath") == "Too few days: 1 treatment won't fit."
   expect make(tab, "Herbal bath", "Carbonic bath") == fits
   expect contents(tab) == "1 thermal, 1 carbonic, 1 mud, 1 massage"
-  expect listed(tab) == ["Herbal bath → Carbonic bath"] and sum(tab) == "0 0 4 4"
+  expect listed_exchanges(tab) == ["Herbal bath → Carbonic bath"] and sum(tab) == "0 0 4 4"
   expect tab.is_visible("Room 7 · Weekend soak · Mar 1 – Mar 2")
   expect tab.is_visible("Exchange a treatment")
   plan(tab)
@@ -84,11 +84,11 @@ test "a kind that's all given up isn't shown, and other guests keep theirs" {
 
   tab = open_spa(three_guests([]))
   for _ in 0..3 { expect make(tab, "Mud pack", "Weight bath") == fits }
-  expect listed(tab) == List<Text>.filled(3, "Mud pack → Weight bath")
+  expect listed_exchanges(tab) == List<Text>.filled(3, "Mud pack → Weight bath")
   expect contents(tab) == "2 thermal, 1 herbal, 1 carbonic, 3 weight, 3 massage"
   choose_guest(tab, "Clara Roth")
   expect contents(tab) == "2 thermal, 1 herbal, 1 carbonic, 3 mud, 3 massage"
-  expect listed(tab).is_empty()
+  expect listed_exchanges(tab).is_empty()
 }
 
 test "an exchange that leaves too few soaks can be made, and mended by another" {
@@ -98,7 +98,8 @@ test "an exchange that leaves too few soaks can be made, and mended by another" 
   expect make(tab, "Mud pack", "Massage") == fits
   expect make(tab, "Mud pack", "Massage") == "Too few soaks: 1 treatment won't fit."
   expect make(tab, "Mud pack", "Carbonic bath") == fits
-  expect listed(tab) == ["Mud pack → Massage", "Mud pack → Massage", "Mud pack → Carbonic bath"]
+  expect listed_exchanges(tab)
+    == ["Mud pack → Massage", "Mud pack → Massage", "Mud pack → Carbonic bath"]
   plan(tab)
   expect sum(tab) == "0 10 0 10"
   expect tab.count(css(".stay-day:has([data-treatment=massage])")) == 5
@@ -122,16 +123,13 @@ test "an exchange outlasts a change of room, a reload and a backup, and an older
   tab.type("Room", "99")
   tab.click("Save")
   tab.reload()
-  expect listed(tab) == ["Mud pack → Massage"]
+  expect listed_exchanges(tab) == ["Mud pack → Massage"]
 
-  for target in ["More", "Download a backup"] { tab.click(target) }
-  tab.add_file("newer.json", "application/json", tab.downloads()[0].body)
-  tab.add_file("older.json", "application/json", backup_without_exchanges.bytes)
-  for (file, lines) in [("older.json", ""), ("newer.json", "Mud pack → Massage")] {
-    for target in ["More", "Restore a backup"] { tab.click(target) }
-    tab.type("Backup file", file)
+  newer = back_up(tab)
+  for (backup, lines) in [(backup_without_exchanges, ""), (newer, "Mud pack → Massage")] {
+    restore(tab, backup)
     tab.click("Replace")
-    expect listed(tab).join("") == lines
+    expect listed_exchanges(tab).join("") == lines
   }
 }
 
@@ -167,11 +165,12 @@ test "making an exchange is one step of Undo, and so is taking it back" {
   tab = open_spa(three_guests([]))
   _ = make(tab, "Mud pack", "Massage")
   tab.click("Take back Mud pack → Massage")
-  expect contents(tab).ends_with("3 mud, 3 massage") and listed(tab).is_empty()
+  expect contents(tab).ends_with("3 mud, 3 massage") and listed_exchanges(tab).is_empty()
   tab.click("Undo")
-  expect contents(tab).ends_with("2 mud, 4 massage") and listed(tab) == ["Mud pack → Massage"]
+  expect contents(tab).ends_with("2 mud, 4 massage")
+    and listed_exchanges(tab) == ["Mud pack → Massage"]
   tab.click("Undo")
-  expect saved_spa(tab) == three_guests([]) and listed(tab).is_empty()
+  expect saved_spa(tab) == three_guests([]) and listed_exchanges(tab).is_empty()
 }
 
 test "one exchange is taken back from among others, and puts down what it got" {
@@ -182,7 +181,7 @@ test "one exchange is taken back from among others, and puts down what it got" {
   pick(tab, :weight)
   expect tab.is_visible("Put it down")
   tab.click("Take back Mud pack → Weight bath")
-  expect listed(tab) == ["Mud pack → Massage", "Mud pack → Carbonic bath"]
+  expect listed_exchanges(tab) == ["Mud pack → Massage", "Mud pack → Carbonic bath"]
   expect contents(tab) == "2 thermal, 1 herbal, 2 carbonic, 1 mud, 4 massage"
   expect not tab.is_visible("Put it down")
 }
@@ -196,22 +195,22 @@ fn open_exchanged(swaps: [(Treatment, Treatment)]) -> BrowserTab {
 test "a double click on Take back leaves the next exchange" {
   tab = open_exchanged([(:mud, :massage), (:thermal, :carbonic)])
   tab.double_click("Take back Mud pack → Massage")
-  expect listed(tab) == ["Thermal bath → Carbonic bath"]
+  expect listed_exchanges(tab) == ["Thermal bath → Carbonic bath"]
 }
 
 test "a double click takes back the second of three exchanges, in one step of Undo" {
   tab = open_exchanged([(:mud, :thermal), (:thermal, :carbonic), (:mud, :massage)])
-  all = listed(tab)
+  all = listed_exchanges(tab)
   tab.double_click("Take back Thermal bath → Carbonic bath")
   is_undone = each(true, false)
   if is_undone { tab.click("Undo") } else { tab.reload() }
-  expect listed(tab) == if is_undone { all } else { [all[0], all[2]] }
+  expect listed_exchanges(tab) == if is_undone { all } else { [all[0], all[2]] }
 }
 
 test "a double click takes back the only exchange, and opens no form" {
   tab = open_exchanged([(:mud, :massage)])
   tab.double_click("Take back Mud pack → Massage")
-  expect listed(tab).is_empty() and tab.count(css("dialog")) == 0
+  expect listed_exchanges(tab).is_empty() and tab.count(css("dialog")) == 0
 }
 
 test "an exchange isn't taken back while what it got is booked" {

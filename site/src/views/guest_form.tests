@@ -1,7 +1,8 @@
 import json
-import test_tabs { BrowserTab, css, open_tab, wait }
+import test_tabs { css, open_tab, wait }
 import ../pages {
-  accept_list, guest_day, listed, open_spa, open_with, save_text, saved_spa, saved_text, stamp, sum,
+  accept_list, begin_check_in, check_in_klaus, guest_day, listed_moves, open_spa, open_with,
+  outlook, save_text, saved_spa, saved_text, stamp, sum,
 }
 import ../rules/fixtures { anna_with_mud_for, at, fill_mud_room, spa_of, spa_with, three_guests }
 
@@ -22,14 +23,6 @@ test "a guest is checked in, and the board turns to their stay" {
   expect tab.is_visible("Room 301 · Back and joints · Mar 4 – Mar 10") and sum(tab) == "0 0 12 12"
   expect tab.texts(css(".day-card header > *"))
     == ["Kurkarte", "Klaus Weber", "Donnerstag, 4. März"]
-}
-
-// Fills in the form for Klaus, who wants a classic cure from Monday.
-fn begin_check_in(tab: BrowserTab, days: Int = 6) {
-  tab.click("New guest")
-  tab.type("Name", "Klaus")
-  tab.type("Room", "301")
-  tab.type("Days", "{days}")
 }
 
 test "a new guest's first day is today, though the board has turned by itself" {
@@ -82,8 +75,7 @@ test "a plain check-in books nothing, and Plan the rest then gives the same boar
 
   time = Preference.all[each(0..3)].caption()
   tab = open_with([at(10_00, :mud, :heviz), at(13_00, :thermal, :sisi, guest: 2)])
-  begin_check_in(tab)
-  tab.click("Check in")
+  check_in_klaus(tab)
   expect sum(tab) == "0 0 10 10"
   for target in ["Plan the rest", time] { tab.click(target) }
   in_two_steps = saved_text(tab)
@@ -141,7 +133,7 @@ test "the form and the panel say when it's a full room that's in the way" {
   var spa = spa_with(:classic, 5)
   fill_mud_room(edit spa, 2)
   tab = open_spa(spa)
-  expect tab.texts(css(".outlook")) == ["Too few free slots: 1 treatment won't fit."]
+  expect outlook(tab) == "Too few free slots: 1 treatment won't fit."
   begin_check_in(tab, days: 5)
   expect tab.is_visible("Too few free slots: 1 treatment won't fit in Mar 1 – Mar 5.")
   tab.type("Days", "4")
@@ -167,9 +159,7 @@ test "days that were typed are kept, and too few are warned of" {
 test "a mistake is named, and a canceled form leaves nothing behind" {
   set_time_limit(120s)
   tab = open_with([])
-  tab.click("New guest")
-  tab.type("Name", "Klaus")
-  tab.type("Room", "301")
+  begin_check_in(tab)
   (field, typed, message) = each(
     ("Name", " ", "Give the guest's name."),
     ("Room", "", "Give the guest's room."),
@@ -259,10 +249,7 @@ test "a form that was left open doesn't take back a package that another tab has
 test "a board that has run out of guest numbers refuses a check-in" {
   tab = open_with([])
   save_text(tab, saved_text(tab).replace(`"next_guest":3`, `"next_guest":9223372036854775807`))
-  tab.click("New guest")
-  tab.type("Name", "Klaus")
-  tab.type("Room", "301")
-  tab.click("Check in")
+  check_in_klaus(tab)
   expect tab.is_visible("This board has no guest numbers left.") and tab.count(css(".guest")) == 2
 }
 
@@ -311,7 +298,7 @@ test "an earlier leaving time rebooks after a yes, and a blank one moves nothing
   expect saved_text(tab) == before and tab.value("Leaves at") == "660"
 
   tab.click("Save")
-  expect listed(tab)
+  expect listed_moves(tab)
     == ["Anna Tóth | 12 | Mud pack | Fri Mar 5, 10:00, Hévíz | Fri Mar 5, 09:30, Hévíz"]
   accept_list(tab)
   moved = saved_spa(tab).bookings

@@ -1,6 +1,9 @@
 import json
 import test_tabs { BrowserTab, css, wait }
-import ../pages { accept_list, add_outing, listed, open_spa, save_text, saved_spa, saved_text, sum }
+import ../pages {
+  accept_list, add_outing, back_up, listed_moves, open_spa, outlook, restore, save_text, saved_spa,
+  saved_text, sum,
+}
 import ../rules/fixtures { at, guest_with, three_guests }
 
 with test_tabs
@@ -15,13 +18,9 @@ test "an outing is on that day's card, also after a reload and in a restored bac
   tab.click("Next day")
   expect on_the_card(tab) == "12:00–13:00 Outing" and tab.is_visible("No treatments on this day.")
 
-  for target in ["More", "Download a backup", "More", "Clear the board", "Clear"] {
-    tab.click(target)
-  }
-
-  tab.add_file("backup.json", "application/json", tab.downloads()[0].body)
-  for target in ["More", "Restore a backup"] { tab.click(target) }
-  tab.type("Backup file", "backup.json")
+  backup = back_up(tab)
+  for target in ["More", "Clear the board", "Clear"] { tab.click(target) }
+  restore(tab, backup)
   tab.click("Next day")
   expect on_the_card(tab) == "12:00–13:00 Outing"
 }
@@ -29,7 +28,7 @@ test "an outing is on that day's card, also after a reload and in a restored bac
 test "an outing for a whole day returns its mud pack, and removing it moves nothing" {
   tab = open_spa(three_guests([0, 2, 4].map(day => at(10_00, :mud, :heviz, day: day))))
   add_outing(tab, "Wed Mar 3", "08:00", "17:00")
-  expect listed(tab)
+  expect listed_moves(tab)
     == ["Anna Tóth | 12 | Mud pack | Wed Mar 3, 10:00, Hévíz | Back to the package"]
   accept_list(tab)
   expect sum(tab) == "0 2 8 10" and tab.is_visible("Too few days: 1 treatment won't fit.")
@@ -38,7 +37,7 @@ test "an outing for a whole day returns its mud pack, and removing it moves noth
     tab.click(target)
   }
 
-  expect sum(tab) == "0 2 8 10" and tab.has_text(css(".outlook"), "The rest still fits")
+  expect sum(tab) == "0 2 8 10" and outlook(tab).starts_with("The rest still fits")
 }
 
 test "an outing is changed, unless it would have no hours or cut short a rest that has begun" {

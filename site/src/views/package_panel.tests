@@ -1,5 +1,5 @@
 import test_tabs { BrowserTab, css, wait }
-import ../pages { choose_guest, guest_day, hint, open_spa, open_with, pick, sum }
+import ../pages { choose_guest, guest_day, hint, open_spa, open_with, outlook, pick, sum }
 import ../rules/booking { Now }
 import ../rules/fixtures {
   anna_with_mud_for, at, closed, fill_mud_room, guest_with, monday, outing, spa_of, spa_with,
@@ -41,9 +41,9 @@ test "a warning comes by itself when the day's last mud slot passes" {
 test "other guests are mentioned only while both they and this one have treatments to place" {
   tab = open_with([])
   for target in ["Plan the rest", "Early, from about 08:00"] { tab.click(target) }
-  expect tab.texts(css(".outlook")) == ["The whole package is placed."]
+  expect outlook(tab) == "The whole package is placed."
   choose_guest(tab, "Béla Papp")
-  expect tab.texts(css(".outlook")) == ["The rest still fits in the stay."]
+  expect outlook(tab) == "The rest still fits in the stay."
 }
 
 test "a guest is found by room, or by name without its accents" {
@@ -123,7 +123,7 @@ test "too few soaks comes ahead of the other causes, wherever one is given" {
   }
 
   tab = open_spa(spa)
-  expect tab.texts(css(".outlook")) == ["Too few soaks: 2 treatments won't fit."]
+  expect outlook(tab) == "Too few soaks: 2 treatments won't fit."
   pick(tab, :mud)
   expect hint(tab) == "Too few soaks: no slot lets the whole package fit."
   tab.hover("Hévíz at 10:00, 2 won't fit")
@@ -144,8 +144,6 @@ fn after_both_soaks() -> Spa {
 
   spa
 }
-
-fn outlook(tab: BrowserTab) -> Text { tab.texts(css(".outlook")).join("") }
 
 test "soaks that can no longer have a massage are too few, until an exchange gives another" {
   set_time_limit(120s)
@@ -207,7 +205,7 @@ test "soaks aren't blamed for a move that would let the rest fit" {
   expect hint(tab) == "Tue 10:00, Sisi. The rest of the package still fits."
 }
 
-test "nor for one that only closures would keep from fitting" {
+test "soaks aren't blamed for a move that would end their shortage, though closures still block it" {
   set_time_limit(120s)
 
   var spa = spa_with(:weekend, 2, [at(16_00, :thermal, :sisi), at(16_00, :herbal, :margit, day: 1)])

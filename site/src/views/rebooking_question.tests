@@ -1,8 +1,8 @@
 import json
 import test_tabs { BrowserTab, css, open_tab, wait }
 import ../pages {
-  accept_list, choose_guest, close_place, listed, open_spa, pick, save_text, saved_spa, saved_text,
-  show_screen, sum,
+  accept_list, choose_guest, close_place, listed_moves, open_spa, outlook, pick, save_text,
+  saved_spa, saved_text, show_screen, sum,
 }
 import ../rules/fixtures {
   at, closed, fill_mud_room, guest_with, three_guests, two_massages_with_ilona,
@@ -19,7 +19,7 @@ test "the bookings that would move are listed, a no changes nothing, and a yes i
   tab = open_spa(two_massages_with_ilona())
   before = saved_text(tab)
   close_place(tab, "Ilona", 2)
-  expect listed(tab) == [
+  expect listed_moves(tab) == [
     "Béla Papp | 7 | Massage | Tue Mar 2, 11:00, Ilona | Tue Mar 2, 11:00, Bence",
     "Anna Tóth | 12 | Massage | Tue Mar 2, 10:00, Ilona | Tue Mar 2, 12:00, Bence",
   ]
@@ -42,7 +42,7 @@ test "the bookings that would move are listed, a no changes nothing, and a yes i
 test "a mud pack with no slot returns to its package, and fits again once the closure goes" {
   tab = open_spa(three_guests([0, 2, 4].map(day => at(10_00, :mud, :heviz, day: day))))
   close_place(tab, "Hévíz", 3)
-  expect listed(tab)
+  expect listed_moves(tab)
     == ["Anna Tóth | 12 | Mud pack | Wed Mar 3, 10:00, Hévíz | Back to the package"]
   accept_list(tab)
   show_screen(tab, "Board")
@@ -51,8 +51,7 @@ test "a mud pack with no slot returns to its package, and fits again once the cl
   show_screen(tab, "Closures")
   tab.click("Remove Hévíz's closure for Repairs")
   show_screen(tab, "Board")
-  expect sum(tab) == "0 2 8 10"
-    and tab.has_text(css(".outlook"), "The rest still fits in the stay.")
+  expect sum(tab) == "0 2 8 10" and outlook(tab).starts_with("The rest still fits in the stay.")
 }
 
 test "a closure over the cleaning of a treatment that has started is refused, naming it" {
@@ -76,7 +75,7 @@ fn mud_goes_to(time: Str) -> List<Text> {
 fn ask_about_mud() -> BrowserTab {
   tab = open_spa(three_guests([at(10_30, :mud, :heviz)]))
   close_place(tab, "Hévíz", 1, from: "10:30", to: "12:00")
-  expect listed(tab) == mud_goes_to("09:30")
+  expect listed_moves(tab) == mud_goes_to("09:30")
   tab
 }
 
@@ -87,7 +86,7 @@ test "a yes to a list that the clock has made wrong gets the new list" {
   before = saved_text(tab)
   wait(1m)
   if each(true, false) { tab.click("Yes") } else { tab.double_click("Yes") }
-  expect listed(tab) == mud_goes_to("12:00") and tab.is_visible(out_of_date)
+  expect listed_moves(tab) == mud_goes_to("12:00") and tab.is_visible(out_of_date)
   expect saved_text(tab) == before
   wait(1m)
   tab.click("Yes")
@@ -100,7 +99,7 @@ test "a yes is refused if a listed treatment has started by then" {
   wait(90m)
   tab.click("Yes")
   expect tab.is_visible("Anna Tóth's mud pack at 10:30 on Mar 1 is in the way, and it has started.")
-  expect saved_text(tab) == before and listed(tab).is_empty()
+  expect saved_text(tab) == before and listed_moves(tab).is_empty()
 }
 
 test "a yes gets a new list if another tab has taken the new slot" {
@@ -113,7 +112,7 @@ test "a yes gets a new list if another tab has taken the new slot" {
   second.click("Hévíz at 09:30")
   newer = saved_text(second)
   first.click("Yes")
-  expect listed(first) == mud_goes_to("12:00") and saved_text(first) == newer
+  expect listed_moves(first) == mud_goes_to("12:00") and saved_text(first) == newer
 }
 
 test "a yes gets a new list if a listed guest has changed rooms, even before this tab hears" {
@@ -122,7 +121,7 @@ test "a yes gets a new list if a listed guest has changed rooms, even before thi
   newer.change_guest(1, guest_with(:classic, 5), Guest { ..guest_with(:classic, 5), room: "99" })
   save_text(tab, json.encode(newer), is_heard: each(true, false))
   tab.click("Yes")
-  expect listed(tab) == [mud_goes_to("09:30")[0].replace("| 12 |", "| 99 |")]
+  expect listed_moves(tab) == [mud_goes_to("09:30")[0].replace("| 12 |", "| 99 |")]
   expect saved_spa(tab) == newer
 }
 

@@ -2,8 +2,8 @@
 import json
 import test_tabs { BrowserTab, css, wait }
 import ./pages {
-  add_outing, back_up, check_in_klaus, close_place, open_earlier_board, open_spa, restore,
-  save_text, saved_spa, saved_text, show_screen, stamp,
+  add_outing, back_up, check_in_klaus, close_place, open_earlier_board, open_spa, open_with,
+  restore, save_text, saved_spa, saved_text, show_screen, stamp,
 }
 import ./rules/fixtures { anna_with_mud_for, at, closed, guest_with, monday, spa_of, spa_with }
 import ./rules/guest { Guest, Stay }
@@ -42,6 +42,7 @@ test "an unreadable board is kept after a no, and replaced for good after a yes"
 
   replacement = Replacement.all[each(0..Replacement.all.size)]
   tab = open_garbled()
+  expect tab.count(css("main > .alert")) == 1 and saved_text(tab) == "garbled"
   begin_replacing(tab, replacement)
   expect tab.is_visible(question)
   tab.click("Cancel")
@@ -53,6 +54,7 @@ test "an unreadable board is kept after a no, and replaced for good after a yes"
   begin_replacing(tab, replacement)
   tab.click(replacement.yes)
   expect not tab.screen().contains(warning) and tab.is_disabled("Undo")
+  expect tab.count(css("main > .alert")) == 0 and tab.count(css(".guest")) == replacement.guests
   expect saved_spa(tab).guests.size == replacement.guests and back_up(tab) == saved_text(tab)
 }
 
@@ -180,18 +182,49 @@ test "a yes to losing an unreadable board replaces no other" {
   expect saved_text(tab) == newer and tab.is_visible("That has been changed in another tab.")
 }
 
-test "a backup keeps the unreadable text, even if the page still shows an earlier board" {
+test "a backup of a board that can't be read has its saved text, until a new board is begun" {
+  set_time_limit(120s)
+
+  tab = open_with([at(10_00, :mud, :heviz)])
+  saved = saved_text(tab)
+  unreadable = each(
+    saved.replace("heviz", "sisi"),   // It breaks a rule.
+    saved.replace("heviz", "sauna"),  // It's from another version of the house.
+    saved.replace("\}]", ""),         // It's damaged.
+  )
+  save_text(tab, unreadable)
+
+  is_reopened = each(true, false)
+  if is_reopened { tab.reload() }
+  tab.set_storage_full(each(false, true))
+  expect back_up(tab) == unreadable
+
+  // A page that was open already still has the last board that it could read.
+  tab.click("More")
+  expect tab.is_visible("Download the board as shown") == not is_reopened
+  if not is_reopened {
+    for target in ["Download the board as shown", "More"] { tab.click(target) }
+    expect tab.downloads()[1].text() == saved
+  }
+
+  for target in ["Load the sample week", "Replace"] { tab.click(target) }
+  expect json.decode<Spa>(back_up(tab)).guests.size == 11
+}
+
+test "a backup has the unreadable text even if this tab hasn't heard, or has unsaved changes" {
   tab = open_in_use(each(false, true))
   save_text(tab, "garbled", is_heard: each(true, false))
   expect back_up(tab) == "garbled"
 }
 
-test "an earlier version's unreadable board is guarded even if there's no room to move it" {
-  tab = open_earlier_board("garbled", is_full: true)
+test "an earlier version's unreadable board is kept and guarded, with or without room to move it" {
+  (is_full, moved) = each((false, "garbled"), (true, ""))
+  tab = open_earlier_board("garbled", is_full: is_full)
+  expect saved_text(tab) == moved
   tab.set_storage_full(false)
   expect tab.screen().contains(warning) and back_up(tab) == "garbled"
   check_in_klaus(tab)
-  expect tab.is_visible(refusal) and saved_text(tab) == ""
+  expect tab.is_visible(refusal) and saved_text(tab) == moved
   for target in ["Cancel", "More", "Clear the board", "Clear"] { tab.click(target) }
   expect saved_spa(tab) == Spa() and not tab.screen().contains(warning)
 }

@@ -1,7 +1,6 @@
 import test_tabs { css }
 import ../pages {
-  back_up, choose_backup, guest_day, open_spa, open_with, restore, save_text, saved_spa, saved_text,
-  sum,
+  back_up, choose_backup, guest_day, open_spa, open_with, restore, saved_spa, saved_text, sum,
 }
 import ../rules/fixtures {
   at, backup_without_closures, closed, earlier_backup, lunch, spa_with, stamped,
@@ -45,48 +44,6 @@ test "an earlier backup with only its massage stamped is restored as it was" {
   tab.click("Replace")
   tab.reload()
   expect sum(tab) == "1 2 7 10" and saved_text(tab) == backup
-}
-
-test "saved text that can't be read is reported, and the sample doesn't overwrite it" {
-  tab = open_with([])
-  save_text(tab, "garbled")
-  tab.reload()
-  expect tab.count(css("main > .alert")) == 1 and saved_text(tab) == "garbled"
-  for target in ["Try a sample week", "Replace"] { tab.click(target) }
-  expect tab.count(css("main > .alert")) == 0 and tab.count(css(".guest")) == 11
-}
-
-test "a backup of a board that can't be read has its saved text, until a new board is begun" {
-  set_time_limit(120s)
-
-  tab = open_with([at(10_00, :mud, :heviz)])
-  saved = saved_text(tab)
-  unreadable = each(
-    saved.replace("heviz", "sisi"),   // It breaks a rule.
-    saved.replace("heviz", "sauna"),  // It's from another version of the house.
-    saved.replace("\}]", ""),         // It's damaged.
-  )
-  save_text(tab, unreadable)
-
-  is_reopened = each(true, false)
-  if is_reopened { tab.reload() }
-  tab.set_storage_full(each(false, true))
-  for target in ["More", "Download a backup"] { tab.click(target) }
-  expect tab.downloads()[0].text() == unreadable
-
-  // A page that was open already still has the last board that it could read.
-  tab.click("More")
-  expect tab.is_visible("Download the board as shown") == not is_reopened
-  if not is_reopened {
-    for target in ["Download the board as shown", "More"] { tab.click(target) }
-    expect tab.downloads()[1].text() == saved
-  }
-
-  for target in ["Load the sample week", "Replace", "More", "Download a backup"] {
-    tab.click(target)
-  }
-
-  expect json.decode<Spa>(tab.downloads()[if is_reopened { 1 } else { 2 }].body).guests.size == 11
 }
 
 test "a board that has only closures isn't cleared without a question" {

@@ -61,7 +61,7 @@ claim never uses spa.Spa.book except [
 claim never uses spa.Spa.move except [slots.take_slot]
 
 // Whether a treatment has started is judged by the time now when it's returned too.
-claim before spa.Spa.take_back(_, _, now) { clock.read_clock() returned now }
+claim before spa.Spa.return_to_package(_, _, now) { clock.read_clock() returned now }
 
 // It counts as missed only after a yes to the question about that very treatment.
 claim before missed.Missed.add(_, booking) {

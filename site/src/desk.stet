@@ -71,9 +71,9 @@ pub fn set_used(booking: Booking, is_used: Bool) {
 }
 
 // Returns all of these to their package, or none.
-pub fn take_back(bookings: [Booking]) -> Bool {
+pub fn return_to_package(bookings: [Booking]) -> Bool {
   await change_asking((spa, now, missed) => {
-    for booking in bookings { spa.take_back(booking, now, missed: missed) }
+    for booking in bookings { spa.return_to_package(booking, now, missed: missed) }
   })
 }
 
@@ -148,13 +148,13 @@ fn tell_if_removed(seen: Entry, objection: Objection) {
 pub fn remove_guest(seen: Entry, counted: Tally) {
   change((spa, _) => {
     if package_tally(spa, seen.id) != counted { fail Objection.gone }
-    spa.check_out(seen.id, seen.guest)
+    spa.remove_guest(seen.id, seen.guest)
   })
 }
 
-pub fn check_out(seen: [Entry]) {
+pub fn remove_guests(seen: [Entry]) {
   change((spa, _) => {
-    for entry in seen { spa.check_out(entry.id, entry.guest) }
+    for entry in seen { spa.remove_guest(entry.id, entry.guest) }
   })
 }
 

@@ -16,7 +16,7 @@ pub data GuestDraft {
   room: Text = "",
   language: Language = :en,
   package: Package = :classic,
-  arrival: time.Date?,
+  first_day: time.Date?,
   days: Int? = Package.classic.usual_days,
   arrives: Quarter? = none,
   leaves: Quarter? = none,
@@ -31,7 +31,7 @@ pub fn draft_of(guest: Guest) -> GuestDraft {
     room,
     language,
     package,
-    arrival: date_of(stay.first_day),
+    first_day: date_of(stay.first_day),
     days: stay.days,
     arrives,
     leaves,
@@ -41,8 +41,8 @@ pub fn draft_of(guest: Guest) -> GuestDraft {
 }
 
 fn GuestDraft.stay(self) -> Stay {
-  arrival = @arrival else fail Mistake { message: "Choose the first day." }
-  first_day = FirstDay.of(arrival.day_number())
+  date = @first_day else fail Mistake { message: "Choose the first day." }
+  first_day = FirstDay.of(date.day_number())
     else fail Mistake { message: "Check the first day's year." }
   days = StayDays.of(@days else 0)
     else fail Mistake { message: "A stay is from 1 to {max_stay_days} days." }

@@ -23,7 +23,7 @@ test "a guest is a rival only while they have an unplaced treatment" {
   var spa = spa_with(:classic, 5)
   _ = check_in_and_plan(edit spa, guest_with(:weekend, 2), 8 * 60, dawn)
   expect fit_for(spa, 1, dawn) == Fit {}
-  spa.take_back(spa.bookings.filter(it => it.treatment == :mud)[0], dawn)
+  spa.return_to_package(spa.bookings.filter(it => it.treatment == :mud)[0], dawn)
   expect fit_for(spa, 1, dawn) == Fit { rivals: 1 }
 }
 
@@ -68,7 +68,7 @@ test "a guest is short of soaks with more massages than soaks in all, placed or 
 fn alone_in(spa: Spa, id: GuestId) -> Spa {
   var alone = copy spa
   for other, guest in spa.guests {
-    if other != id { alone.check_out(other, guest) }
+    if other != id { alone.remove_guest(other, guest) }
   }
 
   for closure in spa.closures { alone.remove_closure(closure) }

@@ -1,4 +1,4 @@
-// The house's rules, as the reason why a booking can't be made.
+// Every reason why a change can be refused, and the search for one among the house's rules.
 import ./amendment { Move }
 import ./bar { Bar }
 import ./booking { Booking }
@@ -9,6 +9,7 @@ import ./promises { is_in_order, may_join }
 
 // A case that holds a booking names the one that's in the way.
 pub type Objection =
+  // The house's rules, which `house_objection` checks.
   | wrong_place
   | after_closing
   | too_soon_again(Booking)
@@ -17,17 +18,16 @@ pub type Objection =
   | guest_held(Booking)
   | not_cooled(Booking)
   | place_held(Booking)
-  | barred(Bar)
   | needs_soak
+  // The rest of the board, the guest's stay and package, and the time.
+  | barred(Bar)
   | strands_massage
   | in_the_past
   | outside_stay
   | none_left
   | none_unplaced(Treatment)
   | already_used
-  | already_started(Booking)
   | cannot_lift(name: Text, booking: Booking)
-  | needs_yes(List<Move>)
   | not_started
   | needs_stamped_soak
   | strands_stamped_massage
@@ -36,6 +36,10 @@ pub type Objection =
   | overdrawn(Treatment)
   | not_requested
   | out_of_numbers
+  // The receptionist has to be asked first.
+  | already_started(Booking)
+  | needs_yes(List<Move>)
+  // What's saved has been changed in the meantime, or can't be read.
   | gone
   | unreadable
 

@@ -47,7 +47,7 @@ pub Spa is Json
 pub fn Spa.new() -> Spa { Spa { guests: Map(), bookings: [], next_guest: 1 } }
 
 // What a change may touch. `:guest` is one guest's details, without their bookings.
-pub type Part = guest(GuestId) | bookings | closures
+pub spec type Part = guest(GuestId) | bookings | closures
 
 // Of the guests, the bookings and the closures, only these parts may differ from the earlier ones.
 // Each change says so in this way, and its other claims say what becomes of those parts.
@@ -206,7 +206,7 @@ fn Spa.refuse_unless_unplaced(self, id: GuestId, seen: Guest, treatment: Treatme
 }
 
 // Forgets a guest, and all their bookings, if they're still as they were seen.
-pub fn Spa.check_out(edit self, id: GuestId, seen: Guest) {
+pub fn Spa.remove_guest(edit self, id: GuestId, seen: Guest) {
   claim succeeds == ((old @guests).get(id) == seen)
   claim if fails { identical(self, old self) }
   claim if succeeds {
@@ -418,7 +418,7 @@ pub spec fn may_give_up(booking: Booking, now: Now, missed: Missed) -> Bool {
 }
 
 // Returns a treatment to its package. A soak has to stay for as long as a massage depends on it.
-pub fn Spa.take_back(edit self, booking: Booking, now: Now, missed: Missed = Missed()) {
+pub fn Spa.return_to_package(edit self, booking: Booking, now: Now, missed: Missed = Missed()) {
   spec others = old @without(booking)
   spec is_spare = (old @bookings).has(booking) and not booking.is_used and are_in_order(others)
   claim succeeds == (is_spare and may_give_up(booking, now, missed))
@@ -442,7 +442,8 @@ fn refuse_if_started(booking: Booking, now: Now, missed: Missed) {
 
 // The massage to return along with this booking, since it would have no soak before it.
 pub fn Spa.massage_needing(self, booking: Booking) -> Booking? {
-  // It's the same guest's, and `take_back` would accept it, if need be as one that was missed.
+  // It's the same guest's, and `return_to_package` would accept it, if need be as one that was
+  // missed.
   claim if result is some(massage) {
     massage.guest == booking.guest
       and @bookings.has(massage)
@@ -495,7 +496,7 @@ fn strands_massage(bookings: [Booking], guest: GuestId) -> Bool {
   bookings.any(it => it.guest == guest and lacks_soak(it, bookings))
 }
 
-// Records that a treatment was given, or takes that back.
+// Records that a treatment was given, or that it wasn't after all.
 pub fn Spa.set_used(edit self, booking: Booking, is_used: Bool, now: Now) {
   spec is_in_turn = if is_used {
     booking.has_started(now) and may_stamp(booking, old @bookings)

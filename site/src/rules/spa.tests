@@ -16,12 +16,12 @@ test "a treatment goes from unplaced to booked to used, and back" {
   expect package_tally(spa, 1) == Tally { used: 1, booked: 2, unplaced: 7 }
 
   used = Booking { ..mud, is_used: true }
-  expect spa.take_back(used, noon) fails Objection.already_used
+  expect spa.return_to_package(used, noon) fails Objection.already_used
   spa.set_used(used, false, noon)
-  expect spa.take_back(mud, noon) fails Objection.already_started(_)
-  spa.take_back(mud, noon, missed: all_missed([mud]))
+  expect spa.return_to_package(mud, noon) fails Objection.already_started(_)
+  spa.return_to_package(mud, noon, missed: all_missed([mud]))
   expect package_tally(spa, 1) == Tally { booked: 2, unplaced: 8 }
-  expect spa.take_back(mud, noon) fails Objection.gone
+  expect spa.return_to_package(mud, noon) fails Objection.gone
 }
 
 test "a booking has to be paid for, within the stay and still to come" {
@@ -80,9 +80,9 @@ test "a massage that an earlier version stamped without its soak holds up no oth
 test "a soak stays while it's the only one before a massage" {
   bath = at(8_00, :thermal, :sisi)
   var spa = spa_with(:classic, 6, [bath, at(11_00, :massage, :ilona)])
-  expect spa.take_back(bath, dawn) fails Objection.strands_massage
+  expect spa.return_to_package(bath, dawn) fails Objection.strands_massage
   spa.book(at(9_00, :carbonic, :gellert), dawn)
-  spa.take_back(bath, dawn)
+  spa.return_to_package(bath, dawn)
 }
 
 test "saved text that breaks a rule isn't read" {
@@ -115,7 +115,7 @@ test "checking out frees a guest's slots, and nobody else's" {
   var spa = spa_with(:classic, 6, [at(9_00, :mud, :heviz)])
   other = at(11_00, :mud, :heviz, guest: spa.check_in(guest_with(:classic, 6)))
   spa.book(other, dawn)
-  spa.check_out(1, guest_with(:classic, 6))
+  spa.remove_guest(1, guest_with(:classic, 6))
   expect spa.bookings == [other] and spa.guests.keys() == [2]
 }
 

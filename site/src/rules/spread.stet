@@ -27,8 +27,8 @@ pub spec fn share_out(days: [Choice], treatments: [Treatment]) -> Bool {
 
 pub data Spread { days: List<Choice>, left_over: Int }
 
-// A point in the search. `barred` has what was given yesterday and now needs a day off.
-data Position { day: Size, left: List<Treatment>, barred: List<Treatment> }
+// A point in the search. `off_today` has what was given yesterday and now needs a day off.
+data Position { day: Size, left: List<Treatment>, off_today: List<Treatment> }
 
 // The most that some days could take: in all, of each kind, and of massages with no new soak.
 data Room { total: Int, by_kind: List<Int>, lone_massages: Size }
@@ -62,7 +62,7 @@ pub fn spread(treatments: [Treatment], choices: [List<Choice>]) -> Spread {
   room_from = measure_room(choices)
   for left_over in 0..=treatments.size {
     var search = Search { choices, room_from, max_left_over: left_over }
-    start = Position { day: 0, left: copy treatments, barred: [] }
+    start = Position { day: 0, left: copy treatments, off_today: [] }
     if search.finish(start) is some(days) { return Spread { days, left_over } }
   }
 
@@ -81,7 +81,7 @@ fn Search.finish(edit self, position: Position) -> List<Choice>? {
 
   claim if result is some(days) {
     share_out(days, position.left)
-      and (days.is_empty() or every it in days[0] { not position.barred.has(it) })
+      and (days.is_empty() or every it in days[0] { not position.off_today.has(it) })
       and position.left.size - days.sum(choice => choice.size) <= @max_left_over
   }
 
@@ -129,7 +129,7 @@ fn Search.best_first(self, position: Position) -> List<Choice> {
 }
 
 fn Position.can_give(self, treatment: Treatment) -> Bool {
-  @left.has(treatment) and not @barred.has(treatment)
+  @left.has(treatment) and not @off_today.has(treatment)
 }
 
 fn Position.days_needed(self, treatment: Treatment) -> Int {
@@ -144,12 +144,12 @@ fn Position.after(self, choice: Choice) -> Position {
     result.left.count_of(it) + choice.count_of(it) == @left.count_of(it)
   }
 
-  claim every it in choice { it.days_apart == 1 or result.barred.has(it) }
+  claim every it in choice { it.days_apart == 1 or result.off_today.has(it) }
 
   Position {
     day: @day + 1,
     left: minus(@left, choice),
-    barred: choice.filter(it => it.days_apart > 1),
+    off_today: choice.filter(it => it.days_apart > 1),
   }
 }
 

@@ -87,7 +87,7 @@ view Choices(booking: Booking) {
     <menus.MenuItem on.click={move(booking, value == :key)}>
       <Icon name={icons.move}/>"Move"
     </menus.MenuItem>
-    <menus.MenuItem on.click={take_back(booking)}>
+    <menus.MenuItem on.click={return_to_package(booking)}>
       <Icon name={icons.ticket}/>"Return to the package"
     </menus.MenuItem>
   }
@@ -102,7 +102,7 @@ fn move(booking: Booking, is_by_key: Bool) {
   open_slots.go_to_slots(is_by_key)
 }
 
-action take_back(booking: Booking) {
+action return_to_package(booking: Booking) {
   skip if running
 
   var bookings: List<Booking> = [booking]
@@ -113,5 +113,5 @@ action take_back(booking: Booking) {
     bookings = [massage, booking]
   }
 
-  _ = (await desk.take_back(bookings)) catch objection { messages.refuse(objection) }
+  _ = (await desk.return_to_package(bookings)) catch objection { messages.refuse(objection) }
 }

@@ -154,7 +154,7 @@ test "an exchange for a guest whom another tab has removed is refused, though th
   var newer = three_guests([])
   tab = open_spa(newer)
   _ = propose(tab, "Mud pack", "Massage")
-  newer.check_out(1, guest_with(:classic, 5))
+  newer.remove_guest(1, guest_with(:classic, 5))
   save_text(tab, json.encode(newer), is_heard: false)
   tab.click("Save")
   expect tab.is_visible("That has been changed in another tab.")

@@ -21,7 +21,7 @@ pub view GuestForm(entry: Entry?, on.close) {
   // `entry` follows another tab's changes, and this stays as it was when the draft was made.
   var seen = entry
   var draft = entry.map(it => draft_of(it.guest))
-    else GuestDraft { arrival: date_of(clock.read_clock().day) }
+    else GuestDraft { first_day: date_of(clock.read_clock().day) }
   var are_days_chosen = entry is not none
   var preference = Preference.late_morning
   live saver = form_saver()
@@ -83,7 +83,7 @@ pub view GuestForm(entry: Entry?, on.close) {
         }
       />
       <div class="fields">
-        <label>"First day" <input type="date" value={edit @draft.arrival}/></label>
+        <label>"First day" <input type="date" value={edit @draft.first_day}/></label>
         <label>
           "Days"
           <input inputmode="numeric" value={edit @draft.days} on.input={@are_days_chosen = true}/>

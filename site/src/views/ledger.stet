@@ -106,6 +106,6 @@ action forget(entries: List<Entry>) {
     accept: "Forget",
     is_destructive: true,
   ) {
-    desk.check_out(entries) catch objection { messages.refuse(objection) }
+    desk.remove_guests(entries) catch objection { messages.refuse(objection) }
   }
 }

@@ -84,7 +84,7 @@ test "a yes for a guest whom another tab has removed is refused, though their fo
   var newer = three_guests([at(10_00, :mud, :heviz)])
   tab = open_spa(newer)
   add_outing(tab, "Mon Mar 1", "10:00", "11:00")
-  newer.check_out(1, guest_with(:classic, 5))
+  newer.remove_guest(1, guest_with(:classic, 5))
   save_text(tab, json.encode(newer), is_heard: each(true, false))
   tab.click("Yes")
   expect tab.is_visible("That has been changed in another tab.")

@@ -17,6 +17,37 @@ fn clock_at(moment: Str) -> system_clock.FakeClock {
   system_clock.FakeClock { ms: (time.parse(moment) else panic("that isn't a moment")).ms() }
 }
 
+test "README.md's example gives the same card on any day and at any hour" {
+  set_time_limit(120s)
+
+  (moment, tomorrow) = each(
+    ("2027-03-01T00:00", "2027-03-02"),
+    ("2027-03-06T12:10", "2027-03-07"),
+    ("2028-02-28T16:50", "2028-02-29"),
+    ("2027-12-31T23:58", "2028-01-01"),
+  )
+  with Clock = clock_at("{moment}:00Z") {
+    tab = open_tab("/")
+    for target in ["More", "Clear the board", "Clear", "New guest"] { tab.click(target) }
+    tab.type("Name", "Anna Tóth")
+    tab.type("Room", "12")
+    tab.click("Weekend soak")
+    tab.type("First day", tomorrow)
+    expect tab.has_text(css(".fit-note"), "The package fits")
+    tab.click("Check in and plan")
+    expect tab.is_visible("Checked in Anna Tóth and booked 4 treatments.")
+    tab.click("Print this card")
+    tab.set_printing(true)
+    expect not tab.is_visible(css(".board"))
+    expect tab.texts(css(".day-card li")) == [
+      "10:00–10:30 Thermal bath Sisi tub",
+      "10:30–10:45 Rest",
+      "12:30–13:00 Mud pack Hévíz room",
+      "13:00–14:00 Rest",
+    ]
+  }
+}
+
 const wrong_date = "The sample week can't be made for today. Check this device's date."
 
 test "a date that rules the sample out leaves a first visit empty, and says to check it" {

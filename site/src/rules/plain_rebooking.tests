@@ -1,4 +1,4 @@
-// Rebooking, step by step as README.md's rule 14 has it, on the plain forecast's own rules. It
+// Rebooking, step by step as README.md's rules have it, on the plain forecast's own rules. It
 // shares only the house's tables with the real one. Keep it that way.
 import ./booking { Booking, Now }
 import ./closure { Closure }

@@ -246,9 +246,10 @@ The brief leaves much open, so many of these were decided here.
   before exchanges, drops them when it saves, and can't read a board on which an exchange has been
   booked. So reload any tab that still has one open.
 - The page slows as guests pile up, so the Guests screen can forget those who have left. With 1,000
-  guests and 9,000 bookings, it loaded in one or two seconds. Picking, stamping or checking in with
-  a plan took under 0.2 s, an exchange under half a second, and rebooking 100 treatments under a
-  second. Rebooking 2,000 took about 10 s for the list, and again for the yes. With 200 more guests
+  guests and 9,000 bookings, it loaded in one or two seconds. Picking a treatment, stamping one or
+  checking in with a plan took about 0.2 s at most, and an exchange under half a second. Picking up
+  a booking to move it, in a stay of 14 days, took 2 s. Rebooking 100 treatments took under a
+  second, and 2,000 took about 10 s for the list and again for the yes. With 200 more guests
   staying, all unplanned, each change took 1.5 s.
 
 ## The code
